@@ -1,0 +1,32 @@
+// Says which characters make up words, and which differences of spelling a match ignores.
+import unicode
+
+pub fn is_word_char(c: Char) -> Bool {
+  unicode.is_letter(c) or unicode.is_digit(c) or unicode.category(c).label.starts_with("M")
+}
+
+// Undoes a word processor's typography, so that a style file can be typed with a plain keyboard.
+pub table straighten(c: Char) -> Char {
+  '‘' or '’'               => '\''
+  '“' or '”'               => '"'
+  '\u{2010}' or '\u{2011}' => '-'
+  else                     => c
+}
+
+// Two characters have the same key if they differ only in case or typography.
+pub fn key(c: Char) -> Char { unicode.fold_char(straighten(c)) }
+
+// Returns a phrase as a reader sees it: with single spaces, and nothing invisible.
+pub fn tidy(phrase: Str) -> Text {
+  var visible = ""
+  for c in phrase.chars {
+    if not unicode.is_default_ignorable(c) { visible.push_char(c) }
+  }
+
+  unicode.nfc(unicode.words(visible).join(" "))
+}
+
+expect is_word_char('é') and is_word_char('\u{301}') and is_word_char('7')
+expect not is_word_char('-')
+expect key('É') == key('é') and key('’') == key('\'')
+expect tidy(" re\u{301}\u{ad}sumé \u{a0} form ") == "résumé form"

@@ -1,0 +1,64 @@
+test "reads phrases, preferred terms and limits" {
+  text = """
+    # House style
+    [prior-to]
+    avoid: prior   to
+    avoid: in advance of
+    prefer: before
+    safe: yes
+
+    [hereby]
+    avoid: hereby
+    note: Tip: leave it out.
+
+    [long]
+    max words: 25
+    """
+  expect parse(each(text, "\u{feff}" + text.replace("\n", "\r\n"))) == Style {
+    wordings: [
+      WordingRule {
+        name: "prior-to",
+        avoided: ["prior to", "in advance of"],
+        preferred: "before",
+        is_safe: true,
+      },
+      WordingRule { name: "hereby", avoided: ["hereby"], note: "Tip: leave it out." },
+    ],
+    limits: [LimitRule { name: "long", measure: :words_in_sentence, limit: 25 }],
+  }
+}
+
+test "a replacement is safe only if its own rule says so" {
+  text = "[a]\navoid: a\nprefer: b\nsafe: yes\n[c]\navoid: c\nprefer: d\n" + each("", "safe: no")
+  expect parse(text).wordings.map(rule => rule.is_safe) == [true, false]
+}
+
+fn refusal(text: Str) -> Text {
+  _ = parse(text) catch e { return "{e.line}: {e.reason}" }
+  "accepted"
+}
+
+test "a mistake is refused, with its line" {
+  expect refusal("# nothing") == "1: the style has no rules"
+  expect refusal("avoid: x") == "1: expected a rule's [name] first"
+  expect refusal(each("[", "[]", "[a", "[a b]"))
+    == "1: a rule's name is one word in brackets, such as [prior-to]"
+  expect refusal("[a]\navoid x") == `2: expected "setting: value"`
+  expect refusal("[a]\navod: x") == `2: there is no setting named "avod"`
+  expect refusal("[a]\navoid: \u{200b}") == `2: "avoid" needs a value`
+  expect refusal("[a]\navoid: x\n[a]") == "3: there is already a rule named a"
+  expect refusal("[a]\navoid: it's\n[b]\navoid: it’s") == "4: this phrase is already listed"
+  expect refusal("[a]\nprefer: *x*") == "2: a phrase is plain words, so it can't contain *"
+  expect refusal("[a]\nsafe: maybe") == `2: "safe" must be yes or no`
+  expect refusal("[a]\nsafe: no\nsafe: yes")
+    == `3: "safe" conflicts with an earlier line of its rule`
+  expect refusal("[a]\nmax words: " + each("0", "-1", "ten", "99999999999999999999"))
+    == `2: "max words" must be a whole number above 0`
+}
+
+test "settings that don't make a rule are refused" {
+  expect refusal("[a]") == "1: a rule needs a phrase to avoid, or a limit"
+  expect refusal("[a]\nprefer: x") == `1: "prefer" and "safe" need a phrase to avoid`
+  expect refusal("[a]\navoid: x\nsafe: yes") == `1: a safe rule needs "prefer"`
+  expect refusal("[a]\navoid: x\nmax words: 9") == "1: a rule can't have both phrases and a limit"
+}
