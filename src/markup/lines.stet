@@ -1,0 +1,96 @@
+// Tells from how a line begins what kind of Markdown block it belongs to.
+
+pub const blanks = ascii_set(" \t")
+pub const newlines = ascii_set("\r\n")
+const digits = ascii_set("0123456789")
+const rule_marks = ascii_set("-=*_")
+
+pub type LineKind =
+  | blank
+  | rule  // such as ---, alone or under a heading
+  | quote
+  | fence
+  | heading
+  | prose
+
+pub data Line {
+  kind: LineKind,
+  is_list_item: Bool,
+  content: Size,  // where it starts, after any indentation, list markers and heading marks
+  end: Size,
+  next: Size,  // where the next line starts
+}
+
+// A line may end with LF, CR LF or CR.
+pub fn line_end(source: [u8], at: Size) -> Size { at + source[at..].find_in_or_end(newlines) }
+
+pub fn next_line(source: [u8], at: Size) -> Size {
+  end = line_end(source, at)
+  if source[end..].starts_with("\r\n") { end + 2 } else { min(end + 1, source.size) }
+}
+
+// Returns the end of the run of equal bytes that starts at `at`.
+pub fn run_end(source: [u8], at: Size) -> Size {
+  var end = at
+  while end < source.size and source[end] == source[at] { end += 1 }
+  end
+}
+
+pub fn line_at(source: [u8], start: Size) -> Line {
+  end = line_end(source, start)
+  var content = source.skip(start, blanks), is_list_item = false
+  is_rule = is_rule_text(source[content..end])
+  while not is_rule and list_marker_size(source[content..end]) is some(size) {
+    content = source.skip(content + size, blanks)
+    is_list_item = true
+  }
+
+  kind = if is_rule { LineKind.rule } else { kind_of(source[content..end]) }
+  if kind is :heading { content = source.skip(run_end(source, content), blanks) }
+  Line { kind, is_list_item, content, end, next: next_line(source, end) }
+}
+
+pub fn Line.continues_paragraph(self) -> Bool { @kind is :prose and not @is_list_item }
+
+// Returns the end of the last line of the paragraph that `at` is in.
+pub fn paragraph_end(source: [u8], at: Size) -> Size {
+  var end = line_end(source, at)
+  loop {
+    line = line_at(source, next_line(source, end))
+    if not line.continues_paragraph() { return end }
+    end = line.end
+  }
+}
+
+fn kind_of(content: [u8]) -> LineKind {
+  first = content.first() else return :blank
+  run = run_end(content, 0)
+  match first {
+    '>' => :quote
+    '#' if run <= 6 and ends_marker(content, run) => :heading
+    '~' if run >= 3 => :fence
+    '`' if run >= 3 and not content[run..].has('`') => :fence
+    else => :prose
+  }
+}
+
+fn is_rule_text(content: [u8]) -> Bool {
+  mark = content.first() else return false
+  rule_marks.has(mark) and content.all(byte => byte == mark or blanks.has(byte))
+}
+
+fn list_marker_size(content: [u8]) -> Size? {
+  digit_count = content.skip(0, digits)
+  mark = try content.get(digit_count)
+
+  // A longer number is more likely a year at the end of a sentence.
+  is_marker = if digit_count == 0 {
+    mark is '-' | '*' | '+'
+  } else {
+    digit_count <= 3 and mark is '.' | ')'
+  }
+
+  if is_marker and ends_marker(content, digit_count + 1) { digit_count + 1 } else { none }
+}
+
+fn ends_marker(content: [u8], at: Size) -> Bool { at == content.size or blanks.has(content[at]) }

@@ -1,0 +1,66 @@
+// A letter's source, cut into pieces that each say what their bytes are for.
+import /src/span { Span }
+
+// Markdown's marks, and then HTML's tags. Each byte of a double mark is a piece of its own.
+pub type Emphasis = single(u8) | double(u8) | tag(EmphasisTag)
+pub type EmphasisTag = b | i | u | em | strong | mark
+
+pub type Kind =
+  | text        // words, spaces and punctuation
+  | escape      // such as \* or &nbsp;
+  | soft_break  // the end of a line, with the spaces around it
+  | hard_break  // a line break that the printed letter keeps
+  | opens(Emphasis)
+  | closes(Emphasis)
+  | stray        // an emphasis mark or a bracket that has no partner, and so is printed
+  | wrapper      // the bracket that starts a link, or a tag such as <a> or <span>
+  | link_target  // from the bracket that ends a link's text to the end of its address
+  | comment
+  | boundary  // whatever separates paragraphs, headings, list items and table cells
+  | law
+  | placeholder
+  | address  // a web or mail address that's printed
+  | code
+  | directive  // template logic such as {% if %}, or a tag that isn't known
+
+pub data Piece { kind: Kind, span: Span }
+
+pub type Pieces { pub readonly items: List<Piece> = [], pub readonly end: Size = 0 }
+  // The pieces are in order, and no byte is in two of them.
+  claim every piece in @items { piece.span.start < piece.span.end <= @end }
+  claim every j in 0..@items.size {
+    every i in 0..j { @items[i].span.end <= @items[j].span.start }
+  }
+
+pub fn Pieces.new() -> Pieces { Pieces {} }
+
+// Makes a piece of the bytes from the last piece up to `end`, if there are any.
+pub fn Pieces.add(edit self, kind: Kind, end: Size) {
+  require end >= @end
+
+  if end == @end { return }
+  @items.push(Piece { kind, span: Span { start: @end, end } })
+  @end = end
+}
+
+pub fn Pieces.relabel(edit self, index: Size, kind: Kind) { @items[index].kind = kind }
+
+pub fn Pieces.overlapping(self, span: Span) -> [Piece] {
+  claim every piece in @items {
+    if piece.span.overlaps(span) { result.has(piece) }
+  }
+
+  first = @items.partition_point(piece => piece.span.end <= span.start)
+  end = @items.partition_point(piece => piece.span.start < span.end)
+  @items[first..end]
+}
+
+test "finds the pieces that a span overlaps, and not those that it only meets" {
+  var pieces = Pieces()
+  pieces.add(:law, 3)
+  pieces.add(:text, 8)
+  pieces.add(:comment, 8)
+  pieces.add(:placeholder, 9)
+  expect pieces.overlapping(Span { start: 3, end: 8 }).map(piece => piece.kind) == [Kind.text]
+  expect pieces.overlapping(Span { start: 2, end: 9 }).size == 3
+}
