@@ -1,0 +1,113 @@
+// Reads a letter's markup. It builds no tree: every byte goes into one labeled piece, so that
+// findings and fixes can refer to the source as it was typed.
+part inline, emphasis
+
+import html
+import unicode
+import /src/span { Span }
+import ./lines { Line, blanks, newlines }
+import ./pieces { Emphasis, Kind, Pieces }
+
+pub data Letter { source: Str, pieces: Pieces, mistakes: List<Mistake> }
+
+// Broken markup, which leaves it unclear what is protected.
+pub data Mistake { at: Size, message: Text }
+
+pub fn Letter.text_of(self, span: Span) -> Str { @source[span.start..span.end] }
+
+const byte_order_mark = "\u{feff}"
+
+pub fn read(source: Str) -> Letter {
+  var reader = Reader { source, pieces: Pieces() }
+  if source.starts_with(byte_order_mark) { reader.add(:boundary, byte_order_mark.size) }
+  while reader.at() < source.size { reader.read_block() }
+
+  Letter { source, pieces: take reader.pieces, mistakes: take reader.mistakes }
+}
+
+type Reader {
+  source: Str,
+  pieces: Pieces,
+  mistakes: List<Mistake> = [],
+  openers: Openers = Openers {},
+  is_in_table_row: Bool = false,
+}
+
+fn Reader.at(self) -> Size { @pieces.end }
+fn Reader.rest(self) -> Str { @source[@at()..] }
+
+// Labels the source up to `end`, and moves there.
+fn Reader.add(edit self, kind: Kind, end: Size) {
+  @pieces.add(kind, end)
+  if kind is :boundary { @openers = Openers {} }
+}
+
+fn Reader.complain(edit self, message: Str) { @mistakes.push(Mistake { at: @at(), message }) }
+
+fn Reader.read_block(edit self) {
+  line = lines.line_at(@source, @at())
+  @add(:boundary, line.content)
+  match line.kind {
+    :blank | :rule => {}
+    :quote => @read_block_quote()
+    :fence => @read_fence(line)
+    :heading => @read_inline(line.end)
+    :prose => @read_inline(lines.paragraph_end(@source, @at()))
+  }
+
+  @add(:boundary, lines.next_line(@source, @at()))
+}
+
+// As in Markdown, a quoted paragraph runs on through lines that have no > of their own.
+fn Reader.read_block_quote(edit self) {
+  end = lines.line_end(@source, @at())
+  if @source[@at() + 1..end].is_blank() { return @add(:law, end) }
+  loop {
+    paragraph_end = lines.paragraph_end(@source, @at())
+    if @at() == paragraph_end { return }
+    @read_law(paragraph_end)
+  }
+}
+
+// Comments are kept apart from the law, since they may be exceptions. One may run on past `end`.
+fn Reader.read_law(edit self, end: Size) {
+  while @at() < end {
+    offset = @source[@at()..end].find_bytes("<!--") else return @add(:law, end)
+    @add(:law, @at() + offset)
+    @read_comment()
+  }
+}
+
+fn Reader.read_comment(edit self) {
+  if @rest().find_bytes("-->") is some(offset) { return @add(:comment, @at() + offset + 3) }
+  @complain("this comment is never closed")
+  @add(:code, @source.size)
+}
+
+fn Reader.read_fence(edit self, opening: Line) {
+  fence = @source[opening.content..lines.run_end(@source, opening.content)]
+  var start = opening.next
+  while start < @source.size {
+    end = lines.line_end(@source, start)
+    content = @source[start..end].trim()
+    if content.starts_with(fence) and lines.run_end(content, 0) == content.size {
+      return @add(:code, end)
+    }
+
+    start = lines.next_line(@source, end)
+  }
+
+  @complain("this code block is never closed")
+  @add(:code, @source.size)
+}
+
+// The ends of the source count as spaces.
+fn char_before(source: Str, at: Size) -> Char {
+  var before = source[..at]
+  before.next_back() else ' '
+}
+
+fn char_after(source: Str, at: Size) -> Char {
+  var after = source[at..]
+  after.next_char() else ' '
+}
