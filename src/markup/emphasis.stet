@@ -9,6 +9,7 @@ type Shape { mark: u8, can_open: Bool, can_close: Bool, size_mod_3: Int }
 
 // What has been opened in this paragraph and not yet closed.
 type Openers {
+  brackets: List<Size> = [],  // by their pieces' indexes
   runs: List<Run> = [],
   // No run before this piece pairs with a closer of this shape. It keeps the search linear.
   searched_to: Map<Shape, Size> = Map(),

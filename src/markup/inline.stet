@@ -1,7 +1,8 @@
 // What's inside a paragraph or a heading.
 part of markup
 
-const may_start_markup = ascii_set("\r\n\\&*_~<|")
+const may_start_markup = ascii_set("\r\n\\&*_~<|`[]\{}")
+const braces_and_spaces = ascii_set("\{} ")
 const escapable = ascii_set_where(c => c is '!'..='/' | ':'..='@' | '['..='`' | '{'..='~')
 
 fn Reader.read_inline(edit self, block_end: Size) {
@@ -23,6 +24,15 @@ fn Reader.read_piece(edit self, end: Size) {
     '&' => @read_entity()
     '*' | '_' | '~' => @read_emphasis()
     '<' if @rest().starts_with("<!--") => @read_comment()
+    '>' if @is_first_on_printed_line() => @read_block_quote()
+    '`' => @read_code_span(end)
+    '[' => @read_open_bracket()
+    ']' => @read_close_bracket(end)
+    '{' => @read_placeholder(end)
+    '}' => {
+      @complain("this brace closes no placeholder")
+      @add(:stray, at + 1)
+    }
     '|' => {
       @is_in_table_row = true
       @add(:boundary, at + 1)
@@ -31,9 +41,26 @@ fn Reader.read_piece(edit self, end: Size) {
   }
 }
 
+// A line such as `{% if late %}> The claimant shall` is a block quote once it has been filled in.
+fn Reader.is_first_on_printed_line(self) -> Bool {
+  for piece in reverse @pieces.items {
+    match piece.kind {
+      :boundary | :soft_break | :hard_break => return true
+      :directive | :comment => {}
+      else => if not @source[piece.span.start..piece.span.end].is_blank() { return false }
+    }
+  }
+
+  true
+}
+
 fn Reader.read_text(edit self, end: Size) {
+  if address_size(@source, @at()) is some(size) { return @add(:address, @at() + size) }
   var stop = @at() + 1
-  while stop < end and not may_start_markup.has(@source[stop]) { stop += 1 }
+  while stop < end and not may_start_markup.has(@source[stop]) {
+    if address_size(@source, stop) is not none { return @add(:text, stop) }
+    stop += 1
+  }
 
   // Spaces at the end of a line belong to its break.
   while blanks.has(@source[stop - 1]) { stop -= 1 }
@@ -68,4 +95,37 @@ fn Reader.read_entity(edit self) {
   }
 
   @add(:text, next)
+}
+
+fn Reader.read_code_span(edit self, end: Size) {
+  opened = lines.run_end(@source, @at())
+  var at = opened
+  while @source[at..end].find('`') is some(offset) {
+    start = at + offset
+    at = lines.run_end(@source, start)
+    if at - start == opened - @at() { return @add(:code, at) }
+  }
+
+  @add(:stray, opened)
+}
+
+// Counting braces covers {name}, {{ name }} and {% logic %} alike.
+fn Reader.read_placeholder(edit self, end: Size) {
+  var depth = 0
+  for at in @at()..end {
+    if @source[at] == '{' { depth += 1 }
+    if @source[at] == '}' { depth -= 1 }
+    if depth == 0 {
+      return @add(if is_logic(@source[@at()..at + 1]) { :directive } else { :placeholder }, at + 1)
+    }
+  }
+
+  @complain("this placeholder is never closed")
+  @add(:placeholder, end)
+}
+
+// Logic prints nothing, so unlike a placeholder it isn't a word.
+fn is_logic(braced: Str) -> Bool {
+  inside = braced.trim_chars(braces_and_spaces)
+  inside == "else" or inside.get(0) is some('%' | '#' | '/' | '^' | '!')
 }

@@ -1,10 +1,11 @@
 // Reads a letter's markup. It builds no tree: every byte goes into one labeled piece, so that
 // findings and fixes can refer to the source as it was typed.
-part inline, emphasis
+part inline, emphasis, links
 
 import html
 import unicode
 import /src/span { Span }
+import ./addresses { address_size }
 import ./lines { Line, blanks, newlines }
 import ./pieces { Emphasis, Kind, Pieces }
 
@@ -18,7 +19,7 @@ pub fn Letter.text_of(self, span: Span) -> Str { @source[span.start..span.end] }
 const byte_order_mark = "\u{feff}"
 
 pub fn read(source: Str) -> Letter {
-  var reader = Reader { source, pieces: Pieces() }
+  var reader = Reader { source, link_labels: link_labels(source), pieces: Pieces() }
   if source.starts_with(byte_order_mark) { reader.add(:boundary, byte_order_mark.size) }
   while reader.at() < source.size { reader.read_block() }
 
@@ -27,6 +28,7 @@ pub fn read(source: Str) -> Letter {
 
 type Reader {
   source: Str,
+  link_labels: Set<Text>,
   pieces: Pieces,
   mistakes: List<Mistake> = [],
   openers: Openers = Openers {},
@@ -52,6 +54,8 @@ fn Reader.read_block(edit self) {
     :quote => @read_block_quote()
     :fence => @read_fence(line)
     :heading => @read_inline(line.end)
+    :prose if defined_label(@source[line.content..line.end]) is not none =>
+      @read_link_definition(line)
     :prose => @read_inline(lines.paragraph_end(@source, @at()))
   }
 

@@ -55,3 +55,58 @@ test "code blocks and comments hide what's in them" {
   expect mistakes("a <!-- b") == ["2: this comment is never closed"]
   expect mistakes("a\n~~~\nb") == ["2: this code block is never closed"]
 }
+
+test "anything in braces is a placeholder or template logic" {
+  value = each(`{name}`, `{{ first_name | upper }}`, `{{{ *raw* }}}`, "\{\{ a\n b }}")
+  expect labeled("a {value} b") == "a placeholder({value}) b"
+  logic = each(`{% if a > b %}`, `{# note #}`, `{{#if a}}`, `{{else}}`, `{{/if}}`)
+  expect labeled("a {logic} b") == "a directive({logic}) b"
+}
+
+test "a block quote may follow logic on its line" {
+  expect labeled(`{% if a %} > b`) == `directive({% if a %}) law(> b)`
+  expect labeled(`{{ a }} > b`) == `placeholder({{ a }}) > b`
+}
+
+test "braces that don't balance are mistakes" {
+  expect mistakes(`a {{b} and {{c}}`) == ["2: this placeholder is never closed"]
+  expect mistakes(`a {b}}`) == ["5: this brace closes no placeholder"]
+  expect mistakes(`a \{ b`).is_empty()
+}
+
+test "a link's text is prose, and its target isn't" {
+  target =
+    each("(x)", "(a_(b)_c)", `(x "a ) b")`, "(<a ) b>)", `(a\)b)`, `({{ url }}/a)`, "(x\n'y')")
+  expect labeled("[*a*]{target} b") == "wrapper([)opens(*)acloses(*)link_target(]{target}) b"
+  expect mistakes("[a](b c") == ["2: this link's address is never closed"]
+}
+
+test "a reference is a link only if its label is defined" {
+  definition = each("[B]: x", `[b]: x "a title"`, "[b]:\n  x", `[b]: {{ host }}/x`)
+  expect labeled("[a][b]\n\n{definition}")
+    == "wrapper([)alink_target(][b])boundary(\n\n)link_target({definition})"
+  expect labeled("[a][b]") == "stray([)astray(][)bstray(])"
+  expect labeled("[Name]: please reply") == "stray([)Namestray(]): please reply"
+}
+
+test "a bare address ends before the punctuation after it" {
+  address = each(
+    "https://example.org/a_b?c=d&e=f#g",
+    "www.example.org",
+    "EXAMPLE.ORG/é",
+    "claims_team@example.org",
+    "mailto:claims",
+    "/claims/new",
+    "form.pdf",
+  )
+  expect labeled("(see {address}).") == "(see address({address}))."
+}
+
+test "abbreviations, times and alternatives aren't addresses" {
+  text = "e.g. 10.30am and/or s.12 Friday.Then"
+  expect labeled(text) == text
+}
+
+test "a code span ends at a run of as many backticks" {
+  expect labeled("``a ` *b*`` `c") == "code(``a ` *b*``) stray(`)c"
+}
