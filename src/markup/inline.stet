@@ -23,7 +23,7 @@ fn Reader.read_piece(edit self, end: Size) {
     '\\' => @read_backslash(end)
     '&' => @read_entity()
     '*' | '_' | '~' => @read_emphasis()
-    '<' if @rest().starts_with("<!--") => @read_comment()
+    '<' => @read_angle_bracket(end)
     '>' if @is_first_on_printed_line() => @read_block_quote()
     '`' => @read_code_span(end)
     '[' => @read_open_bracket()

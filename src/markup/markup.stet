@@ -1,6 +1,6 @@
 // Reads a letter's markup. It builds no tree: every byte goes into one labeled piece, so that
 // findings and fixes can refer to the source as it was typed.
-part inline, emphasis, links
+part inline, emphasis, links, tags
 
 import html
 import unicode
@@ -21,6 +21,7 @@ const byte_order_mark = "\u{feff}"
 pub fn read(source: Str) -> Letter {
   var reader = Reader { source, link_labels: link_labels(source), pieces: Pieces() }
   if source.starts_with(byte_order_mark) { reader.add(:boundary, byte_order_mark.size) }
+  if front_matter_size(reader.rest()) is some(size) { reader.add(:code, reader.at() + size) }
   while reader.at() < source.size { reader.read_block() }
 
   Letter { source, pieces: take reader.pieces, mistakes: take reader.mistakes }
@@ -45,6 +46,20 @@ fn Reader.add(edit self, kind: Kind, end: Size) {
 }
 
 fn Reader.complain(edit self, message: Str) { @mistakes.push(Mistake { at: @at(), message }) }
+
+// A template may begin with "name: value" settings, between two lines of three dashes.
+fn front_matter_size(text: Str) -> Size? {
+  if text[..lines.line_end(text, 0)] != "---" { return none }
+  var start = lines.next_line(text, 0)
+  if not text[start..lines.line_end(text, start)].has(':') { return none }
+  while start < text.size {
+    end = lines.line_end(text, start)
+    if text[start..end] == "---" { return end }
+    start = lines.next_line(text, end)
+  }
+
+  none
+}
 
 fn Reader.read_block(edit self) {
   line = lines.line_at(@source, @at())

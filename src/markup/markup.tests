@@ -110,3 +110,79 @@ test "abbreviations, times and alternatives aren't addresses" {
 test "a code span ends at a run of as many backticks" {
   expect labeled("``a ` *b*`` `c") == "code(``a ` *b*``) stray(`)c"
 }
+
+test "tags stand for emphasis, links, breaks and blocks" {
+  expect labeled(`<p><B>a</b> <a href="x>y">b</a></p>`)
+    == `boundary(<p>)opens(<B>)acloses(</b>) wrapper(<a href="x>y">)bwrapper(</a>)boundary(</p>)`
+  expect labeled("a<br>\nb<br/><br />c") == "ahard_break(<br>\n)bhard_break(<br/>)boundary(<br />)c"
+  expect labeled("<https://a/b> <Full name> 1 < 2")
+    == "address(<https://a/b>) directive(<Full name>) 1 stray(<) 2"
+}
+
+test "a quoting element is law up to its own closing tag" {
+  expect labeled("a <q>b <q>c</q> d</q> e") == "a law(<q>b <q>c</q> d</q>) e"
+  expect labeled("<q>a<!-- </q> -->b</q>c") == "law(<q>a)comment(<!-- </q> -->)law(b</q>)c"
+  expect labeled("<blockquote>\n\na\n\n</blockquote>b")
+    == "boundary(<blockquote>)law(\n\na\n\n</blockquote>)b"
+}
+
+test "a quotation whose extent is unclear is a mistake" {
+  expect mistakes("a <q>b") == ["2: this <q> is never closed"]
+  expect mistakes("a b</cite>") == ["3: this </cite> has no <cite> before it"]
+  expect mistakes(`a <a href="b>c`) == ["2: this tag has no closing >"]
+}
+
+test "front matter isn't prose" {
+  expect labeled("---\nid: a\n---\nb") == "code(---\nid: a\n---)boundary(\n)b"
+  expect labeled("---\na\n---") == "boundary(---\n)aboundary(\n---)"
+}
+
+const fragments: List<Text> = [
+  "a",
+  "é",
+  " ",
+  "\t",
+  "\n",
+  "\r",
+  "\n\n",
+  "*",
+  "_",
+  "~~",
+  "`",
+  "```",
+  "\\",
+  "&",
+  "&amp;",
+  "[",
+  "]",
+  "](",
+  "]:",
+  "(",
+  ")",
+  "\{",
+  "}",
+  "<",
+  ">",
+  "<q>",
+  "</q>",
+  "<br>",
+  "<a b=",
+  "<!--",
+  "-->",
+  "\"",
+  "|",
+  "- ",
+  "1. ",
+  "# ",
+  "---",
+  "a.org",
+  "/",
+  "@",
+  "\u{c}",
+]
+
+test "any jumble of markup is read to its end, in whole characters" (picks: List<u8>) {
+  source = picks.map(pick => fragments[Int(pick) % fragments.size]).join("")
+  letter = read(source)
+  expect letter.pieces.items.map(piece => letter.text_of(piece.span)).join("") == source
+}
