@@ -1,0 +1,57 @@
+import ./markup/markup
+
+// Returns the source of each match.
+fn matched(rule: Str, source: Str) -> List<Text> {
+  letter = markup.read(source)
+  glyphs = prose.glyphs_of(letter)
+  Index(style.parse("[rule]\n{rule}").wordings).find(glyphs).map(found => {
+    "{letter.text_of(prose.source_span(glyphs[found.glyphs.start..found.glyphs.end]))}"
+  })
+}
+
+test "a phrase is found through emphasis, line breaks and links" {
+  (before, phrase, after) = each(
+    ("", "Prior  TO", ""),
+    ("*", "prior* to", ""),
+    ("", "pr**io**r <em>to", "</em>"),
+    ("- ", "prior\r\n  to", ""),
+    ("", "prior<br>to", ""),
+    ("", "prior&nbsp;[to", " it](x)"),
+    ("", "prior\n<!-- x -->\nto", ""),
+  )
+  expect matched("avoid: prior to", before + phrase + after) == [phrase]
+}
+
+test "a phrase doesn't cross a block, a placeholder or a quotation" {
+  between = each("\n\n", "\n- ", " | ", ` {x} `, " <q>x</q> ", ", ", " * ")
+  expect matched("avoid: prior to", "prior{between}to").is_empty()
+}
+
+test "law, placeholders, addresses and code aren't searched" {
+  source =
+    each("> via", "<q>via</q>", `{{ via }}`, "[a](via)", "a.org/via", "`via`", "<!-- via -->")
+  expect matched("avoid: via", source).is_empty()
+}
+
+test "only whole words match, though they may be possessive" {
+  expect matched("avoid: can\navoid: t", "scan cane can't can**dle** écan can2").is_empty()
+  expect matched("avoid: claimant", "'claimant' claimant’s") == ["claimant", "claimant"]
+}
+
+test "typography and the encoding of accents are ignored" {
+  expect matched("avoid: can't\navoid: fiancé\navoid: e.g.", "can’t FIANCE\u{301} (e.g.)")
+    == ["can’t", "FIANCE\u{301}", "e.g."]
+}
+
+test "a capital in the style matches only a capital" {
+  expect matched("avoid: IS", "Is IS what it is?") == ["IS"]
+}
+
+test "overlapping matches are all found" {
+  expect matched("avoid: a a\navoid: a b\navoid: b", "a a a b") == ["a a", "a a", "a b", "b"]
+}
+
+test "a phrase inside its own rule's preferred term isn't a match" {
+  rule = "avoid: allowance\navoid: carer\nprefer: Carer Allowance"
+  expect matched(rule, "Carer *Allowance* or allowance") == ["allowance"]
+}
