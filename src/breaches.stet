@@ -1,0 +1,96 @@
+// Finds where a letter breaks a style's rules, before any exception is considered.
+import unicode
+import ./phrases
+import ./prose { Glyph }
+import ./sentences { Sentence }
+import ./span { Span }
+import ./style { LimitRule, WordingRule }
+
+pub data Breach { rule: Text, span: Span, message: Text }
+
+// A breach of a wording rule, with what's needed to fix it.
+pub data Wording {
+  breach: Breach,
+  // The indexes of its glyphs. Their count is its length as a reader sees it.
+  glyphs: Span,
+  // The preferred term, with the capitals that suit this place.
+  replacement: Text?,
+}
+
+// Returns them in the order that they start.
+pub fn of_wording(
+  rules: [WordingRule],
+  matches: [phrases.Match],
+  glyphs: [Glyph],
+  sentences: [Sentence],
+) -> List<Wording> {
+  sentence_starts = Set.of(sentences.map(sentence => sentence.glyphs.start))
+  matches.filter_map(found => {
+    rule = rules[found.rule]
+    run = glyphs[found.glyphs.start..found.glyphs.end]
+    written = prose.text_of(run)
+    capitals = capitals_of(written, found.phrase, sentence_starts.has(found.glyphs.start))
+    replacement = rule.preferred.map(term => capitals.apply(term))
+
+    // A rule that's only about capitals or typography also matches what's already right.
+    if replacement == written { return none }
+    advice = if replacement is some(term) { "use \"{term}\" instead of" } else { "avoid" }
+    message = with_note("{advice} \"{written}\"", rule.note)
+    breach = Breach { rule: rule.name, span: prose.source_span(run), message }
+    Wording { breach, glyphs: found.glyphs, replacement }
+  })
+}
+
+pub fn of_limit(rule: LimitRule, glyphs: [Glyph], sentences: [Sentence]) -> List<Breach> {
+  match rule.measure {
+    :words_in_sentence => sentences.filter_map(sentence => {
+      over_limit(rule, sentence.word_count, glyphs[sentence.glyphs.start..sentence.glyphs.end])
+    })
+    :sentences_in_paragraph => sentences
+      .chunks_by(sentence => sentence.paragraph)
+      .filter_map(run => {
+        over_limit(rule, run.size, glyphs[run[0].glyphs.start..run[run.size - 1].glyphs.end])
+      })
+  }
+}
+
+fn over_limit(rule: LimitRule, count: Int, run: [Glyph]) -> Breach? {
+  if count <= rule.limit { return none }
+  size = match rule.measure {
+    :words_in_sentence => "this sentence has {count} words"
+    :sentences_in_paragraph => "this paragraph has {count} sentences"
+  }
+
+  message = with_note("{size}, and the limit is {rule.limit}", rule.note)
+  Breach { rule: rule.name, span: prose.source_span(run), message }
+}
+
+fn with_note(message: Str, note: Text?) -> Text {
+  if note is some(text) { "{message} ({text})" } else { message }
+}
+
+type Capitals = as_listed | initial | upper
+
+// Only capitals that the writer added carry over. Those of a listed "DOB" say nothing about its
+// replacement, unless it starts a sentence.
+fn capitals_of(written: Str, listed: Str, starts_sentence: Bool) -> Capitals {
+  letters = written.char_list().filter(unicode.is_letter)
+  listed_letters = listed.char_list().filter(unicode.is_letter)
+  if letters.size > 1 and letters.all(unicode.is_upper) and listed_letters.any(unicode.is_lower) {
+    return :upper
+  }
+
+  is_writers = starts_sentence or not starts_upper(listed_letters)
+  if starts_upper(letters) and is_writers { :initial } else { :as_listed }
+}
+
+fn starts_upper(letters: [Char]) -> Bool { letters.first() is some(c) and unicode.is_upper(c) }
+
+fn Capitals.apply(self, term: Str) -> Text {
+  first = term.first_chars(1)
+  match self {
+    :as_listed => term
+    :initial => unicode.upper(first) + term[first.size..]
+    :upper => unicode.upper(term)
+  }
+}

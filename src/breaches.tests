@@ -1,0 +1,41 @@
+import ./markup/markup
+
+fn messages(rule: Str, source: Str) -> List<Text> {
+  house = style.parse("[rule]\n{rule}")
+  glyphs = prose.glyphs_of(markup.read(source))
+  split = sentences.split(glyphs)
+  wordings = of_wording(house.wordings, phrases.Index(house.wordings).find(glyphs), glyphs, split)
+  lengths = house.limits.flat_map(limit => of_limit(limit, glyphs, split))
+  (wordings.map(wording => wording.breach) + lengths).map(
+    breach => "{breach.span.start}: {breach.message}"
+  )
+}
+
+test "a discouraged phrase is reported with the rule's note" {
+  expect messages("avoid: hereby\nnote: leave it out", "I *hereby* say")
+    == [`3: avoid "hereby" (leave it out)`]
+}
+
+test "the replacement follows the writer's capitals" {
+  (written, wanted) = each(("prior to", "before"), ("Prior To", "Before"), ("PRIOR TO", "BEFORE"))
+  expect messages("avoid: prior to\nprefer: before", written)
+    == ["0: use \"{wanted}\" instead of \"{written}\""]
+}
+
+test "an abbreviation's capitals don't carry over" {
+  expect messages("avoid: DOB\nprefer: date of birth", "DOB means DOB")
+    == [`0: use "Date of birth" instead of "DOB"`, `10: use "date of birth" instead of "DOB"`]
+}
+
+test "a rule about capitals accepts the preferred spelling" {
+  rule = "avoid: pension credit\nprefer: Pension Credit"
+  expect messages(rule, "Pension credit, Pension Credit, PENSION CREDIT")
+    == [`0: use "Pension Credit" instead of "Pension credit"`]
+}
+
+test "a limit may be reached but not passed" {
+  expect messages("max words: 3", "We pay you. *We* pay you now.")
+    == ["13: this sentence has 4 words, and the limit is 3"]
+  expect messages("max sentences: 2", "Go. Go.\n\nGo. Go. Go.")
+    == ["9: this paragraph has 3 sentences, and the limit is 2"]
+}
