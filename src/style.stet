@@ -24,7 +24,7 @@ pub fn Style.has_rule(self, name: Str) -> Bool {
   @wordings.any(rule => rule.name == name) or @limits.any(rule => rule.name == name)
 }
 
-pub fn is_rule_name(name: Str) -> Bool {
+fn is_rule_name(name: Str) -> Bool {
   not name.is_empty() and name.char_list().all(c => spelling.is_word_char(c) or c is '-' | '_')
 }
 

@@ -1,0 +1,45 @@
+fn exceptions_in(source: Str) -> Exceptions {
+  read(markup.read(source), style.parse("[a]\navoid: x\n[b]\nmax words: 9"))
+}
+
+fn passages(source: Str) -> List<Text> {
+  exceptions_in(source).items.map(one => "{one.rule}: {source[one.passage.start..one.passage.end]}")
+}
+
+fn mistakes(source: Str) -> List<Text> {
+  exceptions_in(source).mistakes.map(mistake => "{mistake.at}: {mistake.message}")
+}
+
+test "a passage lies between the marks that name its rule" {
+  expect passages("1<!-- style-off a: the form's title -->2\n\n3<!--style-on a-->4")
+    == ["a: 2\n\n3"]
+  expect passages("<!--style-off a-->1<!--style-off b-->2<!--style-on a-->3<!--style-on b-->")
+    == ["a: 1<!--style-off b-->2", "b: 2<!--style-on a-->3"]
+}
+
+test "other comments, and marks shown as code, aren't exceptions" {
+  expect exceptions_in("<!----> <!-- style-guide 2 --> `<!-- style-off a -->`") == Exceptions {}
+}
+
+test "an exception that isn't closed covers nothing" {
+  source = "<!--style-off a-->1<!--style-off a-->2<!--style-on a-->"
+  expect passages(source) == ["a: 2"]
+  expect mistakes(source) == [`0: there is no "style-on a" after this`]
+}
+
+test "a mistyped mark is a mistake" {
+  expect mistakes("1<!-- style-on a -->") == [`1: there is no "style-off a" before this`]
+  expect mistakes("<!--style-off c--><!--style-on c-->") == ["0: the style has no rule named c"]
+  expect mistakes(each("<!-- style-off -->", "<!-- style-off a b -->", "<!-- style-of a -->"))
+    == [`0: expected "style-off RULE: reason" or "style-on RULE"`]
+}
+
+test "an exception excuses only a breach of its rule that's wholly in its passage" {
+  exception = Exception { rule: "a", at: 0, passage: Span { start: 5, end: 9 } }
+  (rule, start, end, is_excused) =
+    each(("a", 5, 9, true), ("b", 5, 9, false), ("a", 4, 9, false), ("a", 5, 10, false))
+  breach = Breach { rule, span: Span { start, end }, message: "" }
+  exceptions = Exceptions { items: [exception] }
+  expect exceptions.excuse(breach) == is_excused
+  expect exceptions.unused([breach]).is_empty() == is_excused
+}
