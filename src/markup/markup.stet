@@ -16,7 +16,7 @@ pub data Mistake { at: Size, message: Text }
 
 pub fn Letter.text_of(self, span: Span) -> Str { @source[span.start..span.end] }
 
-const byte_order_mark = "\u{feff}"
+pub const byte_order_mark = "\u{feff}"
 
 pub fn read(source: Str) -> Letter {
   var reader = Reader { source, link_labels: link_labels(source), pieces: Pieces() }

@@ -1,0 +1,46 @@
+// Checks one letter against a style.
+import ./breaches { Breach }
+import ./exceptions { Exception }
+import ./markup/markup { Letter, Mistake }
+import ./phrases
+import ./prose
+import ./sentences
+import ./style { Style }
+
+// The label is a rule's name, or else has a space in it, which no rule's name can.
+pub data Finding { at: Size, label: Text, message: Text }
+
+pub type Checker { pub readonly house: Style, index: phrases.Index }
+
+pub fn Checker.new(take house: Style) -> Checker {
+  index = phrases.Index(house.wordings)
+  Checker { house, index }
+}
+
+// Returns the findings in no particular order.
+pub fn Checker.review(self, letter: Letter) -> List<Finding> {
+  glyphs = prose.glyphs_of(letter)
+  split = sentences.split(glyphs)
+  wordings = breaches.of_wording(@house.wordings, @index.find(glyphs), glyphs, split)
+  lengths = @house.limits.flat_map(rule => breaches.of_limit(rule, glyphs, split))
+  allowed = exceptions.read(letter, @house)
+  found = lengths + wordings.map(wording => wording.breach)
+
+  letter.mistakes.map(mistake => of_mistake("broken markup", mistake))
+    + allowed.mistakes.map(mistake => of_mistake("broken exception", mistake))
+    + allowed.unused(found).map(of_unused)
+    + found.filter(breach => not allowed.excuse(breach)).map(of_breach)
+}
+
+fn of_breach(breach: Breach) -> Finding {
+  Finding { at: breach.span.start, label: breach.rule, message: breach.message }
+}
+
+fn of_mistake(label: Str, mistake: Mistake) -> Finding {
+  Finding { at: mistake.at, label, message: mistake.message }
+}
+
+fn of_unused(exception: Exception) -> Finding {
+  message = "no finding of {exception.rule} lies inside this passage"
+  Finding { at: exception.at, label: "unused exception", message }
+}
