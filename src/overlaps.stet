@@ -1,0 +1,75 @@
+// Decides which of several overlapping matches may be fixed.
+import ./span { Span }
+
+// Match `rival` overlaps match `index`, and is longer, or is as long and comes first.
+pub spec fn beats(matches: [Span], rival: Int, index: Int) -> Bool {
+  a = matches.get(rival) else return false
+  b = matches.get(index) else return false
+  a.overlaps(b) and (a.size() > b.size() or (a.size() == b.size() and rival < index))
+}
+
+// Says of each match whether it's the longest of those that it overlaps.
+pub fn longest(matches: [Span]) -> List<Bool> {
+  require every i in 1..matches.size { matches[i - 1].start <= matches[i].start }
+  claim result.size == matches.size
+  claim every i in 0..matches.size {
+    result[i] == every rival in 0..matches.size { not beats(matches, rival, i) }
+  }
+
+  var is_longest = List.filled(matches.size, true)
+  for first in 0..matches.size {
+    invariant is_longest.size == matches.size
+    invariant every i in 0..matches.size {
+      is_longest[i] or any rival in 0..matches.size { beats(matches, rival, i) }
+    }
+
+    invariant every i in 0..matches.size {
+      every rival in 0..matches.size {
+        if beats(matches, rival, i) and min(rival, i) < first { not is_longest[i] }
+      }
+    }
+
+    var second = first + 1
+    while second < matches.size and matches[second].start < matches[first].end {
+      invariant is_longest.size == matches.size and first < second
+      invariant every i in 0..matches.size {
+        is_longest[i] or any rival in 0..matches.size { beats(matches, rival, i) }
+      }
+
+      invariant every i in 0..matches.size {
+        every rival in 0..matches.size {
+          if beats(matches, rival, i)
+              and (min(rival, i) < first or (min(rival, i) == first and max(rival, i) < second)) {
+            not is_longest[i]
+          }
+        }
+      }
+
+      if matches[first].overlaps(matches[second]) {
+        loser = if matches[second].size() > matches[first].size() { first } else { second }
+        prove beats(matches, first + second - loser, loser)
+        is_longest[loser] = false
+      }
+
+      second += 1
+    }
+  }
+
+  is_longest
+}
+
+// No word is rewritten by two fixes at once.
+pub proof fn chosen_matches_are_apart(matches: [Span], i: Size, j: Size) {
+  require every k in 1..matches.size { matches[k - 1].start <= matches[k].start }
+  require i < j < matches.size
+  claim if longest(matches)[i] and longest(matches)[j] { not matches[i].overlaps(matches[j]) }
+
+  prove if matches[i].overlaps(matches[j]) { beats(matches, i, j) or beats(matches, j, i) }
+}
+
+test "the longest wins, then the first, and a loser still beats what's shorter" {
+  spans: List<(Size, Size)> = [(0, 2), (0, 5), (5, 8), (6, 9), (10, 20), (19, 24), (23, 25)]
+  expect longest(spans.map(((start, end)) => Span { start, end }))
+    == [false, true, true, false, true, false, false]
+  expect longest([]).is_empty()
+}
