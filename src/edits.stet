@@ -1,0 +1,54 @@
+// Applies edits to a source, and keeps the rest of it byte for byte.
+import ./span { Span }
+
+pub data Edit { span: Span, text: Text }
+
+pub fn Edit.growth(self) -> Int { @text.size - @span.size() }
+
+// Where the edits move a position that none of them covers.
+pub spec fn moved(edits: [Edit], at: Int) -> Int {
+  at + edits.sum(change => if change.span.end <= at { change.growth() } else { 0 })
+}
+
+pub spec fn is_kept(source: [u8], at: Int, edits: [Edit], edited: [u8]) -> Bool {
+  edited.get(moved(edits, at)) == source.get(at)
+}
+
+pub fn apply(source: [u8], edits: [Edit]) -> List<u8> {
+  require every change in edits { change.span.end <= source.size }
+  require every i in 1..edits.size { edits[i - 1].span.end <= edits[i].span.start }
+  claim result.size == source.size + edits.sum(change => change.growth())
+  claim every at in 0..source.size {
+    is_kept(source, at, edits, result)
+      or any change in edits { change.span.start <= at < change.span.end }
+  }
+
+  var edited = List<u8>(), done: Size = 0
+  for index, change in edits {
+    invariant done == if index == 0 { 0 } else { edits[index - 1].span.end }
+    invariant every earlier in edits[..index] { earlier.span.end <= done }
+    invariant edited.size == done + edits[..index].sum(earlier => earlier.growth())
+    invariant every at in done..source.size { moved(edits[..index], at) == at + edited.size - done }
+    invariant every at in 0..done {
+      is_kept(source, at, edits[..index], edited)
+        or any earlier in edits[..index] { earlier.span.start <= at < earlier.span.end }
+    }
+
+    edited.extend(source[done..change.span.start])
+    edited.extend(change.text)
+    done = change.span.end
+  }
+
+  edited.extend(source[done..])
+  edited
+}
+
+test "edits may grow, shrink and meet" {
+  edits = [
+    Edit { span: Span { start: 0, end: 1 }, text: "xyz" },
+    Edit { span: Span { start: 2, end: 4 }, text: "-" },
+    Edit { span: Span { start: 4, end: 5 }, text: "+" },
+  ]
+  expect apply("abcdef", edits) == "xyzb-+f".bytes
+  expect apply("abcdef", []) == "abcdef".bytes
+}
