@@ -1,0 +1,111 @@
+// Works out the edit that replaces one phrase, given the markup that interrupts it.
+import ./edits { Edit }
+import ./markup/lines
+import ./markup/markup { Letter }
+import ./markup/pieces { Kind, Piece }
+import ./span { Span }
+
+// Quoted law, placeholders and link addresses.
+pub spec fn is_protected(kind: Kind) -> Bool {
+  kind is :law | :placeholder | :directive | :link_target | :wrapper | :address | :code | :comment
+}
+
+pub spec fn spares_protected(letter: Letter, change: Edit) -> Bool {
+  every piece in letter.pieces.items {
+    if is_protected(piece.kind) { not piece.span.overlaps(change.span) }
+  }
+}
+
+// Returns none if the markup in the phrase can be neither dropped nor moved out of it.
+pub fn replace_phrase(letter: Letter, phrase: Span, term: Str) -> Edit? {
+  claim if result is some(change) { spares_protected(letter, change) }
+
+  change = try draft(letter, phrase, term)
+  if letter.pieces.overlapping(change.span).all(is_rewritable) { change } else { none }
+}
+
+fn is_rewritable(piece: Piece) -> Bool {
+  piece.kind is :text | :escape | :soft_break | :hard_break | :opens(_) | :closes(_)
+}
+
+fn draft(letter: Letter, phrase: Span, term: Str) -> Edit? {
+  inside = letter.pieces.overlapping(phrase)
+  marks = try loose_marks(letter, phrase)
+  closers = typed(letter, marks.closers)
+  openers = typed(letter, marks.openers)
+  breaks = inside.filter(piece => piece.kind is :soft_break | :hard_break)
+  (words, spare_breaks) = break_at_spaces(letter, term, breaks)
+
+  // The space after the phrase can take a line break, or emphasis that can't go around the term.
+  span = Span { start: phrase.start, end: marks.end }
+  has_room = letter.source.get(span.end) == ' '
+    and (spare_breaks.is_empty() or lines.line_at(letter.source, span.end).continues_paragraph())
+  moved_breaks = spare_breaks.first_items(if has_room { 1 } else { 0 })
+  if spare_breaks[moved_breaks.size..].any(piece => piece.kind is :hard_break) { return none }
+
+  with_space = Span { start: span.start, end: span.end + 1 }
+  space = if moved_breaks.is_empty() { " " } else { typed(letter, moved_breaks) }
+  if marks.would_cross() {
+    if has_room {
+      Edit { span: with_space, text: words + closers + space + openers }
+    } else {
+      none
+    }
+  } else if moved_breaks.is_empty() {
+    Edit { span, text: openers + words + closers }
+  } else {
+    Edit { span: with_space, text: openers + words + closers + space }
+  }
+}
+
+// The emphasis marks in a phrase whose partners are outside it, read as far as `end`.
+type LooseMarks { closers: List<Piece> = [], openers: List<Piece> = [], end: Size }
+
+// One emphasis ends in the phrase and another begins, so they can't both take in the whole term.
+fn LooseMarks.would_cross(self) -> Bool { not @closers.is_empty() and not @openers.is_empty() }
+
+// Returns false if tags are closed in the wrong order.
+fn LooseMarks.add(edit self, piece: Piece) -> Bool {
+  if piece.kind is :opens(_) { @openers.push(piece) }
+  if piece.kind is :closes(emphasis) {
+    if @openers.pop() is some(opener) { return opener.kind == :opens(emphasis) }
+    @closers.push(piece)
+  }
+
+  true
+}
+
+fn loose_marks(letter: Letter, phrase: Span) -> LooseMarks? {
+  var marks = LooseMarks { end: phrase.end }
+  for piece in letter.pieces.overlapping(phrase) {
+    if not marks.add(piece) { return none }
+  }
+
+  // In "*prior* **to**", the second emphasis holds nothing but the phrase, so it goes with it.
+  for piece in letter.pieces.overlapping(Span { start: phrase.end, end: letter.source.size }) {
+    if not marks.would_cross() or piece.kind is not :closes(_) { break }
+    if not marks.add(piece) { return none }
+    marks.end = piece.span.end
+  }
+
+  marks
+}
+
+// Puts line breaks in place of the term's spaces, and also returns the breaks that are left over.
+fn break_at_spaces(letter: Letter, term: Str, breaks: [Piece]) -> (Text, List<Piece>) {
+  var text = "", used = 0
+  for c in term.chars {
+    if c == ' ' and used < breaks.size {
+      text.add(letter.text_of(breaks[used].span))
+      used += 1
+    } else {
+      text.push_char(c)
+    }
+  }
+
+  (text, copy breaks[used..])
+}
+
+fn typed(letter: Letter, run: [Piece]) -> Text {
+  run.map(piece => letter.text_of(piece.span)).join("")
+}
