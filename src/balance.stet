@@ -1,0 +1,77 @@
+// In Markdown, what a mark means depends on its neighbors, so even an edit of plain words can undo
+// emphasis or start a list. This module tries edits out, by reading the result.
+import ./edits { Edit }
+import ./markup/lines
+import ./markup/markup { Letter }
+import ./markup/pieces { Kind }
+import ./span { Span }
+
+pub fn has_same_markup(before: Letter, edited: Str) -> Bool {
+  after = markup.read(edited)
+  outline(before) == outline(after) and before.mistakes.size == after.mistakes.size
+}
+
+// Paired emphasis is left out, since a fix may move it. A mark that loses its partner shows up as a
+// stray. Bare addresses are left out since a preferred term may be one.
+fn outline(letter: Letter) -> List<(Kind, Str)> {
+  letter.pieces.items.filter_map(piece => match piece.kind {
+    :text | :escape | :soft_break | :hard_break | :opens(_) | :closes(_) | :address => none
+    else => (piece.kind, letter.text_of(piece.span))
+  })
+}
+
+// Returns the spans of the edits that must be left out for the markup to stay as it is. The edits
+// have to be in order and apart. Each block is tried alone, so a bad edit only costs a reading of
+// its own block.
+pub fn unsound(letter: Letter, proposed: [Edit]) -> Set<Span> {
+  var refused = Set<Span>(), rest = proposed
+  for block in blocks(letter) {
+    count = rest.partition_point(change => change.span.start < block.end)
+    if count > 0 {
+      refused.extend(unsound_in_block(letter, block, rest[..count]))
+    }
+
+    rest = rest[count..]
+  }
+
+  refused
+}
+
+fn blocks(letter: Letter) -> List<Span> {
+  var spans = List<Span>(), start: Size = 0
+  for piece in letter.pieces.items {
+    if piece.kind is :boundary and lines.newlines.has(letter.source[piece.span.end - 1]) {
+      spans.push(Span { start, end: piece.span.end })
+      start = piece.span.end
+    }
+  }
+
+  spans + [Span { start, end: letter.source.size }]
+}
+
+fn unsound_in_block(letter: Letter, block: Span, proposed: [Edit]) -> List<Span> {
+  excerpt = markup.read(letter.text_of(block))
+  local = proposed.map(change => {
+    span = Span { start: change.span.start - block.start, end: change.span.end - block.start }
+    Edit { ..change, span }
+  })
+
+  if is_sound(excerpt, local) { return [] }
+
+  var accepted = List<Edit>(), refused = List<Span>()
+  for index, change in local {
+    accepted.push(change)
+    if not is_sound(excerpt, accepted) {
+      _ = accepted.pop()
+      refused.push(proposed[index].span)
+    }
+  }
+
+  refused
+}
+
+fn is_sound(letter: Letter, proposed: [Edit]) -> Bool {
+  edited =
+    edits.apply(letter.source, proposed).into_text() else panic("edits keep characters whole")
+  has_same_markup(letter, edited)
+}
