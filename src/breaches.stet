@@ -15,6 +15,7 @@ pub data Wording {
   glyphs: Span,
   // The preferred term, with the capitals that suit this place.
   replacement: Text?,
+  is_safe: Bool,
 }
 
 // Returns them in the order that they start.
@@ -24,6 +25,12 @@ pub fn of_wording(
   glyphs: [Glyph],
   sentences: [Sentence],
 ) -> List<Wording> {
+  claim every wording in result {
+    if wording.is_safe {
+      any rule in rules { rule.is_safe and rule.name == wording.breach.rule }
+    }
+  }
+
   sentence_starts = Set.of(sentences.map(sentence => sentence.glyphs.start))
   matches.filter_map(found => {
     rule = rules[found.rule]
@@ -37,7 +44,7 @@ pub fn of_wording(
     advice = if replacement is some(term) { "use \"{term}\" instead of" } else { "avoid" }
     message = with_note("{advice} \"{written}\"", rule.note)
     breach = Breach { rule: rule.name, span: prose.source_span(run), message }
-    Wording { breach, glyphs: found.glyphs, replacement }
+    Wording { breach, glyphs: found.glyphs, replacement, is_safe: rule.is_safe }
   })
 }
 

@@ -37,7 +37,7 @@ test "findings are printed in order, and the letter is left alone" with scenario
       exit_code: 1,
       stdout: """
         wordy.md:1:4: hereby: avoid "hereby"
-        wordy.md:3:8: prior-to: use "before" instead of "prior to"
+        wordy.md:3:8: prior-to: use "before" instead of "prior to" [safe to fix]
 
         """,
     }

@@ -1,6 +1,7 @@
 // Writes findings as FILE:LINE:COLUMN lines, which editors can jump to.
 import printf
 import ./markup/markup
+import ./remedies { Remedy }
 import ./review { Finding }
 
 pub fn render(name: Str, source: Str, findings: [Finding]) -> Text {
@@ -9,10 +10,18 @@ pub fn render(name: Str, source: Str, findings: [Finding]) -> Text {
   for finding in findings.sorted_by(finding => finding.at) {
     position.advance(source, finding.at)
     line = "{name}:{position.line}:{position.column}: {finding.label}: {finding.message}"
-    report.add(printf.replace_control_chars(line) + "\n")
+    report.add(printf.replace_control_chars(line + describe(finding.remedy)) + "\n")
   }
 
   report
+}
+
+fn describe(remedy: Remedy) -> Text {
+  match remedy {
+    :advice => ""
+    :fix(_) => " [safe to fix]"
+    :blocked(obstacle) => " [fix by hand: {obstacle.reason}]"
+  }
 }
 
 // Columns count characters, and not bytes.

@@ -4,11 +4,12 @@ import ./exceptions { Exception }
 import ./markup/markup { Letter, Mistake }
 import ./phrases
 import ./prose
+import ./remedies { Remedy }
 import ./sentences
 import ./style { Style }
 
 // The label is a rule's name, or else has a space in it, which no rule's name can.
-pub data Finding { at: Size, label: Text, message: Text }
+pub data Finding { at: Size, label: Text, message: Text, remedy: Remedy = :advice }
 
 pub type Checker { pub readonly house: Style, index: phrases.Index }
 
@@ -17,7 +18,7 @@ pub fn Checker.new(take house: Style) -> Checker {
   Checker { house, index }
 }
 
-// Returns the findings in no particular order.
+// The findings about wording come last, in the order of the source.
 pub fn Checker.review(self, letter: Letter) -> List<Finding> {
   glyphs = prose.glyphs_of(letter)
   split = sentences.split(glyphs)
@@ -26,14 +27,23 @@ pub fn Checker.review(self, letter: Letter) -> List<Finding> {
   allowed = exceptions.read(letter, @house)
   found = lengths + wordings.map(wording => wording.breach)
 
-  letter.mistakes.map(mistake => of_mistake("broken markup", mistake))
+  var findings = letter.mistakes.map(mistake => of_mistake("broken markup", mistake))
     + allowed.mistakes.map(mistake => of_mistake("broken exception", mistake))
     + allowed.unused(found).map(of_unused)
-    + found.filter(breach => not allowed.excuse(breach)).map(of_breach)
+  for breach in lengths {
+    if not allowed.excuse(breach) { findings.push(of_breach(breach, :advice)) }
+  }
+
+  for index, remedy in remedies.plan(letter, glyphs, wordings, allowed) {
+    breach = wordings[index].breach
+    if not allowed.excuse(breach) { findings.push(of_breach(breach, remedy)) }
+  }
+
+  findings
 }
 
-fn of_breach(breach: Breach) -> Finding {
-  Finding { at: breach.span.start, label: breach.rule, message: breach.message }
+fn of_breach(breach: Breach, remedy: Remedy) -> Finding {
+  Finding { at: breach.span.start, label: breach.rule, message: breach.message, remedy }
 }
 
 fn of_mistake(label: Str, mistake: Mistake) -> Finding {

@@ -1,0 +1,85 @@
+// Decides which findings may be fixed, and why the others may not.
+import ./balance
+import ./breaches { Wording }
+import ./caution
+import ./edits { Edit }
+import ./exceptions { Exceptions }
+import ./markup/markup { Letter }
+import ./overlaps
+import ./prose { Glyph }
+import ./rewrite
+
+pub type Remedy =
+  | advice  // the style has no safe replacement
+  | fix(Edit)
+  | blocked(Obstacle)
+
+pub table Obstacle | reason: Str {
+  excused          | "an exception covers it"
+  broken_letter    | "the letter has broken markup or a broken exception"
+  overlapped       | "it overlaps a match that's at least as long"
+  enclosed         | "it's in quotation marks or brackets"
+  joined           | "it's joined to something else"
+  markup           | "replacing it would disturb the markup"
+}
+
+pub fn Remedy.change(self) -> Edit? {
+  if self is :fix(change) { change } else { none }
+}
+
+// Returns a remedy for each wording. Those under an exception have to be among them, since the
+// words that a writer chose to keep mustn't be lost to a shorter match.
+pub fn plan(
+  letter: Letter,
+  glyphs: [Glyph],
+  wordings: [Wording],
+  allowed: Exceptions,
+) -> List<Remedy> {
+  claim result.size == wordings.size
+  claim every i in 0..result.size {
+    if result[i] is :fix(change) { is_permitted(letter, wordings, allowed, i, change) }
+  }
+
+  is_longest = overlaps.longest(wordings.map(wording => wording.glyphs))
+  is_enclosed = caution.enclosed(glyphs)
+  drafts = List.filled_by(wordings.size, index => {
+    obstacle = doubt_about(wordings[index], glyphs, is_enclosed)
+    draft(letter, wordings[index], allowed, if is_longest[index] { obstacle } else { :overlapped })
+  })
+
+  unsound = balance.unsound(letter, drafts.filter_map(remedy => remedy.change()))
+  drafts.map(remedy => {
+    if remedy is :fix(change) and unsound.has(change.span) { :blocked(:markup) } else { remedy }
+  })
+}
+
+spec fn is_permitted(
+  letter: Letter,
+  wordings: [Wording],
+  allowed: Exceptions,
+  index: Int,
+  change: Edit,
+) -> Bool {
+  wording = wordings.get(index) else return false
+  spans = wordings.map(each => each.glyphs)
+  wording.is_safe
+    and rewrite.spares_protected(letter, change)
+    and letter.mistakes.is_empty()
+    and allowed.mistakes.is_empty()
+    and every exception in allowed.items { not exceptions.applies(exception, wording.breach) }
+    and every rival in 0..wordings.size { not overlaps.beats(spans, rival, index) }
+}
+
+fn doubt_about(wording: Wording, glyphs: [Glyph], is_enclosed: [Bool]) -> Obstacle? {
+  if is_enclosed[wording.glyphs.start..wording.glyphs.end].has(true) { return :enclosed }
+  if caution.is_joined(glyphs, wording.glyphs) { :joined } else { none }
+}
+
+fn draft(letter: Letter, wording: Wording, allowed: Exceptions, obstacle: Obstacle?) -> Remedy {
+  term = wording.replacement else return :advice
+  if not wording.is_safe { return :advice }
+  if allowed.excuse(wording.breach) { return :blocked(:excused) }
+  if letter.mistakes.size > 0 or allowed.mistakes.size > 0 { return :blocked(:broken_letter) }
+  if obstacle is some(reason) { return :blocked(reason) }
+  :fix(rewrite.replace_phrase(letter, wording.breach.span, term) else return :blocked(:markup))
+}

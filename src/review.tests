@@ -1,0 +1,74 @@
+const house_style = """
+  [prior-to]
+  avoid: prior to
+  prefer: before
+  safe: yes
+
+  [prior]
+  avoid: prior
+  prefer: earlier
+  safe: yes
+
+  [prior-notice]
+  avoid: prior notice
+  prefer: warning
+
+  [to-date]
+  avoid: to date
+  prefer: so far
+  safe: yes
+
+  [long]
+  max words: 6
+  """
+
+fn checker() -> Checker { Checker(style.parse(house_style)) }
+
+fn verdicts(source: Str) -> List<Text> {
+  checker().review(markup.read(source)).map(finding => match finding.remedy {
+    :advice => finding.label
+    :fix(_) => "{finding.label} fix"
+    :blocked(obstacle) => "{finding.label} {obstacle.name}"
+  })
+}
+
+fn excepted(rule: Str, passage: Str) -> Text {
+  "<!-- style-off {rule} -->{passage}<!-- style-on {rule} -->"
+}
+
+test "all overlapping matches are reported, and the longest is fixed" {
+  expect verdicts("prior to") == ["prior overlapped", "prior-to fix"]
+}
+
+test "length is what a reader sees, and markup adds none" {
+  expect verdicts("prior to <strong>date</strong>")
+    == ["prior overlapped", "prior-to fix", "to-date overlapped"]
+}
+
+test "a longest match that isn't safe, or is excused, isn't chipped away by a shorter one" {
+  expect verdicts("prior notice") == ["prior overlapped", "prior-notice"]
+  expect verdicts(excepted("prior-to", "prior to")) == ["prior overlapped"]
+}
+
+test "an exception doesn't stop another rule's fix" {
+  expect verdicts(excepted("prior", "prior to")) == ["prior-to fix"]
+  expect verdicts(excepted("long", "a prior c d e f g")) == ["prior fix"]
+}
+
+test "a phrase that's only partly in the passage isn't excused" {
+  expect verdicts("to " + excepted("to-date", "date")) == ["unused exception", "to-date markup"]
+}
+
+test "a long sentence doesn't stop the fixes in it" {
+  expect verdicts("a prior c d e f g") == ["long", "prior fix"]
+}
+
+test "doubtful places are left to the writer" {
+  expect verdicts(each(`"a prior claim"`, "[prior address]")) == ["prior enclosed"]
+  expect verdicts("prior-year") == ["prior joined"]
+}
+
+test "nothing is fixed while it's unclear what is protected" {
+  expect verdicts("prior\n\nlaw</q>") == ["broken markup", "prior broken_letter"]
+  expect verdicts("<!-- style-off prior -->prior") == ["broken exception", "prior broken_letter"]
+}
