@@ -1,6 +1,7 @@
 // The command line. Only this module touches files.
 import cli
 import io
+import ./fixing
 import ./markup/markup
 import ./report
 import ./review { Checker, Finding }
@@ -10,6 +11,7 @@ import ./style
 // there is, and with 2 if it couldn't do its work.
 data Options {
   style_file: cli.File,  // the house style
+  fix: Bool,             // rewrite the letters with the replacements that are marked as safe
   letters: List<cli.File>,
 } where letters.size > 0, "name at least one letter"
 
@@ -24,6 +26,10 @@ table Status   | exit_code: u8 {
 // A letter's text, and what was found in it.
 type Outcome { source: Text, findings: List<Finding> }
 
+type IsStyleFile {}
+
+claim never uses files except [files.read, fix_file]
+
 fn main() -> u8 {
   options = cli.read<Options>("plainletter") catch e { return cli.report(e) }
   house = style.parse(io.read_text(options.style_file.path())) catch e {
@@ -36,23 +42,52 @@ fn main() -> u8 {
   checker = Checker(house)
   var exit_code = Status.clean.exit_code
   for file in options.letters {
-    code = process(checker, file).exit_code catch e { complain(e.unquoted()) }
+    code = process(checker, options, file).exit_code catch e {
+      complain(match e {
+        io.Error(error) => error.unquoted()
+        IsStyleFile(_) => "{file.text()}: this is the style file, and not a letter"
+        fixing.Unbalanced(_) => "{file.text()}: left unchanged, as fixing it would break its markup"
+      })
+    }
+
     exit_code = max(exit_code, code)
   }
 
   exit_code
 }
 
-fn process(checker: Checker, file: cli.File) -> Status {
-  outcome = check_file(checker, file.path())
+fn process(checker: Checker, options: Options, file: cli.File) -> Status {
+  claim if not options.fix { fix_file never called }
+
+  if io.is_same_file(file.path(), options.style_file.path()) { fail IsStyleFile {} }
+  outcome = if options.fix {
+    fix_file(checker, file.path())
+  } else {
+    check_file(checker, file.path())
+  }
+
   io.write_stdout(report.render(file.text(), outcome.source, outcome.findings))
-  if outcome.findings.is_empty() { :clean } else { :has_findings }
+  if outcome.findings.all(finding => finding.remedy is :fixed) { :clean } else { :has_findings }
 }
 
 fn check_file(checker: Checker, path: Path) -> Outcome {
   source = io.read_text(path)
   findings = checker.review(markup.read(source))
   Outcome { source, findings }
+}
+
+// The file is replaced in one step, and only if something was fixed.
+fn fix_file(checker: Checker, path: Path) -> Outcome {
+  var outcome: Outcome? = none
+  io.update(path, contents => {
+    bytes = contents else fail io.error(path, :missing)
+    source = bytes.utf8() else fail io.error(path, :not_utf8)
+    fixed = fixing.fix(checker, markup.read(source))
+    outcome = Outcome { source: fixed.text, findings: fixed.findings }
+    fixed.text.into_bytes()
+  })
+
+  outcome else panic("an update that succeeds has called its function")
 }
 
 fn complain(message: Str) -> u8 {

@@ -1,5 +1,8 @@
 // These tests run the real main on a simulated machine.
-import server/scenarios { CommandResult, read_file, run_command, start_command, write_file }
+import server/scenarios {
+  CommandResult, check_all_or_nothing, check_concurrent, read_file, run_command, start_command,
+  write_file,
+}
 
 const house_style = """
   [prior-to]
@@ -72,7 +75,7 @@ test "a letter that can't be read doesn't stop the others" with scenarios {
   with_tool(() => {
     write_file("latin.md", [u8(0xa3)])
     name = each("missing.md", "latin.md")
-    ran = run_command("--style style {name} wordy.md")
+    ran = run_command("--style style {name} wordy.md" + each("", " --fix"))
     expect ran.exit_code == 2
     expect ran.stderr.starts_with("plainletter: {name}: ")
     expect ran.stdout.lines().size == 2
@@ -97,5 +100,66 @@ test "a report that's lost is a failure" with scenarios {
     running = start_command("--style style wordy.md")
     running.close_output()
     expect running.wait_for_exit(1m) == 2
+  })
+}
+
+test "--fix applies the safe replacements, and reports positions in the new text" with scenarios {
+  with_tool(() => {
+    write_file("a.md", "\u{feff}*Prior* to, prior to, hereby.\r\n")
+    expect run_command("--style style --fix a.md") == CommandResult {
+      exit_code: 1,
+      stdout: """
+        a.md:1:2: prior-to: use "Before" instead of "Prior to" [fixed]
+        a.md:1:11: prior-to: use "before" instead of "prior to" [fixed]
+        a.md:1:19: hereby: avoid "hereby"
+
+        """,
+    }
+
+    expect read_file("a.md") == "\u{feff}*Before*, before, hereby.\r\n"
+  })
+}
+
+test "--fix spares law, placeholders, addresses and exceptions" with scenarios {
+  spared = """
+    <q>prior to</q> \{\{ prior to }} [a](<prior to> "prior to")
+
+    > prior
+    to
+
+    <!-- style-off prior-to -->prior to<!-- style-on prior-to -->
+    """
+  with_tool(() => {
+    write_file("a.md", "prior to {spared} prior to")
+    expect run_command("--style style --fix a.md").exit_code == 0
+    expect read_file("a.md") == "before {spared} before"
+  })
+}
+
+test "--fix neither rewrites the style file nor creates a letter" with scenarios {
+  with_tool(() => {
+    expect run_command("--style style --fix ./style x") == CommandResult {
+      exit_code: 2,
+      stderr: """
+        plainletter: ./style: this is the style file, and not a letter
+        plainletter: x: no such file or folder
+
+        """,
+    }
+
+    expect read_file("style") == house_style and read_file("x") is none
+  })
+}
+
+test "whatever fails, a letter is the old one or the fixed one" with scenarios {
+  with_tool(() => {
+    write_file("a.md", "Reply prior to May.")
+    check_all_or_nothing("--style style --fix a.md")
+  })
+}
+
+test "two runs at once act as if one ran after the other" with scenarios {
+  with_tool(() => {
+    check_concurrent("--style style --fix wordy.md", "--style style wordy.md" + each("", " --fix"))
   })
 }

@@ -13,6 +13,7 @@ pub type Remedy =
   | advice  // the style has no safe replacement
   | fix(Edit)
   | blocked(Obstacle)
+  | fixed
 
 pub table Obstacle | reason: Str {
   excused          | "an exception covers it"

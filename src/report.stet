@@ -21,6 +21,7 @@ fn describe(remedy: Remedy) -> Text {
     :advice => ""
     :fix(_) => " [safe to fix]"
     :blocked(obstacle) => " [fix by hand: {obstacle.reason}]"
+    :fixed => " [fixed]"
   }
 }
 

@@ -5,6 +5,7 @@ import ./markup/markup { Letter, Mistake }
 import ./phrases
 import ./prose
 import ./remedies { Remedy }
+import ./rewrite
 import ./sentences
 import ./style { Style }
 
@@ -20,6 +21,16 @@ pub fn Checker.new(take house: Style) -> Checker {
 
 // The findings about wording come last, in the order of the source.
 pub fn Checker.review(self, letter: Letter) -> List<Finding> {
+  claim every finding in result {
+    if finding.remedy is :fix(change) { rewrite.spares_protected(letter, change) }
+  }
+
+  claim every finding in result {
+    if finding.remedy is :fix(_) {
+      any rule in @house.wordings { rule.is_safe and rule.name == finding.label }
+    }
+  }
+
   glyphs = prose.glyphs_of(letter)
   split = sentences.split(glyphs)
   wordings = breaches.of_wording(@house.wordings, @index.find(glyphs), glyphs, split)

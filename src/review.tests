@@ -29,6 +29,7 @@ fn verdicts(source: Str) -> List<Text> {
     :advice => finding.label
     :fix(_) => "{finding.label} fix"
     :blocked(obstacle) => "{finding.label} {obstacle.name}"
+    :fixed => panic("a review fixes nothing")
   })
 }
 

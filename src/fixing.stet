@@ -1,0 +1,47 @@
+// Applies a letter's safe replacements, in one pass.
+import ./balance
+import ./edits { Edit }
+import ./markup/markup { Letter }
+import ./review { Checker, Finding }
+import ./rewrite
+
+// The findings are those that were fixed and those that remain, with their positions in `text`.
+pub data Fixed { text: Text, changes: List<Edit>, findings: List<Finding> }
+
+// Fixes that were sound in their own blocks changed the markup of the letter as a whole.
+pub data Unbalanced {}
+
+pub fn fix(checker: Checker, letter: Letter) -> Fixed {
+  claim if succeeds { keeps_protected(letter, result) }
+  claim if succeeds { balance.has_same_markup(letter, result.text) }
+
+  findings = checker.review(letter)
+  changes = findings.filter_map(finding => finding.remedy.change())
+  text = edits.apply(letter.source, changes).into_text() else panic("edits keep characters whole")
+  if not balance.has_same_markup(letter, text) { fail Unbalanced {} }
+  remaining = checker.review(markup.read(text))
+  Fixed { text, changes, findings: as_fixed(findings) + remaining }
+}
+
+// No edit is inside a protected piece, and each of the piece's bytes is in the fixed text.
+pub spec fn keeps_protected(letter: Letter, fixed: Fixed) -> Bool {
+  every change in fixed.changes { rewrite.spares_protected(letter, change) }
+    and every piece in letter.pieces.items {
+      if rewrite.is_protected(piece.kind) {
+        every at in piece.span.start..min(piece.span.end, letter.source.size) {
+          edits.is_kept(letter.source, at, fixed.changes, fixed.text)
+        }
+      }
+    }
+}
+
+fn as_fixed(findings: [Finding]) -> List<Finding> {
+  var fixed = List<Finding>(), growth = 0
+  for finding in findings {
+    change = finding.remedy.change() else continue
+    fixed.push(Finding { ..finding, at: change.span.start + growth, remedy: :fixed })
+    growth += change.growth()
+  }
+
+  fixed
+}
