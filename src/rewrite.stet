@@ -36,26 +36,37 @@ fn draft(letter: Letter, phrase: Span, term: Str) -> Edit? {
   breaks = inside.filter(piece => piece.kind is :soft_break | :hard_break)
   (words, spare_breaks) = break_at_spaces(letter, term, breaks)
 
-  // The space after the phrase can take a line break, or emphasis that can't go around the term.
-  span = Span { start: phrase.start, end: marks.end }
-  has_room = letter.source.get(span.end) == ' '
-    and (spare_breaks.is_empty() or lines.line_at(letter.source, span.end).continues_paragraph())
-  moved_breaks = spare_breaks.first_items(if has_room { 1 } else { 0 })
-  if spare_breaks[moved_breaks.size..].any(piece => piece.kind is :hard_break) { return none }
-
-  with_space = Span { start: span.start, end: span.end + 1 }
-  space = if moved_breaks.is_empty() { " " } else { typed(letter, moved_breaks) }
-  if marks.would_cross() {
-    if has_room {
-      Edit { span: with_space, text: words + closers + space + openers }
-    } else {
-      none
+  // The gap after the phrase can take a line break, or emphasis that can't go around the term.
+  gap = gap_at(letter, marks.end)
+  can_move_break =
+    not spare_breaks.is_empty() and gap is some(space) and can_break_at(letter, space)
+  dropped_breaks = spare_breaks[if can_move_break { 1 } else { 0 }..]
+  if dropped_breaks.any(piece => piece.kind is :hard_break) { return none }
+  if not marks.would_cross() and not can_move_break {
+    return Edit {
+      span: Span { start: phrase.start, end: marks.end },
+      text: openers + words + closers,
     }
-  } else if moved_breaks.is_empty() {
-    Edit { span, text: openers + words + closers }
-  } else {
-    Edit { span: with_space, text: openers + words + closers + space }
   }
+
+  used_gap = try gap
+  spacing = letter.text_of(if can_move_break { spare_breaks[0].span } else { used_gap })
+  body = words + closers + spacing
+  text = if marks.would_cross() { body + openers } else { openers + body }
+  Edit { span: Span { start: phrase.start, end: used_gap.end }, text }
+}
+
+// Returns the spaces or the line break that start at `at`.
+fn gap_at(letter: Letter, at: Size) -> Span? {
+  piece = try letter.pieces.overlapping(Span { start: at, end: at + 1 }).first()
+  if piece.kind is :soft_break | :hard_break { return piece.span }
+  end = letter.source.skip(at, lines.blanks)
+  if end > at { Span { start: at, end } } else { none }
+}
+
+// What follows the new break mustn't look like the start of a list or another block.
+fn can_break_at(letter: Letter, gap: Span) -> Bool {
+  letter.text_of(gap) == " " and lines.line_at(letter.source, gap.end).continues_paragraph()
 }
 
 // The emphasis marks in a phrase whose partners are outside it, read as far as `end`.

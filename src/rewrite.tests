@@ -21,6 +21,7 @@ test "where two emphases meet in the phrase, the term keeps the first" {
   expect replaced("*pay prior* **to May**") == "*pay before* **May**"
   expect replaced("*prior* **to**, say") == "*before*, say"
   expect replaced("*pay prior*\n_to May_") == "*pay before*\n_May_"
+  expect replaced("*pay prior* **to\nMay**") == "*pay before*\n**May**"
   expect replaced("*pay prior* **to, say**") is none
 }
 

@@ -1,0 +1,174 @@
+// Compares whole runs with a model of SPEC.md. The model works on a list of words, from which the
+// letter is typed, so it never has to read markup.
+import ./style
+
+table Word    | text: Str {
+  prior       | "prior"
+  to          | "to"
+  date        | "date"
+  notice      | "notice"
+  other       | "café"
+  law         | "<q>prior to</q>"
+  placeholder | `{{ prior to }}`
+  link        | "[see](prior)"
+  address     | "https://a.org/prior"
+}
+
+// Phrases are drawn whole too, so that they often occur and overlap.
+type Words = one(Word) | prior_to | prior_to_date | prior_notice
+
+table Bold | opener: Str | closer: Str {
+  plain    | ""          | ""
+  stars    | "**"        | "**"
+  tag      | "<b>"       | "</b>"
+}
+
+table Italic | mark: Str {
+  plain      | ""
+  star       | "*"
+  underscore | "_"
+}
+
+// `is_excepted` puts the word in a passage where the rule prior-to is off.
+data Look { bold: Bold, italic: Italic, starts_line: Bool, is_excepted: Bool }
+
+table Rule     | phrase: Str    | term: Str | is_safe: Bool {
+  prior        | "prior"        | "earlier" | true
+  prior_to     | "prior to"     | "before"  | true
+  prior_notice | "prior notice" | "warning" | false
+  to_date      | "to date"      | "so far"  | true
+}
+
+data Hit { rule: Rule, first: Size, end: Size }
+
+fn model_checker() -> Checker {
+  Checker(
+    style.parse(
+      Rule.all
+        .map(rule => {
+          safe = if rule.is_safe { "yes" } else { "no" }
+          "[{rule.name}]\navoid: {rule.phrase}\nprefer: {rule.term}\nsafe: {safe}\n"
+        })
+        .join("")
+    )
+  )
+}
+
+fn Words.list(self) -> List<Word> {
+  match self {
+    :one(word) => [word]
+    :prior_to => [:prior, :to]
+    :prior_to_date => [:prior, :to, :date]
+    :prior_notice => [:prior, :notice]
+  }
+}
+
+const bare = Look { bold: :plain, italic: :plain, starts_line: false, is_excepted: false }
+
+// Returns the letter, and where each word starts in it.
+fn type_letter(words: [Word], looks: [Look]) -> (Text, List<Size>) {
+  var source = "Dear", starts = List<Size>()
+  for index in 0..=words.size {
+    last = looks.get(index - 1) else bare
+    next = looks.get(index) else bare
+    is_new_bold = last.bold != next.bold
+    is_new_italic = is_new_bold or last.italic != next.italic
+    if is_new_italic { source.add(last.italic.mark) }
+    if is_new_bold { source.add(last.bold.closer) }
+    if last.is_excepted != next.is_excepted {
+      source.add(" <!-- style-{if next.is_excepted { "off" } else { "on" }} prior_to -->")
+    }
+
+    source.add(if next.starts_line { "\n" } else { " " })
+    if is_new_bold { source.add(next.bold.opener) }
+    if is_new_italic { source.add(next.italic.mark) }
+    starts.push(source.size)
+    source.add(words.get(index)?.text else "Yours")
+  }
+
+  (source, starts)
+}
+
+fn hits_in(words: [Word]) -> List<Hit> {
+  var hits = List<Hit>()
+  for first in 0..words.size {
+    for end in first + 1..=words.size {
+      text = words[first..end].map(word => word.text).join(" ")
+      for rule in Rule.all {
+        if text == rule.phrase { hits.push(Hit { rule, first, end }) }
+      }
+    }
+  }
+
+  hits
+}
+
+fn Hit.rank(self) -> (Int, Int) { (@rule.phrase.size, -@first) }
+
+// Returns the text without its emphasis, and expects each mark to be closed in turn.
+fn without_emphasis(source: Str) -> Text {
+  var open = List<u8>(), words = List<Text>()
+  marks = ascii_set("*_^$")
+  for token in source.replace("<b>", "^").replace("</b>", "$").words() {
+    word = token.trim_chars(marks)
+    expect not word.is_empty()
+    start = token.skip(0, marks)
+    open.extend(token[..start])
+    for closer in token[start + word.size..].bytes {
+      expect open.pop() == if closer == '$' { '^' } else { closer }
+    }
+
+    words.push(word)
+  }
+
+  expect open.is_empty()
+  words.join(" ")
+}
+
+fn expect_model(words: [Word], looks: [Look]) {
+  (source, starts) = type_letter(words, looks)
+  hits = hits_in(words)
+  reported = hits.filter(hit => {
+    not (hit.rule is :prior_to and looks[hit.first..hit.end].all(look => look.is_excepted))
+  })
+
+  letter = markup.read(source)
+  findings = model_checker().review(letter).filter(finding => finding.label != "unused exception")
+  expect findings.map(finding => "{finding.at} {finding.label}")
+    == reported.map(hit => "{starts[hit.first]} {hit.rule.name}")
+
+  var expected = words.map(word => word.text)
+  for hit in reverse reported {
+    is_beaten = hits.any(
+      rival => rival.first < hit.end and hit.first < rival.end and rival.rank() > hit.rank()
+    )
+    has_mark_inside = looks[hit.first].is_excepted != looks[hit.end - 1].is_excepted
+    if hit.rule.is_safe and not is_beaten and not has_mark_inside {
+      expected.remove_range(hit.first, hit.end)
+      expected.insert(hit.first, hit.rule.term)
+    }
+  }
+
+  fixed = without_emphasis(fix(model_checker(), letter).text)
+  expect fixed.count("<!--") == source.count("<!--")
+  expect fixed
+      .replace(" <!-- style-off prior_to -->", "")
+      .replace(" <!-- style-on prior_to -->", "")
+    == (["Dear"] + expected + ["Yours"]).join(" ")
+}
+
+test "findings and fixes match a model of the spec" (drawn: List<Words>, palette: [Look; 7]) {
+  words = drawn.flat_map(some_words => some_words.list())
+  expect_model(words, List.filled_by(words.size, index => palette[index % palette.size]))
+}
+
+test "a phrase is fixed under every arrangement of emphasis and breaks" {
+  looks = List.filled_by(4, index => Look {
+    ..bare,
+    bold: each(Bold.plain, Bold.stars),
+    italic: each(Italic.plain, Italic.star),
+    starts_line: index >= 2 and each(false, true),
+  })
+
+  expect_model([:other, :prior, :to, :placeholder], looks)
+}
