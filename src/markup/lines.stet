@@ -2,6 +2,7 @@
 
 pub const blanks = ascii_set(" \t")
 pub const newlines = ascii_set("\r\n")
+const brackets = ascii_set("[]")
 const digits = ascii_set("0123456789")
 const rule_marks = ascii_set("-=*_")
 
@@ -11,6 +12,7 @@ pub type LineKind =
   | quote
   | fence
   | heading
+  | link_definition
   | prose
 
 pub data Line {
@@ -36,7 +38,7 @@ pub fn run_end(source: [u8], at: Size) -> Size {
   end
 }
 
-pub fn line_at(source: [u8], start: Size) -> Line {
+pub fn line_at(source: Str, start: Size) -> Line {
   end = line_end(source, start)
   var content = source.skip(start, blanks), is_list_item = false
   is_rule = is_rule_text(source[content..end])
@@ -53,7 +55,7 @@ pub fn line_at(source: [u8], start: Size) -> Line {
 pub fn Line.continues_paragraph(self) -> Bool { @kind is :prose and not @is_list_item }
 
 // Returns the end of the last line of the paragraph that `at` is in.
-pub fn paragraph_end(source: [u8], at: Size) -> Size {
+pub fn paragraph_end(source: Str, at: Size) -> Size {
   var end = line_end(source, at)
   loop {
     line = line_at(source, next_line(source, end))
@@ -62,14 +64,15 @@ pub fn paragraph_end(source: [u8], at: Size) -> Size {
   }
 }
 
-fn kind_of(content: [u8]) -> LineKind {
-  first = content.first() else return :blank
+fn kind_of(content: Str) -> LineKind {
+  first = content.bytes.first() else return :blank
   run = run_end(content, 0)
   match first {
     '>' => :quote
     '#' if run <= 6 and ends_marker(content, run) => :heading
     '~' if run >= 3 => :fence
     '`' if run >= 3 and not content[run..].has('`') => :fence
+    '[' if defined_label(content) is not none => :link_definition
     else => :prose
   }
 }
@@ -94,3 +97,25 @@ fn list_marker_size(content: [u8]) -> Size? {
 }
 
 fn ends_marker(content: [u8], at: Size) -> Bool { at == content.size or blanks.has(content[at]) }
+
+// Returns the [label] that `text` starts with, including its brackets.
+pub fn bracketed(text: Str) -> Str? {
+  inside = try text.strip_prefix("[")
+  size = try inside.find_in(brackets)
+  if size > 0 and inside[size] == ']' { text[..size + 2] } else { none }
+}
+
+// Returns the label that a line such as `[label]: address "title"` defines.
+pub fn defined_label(line: Str) -> Str? {
+  label = try bracketed(line)
+  target = try line[label.size..].strip_prefix(":")
+  (address, rest) = target.trim().cut_in(blanks)
+  title = (rest else "").trim()
+  may_have_spaces = address.starts_with("<") or address.has('{')
+  if may_have_spaces or title.is_empty() or is_link_title(title) { label } else { none }
+}
+
+pub fn is_link_title(text: [u8]) -> Bool {
+  [first, .., last] = text.trim() else return false
+  (first, last) is ('"', '"') | ('\'', '\'') | ('(', ')')
+}

@@ -1,8 +1,6 @@
 // Links. Their text is prose, and their addresses, titles and labels aren't.
 part of markup
 
-const brackets = ascii_set("[]")
-
 fn Reader.read_open_bracket(edit self) {
   @openers.brackets.push(@pieces.items.size)
   @add(:stray, @at() + 1)
@@ -24,7 +22,7 @@ fn Reader.link_target_size(edit self, text: Str) -> Size? {
     return text.size
   }
 
-  label = try bracketed(text)
+  label = try lines.bracketed(text)
   if @link_labels.has(label_key(label)) { label.size } else { none }
 }
 
@@ -47,34 +45,25 @@ fn inline_target_size(text: [u8]) -> Size? {
   none
 }
 
-// Returns the [label] that `text` starts with, including its brackets.
-fn bracketed(text: Str) -> Str? {
-  inside = try text.strip_prefix("[")
-  size = try inside.find_in(brackets)
-  if size > 0 and inside[size] == ']' { text[..size + 2] } else { none }
-}
-
 fn label_key(label: Str) -> Text { unicode.fold_simple(label.words().list().join(" ")) }
 
-// Returns the label that a line such as `[label]: address "title"` defines.
-fn defined_label(line: Str) -> Str? {
-  label = try bracketed(line)
-  target = try line[label.size..].strip_prefix(":")
-  (address, rest) = target.trim().cut_in(blanks)
-  title = (rest else "").trim()
-  may_have_spaces = address.starts_with("<") or address.has('{')
-  if may_have_spaces or title.is_empty() or title[0] is '"' | '\'' | '(' { label } else { none }
-}
-
 fn link_labels(source: Str) -> Set<Text> {
-  Set.of(source.split_in(newlines).filter_map(line => label_key(try defined_label(line.trim()))))
+  Set.of(
+    source.split_in(newlines).filter_map(line => label_key(try lines.defined_label(line.trim())))
+  )
 }
 
-fn Reader.read_link_definition(edit self, line: Line) {
-  is_address_below = @source[line.content..line.end].trim_end().ends_with("]:")
-  below = lines.line_at(@source, line.next)
-  @add(
-    :link_target,
-    if is_address_below and below.continues_paragraph() { below.end } else { line.end },
-  )
+// The address and the title may each be on a line of their own.
+fn Reader.read_link_definition(edit self, first: Line) {
+  var last = first, below = lines.line_at(@source, first.next)
+  if @source[first.content..first.end].trim_end().ends_with("]:") and below.continues_paragraph() {
+    last = below
+    below = lines.line_at(@source, last.next)
+  }
+
+  if below.continues_paragraph() and lines.is_link_title(@source[below.content..below.end]) {
+    last = below
+  }
+
+  @add(:link_target, last.end)
 }

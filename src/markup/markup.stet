@@ -69,8 +69,7 @@ fn Reader.read_block(edit self) {
     :quote => @read_block_quote()
     :fence => @read_fence(line)
     :heading => @read_inline(line.end)
-    :prose if defined_label(@source[line.content..line.end]) is not none =>
-      @read_link_definition(line)
+    :link_definition => @read_link_definition(line)
     :prose => @read_inline(lines.paragraph_end(@source, @at()))
   }
 

@@ -89,6 +89,11 @@ test "a reference is a link only if its label is defined" {
   expect labeled("[Name]: please reply") == "stray([)Namestray(]): please reply"
 }
 
+test "a definition needs no blank line before it, and its title may be below it" {
+  expect labeled("<!-- a -->\n[b]: x\n  (y)\nc")
+    == "comment(<!-- a -->)boundary(\n)link_target([b]: x\n  (y))boundary(\n)c"
+}
+
 test "a bare address ends before the punctuation after it" {
   address = each(
     "https://example.org/a_b?c=d&e=f#g",
