@@ -2,6 +2,7 @@
 part of markup
 
 const may_start_markup = ascii_set("\r\n\\&*_~<|`[]\{}")
+const may_precede_string = ascii_set(" \t\r\n\{([,:=")
 const braces_and_spaces = ascii_set("\{} ")
 const escapable = ascii_set_where(c => c is '!'..='/' | ':'..='@' | '['..='`' | '{'..='~')
 
@@ -24,7 +25,7 @@ fn Reader.read_piece(edit self, end: Size) {
     '&' => @read_entity()
     '*' | '_' | '~' => @read_emphasis()
     '<' => @read_angle_bracket(end)
-    '>' if @is_first_on_printed_line() => @read_block_quote()
+    '>' if not @is_in_table_row and @is_first_on_printed_line() => @read_block_quote()
     '`' => @read_code_span(end)
     '[' => @read_open_bracket()
     ']' => @read_close_bracket(end)
@@ -111,8 +112,18 @@ fn Reader.read_code_span(edit self, end: Size) {
 
 // Counting braces covers {name}, {{ name }} and {% logic %} alike.
 fn Reader.read_placeholder(edit self, end: Size) {
-  var depth = 0
+  var depth = 0, open_quote: u8? = none
   for at in @at()..end {
+    // A brace in a string doesn't count.
+    if open_quote is some(quote) {
+      if @source[at] == quote and @source[at - 1] != '\\' { open_quote = none }
+      continue
+    }
+
+    if @source[at] is '"' | '\'' and may_precede_string.has(@source[at - 1]) {
+      open_quote = @source[at]
+    }
+
     if @source[at] == '{' { depth += 1 }
     if @source[at] == '}' { depth -= 1 }
     if depth == 0 {

@@ -63,6 +63,15 @@ test "anything in braces is a placeholder or template logic" {
   expect labeled("a {logic} b") == "a directive({logic}) b"
 }
 
+test "a brace in a string doesn't end a placeholder" {
+  value = each(`{{ a | default: "}} b {{" }}`, `{{ f('\'}') }}`, `{partner's name}`)
+  expect labeled("{value} c") == "placeholder({value}) c"
+}
+
+test "a > in a table's cell is a comparison" {
+  expect labeled("| > 16 hours") == "boundary(|) > 16 hours"
+}
+
 test "a block quote may follow logic on its line" {
   expect labeled(`{% if a %} > b`) == `directive({% if a %}) law(> b)`
   expect labeled(`{{ a }} > b`) == `placeholder({{ a }}) > b`
