@@ -77,7 +77,7 @@ fn Index.starting_at(self, glyphs: [Glyph], start: Size) -> List<(Entry, Span)> 
     entries = @entries.get(node) else continue
     if splits_word(glyphs, end) and not is_possessive(glyphs, end) { continue }
     for entry in entries {
-      if has_capitals_of(glyphs[start..end], entry.phrase) {
+      if entry.is_preferred or has_capitals_of(glyphs[start..end], entry.phrase) {
         found.push((entry, Span { start, end }))
       }
     }

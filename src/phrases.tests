@@ -54,4 +54,5 @@ test "overlapping matches are all found" {
 test "a phrase inside its own rule's preferred term isn't a match" {
   rule = "avoid: allowance\navoid: carer\nprefer: Carer Allowance"
   expect matched(rule, "Carer *Allowance* or allowance") == ["allowance"]
+  expect matched(rule, "carer allowance").is_empty()
 }
