@@ -84,6 +84,7 @@ fn parse_mark(comment: Str) -> Mark? {
   (command, _reason) = comment.trim_prefix("<!--").trim_suffix("-->").cut(':')
   words = command.words().list()
   verb = (try words.first()).lower_ascii()
+  if verb == "style" and words.get(1) is some("off" | "on") { return :malformed }
   if not verb.starts_with("style-o") { return none }
   [_, rule] = words else return :malformed
   match verb {

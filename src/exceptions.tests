@@ -30,8 +30,14 @@ test "an exception that isn't closed covers nothing" {
 test "a mistyped mark is a mistake" {
   expect mistakes("1<!-- style-on a -->") == [`1: there is no "style-off a" before this`]
   expect mistakes("<!--style-off c--><!--style-on c-->") == ["0: the style has no rule named c"]
-  expect mistakes(each("<!-- style-off -->", "<!-- style-off a b -->", "<!-- style-of a -->"))
-    == [`0: expected "style-off RULE: reason" or "style-on RULE"`]
+  expect mistakes(
+    each(
+      "<!-- style-off -->",
+      "<!-- style-off a b -->",
+      "<!-- style-of a -->",
+      "<!-- style off a -->",
+    )
+  ) == [`0: expected "style-off RULE: reason" or "style-on RULE"`]
 }
 
 test "an exception excuses only a breach of its rule that's wholly in its passage" {
