@@ -56,18 +56,23 @@ fn unsound_in_block(letter: Letter, block: Span, proposed: [Edit]) -> List<Span>
     Edit { ..change, span }
   })
 
-  if is_sound(excerpt, local) { return [] }
+  var accepted = List<Edit>()
+  accept_sound(excerpt, local, edit accepted)
+  starts = Set.of(accepted.map(change => change.span.start + block.start))
+  proposed.map(change => change.span).filter(span => not starts.has(span.start))
+}
 
-  var accepted = List<Edit>(), refused = List<Span>()
-  for index, change in local {
-    accepted.push(change)
-    if not is_sound(excerpt, accepted) {
-      _ = accepted.pop()
-      refused.push(proposed[index].span)
-    }
-  }
+// Halving the edits finds a bad one in a few readings, however many good ones there are.
+fn accept_sound(letter: Letter, proposed: [Edit], edit accepted: List<Edit>) {
+  count = accepted.size
+  accepted.extend(proposed)
+  if is_sound(letter, accepted) { return }
+  accepted.truncate(count)
+  if proposed.size <= 1 { return }
 
-  refused
+  half = proposed.size / 2
+  accept_sound(letter, proposed[..half], edit accepted)
+  accept_sound(letter, proposed[half..], edit accepted)
 }
 
 fn is_sound(letter: Letter, proposed: [Edit]) -> Bool {
