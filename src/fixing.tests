@@ -172,3 +172,21 @@ test "a phrase is fixed under every arrangement of emphasis and breaks" {
 
   expect_model([:other, :prior, :to, :placeholder], looks)
 }
+
+// Parted by commas.
+const fragments =
+  "prior,to,date, prior , to , prior to ,é, , ,\n,\r\n,  \n,\n\n,*,**,_,<b>,</b>,<br>,"
+    + `<q>to date</q>,{prior},{% a %},[,](prior),]:,> ,- ,|,<!-- -->,&nbsp;,\,",(,),.,<,>,---`
+
+fn protected_texts(source: Str) -> List<Text> {
+  letter = markup.read(source)
+  letter.pieces.items
+    .filter(piece => piece.kind is :law | :placeholder | :directive | :link_target | :address)
+    .map(piece => "{letter.text_of(piece.span)}")
+}
+
+test "any jumble of markup can be fixed, and what's protected stays so" (picks: List<u8>) {
+  choices = fragments.split_text(",")
+  source = picks.map(pick => choices[Int(pick) % choices.size]).join("")
+  expect protected_texts(fix(model_checker(), markup.read(source)).text) == protected_texts(source)
+}

@@ -90,9 +90,10 @@ fn Reader.read_backslash(edit self, end: Size) {
 
 fn Reader.read_entity(edit self) {
   next = @at() + 1
-  if html.parse_reference(@source[next..], false) is some((_, size))
+  if html.parse_reference(@source[next..], false) is some((text, size))
       and @source[next + size - 1] == ';' {
-    return @add(:escape, next + size)
+    // A few entities stand for two characters, and a fix couldn't replace just one of them.
+    return @add(if text.char_count() == 1 { :escape } else { :code }, next + size)
   }
 
   @add(:text, next)

@@ -65,7 +65,7 @@ pub fn paragraph_end(source: Str, at: Size) -> Size {
 }
 
 fn kind_of(content: Str) -> LineKind {
-  first = content.bytes.first() else return :blank
+  first = content.get(0) else return :blank
   run = run_end(content, 0)
   match first {
     '>' => :quote

@@ -41,6 +41,7 @@ test "a mark with no partner in its paragraph is printed" {
 
 test "escapes and entities aren't markup" {
   expect labeled(`\*a\* &nbsp; R&D &copy`) == `escape(\*)aescape(\*) escape(&nbsp;) R&D &copy`
+  expect labeled("&fjlig;") == "code(&fjlig;)"
 }
 
 test "a block quote is law, to the end of its paragraph" {
