@@ -28,3 +28,20 @@ expect_text err 'no such file or folder'
 
 expect_exit 0 "$PROGRAM" --help
 expect_text out usage
+
+# The example in README.md, fixed through a symbolic link.
+examples=$(dirname "$0")/../examples
+mkdir letters
+cp "$examples/award.md" letters/award.md
+chmod 640 letters/award.md
+ln -s letters/award.md link.md
+expect_exit 1 "$PROGRAM" --style "$examples/house.style" link.md
+expect_text out 'link.md:3:58: prior-to: use "before" instead of "prior to" [safe to fix]'
+cmp "$examples/award.md" letters/award.md
+
+expect_exit 1 "$PROGRAM" --style "$examples/house.style" --fix link.md
+sed -e '3s/UC/Universal Credit/' -e '3s/prior/before/' -e '4s/^to //' -e '9s/in \*order\* to/to/' \
+  "$examples/award.md" > expected
+diff expected letters/award.md
+test -L link.md
+ls -l letters/award.md | grep -q '^-rw-r-----'

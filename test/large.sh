@@ -1,0 +1,28 @@
+#!/bin/sh
+# Fixes letters far larger than real ones, against a style of 5,000 rules.
+set -eu
+
+repeat() { awk -v count="$1" -v text="$2" 'BEGIN { while (count-- > 0) printf "%s", text }'; }
+
+# Fixes a letter made of $1 copies of $2, and expects as many copies of $3.
+expect_fixed() {
+  repeat "$1" "$2" > letter.md
+  repeat "$1" "$3" > expected
+  "$PROGRAM" --style style --fix letter.md > out
+  cmp expected letter.md
+}
+
+awk 'BEGIN { for (n = 1; n < 5000; n++) printf "[r%d]\navoid: pay term%d\n", n, n }' > style
+printf '[prior-to]\navoid: prior to\nprefer: before\nsafe: yes\n' >> style
+
+# Many paragraphs, and then one endless line.
+expect_fixed 100000 'Pay *prior*\nto {{ date }}.\n\n> prior to\n\n' 'Pay *before*\n{{ date }}.\n\n> prior to\n\n'
+expect_fixed 100000 'pay *prior* to May ' 'pay *before* May '
+
+exception='<!-- style-off prior-to -->prior to<!-- style-on prior-to -->'
+expect_fixed 2000 "$exception prior to\n\n" "$exception before\n\n"
+
+# Marks that never pair, which could make a reader quadratic.
+for unpaired in 'a* _b ' '[' '<x ' 'a_'; do
+  expect_fixed 200000 "$unpaired" "$unpaired"
+done
