@@ -15,3 +15,21 @@ SPEC.md is a short brief, so these were decided here. Where there was doubt, the
 4. A fix never breaks my markup, and a crash never leaves me half a letter.
 5. An exception covers only its named rule and passage, and I'm told of any that isn't used.
 6. A discouraged phrase is found even if emphasis or a line break interrupts it, and is reported at the line and column where I typed it.
+
+## Other rules that a user would notice
+- A match's length is the characters that a reader sees. Of two as long, the earlier wins, and then the rule that's first in the style.
+- `--fix` makes one pass, and reports positions in the rewritten letter. A finding that a fix creates or frees waits for the next run.
+- Lines and columns count from 1, and columns count characters.
+- Broken markup, such as an unclosed `<q>` or brace, is reported, and stops all fixes in that letter.
+- A block quote runs on to the end of its paragraph, even on lines with no `>`. Indented text is ordinary prose.
+- A phrase doesn't match across paragraphs, list items, table cells, placeholders or law.
+- Curly and straight apostrophes match each other, as do all kinds of space.
+- A phrase isn't reported where it's part of its own rule's preferred term.
+- A phrase that's joined to something, as in "re-commence" or "claimant's", or that has a comment or the edge of a link in it, is reported but not fixed.
+- A replacement takes the writer's initial capital or all capitals.
+- Emphasis that reaches an edge of a replaced phrase takes in the whole replacement, and emphasis in its middle is dropped. If two emphases meet in it, the replacement gets the first.
+- A line break in a replaced phrase moves to a space in the replacement or just after it. With no such space, a plain newline is dropped, and a forced break stops the fix.
+- A placeholder or an address counts as one word. Law and template logic count as none.
+- A heading, list item or table cell ends a sentence, and counts as a paragraph. A full stop doesn't end one before a small letter, or after a common English abbreviation.
+- A style is refused if it has no rules, lists a phrase twice, or has markup characters in a phrase. A replacement can't be empty.
+- A letter that can't be read doesn't stop the others. The style file is refused as a letter.
