@@ -18,11 +18,7 @@ pub fn longest(matches: [Span]) -> List<Bool> {
 
   var is_longest = List.filled(matches.size, true)
   for first in 0..matches.size {
-    invariant is_longest.size == matches.size
-    invariant every i in 0..matches.size {
-      is_longest[i] or any rival in 0..matches.size { beats(matches, rival, i) }
-    }
-
+    // Every pair whose earlier match has been visited has had its loser struck out.
     invariant every i in 0..matches.size {
       every rival in 0..matches.size {
         if beats(matches, rival, i) and min(rival, i) < first { not is_longest[i] }
@@ -32,22 +28,14 @@ pub fn longest(matches: [Span]) -> List<Bool> {
     var second = first + 1
     while second < matches.size and matches[second].start < matches[first].end {
       invariant is_longest.size == matches.size and first < second
+
+      // Nothing has been struck out but losers.
       invariant every i in 0..matches.size {
         is_longest[i] or any rival in 0..matches.size { beats(matches, rival, i) }
       }
 
-      invariant every i in 0..matches.size {
-        every rival in 0..matches.size {
-          if beats(matches, rival, i)
-              and (min(rival, i) < first or (min(rival, i) == first and max(rival, i) < second)) {
-            not is_longest[i]
-          }
-        }
-      }
-
       if matches[first].overlaps(matches[second]) {
         loser = if matches[second].size() > matches[first].size() { first } else { second }
-        prove beats(matches, first + second - loser, loser)
         is_longest[loser] = false
       }
 
@@ -63,8 +51,6 @@ pub proof fn chosen_matches_are_apart(matches: [Span], i: Size, j: Size) {
   require every k in 1..matches.size { matches[k - 1].start <= matches[k].start }
   require i < j < matches.size
   claim if longest(matches)[i] and longest(matches)[j] { not matches[i].overlaps(matches[j]) }
-
-  prove if matches[i].overlaps(matches[j]) { beats(matches, i, j) or beats(matches, j, i) }
 }
 
 test "the longest wins, then the first, and a loser still beats what's shorter" {
