@@ -28,6 +28,8 @@ type Outcome { source: Text, findings: List<Finding> }
 
 type IsStyleFile {}
 
+// Every write goes through both of these, so `process`'s own claim covers the whole program.
+claim never uses files except [files.read, process]
 claim never uses files except [files.read, fix_file]
 
 fn main() -> u8 {
