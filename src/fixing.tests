@@ -190,3 +190,77 @@ test "any jumble of markup can be fixed, and what's protected stays so" (picks: 
   source = picks.map(pick => choices[Int(pick) % choices.size]).join("")
   expect protected_texts(fix(model_checker(), markup.read(source)).text) == protected_texts(source)
 }
+
+table Mark    | text: Str {
+  full_stop   | "."
+  exclamation | "!"
+  question    | "?"
+}
+
+// What's typed around a word and its mark.
+table Wrapping | opener: Str | closer: Str {
+  bare         | ""          | ""
+  emphasis     | "**"        | "**"
+  tag          | "<i>"       | "</i>"
+  brackets     | "("         | ")"
+  link         | "["         | "](x)"
+  comment      | ""          | "<!-- x -->"
+  logic        | `{% if %}`  | `{% end %}`
+  several      | "(*"        | "*<!-- x -->)"
+}
+
+// What follows a mark, and whether the mark then ends a sentence.
+table Sequel  | text: Str   | is_new_sentence: Bool {
+  capital     | " We"       | true
+  next_line   | "\nWe"      | true
+  dash        | "—We"       | true
+  amount      | " £2"       | true
+  placeholder | ` {{ we }}` | true
+  paragraph   | "\n\nwe"    | true
+  heading     | "\n# we"    | true
+  list_item   | "\n- we"    | true
+  table_cell  | " | we"     | true
+  small       | " we"       | false
+  comma       | ", We"      | false
+  second_mark | ". We"      | false
+}
+
+data Passage { mark: Mark, wrapping: Wrapping, sequel: Sequel }
+
+fn Passage.ending(self) -> Text { "{@mark.text}{@wrapping.closer}{@sequel.text} pay " }
+
+fn Passage.typed(self, phrase: Str) -> Text {
+  "{@wrapping.opener}{phrase}{@wrapping.closer}{@sequel.text} pay "
+}
+
+// Fixes a letter in which each passage has "bills" before its mark, and returns the new passages.
+fn fix_passages(passages: [Passage], avoided: [Text], term: Str) -> List<Text> {
+  settings = avoided.map(phrase => "avoid: {phrase}\n").join("")
+  checker = Checker(style.parse("[bills]\n{settings}prefer: {term}\nsafe: yes"))
+  source = passages.map(passage => "send " + passage.typed("bills{passage.mark.text}")).join("")
+  fix(checker, markup.read(source)).text.split_text("send ")[1..].map(text => "{text}")
+}
+
+test "whatever the phrase and the term, each sentence keeps its mark" (passages: List<Passage>) {
+  rest = each("", ")", " we", ") we", "—we", " £2")
+  avoided = Mark.all.map(mark => "bills{mark.text}{rest}")
+  fixed = fix_passages(passages, avoided, each("papers", "papers.", "papers?", "p. and q"))
+  for index, passage in passages {
+    // A bracket that's part of the phrase may go with it.
+    if passage.sequel.is_new_sentence {
+      expect fixed[index].replace(")", "").ends_with(passage.ending().replace(")", ""))
+    }
+  }
+}
+
+test "a phrase is fixed unless its sentence would lose its mark" (
+  passages: List<Passage>,
+  term_mark: Mark?,
+) {
+  term = "papers{term_mark?.text else ""}"
+  expect fix_passages(passages, Mark.all.map(mark => "bills{mark.text}"), term)
+    == passages.map(passage => {
+      is_left = passage.sequel.is_new_sentence and term_mark != passage.mark
+      passage.typed(if is_left { "bills{passage.mark.text}" } else { term })
+    })
+}
