@@ -15,6 +15,7 @@ SPEC.md is a short brief, so these were decided here. Where there was doubt, the
 4. A fix never breaks my markup, and a crash never leaves me half a letter.
 5. An exception covers only its named rule and passage, and I'm told of any that isn't used.
 6. A discouraged phrase is found even if emphasis or a line break interrupts it, and is reported at the line and column where I typed it.
+7. A fix never takes away the mark that ends one of my sentences.
 
 ## Other rules that a user would notice
 - A match's length is the characters that a reader sees. Of two as long, the earlier wins, and then the rule that's first in the style.
@@ -31,5 +32,7 @@ SPEC.md is a short brief, so these were decided here. Where there was doubt, the
 - A line break in a replaced phrase moves to a space in the replacement or just after it. With no such space, a plain newline is dropped, and a forced break stops the fix.
 - A placeholder or an address counts as one word. Law and template logic count as none.
 - A heading, list item or table cell ends a sentence, and counts as a paragraph. A full stop doesn't end one before a small letter, or after a common English abbreviation.
+- Template logic after a `.`, `!` or `?` counts as a space, so the mark can still be last in its paragraph. If only law or a lone symbol follows, the dot of "etc." still ends the sentence, and that of "e.g." doesn't.
+- Closing brackets and quotation marks are ignored in asking whether a phrase and its term end with the same mark.
 - A style is refused if it has no rules, lists a phrase twice, or has markup characters in a phrase. A replacement can't be empty.
 - A letter that can't be read doesn't stop the others. The style file is refused as a letter.

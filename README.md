@@ -63,6 +63,14 @@ A letter is UTF-8 Markdown, and may have simple HTML tags.
 
 When a safe replacement can't be made in some place, its finding says `[fix by hand: …]`, with the reason.
 
+### The end of a sentence
+
+A safe replacement isn't made if it would remove a `.`, `!` or `?` that ends a sentence. Its finding says `[fix by hand: its punctuation may end the sentence]`, with or without `--fix`. Any other reason is given instead, except for disturbing the markup.
+
+A mark ends a sentence where a new one begins after it, as sentences are counted for the limits, or where it's last in its paragraph, heading, list item or table cell. Emphasis, comments, closing brackets and closing quotation marks after it make no difference. So "£9,000 p.a. Send" is left for you, while "etc., and", "etc. to us", "(bills etc.). We" and "e.g. Housing Benefit" are fixed. A phrase's last mark isn't removed if the preferred term ends with the same mark, so that's fixed too.
+
+**The checker can only guess where a sentence ends.** It leaves "incl. VAT" for you, though no sentence ends there. And within a paragraph it misses an end before a small letter, or after an abbreviation that it knows, as in "Ask the dept. We can help", so a fix there does take the dot away.
+
 ## Exceptions
 
 Two comments suspend one rule for the passage between them, which may be a word or many paragraphs. The reason is optional.

@@ -3,7 +3,7 @@ import ./markup/markup
 fn messages(rule: Str, source: Str) -> List<Text> {
   house = style.parse("[rule]\n{rule}")
   glyphs = prose.glyphs_of(markup.read(source))
-  split = sentences.split(glyphs)
+  split = sentences.split(glyphs).sentences
   wordings = of_wording(house.wordings, phrases.Index(house.wordings).find(glyphs), glyphs, split)
   lengths = house.limits.flat_map(limit => of_limit(limit, glyphs, split))
   (wordings.map(wording => wording.breach) + lengths).map(

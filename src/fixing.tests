@@ -227,6 +227,11 @@ table Sequel  | text: Str   | is_new_sentence: Bool {
 
 data Passage { mark: Mark, wrapping: Wrapping, sequel: Sequel }
 
+// Logic parts words as a space does, so punctuation beyond it doesn't hide the mark.
+fn Passage.ends_sentence(self) -> Bool {
+  @sequel.is_new_sentence or (@wrapping is :logic and @sequel is :comma | :second_mark)
+}
+
 fn Passage.ending(self) -> Text { "{@mark.text}{@wrapping.closer}{@sequel.text} pay " }
 
 fn Passage.typed(self, phrase: Str) -> Text {
@@ -247,7 +252,7 @@ test "whatever the phrase and the term, each sentence keeps its mark" (passages:
   fixed = fix_passages(passages, avoided, each("papers", "papers.", "papers?", "p. and q"))
   for index, passage in passages {
     // A bracket that's part of the phrase may go with it.
-    if passage.sequel.is_new_sentence {
+    if passage.ends_sentence() {
       expect fixed[index].replace(")", "").ends_with(passage.ending().replace(")", ""))
     }
   }
@@ -260,7 +265,7 @@ test "a phrase is fixed unless its sentence would lose its mark" (
   term = "papers{term_mark?.text else ""}"
   expect fix_passages(passages, Mark.all.map(mark => "bills{mark.text}"), term)
     == passages.map(passage => {
-      is_left = passage.sequel.is_new_sentence and term_mark != passage.mark
+      is_left = passage.ends_sentence() and term_mark != passage.mark
       passage.typed(if is_left { "bills{passage.mark.text}" } else { term })
     })
 }

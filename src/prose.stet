@@ -8,7 +8,8 @@ import ./spelling
 pub type Face =
   | char(Char)  // any run of spaces and line breaks is one ' '
   | value       // a placeholder, an address or code, which stands for one word
-  | gap         // law or template logic, which isn't the writer's wording
+  | logic       // template logic, which prints nothing
+  | gap         // law, which isn't the writer's wording
   | final_gap   // law that ends the sentence around it
   | boundary
 
@@ -16,7 +17,10 @@ pub data Glyph { face: Face, span: Span }
 
 pub fn Face.is_word_char(self) -> Bool { self is :char(c) and spelling.is_word_char(c) }
 pub fn Face.is_wordlike(self) -> Bool { self is :value or @is_word_char() }
-pub fn Face.is_spacelike(self) -> Bool { self is :char(' ') | :gap | :final_gap | :boundary }
+
+pub fn Face.is_spacelike(self) -> Bool {
+  self is :char(' ') | :logic | :gap | :final_gap | :boundary
+}
 
 // The letter has a boundary beyond each end.
 pub fn face_at(glyphs: [Glyph], index: Int) -> Face { glyphs.get(index)?.face else :boundary }
@@ -33,7 +37,7 @@ pub fn text_of(run: [Glyph]) -> Text {
   for glyph in run {
     text.push_char(match glyph.face {
       :char(c) => c
-      :value | :gap | :final_gap => '…'
+      :value | :logic | :gap | :final_gap => '…'
       :boundary => '\n'
     })
   }
@@ -56,7 +60,8 @@ pub fn glyphs_of(letter: Letter) -> List<Glyph> {
       :boundary => glyphs.push(Glyph { face: :boundary, span: piece.span })
       :placeholder | :address | :code => glyphs.push(Glyph { face: :value, span: piece.span })
       :law if ends_sentence(text) => glyphs.push(Glyph { face: :final_gap, span: piece.span })
-      :law | :directive => glyphs.push(Glyph { face: :gap, span: piece.span })
+      :law => glyphs.push(Glyph { face: :gap, span: piece.span })
+      :directive => glyphs.push(Glyph { face: :logic, span: piece.span })
     }
   }
 

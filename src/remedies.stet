@@ -8,6 +8,7 @@ import ./markup/markup { Letter }
 import ./overlaps
 import ./prose { Glyph }
 import ./rewrite
+import ./sentences
 
 pub type Remedy =
   | advice  // the style has no safe replacement
@@ -21,6 +22,7 @@ pub table Obstacle | reason: Str {
   overlapped       | "it overlaps a match that's at least as long"
   enclosed         | "it's in quotation marks or brackets"
   joined           | "it's joined to something else"
+  sentence_end     | "its punctuation may end the sentence"
   markup           | "replacing it would disturb the markup"
 }
 
@@ -33,6 +35,7 @@ pub fn Remedy.change(self) -> Edit? {
 pub fn plan(
   letter: Letter,
   glyphs: [Glyph],
+  end_marks: Set<Size>,
   wordings: [Wording],
   allowed: Exceptions,
 ) -> List<Remedy> {
@@ -44,7 +47,7 @@ pub fn plan(
   is_longest = overlaps.longest(wordings.map(wording => wording.glyphs))
   is_enclosed = caution.enclosed(glyphs)
   drafts = List.filled_by(wordings.size, index => {
-    obstacle = doubt_about(wordings[index], glyphs, is_enclosed)
+    obstacle = doubt_about(wordings[index], glyphs, is_enclosed, end_marks)
     draft(letter, wordings[index], allowed, if is_longest[index] { obstacle } else { :overlapped })
   })
 
@@ -71,9 +74,26 @@ spec fn is_permitted(
     and every rival in 0..wordings.size { not overlaps.beats(spans, rival, index) }
 }
 
-fn doubt_about(wording: Wording, glyphs: [Glyph], is_enclosed: [Bool]) -> Obstacle? {
+fn doubt_about(
+  wording: Wording,
+  glyphs: [Glyph],
+  is_enclosed: [Bool],
+  end_marks: Set<Size>,
+) -> Obstacle? {
   if is_enclosed[wording.glyphs.start..wording.glyphs.end].has(true) { return :enclosed }
-  if caution.is_joined(glyphs, wording.glyphs) { :joined } else { none }
+  if caution.is_joined(glyphs, wording.glyphs) { return :joined }
+  for at in wording.glyphs.start..wording.glyphs.end {
+    if end_marks.has(at) and not restores_mark(wording, glyphs, at) { return :sentence_end }
+  }
+
+  none
+}
+
+// Says whether the phrase ends with the mark at this index, and its replacement with the same one.
+fn restores_mark(wording: Wording, glyphs: [Glyph], at: Size) -> Bool {
+  term = wording.replacement else return false
+  last = term.char_list().last_where(c => not sentences.may_trail_mark(c)) else return false
+  glyphs[at].face == :char(last) and sentences.find_final_mark(glyphs[..wording.glyphs.end]) == at
 }
 
 fn draft(letter: Letter, wording: Wording, allowed: Exceptions, obstacle: Obstacle?) -> Remedy {

@@ -33,8 +33,8 @@ pub fn Checker.review(self, letter: Letter) -> List<Finding> {
 
   glyphs = prose.glyphs_of(letter)
   split = sentences.split(glyphs)
-  wordings = breaches.of_wording(@house.wordings, @index.find(glyphs), glyphs, split)
-  lengths = @house.limits.flat_map(rule => breaches.of_limit(rule, glyphs, split))
+  wordings = breaches.of_wording(@house.wordings, @index.find(glyphs), glyphs, split.sentences)
+  lengths = @house.limits.flat_map(rule => breaches.of_limit(rule, glyphs, split.sentences))
   allowed = exceptions.read(letter, @house)
   found = lengths + wordings.map(wording => wording.breach)
 
@@ -45,7 +45,7 @@ pub fn Checker.review(self, letter: Letter) -> List<Finding> {
     if not allowed.excuse(breach) { findings.push(of_breach(breach, :advice)) }
   }
 
-  for index, remedy in remedies.plan(letter, glyphs, wordings, allowed) {
+  for index, remedy in remedies.plan(letter, glyphs, split.end_marks, wordings, allowed) {
     breach = wordings[index].breach
     if not allowed.excuse(breach) { findings.push(of_breach(breach, remedy)) }
   }

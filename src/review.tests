@@ -18,6 +18,18 @@ const house_style = """
   prefer: so far
   safe: yes
 
+  [etc]
+  avoid: etc.
+  avoid: and the like.
+  prefer: more
+  safe: yes
+
+  [over]
+  avoid: (see over.)
+  avoid: see over. Thanks.
+  prefer: (turn over.)
+  safe: yes
+
   [long]
   max words: 6
   """
@@ -72,4 +84,17 @@ test "doubtful places are left to the writer" {
 test "nothing is fixed while it's unclear what is protected" {
   expect verdicts("prior\n\nlaw</q>") == ["broken markup", "prior broken_letter"]
   expect verdicts("<!-- style-off prior -->prior") == ["broken exception", "prior broken_letter"]
+}
+
+test "a sentence's end is the last reason given, but for the markup" {
+  expect verdicts("etc.\n\nlaw</q>") == ["broken markup", "etc broken_letter"]
+  expect verdicts("[bills etc.]") == ["etc enclosed"]
+  expect verdicts("bills/etc.") == ["etc joined"]
+  expect verdicts("and <!-- x -->the like.") == ["etc sentence_end"]
+  expect verdicts("and <!-- x -->the like. too") == ["etc markup"]
+}
+
+test "a term that ends with a mark stands in for the phrase's last one alone" {
+  expect verdicts("(See over.) We pay.") == ["over fix"]
+  expect verdicts("See over. Thanks.") == ["over sentence_end"]
 }

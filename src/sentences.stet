@@ -1,4 +1,4 @@
-// Splits prose into sentences, and counts their words.
+// Splits prose into sentences, counts their words, and finds the marks that end them.
 import unicode
 import ./prose { Face, Glyph }
 import ./span { Span }
@@ -12,22 +12,45 @@ pub data Sentence {
   paragraph: Int,
 }
 
-pub fn split(glyphs: [Glyph]) -> List<Sentence> {
+pub data Split {
+  sentences: List<Sentence>,
+  // The indexes of the glyphs where a ., ! or ? ends a sentence.
+  end_marks: Set<Size>,
+}
+
+pub fn split(glyphs: [Glyph]) -> Split {
   var splitter = Splitter {}, start = 0
   for end in 0..=glyphs.size {
     face = prose.face_at(glyphs, end)
     if not face.is_spacelike() and face is not :char('—') { continue }
     splitter.add_token(glyphs[start..end], start)
     if face is :final_gap { splitter.ending = :full_stop }
-    if face is :boundary { splitter.paragraph += 1 }
+    if face is :boundary { splitter.end_paragraph(glyphs[..end]) }
     start = end + 1
   }
 
-  take splitter.sentences
+  Split { end_marks: Set.of(splitter.end_marks), sentences: take splitter.sentences }
+}
+
+// Says whether a mark with this after it still counts as last.
+pub fn may_trail_mark(c: Char) -> Bool {
+  c is ' ' | '"' | '\'' or unicode.category(c) is :close_punctuation | :final_punctuation
+}
+
+// Returns the index of the ., ! or ? that a run ends with.
+pub fn find_final_mark(run: [Glyph]) -> Size? {
+  last = try run.find_last_where(glyph => match glyph.face {
+    :char(c) => not may_trail_mark(c)
+    else => glyph.face is not :logic
+  })
+
+  if is_mark(run[last]) { last } else { none }
 }
 
 type Splitter {
   sentences: List<Sentence> = [],
+  // Those after the last word are taken back if the next word carries its sentence on.
+  end_marks: List<Size> = [],
   paragraph: Int = 0,
   ending: Ending = :open,
   // True after a title, and after each initial that follows it, as in "Mrs J. K. Smith".
@@ -40,7 +63,11 @@ type Ending = open | full_stop | number_label
 // Adds what stands between two spaces: a word with its punctuation, or punctuation alone.
 fn Splitter.add_token(edit self, token: [Glyph], offset: Size) {
   first = token.find_where(glyph => glyph.face.is_wordlike()) else {
-    if has_full_stop(token) { @ending = :full_stop }
+    if has_full_stop(token) {
+      @ending = :full_stop
+      @add_end_mark(token, offset)
+    }
+
     return
   }
 
@@ -54,12 +81,24 @@ fn Splitter.add_token(edit self, token: [Glyph], offset: Size) {
   @ending = if has_full_stop(token[end..]) { :full_stop } else { :open }
   if may_be_abbreviated and (@is_in_name or is_abbreviation(word)) { @ending = :open }
   if may_be_abbreviated and is_number_label(word) { @ending = :number_label }
+  if @ending is not :open { @add_end_mark(token, offset) }
+}
+
+fn Splitter.add_end_mark(edit self, token: [Glyph], offset: Size) {
+  @end_marks.push(offset + (token.find_last_where(is_mark) else panic("it has a mark")))
+}
+
+// Takes the glyphs up to the paragraph's end, where even the dot of "e.g." ends a sentence.
+fn Splitter.end_paragraph(edit self, glyphs: [Glyph]) {
+  if find_final_mark(glyphs) is some(mark) { @end_marks.push(mark) }
+  @paragraph += 1
 }
 
 fn Splitter.add_word(edit self, word: Span, first: Face) {
   if edit @sentences.last() is some(last)
       and last.paragraph == @paragraph
       and not starts_sentence(@ending, first) {
+    while @end_marks.last() is some(mark) and mark >= last.glyphs.end { _ = @end_marks.pop() }
     last.glyphs = Span { start: last.glyphs.start, end: word.end }
     last.word_count += 1
     return
@@ -77,8 +116,10 @@ fn starts_sentence(ending: Ending, first: Face) -> Bool {
 }
 
 fn has_full_stop(punctuation: [Glyph]) -> Bool {
-  punctuation.last_where(glyph => not is_closer(glyph.face))?.face is some(:char('.' | '!' | '?'))
+  punctuation.last_where(glyph => not is_closer(glyph.face)) is some(last) and is_mark(last)
 }
+
+fn is_mark(glyph: Glyph) -> Bool { glyph.face is :char('.' | '!' | '?') }
 
 fn is_closer(face: Face) -> Bool {
   face is :char(c) and spelling.straighten(c) is '"' | '\'' | ')' | ']' | '»'

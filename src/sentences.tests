@@ -1,6 +1,9 @@
 import ./markup/markup
 
-fn sentences_of(source: Str) -> List<Sentence> { split(prose.glyphs_of(markup.read(source))) }
+fn sentences_of(source: Str) -> List<Sentence> {
+  split(prose.glyphs_of(markup.read(source))).sentences
+}
+
 fn word_counts(source: Str) -> List<Int> { sentences_of(source).map(one => one.word_count) }
 
 test "sentences end at full stops, whatever markup is around them" {
@@ -31,4 +34,32 @@ test "quoted law isn't counted, but its full stop can end the sentence" {
 test "sentences know their paragraphs" {
   sentences = sentences_of("A. B.\nC.\n\nD. E.")
   expect sentences.chunks_by(one => one.paragraph).map(run => run.size) == [3, 2]
+}
+
+// Expects the marks that end sentences to be just those with a ^ before them.
+fn expect_end_marks(marked: Str) {
+  source = marked.replace("^", "")
+  glyphs = prose.glyphs_of(markup.read(source))
+  var found = copy source
+  for mark in reverse split(glyphs).end_marks.keys().sorted() {
+    found.insert(glyphs[mark].span.start, "^")
+  }
+
+  expect found == marked
+}
+
+test "a mark ends a sentence if a new one begins after it" {
+  expect_end_marks("Bills etc. to us, etc., And etc^. We (etc.)^. Why?^! «So ^? » Yes")
+  expect_end_marks("Mrs. J. Smith, e.g. Monday, no. 4, £1.50 or no^. Of course")
+  expect_end_marks("See e.g. <q>the law.</q> Or etc^. <q>The law.</q> We pay")
+}
+
+test "a mark that's last in its block ends a sentence, even after an abbreviation" {
+  expect_end_marks("# A dept^.\n- e.g^.\n- i.e^. | no^. | ^? |\n\nMr^.")
+  expect_end_marks("A dept^." + each(" ", ")", "”", " »", "›", "<!-- x -->", ` {% endif %}`))
+  expect_end_marks("See e.g." + each(":", " <cite>reg 4</cite>", ` {form}`))
+}
+
+test "a full stop ends a sentence if no word follows it in its block" {
+  expect_end_marks(each("Bills etc^. <q>You shall pay</q>", "# Bills etc^. #", "Bills etc^. †"))
 }
