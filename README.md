@@ -87,6 +87,7 @@ Proved, for every input:
 - No fix touches what was recognized as quoted law, a placeholder or a link address, and all of those bytes are kept. Recognizing them is only tested.
 - Without `--fix`, no file is written. With it, a fix is made only for a rule that's marked as safe.
 - Of the matches that were found, one is chosen for fixing only if no overlapping match is longer, and no exception covers it. Of two that overlap, at most one is chosen.
+- A phrase with a mark that was recognized as ending a sentence is only replaced by a term that has the same mark. Recognizing those marks, and that the term's is at its end and reaches the letter, are only tested.
 - An exception excuses a finding exactly when it names that rule and its passage holds the finding, and it counts as unused exactly when it excuses none. Reading the marks and printing the report are only tested.
 
 Checked on every run of `--fix`: the new text is read again before it's saved, and has to have the same blocks, links, quotations, placeholders and unpaired Markdown marks as the old.

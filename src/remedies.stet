@@ -44,6 +44,10 @@ pub fn plan(
     if result[i] is :fix(change) { is_permitted(letter, wordings, allowed, i, change) }
   }
 
+  claim every i in 0..result.size {
+    if result[i] is :fix(_) { keeps_end_marks(wordings[i], glyphs, end_marks) }
+  }
+
   is_longest = overlaps.longest(wordings.map(wording => wording.glyphs))
   is_enclosed = caution.enclosed(glyphs)
   drafts = List.filled_by(wordings.size, index => {
@@ -72,6 +76,16 @@ spec fn is_permitted(
     and allowed.mistakes.is_empty()
     and every exception in allowed.items { not exceptions.applies(exception, wording.breach) }
     and every rival in 0..wordings.size { not overlaps.beats(spans, rival, index) }
+}
+
+// Each mark in the phrase that ends a sentence is in the replacement too.
+spec fn keeps_end_marks(wording: Wording, glyphs: [Glyph], end_marks: Set<Size>) -> Bool {
+  term = wording.replacement else return false
+  every at in wording.glyphs.start..wording.glyphs.end {
+    if end_marks.has(at) {
+      glyphs.get(at)?.face is some(:char(mark)) and term.char_list().has(mark)
+    }
+  }
 }
 
 fn doubt_about(
