@@ -19,6 +19,10 @@ printf '[prior-to]\navoid: prior to\nprefer: before\nsafe: yes\n' >> style
 expect_fixed 100000 'Pay *prior*\nto {{ date }}.\n\n> prior to\n\n' 'Pay *before*\n{{ date }}.\n\n> prior to\n\n'
 expect_fixed 100000 'pay *prior* to May ' 'pay *before* May '
 
+# One paragraph of many sentences, each with a dot that doesn't end it.
+printf '[etc]\navoid: etc.\nprefer: and so on\nsafe: yes\n' >> style
+expect_fixed 100000 'Send bills etc. to us. ' 'Send bills and so on to us. '
+
 exception='<!-- style-off prior-to -->prior to<!-- style-on prior-to -->'
 expect_fixed 2000 "$exception prior to\n\n" "$exception before\n\n"
 
