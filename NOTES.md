@@ -1,12 +1,12 @@
 # Notes
 
-## Open questions
-SPEC.md is a short brief, so these were decided here. Where there was doubt, the checker reports and doesn't rewrite.
+## Decided
+SPEC.md is a short brief, and the owner has settled these. Where there was doubt, the checker reports and doesn't rewrite.
 
-- **Which markup do the templates use?** Markdown, with simple HTML tags, and placeholders in braces.
-- **How is law quoted?** As a block quote, or in `<q>`, `<blockquote>` or `<cite>`. Words that are only in quotation marks may or may not be law, so they're checked but never rewritten.
-- **If the longest match can't be fixed, may a shorter one inside it be?** No, even if the longest is under an exception. The shorter one is still reported.
-- **Does a long sentence count as the longest match?** No. Only phrases compete, or nothing in a long sentence could be fixed.
+- Templates are Markdown, with simple HTML tags, and placeholders in braces.
+- Law is quoted as a block quote, or in `<q>`, `<blockquote>` or `<cite>`. Words that are only in quotation marks may or may not be law, so they're checked but never rewritten.
+- If the longest match can't be fixed, nor is a shorter one inside it, even if the longest is under an exception. The shorter one is still reported.
+- A long sentence doesn't count as the longest match. Only phrases compete, or nothing in a long sentence could be fixed.
 
 ## Rules that must always hold
 1. Quoted law, placeholders and link addresses are never rewritten.
