@@ -1,5 +1,8 @@
 # Notes
 
+## Open questions
+- **Should a replacement get a capital when its phrase starts a sentence with a digit?** Today it doesn't. If "1st" is safely replaced, "bills etc. 1st class is best" becomes "bills etc. first class is best". That dot no longer counts as ending a sentence, so a second `--fix` removes it.
+
 ## Decided
 SPEC.md is a short brief, and the owner has settled these. Where there was doubt, the checker reports and doesn't rewrite.
 
