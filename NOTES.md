@@ -25,6 +25,7 @@ SPEC.md is a short brief, and the owner has settled these. Where there was doubt
 - `--fix` makes one pass, and reports positions in the rewritten letter. A finding that a fix creates or frees waits for the next run.
 - Lines and columns count from 1, and columns count characters.
 - Broken markup, such as an unclosed `<q>` or brace, is reported, and stops all fixes in that letter.
+- If fixes would change a letter's markup only when it's read as a whole, the letter is left unchanged, and the exit code is 2.
 - A block quote runs on to the end of its paragraph, even on lines with no `>`. Indented text is ordinary prose.
 - A phrase doesn't match across paragraphs, list items, table cells, placeholders or law.
 - Curly and straight apostrophes match each other, as do all kinds of space.
@@ -32,6 +33,7 @@ SPEC.md is a short brief, and the owner has settled these. Where there was doubt
 - A phrase that's joined to something, as in "re-commence" or "claimant's", or that has a comment or the edge of a link in it, is reported but not fixed.
 - A replacement takes the writer's initial capital or all capitals.
 - Emphasis that reaches an edge of a replaced phrase takes in the whole replacement, and emphasis in its middle is dropped. If two emphases meet in it, the replacement gets the first.
+- A fix isn't made if it would change the emphasis of other words, or make an address or an entity out of what's beside the phrase.
 - A line break in a replaced phrase moves to a space in the replacement or just after it. With no such space, a plain newline is dropped, and a forced break stops the fix.
 - A placeholder or an address counts as one word. Law and template logic count as none.
 - A heading, list item or table cell ends a sentence, and counts as a paragraph. A full stop doesn't end one before a small letter, or after a common English abbreviation.

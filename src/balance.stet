@@ -3,21 +3,13 @@
 import ./edits { Edit }
 import ./markup/lines
 import ./markup/markup { Letter }
-import ./markup/pieces { Kind }
+import ./outline
 import ./span { Span }
 
-pub fn has_same_markup(before: Letter, edited: Str) -> Bool {
-  after = markup.read(edited)
-  outline(before) == outline(after) and before.mistakes.size == after.mistakes.size
-}
-
-// Paired emphasis is left out, since a fix may move it. A mark that loses its partner shows up as a
-// stray. Bare addresses are left out since a preferred term may be one.
-fn outline(letter: Letter) -> List<(Kind, Str)> {
-  letter.pieces.items.filter_map(piece => match piece.kind {
-    :text | :escape | :soft_break | :hard_break | :opens(_) | :closes(_) | :address => none
-    else => (piece.kind, letter.text_of(piece.span))
-  })
+// Says whether the two letters read alike, once the words of each change are cut out of both.
+pub fn has_same_markup(before: Letter, changes: [Edit], after: Letter) -> Bool {
+  outline.of(before, changes.map(change => change.span)) == outline.of(after, edits.placed(changes))
+    and before.mistakes.size == after.mistakes.size
 }
 
 // Returns the spans of the edits that must be left out for the markup to stay as it is. The edits
@@ -78,5 +70,5 @@ fn accept_sound(letter: Letter, proposed: [Edit], edit accepted: List<Edit>) {
 fn is_sound(letter: Letter, proposed: [Edit]) -> Bool {
   edited =
     edits.apply(letter.source, proposed).into_text() else panic("edits keep characters whole")
-  has_same_markup(letter, edited)
+  has_same_markup(letter, proposed, markup.read(edited))
 }

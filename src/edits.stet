@@ -43,6 +43,18 @@ pub fn apply(source: [u8], edits: [Edit]) -> List<u8> {
   edited
 }
 
+// Returns where each edit's text is once they've all been applied.
+pub fn placed(edits: [Edit]) -> List<Span> {
+  var spans = List<Span>(), growth = 0
+  for change in edits {
+    start = change.span.start + growth
+    spans.push(Span { start, end: start + change.text.size })
+    growth += change.growth()
+  }
+
+  spans
+}
+
 test "edits may grow, shrink and meet" {
   edits = [
     Edit { span: Span { start: 0, end: 1 }, text: "xyz" },
@@ -50,5 +62,6 @@ test "edits may grow, shrink and meet" {
     Edit { span: Span { start: 4, end: 5 }, text: "+" },
   ]
   expect apply("abcdef", edits) == "xyzb-+f".bytes
+  expect placed(edits).map(span => "xyzb-+f"[span.start..span.end]) == ["xyz", "-", "+"]
   expect apply("abcdef", []) == "abcdef".bytes
 }

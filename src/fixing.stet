@@ -13,13 +13,16 @@ pub data Unbalanced {}
 
 pub fn fix(checker: Checker, letter: Letter) -> Fixed {
   claim if succeeds { keeps_protected(letter, result) }
-  claim if succeeds { balance.has_same_markup(letter, result.text) }
+  claim if succeeds {
+    balance.has_same_markup(letter, result.changes, markup.read(result.text))
+  }
 
   findings = checker.review(letter)
   changes = findings.filter_map(finding => finding.remedy.change())
   text = edits.apply(letter.source, changes).into_text() else panic("edits keep characters whole")
-  if not balance.has_same_markup(letter, text) { fail Unbalanced {} }
-  remaining = checker.review(markup.read(text))
+  edited = markup.read(text)
+  if not balance.has_same_markup(letter, changes, edited) { fail Unbalanced {} }
+  remaining = checker.review(edited)
   Fixed { text, changes, findings: as_fixed(findings) + remaining }
 }
 

@@ -1,5 +1,7 @@
 // Compares whole runs with a model of SPEC.md. The model works on a list of words, from which the
 // letter is typed, so it never has to read markup.
+import random
+import ./prose
 import ./style
 
 table Word    | text: Str {
@@ -268,4 +270,69 @@ test "a phrase is fixed unless its sentence would lose its mark" (
       is_left = passage.ends_sentence() and term_mark != passage.mark
       passage.typed(if is_left { "bills{passage.mark.text}" } else { term })
     })
+}
+
+// A character as it's printed. Its setting names its emphasis, and any address or law that it's in.
+data Printed { char: Char, setting: List<Text> }
+
+fn printed(source: Str) -> List<Printed> {
+  letter = markup.read(source)
+  var page = List<Printed>()
+  for glyph in prose.glyphs_of(letter) {
+    var setting = List<Text>()
+    for piece in letter.pieces.items.filter(piece => piece.span.end <= glyph.span.start) {
+      if piece.kind is :opens(emphasis) { setting.push("{emphasis}") }
+      if piece.kind is :closes(emphasis) and setting.find("{emphasis}") is some(at) {
+        setting.remove(at)
+      }
+    }
+
+    setting.sort()
+    match glyph.face {
+      :char(' ') => page.push(Printed { char: ' ', setting: [] })
+      :char(char) => page.push(Printed { char, setting })
+      else => for char in letter.text_of(glyph.span).chars {
+        page.push(Printed { char, setting: setting + ["{glyph.face}"] })
+      }
+    }
+  }
+
+  page
+}
+
+fn wording_of(page: [Printed]) -> Text { page.map(one => "{one.char}").join("") }
+
+// Parted by commas. Marks are repeated so that they often pair.
+const near_phrase = "*,*,*,**,**,_,_,~~,<b>,</b>,<i>,</i>"
+
+const further_off =
+  near_phrase + ", , , ,é,é, *é, **é,é* ,é** ,\n,<br>,—,…,(,),;,/é,/a,a.org,&nbsp;,\{a},<q>a</q>"
+
+fn jumble(edit rng: random.Rng, choices: Str, most: Int) -> Text {
+  parts = choices.split_text(",")
+  var text = ""
+  for _ in 0..rng.below(most + 1) { text.add(parts[rng.below(parts.size)]) }
+  text
+}
+
+test "a reader sees the term in the phrase's place, and all else as it was" (seed: u32) {
+  var rng = random.new(seed)
+  for term in ["before", "ahead of", "gov.uk", "S&LT", "(by)", "by ("].flat_map(one => [one; 10]) {
+    checker = Checker(style.parse("[a]\navoid: prior to\nprefer: {term}\nsafe: yes"))
+    var source = jumble(edit rng, further_off, 4) + "prior" + jumble(edit rng, near_phrase, 1)
+    source.add([" ", " ", "\n", "<br>"][rng.below(4)] + jumble(edit rng, near_phrase, 1))
+    source.add("to" + jumble(edit rng, further_off, 4))
+
+    fixed = fix(checker, markup.read(source))
+    if fixed.changes.is_empty() {
+      expect fixed.text == source
+      continue
+    }
+
+    (before, after) = (printed(source), printed(fixed.text))
+    (lead, some(rest)) = wording_of(before).cut_text("prior to") else panic("it was fixed")
+    expect (source, wording_of(after)) == (source, "{lead}{term}{rest}")
+    expect (source, after.first_items(lead.char_count()), after.last_items(rest.char_count()))
+      == (source, before.first_items(lead.char_count()), before.last_items(rest.char_count()))
+  }
 }

@@ -136,6 +136,36 @@ test "--fix spares law, placeholders, addresses and exceptions" with scenarios {
   })
 }
 
+test "a fix that would change what's beside its phrase is left to the writer" with scenarios {
+  (letter, term) = each(
+    ("*prior *to May**", "before"),
+    ("(prior to&nbsp;May)", "www.gov.uk"),
+    ("(prior to; May)", "S&LT"),
+  )
+  with_tool(() => {
+    write_file("style", house_style.replace("before", term))
+    write_file("a.md", "{letter}\n\nprior to")
+    ran = run_command("--style style --fix a.md")
+    expect ran.exit_code == 1
+    expect ran.stdout.lines()[0].ends_with("[fix by hand: replacing it would disturb the markup]")
+    expect read_file("a.md") == "{letter}\n\n{term}"
+  })
+}
+
+test "a letter is left alone if its fixes would turn it into front matter" with scenarios {
+  letter = "---\nprior to\n---\n"
+  with_tool(() => {
+    write_file("style", house_style.replace("before", "by:"))
+    write_file("a.md", letter)
+    expect run_command("--style style --fix a.md") == CommandResult {
+      exit_code: 2,
+      stderr: "plainletter: a.md: left unchanged, as fixing it would break its markup\n",
+    }
+
+    expect read_file("a.md") == letter
+  })
+}
+
 test "--fix neither rewrites the style file nor creates a letter" with scenarios {
   with_tool(() => {
     expect run_command("--style style --fix ./style x") == CommandResult {
