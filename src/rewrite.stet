@@ -3,6 +3,7 @@ import ./edits { Edit }
 import ./markup/lines
 import ./markup/markup { Letter }
 import ./markup/pieces { Kind, Piece }
+import ./rewording { Parts, are_marks_of, rewords }
 import ./span { Span }
 
 // Quoted law, placeholders and link addresses.
@@ -19,6 +20,8 @@ pub spec fn spares_protected(letter: Letter, change: Edit) -> Bool {
 // Returns none if the markup in the phrase can be neither dropped nor moved out of it.
 pub fn replace_phrase(letter: Letter, phrase: Span, term: Str) -> Edit? {
   claim if result is some(change) { spares_protected(letter, change) }
+  claim if result is some(change) { rewording.stays_in_prose(letter, change) }
+  claim if result is some(change) { rewords(letter, phrase, term, change) }
 
   change = try draft(letter, phrase, term)
   if letter.pieces.overlapping(change.span).all(is_rewritable) { change } else { none }
@@ -29,6 +32,8 @@ fn is_rewritable(piece: Piece) -> Bool {
 }
 
 fn draft(letter: Letter, phrase: Span, term: Str) -> Edit? {
+  claim if result is some(change) { rewords(letter, phrase, term, change) }
+
   inside = letter.pieces.overlapping(phrase)
   marks = try loose_marks(letter, phrase)
   closers = typed(letter, marks.closers)
@@ -42,24 +47,48 @@ fn draft(letter: Letter, phrase: Span, term: Str) -> Edit? {
     not spare_breaks.is_empty() and gap is some(space) and can_break_at(letter, space)
   dropped_breaks = spare_breaks[if can_move_break { 1 } else { 0 }..]
   if dropped_breaks.any(piece => piece.kind is :hard_break) { return none }
+
+  // These are the parts that `rewords` says the edit has.
+  spec parts = Parts {
+    leading: marks.openers,
+    breaks,
+    closers: marks.closers,
+    spacing: Span { start: 0, end: 0 },
+    trailing: [],
+    marks_end: marks.end,
+  }
+
   if not marks.would_cross() and not can_move_break {
-    return Edit {
+    change = Edit {
       span: Span { start: phrase.start, end: marks.end },
       text: openers + words + closers,
     }
+
+    prove rewording.is_made_of(letter, phrase, term, change, parts)
+    return change
   }
 
   used_gap = try gap
-  spacing = letter.text_of(if can_move_break { spare_breaks[0].span } else { used_gap })
-  body = words + closers + spacing
+  spacing = if can_move_break { spare_breaks[0].span } else { used_gap }
+  body = words + closers + letter.text_of(spacing)
   text = if marks.would_cross() { body + openers } else { openers + body }
-  Edit { span: Span { start: phrase.start, end: used_gap.end }, text }
+  change = Edit { span: Span { start: phrase.start, end: used_gap.end }, text }
+  spec spaced = if marks.would_cross() {
+    Parts { ..parts, spacing, leading: [], trailing: marks.openers }
+  } else {
+    Parts { ..parts, spacing }
+  }
+
+  prove rewording.is_made_of(letter, phrase, term, change, spaced)
+  change
 }
 
 // Returns the spaces or the line break that start at `at`.
 fn gap_at(letter: Letter, at: Size) -> Span? {
+  claim if result is some(gap) { rewording.is_gap(letter, at, gap.end) and gap.start == at }
+
   piece = try letter.pieces.overlapping(Span { start: at, end: at + 1 }).first()
-  if piece.kind is :soft_break | :hard_break { return piece.span }
+  if piece.kind is :soft_break | :hard_break and piece.span.start == at { return piece.span }
   end = letter.source.skip(at, lines.blanks)
   if end > at { Span { start: at, end } } else { none }
 }
@@ -87,6 +116,13 @@ fn LooseMarks.add(edit self, piece: Piece) -> Bool {
 }
 
 fn loose_marks(letter: Letter, phrase: Span) -> LooseMarks? {
+  claim if result is some(marks) {
+    phrase.end <= marks.end
+      and rewording.has_only_closers(letter, phrase.end, marks.end)
+      and are_marks_of(letter, phrase.start, marks.end, marks.openers)
+      and are_marks_of(letter, phrase.start, marks.end, marks.closers)
+  }
+
   var marks = LooseMarks { end: phrase.end }
   for piece in letter.pieces.overlapping(phrase) {
     if not marks.add(piece) { return none }
@@ -104,8 +140,15 @@ fn loose_marks(letter: Letter, phrase: Span) -> LooseMarks? {
 
 // Puts line breaks in place of the term's spaces, and also returns the breaks that are left over.
 fn break_at_spaces(letter: Letter, term: Str, breaks: [Piece]) -> (Text, List<Piece>) {
+  claim result.0.bytes == rewording.with_breaks(letter, term.char_list(), breaks)
+  claim every piece in result.1 { breaks.has(piece) }
+
+  chars = term.char_list()
   var text = "", used = 0
-  for c in term.chars {
+  for index, c in chars {
+    invariant used == min(chars[..index].count_of(' '), breaks.size)
+    invariant text.bytes == rewording.with_breaks(letter, chars[..index], breaks)
+
     if c == ' ' and used < breaks.size {
       text.add(letter.text_of(breaks[used].span))
       used += 1
@@ -118,5 +161,7 @@ fn break_at_spaces(letter: Letter, term: Str, breaks: [Piece]) -> (Text, List<Pi
 }
 
 fn typed(letter: Letter, run: [Piece]) -> Text {
+  claim result.bytes == rewording.typed(letter, run)
+
   run.map(piece => letter.text_of(piece.span)).join("")
 }

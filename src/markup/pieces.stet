@@ -31,6 +31,11 @@ pub type Pieces { pub readonly items: List<Piece> = [], pub readonly end: Size =
   claim every j in 0..@items.size {
     every i in 0..j { @items[i].span.end <= @items[j].span.start }
   }
+  // No byte before the end is left out.
+  claim every i in 0..@items.size {
+    @items[i].span.start == if i == 0 { 0 } else { @items[i - 1].span.end }
+  }
+  claim @end == (@items.last()?.span.end else 0)
 
 pub fn Pieces.new() -> Pieces { Pieces {} }
 
@@ -48,6 +53,11 @@ pub fn Pieces.relabel(edit self, index: Size, kind: Kind) { @items[index].kind =
 pub fn Pieces.overlapping(self, span: Span) -> [Piece] {
   claim every piece in @items {
     if piece.span.overlaps(span) { result.has(piece) }
+  }
+
+  claim every piece in result { @items.has(piece) and piece.span.overlaps(span) }
+  claim every j in 0..result.size {
+    every i in 0..j { result[i].span.end <= result[j].span.start }
   }
 
   first = @items.partition_point(piece => piece.span.end <= span.start)
