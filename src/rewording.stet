@@ -2,7 +2,7 @@
 // with rewrite.stet, which makes such edits.
 import ./edits { Edit }
 import ./markup/markup { Letter }
-import ./markup/pieces { Piece }
+import ./markup/pieces { Emphasis, Piece }
 import ./span { Span }
 
 // What an edit takes from the letter, besides the phrase's words.
@@ -45,6 +45,13 @@ pub spec fn is_made_of(
     and are_marks_of(letter, phrase.start, parts.marks_end, parts.leading)
     and are_marks_of(letter, phrase.start, parts.marks_end, parts.closers)
     and are_marks_of(letter, phrase.start, parts.marks_end, parts.trailing)
+    and balances(
+      letter,
+      phrase.start,
+      parts.marks_end,
+      parts.leading + parts.trailing,
+      parts.closers,
+    )
     and are_breaks(letter, parts.breaks)
     and change.text.bytes
       == typed(letter, parts.leading)
@@ -82,6 +89,40 @@ pub spec fn are_marks_of(letter: Letter, start: Int, end: Int, run: [Piece]) -> 
       and piece.kind is :opens(_) | :closes(_)
       and start < piece.span.end
       and piece.span.start < end
+  }
+}
+
+// These marks leave each kind of emphasis as deeply open as the letter's own from `start` to `end`.
+pub spec fn balances(
+  letter: Letter,
+  start: Int,
+  end: Int,
+  openers: [Piece],
+  closers: [Piece],
+) -> Bool {
+  every emphasis: Emphasis {
+    depth(openers, emphasis) + depth(closers, emphasis)
+      == depth_between(letter.pieces.items, start, end, emphasis)
+  }
+}
+
+pub spec fn depth(run: [Piece], emphasis: Emphasis) -> Int {
+  run.sum(piece => step(piece, emphasis))
+}
+
+pub spec fn depth_between(run: [Piece], start: Int, end: Int, emphasis: Emphasis) -> Int {
+  run.sum(piece => if start < piece.span.end and piece.span.start < end {
+    step(piece, emphasis)
+  } else {
+    0
+  })
+}
+
+pub spec fn step(piece: Piece, emphasis: Emphasis) -> Int {
+  match piece.kind {
+    :opens(opened) if opened == emphasis => 1
+    :closes(closed) if closed == emphasis => -1
+    else => 0
   }
 }
 
