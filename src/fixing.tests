@@ -107,6 +107,23 @@ fn hits_in(words: [Word]) -> List<Hit> {
 
 fn Hit.rank(self) -> (Int, Int) { (@rule.phrase.size, -@first) }
 
+// Numbers the excepted passages from 0, and returns those that hold no whole "prior to".
+fn unused_passages(looks: [Look], hits: [Hit]) -> List<Int> {
+  var unused = List<Int>(), number = 0, first = 0
+  for run in looks.chunks_by(look => look.is_excepted) {
+    end = first + run.size
+    if run[0].is_excepted {
+      is_used = hits.any(hit => hit.rule is :prior_to and first <= hit.first and hit.end <= end)
+      if not is_used { unused.push(number) }
+      number += 1
+    }
+
+    first = end
+  }
+
+  unused
+}
+
 // Returns the text without its emphasis, and expects each mark to be closed in turn.
 fn without_emphasis(source: Str) -> Text {
   var open = List<u8>(), words = List<Text>()
@@ -135,9 +152,10 @@ fn expect_model(words: [Word], looks: [Look]) {
   })
 
   letter = markup.read(source)
-  findings = model_checker().review(letter).filter(finding => finding.label != "unused exception")
-  expect findings.map(finding => "{finding.at} {finding.label}")
-    == reported.map(hit => "{starts[hit.first]} {hit.rule.name}")
+  marks = source.find_all_bytes("<!-- style-off")
+  expect model_checker().review(letter).map(finding => "{finding.at} {finding.label}")
+    == unused_passages(looks, hits).map(number => "{marks[number]} unused exception")
+      + reported.map(hit => "{starts[hit.first]} {hit.rule.name}")
 
   var expected = words.map(word => word.text)
   for hit in reverse reported {

@@ -1,9 +1,9 @@
 // Checks one letter against a style.
-import ./breaches { Breach }
-import ./exceptions { Exception }
+import ./breaches { Breach, Wording }
+import ./exceptions { Exception, Exceptions }
 import ./markup/markup { Letter, Mistake }
 import ./phrases
-import ./prose
+import ./prose { Glyph }
 import ./remedies { Remedy }
 import ./rewrite
 import ./sentences
@@ -19,8 +19,34 @@ pub fn Checker.new(take house: Style) -> Checker {
   Checker { house, index }
 }
 
+// All that's found in a letter, before it's decided what to report or to fix.
+pub data Survey {
+  glyphs: List<Glyph>,
+  end_marks: Set<Size>,
+  wordings: List<Wording>,
+  lengths: List<Breach>,
+  allowed: Exceptions,
+}
+
+pub fn Checker.survey(self, letter: Letter) -> Survey {
+  claim every wording in result.wordings {
+    if wording.is_safe {
+      any rule in @house.wordings { rule.is_safe and rule.name == wording.breach.rule }
+    }
+  }
+
+  glyphs = prose.glyphs_of(letter)
+  split = sentences.split(glyphs)
+  wordings = breaches.of_wording(@house.wordings, @index.find(glyphs), glyphs, split.sentences)
+  lengths = @house.limits.flat_map(rule => breaches.of_limit(rule, glyphs, split.sentences))
+  allowed = exceptions.read(letter, @house)
+  Survey { glyphs, end_marks: take split.end_marks, wordings, lengths, allowed }
+}
+
 // The findings about wording come last, in the order of the source.
 pub fn Checker.review(self, letter: Letter) -> List<Finding> {
+  claim @survey(letter).is_all_in(letter, result)
+  claim every finding in result { @survey(letter).warrants(letter, finding) }
   claim every finding in result {
     if finding.remedy is :fix(change) { rewrite.spares_protected(letter, change) }
   }
@@ -31,26 +57,121 @@ pub fn Checker.review(self, letter: Letter) -> List<Finding> {
     }
   }
 
-  glyphs = prose.glyphs_of(letter)
-  split = sentences.split(glyphs)
-  wordings = breaches.of_wording(@house.wordings, @index.find(glyphs), glyphs, split.sentences)
-  lengths = @house.limits.flat_map(rule => breaches.of_limit(rule, glyphs, split.sentences))
-  allowed = exceptions.read(letter, @house)
-  found = lengths + wordings.map(wording => wording.breach)
+  survey = @survey(letter)
+  survey.of_mistakes(letter)
+    + survey.of_exceptions()
+    + survey.of_lengths()
+    + survey.of_wordings(letter)
+}
 
-  var findings = letter.mistakes.map(mistake => of_mistake("broken markup", mistake))
-    + allowed.mistakes.map(mistake => of_mistake("broken exception", mistake))
-    + allowed.unused(found).map(of_unused)
-  for breach in lengths {
-    if not allowed.excuse(breach) { findings.push(of_breach(breach, :advice)) }
+fn Survey.of_mistakes(self, letter: Letter) -> List<Finding> {
+  claim every mistake in @mistakes(letter) {
+    any finding in result { finding.complains_of(mistake) }
   }
 
-  for index, remedy in remedies.plan(letter, glyphs, split.end_marks, wordings, allowed) {
-    breach = wordings[index].breach
-    if not allowed.excuse(breach) { findings.push(of_breach(breach, remedy)) }
+  claim every finding in result { @warrants(letter, finding) and finding.remedy is :advice }
+
+  letter.mistakes.map(mistake => of_mistake("broken markup", mistake))
+    + @allowed.mistakes.map(mistake => of_mistake("broken exception", mistake))
+}
+
+fn Survey.of_exceptions(self) -> List<Finding> {
+  claim every exception in @allowed.items {
+    @needs(exception) or any finding in result { finding.calls_unused(exception) }
+  }
+
+  claim every finding in result { @has_unused_for(finding) and finding.remedy is :advice }
+
+  @allowed.unused(@lengths + @wordings.map(wording => wording.breach)).map(of_unused)
+}
+
+fn Survey.of_lengths(self) -> List<Finding> {
+  claim every breach in @lengths {
+    @excuses(breach) or any finding in result { finding.tells_of(breach) }
+  }
+
+  claim every finding in result { @has_breach_for(finding) and finding.remedy is :advice }
+
+  @lengths.filter(breach => not @allowed.excuse(breach)).map(breach => of_breach(breach, :advice))
+}
+
+fn Survey.of_wordings(self, letter: Letter) -> List<Finding> {
+  claim every wording in @wordings {
+    @excuses(wording.breach) or any finding in result { finding.tells_of(wording.breach) }
+  }
+
+  claim every finding in result { @has_breach_for(finding) }
+  claim every finding in result {
+    if finding.remedy is :fix(change) {
+      rewrite.spares_protected(letter, change)
+        and any wording in @wordings { wording.is_safe and finding.tells_of(wording.breach) }
+    }
+  }
+
+  var findings = List<Finding>()
+  for index, remedy in remedies.plan(letter, @glyphs, @end_marks, @wordings, @allowed) {
+    invariant every wording in @wordings[..index] {
+      @excuses(wording.breach) or any finding in findings { finding.tells_of(wording.breach) }
+    }
+
+    breach = @wordings[index].breach
+    prove @breaches()[@lengths.size + index] == breach
+    if not @allowed.excuse(breach) { findings.push(of_breach(breach, remedy)) }
   }
 
   findings
+}
+
+// Every breach that no exception applies to is among the findings, and so is every unused
+// exception and every mistake.
+pub spec fn Survey.is_all_in(self, letter: Letter, findings: [Finding]) -> Bool {
+  (every breach in @breaches() {
+    @excuses(breach) or any finding in findings { finding.tells_of(breach) }
+  })
+    and (every exception in @allowed.items {
+      @needs(exception) or any finding in findings { finding.calls_unused(exception) }
+    })
+    and (every mistake in @mistakes(letter) {
+      any finding in findings { finding.complains_of(mistake) }
+    })
+}
+
+// The finding is one of those. So nothing that's excused is reported, nor an exception that's used.
+spec fn Survey.warrants(self, letter: Letter, finding: Finding) -> Bool {
+  @has_breach_for(finding)
+    or @has_unused_for(finding)
+    or any mistake in @mistakes(letter) { finding.complains_of(mistake) }
+}
+
+spec fn Survey.has_breach_for(self, finding: Finding) -> Bool {
+  any breach in @breaches() { finding.tells_of(breach) and not @excuses(breach) }
+}
+
+spec fn Survey.has_unused_for(self, finding: Finding) -> Bool {
+  any exception in @allowed.items { finding.calls_unused(exception) and not @needs(exception) }
+}
+
+spec fn Survey.mistakes(self, letter: Letter) -> [Mistake] { letter.mistakes + @allowed.mistakes }
+spec fn Survey.breaches(self) -> [Breach] { @lengths + @wordings.map(wording => wording.breach) }
+
+spec fn Survey.excuses(self, breach: Breach) -> Bool {
+  any exception in @allowed.items { exceptions.applies(exception, breach) }
+}
+
+spec fn Survey.needs(self, exception: Exception) -> Bool {
+  any breach in @breaches() { exceptions.applies(exception, breach) }
+}
+
+spec fn Finding.tells_of(self, breach: Breach) -> Bool {
+  @at == breach.span.start and @label == breach.rule and @message == breach.message
+}
+
+spec fn Finding.calls_unused(self, exception: Exception) -> Bool {
+  @at == exception.at and @label == "unused exception"
+}
+
+spec fn Finding.complains_of(self, mistake: Mistake) -> Bool {
+  @at == mistake.at and @message == mistake.message
 }
 
 fn of_breach(breach: Breach, remedy: Remedy) -> Finding {
