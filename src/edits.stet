@@ -14,20 +14,34 @@ pub spec fn is_kept(source: [u8], at: Int, edits: [Edit], edited: [u8]) -> Bool 
   edited.get(moved(edits, at)) == source.get(at)
 }
 
+// The edited text has each edit's text in its place, every other byte of the source, and no more.
+pub spec fn is_applied(source: [u8], edits: [Edit], edited: [u8]) -> Bool {
+  edited.size == source.size + edits.sum(change => change.growth())
+    and (every index, change in edits {
+      appears_at(edited, change.text.bytes, new_start(edits, index))
+    })
+    and every at in 0..source.size {
+      is_kept(source, at, edits, edited)
+        or any change in edits { change.span.start <= at < change.span.end }
+    }
+}
+
+pub spec fn new_start(edits: [Edit], index: Int) -> Int {
+  change = edits.get(index) else return 0
+  change.span.start + edits[..index].sum(earlier => earlier.growth())
+}
+
 pub fn apply(source: [u8], edits: [Edit]) -> List<u8> {
   require every change in edits { change.span.end <= source.size }
   require every i in 1..edits.size { edits[i - 1].span.end <= edits[i].span.start }
-  claim result.size == source.size + edits.sum(change => change.growth())
-  claim every at in 0..source.size {
-    is_kept(source, at, edits, result)
-      or any change in edits { change.span.start <= at < change.span.end }
-  }
+  claim is_applied(source, edits, result)
 
   var edited = List<u8>(), done: Size = 0
   for index, change in edits {
     invariant done == if index == 0 { 0 } else { edits[index - 1].span.end }
     invariant every earlier in edits[..index] { earlier.span.end <= done }
     invariant edited.size == done + edits[..index].sum(earlier => earlier.growth())
+    invariant every i in 0..index { appears_at(edited, edits[i].text.bytes, new_start(edits, i)) }
     invariant every at in done..source.size { moved(edits[..index], at) == at + edited.size - done }
     invariant every at in 0..done {
       is_kept(source, at, edits[..index], edited)
@@ -45,6 +59,11 @@ pub fn apply(source: [u8], edits: [Edit]) -> List<u8> {
 
 // Returns where each edit's text is once they've all been applied.
 pub fn placed(edits: [Edit]) -> List<Span> {
+  claim result.size == edits.size
+  claim every index, span in result {
+    span.start == new_start(edits, index) and span.size() == edits[index].text.size
+  }
+
   var spans = List<Span>(), growth = 0
   for change in edits {
     start = change.span.start + growth

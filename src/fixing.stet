@@ -12,6 +12,22 @@ pub data Fixed { text: Text, changes: List<Edit>, findings: List<Finding> }
 pub data Unbalanced {}
 
 pub fn fix(checker: Checker, letter: Letter) -> Fixed {
+  // The letter changes only by fixes that keep every rule, and each that a review offers is made.
+  claim if succeeds { edits.is_applied(letter.source, result.changes, result.text) }
+  claim if succeeds {
+    every change in result.changes {
+      any finding in checker.review(letter) {
+        checker.survey(letter).permits(letter, finding, change)
+      }
+    }
+  }
+
+  claim if succeeds {
+    every finding in checker.review(letter) {
+      if finding.remedy is :fix(change) { result.changes.has(change) }
+    }
+  }
+
   claim if succeeds { keeps_protected(letter, result) }
   claim if succeeds {
     balance.has_same_markup(letter, result.changes, markup.read(result.text))

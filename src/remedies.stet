@@ -7,6 +7,7 @@ import ./exceptions { Exceptions }
 import ./markup/markup { Letter }
 import ./overlaps
 import ./prose { Glyph }
+import ./rewording
 import ./rewrite
 import ./sentences
 
@@ -61,7 +62,8 @@ pub fn plan(
   })
 }
 
-spec fn is_permitted(
+// The change puts this wording's term in its phrase's place, and no rule forbids that.
+pub spec fn is_permitted(
   letter: Letter,
   wordings: [Wording],
   allowed: Exceptions,
@@ -69,8 +71,11 @@ spec fn is_permitted(
   change: Edit,
 ) -> Bool {
   wording = wordings.get(index) else return false
+  term = wording.replacement else return false
   spans = wordings.map(each => each.glyphs)
   wording.is_safe
+    and rewording.rewords(letter, wording.breach.span, term, change)
+    and rewording.stays_in_prose(letter, change)
     and rewrite.spares_protected(letter, change)
     and letter.mistakes.is_empty()
     and allowed.mistakes.is_empty()
@@ -78,14 +83,26 @@ spec fn is_permitted(
     and every rival in 0..wordings.size { not overlaps.beats(spans, rival, index) }
 }
 
-// Each mark in the phrase that ends a sentence is in the replacement too.
-spec fn keeps_end_marks(wording: Wording, glyphs: [Glyph], end_marks: Set<Size>) -> Bool {
+// If a mark in the phrase ends a sentence, both the phrase and its replacement end with that mark.
+pub spec fn keeps_end_marks(wording: Wording, glyphs: [Glyph], end_marks: Set<Size>) -> Bool {
   term = wording.replacement else return false
   every at in wording.glyphs.start..wording.glyphs.end {
     if end_marks.has(at) {
-      glyphs.get(at)?.face is some(:char(mark)) and term.char_list().has(mark)
+      glyphs.get(at)?.face is some(:char(mark))
+        and ends_with(term.char_list(), mark)
+        and every later in at + 1..wording.glyphs.end { is_trailing(glyphs.get(later)?.face) }
     }
   }
+}
+
+spec fn ends_with(term: [Char], mark: Char) -> Bool {
+  any at in 0..term.size {
+    term[at] == mark and every later in at + 1..term.size { sentences.may_trail_mark(term[later]) }
+  }
+}
+
+spec fn is_trailing(face: prose.Face?) -> Bool {
+  face is some(:logic) or (face is some(:char(c)) and sentences.may_trail_mark(c))
 }
 
 fn doubt_about(

@@ -1,5 +1,6 @@
 // Checks one letter against a style.
 import ./breaches { Breach, Wording }
+import ./edits { Edit }
 import ./exceptions { Exception, Exceptions }
 import ./markup/markup { Letter, Mistake }
 import ./phrases
@@ -49,6 +50,10 @@ pub fn Checker.review(self, letter: Letter) -> List<Finding> {
   claim every finding in result { @survey(letter).warrants(letter, finding) }
   claim every finding in result {
     if finding.remedy is :fix(change) { rewrite.spares_protected(letter, change) }
+  }
+
+  claim every finding in result {
+    if finding.remedy is :fix(change) { @survey(letter).permits(letter, finding, change) }
   }
 
   claim every finding in result {
@@ -103,7 +108,8 @@ fn Survey.of_wordings(self, letter: Letter) -> List<Finding> {
   claim every finding in result { @has_breach_for(finding) }
   claim every finding in result {
     if finding.remedy is :fix(change) {
-      rewrite.spares_protected(letter, change)
+      @permits(letter, finding, change)
+        and rewrite.spares_protected(letter, change)
         and any wording in @wordings { wording.is_safe and finding.tells_of(wording.breach) }
     }
   }
@@ -141,6 +147,15 @@ spec fn Survey.warrants(self, letter: Letter, finding: Finding) -> Bool {
   @has_breach_for(finding)
     or @has_unused_for(finding)
     or any mistake in @mistakes(letter) { finding.complains_of(mistake) }
+}
+
+// The change replaces the phrase that this finding is about, and keeps every rule for a fix.
+pub spec fn Survey.permits(self, letter: Letter, finding: Finding, change: Edit) -> Bool {
+  any index, wording in @wordings {
+    finding.tells_of(wording.breach)
+      and remedies.is_permitted(letter, @wordings, @allowed, index, change)
+      and remedies.keeps_end_marks(wording, @glyphs, @end_marks)
+  }
 }
 
 spec fn Survey.has_breach_for(self, finding: Finding) -> Bool {
