@@ -31,21 +31,81 @@ pub fn of_wording(
     }
   }
 
-  sentence_starts = Set.of(sentences.map(sentence => sentence.glyphs.start))
-  matches.filter_map(found => {
-    rule = rules[found.rule]
-    run = glyphs[found.glyphs.start..found.glyphs.end]
-    written = prose.text_of(run)
-    capitals = capitals_of(written, found.phrase, sentence_starts.has(found.glyphs.start))
-    replacement = rule.preferred.map(term => capitals.apply(term))
+  claim every wording in result {
+    any found in matches { wording.is_from(found, rules, glyphs) }
+  }
 
-    // A rule that's only about capitals or typography also matches what's already right.
-    if replacement == written { return none }
-    advice = if replacement is some(term) { "use \"{term}\" instead of" } else { "avoid" }
-    message = with_note("{advice} \"{written}\"", rule.note)
-    breach = Breach { rule: rule.name, span: prose.source_span(run), message }
-    Wording { breach, glyphs: found.glyphs, replacement, is_safe: rule.is_safe }
-  })
+  // A match is only dropped if it's already spelled as the preferred term.
+  claim every found in matches {
+    is_already_right(found, rules, glyphs)
+      or any wording in result { wording.is_from(found, rules, glyphs) }
+  }
+
+  sentence_starts = Set.of(sentences.map(sentence => sentence.glyphs.start))
+  matches.filter_map(
+    found => of_match(found, rules, glyphs, sentence_starts.has(found.glyphs.start))
+  )
+}
+
+fn of_match(
+  found: phrases.Match,
+  rules: [WordingRule],
+  glyphs: [Glyph],
+  starts_sentence: Bool,
+) -> Wording? {
+  claim if result is some(wording) {
+    wording.is_from(found, rules, glyphs)
+  } else {
+    is_already_right(found, rules, glyphs)
+  }
+
+  rule = rules[found.rule]
+  run = glyphs[found.glyphs.start..found.glyphs.end]
+  written = prose.text_of(run)
+  capitals = capitals_of(written, found.phrase, starts_sentence)
+  replacement = rule.preferred.map(term => capitals.apply(term))
+
+  // A rule that's only about capitals or typography also matches what's already right.
+  if replacement == written { return none }
+  advice = if replacement is some(term) { "use \"{term}\" instead of" } else { "avoid" }
+  message = with_note("{advice} \"{written}\"", rule.note)
+  breach = Breach { rule: rule.name, span: prose.source_span(run), message }
+  Wording { breach, glyphs: found.glyphs, replacement, is_safe: rule.is_safe }
+}
+
+spec fn Wording.is_from(self, found: phrases.Match, rules: [WordingRule], glyphs: [Glyph]) -> Bool {
+  rules.get(found.rule) is some(rule)
+    and @follows(rule)
+    and @glyphs == found.glyphs
+    and @spans_its(glyphs)
+}
+
+// It has the rule's name and its preferred term, and is safe just if the rule is.
+pub spec fn Wording.follows(self, rule: WordingRule) -> Bool {
+  @breach.rule == rule.name
+    and @is_safe == rule.is_safe
+    and if @replacement is some(text) { is_term_of(rule, text) } else { rule.preferred is none }
+}
+
+// Its breach runs from where its first glyph was typed to the end of its last.
+pub spec fn Wording.spans_its(self, glyphs: [Glyph]) -> Bool {
+  glyphs.get(@glyphs.start)?.span.start == @breach.span.start
+    and glyphs.get(@glyphs.end - 1)?.span.end == @breach.span.end
+}
+
+spec fn is_already_right(found: phrases.Match, rules: [WordingRule], glyphs: [Glyph]) -> Bool {
+  rules.get(found.rule) is some(rule)
+    and found.glyphs.end <= glyphs.size
+    and is_term_of(rule, prose.text_of(glyphs[found.glyphs.start..found.glyphs.end]))
+}
+
+// The text is the rule's preferred term as it's listed, with an initial capital or in capitals.
+spec fn is_term_of(rule: WordingRule, text: Str) -> Bool {
+  term = rule.preferred else return false
+  first = term.first_chars(1)
+  text == term
+    or text == unicode.upper(term)
+    or text.bytes == unicode.upper(first).bytes + term.bytes[first.size..]
 }
 
 pub fn of_limit(rule: LimitRule, glyphs: [Glyph], sentences: [Sentence]) -> List<Breach> {

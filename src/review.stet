@@ -36,6 +36,10 @@ pub fn Checker.survey(self, letter: Letter) -> Survey {
     }
   }
 
+  claim every wording in result.wordings {
+    wording.spans_its(result.glyphs) and any rule in @house.wordings { wording.follows(rule) }
+  }
+
   glyphs = prose.glyphs_of(letter)
   split = sentences.split(glyphs)
   wordings = breaches.of_wording(@house.wordings, @index.find(glyphs), glyphs, split.sentences)
