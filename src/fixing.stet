@@ -33,12 +33,22 @@ pub fn fix(checker: Checker, letter: Letter) -> Fixed {
     balance.has_same_markup(letter, result.changes, markup.read(result.text))
   }
 
+  // All that's left in the new text is reported, and one finding is called fixed for each change.
+  claim if succeeds {
+    every finding in checker.review(markup.read(result.text)) { result.findings.has(finding) }
+  }
+
+  claim if succeeds {
+    result.findings.count(finding => finding.remedy is :fixed) == result.changes.size
+  }
+
   findings = checker.review(letter)
-  changes = findings.filter_map(finding => finding.remedy.change())
+  changes = changes_of(findings)
   text = edits.apply(letter.source, changes).into_text() else panic("edits keep characters whole")
   edited = markup.read(text)
   if not balance.has_same_markup(letter, changes, edited) { fail Unbalanced {} }
   remaining = checker.review(edited)
+  prove remaining.count(finding => finding.remedy is :fixed) == 0
   Fixed { text, changes, findings: as_fixed(findings) + remaining }
 }
 
@@ -54,7 +64,16 @@ pub spec fn keeps_protected(letter: Letter, fixed: Fixed) -> Bool {
     }
 }
 
+fn changes_of(findings: [Finding]) -> List<Edit> {
+  claim result.size == findings.count(finding => finding.remedy is :fix(_))
+
+  findings.filter_map(finding => finding.remedy.change())
+}
+
 fn as_fixed(findings: [Finding]) -> List<Finding> {
+  claim result.size == findings.count(finding => finding.remedy is :fix(_))
+  claim every finding in result { finding.remedy is :fixed }
+
   var fixed = List<Finding>(), growth = 0
   for finding in findings {
     change = finding.remedy.change() else continue

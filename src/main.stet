@@ -33,6 +33,15 @@ claim never uses files except [files.read, process]
 claim never uses files except [files.read, fix_file]
 
 fn main() -> u8 {
+  claim before process(_, options, _) {
+    any cli.read<Options>(_, _, _, _, _) returned typed { typed.fix == options.fix }
+  }
+
+  // It only exits with 0 if each letter that it looked at was clean.
+  claim if result == 0 {
+    process never failed and every process(_, _, _) returned status { status is :clean }
+  }
+
   options = cli.read<Options>("plainletter") catch e { return cli.report(e) }
   house = style.parse(io.read_text(options.style_file.path())) catch e {
     return match e {
@@ -60,6 +69,15 @@ fn main() -> u8 {
 
 fn process(checker: Checker, options: Options, file: cli.File) -> Status {
   claim if not options.fix { fix_file never called }
+  claim if succeeds and options.fix {
+    any fix_file(_, path) returned outcome { path == file.path() and outcome.is_told(file, result) }
+  }
+
+  claim if succeeds and not options.fix {
+    any check_file(_, path) returned outcome {
+      path == file.path() and outcome.is_told(file, result)
+    }
+  }
 
   if io.is_same_file(file.path(), options.style_file.path()) { fail IsStyleFile {} }
   outcome = if options.fix {
@@ -72,7 +90,18 @@ fn process(checker: Checker, options: Options, file: cli.File) -> Status {
   if outcome.findings.all(finding => finding.remedy is :fixed) { :clean } else { :has_findings }
 }
 
+// Its report was printed, and it's clean just if there's nothing left to mend.
+spec fn Outcome.is_told(self, file: cli.File, status: Status) -> Bool {
+  io.printed() == report.render(file.text(), @source, @findings).bytes
+    and (status is :clean) == every finding in @findings { finding.remedy is :fixed }
+}
+
 fn check_file(checker: Checker, path: Path) -> Outcome {
+  claim if succeeds {
+    result.findings == checker.review(markup.read(result.source))
+      and any io.read_text(from, _) returned source { from == path and source == result.source }
+  }
+
   source = io.read_text(path)
   findings = checker.review(markup.read(source))
   Outcome { source, findings }
@@ -80,8 +109,18 @@ fn check_file(checker: Checker, path: Path) -> Outcome {
 
 // The file is replaced in one step, and only if something was fixed.
 fn fix_file(checker: Checker, path: Path) -> Outcome {
+  claim never uses files except [io.update]
+  claim if succeeds {
+    every finding in checker.review(markup.read(result.source)) { result.findings.has(finding) }
+  }
+
   var outcome: Outcome? = none
   io.update(path, contents => {
+    // What's saved is the fixed text of what was read.
+    claim if succeeds {
+      contents?.utf8() is some(read) and result == fixing.fix(checker, markup.read(read)).text.bytes
+    }
+
     bytes = contents else fail io.error(path, :missing)
     source = bytes.utf8() else fail io.error(path, :not_utf8)
     fixed = fixing.fix(checker, markup.read(source))

@@ -41,6 +41,7 @@ pub fn plan(
   allowed: Exceptions,
 ) -> List<Remedy> {
   claim result.size == wordings.size
+  claim every remedy in result { remedy is not :fixed }
   claim every i in 0..result.size {
     if result[i] is :fix(change) { is_permitted(letter, wordings, allowed, i, change) }
   }

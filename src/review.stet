@@ -52,6 +52,7 @@ pub fn Checker.survey(self, letter: Letter) -> Survey {
 pub fn Checker.review(self, letter: Letter) -> List<Finding> {
   claim @survey(letter).is_all_in(letter, result)
   claim every finding in result { @survey(letter).warrants(letter, finding) }
+  claim every finding in result { finding.remedy is not :fixed }
   claim every finding in result {
     if finding.remedy is :fix(change) { rewrite.spares_protected(letter, change) }
   }
@@ -109,7 +110,7 @@ fn Survey.of_wordings(self, letter: Letter) -> List<Finding> {
     @excuses(wording.breach) or any finding in result { finding.tells_of(wording.breach) }
   }
 
-  claim every finding in result { @has_breach_for(finding) }
+  claim every finding in result { @has_breach_for(finding) and finding.remedy is not :fixed }
   claim every finding in result {
     if finding.remedy is :fix(change) {
       @permits(letter, finding, change)
