@@ -3,6 +3,7 @@
 //   <!-- style-off RULE: an optional reason -->the passage<!-- style-on RULE -->
 import ./breaches { Breach }
 import ./markup/markup { Letter, Mistake }
+import ./markup/pieces { Piece }
 import ./span { Span }
 import ./style { Style }
 
@@ -41,10 +42,17 @@ pub fn Exceptions.unused(self, found: [Breach]) -> List<Exception> {
 }
 
 pub fn read(letter: Letter, house: Style) -> Exceptions {
+  claim every exception in result.items { is_marked(letter, exception) }
+
   var exceptions = Exceptions {}, open = Map<Text, List<Span>>()
   for piece in letter.pieces.items {
+    invariant every exception in exceptions.items { is_marked(letter, exception) }
+    invariant every rule, marks in open {
+      every mark in marks { is_mark(letter, mark, :off(rule)) }
+    }
+
     if piece.kind is not :comment { continue }
-    match parse_mark(letter.text_of(piece.span)) else continue {
+    match mark_at(letter, piece.span) else continue {
       :malformed =>
         exceptions.complain(piece.span, "expected \"style-off RULE: reason\" or \"style-on RULE\"")
       :off(rule) => {
@@ -72,6 +80,24 @@ pub fn read(letter: Letter, house: Style) -> Exceptions {
 
   exceptions
 }
+
+// Its passage runs from the end of a comment that turns its rule off to one that turns it on.
+pub spec fn is_marked(letter: Letter, exception: Exception) -> Bool {
+  (any off: Span {
+    is_mark(letter, off, :off(exception.rule))
+      and off.start == exception.at
+      and off.end == exception.passage.start
+  })
+    and any on: Span {
+      is_mark(letter, on, :on(exception.rule)) and on.start == exception.passage.end
+    }
+}
+
+spec fn is_mark(letter: Letter, span: Span, mark: Mark) -> Bool {
+  letter.pieces.items.has(Piece { kind: :comment, span }) and mark_at(letter, span) == mark
+}
+
+fn mark_at(letter: Letter, comment: Span) -> Mark? { parse_mark(letter.text_of(comment)) }
 
 fn Exceptions.complain(edit self, mark: Span, message: Str) {
   @mistakes.push(Mistake { at: mark.start, message })

@@ -49,3 +49,41 @@ test "an exception excuses only a breach of its rule that's wholly in its passag
   expect exceptions.excuse(breach) == is_excused
   expect exceptions.unused([breach]).is_empty() == is_excused
 }
+
+type RuleName = a | b
+data Switch { rule: RuleName, is_off: Bool }
+
+// Returns the first mark after which a rule has been turned on as often as off, from `first` on.
+fn partner_of(switches: [Switch], first: Size) -> Size? {
+  if not switches[first].is_off { return none }
+  for last in first..switches.size {
+    own = switches[first..=last].filter(switch => switch.rule == switches[first].rule)
+    if own.count(switch => switch.is_off) * 2 == own.size { return last }
+  }
+
+  none
+}
+
+test "each rule's marks pair as brackets do, and any left over is a mistake" (
+  switches: List<Switch>,
+) {
+  var source = "", marks = List<Span>()
+  for switch in switches {
+    start = source.size
+    source.add("<!-- style-{if switch.is_off { "off" } else { "on" }} {switch.rule.name} -->")
+    marks.push(Span { start, end: source.size })
+    source.add(["x", "\n\n", "\n> x"][marks.size % 3])
+  }
+
+  var expected = List<Exception>(), unpaired = marks.map(mark => mark.start)
+  for first, off in marks {
+    on = marks[partner_of(switches, first) else continue]
+    passage = Span { start: off.end, end: on.start }
+    expected.push(Exception { rule: switches[first].rule.name, at: off.start, passage })
+    unpaired.retain(at => at != off.start and at != on.start)
+  }
+
+  found = exceptions_in(source)
+  expect found.items.sorted_by(exception => exception.at) == expected
+  expect found.mistakes.map(mistake => mistake.at).sorted() == unpaired
+}

@@ -40,6 +40,8 @@ pub fn Checker.survey(self, letter: Letter) -> Survey {
     wording.spans_its(result.glyphs) and any rule in @house.wordings { wording.follows(rule) }
   }
 
+  claim every exception in result.allowed.items { exceptions.is_marked(letter, exception) }
+
   glyphs = prose.glyphs_of(letter)
   split = sentences.split(glyphs)
   wordings = breaches.of_wording(@house.wordings, @index.find(glyphs), glyphs, split.sentences)
