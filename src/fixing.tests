@@ -211,6 +211,39 @@ test "any jumble of markup can be fixed, and what's protected stays so" (picks: 
   expect protected_texts(fix(model_checker(), markup.read(source)).text) == protected_texts(source)
 }
 
+// Unlike the test above, this one doesn't ask the reader what's protected.
+test "each kind of law, placeholder and address is spared, wherever it stands" {
+  spared = each(
+    "<q>a prior to b</q>",
+    "<Q lang='en'>a <q>b</q> *prior* to c</Q>",
+    "<cite>a prior to b</cite>",
+    "<blockquote>a prior to b</blockquote>",
+    `{{ a | prior to "}" prior }}`,
+    `{% if prior %}`,
+    `[a](prior "a prior to b")`,
+    "![a](<a prior to b>)",
+    "[a][prior to]",
+    `<a href="a prior to b">c</a>`,
+    "<https://a.org/prior>",
+    "https://a.org/a?b=prior",
+    "prior@a.org",
+  )
+  (before, after) = each(
+    ("", ""),
+    ("# ", "\nb"),
+    ("a\r\n  1. ", "\r\n  2. b"),
+    ("| a | ", " | b |"),
+    ("**_", "_**"),
+    ("<p>(", ")</p>"),
+    (`{% if a %}`, `{% endif %}`),
+    ("> prior to\n\n", "\n> a\nprior to"),
+  )
+  definition = "\n\n[prior to]: prior"
+  source = "{before}prior to {spared} prior to{after}{definition}"
+  expect fix(model_checker(), markup.read(source)).text
+    == "{before}before {spared} before{after}{definition}"
+}
+
 table Mark    | text: Str {
   full_stop   | "."
   exclamation | "!"

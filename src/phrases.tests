@@ -56,3 +56,35 @@ test "a phrase inside its own rule's preferred term isn't a match" {
   expect matched(rule, "Carer *Allowance* or allowance") == ["allowance"]
   expect matched(rule, "carer allowance").is_empty()
 }
+
+// These share their beginnings, as do the phrases that are made of them.
+type Word = a | ab | b
+type Words = List<Word> where 1 <= it.size <= 3
+
+fn spelled(words: [Word]) -> Text { words.map(word => word.name).join(" ") }
+
+test "any style's phrases are found just where a plain search finds them" (
+  listed: List<Words>,
+  words: List<Word>,
+) {
+  rules = listed.map(phrase => WordingRule { name: "rule", avoided: [spelled(phrase)] })
+  var source = "", starts = List<Size>()
+  for index, word in words {
+    (opener, closer) = [("", " "), ("*", "*\n"), ("<b>", "</b><br>"), ("", " \r\n  ")][index % 4]
+    starts.push(source.size + opener.size)
+    source.add("{opener}{word.name}{closer}")
+  }
+
+  var expected = List<(Size, Size)>()
+  for first in 0..words.size {
+    for end in first + 1..=words.size {
+      for rule, phrase in listed {
+        if words[first..end] == phrase { expected.push((starts[first], rule)) }
+      }
+    }
+  }
+
+  glyphs = prose.glyphs_of(markup.read(source))
+  expect Index(rules).find(glyphs).map(found => (glyphs[found.glyphs.start].span.start, found.rule))
+    == expected
+}
