@@ -29,4 +29,5 @@ pub fn tidy(phrase: Str) -> Text {
 expect is_word_char('é') and is_word_char('\u{301}') and is_word_char('7')
 expect not is_word_char('-')
 expect key('É') == key('é') and key('’') == key('\'')
+expect key('\u{2010}') == key('-') and key('\u{2011}') == key('-')
 expect tidy(" re\u{301}\u{ad}sumé \u{a0} form ") == "résumé form"

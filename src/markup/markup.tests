@@ -141,6 +141,16 @@ test "a quoting element is law up to its own closing tag" {
     == "boundary(<blockquote>)law(\n\na\n\n</blockquote>)b"
 }
 
+test "an element of code hides what's in it" {
+  name = each("code", "pre", "script", "style")
+  expect labeled("a <{name}>*b*\n\nc</{name}> d") == "a code(<{name}>*b*\n\nc</{name}>) d"
+}
+
+test "the tags of lists and tables part blocks" {
+  name = each("ul", "ol", "li", "dt", "dd", "table", "tr", "td", "th")
+  expect labeled("a<{name}>b</{name}>c") == "aboundary(<{name}>)bboundary(</{name}>)c"
+}
+
 test "a quotation whose extent is unclear is a mistake" {
   expect mistakes("a <q>b") == ["2: this <q> is never closed"]
   expect mistakes("a b</cite>") == ["3: this </cite> has no <cite> before it"]
@@ -150,6 +160,7 @@ test "a quotation whose extent is unclear is a mistake" {
 test "front matter isn't prose" {
   expect labeled("---\nid: a\n---\nb") == "code(---\nid: a\n---)boundary(\n)b"
   expect labeled("---\na\n---") == "boundary(---\n)aboundary(\n---)"
+  expect labeled("---\nid: a") == "boundary(---\n)id: a"
 }
 
 const fragments: List<Text> = [
