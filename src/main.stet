@@ -110,6 +110,7 @@ fn check_file(checker: Checker, path: Path) -> Outcome {
 // The file is replaced in one step, and only if something was fixed.
 fn fix_file(checker: Checker, path: Path) -> Outcome {
   claim never uses files except [io.update]
+  claim io.update.calls.size <= 1
   claim if succeeds {
     every finding in checker.review(markup.read(result.source)) { result.findings.has(finding) }
   }
