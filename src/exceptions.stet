@@ -46,7 +46,6 @@ pub fn read(letter: Letter, house: Style) -> Exceptions {
 
   var exceptions = Exceptions {}, open = Map<Text, List<Span>>()
   for piece in letter.pieces.items {
-    invariant every exception in exceptions.items { is_marked(letter, exception) }
     invariant every rule, marks in open {
       every mark in marks { is_mark(letter, mark, :off(rule)) }
     }

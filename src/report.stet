@@ -17,6 +17,7 @@ pub fn render(name: Str, source: Str, findings: [Finding]) -> Text {
   var report = ""
   in_order = findings.sorted_by(finding => finding.at)
   for index, finding in in_order {
+    // The position is carried from one finding to the next, so it has to stay right.
     invariant position.is_right_in(source)
     invariant every later in in_order[index..] { position.at <= later.at }
     invariant every done in in_order[..index] {

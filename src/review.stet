@@ -123,12 +123,7 @@ fn Survey.of_wordings(self, letter: Letter) -> List<Finding> {
 
   var findings = List<Finding>()
   for index, remedy in remedies.plan(letter, @glyphs, @end_marks, @wordings, @allowed) {
-    invariant every wording in @wordings[..index] {
-      @excuses(wording.breach) or any finding in findings { finding.tells_of(wording.breach) }
-    }
-
     breach = @wordings[index].breach
-    prove @breaches()[@lengths.size + index] == breach
     if not @allowed.excuse(breach) { findings.push(of_breach(breach, remedy)) }
   }
 

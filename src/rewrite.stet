@@ -152,6 +152,8 @@ fn loose_marks(letter: Letter, phrase: Span) -> LooseMarks? {
   // In "*prior* **to**", the second emphasis holds nothing but the phrase, so it goes with it.
   for piece in letter.pieces.overlapping(Span { start: phrase.end, end: letter.source.size }) {
     invariant phrase.end <= marks.end
+
+    // Each closer that's taken in is either kept, or dropped along with its opener.
     invariant balances(letter, phrase.start, marks.end, marks.openers, marks.closers)
 
     if not marks.would_cross() or piece.kind is not :closes(_) or piece.span.start != marks.end {
