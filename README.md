@@ -83,13 +83,36 @@ The whole phrase, sentence or paragraph has to be inside. An exception that excu
 
 ## What's proved and what's tested
 
-Proved, for every input:
-- No fix touches what was recognized as quoted law, a placeholder or a link address, and all of those bytes are kept. Recognizing them is only tested.
-- Without `--fix`, no file is written. With it, a fix is made only for a rule that's marked as safe.
-- Of the matches that were found, one is chosen for fixing only if no overlapping match is longer, and no exception covers it. Of two that overlap, at most one is chosen.
-- A phrase with a mark that was recognized as ending a sentence is only replaced by a term that has the same mark. Recognizing those marks, and that the term's is at its end and reaches the letter, are only tested.
-- An exception excuses a finding exactly when it names that rule and its passage holds the finding, and it counts as unused exactly when it excuses none. Reading the marks and printing the report are only tested.
+### Proved
 
-Checked on every run of `--fix`: the new text is read again before it's saved, and has to have the same blocks, links, quotations, placeholders and unpaired Markdown marks as the old.
+These hold for every input, in any run that doesn't crash. They start from what the checker recognized in a letter: its markup, matches, sentences and exception marks. **Recognizing those is only tested.**
 
-Only tested: reading the style file, finding phrases, counting words and sentences, line and column numbers, the wording and emphasis of a replacement, and that HTML emphasis tags stay paired. Findings and fixes are compared with a simple model on generated letters. Crashes, failing disks and two runs at once are simulated.
+Of fixes:
+- Without `--fix`, no file is written. With it, what's saved is the letter that was read, with every fix that a check would offer in its place, and every other byte kept.
+- No fix touches quoted law, a placeholder, a link address, code or a comment.
+- Each fix is for a match of a rule that's marked as safe. No exception covers that match, no overlapping match is longer, and the letter has no broken markup or broken exception. Of two matches that overlap, at most one is fixed.
+- A fix covers only its phrase, closing emphasis marks just after it, and at most one run of spaces or line break after those. If it covers such a gap, it puts one back.
+- What it puts there is that rule's preferred term, as listed, with an initial capital or in capitals. Line breaks may stand for the term's spaces, and the only other additions are that gap and emphasis marks from the text that it replaces.
+- Those marks leave each kind of emphasis, in Markdown or HTML, as deeply open as it was.
+- If a mark in a fixed phrase ends a sentence, both the phrase and the term that's put in the letter end with that mark, apart from closing brackets and quotation marks.
+
+Of the report:
+- An exception's passage runs from a `style-off` to a `style-on` for its rule. It excuses a finding exactly when it names that rule and its passage holds the finding.
+- Every match or passed limit that isn't excused is printed, unless the phrase is already spelled as its preferred term. So is every exception that excuses nothing, and all broken markup and exceptions. A check finds nothing else. After `--fix`, all that's left in the new text is printed.
+- Each finding is printed with the line and column of the place that it records.
+- The command exits with 0 only if no letter that it went through failed or has anything left to mend.
+
+### Checked on every run of `--fix`
+
+The new text is read again before it's saved. With the replaced words cut out of both, it has to have the same markup as the old, in the same order: blocks, links, law, placeholders, bare addresses, entities, line breaks, unpaired marks, and Markdown and HTML emphasis. The same reader reads both texts, so the check can't see where your own Markdown renderer differs from it.
+
+### Only tested
+
+- Reading the style file and the markup, finding phrases, and tracing each character back to where it was typed.
+- Counting words and sentences, and telling which marks end one and what may follow such a mark.
+- Which `style-on` pairs with which `style-off`, and that a leftover mark counts as broken.
+- That a safe phrase is offered as a fix when nothing stands in its way, and isn't when it's in quotation marks or joined to something.
+- Which capitals, emphasis and line breaks a replacement gets, the wording of messages, and the text and place of a `[fixed]` line.
+- That the command goes through every letter that's named, and doesn't crash.
+
+Findings, exceptions, fixes and what a reader then sees are compared with simple models on generated letters. Crashes, failing disks and two runs at once are simulated.
