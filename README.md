@@ -85,7 +85,7 @@ The whole phrase, sentence or paragraph has to be inside. An exception that excu
 
 ### Proved
 
-These hold for every input, in any run that doesn't crash. They start from what the checker recognized in a letter: its markup, matches, sentences and exception marks. **Recognizing those is only tested.**
+These hold for every input, in any run that doesn't crash. They start from what the checker recognized in a letter: its markup, matches, sentences, passed limits and exception marks. **Recognizing and collecting those is only tested.**
 
 Of fixes:
 - Without `--fix`, no file is written. With it, what's saved is the letter that was read, with every fix that a check would offer in its place, and every other byte kept.
