@@ -334,3 +334,21 @@ test "a quoted phrase that ends a sentence is reported as quoted" with scenarios
     }
   })
 }
+
+fn after_fix(letter: Str) -> Text {
+  write_file("a.md", letter)
+  expect run_command("--style style --fix a.md").stderr == ""
+  read_file("a.md") else panic("it was just written")
+}
+
+test "--fix spares a quotation that has inner quotations or several paragraphs" with scenarios {
+  quotation = each(
+    "“a “claimant” must, prior to the “relevant date”, apply”",
+    "\"(a) one;\n\n\"(b) prior to May;\n\n\"(c) three.\"",
+    "‘The parents’ income—\n\n- prior to May\n- after it.’",
+    `this–"(a) prior to May"`,
+  )
+  with_tool(() => {
+    expect after_fix("Prior to {quotation} Prior to") == "Before {quotation} Before"
+  })
+}
