@@ -35,6 +35,41 @@ test "an inner quotation doesn't end the outer one" {
   expect enclosed_digits("“1 “2” 3” 4") == "123"
 }
 
+table Marks       | open: Str | close: Str {
+  straight        | `"`       | `"`
+  curly           | "“"       | "”"
+  straight_single | "'"       | "'"
+  curly_single    | "‘"       | "’"
+  guillemets      | "«"       | "»"
+}
+
+// What a quotation may hold. Writers often open each of its paragraphs, and close only the last.
+type Quoted = words | possessive | paragraph | reopened | inner(Marks, Term) | defined(Term)
+
+table Term | text: Str {
+  plain    | "2"
+  plural   | "2 earnings"
+  lettered | "(a) 2"
+  amount   | "£2"
+}
+
+fn Quoted.typed(self, outer: Marks) -> Text {
+  match self {
+    :words => " it’s 2"
+    :possessive => " the parents’ 2"
+    :paragraph => "\n\n2"
+    :reopened => "\n\n{outer.open}(a) 2"
+    :inner(marks, term) => " {marks.open}{term.text}{marks.close} 2"
+    :defined(term) => "\n- {outer.open}{term.text}{outer.close} means 2"
+  }
+}
+
+test "all of a quotation is enclosed, and nothing around it" (outer: Marks, parts: List<Quoted>) {
+  inside = parts.map(one => one.typed(outer)).join("")
+  source = "1 {outer.open}2{inside}.{outer.close} 3\n\n4"
+  expect enclosed_digits(source) == "2".repeat(source.count("2"))
+}
+
 test "a link's text isn't in brackets" { expect enclosed_digits("[1](x) [2]") == "2" }
 
 test "a word is joined to whatever it isn't spaced from" {
