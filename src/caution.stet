@@ -25,26 +25,60 @@ pub fn enclosed(glyphs: [Glyph]) -> List<Bool> {
 // A quotation may take several paragraphs, and one that's never closed takes the rest of the
 // letter.
 fn Enclosure.spans(self, glyphs: [Glyph]) -> List<Span> {
-  var spans = List<Span>(), is_open = false
-
-  // A closer may turn out to be an apostrophe, as in ‘the parents’ claim’, or the end of an inner
-  // quotation. So a later closer in the same paragraph encloses what's between the two.
-  var last_mark: Size? = none
+  var nesting = Nesting {}
   for index, glyph in glyphs {
-    if @opens_at(glyphs, index, is_open) {
-      if not is_open { last_mark = index }
-      is_open = true
-    } else if last_mark is some(start) and @closes_at(glyphs, index) {
-      spans.push(Span { start, end: index })
-      last_mark = index
-      is_open = false
-    } else if glyph.face is :boundary and not is_open {
-      last_mark = none
+    if glyph.face is :boundary {
+      nesting.last_closer = none
+    } else if @opens_at(glyphs, index, is_open: nesting.depth > 0) {
+      nesting.open(index, starts_paragraph: face_at(glyphs, index - 1) is :boundary)
+    } else if @closes_at(glyphs, index) {
+      nesting.close(index, is_doubtful: @may_be_possessive(glyphs, index))
     }
   }
 
-  if is_open and last_mark is some(start) { spans.push(Span { start, end: glyphs.size }) }
-  spans
+  if nesting.depth > 0 { nesting.enclose_to(glyphs.size) }
+  nesting.spans
+}
+
+type Nesting {
+  spans: List<Span> = [],
+  depth: Int = 0,
+  start: Size = 0,  // of the outermost quotation
+  // The start of a quotation that may only seem to end: at the apostrophe of ‘the parents’ claim’,
+  // or after an inner quotation that starts a paragraph. A later mark can show that it went on.
+  doubtful_start: Size? = none,
+  last_closer: Size? = none,  // in this paragraph
+}
+
+fn Nesting.open(edit self, at: Size, starts_paragraph: Bool) {
+  // Writers often open each paragraph of a quotation, and close only the last.
+  if starts_paragraph and @depth > 0 { return @doubt() }
+  if @depth == 0 {
+    @start = if starts_paragraph { @doubtful_start else at } else { at }
+  }
+
+  @depth += 1
+}
+
+fn Nesting.close(edit self, at: Size, is_doubtful: Bool) {
+  if @depth > 0 {
+    @depth -= 1
+    if is_doubtful { @doubt() }
+  } else if not is_doubtful and @doubtful_start.take() is some(earlier) {
+    @start = earlier
+  } else {
+    @start = @last_closer else return
+  }
+
+  if @depth == 0 { @enclose_to(at) }
+  @last_closer = at
+}
+
+fn Nesting.doubt(edit self) { @doubtful_start = @doubtful_start else @start }
+
+fn Nesting.enclose_to(edit self, end: Size) {
+  while @spans.last() is some(inner) and inner.start >= @start { _ = @spans.pop() }
+  @spans.push(Span { start: @start, end })
 }
 
 fn Enclosure.opens_at(self, glyphs: [Glyph], index: Size, is_open: Bool) -> Bool {
@@ -52,11 +86,18 @@ fn Enclosure.opens_at(self, glyphs: [Glyph], index: Size, is_open: Bool) -> Bool
   if c != @either { return c == @opener }
   before = face_at(glyphs, index - 1)
   after = face_at(glyphs, index + 1)
-  if before.is_spacelike() or before is :char('(' | ':' | '—') {
-    return not is_open or after.is_wordlike()
+  if before is :boundary { return not is_open or not after.is_spacelike() }
+  if before.is_spacelike() or before is :char('(' | ':' | '—' | '–') {
+    return not is_open or after.is_wordlike() or after is :char('(' | '[' | '£' | '…')
   }
 
   after.is_wordlike() and not before.is_wordlike()
+}
+
+fn Enclosure.may_be_possessive(self, glyphs: [Glyph], index: Size) -> Bool {
+  self is :single_quotes
+    and face_at(glyphs, index - 1) is :char('s' | 'S')
+    and face_at(glyphs, index + 1) is :char(' ')
 }
 
 fn Enclosure.closes_at(self, glyphs: [Glyph], index: Size) -> Bool {

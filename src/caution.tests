@@ -33,6 +33,7 @@ test "an apostrophe neither opens a quotation nor cuts one short" {
 
 test "an inner quotation doesn't end the outer one" {
   expect enclosed_digits("“1 “2” 3” 4") == "123"
+  expect enclosed_digits("«1\n- «2» 3\n\n«4.» 5") == "1234"
 }
 
 table Marks       | open: Str | close: Str {
