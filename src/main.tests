@@ -352,3 +352,14 @@ test "--fix spares a quotation that has inner quotations or several paragraphs" 
     expect after_fix("Prior to {quotation} Prior to") == "Before {quotation} Before"
   })
 }
+
+test "--fix spares front matter, and nothing after it" with scenarios {
+  settings = each(
+    "---\n# The award letter\nsend: prior to\n---",
+    "--- \nsend: prior to\n---",
+    "---\nsend: prior to\n--- ",
+  )
+  with_tool(() => {
+    expect after_fix("{settings}\nPrior to\n\n---\n") == "{settings}\nBefore\n\n---\n"
+  })
+}
