@@ -163,6 +163,27 @@ test "front matter isn't prose" {
   expect labeled("---\nid: a") == "boundary(---\n)id: a"
 }
 
+table SettingsLine | text: Str {
+  setting          | "id: a"
+  blank            | ""
+  comment          | "# a note"
+  item             | "- a"
+  continued        | "  more words"
+  bracket          | "]"
+}
+
+test "front matter is whatever lines of settings are between the dashes" (
+  above: List<SettingsLine>,
+  below: List<SettingsLine>,
+) {
+  newline = each("\n", "\r\n", " \n")
+  (opening, closing) = ("---{newline}", each("---", "---\t", "..."))
+  settings = (above + [SettingsLine.setting] + below).map(line => line.text + newline).join("")
+  expect labeled("{opening}{settings}{closing}\nb\n---")
+    == "code({opening}{settings}{closing})boundary(\n)bboundary(\n---)"
+  expect not labeled("{opening}{settings}Dear Sir,{newline}{closing}").contains("code(")
+}
+
 const fragments: List<Text> = [
   "a",
   "é",
