@@ -27,6 +27,7 @@ SPEC.md is a short brief, and the owner has settled these. Where there was doubt
 - Broken markup, such as an unclosed `<q>` or brace, is reported, and stops all fixes in that letter.
 - If fixes would change a letter's markup only when it's read as a whole, the letter is left unchanged, and the exit code is 2.
 - A block quote runs on to the end of its paragraph, even on lines with no `>`. Indented text is ordinary prose.
+- Front matter is YAML with at least one setting. If it has an unindented line of words with no colon, it's all prose.
 - Where quotation marks can be read as one long quotation or as two, what's between them is reported but not fixed. So is all that follows one that's never closed.
 - A phrase doesn't match across paragraphs, list items, table cells, placeholders or law.
 - Curly and straight apostrophes match each other, as do all kinds of space.

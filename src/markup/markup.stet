@@ -47,18 +47,28 @@ fn Reader.add(edit self, kind: Kind, end: Size) {
 
 fn Reader.complain(edit self, message: Str) { @mistakes.push(Mistake { at: @at(), message }) }
 
-// A template may begin with "name: value" settings, between two lines of three dashes.
+// A template may begin with "name: value" settings in YAML, between two lines of three dashes.
 fn front_matter_size(text: Str) -> Size? {
-  if text[..lines.line_end(text, 0)] != "---" { return none }
-  var start = lines.next_line(text, 0)
-  if not text[start..lines.line_end(text, start)].has(':') { return none }
+  if text[..lines.line_end(text, 0)].trim_end() != "---" { return none }
+  var start = lines.next_line(text, 0), has_setting = false
   while start < text.size {
     end = lines.line_end(text, start)
-    if text[start..end] == "---" { return end }
+    line = text[start..end].trim_end()
+    if line is "---" | "..." {
+      return if has_setting { end } else { none }
+    }
+
+    if cannot_be_yaml(line) { return none }
+    if line.has(':') and not line.starts_with("#") { has_setting = true }
     start = lines.next_line(text, end)
   }
 
   none
+}
+
+fn cannot_be_yaml(line: Str) -> Bool {
+  first = line.get(0) else return false
+  first == '*' or (first.is_letter() and not line.has(':'))
 }
 
 fn Reader.read_block(edit self) {
