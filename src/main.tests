@@ -363,3 +363,16 @@ test "--fix spares front matter, and nothing after it" with scenarios {
     expect after_fix("{settings}\nPrior to\n\n---\n") == "{settings}\nBefore\n\n---\n"
   })
 }
+
+test "--fix spares an address or a word that has logic or a bar in it" with scenarios {
+  whole = each(
+    `https://a.org/{% if a %}UC{% else %}PIP{% endif %}/claim`,
+    `{% if a %}UC{% else %}PIP{% endif %}@a.org`,
+    "https://a.org/?benefit=PIP|UC",
+    `UC{% if n > 1 %}s{% endif %}`,
+  )
+  with_tool(() => {
+    write_file("style", "[uc]\navoid: UC\nprefer: Universal Credit\nsafe: yes")
+    expect after_fix("UC {whole} UC") == "Universal Credit {whole} Universal Credit"
+  })
+}
