@@ -244,6 +244,11 @@ test "each kind of law, placeholder and address is spared, wherever it stands" {
     == "{before}before {spared} before{after}{definition}"
 }
 
+test "no punctuation in an address's query lays the rest of it open to a fix" {
+  source = "See https://a.org/?a=b{each("!#$%&'()*+,-./:;=?@[]^_|~".char_list())}prior now"
+  expect fix(model_checker(), markup.read(source)).text == source
+}
+
 table Mark    | text: Str {
   full_stop   | "."
   exclamation | "!"

@@ -1,0 +1,75 @@
+// A template stands for every letter that it can be filled in to. These tests fill it in each way,
+// and expect the checker to treat the template as it would all of those letters.
+import random
+import ./fixing
+import ./markup/markup
+import ./review { Checker }
+import ./style
+
+table Dialect | opener: Str    | alternative: Str | otherwise: Str | closer: Str {
+  jinja       | `{% if a %}`   | `{% elif b %}`   | `{% else %}`   | `{% endif %}`
+  liquid      | `{%unless a%}` | `{%elsif b%}`    | `{%else%}`     | `{%endunless%}`
+  handlebars  | `{{#if a}}`    | `{{else if b}}`  | `{{else}}`     | `{{/if}}`
+}
+
+data Template { typed: Text, letters: List<Text> }
+
+fn plain(text: Str) -> Template { Template { typed: text, letters: [text] } }
+
+fn Template.then(self, next: Template) -> Template {
+  letters = @letters.flat_map(first => next.letters.map(second => first + second))
+  Template { typed: @typed + next.typed, letters: Set.of(letters).keys() }
+}
+
+type Typist { rng: random.Rng, dialect: Dialect, fragments: List<Text> }
+
+// Draws text with conditions in it, and puts the phrase somewhere in that.
+fn Typist.draw(edit self, phrase: Str, depth: Int) -> Template {
+  if depth == 0 { return plain(phrase) }
+  if @rng.below(2) == 0 { return @draw_condition(phrase, depth - 1) }
+  before = @draw_filler(depth - 1)
+  middle = @draw(phrase, depth - 1)
+  before.then(middle).then(@draw_filler(depth - 1))
+}
+
+fn Typist.draw_filler(edit self, depth: Int) -> Template {
+  pick = @rng.below(@fragments.size)
+  @draw(@fragments[pick], depth)
+}
+
+fn Typist.draw_condition(edit self, phrase: Str, depth: Int) -> Template {
+  var tags: List<Text> = [@dialect.opener], typed = "", letters = List<Text>()
+  if @rng.below(3) == 0 { tags.push(@dialect.alternative) }
+  if @rng.below(2) == 0 { tags.push(@dialect.otherwise) } else { letters.push("") }
+
+  chosen = @rng.below(tags.size)
+  for index, tag in tags {
+    branch = if index == chosen { @draw(phrase, depth) } else { @draw_filler(depth) }
+    typed.add(tag + branch.typed)
+    letters.extend(branch.letters)
+  }
+
+  Template { typed: typed + @dialect.closer, letters }
+}
+
+// The fragments are parted by commas.
+fn expect_fixed_as_filled_in(seed: u32, dialect: Dialect, phrase: Str, fragments: Str) {
+  checker = Checker(style.parse("[a]\navoid: {phrase}\nprefer: zzz\nsafe: yes"))
+  choices = fragments.split_text(",").map(text => "{text}")
+  var typist = Typist { rng: random.new(seed), dialect, fragments: choices }
+  for _ in 0..10 {
+    template = typist.draw(phrase, depth: 3)
+    letters = template.letters.filter(letter => letter.contains(phrase))
+    expect (template.typed, is_fixed(checker, template.typed))
+      == (template.typed, letters.all(letter => is_fixed(checker, letter)))
+  }
+}
+
+fn is_fixed(checker: Checker, source: Str) -> Bool {
+  fixing.fix(checker, markup.read(source)).text != source
+}
+
+test "a phrase is fixed just if it stands alone in every letter" (seed: u32, dialect: Dialect) {
+  fragments = ` , , ,a , a,s,(,),/, https://a.org/,@a.org ,{{ a }}`
+  expect_fixed_as_filled_in(seed, dialect, "UC", fragments)
+}
