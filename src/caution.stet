@@ -1,6 +1,7 @@
 // Finds prose that may be law, a placeholder or an address, though it isn't marked up as one. Such
 // prose is checked, but never rewritten.
-import ./prose { Glyph, face_at }
+import ./neighbors
+import ./prose { Face, Glyph, face_at }
 import ./span { Span }
 
 table Enclosure | opener: Char | closer: Char | either: Char? {
@@ -106,20 +107,23 @@ fn Enclosure.closes_at(self, glyphs: [Glyph], index: Size) -> Bool {
   (c == @closer or c == @either) and not is_apostrophe
 }
 
-// Says whether these glyphs are only part of something, as in re-commence, claimant's, $claimant
-// or {{host}}?step=commence.
-pub fn is_joined(glyphs: [Glyph], span: Span) -> Bool {
-  face_at(glyphs, span.start - 1) is :char('$' | '%' | '@' | '#' | '/')
-    or reaches_word(glyphs, span.start - 1, step: -1)
-    or reaches_word(glyphs, span.end, step: 1)
+// Says of each place between glyphs whether something may be printed up against it, on each side.
+pub type Joins { before: List<Bool>, after: List<Bool> }
+
+pub fn Joins.new(glyphs: [Glyph]) -> Joins {
+  before = neighbors.may_precede(glyphs, face => {
+    if face is :char('$' | '%' | '@' | '#' | '/') { true } else { joins_on(face) }
+  })
+
+  Joins { before, after: neighbors.may_follow(glyphs, joins_on) }
 }
 
-fn reaches_word(glyphs: [Glyph], from: Int, step: Int) -> Bool {
-  var index = from
-  loop {
-    face = face_at(glyphs, index)
-    if face.is_wordlike() { return true }
-    if face.is_spacelike() or face is :char('—' | '–' | '…') { return false }
-    index += step
-  }
+// Says whether these glyphs are only part of something, as in re-commence, claimant's, $claimant
+// or {{host}}?step=commence.
+pub fn Joins.is_joined(self, glyphs: Span) -> Bool { @before[glyphs.start] or @after[glyphs.end] }
+
+// Returns none for punctuation, where it depends on what's beyond.
+fn joins_on(face: Face) -> Bool? {
+  if face.is_spacelike() or face is :char('—' | '–' | '…') { return false }
+  if face.is_wordlike() { true } else { none }
 }

@@ -87,5 +87,5 @@ test "a word is joined to whatever it isn't spaced from" {
   )
   glyphs = prose.glyphs_of(markup.read(source))
   start = glyphs.find_where(glyph => glyph.face is :char('X')) else panic("the case has no X")
-  expect is_joined(glyphs, Span { start, end: start + 1 }) == wanted
+  expect Joins(glyphs).is_joined(Span { start, end: start + 1 }) == wanted
 }

@@ -368,6 +368,8 @@ test "--fix spares an address or a word that has logic or a bar in it" with scen
   whole = each(
     `https://a.org/{% if a %}UC{% else %}PIP{% endif %}/claim`,
     `{% if a %}UC{% else %}PIP{% endif %}@a.org`,
+    "https://a.org/\n\{%- if a -%}\n  UC\n\{%- endif %}",
+    `UC {{~#if a~}} @a.org{{/if}}`,
     "https://a.org/?benefit=PIP|UC",
     `UC{% if n > 1 %}s{% endif %}`,
   )

@@ -1,16 +1,17 @@
 // A letter as its reader sees it, with the markup gone. Each glyph knows where it was typed.
 import html
 import unicode
+import ./markup/braces { Flow }
 import ./markup/markup { Letter }
 import ./span { Span }
 import ./spelling
 
 pub type Face =
-  | char(Char)  // any run of spaces and line breaks is one ' '
-  | value       // a placeholder, an address or code, which stands for one word
-  | logic       // template logic, which prints nothing
-  | gap         // law, which isn't the writer's wording
-  | final_gap   // law that ends the sentence around it
+  | char(Char)   // any run of spaces and line breaks is one ' '
+  | value        // a placeholder, an address or code, which stands for one word
+  | logic(Flow)  // template logic, which prints nothing
+  | gap          // law, which isn't the writer's wording
+  | final_gap    // law that ends the sentence around it
   | boundary
 
 pub data Glyph { face: Face, span: Span }
@@ -19,7 +20,7 @@ pub fn Face.is_word_char(self) -> Bool { self is :char(c) and spelling.is_word_c
 pub fn Face.is_wordlike(self) -> Bool { self is :value or @is_word_char() }
 
 pub fn Face.is_spacelike(self) -> Bool {
-  self is :char(' ') | :logic | :gap | :final_gap | :boundary
+  self is :char(' ') | :logic(_) | :gap | :final_gap | :boundary
 }
 
 // The letter has a boundary beyond each end.
@@ -37,7 +38,7 @@ pub fn text_of(run: [Glyph]) -> Text {
   for glyph in run {
     text.push_char(match glyph.face {
       :char(c) => c
-      :value | :logic | :gap | :final_gap => '…'
+      :value | :logic(_) | :gap | :final_gap => '…'
       :boundary => '\n'
     })
   }
@@ -61,11 +62,25 @@ pub fn glyphs_of(letter: Letter) -> List<Glyph> {
       :placeholder | :address | :code => glyphs.push(Glyph { face: :value, span: piece.span })
       :law if ends_sentence(text) => glyphs.push(Glyph { face: :final_gap, span: piece.span })
       :law => glyphs.push(Glyph { face: :gap, span: piece.span })
-      :directive => glyphs.push(Glyph { face: :logic, span: piece.span })
+      :directive =>
+        glyphs.push(Glyph { face: :logic(braces.flow_of(text) else :plain), span: piece.span })
     }
   }
 
+  drop_trimmed_spaces(letter, edit glyphs)
   glyphs
+}
+
+fn drop_trimmed_spaces(letter: Letter, edit glyphs: List<Glyph>) {
+  var trimmed = Set<Span>()
+  for index, glyph in glyphs {
+    if glyph.face is not :logic(_) { continue }
+    logic = letter.text_of(glyph.span)
+    if braces.trims_before(logic) and glyphs.get(index - 1) is some(last) { trimmed.add(last.span) }
+    if braces.trims_after(logic) and glyphs.get(index + 1) is some(next) { trimmed.add(next.span) }
+  }
+
+  glyphs.retain(glyph => not (glyph.face is :char(' ') and trimmed.has(glyph.span)))
 }
 
 fn add_char(edit glyphs: List<Glyph>, c: Char, span: Span) {

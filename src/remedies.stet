@@ -52,8 +52,9 @@ pub fn plan(
 
   is_longest = overlaps.longest(wordings.map(wording => wording.glyphs))
   is_enclosed = caution.enclosed(glyphs)
+  joins = caution.Joins(glyphs)
   drafts = List.filled_by(wordings.size, index => {
-    obstacle = doubt_about(wordings[index], glyphs, is_enclosed, end_marks)
+    obstacle = doubt_about(wordings[index], glyphs, is_enclosed, joins, end_marks)
     draft(letter, wordings[index], allowed, if is_longest[index] { obstacle } else { :overlapped })
   })
 
@@ -103,17 +104,18 @@ spec fn ends_with(term: [Char], mark: Char) -> Bool {
 }
 
 spec fn is_trailing(face: prose.Face?) -> Bool {
-  face is some(:logic) or (face is some(:char(c)) and sentences.may_trail_mark(c))
+  face is some(:logic(_)) or (face is some(:char(c)) and sentences.may_trail_mark(c))
 }
 
 fn doubt_about(
   wording: Wording,
   glyphs: [Glyph],
   is_enclosed: [Bool],
+  joins: caution.Joins,
   end_marks: Set<Size>,
 ) -> Obstacle? {
   if is_enclosed[wording.glyphs.start..wording.glyphs.end].has(true) { return :enclosed }
-  if caution.is_joined(glyphs, wording.glyphs) { return :joined }
+  if joins.is_joined(wording.glyphs) { return :joined }
   for at in wording.glyphs.start..wording.glyphs.end {
     if end_marks.has(at) and not restores_mark(wording, glyphs, at) { return :sentence_end }
   }

@@ -41,7 +41,7 @@ pub fn may_trail_mark(c: Char) -> Bool {
 pub fn find_final_mark(run: [Glyph]) -> Size? {
   last = try run.find_last_where(glyph => match glyph.face {
     :char(c) => not may_trail_mark(c)
-    else => glyph.face is not :logic
+    else => glyph.face is not :logic(_)
   })
 
   if is_mark(run[last]) { last } else { none }

@@ -3,18 +3,20 @@
 const name_chars =
   ascii_set_where(c => c.is_letter() or c.is_digit() or c is '.' | '_' | '-' | '+' | '%' | '@')
 
-const enders = ascii_set(" \t\r\n<>[]\{}\"`*|\\")
-const trailing_punctuation = ascii_set(".,;:!?)'_~-")
+const enders = ascii_set(" \t\r\n<>[]\{}\"`*\\")
+const trailing_punctuation = ascii_set(".,;:!?)'_~-|")
 
 // Returns the size of the address that starts at `at`, if one does.
-pub fn address_size(source: Str, at: Size) -> Size? {
+pub fn address_size(source: Str, at: Size, is_in_table_row: Bool) -> Size? {
   if not starts_path(source, at) and not (starts_name(source, at) and is_address(source[at..])) {
     return none
   }
 
-  var size = 0
+  var size = 0, is_in_query = false
   for c in source[at..].chars {
     if enders.has(source[at + size]) or c.is_space() or c is '”' | '’' | '»' | '—' { break }
+    if c == '|' and (is_in_table_row or not is_in_query) { break }
+    if c == '=' { is_in_query = true }
     size += c.utf8_size()
   }
 

@@ -3,7 +3,6 @@ part of markup
 
 const may_start_markup = ascii_set("\r\n\\&*_~<|`[]\{}")
 const may_precede_string = ascii_set(" \t\r\n\{([,:=")
-const braces_and_spaces = ascii_set("\{} ")
 const escapable = ascii_set_where(c => c is '!'..='/' | ':'..='@' | '['..='`' | '{'..='~')
 
 fn Reader.read_inline(edit self, block_end: Size) {
@@ -56,10 +55,13 @@ fn Reader.is_first_on_printed_line(self) -> Bool {
 }
 
 fn Reader.read_text(edit self, end: Size) {
-  if address_size(@source, @at()) is some(size) { return @add(:address, @at() + size) }
+  if address_size(@source, @at(), @is_in_table_row) is some(size) {
+    return @add(:address, @at() + size)
+  }
+
   var stop = @at() + 1
   while stop < end and not may_start_markup.has(@source[stop]) {
-    if address_size(@source, stop) is not none { return @add(:text, stop) }
+    if address_size(@source, stop, @is_in_table_row) is not none { return @add(:text, stop) }
     stop += 1
   }
 
@@ -128,16 +130,11 @@ fn Reader.read_placeholder(edit self, end: Size) {
     if @source[at] == '{' { depth += 1 }
     if @source[at] == '}' { depth -= 1 }
     if depth == 0 {
-      return @add(if is_logic(@source[@at()..at + 1]) { :directive } else { :placeholder }, at + 1)
+      is_logic = braces.flow_of(@source[@at()..at + 1]) is not none
+      return @add(if is_logic { :directive } else { :placeholder }, at + 1)
     }
   }
 
   @complain("this placeholder is never closed")
   @add(:placeholder, end)
-}
-
-// Logic prints nothing, so unlike a placeholder it isn't a word.
-fn is_logic(braced: Str) -> Bool {
-  inside = braced.trim_chars(braces_and_spaces)
-  inside == "else" or inside.get(0) is some('%' | '#' | '/' | '^' | '!')
 }

@@ -6,6 +6,7 @@ import html
 import unicode
 import /src/span { Span }
 import ./addresses { address_size }
+import ./braces
 import ./lines { Line, blanks, newlines }
 import ./pieces { Emphasis, Kind, Pieces }
 

@@ -60,7 +60,7 @@ test "code blocks and comments hide what's in them" {
 test "anything in braces is a placeholder or template logic" {
   value = each(`{name}`, `{{ first_name | upper }}`, `{{{ *raw* }}}`, "\{\{ a\n b }}")
   expect labeled("a {value} b") == "a placeholder({value}) b"
-  logic = each(`{% if a > b %}`, `{# note #}`, `{{#if a}}`, `{{else}}`, `{{/if}}`)
+  logic = each(`{% if a > b %}`, `{# note #}`, `{{#if a}}`, `{{else}}`, `{{/if}}`, `{{~#if a~}}`)
   expect labeled("a {logic} b") == "a directive({logic}) b"
 }
 
@@ -115,6 +115,10 @@ test "a bare address ends before the punctuation after it" {
     "form.pdf",
   )
   expect labeled("(see {address}).") == "(see address({address}))."
+}
+
+test "a bar ends an address in a table's row" {
+  expect labeled("|a.org?b=c|d") == "boundary(|)address(a.org?b=c)boundary(|)d"
 }
 
 test "abbreviations, times and alternatives aren't addresses" {
