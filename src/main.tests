@@ -378,3 +378,17 @@ test "--fix spares an address or a word that has logic or a bar in it" with scen
     expect after_fix("UC {whole} UC") == "Universal Credit {whole} Universal Credit"
   })
 }
+
+test "a block that starts after template logic is read as that block" with scenarios {
+  (when, done) = (`{% if a %}`, `{% endif %}`)
+  with_tool(() => {
+    for spared in ["{when}- > Pay per annum.{done}", "{when}[a]: p.a. (per annum){done}"] {
+      expect run_dotted(spared, " --fix") == CommandResult {}
+    }
+
+    list = "{when}- your rent, fuel etc.{done}\n{when}- your last three payslips{done}"
+    expect after_fix(list) == list
+    write_file("style", house_style)
+    expect report_on(list) == ""
+  })
+}
