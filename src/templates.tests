@@ -73,3 +73,26 @@ test "a phrase is fixed just if it stands alone in every letter" (seed: u32, dia
   fragments = ` , , ,a , a,s,(,),/, https://a.org/,@a.org ,{{ a }}`
   expect_fixed_as_filled_in(seed, dialect, "UC", fragments)
 }
+
+table Block       | text: Str {
+  prose           | "send bills etc."
+  bullet          | "- bills etc."
+  numbered        | " 1. bills etc."
+  heading         | "## bills etc."
+  quote           | "> bills etc. here\n"
+  quoted_item     | "* > bills etc. here\n"
+  link_definition | "[a]: bills"
+}
+
+fn verdicts(source: Str) -> List<Text> {
+  house = style.parse("[a]\navoid: etc.\navoid: bills\nprefer: zzz\nsafe: yes\n[b]\nmax words: 1")
+  Checker(house)
+    .review(markup.read(source))
+    .map(finding => { "{finding.message} {finding.remedy is :fix(_)}" })
+}
+
+test "what prints nothing at the start of a line changes no finding" (blocks: List<Block>) {
+  silent = each(`{% if a %}`, `{{/if}} {{#if b}}`, `{# a #}`, "<!-- a -->")
+  expect verdicts(blocks.map(block => "{silent}{block.text}\n").join(""))
+    == verdicts(blocks.map(block => "{block.text}\n").join(""))
+}
