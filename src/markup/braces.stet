@@ -1,4 +1,4 @@
-// Tells template logic from placeholders, in Jinja, Liquid, Handlebars and their like.
+// Reads placeholders and template logic, in Jinja, Liquid, Handlebars and their like.
 
 // What a piece of logic does to the text around it.
 pub type Flow =
@@ -12,18 +12,54 @@ const braces_and_spaces = ascii_set("\{} ")
 const braces_and_sigils = ascii_set("\{}%#")
 const padding = ascii_set("\{}%~-+ \t\r\n")
 const letters = ascii_set_where(c => c.is_letter())
+const may_precede_string = ascii_set(" \t\r\n\{([,:=")
 
-// Returns none for a placeholder. Logic prints nothing, so unlike a placeholder it isn't a word.
-pub fn flow_of(braced: Str) -> Flow? {
-  inside = braced.trim_chars(padding)
-  if braced.trim_chars(braces_and_spaces).starts_with("%") {
+// Returns the tag that `text` starts with. Counting braces covers {a}, {{ a }} and {% a %} alike.
+pub fn braced(text: Str) -> Str? {
+  if text.get(0) != '{' { return none }
+  var depth = 0, open_quote: u8? = none
+  for at, byte in text.bytes {
+    // A brace in a string doesn't count.
+    if open_quote is some(quote) {
+      if byte == quote and text[at - 1] != '\\' { open_quote = none }
+      continue
+    }
+
+    if byte is '"' | '\'' and may_precede_string.has(text[at - 1]) { open_quote = byte }
+    if byte == '{' { depth += 1 }
+    if byte == '}' { depth -= 1 }
+    if depth == 0 { return text[..at + 1] }
+  }
+
+  none
+}
+
+// Drops the logic, and puts an x for each placeholder.
+pub fn filled_in(text: Str) -> Text {
+  var filled = "", rest = text
+  while rest.find('{') is some(at) and braced(rest[at..]) is some(tag) {
+    filled.add(rest[..at])
+    if not is_logic(tag) { filled.add("x") }
+    rest = rest[at + tag.size..]
+  }
+
+  filled + rest
+}
+
+// Logic prints nothing, so unlike a placeholder it isn't a word.
+pub fn is_logic(tag: Str) -> Bool { flow_of(tag) is not none }
+
+// Returns none for a placeholder.
+pub fn flow_of(tag: Str) -> Flow? {
+  inside = tag.trim_chars(padding)
+  if tag.trim_chars(braces_and_spaces).starts_with("%") {
     return statement_flow(inside[..inside.skip(0, letters)])
   }
 
   if inside is "else" | "^" { return :otherwise }
   if inside.starts_with("else ") { return :alternative }
   match try inside.get(0) {
-    '#' if braced.starts_with(`{#`) => Flow.plain
+    '#' if tag.starts_with(`{#`) => Flow.plain
     '#' | '^' => Flow.opens
     '/' => Flow.closes
     '!' => Flow.plain

@@ -2,7 +2,6 @@
 part of markup
 
 const may_start_markup = ascii_set("\r\n\\&*_~<|`[]\{}")
-const may_precede_string = ascii_set(" \t\r\n\{([,:=")
 const escapable = ascii_set_where(c => c is '!'..='/' | ':'..='@' | '['..='`' | '{'..='~')
 
 fn Reader.read_inline(edit self, block_end: Size) {
@@ -41,7 +40,7 @@ fn Reader.read_piece(edit self, end: Size) {
   }
 }
 
-// A line such as `{% if late %}> The claimant shall` is a block quote once it has been filled in.
+// A line such as `- {% if late %}> The claimant shall` is a block quote once it's filled in.
 fn Reader.is_first_on_printed_line(self) -> Bool {
   for piece in reverse @pieces.items {
     match piece.kind {
@@ -113,26 +112,9 @@ fn Reader.read_code_span(edit self, end: Size) {
   @add(:stray, opened)
 }
 
-// Counting braces covers {name}, {{ name }} and {% logic %} alike.
 fn Reader.read_placeholder(edit self, end: Size) {
-  var depth = 0, open_quote: u8? = none
-  for at in @at()..end {
-    // A brace in a string doesn't count.
-    if open_quote is some(quote) {
-      if @source[at] == quote and @source[at - 1] != '\\' { open_quote = none }
-      continue
-    }
-
-    if @source[at] is '"' | '\'' and may_precede_string.has(@source[at - 1]) {
-      open_quote = @source[at]
-    }
-
-    if @source[at] == '{' { depth += 1 }
-    if @source[at] == '}' { depth -= 1 }
-    if depth == 0 {
-      is_logic = braces.flow_of(@source[@at()..at + 1]) is not none
-      return @add(if is_logic { :directive } else { :placeholder }, at + 1)
-    }
+  if braces.braced(@source[@at()..end]) is some(text) {
+    return @add(if braces.is_logic(text) { :directive } else { :placeholder }, @at() + text.size)
   }
 
   @complain("this placeholder is never closed")

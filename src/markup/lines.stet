@@ -1,4 +1,6 @@
 // Tells from how a line begins what kind of Markdown block it belongs to.
+import /src/span { Span }
+import ./braces
 
 pub const blanks = ascii_set(" \t")
 pub const newlines = ascii_set("\r\n")
@@ -18,6 +20,7 @@ pub type LineKind =
 pub data Line {
   kind: LineKind,
   is_list_item: Bool,
+  lead: Span,     // any logic and comments between its indentation and the marks of its block
   content: Size,  // where it starts, after any indentation, list markers and heading marks
   end: Size,
   next: Size,  // where the next line starts
@@ -40,7 +43,30 @@ pub fn run_end(source: [u8], at: Size) -> Size {
 
 pub fn line_at(source: Str, start: Size) -> Line {
   end = line_end(source, start)
-  var content = source.skip(start, blanks), is_list_item = false
+  indented = source.skip(start, blanks)
+  var printed = indented
+  while silent_size(source[printed..end]) is some(size) {
+    printed = source.skip(printed + size, blanks)
+  }
+
+  // A line such as `{% if late %}- your payslips` is a list item once it has been filled in.
+  line = line_after(source, Span { start: indented, end: printed }, end)
+  if printed == indented or line.is_list_item or line.kind is :quote | :heading | :link_definition {
+    return line
+  }
+
+  line_after(source, Span { start: indented, end: indented }, end)
+}
+
+// Measures the logic or the comment that `text` starts with.
+fn silent_size(text: Str) -> Size? {
+  if text.starts_with("<!--") { return 3 + try text.find_bytes("-->") }
+  tag = try braces.braced(text)
+  if braces.is_logic(tag) { tag.size } else { none }
+}
+
+fn line_after(source: Str, lead: Span, end: Size) -> Line {
+  var content = lead.end, is_list_item = false
   is_rule = is_rule_text(source[content..end])
   while not is_rule and list_marker_size(source[content..end]) is some(size) {
     content = source.skip(content + size, blanks)
@@ -49,7 +75,7 @@ pub fn line_at(source: Str, start: Size) -> Line {
 
   kind = if is_rule { LineKind.rule } else { kind_of(source[content..end]) }
   if kind is :heading { content = source.skip(run_end(source, content), blanks) }
-  Line { kind, is_list_item, content, end, next: next_line(source, end) }
+  Line { kind, is_list_item, lead, content, end, next: next_line(source, end) }
 }
 
 pub fn Line.continues_paragraph(self) -> Bool { @kind is :prose and not @is_list_item }
@@ -110,7 +136,8 @@ pub fn defined_label(line: Str) -> Str? {
   label = try bracketed(line)
   target = try line[label.size..].strip_prefix(":")
   (address, rest) = target.trim().cut_in(blanks)
-  title = (rest else "").trim()
+  filled = braces.filled_in(rest else "")
+  title = filled.trim()
   may_have_spaces = address.starts_with("<") or address.has('{')
   if may_have_spaces or title.is_empty() or is_link_title(title) { label } else { none }
 }

@@ -74,6 +74,8 @@ fn cannot_be_yaml(line: Str) -> Bool {
 
 fn Reader.read_block(edit self) {
   line = lines.line_at(@source, @at())
+  @add(:boundary, line.lead.start)
+  @read_inline(line.lead.end)
   @add(:boundary, line.content)
   match line.kind {
     :blank | :rule => {}

@@ -75,6 +75,7 @@ test "a > in a table's cell is a comparison" {
 
 test "a block quote may follow logic on its line" {
   expect labeled(`{% if a %} > b`) == `directive({% if a %}) law(> b)`
+  expect labeled(`- {% if a %}> b`) == `boundary(- )directive({% if a %})law(> b)`
   expect labeled(`{{ a }} > b`) == `placeholder({{ a }}) > b`
 }
 
