@@ -392,3 +392,17 @@ test "a block that starts after template logic is read as that block" with scena
     expect report_on(list) == ""
   })
 }
+
+test "a sentence keeps its dot before a footnote, law or another branch" with scenarios {
+  letter = each(
+    "You earn £9,000 p.a.* We check it.",
+    "Send bills etc.†",
+    "Ask the dept. We can help.",
+    "Send bills etc. <cite>The Act</cite> says so.",
+    `Send {% if a %}bills etc.{% else %}payslips.{% endif %} We pay.`,
+  )
+  with_tool(() => {
+    write_file("style", dotted_style + "\n[dept]\navoid: dept.\nprefer: department\nsafe: yes")
+    expect after_fix(letter) == letter
+  })
+}
