@@ -264,23 +264,28 @@ table Wrapping | opener: Str | closer: Str {
   link         | "["         | "](x)"
   comment      | ""          | "<!-- x -->"
   logic        | `{% if %}`  | `{% end %}`
+  footnote     | ""          | `\*`
+  dagger       | "("         | ")†"
+  superscript  | ""          | "¹"
   several      | "(*"        | "*<!-- x -->)"
 }
 
 // What follows a mark, and whether the mark then ends a sentence.
-table Sequel  | text: Str   | is_new_sentence: Bool {
-  capital     | " We"       | true
-  next_line   | "\nWe"      | true
-  dash        | "—We"       | true
-  amount      | " £2"       | true
-  placeholder | ` {{ we }}` | true
-  paragraph   | "\n\nwe"    | true
-  heading     | "\n# we"    | true
-  list_item   | "\n- we"    | true
-  table_cell  | " | we"     | true
-  small       | " we"       | false
-  comma       | ", We"      | false
-  second_mark | ". We"      | false
+table Sequel  | text: Str                  | is_new_sentence: Bool {
+  capital     | " We"                      | true
+  next_line   | "\nWe"                     | true
+  dash        | "—We"                      | true
+  amount      | " £2"                      | true
+  placeholder | ` {{ we }}`                | true
+  paragraph   | "\n\nwe"                   | true
+  heading     | "\n# we"                   | true
+  list_item   | "\n- we"                   | true
+  table_cell  | " | we"                    | true
+  new_law     | " <cite>The Act</cite> we" | true
+  more_law    | " <q>as due</q> we"        | false
+  small       | " we"                      | false
+  comma       | ", We"                     | false
+  second_mark | ". We"                     | false
 }
 
 data Passage { mark: Mark, wrapping: Wrapping, sequel: Sequel }

@@ -74,6 +74,11 @@ test "a phrase is fixed just if it stands alone in every letter" (seed: u32, dia
   expect_fixed_as_filled_in(seed, dialect, "UC", fragments)
 }
 
+test "a dot is fixed just if it ends a sentence in no letter" (seed: u32, dialect: Dialect) {
+  fragments = " , we , we , We , 5 , (we) ,\n\n, <q>we</q> , <q>We</q> "
+  expect_fixed_as_filled_in(seed, dialect, each("etc.", "no."), fragments)
+}
+
 table Block       | text: Str {
   prose           | "send bills etc."
   bullet          | "- bills etc."
