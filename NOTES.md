@@ -38,7 +38,8 @@ SPEC.md is a short brief, and the owner has settled these. Where there was doubt
 - A fix isn't made if it would change the emphasis of other words, or make an address or an entity out of what's beside the phrase.
 - A line break in a replaced phrase moves to a space in the replacement or just after it. With no such space, a plain newline is dropped, and a forced break stops the fix.
 - A placeholder or an address counts as one word. Law and template logic count as none.
-- A heading, list item or table cell ends a sentence, and counts as a paragraph. A full stop doesn't end one before a small letter, or after a common English abbreviation.
+- A heading, list item or table cell ends a sentence, and counts as a paragraph. A full stop doesn't end one before a small letter, or after a title, "e.g.", "i.e.", "cf." or "vs.". After other common abbreviations, such as "no.", "Jan." and "dept.", it ends one only before a capital. A footnote sign such as `*`, `†` or `¹` after it makes no difference.
+- A fix leaves a mark that would end a sentence in any branch of the template's logic, or that comes before law whose first word would start one.
 - Template logic after a `.`, `!` or `?` counts as a space, so the mark can still be last in its paragraph. If only law or a lone symbol follows, the dot of "etc." still ends the sentence, and that of "e.g." doesn't.
 - Closing brackets and quotation marks are ignored in asking whether a phrase and its term end with the same mark.
 - A style is refused if it has no rules, lists a phrase twice, or has markup characters in a phrase. A replacement can't be empty.

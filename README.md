@@ -69,7 +69,7 @@ A safe replacement isn't made if it would remove a `.`, `!` or `?` that ends a s
 
 A mark ends a sentence where a new one begins after it, as sentences are counted for the limits, or where it's last in its paragraph, heading, list item or table cell. Emphasis, comments, closing brackets and closing quotation marks after it make no difference. So "£9,000 p.a. Send" is left for you, while "etc., and", "etc. to us", "(bills etc.). We" and "e.g. Housing Benefit" are fixed. A phrase's last mark isn't removed if the preferred term ends with the same mark, so that's fixed too.
 
-**The checker can only guess where a sentence ends.** It leaves "incl. VAT" for you, though no sentence ends there. Within a paragraph it can also miss an end, and then a fix does take the mark away. That happens after an abbreviation that it knows, as in "Ask the dept. We can help", and where your next word has a small letter, even if law or template logic comes between, as in `etc. <cite>The Act</cite> says`.
+**The checker can only guess where a sentence ends.** It leaves "incl. VAT" for you, though no sentence ends there. Within a paragraph it can also miss an end, and then a fix does take the mark away. That happens where your next sentence starts with a small letter, after a title ("Mill Dr. We"), and where a number or a placeholder follows a common abbreviation, as in `by 5 Jan. {{ office }} will call`.
 
 ## Exceptions
 

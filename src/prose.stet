@@ -10,18 +10,18 @@ pub type Face =
   | char(Char)   // any run of spaces and line breaks is one ' '
   | value        // a placeholder, an address or code, which stands for one word
   | logic(Flow)  // template logic, which prints nothing
-  | gap          // law, which isn't the writer's wording
-  | final_gap    // law that ends the sentence around it
+  | law(Law)     // which isn't the writer's wording
   | boundary
+
+// What quoted law does to the sentences around it. `initial` starts its first word.
+pub data Law { initial: Char?, ends_sentence: Bool }
 
 pub data Glyph { face: Face, span: Span }
 
 pub fn Face.is_word_char(self) -> Bool { self is :char(c) and spelling.is_word_char(c) }
 pub fn Face.is_wordlike(self) -> Bool { self is :value or @is_word_char() }
 
-pub fn Face.is_spacelike(self) -> Bool {
-  self is :char(' ') | :logic(_) | :gap | :final_gap | :boundary
-}
+pub fn Face.is_spacelike(self) -> Bool { self is :char(' ') | :logic(_) | :law(_) | :boundary }
 
 // The letter has a boundary beyond each end.
 pub fn face_at(glyphs: [Glyph], index: Int) -> Face { glyphs.get(index)?.face else :boundary }
@@ -38,7 +38,7 @@ pub fn text_of(run: [Glyph]) -> Text {
   for glyph in run {
     text.push_char(match glyph.face {
       :char(c) => c
-      :value | :logic(_) | :gap | :final_gap => '…'
+      :value | :logic(_) | :law(_) => '…'
       :boundary => '\n'
     })
   }
@@ -60,8 +60,10 @@ pub fn glyphs_of(letter: Letter) -> List<Glyph> {
       :opens(_) | :closes(_) | :wrapper | :link_target | :comment => {}
       :boundary => glyphs.push(Glyph { face: :boundary, span: piece.span })
       :placeholder | :address | :code => glyphs.push(Glyph { face: :value, span: piece.span })
-      :law if ends_sentence(text) => glyphs.push(Glyph { face: :final_gap, span: piece.span })
-      :law => glyphs.push(Glyph { face: :gap, span: piece.span })
+      :law => {
+        law = Law { initial: initial_of(text), ends_sentence: ends_sentence(text) }
+        glyphs.push(Glyph { face: :law(law), span: piece.span })
+      }
       :directive =>
         glyphs.push(Glyph { face: :logic(braces.flow_of(text) else :plain), span: piece.span })
     }
@@ -98,6 +100,16 @@ fn add_char(edit glyphs: List<Glyph>, c: Char, span: Span) {
 
 fn unescape(escape: Str) -> Text {
   if escape.starts_with("&") { html.unescape(escape) } else { escape[1..] }
+}
+
+fn initial_of(law: Str) -> Char? {
+  var is_in_tag = false
+  for c in html.unescape(law).chars {
+    if c is '<' | '>' { is_in_tag = c == '<' }
+    if not is_in_tag and spelling.is_word_char(c) { return c }
+  }
+
+  none
 }
 
 fn ends_sentence(law: Str) -> Bool {

@@ -1,5 +1,6 @@
 // Splits prose into sentences, counts their words, and finds the marks that end them.
 import unicode
+import ./neighbors
 import ./prose { Face, Glyph }
 import ./span { Span }
 import ./spelling
@@ -14,17 +15,22 @@ pub data Sentence {
 
 pub data Split {
   sentences: List<Sentence>,
-  // The indexes of the glyphs where a ., ! or ? ends a sentence.
+  // The indexes of the glyphs where a ., ! or ? ends a sentence, in any branch of the template.
   end_marks: Set<Size>,
 }
 
 pub fn split(glyphs: [Glyph]) -> Split {
-  var splitter = Splitter {}, start = 0
+  var start = 0
+  var splitter = Splitter {
+    stop_ends: neighbors.may_follow(glyphs, face => ends_before(:full_stop, face)),
+    short_form_ends: neighbors.may_follow(glyphs, face => ends_before(:short_form, face)),
+  }
+
   for end in 0..=glyphs.size {
     face = prose.face_at(glyphs, end)
     if not face.is_spacelike() and face is not :char('—') { continue }
     splitter.add_token(glyphs[start..end], start)
-    if face is :final_gap { splitter.ending = :full_stop }
+    if face is :law(law) and law.ends_sentence { splitter.ending = :full_stop }
     if face is :boundary { splitter.end_paragraph(glyphs[..end]) }
     start = end + 1
   }
@@ -48,8 +54,10 @@ pub fn find_final_mark(run: [Glyph]) -> Size? {
 }
 
 type Splitter {
+  // Whether each kind of ending would end a sentence, for each place between glyphs.
+  stop_ends: List<Bool>,
+  short_form_ends: List<Bool>,
   sentences: List<Sentence> = [],
-  // Those after the last word are taken back if the next word carries its sentence on.
   end_marks: List<Size> = [],
   paragraph: Int = 0,
   ending: Ending = :open,
@@ -57,8 +65,8 @@ type Splitter {
   is_in_name: Bool = false,
 }
 
-// What came after the last word. "No." ends a sentence unless a number follows.
-type Ending = open | full_stop | number_label
+// What came after the last word. A short form such as "No." ends a sentence if a capital follows.
+type Ending = open | full_stop | short_form
 
 // Adds what stands between two spaces: a word with its punctuation, or punctuation alone.
 fn Splitter.add_token(edit self, token: [Glyph], offset: Size) {
@@ -79,13 +87,15 @@ fn Splitter.add_token(edit self, token: [Glyph], offset: Size) {
     is_title(word) or (@is_in_name and word.char_count() == 1 and token[first].face is :char(_))
   may_be_abbreviated = prose.face_at(token, end) is :char('.')
   @ending = if has_full_stop(token[end..]) { :full_stop } else { :open }
-  if may_be_abbreviated and (@is_in_name or is_abbreviation(word)) { @ending = :open }
-  if may_be_abbreviated and is_number_label(word) { @ending = :number_label }
+  if may_be_abbreviated and (@is_in_name or leads_on(word)) { @ending = :open }
+  if may_be_abbreviated and is_short_form(word) { @ending = :short_form }
   if @ending is not :open { @add_end_mark(token, offset) }
 }
 
 fn Splitter.add_end_mark(edit self, token: [Glyph], offset: Size) {
-  @end_marks.push(offset + (token.find_last_where(is_mark) else panic("it has a mark")))
+  mark = offset + (token.find_last_where(is_mark) else panic("it has a mark"))
+  is_end = if @ending is :short_form { @short_form_ends[mark + 1] } else { @stop_ends[mark + 1] }
+  if is_end { @end_marks.push(mark) }
 }
 
 // Takes the glyphs up to the paragraph's end, where even the dot of "e.g." ends a sentence.
@@ -98,7 +108,6 @@ fn Splitter.add_word(edit self, word: Span, first: Face) {
   if edit @sentences.last() is some(last)
       and last.paragraph == @paragraph
       and not starts_sentence(@ending, first) {
-    while @end_marks.last() is some(mark) and mark >= last.glyphs.end { _ = @end_marks.pop() }
     last.glyphs = Span { start: last.glyphs.start, end: word.end }
     last.word_count += 1
     return
@@ -107,16 +116,28 @@ fn Splitter.add_word(edit self, word: Span, first: Face) {
   @sentences.push(Sentence { glyphs: word, word_count: 1, paragraph: @paragraph })
 }
 
+// Returns none if it depends on what comes after `next`.
+fn ends_before(ending: Ending, next: Face) -> Bool? {
+  if next is :boundary { return true }
+  if next is :law(law) and law.initial is some(c) and starts_sentence(ending, :char(c)) {
+    return true
+  }
+
+  if next.is_wordlike() { starts_sentence(ending, next) } else { none }
+}
+
 fn starts_sentence(ending: Ending, first: Face) -> Bool {
   match ending {
     :open => false
     :full_stop => not (first is :char(c) and unicode.is_lower(c))
-    :number_label => first is :char(c) and unicode.is_upper(c)
+    :short_form => first is :char(c) and unicode.is_upper(c)
   }
 }
 
 fn has_full_stop(punctuation: [Glyph]) -> Bool {
-  punctuation.last_where(glyph => not is_closer(glyph.face)) is some(last) and is_mark(last)
+  punctuation.last_where(glyph => not is_closer(glyph.face) and not is_footnote(glyph.face))
+      is some(last)
+    and is_mark(last)
 }
 
 fn is_mark(glyph: Glyph) -> Bool { glyph.face is :char('.' | '!' | '?') }
@@ -125,11 +146,13 @@ fn is_closer(face: Face) -> Bool {
   face is :char(c) and spelling.straighten(c) is '"' | '\'' | ')' | ']' | '»'
 }
 
-fn is_title(word: Str) -> Bool { word is "mr" | "mrs" | "ms" | "mx" | "dr" | "prof" | "rev" }
-fn is_abbreviation(word: Str) -> Bool { word is "e.g" | "i.e" | "cf" | "vs" | "approx" | "dept" }
+fn is_footnote(face: Face) -> Bool { face is :char('*' | '†' | '‡' | '¹' | '²' | '³' | '⁰'..='⁹') }
 
-fn is_number_label(word: Str) -> Bool {
+fn is_title(word: Str) -> Bool { word is "mr" | "mrs" | "ms" | "mx" | "dr" | "prof" | "rev" }
+fn leads_on(word: Str) -> Bool { word is "e.g" | "i.e" | "cf" | "vs" }
+
+fn is_short_form(word: Str) -> Bool {
   word is "no" | "ref" | "tel" | "ext" | "p" | "pp" | "s" | "ss" | "reg" | "para" | "sch" | "art"
     or word is "jan" | "feb" | "mar" | "apr" | "jun" | "jul" | "aug" | "sep" | "sept"
-    or word is "oct" | "nov" | "dec"
+    or word is "oct" | "nov" | "dec" | "approx" | "dept"
 }

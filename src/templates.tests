@@ -89,15 +89,19 @@ table Block       | text: Str {
   link_definition | "[a]: bills"
 }
 
-fn verdicts(source: Str) -> List<Text> {
+// Types `lead` before each block, and returns each finding's message and whether it's to be fixed.
+fn verdicts(lead: Str, blocks: [Block]) -> List<(Text, Bool)> {
   house = style.parse("[a]\navoid: etc.\navoid: bills\nprefer: zzz\nsafe: yes\n[b]\nmax words: 1")
-  Checker(house)
-    .review(markup.read(source))
-    .map(finding => { "{finding.message} {finding.remedy is :fix(_)}" })
+  source = blocks.map(block => "{lead}{block.text}\n").join("")
+  findings = Checker(house).review(markup.read(source))
+  findings.map(finding => (finding.message, finding.remedy is :fix(_)))
 }
 
 test "what prints nothing at the start of a line changes no finding" (blocks: List<Block>) {
-  silent = each(`{% if a %}`, `{{/if}} {{#if b}}`, `{# a #}`, "<!-- a -->")
-  expect verdicts(blocks.map(block => "{silent}{block.text}\n").join(""))
-    == verdicts(blocks.map(block => "{block.text}\n").join(""))
+  expected = verdicts("", blocks)
+  silent = each(`{% if a %}`, `{{#if b}} {{/if}}`, `{# a #}`, "<!-- a -->")
+  expect verdicts(silent, blocks) == expected
+
+  // These tags make each line optional, so more of the dots may end a sentence.
+  expect verdicts(`{{/if}} {{#if b}}`, blocks).map(one => one.0) == expected.map(one => one.0)
 }
