@@ -406,3 +406,14 @@ test "a sentence keeps its dot before a footnote, law or another branch" with sc
     expect after_fix(letter) == letter
   })
 }
+
+test "a phrase is found in prose that only looks like markup" with scenarios {
+  letter = each(
+    "<tr><td>> 16 hours</td>\n<td>prior to</td></tr>",
+    `[Amount]: {{ amount }} prior to May`,
+    "[Note]:\nPay prior to May",
+    "Pay prior to...well, May",
+    "Pay prior <ins>to</ins> May",
+  )
+  with_tool(() => { expect report_on(letter).contains(": prior-to: ") })
+}
