@@ -22,6 +22,20 @@ test "a phrase is found through emphasis, line breaks and links" {
   expect matched("avoid: prior to", before + phrase + after) == [phrase]
 }
 
+// Parted by commas. None of these, nor any two together, makes the next word law or an address.
+const lookalikes = "[a]: b c,[a]: \{b} c,[a]:\nb c,a > 1,<td>> 1,<th id='a'> \{% if a %}> 1,| > 1"
+
+test "a phrase is found after any lookalikes, and through any tag that only styles it" {
+  choices = lookalikes.split_text(",")
+  before = "{each(choices)}{each(" ", "\n", "\n\n")}{each(choices)}"
+  for tag in ["b", "u", "span", "font", "big", "s", "strike", "ins", "del"] {
+    phrase = "prior <{tag}>t<wbr>o"
+    for after in ["", "...and", "…and"] {
+      expect matched("avoid: prior to", "{before} {phrase}{after}</{tag}>") == [phrase]
+    }
+  }
+}
+
 test "a phrase doesn't cross a block, a placeholder or a quotation" {
   between = each("\n\n", "\n- ", " | ", ` {x} `, " <q>x</q> ", ", ", " * ")
   expect matched("avoid: prior to", "prior{between}to").is_empty()
