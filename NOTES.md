@@ -29,7 +29,7 @@ SPEC.md is a short brief, and the owner has settled these. Where there was doubt
 - A block quote runs on to the end of its paragraph, even on lines with no `>`. Indented text is ordinary prose.
 - Front matter is YAML with at least one setting. If it has an unindented line of words with no colon, it's all prose.
 - Where quotation marks can be read as one long quotation or as two, what's between them is reported but not fixed. So is all that follows one that's never closed.
-- A phrase doesn't match across paragraphs, list items, table cells, placeholders or law.
+- A phrase doesn't match across paragraphs, list items, table cells, placeholders, logic, unknown tags or law.
 - Curly and straight apostrophes match each other, as do all kinds of space.
 - A phrase isn't reported where it's part of its own rule's preferred term.
 - A phrase that's joined to something, as in "re-commence" or "claimant's", or that has a comment or the edge of a link in it, is reported but not fixed. It counts as joined if it would be in any branch of the template's logic, or across a tag that isn't known, such as `<sup>`.

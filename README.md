@@ -54,7 +54,7 @@ A letter is UTF-8 Markdown, and may have simple HTML tags.
 
 | What | Written as | How it's treated |
 |-|-|-|
-| Emphasis and line breaks | `*a*`, `**a**`, `_a_`, `<b>a</b>`, a newline, `<br>` | Read through |
+| Emphasis and line breaks | `*a*`, `**a**`, `_a_`, `<b>a</b>`, `<span>`, `<ins>` and the like, a newline, `<br>` | Read through |
 | Quoted law | `> a block quote`, `<q>`, `<blockquote>`, `<cite>` | Not checked or rewritten |
 | Placeholders | Anything in braces: `{name}`, `{{ name }}`, `{% if late %}` | Not checked or rewritten |
 | Link addresses | `[text](address)`, `[label]: address`, `href`, a bare web or mail address | Not checked or rewritten, though a link's text is |

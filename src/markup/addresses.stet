@@ -52,8 +52,9 @@ fn is_address(text: [u8]) -> Bool {
   name.has('@') or is_dotted_name(name.trim_end_chars(trailing_punctuation))
 }
 
-// True of gov.uk and form.pdf, but not of e.g or 10.30am.
+// True of gov.uk and form.pdf, but not of e.g, 10.30am or wait...then.
 fn is_dotted_name(name: [u8]) -> Bool {
-  (_, some(ending)) = name.cut_last('.') else return false
+  (stem, some(ending)) = name.cut_last('.') else return false
+  if stem.ends_with(".") { return false }
   ending.size >= 2 and (ending.all(c => c is 'a'..='z') or ending.all(c => c is 'A'..='Z'))
 }

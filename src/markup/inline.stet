@@ -43,10 +43,12 @@ fn Reader.read_piece(edit self, end: Size) {
 // A line such as `- {% if late %}> The claimant shall` is a block quote once it's filled in.
 fn Reader.is_first_on_printed_line(self) -> Bool {
   for piece in reverse @pieces.items {
+    text = @source[piece.span.start..piece.span.end]
     match piece.kind {
-      :boundary | :soft_break | :hard_break => return true
+      :boundary => return not is_cell_tag(text)
+      :soft_break | :hard_break => return true
       :directive | :comment => {}
-      else => if not @source[piece.span.start..piece.span.end].is_blank() { return false }
+      else => if not text.is_blank() { return false }
     }
   }
 

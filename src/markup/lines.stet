@@ -134,12 +134,18 @@ pub fn bracketed(text: Str) -> Str? {
 // Returns the label that a line such as `[label]: address "title"` defines.
 pub fn defined_label(line: Str) -> Str? {
   label = try bracketed(line)
-  target = try line[label.size..].strip_prefix(":")
-  (address, rest) = target.trim().cut_in(blanks)
-  filled = braces.filled_in(rest else "")
-  title = filled.trim()
-  may_have_spaces = address.starts_with("<") or address.has('{')
-  if may_have_spaces or title.is_empty() or is_link_title(title) { label } else { none }
+  if is_link_target(try line[label.size..].strip_prefix(":")) { label } else { none }
+}
+
+// Says whether this is no more than an address and its title.
+pub fn is_link_target(text: Str) -> Bool {
+  target = text.trim()
+  may_have_spaces = target.starts_with("<") or silent_size(target) is not none
+  filled = braces.filled_in(target)
+  (address, title) = filled.trim().cut_in(blanks)
+
+  // A placeholder that's left runs on to the next line.
+  may_have_spaces or address.has('{') or is_link_title(title else return true)
 }
 
 pub fn is_link_title(text: [u8]) -> Bool {

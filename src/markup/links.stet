@@ -56,7 +56,9 @@ fn link_labels(source: Str) -> Set<Text> {
 // The address and the title may each be on a line of their own.
 fn Reader.read_link_definition(edit self, first: Line) {
   var last = first, below = lines.line_at(@source, first.next)
-  if @source[first.content..first.end].trim_end().ends_with("]:") and below.continues_paragraph() {
+  if @source[first.content..first.end].trim_end().ends_with("]:")
+      and below.continues_paragraph()
+      and lines.is_link_target(@source[below.content..below.end]) {
     last = below
     below = lines.line_at(@source, last.next)
   }

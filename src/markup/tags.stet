@@ -20,7 +20,8 @@ fn role_of(name: Str) -> Role {
     "q" | "cite" => :inline_law
     "blockquote" => :block_law
     "code" | "pre" | "script" | "style" => :code
-    "a" | "span" | "abbr" | "small" => :wrapper
+    "a" | "span" | "abbr" | "small" | "big" | "font" | "wbr" => :wrapper
+    "s" | "strike" | "ins" | "del" => :wrapper
     "br" => :line_break
     "p" | "div" | "hr" | "title" | "h1" | "h2" | "h3" | "h4" | "h5" | "h6" => :block
     "ul" | "ol" | "li" | "dt" | "dd" | "table" | "tr" | "td" | "th" => :block
@@ -91,6 +92,8 @@ fn Reader.element_end(edit self, opening: Tag) -> Size {
   @complain("this <{opening.name}> is never closed")
   @source.size
 }
+
+fn is_cell_tag(text: Str) -> Bool { text.starts_with("<") and tag_name(text) is "td" | "th" }
 
 // These three take text that starts with <.
 
