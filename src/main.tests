@@ -417,3 +417,12 @@ test "a phrase is found in prose that only looks like markup" with scenarios {
   )
   with_tool(() => { expect report_on(letter).contains(": prior-to: ") })
 }
+
+test "a template's comments, and logic in a tag, aren't broken markup" with scenarios {
+  sound = each(
+    "\{# Variables:\n - name\n - date\n#}",
+    `{# from the '90s #}`,
+    `<p{% if n > 1 %} class="a"{% endif %}>`,
+  )
+  with_tool(() => { expect after_fix("{sound}\nPrior to") == "{sound}\nBefore" })
+}
