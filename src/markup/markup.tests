@@ -238,3 +238,17 @@ test "any jumble of markup is read to its end, in whole characters" (picks: List
   letter = read(source)
   expect letter.pieces.items.map(piece => letter.text_of(piece.span)).join("") == source
 }
+
+test "logic is one piece whatever it holds" (picks: List<u8>) {
+  inside = picks.map(pick => fragments[Int(pick) % fragments.size]).join("")
+  (opener, closer) = each((`{#`, `#}`), (`{{!--`, `--}}`), (`{%`, `%}`))
+  logic = "{opener} {inside} {closer}"
+  expect labeled("a {logic} b") == "a directive({logic}) b"
+}
+
+test "a tag is one piece whatever logic it holds" {
+  logic =
+    each(`{% if n X 1 %}b{% endif %}`, `{{ f("b", 'c') if n X 1 }}`).replace("X", each("<", ">"))
+  tag = each("<aX>", "<a X>", "<a href=X>", `<a href="X">`, "<a href='/X'>").replace("X", logic)
+  expect labeled("{tag}b") == "wrapper({tag})b"
+}
