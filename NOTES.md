@@ -24,7 +24,7 @@ SPEC.md is a short brief, and the owner has settled these. Where there was doubt
 - A match's length is the characters that a reader sees. Of two as long, the earlier wins, and then the rule that's first in the style.
 - `--fix` makes one pass, and reports positions in the rewritten letter. A finding that a fix creates or frees waits for the next run.
 - Lines and columns count from 1, and columns count characters.
-- Broken markup, such as an unclosed `<q>` or brace, is reported, and stops all fixes in that letter.
+- Broken markup, such as an unclosed `<q>` or brace, is reported, and stops all fixes in that letter. A placeholder has to close in its own paragraph, but `{% %}`, `{# #}` and `{{!-- --}}` needn't. They count as unclosed if they're opened again first.
 - If fixes would change a letter's markup only when it's read as a whole, the letter is left unchanged, and the exit code is 2.
 - A block quote runs on to the end of its paragraph, even on lines with no `>`. Indented text is ordinary prose.
 - Front matter is YAML with at least one setting. If it has an unindented line of words with no colon, it's all prose.

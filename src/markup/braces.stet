@@ -14,8 +14,27 @@ const padding = ascii_set("\{}%~-+ \t\r\n")
 const letters = ascii_set_where(c => c.is_letter())
 const may_precede_string = ascii_set(" \t\r\n\{([,:=")
 
-// Returns the tag that `text` starts with. Counting braces covers {a}, {{ a }} and {% a %} alike.
-pub fn braced(text: Str) -> Str? {
+// Returns the tag that `text` starts with.
+pub fn braced(text: Str) -> Str? { braced_from(text, paragraph: text) }
+
+// Takes the rest of the letter and of the paragraph. Only a comment or a statement, which has a
+// closer of its own, may run on past the paragraph.
+pub fn braced_from(rest: Str, paragraph: Str) -> Str? {
+  if delimited(rest, `{#`, `#}`) is some(comment) { return comment }
+  if delimited(rest, `{{!--`, `--}}`) is some(comment) { return comment }
+  counted = balanced(paragraph)
+  if counted is some(tag) and tag.ends_with(`%}`) { return tag }
+  delimited(rest, `{%`, `%}`) else counted
+}
+
+// A second opener shows that the first was never closed.
+fn delimited(text: Str, opener: Str, closer: Str) -> Str? {
+  (inside, _) = (try text.strip_prefix(opener)).cut_text(opener)
+  text[..opener.size + (try inside.find_bytes(closer)) + closer.size]
+}
+
+// Counting braces covers {a}, {{ a }} and {% a %} alike.
+fn balanced(text: Str) -> Str? {
   if text.get(0) != '{' { return none }
   var depth = 0, open_quote: u8? = none
   for at, byte in text.bytes {

@@ -115,7 +115,7 @@ fn Reader.read_code_span(edit self, end: Size) {
 }
 
 fn Reader.read_placeholder(edit self, end: Size) {
-  if braces.braced(@source[@at()..end]) is some(text) {
+  if braces.braced_from(@rest(), paragraph: @source[@at()..end]) is some(text) {
     return @add(if braces.is_logic(text) { :directive } else { :placeholder }, @at() + text.size)
   }
 

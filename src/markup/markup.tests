@@ -81,6 +81,8 @@ test "a block quote may follow logic on its line" {
 
 test "braces that don't balance are mistakes" {
   expect mistakes(`a {{b} and {{c}}`) == ["2: this placeholder is never closed"]
+  expect mistakes(each(`a {% if b c {% endif %}`, `a {# b {# c #}`))
+    == ["2: this placeholder is never closed"]
   expect mistakes(`a {b}}`) == ["5: this brace closes no placeholder"]
   expect mistakes(`a \{ b`).is_empty()
 }
@@ -242,7 +244,9 @@ test "any jumble of markup is read to its end, in whole characters" (picks: List
 test "logic is one piece whatever it holds" (picks: List<u8>) {
   inside = picks.map(pick => fragments[Int(pick) % fragments.size]).join("")
   (opener, closer) = each((`{#`, `#}`), (`{{!--`, `--}}`), (`{%`, `%}`))
-  logic = "{opener} {inside} {closer}"
+
+  // A second opener is refused, as the test of unbalanced braces shows.
+  logic = "{opener} {inside.replace(opener, `{ #`)} {closer}"
   expect labeled("a {logic} b") == "a directive({logic}) b"
 }
 

@@ -113,16 +113,22 @@ fn parse_tag(text: Str) -> Tag? {
   if not (try name.get(0)).is_letter() { return none }
   is_closing = text[1] == '/'
   name_end = name.size + if is_closing { 2 } else { 1 }
-  var at = name_end, expects_value = false
-  while at < text.size and text[at] != '<' {
+  var at = name_end, expects_value = false, open_quote: u8? = none
+  while at < text.size {
     byte = text[at]
-    if byte == '>' {
+    if open_quote is some(quote) {
+      if byte == quote { open_quote = none }
+    } else if byte == '>' {
       return Tag { name, is_closing, has_attributes: at > name_end, size: at + 1 }
+    } else {
+      if byte == '<' { return none }
+      if expects_value and byte is '"' | '\'' { open_quote = byte }
+      if not byte.is_space() { expects_value = byte == '=' }
     }
 
-    if expects_value and byte is '"' | '\'' { at += 1 + try text[at + 1..].bytes.find(byte) }
-    if not byte.is_space() { expects_value = byte == '=' }
-    at += 1
+    // A template's expressions have their own strings and comparisons.
+    is_expression = byte == '{' and text.get(at + 1) is some('{' | '%')
+    at += if is_expression { (try braces.braced(text[at..])).size } else { 1 }
   }
 
   none
