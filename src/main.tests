@@ -426,3 +426,10 @@ test "a template's comments, and logic in a tag, aren't broken markup" with scen
   )
   with_tool(() => { expect after_fix("{sound}\nPrior to") == "{sound}\nBefore" })
 }
+
+test "a line break isn't moved to where it could part a paragraph" with scenarios {
+  rest = each("\{% if a %}\nMay\{% endif %}.", "<!-- check -->*Friday*.")
+  with_tool(() => {
+    expect after_fix("Reply prior\nto {rest}") == "Reply before {rest}"
+  })
+}
