@@ -105,3 +105,20 @@ test "what prints nothing at the start of a line changes no finding" (blocks: Li
   // These tags make each line optional, so more of the dots may end a sentence.
   expect verdicts(`{{/if}} {{#if b}}`, blocks).map(one => one.0) == expected.map(one => one.0)
 }
+
+// Counts without the checker's reader. In CommonMark, a paragraph ends at a blank line, and before
+// a line that starts with a comment, a block's tag or a list's marker.
+fn paragraph_breaks(template: Str) -> Int {
+  starts = ["<!--", "<div", "</p", "<pre", "<section", "- "]
+  filled = template.replace(`{% a %}`, "")
+  filled.lines().count(line => line.is_blank() or starts.any(one => line.trim().starts_with(one)))
+}
+
+test "a fix never parts a paragraph, whatever follows its phrase" {
+  choices = [`{% a %}`, "<!-- a -->", "<div>", "</p>", "<pre>a</pre>", "<section>", "- ", "\n", "a"]
+  source = "Reply prior\nto {each(choices)}{each(choices)} May"
+  checker = Checker(style.parse("[a]\navoid: prior to\nprefer: before\nsafe: yes"))
+  fixed = fixing.fix(checker, markup.read(source)).text
+  expect fixed.starts_with("Reply before")
+  expect paragraph_breaks(fixed) == paragraph_breaks(source)
+}
