@@ -36,7 +36,7 @@ SPEC.md is a short brief, and the owner has settled these. Where there was doubt
 - A replacement takes the writer's initial capital or all capitals. It isn't escaped, so an entity such as `&amp;` in a preferred term is an entity in the letter.
 - Emphasis that reaches an edge of a replaced phrase takes in the whole replacement, and emphasis in its middle is dropped. If two emphases meet in it, the replacement gets the first.
 - A fix isn't made if it would change the emphasis of other words, or make an address or an entity out of what's beside the phrase.
-- A line break in a replaced phrase moves to a space in the replacement or just after it. With no such space, a plain newline is dropped, and a forced break stops the fix.
+- A line break in a replaced phrase moves to a space in the replacement or just after it. With no such space, or if the new line would start with logic, a comment, code or a block's mark, a plain newline is dropped, and a forced break stops the fix.
 - A placeholder or an address counts as one word. Law and template logic count as none.
 - A heading, list item or table cell ends a sentence, and counts as a paragraph. A full stop doesn't end one before a small letter, or after a title, "e.g.", "i.e.", "cf." or "vs.". After other common abbreviations, such as "no.", "Jan." and "dept.", it ends one only before a capital. A footnote sign such as `*`, `†` or `¹` after it makes no difference.
 - A fix leaves a mark that would end a sentence in any branch of the template's logic, or that comes before law whose first word would start one.

@@ -93,9 +93,13 @@ fn gap_at(letter: Letter, at: Size) -> Span? {
   if end > at { Span { start: at, end } } else { none }
 }
 
-// What follows the new break mustn't look like the start of a list or another block.
+// What follows the new break mustn't look like the start of a list or another block. A comment or
+// a tag can start a block of HTML, and logic can leave its line blank.
 fn can_break_at(letter: Letter, gap: Span) -> Bool {
-  letter.text_of(gap) == " " and lines.line_at(letter.source, gap.end).continues_paragraph()
+  next = letter.pieces.overlapping(Span { start: gap.end, end: gap.end + 1 })
+  letter.text_of(gap) == " "
+    and lines.line_at(letter.source, gap.end).continues_paragraph()
+    and not next.any(piece => piece.kind is :directive | :comment | :boundary | :code)
 }
 
 // The emphasis marks in a phrase whose partners are outside it, read as far as `end`.
