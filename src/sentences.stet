@@ -31,8 +31,17 @@ pub fn split(glyphs: [Glyph]) -> Split {
     if not face.is_spacelike() and face is not :char('—') { continue }
     splitter.add_token(glyphs[start..end], start)
     if face is :law(law) and law.ends_sentence { splitter.ending = :full_stop }
-    if face is :boundary { splitter.end_paragraph(glyphs[..end]) }
+    if face is :boundary { splitter.paragraph += 1 }
     start = end + 1
+  }
+
+  // At a paragraph's end, even the dot of "e.g." ends a sentence.
+  is_at_end = neighbors.may_follow(glyphs, face => {
+    if face is :char(c) and may_trail_mark(c) { none } else { face is :boundary }
+  })
+
+  for index, glyph in glyphs {
+    if is_mark(glyph) and is_at_end[index + 1] { splitter.end_marks.push(index) }
   }
 
   Split { end_marks: Set.of(splitter.end_marks), sentences: take splitter.sentences }
@@ -96,12 +105,6 @@ fn Splitter.add_end_mark(edit self, token: [Glyph], offset: Size) {
   mark = offset + (token.find_last_where(is_mark) else panic("it has a mark"))
   is_end = if @ending is :short_form { @short_form_ends[mark + 1] } else { @stop_ends[mark + 1] }
   if is_end { @end_marks.push(mark) }
-}
-
-// Takes the glyphs up to the paragraph's end, where even the dot of "e.g." ends a sentence.
-fn Splitter.end_paragraph(edit self, glyphs: [Glyph]) {
-  if find_final_mark(glyphs) is some(mark) { @end_marks.push(mark) }
-  @paragraph += 1
 }
 
 fn Splitter.add_word(edit self, word: Span, first: Face) {

@@ -63,3 +63,8 @@ test "a mark that's last in its block ends a sentence, even after an abbreviatio
 test "a full stop ends a sentence if no word follows it in its block" {
   expect_end_marks(each("Bills etc^. <q>You shall pay</q>", "# Bills etc^. #", "Bills etc^. †"))
 }
+
+test "a mark is last in its block by what follows in its own branch" {
+  expect_end_marks("\{% if a %}etc.\{% elif b %}\n\n\{% endif %} we")
+  expect_end_marks(`{% if a %}See e.g^.{% else %}this{% endif %}`)
+}
