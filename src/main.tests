@@ -433,3 +433,11 @@ test "a line break isn't moved to where it could part a paragraph" with scenario
     expect after_fix("Reply prior\nto {rest}") == "Reply before {rest}"
   })
 }
+
+test "the writer's capitals don't spoil a term's address or entity" with scenarios {
+  term = each("www.gov.uk/claim", "by&nbsp;post")
+  with_tool(() => {
+    write_file("style", "[where]\navoid: the usual way\nprefer: {term}\nsafe: yes")
+    expect after_fix("Apply: THE USUAL WAY") == "Apply: {term.replace("by", "By")}"
+  })
+}
