@@ -27,6 +27,25 @@ test "an abbreviation's capitals don't carry over" {
     == [`0: use "Date of birth" instead of "DOB"`, `10: use "date of birth" instead of "DOB"`]
 }
 
+table TermPart | text: Str             | is_verbatim: Bool {
+  word         | "see"                 | false
+  site         | "gov.uk/claim"        | true
+  url          | "https://a.org/b?c=d" | true
+  mail         | "claims@a.org"        | true
+  entity       | "&pound;"             | true
+}
+
+test "capitals change no address or entity in a term" (first: TermPart, rest: List<TermPart>) {
+  parts = [first] + rest
+  rule = "avoid: our site\nprefer: {parts.map(one => one.text).join(" ")}"
+  message = messages(rule, each("our site", "Our site", "OUR SITE"))[0]
+  for one in parts {
+    if one.is_verbatim {
+      expect message.count(one.text) == parts.count(other => other == one)
+    }
+  }
+}
+
 test "a rule about capitals accepts the preferred spelling" {
   rule = "avoid: pension credit\nprefer: Pension Credit"
   expect messages(rule, "Pension credit, Pension Credit, PENSION CREDIT")
