@@ -33,7 +33,7 @@ SPEC.md is a short brief, and the owner has settled these. Where there was doubt
 - Curly and straight apostrophes match each other, as do all kinds of space.
 - A phrase isn't reported where it's part of its own rule's preferred term.
 - A phrase that's joined to something, as in "re-commence" or "claimant's", or that has a comment or the edge of a link in it, is reported but not fixed. It counts as joined if it would be in any branch of the template's logic, or across a tag that isn't known, such as `<sup>`.
-- A replacement takes the writer's initial capital or all capitals. It isn't escaped, so an entity such as `&amp;` in a preferred term is an entity in the letter.
+- A replacement takes the writer's initial capital or all capitals, unless they'd change an address or an entity in it. It isn't escaped, so an entity such as `&amp;` in a preferred term is an entity in the letter.
 - Emphasis that reaches an edge of a replaced phrase takes in the whole replacement, and emphasis in its middle is dropped. If two emphases meet in it, the replacement gets the first.
 - A fix isn't made if it would change the emphasis of other words, or make an address or an entity out of what's beside the phrase.
 - A line break in a replaced phrase moves to a space in the replacement or just after it. With no such space, or if the new line would start with logic, a comment, code or a block's mark, a plain newline is dropped, and a forced break stops the fix.

@@ -1,5 +1,6 @@
 // Finds where a letter breaks a style's rules, before any exception is considered.
 import unicode
+import ./markup/markup
 import ./phrases
 import ./prose { Glyph }
 import ./sentences { Sentence }
@@ -63,7 +64,7 @@ fn of_match(
   run = glyphs[found.glyphs.start..found.glyphs.end]
   written = prose.text_of(run)
   capitals = capitals_of(written, found.phrase, starts_sentence)
-  replacement = rule.preferred.map(term => capitals.apply(term))
+  replacement = rule.preferred.map(term => capitals.suited_to(term).apply(term))
 
   // A rule that's only about capitals or typography also matches what's already right.
   if replacement == written { return none }
@@ -152,6 +153,23 @@ fn capitals_of(written: Str, listed: Str, starts_sentence: Bool) -> Capitals {
 }
 
 fn starts_upper(letters: [Char]) -> Bool { letters.first() is some(c) and unicode.is_upper(c) }
+
+// Returns as many of these capitals as leave the term's addresses and entities as they are.
+fn Capitals.suited_to(self, term: Str) -> Capitals {
+  if self is :as_listed { return self }
+  for capitals in [self, Capitals.initial] {
+    if verbatim_parts(capitals.apply(term)) == verbatim_parts(term) { return capitals }
+  }
+
+  :as_listed
+}
+
+fn verbatim_parts(term: Str) -> List<Text> {
+  letter = markup.read(term)
+  letter.pieces.items
+    .filter(piece => piece.kind is :address | :escape)
+    .map(piece => "{letter.text_of(piece.span)}")
+}
 
 fn Capitals.apply(self, term: Str) -> Text {
   first = term.first_chars(1)
