@@ -23,7 +23,8 @@ test "a phrase is found through emphasis, line breaks and links" {
 }
 
 // Parted by commas. None of these, nor any two together, makes the next word law or an address.
-const lookalikes = "[a]: b c,[a]: \{b} c,[a]:\nb c,a > 1,<td>> 1,<th id='a'> \{% if a %}> 1,| > 1"
+const lookalikes = "[a]: b c,[a]: \{b} c,[a]:\nb c,a > 1,<td>> 1,<th id='a'> \{% if a %}> 1,| > 1,"
+  + `[a]: <b>b c</b>,[a]: {% if a %} b c`
 
 test "a phrase is found after any lookalikes, and through any tag that only styles it" {
   choices = lookalikes.split_text(",")

@@ -95,7 +95,14 @@ test "a link's text is prose, and its target isn't" {
 }
 
 test "a reference is a link only if its label is defined" {
-  definition = each("[B]: x", `[b]: x "a title"`, "[b]:\n  x", `[b]: {{ host }}/x`)
+  definition = each(
+    "[B]: x",
+    `[b]: x "a title"`,
+    "[b]:\n  x",
+    `[b]: {{ host }}/x`,
+    "[b]: <x y> (z)",
+    `[b]: {% if a %} x {% else %} y {% endif %} "a title"`,
+  )
   expect labeled("[a][b]\n\n{definition}")
     == "wrapper([)alink_target(][b])boundary(\n\n)link_target({definition})"
   expect labeled("[a][b]") == "stray([)astray(][)bstray(])"
