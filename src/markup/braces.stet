@@ -53,13 +53,13 @@ fn balanced(text: Str) -> Str? {
   none
 }
 
-// Drops the logic, and puts an x for each placeholder.
+// Drops the logic and the spaces that pad its branches, and puts an x for each placeholder.
 pub fn filled_in(text: Str) -> Text {
   var filled = "", rest = text
   while rest.find('{') is some(at) and braced(rest[at..]) is some(tag) {
-    filled.add(rest[..at])
-    if not is_logic(tag) { filled.add("x") }
+    filled.add(if is_logic(tag) { "{rest[..at].trim_end()}" } else { "{rest[..at]}x" })
     rest = rest[at + tag.size..]
+    if flow_of(tag) is some(:opens | :alternative | :otherwise) { rest = rest.trim_start() }
   }
 
   filled + rest

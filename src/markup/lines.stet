@@ -139,13 +139,13 @@ pub fn defined_label(line: Str) -> Str? {
 
 // Says whether this is no more than an address and its title.
 pub fn is_link_target(text: Str) -> Bool {
-  target = text.trim()
-  may_have_spaces = target.starts_with("<") or silent_size(target) is not none
-  filled = braces.filled_in(target)
-  (address, title) = filled.trim().cut_in(blanks)
+  filled = braces.filled_in(text)
+  target = filled.trim()
+  (address, rest) = if target.starts_with("<") { target.cut('>') } else { target.cut_in(blanks) }
+  title = rest else ""
 
   // A placeholder that's left runs on to the next line.
-  may_have_spaces or address.has('{') or is_link_title(title else return true)
+  address.has('{') or title.is_empty() or is_link_title(title)
 }
 
 pub fn is_link_title(text: [u8]) -> Bool {
