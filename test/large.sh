@@ -23,6 +23,9 @@ expect_fixed 100000 'pay *prior* to May ' 'pay *before* May '
 printf '[etc]\navoid: etc.\nprefer: and so on\nsafe: yes\n' >> style
 expect_fixed 100000 'Send bills etc. to us. ' 'Send bills and so on to us. '
 
+# A long list whose items each have a condition.
+expect_fixed 50000 '{% if a %}- prior to{% endif %}\n' '{% if a %}- before{% endif %}\n'
+
 exception='<!-- style-off prior-to -->prior to<!-- style-on prior-to -->'
 expect_fixed 2000 "$exception prior to\n\n" "$exception before\n\n"
 
