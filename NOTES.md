@@ -2,6 +2,13 @@
 
 ## Open questions
 - **Should a replacement get a capital when its phrase starts a sentence with a digit?** Today it doesn't. If "1st" is safely replaced, "bills etc. 1st class is best" becomes "bills etc. first class is best". That dot no longer counts as ending a sentence, so a second `--fix` removes it.
+- **Should a fix leave every abbreviation's dot that has a capital, a number or a placeholder after it?** Today `by 5 Jan. {{ office }} will call` and "Mill Dr. We" can lose their full stop, against rule 7. Leaving them would also leave every "Jan. 5", `ref. {{ number }}` and "Dr. Smith" to be fixed by hand.
+- **Should a block quote end at logic or a comment?** Today it runs on, so your own words after `{% else %}`, or just below a line with `{% endif %}` or a comment, aren't checked unless a blank line comes first. Ending it there could let a fix into law that has no `>` of its own.
+- **Is a `|` outside a table just text?** Today it ends a cell, and so does the end of its line. So "Phone | Reply prior", with "to" on the next line, isn't found, and a later `|` on that line cuts a bare address short. The alternative is to require a table's `|---|` line.
+- **Which template language is it?** Logic is read as Jinja, Liquid or Handlebars. Go's `{{ if }}` counts as a placeholder, and the words in `<%= name %>` or `<< name >>` are prose, and can be rewritten.
+- **Should a sentence's length count only its longest branch?** Today the words of `{% if %}` and `{% else %}` are added up, so a sentence can be reported that's never printed too long.
+- **Is "Carer’s Allowance" right if the style prefers "Carer's Allowance"?** Today a rule that lists that phrase reports it, and a fix straightens the apostrophe. Accepting it would stop a style from having a rule about apostrophes.
+- **May a heading be fixed if a link points to it?** Today it is, so `[see](#prior-to-may)` no longer reaches "# Before May".
 
 ## Decided
 SPEC.md is a short brief, and the owner has settled these. Where there was doubt, the checker reports and doesn't rewrite.
@@ -32,7 +39,7 @@ SPEC.md is a short brief, and the owner has settled these. Where there was doubt
 - A phrase doesn't match across paragraphs, list items, table cells, placeholders, logic, unknown tags or law.
 - Curly and straight apostrophes match each other, as do all kinds of space.
 - A phrase isn't reported where it's part of its own rule's preferred term.
-- A phrase that's joined to something, as in "re-commence" or "claimant's", or that has a comment or the edge of a link in it, is reported but not fixed. It counts as joined if it would be in any branch of the template's logic, or across a tag that isn't known, such as `<sup>`.
+- A phrase that's joined to something, as in "re-commence" or "claimant's", or that has a comment, a tag such as `<span>` or `<ins>`, or the edge of a link in it, is reported but not fixed. It counts as joined if it would be in any branch of the template's logic, or across a tag that isn't known, such as `<sup>`.
 - A replacement takes the writer's initial capital or all capitals, unless they'd change an address or an entity in it. It isn't escaped, so an entity such as `&amp;` in a preferred term is an entity in the letter.
 - Emphasis that reaches an edge of a replaced phrase takes in the whole replacement, and emphasis in its middle is dropped. If two emphases meet in it, the replacement gets the first.
 - A fix isn't made if it would change the emphasis of other words, or make an address or an entity out of what's beside the phrase.

@@ -67,7 +67,7 @@ When a safe replacement can't be made in some place, its finding says `[fix by h
 
 A safe replacement isn't made if it would remove a `.`, `!` or `?` that ends a sentence. Its finding says `[fix by hand: its punctuation may end the sentence]`, with or without `--fix`. Any other reason is given instead, except for disturbing the markup.
 
-A mark ends a sentence where a new one begins after it, as sentences are counted for the limits, or where it's last in its paragraph, heading, list item or table cell. Emphasis, comments, closing brackets and closing quotation marks after it make no difference. So "£9,000 p.a. Send" is left for you, while "etc., and", "etc. to us", "(bills etc.). We" and "e.g. Housing Benefit" are fixed. A phrase's last mark isn't removed if the preferred term ends with the same mark, so that's fixed too.
+A mark ends a sentence where a new one begins after it, as sentences are counted for the limits, or where it's last in its paragraph, heading, list item or table cell. Emphasis, comments, footnote signs, closing brackets and closing quotation marks after it make no difference. So "£9,000 p.a. Send" is left for you, while "etc., and", "etc. to us", "(bills etc.). We" and "e.g. Housing Benefit" are fixed. A phrase's last mark isn't removed if the preferred term ends with the same mark, so that's fixed too.
 
 **The checker can only guess where a sentence ends.** It leaves "incl. VAT" for you, though no sentence ends there. Within a paragraph it can also miss an end, and then a fix does take the mark away. That happens where your next sentence starts with a small letter, after a title ("Mill Dr. We"), and where a number or a placeholder follows a common abbreviation, as in `by 5 Jan. {{ office }} will call`.
 
@@ -110,9 +110,10 @@ The new text is read again before it's saved. With the replaced words cut out of
 
 - Reading the style file and the markup, finding phrases, and tracing each character back to where it was typed.
 - Counting words and sentences, and telling which marks end one and what may follow such a mark.
+- Finding where quotation marks end, and what each branch of a template prints beside a phrase.
 - Which `style-on` pairs with which `style-off`, and that a leftover mark counts as broken.
 - That a safe phrase is offered as a fix when nothing stands in its way, and isn't when it's in quotation marks or joined to something.
 - Which capitals, emphasis and line breaks a replacement gets, the wording of messages, and the text and place of a `[fixed]` line.
 - That the command goes through every letter that's named, and doesn't crash.
 
-Findings, exceptions, fixes and what a reader then sees are compared with simple models on generated letters. Crashes, failing disks and two runs at once are simulated.
+Findings, exceptions, fixes and what a reader then sees are compared with simple models on generated letters, and generated templates with every letter that they print. Crashes, failing disks and two runs at once are simulated.
