@@ -253,8 +253,12 @@ test "logic is one piece whatever it holds" (picks: List<u8>) {
   (opener, closer) = each((`{#`, `#}`), (`{{!--`, `--}}`), (`{%`, `%}`))
 
   // A second opener is refused, as the test of unbalanced braces shows.
-  logic = "{opener} {inside.replace(opener, `{ #`)} {closer}"
+  logic = "{opener} {inside.replace(opener, `{ #`).cut_text(closer).0} {closer}"
   expect labeled("a {logic} b") == "a directive({logic}) b"
+}
+
+test "a comment ends at its first closer" {
+  expect labeled(`{{!-- <!--}} --}}`) == `directive({{!-- <!--}}) --stray(}})`
 }
 
 test "a tag is one piece whatever logic it holds" {
