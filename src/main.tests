@@ -441,3 +441,71 @@ test "the writer's capitals don't spoil a term's address or entity" with scenari
     expect after_fix("Apply: THE USUAL WAY") == "Apply: {term.replace("by", "By")}"
   })
 }
+
+const agency_style = [
+  ("prior-to", "prior to", "before"),
+  ("notify", "notify", "tell"),
+  ("commence", "commence", "start"),
+  ("additional", "additional", "extra"),
+  ("uc", "UC", "Universal Credit"),
+  ("etc", "etc.", "and so on"),
+  ("first", "1st", "first"),
+  ("carers", "carer's allowance", "Carer's Allowance"),
+]
+  .map(((name, phrase, term)) => "[{name}]\navoid: {phrase}\nprefer: {term}\nsafe: yes\n")
+  .join("\n")
+
+const use_before = `prior-to: use "before" instead of "prior to"`
+const use_tell = `notify: use "tell" instead of "notify"`
+const use_start = `commence: use "start" instead of "commence"`
+const may_be_quoted = "[fix by hand: it may be part of the quotation above]"
+
+fn run_agency(letter: Str, flag: Str, more_rules: Str = "") -> CommandResult {
+  write_file("style", agency_style + more_rules)
+  write_file("a.md", letter)
+  run_command("--style style a.md{flag}")
+}
+
+test "words after a block quote's logic are checked, but not rewritten" with scenarios {
+  letter = """
+    \{% if law %}
+    > You shall notify us.
+    \{% else %}
+    Please notify us prior to May.
+    \{% endif %}
+    We commence soon.
+
+    We commence today.
+
+    """
+  with_tool(() => {
+    expect run_agency(letter, " --fix") == CommandResult {
+      exit_code: 1,
+      stdout: """
+        a.md:4:8: {use_tell} {may_be_quoted}
+        a.md:4:18: {use_before} {may_be_quoted}
+        a.md:6:4: {use_start} {may_be_quoted}
+        a.md:8:4: {use_start} [fixed]
+
+        """,
+    }
+
+    expect read_file("a.md") == letter.replace("commence today", "start today")
+  })
+}
+
+test "a comment ends a block quote's law, until the next quoted line" with scenarios {
+  letter = """
+    > You shall notify us
+    prior to the date.
+    <!-- our words -->
+    We commence soon.
+    \{% if a %}> You shall notify them
+    prior to that.\{% endif %}
+
+    """
+  with_tool(() => {
+    expect run_agency(letter, "")
+      == CommandResult { exit_code: 1, stdout: "a.md:4:4: {use_start} {may_be_quoted}\n" }
+  })
+}
