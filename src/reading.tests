@@ -1,0 +1,85 @@
+// These tests type letters from parts whose meaning is known, so they needn't ask the reader which
+// words are the writer's own.
+import ./fixing
+import ./markup/markup
+import ./report
+import ./review { Checker }
+import ./style
+
+// What should become of a "UC". One that's left is reported, with a reason.
+type Fate = spared | left(Text) | fixed
+
+fn expect_fates(source: Str, fates: [Fate]) {
+  checker = Checker(style.parse("[uc]\navoid: UC\nprefer: Universal Credit\nsafe: yes"))
+  letter = markup.read(source)
+  places = source.find_all_bytes("UC")
+  expect places.size == fates.size
+
+  var verdicts = List<(Size, Text)>(), fixed = copy source
+  for index, fate in reverse fates {
+    if fate is :left(reason) { verdicts.insert(0, (places[index], "fix by hand: {reason}")) }
+    if fate is :fixed {
+      verdicts.insert(0, (places[index], "safe to fix"))
+      fixed = "{fixed[..places[index]]}Universal Credit{fixed[places[index] + 2..]}"
+    }
+  }
+
+  found = checker.review(letter).map(finding => {
+    line = report.render("", source, [finding])
+    (finding.at, "{(line.cut('[').1 else line).trim_suffix("]\n")}")
+  })
+
+  expect (source, found) == (source, verdicts)
+  expect fixing.fix(checker, letter).text == fixed
+}
+
+table Silent   | text: Str {
+  statement    | `{% else %}`
+  handlebars   | `{{/if}}`
+  remark       | `{# a #}`
+  comment      | "<!-- a -->"
+  indented     | `  {% if a %} `
+  long_logic   | "\{% if a\n  and b %}"
+  long_remark  | "\{# a\n\n- b #}"
+  long_comment | "<!-- a\n\nb -->"
+}
+
+type Line =
+  | quoted(lead: Silent?)
+  | plain
+  | after_placeholder
+  | with_logic_inside
+  | after_silent(Silent)
+  | below_silent(Silent)
+  | list_item
+  | blank
+
+fn Line.typed(self) -> Text {
+  match self {
+    :quoted(lead) => "{lead?.text else ""}> a \{% else %} UC b"
+    :plain => "a UC b"
+    :after_placeholder => `{{ a }} UC b`
+    :with_logic_inside => "a \{% else %}<!-- a\n\{% a %} --> UC b"
+    :after_silent(lead) => "{lead.text} a UC b"
+    :below_silent(lead) => "{lead.text}\na UC b"
+    :list_item => "- a UC b"
+    :blank => "\na UC b"
+  }
+}
+
+test "each line near a block quote is law, may be law or is the writer's own" (lines: List<Line>) {
+  var fates = List<Fate>()
+  for line in lines {
+    above = fates.last() else Fate.fixed
+    fates.push(match line {
+      :quoted(_) => :spared
+      :list_item | :blank => :fixed
+      :after_silent(_) | :below_silent(_) if above is :spared =>
+        :left("it may be part of the quotation above")
+      else => above
+    })
+  }
+
+  newline = each("\n", "\r\n", "\r")
+  expect_fates(lines.map(line => line.typed()).join("\n").replace("\n", newline), fates)
+}
