@@ -3,7 +3,6 @@
 ## Open questions
 - **Should a replacement get a capital when its phrase starts a sentence with a digit?** Today it doesn't. If "1st" is safely replaced, "bills etc. 1st class is best" becomes "bills etc. first class is best". That dot no longer counts as ending a sentence, so a second `--fix` removes it.
 - **Should a fix leave every abbreviation's dot that has a capital, a number or a placeholder after it?** Today `by 5 Jan. {{ office }} will call` and "Mill Dr. We" can lose their full stop, against rule 7. Leaving them would also leave every "Jan. 5", `ref. {{ number }}` and "Dr. Smith" to be fixed by hand.
-- **Should a block quote end at logic or a comment?** Today it runs on, so your own words after `{% else %}`, or just below a line with `{% endif %}` or a comment, aren't checked unless a blank line comes first. Ending it there could let a fix into law that has no `>` of its own.
 - **Is a `|` outside a table just text?** Today it ends a cell, and so does the end of its line. So "Phone | Reply prior", with "to" on the next line, isn't found, and a later `|` on that line cuts a bare address short. The alternative is to require a table's `|---|` line.
 - **Which template language is it?** Logic is read as Jinja, Liquid or Handlebars. Go's `{{ if }}` counts as a placeholder, and the words in `<%= name %>` or `<< name >>` are prose, and can be rewritten.
 - **Should a sentence's length count only its longest branch?** Today the words of `{% if %}` and `{% else %}` are added up, so a sentence can be reported that's never printed too long.
@@ -19,12 +18,12 @@ SPEC.md is a short brief, and the owner has settled these. Where there was doubt
 - A long sentence doesn't count as the longest match. Only phrases compete, or nothing in a long sentence could be fixed.
 
 ## Rules that must always hold
-1. Quoted law, placeholders and link addresses are never rewritten.
+1. Quoted law, placeholders and link addresses are never rewritten, and nor are words that may be part of a block quote.
 2. My letter changes only when I ask for fixes, and only by replacements that the style marks as safe.
 3. When findings overlap, only the longest match is fixed.
 4. A fix never breaks my markup, and a crash never leaves me half a letter.
 5. An exception covers only its named rule and passage, and I'm told of any that isn't used.
-6. A discouraged phrase is found even if emphasis or a line break interrupts it, and is reported at the line and column where I typed it.
+6. A discouraged phrase is found even if emphasis or a line break interrupts it, and is reported at the line and column where I typed it. In my own words it's reported even after a quotation's `{% else %}`.
 7. A fix never takes away the mark that ends one of my sentences.
 
 ## Other rules that a user would notice
@@ -33,7 +32,8 @@ SPEC.md is a short brief, and the owner has settled these. Where there was doubt
 - Lines and columns count from 1, and columns count characters.
 - Broken markup, such as an unclosed `<q>` or brace, is reported, and stops all fixes in that letter. A placeholder has to close in its own paragraph, but `{% %}`, `{# #}` and `{{!-- --}}` needn't. They count as unclosed if they're opened again first.
 - If fixes would change a letter's markup only when it's read as a whole, the letter is left unchanged, and the exit code is 2.
-- A block quote runs on to the end of its paragraph, even on lines with no `>`. Indented text is ordinary prose.
+- A quoted line is law to its end, and so are the plain lines directly below it, though they have no `>`. Indented text is ordinary prose.
+- "It may be part of the quotation above" is given in place of quotation marks and every later reason, but not of a broken letter or an overlap. Broken markup in such words is reported, but they may close a brace or an element that the quotation opened.
 - Front matter is YAML with at least one setting. If it has an unindented line of words with no colon, it's all prose.
 - Where quotation marks can be read as one long quotation or as two, what's between them is reported but not fixed. So is all that follows one that's never closed.
 - A phrase doesn't match across paragraphs, list items, table cells, placeholders, logic, unknown tags or law.

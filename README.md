@@ -59,6 +59,7 @@ A letter is UTF-8 Markdown, and may have simple HTML tags.
 | Placeholders | Anything in braces: `{name}`, `{{ name }}`, `{% if late %}` | Not checked or rewritten |
 | Link addresses | `[text](address)`, `[label]: address`, `href`, a bare web or mail address | Not checked or rewritten, though a link's text is |
 | Code, comments, front matter | Backticks, `<!-- -->`, settings between `---` lines at the top | Not checked or rewritten |
+| What might be part of a block quote | The rest of its paragraph, from a line that starts with logic or a comment and has no `>` next, up to the next quoted line | Checked as a new paragraph, but not rewritten |
 | What might be law or a field | `"quotation marks"`, `[square brackets]`, `$name` | Checked, but not rewritten |
 
 When a safe replacement can't be made in some place, its finding says `[fix by hand: …]`, with the reason.
@@ -89,7 +90,7 @@ These hold for every input, in any run that doesn't crash. They start from what 
 
 Of fixes:
 - Without `--fix`, no file is written. With it, what's saved is the letter that was read, with every fix that a check would offer in its place, and every other byte kept.
-- No fix touches quoted law, a placeholder, a link address, code or a comment.
+- No fix touches quoted law, words that may be part of a block quote, a placeholder, a link address, code or a comment.
 - Each fix is for a match of a rule that's marked as safe. No exception covers that match, no overlapping match is longer, and the letter has no broken markup or broken exception. Of two matches that overlap, at most one is fixed.
 - A fix covers only its phrase, closing emphasis marks just after it, and at most one run of spaces or line break after those. If it covers such a gap, it puts one back.
 - What it puts there is that rule's preferred term, as listed, with an initial capital or in capitals. Line breaks may stand for the term's spaces, and the only other additions are that gap and emphasis marks from the text that it replaces.

@@ -3,7 +3,6 @@
 //   <!-- style-off RULE: an optional reason -->the passage<!-- style-on RULE -->
 import ./breaches { Breach }
 import ./markup/markup { Letter, Mistake }
-import ./markup/pieces { Piece }
 import ./span { Span }
 import ./style { Style }
 
@@ -93,7 +92,8 @@ pub spec fn is_marked(letter: Letter, exception: Exception) -> Bool {
 }
 
 spec fn is_mark(letter: Letter, span: Span, mark: Mark) -> Bool {
-  letter.pieces.items.has(Piece { kind: :comment, span }) and mark_at(letter, span) == mark
+  mark_at(letter, span) == mark
+    and any piece in letter.pieces.items { piece.kind is :comment and piece.span == span }
 }
 
 fn mark_at(letter: Letter, comment: Span) -> Mark? { parse_mark(letter.text_of(comment)) }

@@ -56,7 +56,7 @@ pub fn fix(checker: Checker, letter: Letter) -> Fixed {
 pub spec fn keeps_protected(letter: Letter, fixed: Fixed) -> Bool {
   every change in fixed.changes { rewrite.spares_protected(letter, change) }
     and every piece in letter.pieces.items {
-      if rewrite.is_protected(piece.kind) {
+      if rewrite.is_protected(piece) {
         every at in piece.span.start..min(piece.span.end, letter.source.size) {
           edits.is_kept(letter.source, at, fixed.changes, fixed.text)
         }

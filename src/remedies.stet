@@ -21,6 +21,7 @@ pub table Obstacle | reason: Str {
   excused          | "an exception covers it"
   broken_letter    | "the letter has broken markup or a broken exception"
   overlapped       | "it overlaps a match that's at least as long"
+  may_be_law       | "it may be part of the quotation above"
   enclosed         | "it's in quotation marks or brackets"
   joined           | "it's joined to something else"
   sentence_end     | "its punctuation may end the sentence"
@@ -54,7 +55,7 @@ pub fn plan(
   is_enclosed = caution.enclosed(glyphs)
   joins = caution.Joins(glyphs)
   drafts = List.filled_by(wordings.size, index => {
-    obstacle = doubt_about(wordings[index], glyphs, is_enclosed, joins, end_marks)
+    obstacle = doubt_about(letter, wordings[index], glyphs, is_enclosed, joins, end_marks)
     draft(letter, wordings[index], allowed, if is_longest[index] { obstacle } else { :overlapped })
   })
 
@@ -108,12 +109,17 @@ spec fn is_trailing(face: prose.Face?) -> Bool {
 }
 
 fn doubt_about(
+  letter: Letter,
   wording: Wording,
   glyphs: [Glyph],
   is_enclosed: [Bool],
   joins: caution.Joins,
   end_marks: Set<Size>,
 ) -> Obstacle? {
+  if letter.pieces.overlapping(wording.breach.span).any(piece => piece.may_be_law) {
+    return :may_be_law
+  }
+
   if is_enclosed[wording.glyphs.start..wording.glyphs.end].has(true) { return :enclosed }
   if joins.is_joined(wording.glyphs) { return :joined }
   for at in wording.glyphs.start..wording.glyphs.end {

@@ -98,3 +98,15 @@ test "a term that ends with a mark stands in for the phrase's last one alone" {
   expect verdicts("(See over.) We pay.") == ["over fix"]
   expect verdicts("See over. Thanks.") == ["over sentence_end"]
 }
+
+test "the quotation above is a reason that ranks just before quotation marks" {
+  above = "> law\n<!-- a -->\n"
+  expect verdicts(above + each(`"prior"`, "prior-year")) == ["prior may_be_law"]
+  expect verdicts(above + "prior to") == ["prior overlapped", "prior-to may_be_law"]
+  expect verdicts(above + "prior }") == ["broken markup", "prior broken_letter"]
+}
+
+test "words that may be part of a block quote are held to limits and exceptions" {
+  expect verdicts("> law\n\{% else %}\na b c d e f g") == ["long"]
+  expect verdicts("> law\n" + excepted("prior", "prior")).is_empty()
+}

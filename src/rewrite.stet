@@ -2,18 +2,20 @@
 import ./edits { Edit }
 import ./markup/lines
 import ./markup/markup { Letter }
-import ./markup/pieces { Emphasis, Kind, Piece }
+import ./markup/pieces { Emphasis, Piece }
 import ./rewording { Parts, are_marks_of, balances, depth, rewords }
 import ./span { Span }
 
-// Quoted law, placeholders and link addresses.
-pub spec fn is_protected(kind: Kind) -> Bool {
-  kind is :law | :placeholder | :directive | :link_target | :wrapper | :address | :code | :comment
+// Quoted law, words that may be part of a block quote, placeholders and link addresses.
+pub spec fn is_protected(piece: Piece) -> Bool {
+  piece.may_be_law
+    or piece.kind is :law | :placeholder | :directive | :link_target | :wrapper | :address | :code
+      | :comment
 }
 
 pub spec fn spares_protected(letter: Letter, change: Edit) -> Bool {
   every piece in letter.pieces.items {
-    if is_protected(piece.kind) { not piece.span.overlaps(change.span) }
+    if is_protected(piece) { not piece.span.overlaps(change.span) }
   }
 }
 
@@ -28,7 +30,8 @@ pub fn replace_phrase(letter: Letter, phrase: Span, term: Str) -> Edit? {
 }
 
 fn is_rewritable(piece: Piece) -> Bool {
-  piece.kind is :text | :escape | :soft_break | :hard_break | :opens(_) | :closes(_)
+  not piece.may_be_law
+    and piece.kind is :text | :escape | :soft_break | :hard_break | :opens(_) | :closes(_)
 }
 
 fn draft(letter: Letter, phrase: Span, term: Str) -> Edit? {

@@ -29,7 +29,7 @@ fn Reader.read_piece(edit self, end: Size) {
     ']' => @read_close_bracket(end)
     '{' => @read_placeholder(end)
     '}' => {
-      @complain("this brace closes no placeholder")
+      if not @is_open_in_quote(`{`, `}`) { @complain("this brace closes no placeholder") }
       @add(:stray, at + 1)
     }
     '|' => {

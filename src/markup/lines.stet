@@ -65,6 +65,12 @@ fn silent_size(text: Str) -> Size? {
   if braces.is_logic(tag) { tag.size } else { none }
 }
 
+// Says whether a line starts with logic or a comment, which may close on a later line.
+fn starts_silent(line: Str) -> Bool {
+  line.starts_with("<!--")
+    or (line.starts_with(`{`) and braces.is_logic(braces.braced(line) else line))
+}
+
 fn line_after(source: Str, lead: Span, end: Size) -> Line {
   var content = lead.end, is_list_item = false
   is_rule = is_rule_text(source[content..end])
@@ -81,11 +87,16 @@ fn line_after(source: Str, lead: Span, end: Size) -> Line {
 pub fn Line.continues_paragraph(self) -> Bool { @kind is :prose and not @is_list_item }
 
 // Returns the end of the last line of the paragraph that `at` is in.
-pub fn paragraph_end(source: Str, at: Size) -> Size {
+pub fn paragraph_end(source: Str, at: Size) -> Size { end_before(source, at, _ => false) }
+
+// Returns the end of the plain lines directly below the line that `at` is in, or of that line.
+pub fn plain_lines_end(source: Str, at: Size) -> Size { end_before(source, at, starts_silent) }
+
+fn end_before(source: Str, at: Size, stops: fn(Str) -> Bool) -> Size {
   var end = line_end(source, at)
   loop {
     line = line_at(source, next_line(source, end))
-    if not line.continues_paragraph() { return end }
+    if not line.continues_paragraph() or stops(source[line.content..line.end]) { return end }
     end = line.end
   }
 }

@@ -35,6 +35,8 @@ type Reader {
   mistakes: List<Mistake> = [],
   openers: Openers = Openers {},
   is_in_table_row: Bool = false,
+  quote_start: Size? = none,  // of the block quote that's being read, or that this may be part of
+  may_be_law: Bool = false,
 }
 
 fn Reader.at(self) -> Size { @pieces.end }
@@ -42,7 +44,7 @@ fn Reader.rest(self) -> Str { @source[@at()..] }
 
 // Labels the source up to `end`, and moves there.
 fn Reader.add(edit self, kind: Kind, end: Size) {
-  @pieces.add(kind, end)
+  @pieces.add(kind, end, @may_be_law)
   if kind is :boundary { @openers = Openers {} }
 }
 
@@ -74,30 +76,50 @@ fn cannot_be_yaml(line: Str) -> Bool {
 
 fn Reader.read_block(edit self) {
   line = lines.line_at(@source, @at())
+  if line.kind is not :quote { @quote_start = none }
   @add(:boundary, line.lead.start)
   @read_inline(line.lead.end)
   @add(:boundary, line.content)
   match line.kind {
     :blank | :rule => {}
-    :quote => @read_block_quote()
+    :quote => {
+      @read_block_quote()
+      if @may_be_law { @read_inline(lines.paragraph_end(@source, @at())) }
+    }
     :fence => @read_fence(line)
     :heading => @read_inline(line.end)
     :link_definition => @read_link_definition(line)
     :prose => @read_inline(lines.paragraph_end(@source, @at()))
   }
 
+  @may_be_law = false
   @add(:boundary, lines.next_line(@source, @at()))
 }
 
-// As in Markdown, a quoted paragraph runs on through lines that have no > of their own.
+// As in Markdown, a quoted paragraph runs on through lines that have no > of their own. But from
+// one that starts with logic or a comment, the rest of it may just as well be the writer's words.
 fn Reader.read_block_quote(edit self) {
+  @quote_start = @quote_start else @at()
   end = lines.line_end(@source, @at())
   if @source[@at() + 1..end].is_blank() { return @add(:law, end) }
   loop {
-    paragraph_end = lines.paragraph_end(@source, @at())
-    if @at() == paragraph_end { return }
-    @read_law(paragraph_end)
+    law_end = lines.plain_lines_end(@source, @at())
+    if @at() == law_end { break }
+    @read_law(law_end)
   }
+
+  below = lines.line_at(@source, lines.next_line(@source, @at()))
+  if below.continues_paragraph() {
+    @add(:boundary, below.content)
+    @may_be_law = true
+  }
+}
+
+// Markup in a block quote isn't read, so what's opened there may be closed in the words below it.
+fn Reader.is_open_in_quote(self, opener: Str, closer: Str) -> Bool {
+  start = @quote_start else return false
+  quote = @source[start..@at()].lower_ascii()
+  quote.count(opener) > quote.count(closer)
 }
 
 // Comments are kept apart from the law, since they may be exceptions. One may run on past `end`.

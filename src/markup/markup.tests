@@ -50,6 +50,18 @@ test "a block quote is law, to the end of its paragraph" {
   expect labeled("> a <!-- b\n\nc --> d") == "law(> a )comment(<!-- b\n\nc -->)law( d)"
 }
 
+test "a line that starts with logic or a comment parts a block quote from what follows" {
+  expect labeled("> a\nb\n  \{% c %}d") == "law(> a\nb)boundary(\n  )directive(\{% c %})d"
+  expect labeled("<p>> a\n<!-- b -->c") == "boundary(<p>)law(> a)boundary(\n)comment(<!-- b -->)c"
+}
+
+test "what a block quote opens may be closed once, in the words that may be part of it" {
+  (opener, closer) = each(("<Q lang='en'>", "</q>"), ("<cite>", "</cite>"), (`{#`, `#}`))
+  quote = "> {opener}a\n> b\n\{% c %}d{closer}"
+  expect mistakes(quote).is_empty()
+  expect mistakes(each("{quote} {closer}", "> {opener}a\n\n{closer}")).size == 1
+}
+
 test "code blocks and comments hide what's in them" {
   expect labeled("````\n```\n\n*a*\n````\nb") == "code(````\n```\n\n*a*\n````)boundary(\n)b"
   expect labeled("a<!-- *b*\n\n> c -->d") == "acomment(<!-- *b*\n\n> c -->)d"

@@ -23,7 +23,8 @@ pub type Kind =
   | code
   | directive  // template logic such as {% if %}, or a tag that isn't known
 
-pub data Piece { kind: Kind, span: Span }
+// `may_be_law` is true below a block quote, where it's unclear whether the quotation goes on.
+pub data Piece { kind: Kind, span: Span, may_be_law: Bool }
 
 pub type Pieces { pub readonly items: List<Piece> = [], pub readonly end: Size = 0 }
   // The pieces are in order, and no byte is in two of them.
@@ -40,11 +41,11 @@ pub type Pieces { pub readonly items: List<Piece> = [], pub readonly end: Size =
 pub fn Pieces.new() -> Pieces { Pieces {} }
 
 // Makes a piece of the bytes from the last piece up to `end`, if there are any.
-pub fn Pieces.add(edit self, kind: Kind, end: Size) {
+pub fn Pieces.add(edit self, kind: Kind, end: Size, may_be_law: Bool = false) {
   require end >= @end
 
   if end == @end { return }
-  @items.push(Piece { kind, span: Span { start: @end, end } })
+  @items.push(Piece { kind, span: Span { start: @end, end }, may_be_law })
   @end = end
 }
 

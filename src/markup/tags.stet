@@ -42,7 +42,10 @@ fn Reader.read_tag(edit self, tag: Tag, paragraph_end: Size) {
   end = @at() + tag.size
   match role_of(tag.name) {
     :inline_law | :block_law | :code if tag.is_closing => {
-      @complain("this </{tag.name}> has no <{tag.name}> before it")
+      if not @is_open_in_quote("<{tag.name}", "</{tag.name}") {
+        @complain("this </{tag.name}> has no <{tag.name}> before it")
+      }
+
       @add(:directive, end)
     }
     :inline_law => @read_law(@element_end(tag))
