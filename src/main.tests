@@ -509,3 +509,41 @@ test "a comment ends a block quote's law, until the next quoted line" with scena
       == CommandResult { exit_code: 1, stdout: "a.md:4:4: {use_start} {may_be_quoted}\n" }
   })
 }
+
+test "a placeholder in angle brackets is one word, and isn't rewritten" with scenarios {
+  letter = """
+    Dear << additional name >>, we pay <%= additional amount %> prior to May.
+
+    << Back. We commence.
+
+    """
+  with_tool(() => {
+    expect run_agency(letter, " --fix", "\n[long]\nmax words: 6\n") == CommandResult {
+      exit_code: 1,
+      stdout: """
+        a.md:1:1: long: this sentence has 7 words, and the limit is 6
+        a.md:1:61: {use_before} [fixed]
+        a.md:3:13: {use_start} [fixed]
+
+        """,
+    }
+
+    expect read_file("a.md") == letter.replace("prior to", "before").replace("commence", "start")
+  })
+}
+
+test "an unclosed <% is broken markup" with scenarios {
+  letter = "We commence.\n\nWe pay <%= additional amount.\n"
+  with_tool(() => {
+    expect run_agency(letter, " --fix") == CommandResult {
+      exit_code: 1,
+      stdout: """
+        a.md:1:4: {use_start} [fix by hand: the letter has broken markup or a broken exception]
+        a.md:3:8: broken markup: this placeholder is never closed
+
+        """,
+    }
+
+    expect read_file("a.md") == letter
+  })
+}
