@@ -83,3 +83,56 @@ test "each line near a block quote is law, may be law or is the writer's own" (l
   newline = each("\n", "\r\n", "\r")
   expect_fates(lines.map(line => line.typed()).join("\n").replace("\n", newline), fates)
 }
+
+table Delimiters | opener: Str | closer: Str {
+  braces         | `{{`        | `}}`
+  percent        | "<%"        | "%>"
+  angles         | "<<"        | ">>"
+}
+
+// What a placeholder may hold. OPEN and CLOSE stand for its own delimiters.
+table Holding | text: Str {
+  phrase      | "UC"
+  sentences   | "a. The b"
+  comparison  | "f(:a => 1) < 2"
+  filter      | `| f("b")`
+  marks       | "*a* [b] `c"
+  tag         | "<q>"
+  line_break  | "a\nb"
+  string      | `"CLOSE UC"`
+  opener      | "'OPEN'"
+  nested      | "OPEN a CLOSE UC"
+}
+
+// Where a placeholder may stand, as X.
+table Place  | text: Str {
+  sentence   | "a X b"
+  line_start | "a\nX b"
+  emphasis   | "*a X* b"
+  after_back | "<< a X b"
+  cell       | "| X | b |"
+  host       | "X/UC b"
+  link       | "[a](X/UC) b"
+  attribute  | `<a href="X" title="a UC b">b</a>`
+  in_tag     | "<p X UC>b"
+  definition | "[a]: X/UC (a UC b)\n\nb"
+}
+
+test "a placeholder is one word and is spared, whatever it holds and wherever it stands" (
+  delimiters: Delimiters,
+  held: List<Holding>,
+  place: Place,
+) {
+  // A definition has to be on one line.
+  parts = held.filter(one => not (place is :definition and one is :line_break))
+  placeholder = "OPEN {parts.map(one => one.text).join(" ")} CLOSE"
+    .replace("OPEN", delimiters.opener)
+    .replace("CLOSE", delimiters.closer)
+
+  source = "{place.text.replace("X", placeholder)} UC"
+  expect_fates(source, List.filled(source.count("UC") - 1, Fate.spared) + [Fate.fixed])
+
+  limits = Checker(style.parse("[long]\nmax words: 1"))
+  expect limits.review(markup.read(source)).map(finding => finding.message)
+    == limits.review(markup.read("{place.text.replace("X", `{a}`)} UC")).map(one => one.message)
+}
