@@ -4,7 +4,6 @@
 - **Should a replacement get a capital when its phrase starts a sentence with a digit?** Today it doesn't. If "1st" is safely replaced, "bills etc. 1st class is best" becomes "bills etc. first class is best". That dot no longer counts as ending a sentence, so a second `--fix` removes it.
 - **Should a fix leave every abbreviation's dot that has a capital, a number or a placeholder after it?** Today `by 5 Jan. {{ office }} will call` and "Mill Dr. We" can lose their full stop, against rule 7. Leaving them would also leave every "Jan. 5", `ref. {{ number }}` and "Dr. Smith" to be fixed by hand.
 - **Is a `|` outside a table just text?** Today it ends a cell, and so does the end of its line. So "Phone | Reply prior", with "to" on the next line, isn't found, and a later `|` on that line cuts a bare address short. The alternative is to require a table's `|---|` line.
-- **Which template language is it?** Logic is read as Jinja, Liquid or Handlebars. Go's `{{ if }}` counts as a placeholder, and the words in `<%= name %>` or `<< name >>` are prose, and can be rewritten.
 - **Should a sentence's length count only its longest branch?** Today the words of `{% if %}` and `{% else %}` are added up, so a sentence can be reported that's never printed too long.
 - **Is "Carer’s Allowance" right if the style prefers "Carer's Allowance"?** Today a rule that lists that phrase reports it, and a fix straightens the apostrophe. Accepting it would stop a style from having a rule about apostrophes.
 - **May a heading be fixed if a link points to it?** Today it is, so `[see](#prior-to-may)` no longer reaches "# Before May".
@@ -12,7 +11,7 @@
 ## Decided
 SPEC.md is a short brief, and the owner has settled these. Where there was doubt, the checker reports and doesn't rewrite.
 
-- Templates are Markdown, with simple HTML tags, and placeholders in braces.
+- Templates are Markdown, with simple HTML tags, and placeholders in braces, `<% %>` or `<< >>`.
 - Law is quoted as a block quote, or in `<q>`, `<blockquote>` or `<cite>`. Words that are only in quotation marks may or may not be law, so they're checked but never rewritten.
 - If the longest match can't be fixed, nor is a shorter one inside it, even if the longest is under an exception. The shorter one is still reported.
 - A long sentence doesn't count as the longest match. Only phrases compete, or nothing in a long sentence could be fixed.
@@ -30,7 +29,8 @@ SPEC.md is a short brief, and the owner has settled these. Where there was doubt
 - A match's length is the characters that a reader sees. Of two as long, the earlier wins, and then the rule that's first in the style.
 - `--fix` makes one pass, and reports positions in the rewritten letter. A finding that a fix creates or frees waits for the next run.
 - Lines and columns count from 1, and columns count characters.
-- Broken markup, such as an unclosed `<q>` or brace, is reported, and stops all fixes in that letter. A placeholder has to close in its own paragraph, but `{% %}`, `{# #}` and `{{!-- --}}` needn't. They count as unclosed if they're opened again first.
+- Broken markup, such as an unclosed `<q>`, brace or `<%`, is reported, and stops all fixes in that letter. A placeholder has to close in its own paragraph, but `{% %}`, `{# #}` and `{{!-- --}}` needn't. They count as unclosed if they're opened again first.
+- `<% %>` and `<< >>` are never logic, whatever they hold. Like braces they nest, and a closer in a quoted string doesn't end one. An unclosed `<<` is text, and so is a `%>` or `>>` that closes nothing.
 - If fixes would change a letter's markup only when it's read as a whole, the letter is left unchanged, and the exit code is 2.
 - A quoted line is law to its end, and so are the plain lines directly below it, though they have no `>`. Indented text is ordinary prose.
 - "It may be part of the quotation above" is given in place of quotation marks and every later reason, but not of a broken letter or an overlap. Broken markup in such words is reported, but they may close a brace or an element that the quotation opened.

@@ -56,7 +56,7 @@ A letter is UTF-8 Markdown, and may have simple HTML tags.
 |-|-|-|
 | Emphasis and line breaks | `*a*`, `**a**`, `_a_`, `<b>a</b>`, `<span>`, `<ins>` and the like, a newline, `<br>` | Read through |
 | Quoted law | `> a block quote`, `<q>`, `<blockquote>`, `<cite>` | Not checked or rewritten |
-| Placeholders | Anything in braces: `{name}`, `{{ name }}`, `{% if late %}` | Not checked or rewritten |
+| Placeholders | Anything in braces: `{name}`, `{{ name }}`, `{% if late %}`. Also `<%= name %>` and `<< name >>` | Not checked or rewritten |
 | Link addresses | `[text](address)`, `[label]: address`, `href`, a bare web or mail address | Not checked or rewritten, though a link's text is |
 | Code, comments, front matter | Backticks, `<!-- -->`, settings between `---` lines at the top | Not checked or rewritten |
 | What might be part of a block quote | The rest of its paragraph, from a line that starts with logic or a comment and has no `>` next, up to the next quoted line | Checked as a new paragraph, but not rewritten |

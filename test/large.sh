@@ -30,6 +30,6 @@ exception='<!-- style-off prior-to -->prior to<!-- style-on prior-to -->'
 expect_fixed 2000 "$exception prior to\n\n" "$exception before\n\n"
 
 # Marks that never pair, which could make a reader quadratic.
-for unpaired in 'a* _b ' '[' '<x ' 'a_'; do
+for unpaired in 'a* _b ' '[' '<x ' 'a_' '<< ' '<<x ' '<< <<x>> '; do
   expect_fixed 200000 "$unpaired" "$unpaired"
 done

@@ -28,9 +28,16 @@ fn is_alphanumeric(byte: u8) -> Bool { byte.is_letter() or byte.is_digit() }
 // A path such as /claims/new stands alone, or follows a placeholder for its host.
 fn starts_path(source: [u8], at: Size) -> Bool {
   source[at] == '/'
-    and (at == 0 or source[at - 1].is_space() or source[at - 1] is '(' | '}')
+    and (at == 0
+      or source[at - 1].is_space()
+      or source[at - 1] == '('
+      or ends_with_placeholder(source[..at]))
     and at + 1 < source.size
     and is_alphanumeric(source[at + 1])
+}
+
+fn ends_with_placeholder(text: [u8]) -> Bool {
+  text.ends_with("}") or text.ends_with("%>") or text.ends_with(">>")
 }
 
 // Is this the first letter or digit of a run of name characters?

@@ -1,4 +1,5 @@
-// Reads placeholders and template logic, in Jinja, Liquid, Handlebars and their like.
+// Reads placeholders and template logic, in Jinja, Liquid, Handlebars and their like, and
+// placeholders in angle brackets.
 
 // What a piece of logic does to the text around it.
 pub type Flow =
@@ -12,6 +13,7 @@ const braces_and_spaces = ascii_set("\{} ")
 const braces_and_sigils = ascii_set("\{}%#")
 const padding = ascii_set("\{}%~-+ \t\r\n")
 const letters = ascii_set_where(c => c.is_letter())
+const may_start_tag = ascii_set("\{<")
 const may_precede_string = ascii_set(" \t\r\n\{([,:=")
 
 // Returns the tag that `text` starts with.
@@ -36,15 +38,9 @@ fn delimited(text: Str, opener: Str, closer: Str) -> Str? {
 // Counting braces covers {a}, {{ a }} and {% a %} alike.
 fn balanced(text: Str) -> Str? {
   if text.get(0) != '{' { return none }
-  var depth = 0, open_quote: u8? = none
+  var depth = 0, strings = Strings {}
   for at, byte in text.bytes {
-    // A brace in a string doesn't count.
-    if open_quote is some(quote) {
-      if byte == quote and text[at - 1] != '\\' { open_quote = none }
-      continue
-    }
-
-    if byte is '"' | '\'' and may_precede_string.has(text[at - 1]) { open_quote = byte }
+    if strings.hide(text, at) { continue }
     if byte == '{' { depth += 1 }
     if byte == '}' { depth -= 1 }
     if depth == 0 { return text[..at + 1] }
@@ -53,10 +49,74 @@ fn balanced(text: Str) -> Str? {
   none
 }
 
+// An opener or a closer in a string doesn't count.
+type Strings { open_quote: u8? = none }
+
+// Takes each byte of a tag in turn, and says whether it's in a string.
+fn Strings.hide(edit self, text: [u8], at: Size) -> Bool {
+  byte = text[at]
+  if @open_quote is some(quote) {
+    if byte == quote and text[at - 1] != '\\' { @open_quote = none }
+    return true
+  }
+
+  if byte is '"' | '\'' and may_precede_string.has(text[at - 1]) { @open_quote = byte }
+  false
+}
+
+// Finds <% … %> and << … >> in one text. An unclosed << is read past, so remembering where those
+// are keeps the search linear.
+pub type Angles { unclosed: Set<Size> = Set() }
+
+pub fn Angles.new() -> Angles { Angles {} }
+
+// Takes the text up to the end of a paragraph, and measures the placeholder at `start`.
+pub fn Angles.size_at(edit self, text: Str, start: Size) -> Size? {
+  if text[start] != '<' { return none }
+  (opener, closer) = match try text.get(start + 1) {
+    '%' => ("<%", "%>")
+    '<' => ("<<", ">>")
+    else => return none
+  }
+
+  // Counting fails where an apostrophe only seems to open a string.
+  @balanced_size(text, start, opener, closer) else delimited(text[start..], opener, closer)?.size
+}
+
+fn Angles.balanced_size(edit self, text: [u8], start: Size, opener: Str, closer: Str) -> Size? {
+  if @unclosed.has(start) { return none }
+  var open = List<Size>(), strings = Strings {}, at = start
+  while at < text.size {
+    if strings.hide(text, at) {
+      at += 1
+    } else if text[at..].starts_with(opener) {
+      open.push(at)
+      at += opener.size
+    } else if text[at..].starts_with(closer) {
+      _ = open.pop()
+      at += closer.size
+      if open.is_empty() { return at - start }
+    } else {
+      at += 1
+    }
+  }
+
+  @unclosed.extend(open)
+  none
+}
+
 // Drops the logic and the spaces that pad its branches, and puts an x for each placeholder.
 pub fn filled_in(text: Str) -> Text {
-  var filled = "", rest = text
-  while rest.find('{') is some(at) and braced(rest[at..]) is some(tag) {
+  var filled = "", rest = text, angles = Angles()
+  while rest.find_in(may_start_tag) is some(at) {
+    if rest[at] == '<' {
+      size = angles.size_at(text, text.size - rest.size + at)
+      filled.add(rest[..at] + if size is none { "<" } else { "x" })
+      rest = rest[at + (size else 1)..]
+      continue
+    }
+
+    tag = braced(rest[at..]) else break
     filled.add(if is_logic(tag) { "{rest[..at].trim_end()}" } else { "{rest[..at]}x" })
     rest = rest[at + tag.size..]
     if flow_of(tag) is some(:opens | :alternative | :otherwise) { rest = rest.trim_start() }

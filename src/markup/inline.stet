@@ -119,6 +119,25 @@ fn Reader.read_placeholder(edit self, end: Size) {
     return @add(if braces.is_logic(text) { :directive } else { :placeholder }, @at() + text.size)
   }
 
+  @read_unclosed_placeholder(end)
+}
+
+fn Reader.read_unclosed_placeholder(edit self, end: Size) {
   @complain("this placeholder is never closed")
   @add(:placeholder, end)
+}
+
+// Measures a placeholder or logic that's inside a tag or a link's address. A template's expressions
+// have their own strings, brackets and comparisons.
+fn Reader.expression_size(edit self, start: Size, end: Size) -> Size? {
+  if @source[start] != '{' { return @angled_size(start, end) }
+  text = @source[start..end]
+  if opens_expression(text) { braces.braced(text)?.size } else { none }
+}
+
+fn opens_expression(text: [u8]) -> Bool { text is ['{', '{' | '%', ..] | ['<', '%', ..] }
+
+// Measures the <% … %> or << … >> at `start`, if it closes by `end`.
+fn Reader.angled_size(edit self, start: Size, end: Size) -> Size? {
+  @angles.size_at(@source[..end], start)
 }

@@ -155,7 +155,9 @@ pub fn is_link_target(text: Str) -> Bool {
   (address, rest) = if target.starts_with("<") { target.cut('>') } else { target.cut_in(blanks) }
   title = rest else ""
 
-  // A placeholder that's left runs on to the next line.
+  // A placeholder that's left runs on to the next line. One in angle brackets has to be read as
+  // prose, or nothing would show where it ends.
+  if address.contains("<%") or address.contains("<<") { return false }
   address.has('{') or title.is_empty() or is_link_title(title)
 }
 

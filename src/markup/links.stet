@@ -8,16 +8,16 @@ fn Reader.read_open_bracket(edit self) {
 
 fn Reader.read_close_bracket(edit self, end: Size) {
   opener = @openers.brackets.pop()
-  after = @source[@at() + 1..end]
-  size = @link_target_size(after) else return @add(:stray, @at() + 1)
+  size = @link_target_size(@at() + 1, end) else return @add(:stray, @at() + 1)
   if opener is some(index) { @pieces.relabel(index, :wrapper) }
   @add(:link_target, @at() + 1 + size)
 }
 
-// Measures the (address) or the defined [label] that `text` starts with.
-fn Reader.link_target_size(edit self, text: Str) -> Size? {
+// Measures the (address) or the defined [label] at `start`.
+fn Reader.link_target_size(edit self, start: Size, end: Size) -> Size? {
+  text = @source[start..end]
   if text.starts_with("(") {
-    if inline_target_size(text) is some(size) { return size }
+    if @inline_target_size(start, end) is some(size) { return size }
     @complain("this link's address is never closed")
     return text.size
   }
@@ -26,20 +26,27 @@ fn Reader.link_target_size(edit self, text: Str) -> Size? {
   if @link_labels.has(label_key(label)) { label.size } else { none }
 }
 
-fn inline_target_size(text: [u8]) -> Size? {
-  var depth = 1, at = 1
-  while at < text.size {
-    match text[at] {
+fn Reader.inline_target_size(edit self, start: Size, end: Size) -> Size? {
+  var depth = 1, at = start + 1, awaited: u8? = none
+  while at < end {
+    if @expression_size(at, end) is some(size) {
+      at += size
+      continue
+    }
+
+    byte = @source[at]
+    match byte {
+      _ if awaited is not none => if awaited == byte { awaited = none }
       '\\' => at += 1
       '(' => depth += 1
       ')' => depth -= 1
-      '<' => at += try text[at..].find('>')
-      '"' | '\'' if text[at - 1].is_space() => at += 1 + try text[at + 1..].find(text[at])
+      '<' => awaited = '>'
+      '"' | '\'' if @source[at - 1].is_space() => awaited = byte
       else => {}
     }
 
     at += 1
-    if depth == 0 { return at }
+    if depth == 0 { return at - start }
   }
 
   none

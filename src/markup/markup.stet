@@ -34,6 +34,7 @@ type Reader {
   pieces: Pieces,
   mistakes: List<Mistake> = [],
   openers: Openers = Openers {},
+  angles: braces.Angles = braces.Angles(),
   is_in_table_row: Bool = false,
   quote_start: Size? = none,  // of the block quote that's being read, or that this may be part of
   may_be_law: Bool = false,

@@ -81,6 +81,28 @@ test "a brace in a string doesn't end a placeholder" {
   expect labeled("{value} c") == "placeholder({value}) c"
 }
 
+test "anything between <% and %>, or << and >>, is a placeholder" {
+  value =
+    each("<% if a %>", "<%# the '90s %>", "<<a>>", "<<b>c</b>>", "<< the '90s >>", "<<%= a %>>")
+  expect labeled("a {value} it's") == "a placeholder({value}) it's"
+}
+
+test "a <% that doesn't close in its paragraph is a mistake, and such a << is text" {
+  expect mistakes(each("a <% b", "a <% b\n\nc %>", "a <% b <% c %>", "a <%>"))
+    == ["2: this placeholder is never closed"]
+  expect mistakes(`<a href="<%= b">`).has("9: this placeholder is never closed")
+  expect labeled("<< a\n\nb >>") == "stray(<<) aboundary(\n\n)b >>"
+  expect labeled("<<<<q>a</q>") == "stray(<<<)law(<q>a</q>)"
+  expect mistakes("<<Title page, 5%> 4%").is_empty()
+}
+
+test "a placeholder in angle brackets isn't cut short by a definition or a title" {
+  value = each("<%= a\n b %>", "<< a\n b >>")
+  expect labeled("[c]: {value}").ends_with("placeholder({value})")
+  target = `](c "<%= f("d") + e %>")`
+  expect labeled("[a{target}") == "wrapper([)alink_target({target})"
+}
+
 test "a > in a table's cell is a comparison" {
   expect labeled("| > 16 hours") == "boundary(|) > 16 hours"
 }
@@ -103,6 +125,7 @@ test "a link's text is prose, and its target isn't" {
   target =
     each("(x)", "(a_(b)_c)", `(x "a ) b")`, "(<a ) b>)", `(a\)b)`, `({{ url }}/a)`, "(x\n'y')")
   expect labeled("[*a*]{target} b") == "wrapper([)opens(*)acloses(*)link_target(]{target}) b"
+  expect mistakes(`[a]({{ b < 2 }})`).is_empty()
   expect mistakes("[a](b c") == ["2: this link's address is never closed"]
 }
 
@@ -236,6 +259,10 @@ const fragments: List<Text> = [
   "}",
   "<",
   ">",
+  "<%",
+  "%>",
+  "<<",
+  ">>",
   "<q>",
   "</q>",
   "<br>",

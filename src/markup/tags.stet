@@ -32,9 +32,16 @@ fn role_of(name: Str) -> Role {
 fn Reader.read_angle_bracket(edit self, end: Size) {
   text = @source[@at()..end]
   if text.starts_with("<!--") { return @read_comment() }
+  if @angled_size(@at(), end) is some(size) { return @add(:placeholder, @at() + size) }
+  if text.starts_with("<%") { return @read_unclosed_placeholder(end) }
   if autolink_size(text) is some(size) { return @add(:address, @at() + size) }
-  if parse_tag(text) is some(tag) { return @read_tag(tag, end) }
-  if role_of(tag_name(text)) is not :unknown { @complain("this tag has no closing >") }
+  if @parse_tag(@at(), end) is some(tag) { return @read_tag(tag, end) }
+
+  // An unclosed << is text, whatever word comes next.
+  if role_of(tag_name(text)) is not :unknown and char_before(@source, @at()) != '<' {
+    @complain("this tag has no closing >")
+  }
+
   @add(:stray, @at() + 1)
 }
 
@@ -83,7 +90,7 @@ fn Reader.element_end(edit self, opening: Tag) -> Size {
     rest = @source[at..]
     if rest.starts_with("<!--") {
       at += rest.find_bytes("-->") else break
-    } else if tag_name(rest) == opening.name and parse_tag(rest) is some(tag) {
+    } else if tag_name(rest) == opening.name and @parse_tag(at, @source.size) is some(tag) {
       at += tag.size
       depth += if tag.is_closing { -1 } else { 1 }
       if depth == 0 { return at }
@@ -98,7 +105,7 @@ fn Reader.element_end(edit self, opening: Tag) -> Size {
 
 fn is_cell_tag(text: Str) -> Bool { text.starts_with("<") and tag_name(text) is "td" | "th" }
 
-// These three take text that starts with <.
+// These two take text that starts with <.
 
 fn autolink_size(text: Str) -> Size? {
   size = try text.bytes[1..].find_where(c => c.is_space() or c is '<' | '>')
@@ -111,13 +118,21 @@ fn tag_name(text: Str) -> Text {
   named[..named.skip(0, tag_name_chars)].lower_ascii()
 }
 
-fn parse_tag(text: Str) -> Tag? {
+fn Reader.parse_tag(edit self, start: Size, end: Size) -> Tag? {
+  text = @source[start..end]
   name = tag_name(text)
   if not (try name.get(0)).is_letter() { return none }
   is_closing = text[1] == '/'
   name_end = name.size + if is_closing { 2 } else { 1 }
   var at = name_end, expects_value = false, open_quote: u8? = none
   while at < text.size {
+    if @expression_size(start + at, end) is some(size) {
+      at += size
+      expects_value = false
+      continue
+    }
+
+    if opens_expression(text.bytes[at..]) { return none }
     byte = text[at]
     if open_quote is some(quote) {
       if byte == quote { open_quote = none }
@@ -129,9 +144,7 @@ fn parse_tag(text: Str) -> Tag? {
       if not byte.is_space() { expects_value = byte == '=' }
     }
 
-    // A template's expressions have their own strings and comparisons.
-    is_expression = byte == '{' and text.get(at + 1) is some('{' | '%')
-    at += if is_expression { (try braces.braced(text[at..])).size } else { 1 }
+    at += 1
   }
 
   none
