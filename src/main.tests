@@ -547,3 +547,36 @@ test "an unclosed <% is broken markup" with scenarios {
     expect read_file("a.md") == letter
   })
 }
+
+const use_universal_credit = `uc: use "Universal Credit" instead of "UC"`
+
+test "a bar ends a cell only in a table" with scenarios {
+  letter = """
+    Phone | Reply prior
+    to May.
+
+    Help | https://a.example/?b=PIP|UC
+
+    What | When
+    --- | ---
+    UC|prior
+    to|May
+
+    \{% if a %}|UC|notify|\{% endif %}
+
+    """
+  with_tool(() => {
+    expect run_agency(letter, "") == CommandResult {
+      exit_code: 1,
+      stdout: """
+        a.md:1:15: {use_before} [safe to fix]
+        a.md:8:1: {use_universal_credit} [safe to fix]
+        a.md:11:12: {use_universal_credit} [safe to fix]
+        a.md:11:15: {use_tell} [safe to fix]
+
+        """,
+    }
+
+    expect after_fix(letter).contains("Help | https://a.example/?b=PIP|UC\n")
+  })
+}
