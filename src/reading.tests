@@ -136,3 +136,68 @@ test "a placeholder is one word and is spared, whatever it holds and wherever it
   expect limits.review(markup.read(source)).map(finding => finding.message)
     == limits.review(markup.read("{place.text.replace("X", `{a}`)} UC")).map(one => one.message)
 }
+
+// How a line may start, and whether that makes it a table's row.
+table RowStart  | text: Str                    | is_row: Bool {
+  word          | "a | "                       | false
+  item          | "- | "                       | false
+  placeholder   | `{{ a }} | `                 | false
+  tag           | "<x> | "                     | false
+  escaped       | `\| a | `                    | false
+  bar           | "| "                         | true
+  indented      | "  |"                        | true
+  after_logic   | `{% if a %} <!-- b -->| `    | true
+  after_comment | "<!-- a\nb -->\{# c\nd #}| " | true
+}
+
+table Divider | text: Str                    | divides: Bool {
+  plain       | "--- | ---"                  | true
+  framed      | "|---|"                      | true
+  aligned     | "  |:-|:-:| -: | "           | true
+  optional    | `{% if a %}--|--{% endif %}` | true
+  remarked    | `--|--{# a #}|-- <!-- b -->` | true
+  rule        | "---"                        | false
+  empty_row   | "| | |"                      | false
+  words       | "--- | a"                    | false
+  colons      | "-:- | :"                    | false
+}
+
+type RunLine = row(RowStart) | divider(Divider)
+
+test "a bar ends a cell just in a row, or in a run with a dividing line" (
+  runs: List<List<RunLine>>,
+) {
+  var source = "", fates = List<Fate>()
+  for run in runs {
+    is_table = run.any(line => line is :divider(one) and one.divides)
+    for line in run {
+      match line {
+        :divider(one) => source.add("{one.text}\n")
+        :row(start) => {
+          source.add("{start.text}b|UC|c a.org?b=c|UC d | UC\n")
+          fates.extend(
+            if is_table or start.is_row {
+              [Fate.fixed, Fate.fixed, Fate.fixed]
+            } else {
+              [Fate.left("it's joined to something else"), Fate.spared, Fate.fixed]
+            }
+          )
+        }
+      }
+    }
+
+    source.add(" \n")
+  }
+
+  expect_fates(source.replace("\n", each("\n", "\r\n", "\r")), fates)
+}
+
+test "a phrase runs on from a line with a bar, unless that's a table's row" (
+  start: RowStart,
+  divider: Divider,
+) {
+  checker = Checker(style.parse("[a]\navoid: prior to\nprefer: before\nsafe: yes"))
+  source = "{start.text}prior\nto | b\n{divider.text}"
+  expect fixing.fix(checker, markup.read(source)).text
+    == if start.is_row or divider.divides { source } else { source.replace("prior\nto", "before") }
+}
