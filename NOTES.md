@@ -3,7 +3,6 @@
 ## Open questions
 - **Should a replacement get a capital when its phrase starts a sentence with a digit?** Today it doesn't. If "1st" is safely replaced, "bills etc. 1st class is best" becomes "bills etc. first class is best". That dot no longer counts as ending a sentence, so a second `--fix` removes it.
 - **Should a fix leave every abbreviation's dot that has a capital, a number or a placeholder after it?** Today `by 5 Jan. {{ office }} will call` and "Mill Dr. We" can lose their full stop, against rule 7. Leaving them would also leave every "Jan. 5", `ref. {{ number }}` and "Dr. Smith" to be fixed by hand.
-- **Is a `|` outside a table just text?** Today it ends a cell, and so does the end of its line. So "Phone | Reply prior", with "to" on the next line, isn't found, and a later `|` on that line cuts a bare address short. The alternative is to require a table's `|---|` line.
 - **Should a sentence's length count only its longest branch?** Today the words of `{% if %}` and `{% else %}` are added up, so a sentence can be reported that's never printed too long.
 - **Is "Carer’s Allowance" right if the style prefers "Carer's Allowance"?** Today a rule that lists that phrase reports it, and a fix straightens the apostrophe. Accepting it would stop a style from having a rule about apostrophes.
 - **May a heading be fixed if a link points to it?** Today it is, so `[see](#prior-to-may)` no longer reaches "# Before May".
@@ -22,7 +21,7 @@ SPEC.md is a short brief, and the owner has settled these. Where there was doubt
 3. When findings overlap, only the longest match is fixed.
 4. A fix never breaks my markup, and a crash never leaves me half a letter.
 5. An exception covers only its named rule and passage, and I'm told of any that isn't used.
-6. A discouraged phrase is found even if emphasis or a line break interrupts it, and is reported at the line and column where I typed it. In my own words it's reported even after a quotation's `{% else %}`.
+6. A discouraged phrase is found even if emphasis or a line break interrupts it, and is reported at the line and column where I typed it. In my own words it's reported even after a quotation's `{% else %}` or beside a `|`.
 7. A fix never takes away the mark that ends one of my sentences.
 
 ## Other rules that a user would notice
@@ -37,13 +36,15 @@ SPEC.md is a short brief, and the owner has settled these. Where there was doubt
 - Front matter is YAML with at least one setting. If it has an unindented line of words with no colon, it's all prose.
 - Where quotation marks can be read as one long quotation or as two, what's between them is reported but not fixed. So is all that follows one that's never closed.
 - A phrase doesn't match across paragraphs, list items, table cells, placeholders, logic, unknown tags or law.
+- A table's dividing line has a `|`, and dashes in each cell, with or without a colon at either end. Logic and comments in it make no difference.
+- Outside a table, a `|` with no spaces joins words as a `/` does. So "Phone|UC" is one word, and its "UC" is reported but not fixed.
 - Curly and straight apostrophes match each other, as do all kinds of space.
 - A phrase isn't reported where it's part of its own rule's preferred term.
 - A phrase that's joined to something, as in "re-commence" or "claimant's", or that has a comment, a tag such as `<span>` or `<ins>`, or the edge of a link in it, is reported but not fixed. It counts as joined if it would be in any branch of the template's logic, or across a tag that isn't known, such as `<sup>`.
 - A replacement takes the writer's initial capital or all capitals, unless they'd change an address or an entity in it. It isn't escaped, so an entity such as `&amp;` in a preferred term is an entity in the letter.
 - Emphasis that reaches an edge of a replaced phrase takes in the whole replacement, and emphasis in its middle is dropped. If two emphases meet in it, the replacement gets the first.
 - A fix isn't made if it would change the emphasis of other words, or make an address or an entity out of what's beside the phrase.
-- A line break in a replaced phrase moves to a space in the replacement or just after it. With no such space, or if the new line would start with logic, a comment, code or a block's mark, a plain newline is dropped, and a forced break stops the fix.
+- A line break in a replaced phrase moves to a space in the replacement or just after it. With no such space, or if the new line would start with logic, a comment, code, a `|` or a block's mark, a plain newline is dropped, and a forced break stops the fix.
 - A placeholder or an address counts as one word. Law and template logic count as none.
 - A heading, list item or table cell ends a sentence, and counts as a paragraph. A full stop doesn't end one before a small letter, or after a title, "e.g.", "i.e.", "cf." or "vs.". After other common abbreviations, such as "no.", "Jan." and "dept.", it ends one only before a capital. A footnote sign such as `*`, `†` or `¹` after it makes no difference.
 - A fix leaves a mark that would end a sentence in any branch of the template's logic, or that comes before law whose first word would start one.

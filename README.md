@@ -55,6 +55,7 @@ A letter is UTF-8 Markdown, and may have simple HTML tags.
 | What | Written as | How it's treated |
 |-|-|-|
 | Emphasis and line breaks | `*a*`, `**a**`, `_a_`, `<b>a</b>`, `<span>`, `<ins>` and the like, a newline, `<br>` | Read through |
+| Tables | A line that starts with `\|`, after any logic or comments, or a run of non-blank lines that has a dividing line such as `--- \| ---` | A `\|` ends a cell. Anywhere else it's text, and counts as no word |
 | Quoted law | `> a block quote`, `<q>`, `<blockquote>`, `<cite>` | Not checked or rewritten |
 | Placeholders | Anything in braces: `{name}`, `{{ name }}`, `{% if late %}`. Also `<%= name %>` and `<< name >>` | Not checked or rewritten |
 | Link addresses | `[text](address)`, `[label]: address`, `href`, a bare web or mail address | Not checked or rewritten, though a link's text is |

@@ -42,7 +42,7 @@ fn blocks(letter: Letter) -> List<Span> {
 }
 
 fn unsound_in_block(letter: Letter, block: Span, proposed: [Edit]) -> List<Span> {
-  excerpt = markup.read(letter.text_of(block))
+  excerpt = markup.read(letter.text_of(block), letter.is_in_table(proposed[0].span.start))
   local = proposed.map(change => {
     span = Span { start: change.span.start - block.start, end: change.span.end - block.start }
     Edit { ..change, span }
@@ -70,5 +70,5 @@ fn accept_sound(letter: Letter, proposed: [Edit], edit accepted: List<Edit>) {
 fn is_sound(letter: Letter, proposed: [Edit]) -> Bool {
   edited =
     edits.apply(letter.source, proposed).into_text() else panic("edits keep characters whole")
-  has_same_markup(letter, proposed, markup.read(edited))
+  has_same_markup(letter, proposed, markup.read(edited, letter.is_in_table(0)))
 }

@@ -196,7 +196,7 @@ test "a phrase is fixed under every arrangement of emphasis and breaks" {
 // Parted by commas.
 const fragments =
   "prior,to,date, prior , to , prior to ,é, , ,\n,\r\n,  \n,\n\n,*,**,_,<b>,</b>,<br>,"
-    + `<q>to date</q>,{prior},{% a %},[,](prior),]:,> ,- ,|,<!-- -->,&nbsp;,\,",(,),.,<,>,---`
+    + `<q>to date</q>,{prior},{% a %},[,](prior),]:,> ,- ,|,<!-- -->,&nbsp;,\,",(,),.,<,>,---,-|-,<%,%>,<<,>>`
 
 fn protected_texts(source: Str) -> List<Text> {
   letter = markup.read(source)
@@ -280,7 +280,7 @@ table Sequel  | text: Str                  | is_new_sentence: Bool {
   paragraph   | "\n\nwe"                   | true
   heading     | "\n# we"                   | true
   list_item   | "\n- we"                   | true
-  table_cell  | " | we"                    | true
+  table_cell  | " | we\n-|-\n"             | true
   new_law     | " <cite>The Act</cite> we" | true
   more_law    | " <q>as due</q> we"        | false
   small       | " we"                      | false

@@ -122,5 +122,5 @@ fn seen(source: Str) -> Text { text_of(glyphs_of(markup.read(source))) }
 
 expect seen("**pri**or \n  [to](x)<!-- y --> <i>it</i>") == "prior to it"
 expect seen("a&nbsp; b\\* com&shy;mence e\u{301}") == "a b* commence é"
-expect seen(`a {b} <q>c</q> d.org|e`) == "a … … …\ne"
+expect seen(`|a {b} <q>c</q> d.org|e`) == "\na … … …\ne"
 expect source_span(glyphs_of(markup.read("*é* &amp;"))) == Span { start: 1, end: 10 }

@@ -96,11 +96,12 @@ fn gap_at(letter: Letter, at: Size) -> Span? {
   if end > at { Span { start: at, end } } else { none }
 }
 
-// What follows the new break mustn't look like the start of a list or another block. A comment or
-// a tag can start a block of HTML, and logic can leave its line blank.
+// What follows the new break mustn't look like the start of a list, a table's row or another block.
+// A comment or a tag can start a block of HTML, and logic can leave its line blank.
 fn can_break_at(letter: Letter, gap: Span) -> Bool {
   next = letter.pieces.overlapping(Span { start: gap.end, end: gap.end + 1 })
   letter.text_of(gap) == " "
+    and letter.source.get(gap.end) != '|'
     and lines.line_at(letter.source, gap.end).continues_paragraph()
     and not next.any(piece => piece.kind is :directive | :comment | :boundary | :code)
 }

@@ -22,6 +22,10 @@ test "a dash isn't a word, and a hyphen doesn't part words" {
   expect word_counts("A part-time job - or two—counts") == [6]
 }
 
+test "a bar outside a table isn't a word, and ends no sentence" {
+  expect word_counts("Phone | Reply by\npost | Help") == [5]
+}
+
 test "a placeholder or an address is one word, and logic is none" {
   expect word_counts(`{% if a %}Dear {{ first name }}, see www.a.org.{% endif %} Thanks.`) == [4, 1]
 }
@@ -55,7 +59,7 @@ test "a mark ends a sentence if a new one begins after it" {
 }
 
 test "a mark that's last in its block ends a sentence, even after an abbreviation" {
-  expect_end_marks("# A dept^.\n- e.g^.\n- i.e^. | no^. | ^? |\n\nMr^.")
+  expect_end_marks("# A dept^.\n- e.g^.\n- i.e^. | no^. | ^? |\n-|-|-\n\nMr^.")
   expect_end_marks("A dept^." + each(" ", ")", "”", " »", "›", "<!-- x -->", ` {% endif %}`))
   expect_end_marks("See e.g." + each(":", " <cite>reg 4</cite>", ` {form}`))
 }

@@ -26,6 +26,12 @@ expect_fixed 100000 'Send bills etc. to us. ' 'Send bills and so on to us. '
 # A long list whose items each have a condition.
 expect_fixed 50000 '{% if a %}- prior to{% endif %}\n' '{% if a %}- before{% endif %}\n'
 
+# A long table whose dividing line comes last, and a line of bars that isn't one.
+{ repeat 50000 'prior to|May\n'; echo '---|---'; } > letter.md
+"$PROGRAM" --style style --fix letter.md > out
+{ repeat 50000 'before|May\n'; echo '---|---'; } | cmp - letter.md
+expect_fixed 100000 'prior to | ' 'before | '
+
 exception='<!-- style-off prior-to -->prior to<!-- style-on prior-to -->'
 expect_fixed 2000 "$exception prior to\n\n" "$exception before\n\n"
 

@@ -7,7 +7,7 @@ const enders = ascii_set(" \t\r\n<>[]\{}\"`*\\")
 const trailing_punctuation = ascii_set(".,;:!?)'_~-|")
 
 // Returns the size of the address that starts at `at`, if one does.
-pub fn address_size(source: Str, at: Size, is_in_table_row: Bool) -> Size? {
+pub fn address_size(source: Str, at: Size, bars_end_cells: Bool) -> Size? {
   if not starts_path(source, at) and not (starts_name(source, at) and is_address(source[at..])) {
     return none
   }
@@ -15,7 +15,7 @@ pub fn address_size(source: Str, at: Size, is_in_table_row: Bool) -> Size? {
   var size = 0, is_in_query = false
   for c in source[at..].chars {
     if enders.has(source[at + size]) or c.is_space() or c is '”' | '’' | '»' | '—' { break }
-    if c == '|' and (is_in_table_row or not is_in_query) { break }
+    if c == '|' and (bars_end_cells or not is_in_query) { break }
     if c == '=' { is_in_query = true }
     size += c.utf8_size()
   }

@@ -32,10 +32,7 @@ fn Reader.read_piece(edit self, end: Size) {
       if not @is_open_in_quote(`{`, `}`) { @complain("this brace closes no placeholder") }
       @add(:stray, at + 1)
     }
-    '|' => {
-      @is_in_table_row = true
-      @add(:boundary, at + 1)
-    }
+    '|' => @read_bar(end)
     else => @read_text(end)
   }
 }
@@ -56,13 +53,14 @@ fn Reader.is_first_on_printed_line(self) -> Bool {
 }
 
 fn Reader.read_text(edit self, end: Size) {
-  if address_size(@source, @at(), @is_in_table_row) is some(size) {
+  bars_end_cells = @bars_end_cells()
+  if address_size(@source, @at(), bars_end_cells) is some(size) {
     return @add(:address, @at() + size)
   }
 
   var stop = @at() + 1
   while stop < end and not may_start_markup.has(@source[stop]) {
-    if address_size(@source, stop, @is_in_table_row) is not none { return @add(:text, stop) }
+    if address_size(@source, stop, bars_end_cells) is not none { return @add(:text, stop) }
     stop += 1
   }
 

@@ -6,6 +6,7 @@ pub const blanks = ascii_set(" \t")
 pub const newlines = ascii_set("\r\n")
 const brackets = ascii_set("[]")
 const digits = ascii_set("0123456789")
+const divider_marks = ascii_set("|-: \t")
 const rule_marks = ascii_set("-=*_")
 
 pub type LineKind =
@@ -118,6 +119,22 @@ fn is_rule_text(content: [u8]) -> Bool {
   mark = content.first() else return false
   rule_marks.has(mark) and content.all(byte => byte == mark or blanks.has(byte))
 }
+
+// Says whether a line is like `--- | ---` or `|:-:|`, apart from any logic and comments.
+pub fn divides_table(line: Str) -> Bool {
+  var marks = "", rest = line
+  while not rest.is_empty() {
+    size = rest.skip(0, divider_marks)
+    marks.add(rest[..size])
+    rest = rest[size..]
+    if not rest.is_empty() { rest = rest[(silent_size(rest) else return false)..] }
+  }
+
+  cells = marks.trim().trim_prefix("|").trim_suffix("|").split('|')
+  marks.has('|') and cells.all(cell => is_dashes(cell.trim().trim_prefix(":").trim_suffix(":")))
+}
+
+fn is_dashes(text: [u8]) -> Bool { not text.is_empty() and text.all(byte => byte == '-') }
 
 fn list_marker_size(content: [u8]) -> Size? {
   digit_count = content.skip(0, digits)

@@ -1,6 +1,6 @@
 // Reads a letter's markup. It builds no tree: every byte goes into one labeled piece, so that
 // findings and fixes can refer to the source as it was typed.
-part inline, emphasis, links, tags
+part inline, emphasis, links, tables, tags
 
 import html
 import unicode
@@ -10,7 +10,8 @@ import ./braces
 import ./lines { Line, blanks, newlines }
 import ./pieces { Emphasis, Kind, Pieces }
 
-pub data Letter { source: Str, pieces: Pieces, mistakes: List<Mistake> }
+// `tables` are the runs of lines that have a table's dividing line.
+pub data Letter { source: Str, pieces: Pieces, tables: List<Span>, mistakes: List<Mistake> }
 
 // Broken markup, which leaves it unclear what is protected.
 pub data Mistake { at: Size, message: Text }
@@ -19,18 +20,31 @@ pub fn Letter.text_of(self, span: Span) -> Str { @source[span.start..span.end] }
 
 pub const byte_order_mark = "\u{feff}"
 
-pub fn read(source: Str) -> Letter {
-  var reader = Reader { source, link_labels: link_labels(source), pieces: Pieces() }
+// `is_in_table` is for an excerpt, whose table's dividing line may be outside it.
+pub fn read(source: Str, is_in_table: Bool = false) -> Letter {
+  tables: List<Span> = if is_in_table {
+    [Span { start: 0, end: source.size }]
+  } else {
+    divided_runs(source)
+  }
+
+  var reader = Reader { source, link_labels: link_labels(source), tables, pieces: Pieces() }
   if source.starts_with(byte_order_mark) { reader.add(:boundary, byte_order_mark.size) }
   if front_matter_size(reader.rest()) is some(size) { reader.add(:code, reader.at() + size) }
   while reader.at() < source.size { reader.read_block() }
 
-  Letter { source, pieces: take reader.pieces, mistakes: take reader.mistakes }
+  Letter {
+    source,
+    pieces: take reader.pieces,
+    tables: take reader.tables,
+    mistakes: take reader.mistakes,
+  }
 }
 
 type Reader {
   source: Str,
   link_labels: Set<Text>,
+  tables: List<Span>,
   pieces: Pieces,
   mistakes: List<Mistake> = [],
   openers: Openers = Openers {},

@@ -19,7 +19,9 @@ fn mistakes(source: Str) -> List<Text> {
 test "blocks are parted by boundaries" {
   expect labeled("\u{feff}# One\ntwo\n\n- three\n1. four")
     == "boundary(\u{feff}# )Oneboundary(\n)twoboundary(\n\n- )threeboundary(\n1. )four"
-  expect labeled("a|b\nc|d") == "aboundary(|)bboundary(\n)cboundary(|)d"
+  expect labeled("a|b\n-|-\nc|d")
+    == "aboundary(|)bboundary(\n)-boundary(|)-boundary(\n)cboundary(|)d"
+  expect labeled("a|b\nc|d") == "a|bsoft_break(\n)c|d"
 }
 
 test "a line break takes the spaces around it" {
