@@ -580,3 +580,23 @@ test "a bar ends a cell only in a table" with scenarios {
     expect after_fix(letter).contains("Help | https://a.example/?b=PIP|UC\n")
   })
 }
+
+test "a sentence that starts with a digit keeps its capital, and the dot before it" with scenarios {
+  left = "a.md:1:12: {use_and_so_on} {may_end_sentence}"
+  with_tool(() => {
+    expect run_agency("Send bills etc. 1st class is best. Use the 1st form.\n", " --fix")
+      == CommandResult {
+        exit_code: 1,
+        stdout: """
+          {left}
+          a.md:1:17: first: use "First" instead of "1st" [fixed]
+          a.md:1:46: first: use "first" instead of "1st" [fixed]
+
+          """,
+      }
+
+    expect run_command("--style style --fix a.md")
+      == CommandResult { exit_code: 1, stdout: "{left}\n" }
+    expect read_file("a.md") == "Send bills etc. First class is best. Use the first form.\n"
+  })
+}
