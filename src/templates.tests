@@ -122,3 +122,32 @@ test "a fix never parts a paragraph, whatever follows its phrase" {
   expect fixed.starts_with("Reply before")
   expect paragraph_breaks(fixed) == paragraph_breaks(source)
 }
+
+// None of these has a capital that the writer added.
+table Opening | phrase: Str {
+  ordinal     | "1st"
+  number      | "24/7"
+  amount      | "£5 note"
+  initials    | "DOB"
+  bracketed   | "(DOB)"
+}
+
+test "a term gets a capital just if it starts a sentence in some letter" (
+  seed: u32,
+  dialect: Dialect,
+  opening: Opening,
+) {
+  checker = Checker(style.parse("[a]\navoid: {opening.phrase}\nprefer: zzz\nsafe: yes"))
+  choices: List<Text> = [" ", " we ", " bills etc. ", " Why? ", " we pay.) ", " Jan; ", " e.g. "]
+  var typist = Typist { rng: random.new(seed), dialect, fragments: choices }
+  for _ in 0..10 {
+    template = typist.draw(" {opening.phrase} we ", depth: 3)
+    starts = template.letters.any(letter => {
+      (before, some(_)) = letter.cut_text(opening.phrase) else return false
+      before.words().last() is none | some("etc." | "Why?" | "pay.)")
+    })
+
+    fixed = fixing.fix(checker, markup.read(template.typed)).text
+    expect fixed == template.typed.replace(opening.phrase, if starts { "Zzz" } else { "zzz" })
+  }
+}
