@@ -1,7 +1,6 @@
 # Notes
 
 ## Open questions
-- **Should a replacement get a capital when its phrase starts a sentence with a digit?** Today it doesn't. If "1st" is safely replaced, "bills etc. 1st class is best" becomes "bills etc. first class is best". That dot no longer counts as ending a sentence, so a second `--fix` removes it.
 - **Should a fix leave every abbreviation's dot that has a capital, a number or a placeholder after it?** Today `by 5 Jan. {{ office }} will call` and "Mill Dr. We" can lose their full stop, against rule 7. Leaving them would also leave every "Jan. 5", `ref. {{ number }}` and "Dr. Smith" to be fixed by hand.
 - **Should a sentence's length count only its longest branch?** Today the words of `{% if %}` and `{% else %}` are added up, so a sentence can be reported that's never printed too long.
 - **Is "Carer’s Allowance" right if the style prefers "Carer's Allowance"?** Today a rule that lists that phrase reports it, and a fix straightens the apostrophe. Accepting it would stop a style from having a rule about apostrophes.
@@ -42,6 +41,7 @@ SPEC.md is a short brief, and the owner has settled these. Where there was doubt
 - A phrase isn't reported where it's part of its own rule's preferred term.
 - A phrase that's joined to something, as in "re-commence" or "claimant's", or that has a comment, a tag such as `<span>` or `<ins>`, or the edge of a link in it, is reported but not fixed. It counts as joined if it would be in any branch of the template's logic, or across a tag that isn't known, such as `<sup>`.
 - A replacement takes the writer's initial capital or all capitals, unless they'd change an address or an entity in it. It isn't escaped, so an entity such as `&amp;` in a preferred term is an entity in the letter.
+- A phrase that starts a sentence with a digit, or with a capital that the style lists, gives its replacement an initial capital. That holds after a sign or a bracket, as in "£5 note", and if it starts one in any branch of the template's logic.
 - Emphasis that reaches an edge of a replaced phrase takes in the whole replacement, and emphasis in its middle is dropped. If two emphases meet in it, the replacement gets the first.
 - A fix isn't made if it would change the emphasis of other words, or make an address or an entity out of what's beside the phrase.
 - A line break in a replaced phrase moves to a space in the replacement or just after it. With no such space, or if the new line would start with logic, a comment, code, a `|` or a block's mark, a plain newline is dropped, and a forced break stops the fix.

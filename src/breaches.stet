@@ -5,6 +5,7 @@ import ./phrases
 import ./prose { Glyph }
 import ./sentences { Sentence }
 import ./span { Span }
+import ./spelling
 import ./style { LimitRule, WordingRule }
 
 pub data Breach { rule: Text, span: Span, message: Text }
@@ -24,7 +25,7 @@ pub fn of_wording(
   rules: [WordingRule],
   matches: [phrases.Match],
   glyphs: [Glyph],
-  sentences: [Sentence],
+  is_start: [Bool],
 ) -> List<Wording> {
   claim every wording in result {
     if wording.is_safe {
@@ -42,10 +43,15 @@ pub fn of_wording(
       or any wording in result { wording.is_from(found, rules, glyphs) }
   }
 
-  sentence_starts = Set.of(sentences.map(sentence => sentence.glyphs.start))
   matches.filter_map(
-    found => of_match(found, rules, glyphs, sentence_starts.has(found.glyphs.start))
+    found => of_match(found, rules, glyphs, holds_start(found.glyphs, glyphs, is_start))
   )
+}
+
+// Says whether a phrase's first word starts a sentence. A sign or a bracket may come before it.
+fn holds_start(phrase: Span, glyphs: [Glyph], is_start: [Bool]) -> Bool {
+  glyphs[phrase.start..phrase.end].find_where(glyph => glyph.face.is_word_char()) is some(offset)
+    and is_start[phrase.start + offset]
 }
 
 fn of_match(
@@ -140,13 +146,16 @@ fn with_note(message: Str, note: Text?) -> Text {
 type Capitals = as_listed | initial | upper
 
 // Only capitals that the writer added carry over. Those of a listed "DOB" say nothing about its
-// replacement, unless it starts a sentence.
+// replacement, unless it starts a sentence. There a digit stands for a capital too.
 fn capitals_of(written: Str, listed: Str, starts_sentence: Bool) -> Capitals {
   letters = written.char_list().filter(unicode.is_letter)
   listed_letters = listed.char_list().filter(unicode.is_letter)
   if letters.size > 1 and letters.all(unicode.is_upper) and listed_letters.any(unicode.is_lower) {
     return :upper
   }
+
+  first = written.char_list().first_where(spelling.is_word_char)
+  if starts_sentence and first is some(c) and unicode.is_digit(c) { return :initial }
 
   is_writers = starts_sentence or not starts_upper(listed_letters)
   if starts_upper(letters) and is_writers { :initial } else { :as_listed }

@@ -3,9 +3,10 @@ import ./markup/markup
 fn messages(rule: Str, source: Str) -> List<Text> {
   house = style.parse("[rule]\n{rule}")
   glyphs = prose.glyphs_of(markup.read(source))
-  split = sentences.split(glyphs).sentences
-  wordings = of_wording(house.wordings, phrases.Index(house.wordings).find(glyphs), glyphs, split)
-  lengths = house.limits.flat_map(limit => of_limit(limit, glyphs, split))
+  split = sentences.split(glyphs)
+  wordings =
+    of_wording(house.wordings, phrases.Index(house.wordings).find(glyphs), glyphs, split.is_start)
+  lengths = house.limits.flat_map(limit => of_limit(limit, glyphs, split.sentences))
   (wordings.map(wording => wording.breach) + lengths).map(
     breach => "{breach.span.start}: {breach.message}"
   )
@@ -25,6 +26,24 @@ test "the replacement follows the writer's capitals" {
 test "an abbreviation's capitals don't carry over" {
   expect messages("avoid: DOB\nprefer: date of birth", "DOB means DOB")
     == [`0: use "Date of birth" instead of "DOB"`, `10: use "date of birth" instead of "DOB"`]
+}
+
+test "a digit stands for a capital just where it starts a sentence" {
+  (source, term) = each(
+    ("1st", "First"),
+    ("- (*1st*)", "First"),
+    ("It says <q>pay.</q> 1st", "First"),
+    ("Use \{% if a %}\n> law\n\{% else %}\n1st", "First"),
+    ("1ST", "FIRST"),
+    ("Pay by Jan. 1st", "first"),
+    (`Use {% if a %}2nd class.{% else %}1st class.{% endif %}`, "first"),
+  )
+  expect messages("avoid: 1st\nprefer: first", source)[0].contains("use \"{term}\"")
+}
+
+test "a listed capital starts a sentence after a short form" {
+  expect messages("avoid: DOB\nprefer: date of birth", "We said no. DOB")
+    == [`12: use "Date of birth" instead of "DOB"`]
 }
 
 table TermPart | text: Str             | is_verbatim: Bool {

@@ -111,7 +111,7 @@ fn Enclosure.closes_at(self, glyphs: [Glyph], index: Size) -> Bool {
 pub type Joins { before: List<Bool>, after: List<Bool> }
 
 pub fn Joins.new(glyphs: [Glyph]) -> Joins {
-  before = neighbors.may_precede(glyphs, face => {
+  before = neighbors.may_precede(glyphs, (face, _) => {
     if face is :char('$' | '%' | '@' | '#' | '/') { true } else { joins_on(face) }
   })
 

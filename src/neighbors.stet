@@ -20,15 +20,15 @@ pub fn may_follow(glyphs: [Glyph], judge: fn(Face) -> Bool?) -> List<Bool> {
   answers
 }
 
-// Does the same for the glyphs before each place, nearest first.
-pub fn may_precede(glyphs: [Glyph], judge: fn(Face) -> Bool?) -> List<Bool> {
-  var scan = Scan { answer: judge(:boundary) == true }
+// Does the same for the glyphs before each place, nearest first. `judge` also gets their indexes.
+pub fn may_precede(glyphs: [Glyph], judge: fn(Face, Int) -> Bool?) -> List<Bool> {
+  var scan = Scan { answer: judge(:boundary, -1) == true }
   var answers = List.filled(glyphs.size + 1, scan.answer)
   for index, glyph in glyphs {
     match glyph.face {
       :logic(:opens) => scan.enter_condition()
       :logic(:closes) => scan.leave_condition()
-      else => scan.pass(glyph.face, judge)
+      else => scan.pass(glyph.face, face => judge(face, index))
     }
 
     answers[index + 1] = scan.answer

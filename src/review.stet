@@ -44,7 +44,7 @@ pub fn Checker.survey(self, letter: Letter) -> Survey {
 
   glyphs = prose.glyphs_of(letter)
   split = sentences.split(glyphs)
-  wordings = breaches.of_wording(@house.wordings, @index.find(glyphs), glyphs, split.sentences)
+  wordings = breaches.of_wording(@house.wordings, @index.find(glyphs), glyphs, split.is_start)
   lengths = @house.limits.flat_map(rule => breaches.of_limit(rule, glyphs, split.sentences))
   allowed = exceptions.read(letter, @house)
   Survey { glyphs, end_marks: take split.end_marks, wordings, lengths, allowed }

@@ -17,6 +17,8 @@ pub data Split {
   sentences: List<Sentence>,
   // The indexes of the glyphs where a ., ! or ? ends a sentence, in any branch of the template.
   end_marks: Set<Size>,
+  // Whether the capital or the digit at each index starts a sentence, in any branch.
+  is_start: List<Bool>,
 }
 
 pub fn split(glyphs: [Glyph]) -> Split {
@@ -44,7 +46,8 @@ pub fn split(glyphs: [Glyph]) -> Split {
     if is_mark(glyph) and is_at_end[index + 1] { splitter.end_marks.push(index) }
   }
 
-  Split { end_marks: Set.of(splitter.end_marks), sentences: take splitter.sentences }
+  is_start = splitter.find_starts(glyphs)
+  Split { end_marks: Set.of(splitter.end_marks), is_start, sentences: take splitter.sentences }
 }
 
 // Says whether a mark with this after it still counts as last.
@@ -68,6 +71,8 @@ type Splitter {
   short_form_ends: List<Bool>,
   sentences: List<Sentence> = [],
   end_marks: List<Size> = [],
+  full_stops: Set<Int> = Set(),   // the marks that end a sentence unless a small letter follows
+  other_starts: List<Size> = [],  // of sentences that start a paragraph or follow a short form
   paragraph: Int = 0,
   ending: Ending = :open,
   // True after a title, and after each initial that follows it, as in "Mrs J. K. Smith".
@@ -103,6 +108,7 @@ fn Splitter.add_token(edit self, token: [Glyph], offset: Size) {
 
 fn Splitter.add_end_mark(edit self, token: [Glyph], offset: Size) {
   mark = offset + (token.find_last_where(is_mark) else panic("it has a mark"))
+  if @ending is :full_stop { @full_stops.add(mark) }
   is_end = if @ending is :short_form { @short_form_ends[mark + 1] } else { @stop_ends[mark + 1] }
   if is_end { @end_marks.push(mark) }
 }
@@ -116,7 +122,24 @@ fn Splitter.add_word(edit self, word: Span, first: Face) {
     return
   }
 
+  if @sentences.last()?.paragraph != @paragraph or @ending is :short_form {
+    @other_starts.push(word.start)
+  }
+
   @sentences.push(Sentence { glyphs: word, word_count: 1, paragraph: @paragraph })
+}
+
+// Sentences are counted straight through the branches, so their own starts won't do for this.
+fn Splitter.find_starts(self, glyphs: [Glyph]) -> List<Bool> {
+  var is_start = neighbors.may_precede(glyphs, (face, index) => match face {
+    :boundary => true
+    :law(law) if law.ends_sentence => true
+    :char('.' | '!' | '?') if @full_stops.has(index) => true
+    else => if face.is_wordlike() { false } else { none }
+  })
+
+  for index in @other_starts { is_start[index] = true }
+  is_start
 }
 
 // Returns none if it depends on what comes after `next`.
