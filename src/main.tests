@@ -600,3 +600,17 @@ test "a sentence that starts with a digit keeps its capital, and the dot before 
     expect read_file("a.md") == "Send bills etc. First class is best. Use the first form.\n"
   })
 }
+
+test "a right name isn't reported for its curly apostrophe" with scenarios {
+  letter = "You get Carer’s Allowance, not carer’s allowance. CARER’S ALLOWANCE is paid weekly.\n"
+  with_tool(() => {
+    expect run_agency(letter, " --fix") == CommandResult {
+      stdout: """
+        a.md:1:32: carers: use "Carer's Allowance" instead of "carer’s allowance" [fixed]
+
+        """,
+    }
+
+    expect read_file("a.md") == letter.replace("carer’s allowance", "Carer's Allowance")
+  })
+}
