@@ -37,6 +37,8 @@ pub fn of_wording(
     any found in matches { wording.is_from(found, rules, glyphs) }
   }
 
+  claim every wording in result { wording.asks_for_change(glyphs) }
+
   // A match is only dropped if it's already spelled as the preferred term.
   claim every found in matches {
     is_already_right(found, rules, glyphs)
@@ -61,7 +63,7 @@ fn of_match(
   starts_sentence: Bool,
 ) -> Wording? {
   claim if result is some(wording) {
-    wording.is_from(found, rules, glyphs)
+    wording.is_from(found, rules, glyphs) and wording.asks_for_change(glyphs)
   } else {
     is_already_right(found, rules, glyphs)
   }
@@ -98,6 +100,23 @@ pub spec fn Wording.follows(self, rule: WordingRule) -> Bool {
 pub spec fn Wording.spans_its(self, glyphs: [Glyph]) -> Bool {
   glyphs.get(@glyphs.start)?.span.start == @breach.span.start
     and glyphs.get(@glyphs.end - 1)?.span.end == @breach.span.end
+}
+
+// A writer is never told to use what they wrote.
+spec fn Wording.asks_for_change(self, glyphs: [Glyph]) -> Bool {
+  term = @replacement else return true
+  @glyphs.end <= glyphs.size
+    and not reads_alike(
+      term.char_list(),
+      prose.text_of(glyphs[@glyphs.start..@glyphs.end]).char_list(),
+    )
+}
+
+// They differ at most in whether their apostrophes are curly or straight.
+spec fn reads_alike(one: [Char], other: [Char]) -> Bool {
+  one.size == other.size and every at in 0..one.size {
+    one[at] == other[at] or (one[at] is '\'' | '‘' | '’' and other[at] is '\'' | '‘' | '’')
+  }
 }
 
 spec fn is_already_right(found: phrases.Match, rules: [WordingRule], glyphs: [Glyph]) -> Bool {
