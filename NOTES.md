@@ -3,7 +3,6 @@
 ## Open questions
 - **Should a fix leave every abbreviation's dot that has a capital, a number or a placeholder after it?** Today `by 5 Jan. {{ office }} will call` and "Mill Dr. We" can lose their full stop, against rule 7. Leaving them would also leave every "Jan. 5", `ref. {{ number }}` and "Dr. Smith" to be fixed by hand.
 - **Should a sentence's length count only its longest branch?** Today the words of `{% if %}` and `{% else %}` are added up, so a sentence can be reported that's never printed too long.
-- **Is "Carer’s Allowance" right if the style prefers "Carer's Allowance"?** Today a rule that lists that phrase reports it, and a fix straightens the apostrophe. Accepting it would stop a style from having a rule about apostrophes.
 - **May a heading be fixed if a link points to it?** Today it is, so `[see](#prior-to-may)` no longer reaches "# Before May".
 
 ## Decided
@@ -38,6 +37,7 @@ SPEC.md is a short brief, and the owner has settled these. Where there was doubt
 - A table's dividing line has a `|`, and dashes in each cell, with or without a colon at either end. Logic and comments in it make no difference.
 - Outside a table, a `|` with no spaces joins words as a `/` does. So "Phone|UC" is one word, and its "UC" is reported but not fixed.
 - Curly and straight apostrophes match each other, as do all kinds of space.
+- A phrase that differs from its replacement only in curly or straight apostrophes is neither reported nor changed. One that's wrong in another way gets the term's apostrophes as listed.
 - A phrase isn't reported where it's part of its own rule's preferred term.
 - A phrase that's joined to something, as in "re-commence" or "claimant's", or that has a comment, a tag such as `<span>` or `<ins>`, or the edge of a link in it, is reported but not fixed. It counts as joined if it would be in any branch of the template's logic, or across a tag that isn't known, such as `<sup>`.
 - A replacement takes the writer's initial capital or all capitals, unless they'd change an address or an entity in it. It isn't escaped, so an entity such as `&amp;` in a preferred term is an entity in the letter.

@@ -100,7 +100,8 @@ Of fixes:
 
 Of the report:
 - An exception's passage runs from a `style-off` to a `style-on` for its rule. It excuses a finding exactly when it names that rule and its passage holds the finding.
-- Every match or passed limit that isn't excused is printed, unless the phrase is already spelled as its preferred term. So is every exception that excuses nothing, and all broken markup and exceptions. A check finds nothing else. After `--fix`, all that's left in the new text is printed.
+- Every match or passed limit that isn't excused is printed, unless the phrase is already spelled as its preferred term, apart from curly or straight apostrophes. So is every exception that excuses nothing, and all broken markup and exceptions. A check finds nothing else. After `--fix`, all that's left in the new text is printed.
+- A phrase is never reported if it differs from the replacement that it would get only in curly or straight apostrophes.
 - Each finding is printed with the line and column of the place that it records.
 - The command exits with 0 only if no letter that it went through failed or has anything left to mend.
 

@@ -39,7 +39,7 @@ pub fn of_wording(
 
   claim every wording in result { wording.asks_for_change(glyphs) }
 
-  // A match is only dropped if it's already spelled as the preferred term.
+  // A match is only dropped if it's already spelled as the preferred term, apostrophes aside.
   claim every found in matches {
     is_already_right(found, rules, glyphs)
       or any wording in result { wording.is_from(found, rules, glyphs) }
@@ -75,7 +75,7 @@ fn of_match(
   replacement = rule.preferred.map(term => capitals.suited_to(term).apply(term))
 
   // A rule that's only about capitals or typography also matches what's already right.
-  if replacement == written { return none }
+  if replacement is some(term) and spelling.is_same_wording(term, written) { return none }
   advice = if replacement is some(term) { "use \"{term}\" instead of" } else { "avoid" }
   message = with_note("{advice} \"{written}\"", rule.note)
   breach = Breach { rule: rule.name, span: prose.source_span(run), message }
@@ -120,9 +120,13 @@ spec fn reads_alike(one: [Char], other: [Char]) -> Bool {
 }
 
 spec fn is_already_right(found: phrases.Match, rules: [WordingRule], glyphs: [Glyph]) -> Bool {
-  rules.get(found.rule) is some(rule)
-    and found.glyphs.end <= glyphs.size
-    and is_term_of(rule, prose.text_of(glyphs[found.glyphs.start..found.glyphs.end]))
+  rules.get(found.rule) is some(rule) and found.glyphs.end <= glyphs.size and any term: Text {
+    is_term_of(rule, term)
+      and reads_alike(
+        term.char_list(),
+        prose.text_of(glyphs[found.glyphs.start..found.glyphs.end]).char_list(),
+      )
+  }
 }
 
 // The text is the rule's preferred term as it's listed, with an initial capital or in capitals.

@@ -71,6 +71,18 @@ test "a rule about capitals accepts the preferred spelling" {
     == [`0: use "Pension Credit" instead of "Pension credit"`]
 }
 
+test "either apostrophe is right, and a phrase that's wrong otherwise gets the term's" {
+  (listed, typed) = (each("'", "’"), each("'", "’", "‘", "&rsquo;"))
+  rule = "avoid: carer's pay\nprefer: Carer{listed}s Pay"
+  expect messages(rule, "Carer{typed}s Pay, CARER{typed}S PAY").is_empty()
+  expect messages(rule, "Carer{typed}s pay")[0].starts_with("0: use \"Carer{listed}s Pay\"")
+}
+
+test "a hyphen or a quotation mark of another shape is still reported" {
+  expect messages("avoid: co-pay\nprefer: co-pay", "co\u{2011}pay").size == 1
+  expect messages("avoid: a \"b\"\nprefer: a \"b\"", "a “b”").size == 1
+}
+
 test "a limit may be reached but not passed" {
   expect messages("max words: 3", "We pay you. *We* pay you now.")
     == ["13: this sentence has 4 words, and the limit is 3"]

@@ -16,6 +16,15 @@ pub table straighten(c: Char) -> Char {
 // Two characters have the same key if they differ only in case or typography.
 pub fn key(c: Char) -> Char { unicode.fold_char(straighten(c)) }
 
+// Says whether two texts differ at most in having curly or straight apostrophes.
+pub fn is_same_wording(one: Str, other: Str) -> Bool {
+  one.char_list().map(straighten_apostrophe) == other.char_list().map(straighten_apostrophe)
+}
+
+fn straighten_apostrophe(c: Char) -> Char {
+  if straighten(c) == '\'' { '\'' } else { c }
+}
+
 // Returns a phrase as a reader sees it: with single spaces, and nothing invisible.
 pub fn tidy(phrase: Str) -> Text {
   var visible = ""
