@@ -103,7 +103,7 @@ pub spec fn Wording.spans_its(self, glyphs: [Glyph]) -> Bool {
 }
 
 // A writer is never told to use what they wrote.
-spec fn Wording.asks_for_change(self, glyphs: [Glyph]) -> Bool {
+pub spec fn Wording.asks_for_change(self, glyphs: [Glyph]) -> Bool {
   term = @replacement else return true
   @glyphs.end <= glyphs.size
     and not reads_alike(

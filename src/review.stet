@@ -40,6 +40,7 @@ pub fn Checker.survey(self, letter: Letter) -> Survey {
     wording.spans_its(result.glyphs) and any rule in @house.wordings { wording.follows(rule) }
   }
 
+  claim every wording in result.wordings { wording.asks_for_change(result.glyphs) }
   claim every exception in result.allowed.items { exceptions.is_marked(letter, exception) }
 
   glyphs = prose.glyphs_of(letter)
