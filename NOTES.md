@@ -1,9 +1,8 @@
 # Notes
 
 ## Open questions
-- **Should a fix leave every abbreviation's dot that has a capital, a number or a placeholder after it?** Today `by 5 Jan. {{ office }} will call` and "Mill Dr. We" can lose their full stop, against rule 7. Leaving them would also leave every "Jan. 5", `ref. {{ number }}` and "Dr. Smith" to be fixed by hand.
-- **Should a sentence's length count only its longest branch?** Today the words of `{% if %}` and `{% else %}` are added up, so a sentence can be reported that's never printed too long.
-- **May a heading be fixed if a link points to it?** Today it is, so `[see](#prior-to-may)` no longer reaches "# Before May".
+- **Should `<% if a %>` and `<% else %>` count as logic?** Today they're placeholders, like all of `<% %>`. So `<% if a %>> The claimant shall` isn't a block quote and can be rewritten, and your own words below a quotation's `<% else %>` count as law unless a blank line comes first.
+- **Should a term that starts with a bracket or a quotation mark get a capital after it?** Today only a term's first character can. So if "1st" prefers "(first)", the dot of "etc. 1st" no longer ends a sentence after a fix, and a second `--fix` can remove it.
 
 ## Decided
 SPEC.md is a short brief, and the owner has settled these. Where there was doubt, the checker reports and doesn't rewrite.
@@ -12,6 +11,7 @@ SPEC.md is a short brief, and the owner has settled these. Where there was doubt
 - Law is quoted as a block quote, or in `<q>`, `<blockquote>` or `<cite>`. Words that are only in quotation marks may or may not be law, so they're checked but never rewritten.
 - If the longest match can't be fixed, nor is a shorter one inside it, even if the longest is under an exception. The shorter one is still reported.
 - A long sentence doesn't count as the longest match. Only phrases compete, or nothing in a long sentence could be fixed.
+- What README.md lists under "Limits" stays as it is, apart from the open question on `<% %>`.
 
 ## Rules that must always hold
 1. Quoted law, placeholders and link addresses are never rewritten, and nor are words that may be part of a block quote.
@@ -20,7 +20,7 @@ SPEC.md is a short brief, and the owner has settled these. Where there was doubt
 4. A fix never breaks my markup, and a crash never leaves me half a letter.
 5. An exception covers only its named rule and passage, and I'm told of any that isn't used.
 6. A discouraged phrase is found even if emphasis or a line break interrupts it, and is reported at the line and column where I typed it. In my own words it's reported even after a quotation's `{% else %}` or beside a `|`.
-7. A fix never takes away the mark that ends one of my sentences.
+7. A fix never takes away the mark that ends one of my sentences, as the checker counts them.
 
 ## Other rules that a user would notice
 - A match's length is the characters that a reader sees. Of two as long, the earlier wins, and then the rule that's first in the style.

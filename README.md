@@ -83,6 +83,14 @@ Two comments suspend one rule for the passage between them, which may be a word 
 
 The whole phrase, sentence or paragraph has to be inside. An exception that excuses nothing is reported. So is one that's never closed or names no known rule, and then nothing in that letter is fixed until it's mended.
 
+## Limits
+
+- Where a sentence ends is a guess, for `5 Jan. {{ office }}` and "Mill Dr. We" too. The rule about end marks means the ends that the checker counts.
+- Go's `{{ if }}` counts as a placeholder, and not as logic. So does `<% if %>`.
+- The words of all branches add up towards a sentence's limit.
+- A heading may be fixed though a `#` link points to it.
+- After `--fix`, a second hard link keeps the old text.
+
 ## What's proved and what's tested
 
 ### Proved
@@ -111,7 +119,7 @@ The new text is read again before it's saved. With the replaced words cut out of
 
 ### Only tested
 
-- Reading the style file and the markup, finding phrases, and tracing each character back to where it was typed.
+- Reading the style file and the markup, including where a block quote, a placeholder or a table ends, finding phrases, and tracing each character back to where it was typed.
 - Counting words and sentences, and telling which marks end one and what may follow such a mark.
 - Finding where quotation marks end, and what each branch of a template prints beside a phrase.
 - Which `style-on` pairs with which `style-off`, and that a leftover mark counts as broken.
@@ -119,4 +127,4 @@ The new text is read again before it's saved. With the replaced words cut out of
 - Which capitals, emphasis and line breaks a replacement gets, the wording of messages, and the text and place of a `[fixed]` line.
 - That the command goes through every letter that's named, and doesn't crash.
 
-Findings, exceptions, fixes and what a reader then sees are compared with simple models on generated letters, and generated templates with every letter that they print. Crashes, failing disks and two runs at once are simulated.
+Findings, exceptions, fixes and what a reader then sees are compared with simple models on generated letters, and generated templates with every letter that they print. Block quotes, placeholders and tables are typed from drawn parts, each of which says what should become of its phrase. Crashes, failing disks and two runs at once are simulated.
