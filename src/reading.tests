@@ -201,3 +201,7 @@ test "a phrase runs on from a line with a bar, unless that's a table's row" (
   expect fixing.fix(checker, markup.read(source)).text
     == if start.is_row or divider.divides { source } else { source.replace("prior\nto", "before") }
 }
+
+test "a table between two rules at the top of a letter isn't front matter" {
+  expect_fates("---\n| UC\n \n  |:-|:-:| -: | \n---\n", [Fate.fixed])
+}
