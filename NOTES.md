@@ -31,7 +31,7 @@ SPEC.md is a short brief, and the owner has settled these. Where there was doubt
 - If fixes would change a letter's markup only when it's read as a whole, the letter is left unchanged, and the exit code is 2.
 - A quoted line is law to its end, and so are the plain lines directly below it, though they have no `>`. Indented text is ordinary prose.
 - "It may be part of the quotation above" is given in place of quotation marks and every later reason, but not of a broken letter or an overlap. Broken markup in such words is reported, but they may close a brace or an element that the quotation opened.
-- Front matter is YAML with at least one setting. If it has an unindented line of words with no colon, it's all prose.
+- Front matter is YAML with at least one setting. If it has an unindented line of words with no colon, or one that starts with `|`, it's all prose.
 - Where quotation marks can be read as one long quotation or as two, what's between them is reported but not fixed. So is all that follows one that's never closed.
 - A phrase doesn't match across paragraphs, list items, table cells, placeholders, logic, unknown tags or law.
 - A table's dividing line has a `|`, and dashes in each cell, with or without a colon at either end. Logic and comments in it make no difference.

@@ -167,7 +167,8 @@ type RunLine = row(RowStart) | divider(Divider)
 test "a bar ends a cell just in a row, or in a run with a dividing line" (
   runs: List<List<RunLine>>,
 ) {
-  var source = "", fates = List<Fate>()
+  // After a blank line, a first rule can't open front matter.
+  var source = "\n", fates = List<Fate>()
   for run in runs {
     is_table = run.any(line => line is :divider(one) and one.divides)
     for line in run {

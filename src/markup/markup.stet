@@ -86,7 +86,7 @@ fn front_matter_size(text: Str) -> Size? {
 
 fn cannot_be_yaml(line: Str) -> Bool {
   first = line.get(0) else return false
-  first == '*' or (first.is_letter() and not line.has(':'))
+  first is '*' | '|' or (first.is_letter() and not line.has(':'))
 }
 
 fn Reader.read_block(edit self) {
