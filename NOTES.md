@@ -1,8 +1,8 @@
 # Notes
 
 ## Open questions
-- **Should `<% if a %>` and `<% else %>` count as logic?** Today they're placeholders, like all of `<% %>`. So `<% if a %>> The claimant shall` isn't a block quote and can be rewritten, and your own words below a quotation's `<% else %>` count as law unless a blank line comes first.
-- **Should a term that starts with a bracket or a quotation mark get a capital after it?** Today only a term's first character can. So if "1st" prefers "(first)", the dot of "etc. 1st" no longer ends a sentence after a fix, and a second `--fix` can remove it.
+- **Should a removed phrase's capital pass on where the checker sees no sentence start?** Today it doesn't. So "Dear Sir," with "Please note that we pay" on the very next line leaves "we pay", and so does "Note: Please note that we pay".
+- **Should a phrase at the start of a sentence be replaced by a term that can't take its capital?** As before, it is: "Our site is down" becomes "gov.uk is down", since an address is never changed. A removal that would pass its capital to such a term is left.
 
 ## Decided
 SPEC.md is a short brief, and the owner has settled these. Where there was doubt, the checker reports and doesn't rewrite.
@@ -11,23 +11,24 @@ SPEC.md is a short brief, and the owner has settled these. Where there was doubt
 - Law is quoted as a block quote, or in `<q>`, `<blockquote>` or `<cite>`. Words that are only in quotation marks may or may not be law, so they're checked but never rewritten.
 - If the longest match can't be fixed, nor is a shorter one inside it, even if the longest is under an exception. The shorter one is still reported.
 - A long sentence doesn't count as the longest match. Only phrases compete, or nothing in a long sentence could be fixed.
-- What README.md lists under "Limits" stays as it is, apart from the open question on `<% %>`.
+- What README.md lists under "Limits" stays as it is.
 
 ## Rules that must always hold
-1. Quoted law, placeholders and link addresses are never rewritten, and nor are words that may be part of a block quote.
-2. My letter changes only when I ask for fixes, and only by replacements that the style marks as safe.
+1. Quoted law, placeholders and link addresses are never rewritten, even by one capital, and nor are words that may be part of a block quote.
+2. My letter changes only when I ask for fixes, and only by replacements and removals that the style marks as safe. Beyond its phrase, a fix changes only the gap, comma, colon, emphasis, capital and article that README.md describes.
 3. When findings overlap, only the longest match is fixed.
 4. A fix never breaks my markup, and a crash never leaves me half a letter.
 5. An exception covers only its named rule and passage, and I'm told of any that isn't used.
 6. A discouraged phrase is found even if emphasis or a line break interrupts it, and is reported at the line and column where I typed it. In my own words it's reported even after a quotation's `{% else %}` or beside a `|`.
 7. A fix never takes away the mark that ends one of my sentences, as the checker counts them.
+8. A fix never leaves a sentence without the capital that it had, or a term after the wrong "a" or "an", going by README.md's rules.
 
 ## Other rules that a user would notice
 - A match's length is the characters that a reader sees. Of two as long, the earlier wins, and then the rule that's first in the style.
 - `--fix` makes one pass, and reports positions in the rewritten letter. A finding that a fix creates or frees waits for the next run.
 - Lines and columns count from 1, and columns count characters.
 - Broken markup, such as an unclosed `<q>`, brace or `<%`, is reported, and stops all fixes in that letter. A placeholder has to close in its own paragraph, but `{% %}`, `{# #}` and `{{!-- --}}` needn't. They count as unclosed if they're opened again first.
-- `<% %>` and `<< >>` are never logic, whatever they hold. Like braces they nest, and a closer in a quoted string doesn't end one. An unclosed `<<` is text, and so is a `%>` or `>>` that closes nothing.
+- `<% %>` and `<< >>` nest as braces do, and a closer in a quoted string doesn't end one. An unclosed `<<` is text, and so is a `%>` or `>>` that closes nothing.
 - If fixes would change a letter's markup only when it's read as a whole, the letter is left unchanged, and the exit code is 2.
 - A quoted line is law to its end, and so are the plain lines directly below it, though they have no `>`. Indented text is ordinary prose.
 - "It may be part of the quotation above" is given in place of quotation marks and every later reason, but not of a broken letter or an overlap. Broken markup in such words is reported, but they may close a brace or an element that the quotation opened.
@@ -42,6 +43,15 @@ SPEC.md is a short brief, and the owner has settled these. Where there was doubt
 - A phrase that's joined to something, as in "re-commence" or "claimant's", or that has a comment, a tag such as `<span>` or `<ins>`, or the edge of a link in it, is reported but not fixed. It counts as joined if it would be in any branch of the template's logic, or across a tag that isn't known, such as `<sup>`.
 - A replacement takes the writer's initial capital or all capitals, unless they'd change an address or an entity in it. It isn't escaped, so an entity such as `&amp;` in a preferred term is an entity in the letter.
 - A phrase that starts a sentence with a digit, or with a capital that the style lists, gives its replacement an initial capital. That holds after a sign or a bracket, as in "£5 note", and if it starts one in any branch of the template's logic.
+- A term's initial capital goes after any opening brackets and quotation marks, as in "(First)".
+- Only spaces, line breaks, logic, opening brackets, quotation marks and `]` may stand between an article and its phrase. So "(a)" and "a:" aren't articles, and nor is the end of "n/a", "Q&A" or "type-a". One that's joined in another way, as in "yes,an", is never changed.
+- The "a" or "an" that ends another fix's term counts as an article in another match. Law that ends with logic may end with either.
+- "A" becomes "AN" if the writer typed the phrase in capitals, and otherwise "An". It's only changed if it starts a sentence in every branch.
+- Any kind of space is a gap, but a forced line break isn't. One inside a phrase stops its removal, and a plain one goes with it.
+- The word after a removal may start with a sign, a bracket or a quotation mark, but the word before has to touch its gap. Law and placeholders count as words there, and there has to be a word in every branch.
+- A removed phrase that starts a sentence with a digit passes on a capital too. A capital doesn't pass to a word that's in quotation marks or square brackets, follows a sign such as `$`, or runs into a placeholder or an address.
+- A removal only waits for the next run if the one directly before it is made.
+- If emphasis ends with a removed phrase, it closes after the word before. If a link's edge or a comment parts the phrase from the gap after it, or its line would be left starting with logic, a comment or code, it goes with the gap before. A removal that would empty a link, or that needs a gap which another fix takes, is left as disturbing the markup.
 - Emphasis that reaches an edge of a replaced phrase takes in the whole replacement, and emphasis in its middle is dropped. If two emphases meet in it, the replacement gets the first.
 - A fix isn't made if it would change the emphasis of other words, or make an address or an entity out of what's beside the phrase.
 - A line break in a replaced phrase moves to a space in the replacement or just after it. With no such space, or if the new line would start with logic, a comment, code, a `|` or a block's mark, a plain newline is dropped, and a forced break stops the fix.
