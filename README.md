@@ -86,7 +86,7 @@ The whole phrase, sentence or paragraph has to be inside. An exception that excu
 ## Limits
 
 - Where a sentence ends is a guess, for `5 Jan. {{ office }}` and "Mill Dr. We" too. The rule about end marks means the ends that the checker counts.
-- Go's `{{ if }}` counts as a placeholder, and not as logic. So does `<% if %>`.
+- Go's `{{ if }}` counts as a placeholder, and not as logic. So does `<% if %>`, except that a `<% %>` that doesn't start with `<%=` counts as logic in deciding where a block quote starts and ends.
 - The words of all branches add up towards a sentence's limit.
 - A heading may be fixed though a `#` link points to it.
 - After `--fix`, a second hard link keeps the old text.

@@ -42,12 +42,16 @@ table Silent   | text: Str {
   long_logic   | "\{% if a\n  and b %}"
   long_remark  | "\{# a\n\n- b #}"
   long_comment | "<!-- a\n\nb -->"
+  scriptlet    | "<% if a %>"
+  mixed        | `<%- a -%> {% b %}<%# c %>`
+  long_script  | "<% if a &&\n  b %>"
 }
 
 type Line =
   | quoted(lead: Silent?)
   | plain
   | after_placeholder
+  | after_printing_scriptlet
   | with_logic_inside
   | after_silent(Silent)
   | below_silent(Silent)
@@ -59,6 +63,7 @@ fn Line.typed(self) -> Text {
     :quoted(lead) => "{lead?.text else ""}> a \{% else %} UC b"
     :plain => "a UC b"
     :after_placeholder => `{{ a }} UC b`
+    :after_printing_scriptlet => "<%= a %>> UC b"
     :with_logic_inside => "a \{% else %}<!-- a\n\{% a %} --> UC b"
     :after_silent(lead) => "{lead.text} a UC b"
     :below_silent(lead) => "{lead.text}\na UC b"
@@ -82,6 +87,17 @@ test "each line near a block quote is law, may be law or is the writer's own" (l
 
   newline = each("\n", "\r\n", "\r")
   expect_fates(lines.map(line => line.typed()).join("\n").replace("\n", newline), fates)
+}
+
+test "a scriptlet may stand on either side of a quoted item's marker" {
+  expect_fates(each("<% if a %>- > UC", "- <% if a %>> UC", "a\n<% if a %> 1. > UC"), [Fate.spared])
+}
+
+test "a scriptlet is still one word, and starts no other block" {
+  limits = Checker(style.parse("[long]\nmax words: 1"))
+  rest = each("- b", "# b", "| b", "[b]: c")
+  expect limits.review(markup.read("a\n<% if a %> {rest}")).map(finding => finding.message)
+    == limits.review(markup.read("a\n<%= a %> {rest}")).map(finding => finding.message)
 }
 
 table Delimiters | opener: Str | closer: Str {

@@ -128,6 +128,9 @@ pub fn filled_in(text: Str) -> Text {
 // Logic prints nothing, so unlike a placeholder it isn't a word.
 pub fn is_logic(tag: Str) -> Bool { flow_of(tag) is not none }
 
+// A <% … %> with no = is a placeholder, but starts and ends a block quote as logic does.
+pub fn opens_scriptlet(text: Str) -> Bool { text.starts_with("<%") and not text.starts_with("<%=") }
+
 // Returns none for a placeholder.
 pub fn flow_of(tag: Str) -> Flow? {
   inside = tag.trim_chars(padding)

@@ -45,6 +45,7 @@ fn Reader.is_first_on_printed_line(self) -> Bool {
       :boundary => return not is_cell_tag(text)
       :soft_break | :hard_break => return true
       :directive | :comment => {}
+      :placeholder if braces.opens_scriptlet(text) => {}
       else => if not text.is_blank() { return false }
     }
   }

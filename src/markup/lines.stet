@@ -45,9 +45,11 @@ pub fn run_end(source: [u8], at: Size) -> Size {
 pub fn line_at(source: Str, start: Size) -> Line {
   end = line_end(source, start)
   indented = source.skip(start, blanks)
-  var printed = indented
-  while silent_size(source[printed..end]) is some(size) {
-    printed = source.skip(printed + size, blanks)
+  printed = skip_lead(source[..end], indented, silent_size)
+  if braces.opens_scriptlet(source[printed..end]) {
+    marks = skip_lead(source[..end], printed, text => silent_size(text) else scriptlet_size(text))
+    quoted = line_after(source, Span { start: indented, end: marks }, end)
+    if quoted.kind is :quote { return quoted }
   }
 
   // A line such as `{% if late %}- your payslips` is a list item once it has been filled in.
@@ -59,6 +61,19 @@ pub fn line_at(source: Str, start: Size) -> Line {
   line_after(source, Span { start: indented, end: indented }, end)
 }
 
+// Skips all that `measure` knows, and the spaces after each.
+fn skip_lead(text: Str, start: Size, measure: fn(Str) -> Size?) -> Size {
+  var at = start
+  while measure(text[at..]) is some(size) { at = text.skip(at + size, blanks) }
+  at
+}
+
+fn scriptlet_size(text: Str) -> Size? {
+  if not braces.opens_scriptlet(text) { return none }
+  var angles = braces.Angles()
+  angles.size_at(text, 0)
+}
+
 // Measures the logic or the comment that `text` starts with.
 fn silent_size(text: Str) -> Size? {
   if text.starts_with("<!--") { return 3 + try text.find_bytes("-->") }
@@ -66,9 +81,10 @@ fn silent_size(text: Str) -> Size? {
   if braces.is_logic(tag) { tag.size } else { none }
 }
 
-// Says whether a line starts with logic or a comment, which may close on a later line.
+// Says whether a line starts with logic, a scriptlet or a comment, which may close on a later line.
 fn starts_silent(line: Str) -> Bool {
   line.starts_with("<!--")
+    or braces.opens_scriptlet(line)
     or (line.starts_with(`{`) and braces.is_logic(braces.braced(line) else line))
 }
 
