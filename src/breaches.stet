@@ -132,10 +132,20 @@ spec fn is_already_right(found: phrases.Match, rules: [WordingRule], glyphs: [Gl
 // The text is the rule's preferred term as it's listed, with an initial capital or in capitals.
 spec fn is_term_of(rule: WordingRule, text: Str) -> Bool {
   term = rule.preferred else return false
-  first = term.first_chars(1)
-  text == term
-    or text == unicode.upper(term)
-    or text.bytes == unicode.upper(first).bytes + term.bytes[first.size..]
+  text == term or text == unicode.upper(term) or capitalizes(term, text)
+}
+
+// The text is the term with one character as a capital, and only openers and spaces before that.
+pub spec fn capitalizes(term: Str, text: Str) -> Bool {
+  chars = term.char_list()
+  any at in 0..=chars.size {
+    (every c in chars[..at] { c == ' ' or spelling.is_opener(c) })
+      and if chars.get(at) is some(first) {
+        text.char_list() == chars[..at] + capital_of(first).char_list() + chars[at + 1..]
+      } else {
+        text == term
+      }
+  }
 }
 
 pub fn of_limit(rule: LimitRule, glyphs: [Glyph], sentences: [Sentence]) -> List<Breach> {
@@ -204,10 +214,19 @@ fn verbatim_parts(term: Str) -> List<Text> {
 }
 
 fn Capitals.apply(self, term: Str) -> Text {
-  first = term.first_chars(1)
   match self {
     :as_listed => term
-    :initial => unicode.upper(first) + term[first.size..]
+    :initial => capitalize(term)
     :upper => unicode.upper(term)
   }
 }
+
+fn capitalize(term: Str) -> Text {
+  claim capitalizes(term, result)
+
+  chars = term.char_list()
+  at = chars.find_where(c => c != ' ' and not spelling.is_opener(c)) else return term
+  Text.from_chars(chars[..at] + capital_of(chars[at]).char_list() + chars[at + 1..])
+}
+
+pub fn capital_of(c: Char) -> Text { unicode.upper("{c}") }

@@ -23,6 +23,18 @@ test "the replacement follows the writer's capitals" {
     == ["0: use \"{wanted}\" instead of \"{written}\""]
 }
 
+test "an initial capital goes after any opening brackets and quotation marks" {
+  (before, after) = each(("(", ")"), (`"`, `"`), ("‘", "’"), ("(“", "”)"), ("« ", " »"))
+  (source, term) = each(("1st", "First"), ("Premier", "First"), ("premier", "first"))
+  expect messages("avoid: 1st\navoid: premier\nprefer: {before}first{after}", source)
+    == ["0: use \"{before}{term}{after}\" instead of \"{source}\""]
+}
+
+test "a capital doesn't go past a sign, or into an address in brackets" {
+  term = each("£five", "(gov.uk)", "(")
+  expect messages("avoid: 1st\nprefer: {term}", "1st") == ["0: use \"{term}\" instead of \"1st\""]
+}
+
 test "an abbreviation's capitals don't carry over" {
   expect messages("avoid: DOB\nprefer: date of birth", "DOB means DOB")
     == [`0: use "Date of birth" instead of "DOB"`, `10: use "date of birth" instead of "DOB"`]

@@ -5,6 +5,11 @@ pub fn is_word_char(c: Char) -> Bool {
   unicode.is_letter(c) or unicode.is_digit(c) or unicode.category(c).label.starts_with("M")
 }
 
+// An opening bracket or quotation mark.
+pub fn is_opener(c: Char) -> Bool {
+  c is '"' | '\'' or unicode.category(c) is :open_punctuation | :initial_punctuation
+}
+
 // Undoes a word processor's typography, so that a style file can be typed with a plain keyboard.
 pub table straighten(c: Char) -> Char {
   '‘' or '’'               => '\''
