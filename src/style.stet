@@ -1,8 +1,10 @@
 // A house style, and the reader of its file. README.md describes the format.
+import unicode
 import ./spelling
 
 pub type Phrase = Text where not it.is_empty()
 pub type Limit = Int where it >= 1
+pub type Article = a | an
 
 pub data Style { wordings: List<WordingRule> = [], limits: List<LimitRule> = [] }
 
@@ -11,8 +13,22 @@ pub data WordingRule {
   name: Text,
   avoided: List<Phrase>,
   preferred: Phrase? = none,
+  stated_article: Article? = none,
   is_safe: Bool = false,
   note: Text? = none,
+}
+
+// Returns the article that the preferred term takes, if that's stated or can be guessed.
+pub fn WordingRule.article(self) -> Article? { @stated_article else guess_article(try @preferred) }
+
+fn guess_article(term: Str) -> Article? {
+  if term.first_chars(2).char_list().count(unicode.is_upper) == 2 { return none }
+  match term.first_chars(3).lower_ascii().bytes {
+    ['h' | 'u', ..] | ['e', 'u', ..] | ['o', 'n', 'e'] => none
+    ['a' | 'e' | 'i' | 'o', ..] => Article.an
+    ['a'..='z', ..] => Article.a
+    else => none
+  }
 }
 
 pub type Measure = words_in_sentence | sentences_in_paragraph
@@ -31,6 +47,10 @@ fn is_rule_name(name: Str) -> Bool {
 pub fn parse(text: Str) -> Style {
   var style = Style {}
   for section in read_sections(text) {
+    if section.article is not none and section.preferred is none {
+      fail invalid(section.line, "\"article\" needs \"prefer\"")
+    }
+
     if section.avoided.is_empty() {
       style.limits.push(section.limit_rule())
     } else {
@@ -47,6 +67,7 @@ type Section {
   line: Int,
   avoided: List<Phrase> = [],
   preferred: Phrase? = none,
+  article: Article? = none,
   is_safe: Bool? = none,
   limit: (Measure, Limit)? = none,
   note: Text? = none,
@@ -98,6 +119,7 @@ fn Section.set(edit self, setting: Setting) {
   match setting.key {
     "avoid" => @avoided.push(setting.phrase())
     "prefer" => setting.fill(edit @preferred, setting.phrase())
+    "article" => setting.fill(edit @article, setting.article())
     "safe" => setting.fill(edit @is_safe, setting.yes_or_no())
     "max words" => setting.fill(edit @limit, (Measure.words_in_sentence, setting.limit()))
     "max sentences" => setting.fill(edit @limit, (Measure.sentences_in_paragraph, setting.limit()))
@@ -136,6 +158,10 @@ fn Setting.yes_or_no(self) -> Bool {
   }
 }
 
+fn Setting.article(self) -> Article {
+  Article.from_name(@value) else fail invalid(@line, "\"{@key}\" must be a or an")
+}
+
 fn Setting.limit(self) -> Limit {
   if @value.to_int() is some(number) and number >= 1 { return number }
   fail invalid(@line, "\"{@key}\" must be a whole number above 0")
@@ -148,7 +174,14 @@ fn Section.wording_rule(self) -> WordingRule {
   }
 
   if is_safe and @preferred is none { fail invalid(@line, "a safe rule needs \"prefer\"") }
-  WordingRule { name: @name, avoided: @avoided, preferred: @preferred, is_safe, note: @note }
+  WordingRule {
+    name: @name,
+    avoided: @avoided,
+    preferred: @preferred,
+    stated_article: @article,
+    is_safe,
+    note: @note,
+  }
 }
 
 fn Section.limit_rule(self) -> LimitRule {

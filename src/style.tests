@@ -62,3 +62,32 @@ test "settings that don't make a rule are refused" {
   expect refusal("[a]\navoid: x\nsafe: yes") == `1: a safe rule needs "prefer"`
   expect refusal("[a]\navoid: x\nmax words: 9") == "1: a rule can't have both phrases and a limit"
 }
+
+fn article_of(term: Str, more: Str = "") -> Article? {
+  parse("[a]\navoid: x\nprefer: {term}\n{more}").wordings[0].article()
+}
+
+test "a term's article is guessed from how it starts, unless that's a poor guide" {
+  for term in ["award", "Extra", "income", "overpayment", "on time", "e", "A level"] {
+    expect article_of(term) == :an
+  }
+
+  for term in ["decision", "Benefit", "year", "X-ray", "P45", "z"] { expect article_of(term) == :a }
+  for term in ["hour", "Home", "unpaid", "Use", "euro", "Europe", "one-off", "One", "NHS", "ID"] {
+    expect article_of(term) is none
+  }
+
+  for term in ["8", "£5", "(first)", "élite", "&amp;"] { expect article_of(term) is none }
+}
+
+test "a stated article outranks the guess" {
+  article = each(Article.all)
+  expect article_of(each("hour", "extra", "decision"), "article: {article.name}") == article
+}
+
+test "an article is a or an, and needs a term" {
+  expect refusal("[a]\navoid: x\nprefer: y\narticle: " + each("the", "A", ""))
+    == `4: "article" must be a or an`
+  expect refusal("[a]\narticle: a\n" + each("avoid: x", "max words: 9"))
+    == `1: "article" needs "prefer"`
+}
