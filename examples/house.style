@@ -21,6 +21,7 @@ note: leave it out
 avoid: UC
 avoid: universal credit
 prefer: Universal Credit
+article: a
 safe: yes
 
 [claimant]

@@ -1,6 +1,6 @@
 // In Markdown, what a mark means depends on its neighbors, so even an edit of plain words can undo
 // emphasis or start a list. This module tries edits out, by reading the result.
-import ./edits { Edit }
+import ./edits { Edit, Fix }
 import ./markup/lines
 import ./markup/markup { Letter }
 import ./outline
@@ -12,15 +12,21 @@ pub fn has_same_markup(before: Letter, changes: [Edit], after: Letter) -> Bool {
     and before.mistakes.size == after.mistakes.size
 }
 
-// Returns the spans of the edits that must be left out for the markup to stay as it is. The edits
-// have to be in order and apart. Each block is tried alone, so a bad edit only costs a reading of
+// Returns the phrases' spans, for the fixes that must be left out for the markup to stay as it is.
+// The fixes have to be in order. Each block is tried alone, so a bad fix only costs a reading of
 // its own block.
-pub fn unsound(letter: Letter, proposed: [Edit]) -> Set<Span> {
+pub fn unsound(letter: Letter, proposed: [Fix]) -> Set<Span> {
   var refused = Set<Span>(), rest = proposed
   for block in blocks(letter) {
-    count = rest.partition_point(change => change.span.start < block.end)
+    count = rest.partition_point(fix => fix.phrase.span.start < block.end)
     if count > 0 {
-      refused.extend(unsound_in_block(letter, block, rest[..count]))
+      start = rest[0].phrase.span.start
+      var trial = Trial {
+        excerpt: markup.read(letter.text_of(block), letter.is_in_table(start)),
+        offset: block.start,
+      }
+
+      trial.sift(rest[..count], edit refused)
     }
 
     rest = rest[count..]
@@ -41,30 +47,28 @@ fn blocks(letter: Letter) -> List<Span> {
   spans + [Span { start, end: letter.source.size }]
 }
 
-fn unsound_in_block(letter: Letter, block: Span, proposed: [Edit]) -> List<Span> {
-  excerpt = markup.read(letter.text_of(block), letter.is_in_table(proposed[0].span.start))
-  local = proposed.map(change => {
-    span = Span { start: change.span.start - block.start, end: change.span.end - block.start }
-    Edit { ..change, span }
-  })
+// One block, which starts at `offset` in its letter, and the edits of it that are known to be
+// sound.
+type Trial { excerpt: Letter, offset: Size, accepted: List<Edit> = [] }
 
-  var accepted = List<Edit>()
-  accept_sound(excerpt, local, edit accepted)
-  starts = Set.of(accepted.map(change => change.span.start + block.start))
-  proposed.map(change => change.span).filter(span => not starts.has(span.start))
-}
+// Halving the fixes finds a bad one in a few readings, however many good ones there are.
+fn Trial.sift(edit self, proposed: [Fix], edit refused: Set<Span>) {
+  count = @accepted.size
+  for change in edits.changes_of(proposed) {
+    span = Span { start: change.span.start - @offset, end: change.span.end - @offset }
+    @accepted.push(Edit { ..change, span })
+  }
 
-// Halving the edits finds a bad one in a few readings, however many good ones there are.
-fn accept_sound(letter: Letter, proposed: [Edit], edit accepted: List<Edit>) {
-  count = accepted.size
-  accepted.extend(proposed)
-  if is_sound(letter, accepted) { return }
-  accepted.truncate(count)
-  if proposed.size <= 1 { return }
+  if is_sound(@excerpt, @accepted) { return }
+  @accepted.truncate(count)
+  if proposed is [fix] {
+    refused.add(fix.phrase.span)
+    return
+  }
 
   half = proposed.size / 2
-  accept_sound(letter, proposed[..half], edit accepted)
-  accept_sound(letter, proposed[half..], edit accepted)
+  @sift(proposed[..half], edit refused)
+  @sift(proposed[half..], edit refused)
 }
 
 fn is_sound(letter: Letter, proposed: [Edit]) -> Bool {

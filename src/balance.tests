@@ -1,7 +1,7 @@
 // Proposes to replace each X with the term, and returns where that's refused.
 fn refused_at(source: Str, term: Str) -> List<Int> {
   proposed = source.find_all_bytes("X")
-    .map(start => { Edit { span: Span { start, end: start + 1 }, text: term } })
+    .map(start => Fix { phrase: Edit { span: Span { start, end: start + 1 }, text: term } })
   unsound(markup.read(source), proposed).map(span => span.start)
 }
 

@@ -6,7 +6,7 @@ import ./prose { Glyph }
 import ./sentences { Sentence }
 import ./span { Span }
 import ./spelling
-import ./style { LimitRule, WordingRule }
+import ./style { Article, LimitRule, WordingRule }
 
 pub data Breach { rule: Text, span: Span, message: Text }
 
@@ -17,6 +17,8 @@ pub data Wording {
   glyphs: Span,
   // The preferred term, with the capitals that suit this place.
   replacement: Text?,
+  article: Article?,  // that the term takes, if that's known
+  is_in_capitals: Bool,
   is_safe: Bool,
 }
 
@@ -79,7 +81,14 @@ fn of_match(
   advice = if replacement is some(term) { "use \"{term}\" instead of" } else { "avoid" }
   message = with_note("{advice} \"{written}\"", rule.note)
   breach = Breach { rule: rule.name, span: prose.source_span(run), message }
-  Wording { breach, glyphs: found.glyphs, replacement, is_safe: rule.is_safe }
+  Wording {
+    breach,
+    glyphs: found.glyphs,
+    replacement,
+    article: rule.article(),
+    is_in_capitals: capitals is :upper,
+    is_safe: rule.is_safe,
+  }
 }
 
 spec fn Wording.is_from(self, found: phrases.Match, rules: [WordingRule], glyphs: [Glyph]) -> Bool {

@@ -122,6 +122,8 @@ pub fn Joins.new(glyphs: [Glyph]) -> Joins {
 // or {{host}}?step=commence.
 pub fn Joins.is_joined(self, glyphs: Span) -> Bool { @before[glyphs.start] or @after[glyphs.end] }
 
+pub fn Joins.is_joined_before(self, index: Size) -> Bool { @before[index] }
+
 // Returns none for punctuation, where it depends on what's beyond.
 fn joins_on(face: Face) -> Bool? {
   if face.is_spacelike() or face is :char('—' | '–' | '…') { return false }

@@ -5,6 +5,16 @@ pub data Edit { span: Span, text: Text }
 
 pub fn Edit.growth(self) -> Int { @text.size - @span.size() }
 
+// All that's changed for one finding.
+pub data Fix { article: Edit? = none, phrase: Edit }
+
+// In the order of the source.
+pub fn Fix.changes(self) -> List<Edit> {
+  if @article is some(article) { [article, @phrase] } else { [@phrase] }
+}
+
+pub fn changes_of(fixes: [Fix]) -> List<Edit> { fixes.flat_map(fix => fix.changes()) }
+
 // Where the edits move a position that none of them covers.
 pub spec fn moved(edits: [Edit], at: Int) -> Int {
   at + edits.sum(change => if change.span.end <= at { change.growth() } else { 0 })

@@ -17,14 +17,18 @@ pub fn fix(checker: Checker, letter: Letter) -> Fixed {
   claim if succeeds {
     every change in result.changes {
       any finding in checker.review(letter) {
-        checker.survey(letter).permits(letter, finding, change)
+        finding.remedy is :fix(offer)
+          and offer.changes().has(change)
+          and checker.survey(letter).permits(letter, finding, offer)
       }
     }
   }
 
   claim if succeeds {
     every finding in checker.review(letter) {
-      if finding.remedy is :fix(change) { result.changes.has(change) }
+      if finding.remedy is :fix(offer) {
+        every change in offer.changes() { result.changes.has(change) }
+      }
     }
   }
 
@@ -33,13 +37,14 @@ pub fn fix(checker: Checker, letter: Letter) -> Fixed {
     balance.has_same_markup(letter, result.changes, markup.read(result.text))
   }
 
-  // All that's left in the new text is reported, and one finding is called fixed for each change.
+  // All that's left in the new text is reported, and one finding is called fixed for each fix.
   claim if succeeds {
     every finding in checker.review(markup.read(result.text)) { result.findings.has(finding) }
   }
 
   claim if succeeds {
-    result.findings.count(finding => finding.remedy is :fixed) == result.changes.size
+    result.findings.count(finding => finding.remedy is :fixed)
+      == checker.review(letter).count(finding => finding.remedy is :fix(_))
   }
 
   findings = checker.review(letter)
@@ -65,9 +70,7 @@ pub spec fn keeps_protected(letter: Letter, fixed: Fixed) -> Bool {
 }
 
 fn changes_of(findings: [Finding]) -> List<Edit> {
-  claim result.size == findings.count(finding => finding.remedy is :fix(_))
-
-  findings.filter_map(finding => finding.remedy.change())
+  edits.changes_of(findings.filter_map(finding => finding.remedy.offer()))
 }
 
 fn as_fixed(findings: [Finding]) -> List<Finding> {
@@ -76,9 +79,10 @@ fn as_fixed(findings: [Finding]) -> List<Finding> {
 
   var fixed = List<Finding>(), growth = 0
   for finding in findings {
-    change = finding.remedy.change() else continue
-    fixed.push(Finding { ..finding, at: change.span.start + growth, remedy: :fixed })
-    growth += change.growth()
+    offer = finding.remedy.offer() else continue
+    at = offer.phrase.span.start + growth + (offer.article?.growth() else 0)
+    fixed.push(Finding { ..finding, at, remedy: :fixed })
+    growth += offer.changes().sum(change => change.growth())
   }
 
   fixed

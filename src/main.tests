@@ -614,3 +614,148 @@ test "a right name isn't reported for its curly apostrophe" with scenarios {
     expect read_file("a.md") == letter.replace("carer’s allowance", "Carer's Allowance")
   })
 }
+
+const plain_style = """
+  [decision]
+  avoid: adjudication
+  avoid: determination
+  prefer: decision
+  safe: yes
+
+  [overpayment]
+  avoid: recoverable overpayment
+  prefer: overpayment
+  safe: yes
+
+  [notify]
+  avoid: notify
+  prefer: tell
+  safe: yes
+
+  [additional]
+  avoid: additional
+  prefer: extra
+  safe: yes
+
+  [uc]
+  avoid: UC
+  prefer: Universal Credit
+  article: a
+  safe: yes
+
+  [urgent]
+  avoid: pressing
+  prefer: urgent
+  article: an
+  safe: yes
+
+  [unpaid]
+  avoid: outstanding
+  prefer: unpaid
+  safe: yes
+
+  [receipt]
+  avoid: in receipt of an
+
+  [first]
+  avoid: 1st
+  prefer: (first)
+  safe: yes
+  """
+
+const use_decision = `decision: use "decision" instead of "adjudication"`
+const use_extra = `additional: use "extra" instead of "additional"`
+const use_overpayment = `overpayment: use "overpayment" instead of "recoverable overpayment"`
+const check_article = `[fix by hand: check the "a" or "an" before it]`
+
+fn run_plain(letter: Str, flag: Str) -> CommandResult {
+  write_file("style", plain_style)
+  write_file("a.md", letter)
+  run_command("--style style a.md{flag}")
+}
+
+test "--fix makes an article suit the term, and keeps its capitals" with scenarios {
+  letter = """
+    An adjudication is due. You have a
+    recoverable overpayment and an additional bill.
+
+    Make a UC claim for a **pressing** need. Ask for an [adjudication](https://a.example/an) now.
+
+    A RECOVERABLE OVERPAYMENT IS DUE. Band A adjudication is late.
+
+    """
+  with_tool(() => {
+    expect run_plain(letter, " --fix") == CommandResult {
+      stdout: """
+        a.md:1:3: {use_decision} [fixed]
+        a.md:2:1: {use_overpayment} [fixed]
+        a.md:2:20: {use_extra} [fixed]
+        a.md:4:8: {use_universal_credit} [fixed]
+        a.md:4:40: urgent: use "urgent" instead of "pressing" [fixed]
+        a.md:4:66: {use_decision} [fixed]
+        a.md:6:4: overpayment: use "OVERPAYMENT" instead of "RECOVERABLE OVERPAYMENT" [fixed]
+        a.md:6:31: {use_decision} [fixed]
+
+        """,
+    }
+
+    expect read_file("a.md") == """
+      A decision is due. You have an
+      overpayment and an extra bill.
+
+      Make a Universal Credit claim for an **urgent** need. Ask for a [decision](https://a.example/an) now.
+
+      AN OVERPAYMENT IS DUE. Band A decision is late.
+
+      """
+  })
+}
+
+test "a fix is left if its article is unknown, or has to change and can't" with scenarios {
+  letter = """
+    It is an outstanding bill. The outstanding bill is late.
+
+    Band A recoverable overpayment letters are late.
+
+    Ask for an \{% if x %}adjudication\{% else %}appeal\{% endif %} now.
+
+    Ask for a \{% if x %}determination\{% else %}review\{% endif %} now.
+
+    The Act speaks of <q>such an</q> adjudication.
+
+    You are in receipt of an adjudication.
+
+    """
+  with_tool(() => {
+    expect run_plain(letter, "") == CommandResult {
+      exit_code: 1,
+      stdout: """
+        a.md:1:10: unpaid: use "unpaid" instead of "outstanding" {check_article}
+        a.md:1:32: unpaid: use "unpaid" instead of "outstanding" [safe to fix]
+        a.md:3:8: {use_overpayment} {check_article}
+        a.md:5:22: {use_decision} {check_article}
+        a.md:7:21: decision: use "decision" instead of "determination" [safe to fix]
+        a.md:9:34: {use_decision} {check_article}
+        a.md:11:9: receipt: avoid "in receipt of an"
+        a.md:11:26: {use_decision} {check_article}
+
+        """,
+    }
+  })
+}
+
+test "a scriptlet bounds a block quote, and a capital goes after a bracket" with scenarios {
+  quotation = "<% if x %>> You shall notify us.\n<% else %>\nPlease notify us.\n<% end %>\n\n"
+  with_tool(() => {
+    expect run_plain("{quotation}1st class is best.\n", " --fix") == CommandResult {
+      exit_code: 1,
+      stdout: """
+        a.md:3:8: {use_tell} {may_be_quoted}
+        a.md:6:1: first: use "(First)" instead of "1st" [fixed]
+
+        """,
+    }
+
+    expect read_file("a.md") == "{quotation}(First) class is best.\n"
+  })
+}

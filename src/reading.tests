@@ -10,7 +10,7 @@ import ./style
 type Fate = spared | left(Text) | fixed
 
 fn expect_fates(source: Str, fates: [Fate]) {
-  checker = Checker(style.parse("[uc]\navoid: UC\nprefer: Universal Credit\nsafe: yes"))
+  checker = Checker(style.parse("[uc]\navoid: UC\nprefer: Universal Credit\narticle: a\nsafe: yes"))
   letter = markup.read(source)
   places = source.find_all_bytes("UC")
   expect places.size == fates.size

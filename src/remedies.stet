@@ -1,8 +1,9 @@
 // Decides which findings may be fixed, and why the others may not.
+import ./articles { Articles }
 import ./balance
 import ./breaches { Wording }
 import ./caution
-import ./edits { Edit }
+import ./edits { Edit, Fix }
 import ./exceptions { Exceptions }
 import ./markup/markup { Letter }
 import ./overlaps
@@ -13,7 +14,7 @@ import ./sentences
 
 pub type Remedy =
   | advice  // the style has no safe replacement
-  | fix(Edit)
+  | fix(Fix)
   | blocked(Obstacle)
   | fixed
 
@@ -25,11 +26,12 @@ pub table Obstacle | reason: Str {
   enclosed         | "it's in quotation marks or brackets"
   joined           | "it's joined to something else"
   sentence_end     | "its punctuation may end the sentence"
+  article          | `check the "a" or "an" before it`
   markup           | "replacing it would disturb the markup"
 }
 
-pub fn Remedy.change(self) -> Edit? {
-  if self is :fix(change) { change } else { none }
+pub fn Remedy.offer(self) -> Fix? {
+  if self is :fix(fix) { fix } else { none }
 }
 
 // Returns a remedy for each wording. Those under an exception have to be among them, since the
@@ -37,6 +39,7 @@ pub fn Remedy.change(self) -> Edit? {
 pub fn plan(
   letter: Letter,
   glyphs: [Glyph],
+  is_start: [Bool],
   end_marks: Set<Size>,
   wordings: [Wording],
   allowed: Exceptions,
@@ -44,7 +47,7 @@ pub fn plan(
   claim result.size == wordings.size
   claim every remedy in result { remedy is not :fixed }
   claim every i in 0..result.size {
-    if result[i] is :fix(change) { is_permitted(letter, wordings, allowed, i, change) }
+    if result[i] is :fix(fix) { is_permitted(letter, glyphs, wordings, allowed, i, fix) }
   }
 
   claim every i in 0..result.size {
@@ -54,32 +57,46 @@ pub fn plan(
   is_longest = overlaps.longest(wordings.map(wording => wording.glyphs))
   is_enclosed = caution.enclosed(glyphs)
   joins = caution.Joins(glyphs)
-  drafts = List.filled_by(wordings.size, index => {
+  verdicts = List.filled_by(wordings.size, index => {
     obstacle = doubt_about(letter, wordings[index], glyphs, is_enclosed, joins, end_marks)
-    draft(letter, wordings[index], allowed, if is_longest[index] { obstacle } else { :overlapped })
+    rule_out(
+      letter,
+      wordings[index],
+      allowed,
+      if is_longest[index] { obstacle } else { :overlapped },
+    )
   })
 
-  unsound = balance.unsound(letter, drafts.filter_map(remedy => remedy.change()))
+  is_open = verdicts.map(verdict => verdict is none)
+  nearby = Articles(letter, glyphs, is_start, is_enclosed, joins, wordings, is_open)
+  drafts = List.filled_by(wordings.size, index => {
+    verdicts[index] else draft(letter, glyphs, wordings[index], nearby)
+  })
+
+  unsound = balance.unsound(letter, drafts.filter_map(remedy => remedy.offer()))
   drafts.map(remedy => {
-    if remedy is :fix(change) and unsound.has(change.span) { :blocked(:markup) } else { remedy }
+    if remedy is :fix(fix) and unsound.has(fix.phrase.span) { :blocked(:markup) } else { remedy }
   })
 }
 
-// The change puts this wording's term in its phrase's place, and no rule forbids that.
+// The fix puts this wording's term in its phrase's place, and no rule forbids that.
 pub spec fn is_permitted(
   letter: Letter,
+  glyphs: [Glyph],
   wordings: [Wording],
   allowed: Exceptions,
   index: Int,
-  change: Edit,
+  fix: Fix,
 ) -> Bool {
   wording = wordings.get(index) else return false
   term = wording.replacement else return false
   spans = wordings.map(each => each.glyphs)
   wording.is_safe
-    and rewording.rewords(letter, wording.breach.span, term, change)
-    and rewording.stays_in_prose(letter, change)
-    and rewrite.spares_protected(letter, change)
+    and rewording.rewords(letter, wording.breach.span, term, fix.phrase)
+    and (if fix.article is some(change) { articles.adds_or_drops_n(glyphs, change) })
+    and (every change in fix.changes() {
+      rewording.stays_in_prose(letter, change) and rewrite.spares_protected(letter, change)
+    })
     and letter.mistakes.is_empty()
     and allowed.mistakes.is_empty()
     and every exception in allowed.items { not exceptions.applies(exception, wording.breach) }
@@ -136,11 +153,22 @@ fn restores_mark(wording: Wording, glyphs: [Glyph], at: Size) -> Bool {
   glyphs[at].face == :char(last) and sentences.find_final_mark(glyphs[..wording.glyphs.end]) == at
 }
 
-fn draft(letter: Letter, wording: Wording, allowed: Exceptions, obstacle: Obstacle?) -> Remedy {
-  term = wording.replacement else return :advice
+// Returns none if it's worth working out a fix.
+fn rule_out(letter: Letter, wording: Wording, allowed: Exceptions, obstacle: Obstacle?) -> Remedy? {
   if not wording.is_safe { return :advice }
   if allowed.excuse(wording.breach) { return :blocked(:excused) }
   if letter.mistakes.size > 0 or allowed.mistakes.size > 0 { return :blocked(:broken_letter) }
-  if obstacle is some(reason) { return :blocked(reason) }
-  :fix(rewrite.replace_phrase(letter, wording.breach.span, term) else return :blocked(:markup))
+  :blocked(try obstacle)
+}
+
+fn draft(letter: Letter, glyphs: [Glyph], wording: Wording, nearby: Articles) -> Remedy {
+  term = wording.replacement else return :advice
+  article: Edit? = match nearby.mend(glyphs, wording) {
+    :needless => none
+    :by(change) if rewrite.may_make(letter, change) => change
+    else => return :blocked(:article)
+  }
+
+  phrase = rewrite.replace_phrase(letter, wording.breach.span, term) else return :blocked(:markup)
+  :fix(Fix { article, phrase })
 }

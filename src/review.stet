@@ -1,6 +1,6 @@
 // Checks one letter against a style.
 import ./breaches { Breach, Wording }
-import ./edits { Edit }
+import ./edits { Fix }
 import ./exceptions { Exception, Exceptions }
 import ./markup/markup { Letter, Mistake }
 import ./phrases
@@ -23,6 +23,7 @@ pub fn Checker.new(take house: Style) -> Checker {
 // All that's found in a letter, before it's decided what to report or to fix.
 pub data Survey {
   glyphs: List<Glyph>,
+  is_start: List<Bool>,
   end_marks: Set<Size>,
   wordings: List<Wording>,
   lengths: List<Breach>,
@@ -48,7 +49,14 @@ pub fn Checker.survey(self, letter: Letter) -> Survey {
   wordings = breaches.of_wording(@house.wordings, @index.find(glyphs), glyphs, split.is_start)
   lengths = @house.limits.flat_map(rule => breaches.of_limit(rule, glyphs, split.sentences))
   allowed = exceptions.read(letter, @house)
-  Survey { glyphs, end_marks: take split.end_marks, wordings, lengths, allowed }
+  Survey {
+    glyphs,
+    is_start: take split.is_start,
+    end_marks: take split.end_marks,
+    wordings,
+    lengths,
+    allowed,
+  }
 }
 
 // The findings about wording come last, in the order of the source.
@@ -57,11 +65,11 @@ pub fn Checker.review(self, letter: Letter) -> List<Finding> {
   claim every finding in result { @survey(letter).warrants(letter, finding) }
   claim every finding in result { finding.remedy is not :fixed }
   claim every finding in result {
-    if finding.remedy is :fix(change) { rewrite.spares_protected(letter, change) }
+    if finding.remedy is :fix(fix) { spares_protected(letter, fix) }
   }
 
   claim every finding in result {
-    if finding.remedy is :fix(change) { @survey(letter).permits(letter, finding, change) }
+    if finding.remedy is :fix(fix) { @survey(letter).permits(letter, finding, fix) }
   }
 
   claim every finding in result {
@@ -115,15 +123,15 @@ fn Survey.of_wordings(self, letter: Letter) -> List<Finding> {
 
   claim every finding in result { @has_breach_for(finding) and finding.remedy is not :fixed }
   claim every finding in result {
-    if finding.remedy is :fix(change) {
-      @permits(letter, finding, change)
-        and rewrite.spares_protected(letter, change)
+    if finding.remedy is :fix(fix) {
+      @permits(letter, finding, fix)
+        and spares_protected(letter, fix)
         and any wording in @wordings { wording.is_safe and finding.tells_of(wording.breach) }
     }
   }
 
   var findings = List<Finding>()
-  for index, remedy in remedies.plan(letter, @glyphs, @end_marks, @wordings, @allowed) {
+  for index, remedy in remedies.plan(letter, @glyphs, @is_start, @end_marks, @wordings, @allowed) {
     breach = @wordings[index].breach
     if not @allowed.excuse(breach) { findings.push(of_breach(breach, remedy)) }
   }
@@ -152,11 +160,15 @@ spec fn Survey.warrants(self, letter: Letter, finding: Finding) -> Bool {
     or any mistake in @mistakes(letter) { finding.complains_of(mistake) }
 }
 
-// The change replaces the phrase that this finding is about, and keeps every rule for a fix.
-pub spec fn Survey.permits(self, letter: Letter, finding: Finding, change: Edit) -> Bool {
+spec fn spares_protected(letter: Letter, fix: Fix) -> Bool {
+  every change in fix.changes() { rewrite.spares_protected(letter, change) }
+}
+
+// The fix replaces the phrase that this finding is about, and keeps every rule for a fix.
+pub spec fn Survey.permits(self, letter: Letter, finding: Finding, fix: Fix) -> Bool {
   any index, wording in @wordings {
     finding.tells_of(wording.breach)
-      and remedies.is_permitted(letter, @wordings, @allowed, index, change)
+      and remedies.is_permitted(letter, @glyphs, @wordings, @allowed, index, fix)
       and remedies.keeps_end_marks(wording, @glyphs, @end_marks)
   }
 }

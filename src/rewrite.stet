@@ -26,7 +26,15 @@ pub fn replace_phrase(letter: Letter, phrase: Span, term: Str) -> Edit? {
   claim if result is some(change) { rewords(letter, phrase, term, change) }
 
   change = try draft(letter, phrase, term)
-  if letter.pieces.overlapping(change.span).all(is_rewritable) { change } else { none }
+  if may_make(letter, change) { change } else { none }
+}
+
+pub fn may_make(letter: Letter, change: Edit) -> Bool {
+  claim if result {
+    spares_protected(letter, change) and rewording.stays_in_prose(letter, change)
+  }
+
+  letter.pieces.overlapping(change.span).all(is_rewritable)
 }
 
 fn is_rewritable(piece: Piece) -> Bool {

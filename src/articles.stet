@@ -1,0 +1,159 @@
+// Makes the "a" or "an" before a replaced phrase suit its term.
+import ./breaches { Wording }
+import ./caution { Joins }
+import ./edits { Edit }
+import ./markup/braces
+import ./markup/markup { Letter }
+import ./neighbors
+import ./prose { Face, Glyph, face_at }
+import ./span { Span }
+import ./spelling
+import ./style { Article }
+
+pub type Mend = needless | by(Edit) | by_hand
+
+pub type Articles {
+  // Whether each is the word before each place between glyphs, in any branch of the template.
+  after_a: List<Bool>,
+  after_an: List<Bool>,
+  // Whether an article that starts at each glyph would have to stay as it is.
+  is_settled: List<Bool>,
+}
+
+// `is_open` says of each wording whether it may yet be fixed.
+pub fn Articles.new(
+  letter: Letter,
+  glyphs: [Glyph],
+  is_start: [Bool],
+  is_enclosed: [Bool],
+  joins: Joins,
+  wordings: [Wording],
+  is_open: [Bool],
+) -> Articles {
+  may_be_inside = neighbors.may_precede(glyphs, (face, _) => match face {
+    :boundary | :char('.' | '!' | '?') => false
+    :law(law) => not law.ends_sentence
+    else => if face.is_wordlike() { true } else { none }
+  })
+
+  // The "A" of "Band A" may not be an article at all.
+  var is_settled = List.filled_by(glyphs.size, at => {
+    is_name = glyphs[at].face is :char('A')
+      and not face_at(glyphs, at + 1).is_word_char()
+      and (may_be_inside[at] or not is_start[at])
+    is_name or is_enclosed[at] or joins.is_joined_before(at)
+  })
+
+  // A term such as "getting an" brings an article of its own.
+  var term_ends = Map<Int, Article>()
+  for index, wording in wordings {
+    for at in wording.glyphs.start..wording.glyphs.end { is_settled[at] = true }
+    if is_open[index] and wording.replacement is some(term) {
+      for article in Article.all {
+        if ends_with(term, article) == true { term_ends[wording.glyphs.end - 1] = article }
+      }
+    }
+  }
+
+  Articles {
+    after_a: places_after(:a, letter, glyphs, term_ends),
+    after_an: places_after(:an, letter, glyphs, term_ends),
+    is_settled,
+  }
+}
+
+pub fn Articles.mend(self, glyphs: [Glyph], wording: Wording) -> Mend {
+  claim if result is :by(change) { adds_or_drops_n(glyphs, change) }
+
+  start = wording.glyphs.start
+  is_wrong_a = @after_a[start] and wording.article != :a
+  is_wrong_an = @after_an[start] and wording.article != :an
+  if not is_wrong_a and not is_wrong_an { return :needless }
+  wanted = wording.article else return :by_hand
+
+  last = glyphs[..start].find_last_where(glyph => not may_part(glyph.face)) else return :by_hand
+  first = if wanted is :an { last } else { last - 1 }
+  if not starts_with_a(glyphs, first) or @is_settled[first] { return :by_hand }
+  if wanted is :a {
+    if glyphs[last].face is not :char('n' | 'N') { return :by_hand }
+    return :by(Edit { span: glyphs[last].span, text: "" })
+  }
+
+  end = glyphs[last].span.end
+  is_upper = glyphs[last].face is :char('A') and wording.is_in_capitals
+  :by(Edit { span: Span { start: end, end }, text: if is_upper { "N" } else { "n" } })
+}
+
+// The edit puts an n after an a, or takes one away from there.
+pub spec fn adds_or_drops_n(glyphs: [Glyph], change: Edit) -> Bool {
+  any at, glyph in glyphs {
+    adds = change.span.start == glyph.span.end == change.span.end and change.text is "n" | "N"
+    drops = glyphs.get(at + 1) is some(next)
+      and next.face is :char('n' | 'N')
+      and change.span == next.span
+      and change.text == ""
+    glyph.face is :char('a' | 'A') and (adds or drops)
+  }
+}
+
+fn places_after(
+  article: Article,
+  letter: Letter,
+  glyphs: [Glyph],
+  term_ends: Map<Int, Article>,
+) -> List<Bool> {
+  neighbors.may_precede(glyphs, (face, at) => match face {
+    _ if not term_ends.is_empty() and term_ends.get(at) == article => true
+    :char('a' | 'A') => article is :a and starts_with_a(glyphs, at)
+    // As in a{% if vowel %}n{% endif %}.
+    :char('n' | 'N') =>
+      article is :an and (starts_with_a(glyphs, at - 1) or face_at(glyphs, at - 1) is :logic(_))
+    :law(_) => ends_with(letter.text_of(glyphs[at].span), article)
+    :value => {
+      text = letter.text_of(glyphs[at].span)
+      (text.starts_with("`") or text.starts_with("<code")) and ends_with(text, article) == true
+    }
+    else => if may_part(face) { none } else { false }
+  })
+}
+
+// What may stand between an article and its phrase. A closing bracket would make a label of "(a)".
+fn may_part(face: Face) -> Bool {
+  :char(c) = face else return false
+  c is ' ' | ']' | '’' | '”' | '»' or spelling.is_opener(c)
+}
+
+// Says whether a word starts at this index, with an a. That of "n/a" starts none.
+fn starts_with_a(glyphs: [Glyph], at: Int) -> Bool {
+  is_linked = face_at(glyphs, at - 1) is :char(c) and is_link(c)
+  face_at(glyphs, at) is :char('a' | 'A')
+    and not face_at(glyphs, if is_linked { at - 2 } else { at - 1 }).is_wordlike()
+}
+
+fn is_link(c: Char) -> Bool { spelling.straighten(c) is '-' | '/' | '&' | '\'' }
+
+// Takes a term, or the source of law or code. Returns none if it has only tags and marks.
+fn ends_with(text: Str, article: Article) -> Bool? {
+  var rest = text
+  loop {
+    var before = rest
+    last = try before.next_back()
+    if last == '>' and rest.find_last('<') is some(tag) {
+      rest = rest[..tag]
+    } else if last.is_space() or last is '*' | '_' | '~' | '`' or may_part(:char(last)) {
+      rest = before
+    } else {
+      break
+    }
+  }
+
+  // The branches of law aren't read.
+  if rest.ends_with("}") and rest.find_last('{') is some(tag) {
+    return braces.is_logic(rest[tag..])
+  }
+
+  if not rest.last_bytes(article.name.size).equals_no_case_ascii(article.name) { return false }
+  var stem = rest[..rest.size - article.name.size]
+  previous = stem.next_back() else ' '
+  not spelling.is_word_char(if is_link(previous) { stem.next_back() else ' ' } else { previous })
+}
