@@ -19,6 +19,7 @@ pub data Wording {
   replacement: Text?,
   article: Article?,  // that the term takes, if that's known
   is_in_capitals: Bool,
+  is_removal: Bool,
   is_safe: Bool,
 }
 
@@ -78,7 +79,11 @@ fn of_match(
 
   // A rule that's only about capitals or typography also matches what's already right.
   if replacement is some(term) and spelling.is_same_wording(term, written) { return none }
-  advice = if replacement is some(term) { "use \"{term}\" instead of" } else { "avoid" }
+  advice = match replacement {
+    some(term) => "use \"{term}\" instead of"
+    none => if rule.is_removal { "remove" } else { "avoid" }
+  }
+
   message = with_note("{advice} \"{written}\"", rule.note)
   breach = Breach { rule: rule.name, span: prose.source_span(run), message }
   Wording {
@@ -87,6 +92,7 @@ fn of_match(
     replacement,
     article: rule.article(),
     is_in_capitals: capitals is :upper,
+    is_removal: rule.is_removal,
     is_safe: rule.is_safe,
   }
 }
@@ -98,10 +104,11 @@ spec fn Wording.is_from(self, found: phrases.Match, rules: [WordingRule], glyphs
     and @spans_its(glyphs)
 }
 
-// It has the rule's name and its preferred term, and is safe just if the rule is.
+// It has the rule's name and its preferred term, and is safe or a removal just if the rule is.
 pub spec fn Wording.follows(self, rule: WordingRule) -> Bool {
   @breach.rule == rule.name
     and @is_safe == rule.is_safe
+    and @is_removal == rule.is_removal
     and if @replacement is some(text) { is_term_of(rule, text) } else { rule.preferred is none }
 }
 

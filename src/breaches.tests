@@ -17,6 +17,11 @@ test "a discouraged phrase is reported with the rule's note" {
     == [`3: avoid "hereby" (leave it out)`]
 }
 
+test "padding is reported as a phrase to remove" {
+  expect messages("avoid: hereby\nremove: yes\nnote: it adds nothing", "Hereby")
+    == [`0: remove "Hereby" (it adds nothing)`]
+}
+
 test "the replacement follows the writer's capitals" {
   (written, wanted) = each(("prior to", "before"), ("Prior To", "Before"), ("PRIOR TO", "BEFORE"))
   expect messages("avoid: prior to\nprefer: before", written)

@@ -8,12 +8,13 @@ pub type Article = a | an
 
 pub data Style { wordings: List<WordingRule> = [], limits: List<LimitRule> = [] }
 
-// Discourages some phrases, and may name the term to use in their place.
+// Discourages some phrases, and may name the term to use in their place, or have them removed.
 pub data WordingRule {
   name: Text,
   avoided: List<Phrase>,
   preferred: Phrase? = none,
   stated_article: Article? = none,
+  is_removal: Bool = false,
   is_safe: Bool = false,
   note: Text? = none,
 }
@@ -51,6 +52,10 @@ pub fn parse(text: Str) -> Style {
       fail invalid(section.line, "\"article\" needs \"prefer\"")
     }
 
+    if section.is_removal == true and (section.preferred is not none or section.limit is not none) {
+      fail invalid(section.line, "\"remove: yes\" can't go with \"prefer\" or a limit")
+    }
+
     if section.avoided.is_empty() {
       style.limits.push(section.limit_rule())
     } else {
@@ -68,6 +73,7 @@ type Section {
   avoided: List<Phrase> = [],
   preferred: Phrase? = none,
   article: Article? = none,
+  is_removal: Bool? = none,
   is_safe: Bool? = none,
   limit: (Measure, Limit)? = none,
   note: Text? = none,
@@ -120,6 +126,7 @@ fn Section.set(edit self, setting: Setting) {
     "avoid" => @avoided.push(setting.phrase())
     "prefer" => setting.fill(edit @preferred, setting.phrase())
     "article" => setting.fill(edit @article, setting.article())
+    "remove" => setting.fill(edit @is_removal, setting.yes_or_no())
     "safe" => setting.fill(edit @is_safe, setting.yes_or_no())
     "max words" => setting.fill(edit @limit, (Measure.words_in_sentence, setting.limit()))
     "max sentences" => setting.fill(edit @limit, (Measure.sentences_in_paragraph, setting.limit()))
@@ -173,12 +180,17 @@ fn Section.wording_rule(self) -> WordingRule {
     fail invalid(@line, "a rule can't have both phrases and a limit")
   }
 
-  if is_safe and @preferred is none { fail invalid(@line, "a safe rule needs \"prefer\"") }
+  is_removal = @is_removal == true
+  if is_safe and @preferred is none and not is_removal {
+    fail invalid(@line, "a safe rule needs \"prefer\"")
+  }
+
   WordingRule {
     name: @name,
     avoided: @avoided,
     preferred: @preferred,
     stated_article: @article,
+    is_removal,
     is_safe,
     note: @note,
   }

@@ -91,3 +91,17 @@ test "an article is a or an, and needs a term" {
   expect refusal("[a]\narticle: a\n" + each("avoid: x", "max words: 9"))
     == `1: "article" needs "prefer"`
 }
+
+test "a rule may have its phrases removed, in place of a term" {
+  expect parse("[a]\navoid: x\nremove: yes\nsafe: yes").wordings
+    == [WordingRule { name: "a", avoided: ["x"], is_removal: true, is_safe: true }]
+  for rest in ["avoid: x\nprefer: y", "max words: 9"] {
+    expect refusal("#\n[a]\nremove: yes\n{rest}")
+      == `2: "remove: yes" can't go with "prefer" or a limit`
+    expect parse("[a]\nremove: no\n{rest}") == parse("[a]\n{rest}")
+  }
+
+  expect refusal("[a]\navoid: x\nremove: maybe") == `3: "remove" must be yes or no`
+  expect refusal("[a]\navoid: x\nremove: no\nsafe: yes") == `1: a safe rule needs "prefer"`
+  expect refusal("[a]\navoid: x\nremove: yes\narticle: a") == `1: "article" needs "prefer"`
+}
