@@ -1,5 +1,5 @@
-// Says, for claims, what it means for an edit to put a term in a phrase's place. It shares no code
-// with rewrite.stet, which makes such edits.
+// Says, for claims, what it means for an edit to put a term in a phrase's place, or to cut one out.
+// It shares no code with rewrite.stet, which makes such edits.
 import ./edits { Edit }
 import ./markup/markup { Letter }
 import ./markup/pieces { Emphasis, Piece }
@@ -20,6 +20,43 @@ pub spec data Parts {
 pub spec fn rewords(letter: Letter, phrase: Span, term: Str, change: Edit) -> Bool {
   opaque
   any parts: Parts { is_made_of(letter, phrase, term, change, parts) }
+}
+
+// The edit covers what's unwanted, any gap that's kept before it, and emphasis marks around those.
+// All that it puts back is that gap, and marks of its own that leave emphasis as deeply open.
+pub spec fn cuts(letter: Letter, unwanted: Span, kept: Span?, change: Edit) -> Bool {
+  opaque
+  any marks: Marks { is_cut_with(letter, unwanted, kept, change, marks) }
+}
+
+pub spec data Marks { closers: List<Piece>, openers: List<Piece> }
+
+pub spec fn is_cut_with(
+  letter: Letter,
+  unwanted: Span,
+  kept: Span?,
+  change: Edit,
+  marks: Marks,
+) -> Bool {
+  (start, end) = (change.span.start, change.span.end)
+  first = kept?.start else unwanted.start
+  start <= first
+    and unwanted.end <= end
+    and has_only_openers(letter, start, first)
+    and has_only_closers(letter, unwanted.end, end)
+    and are_marks_of(letter, start, end, marks.closers)
+    and are_marks_of(letter, start, end, marks.openers)
+    and balances(letter, start, end, marks.openers, marks.closers)
+    and change.text.bytes
+      == typed(letter, marks.closers)
+        + bytes_at(letter, kept else Span { start: 0, end: 0 })
+        + typed(letter, marks.openers)
+}
+
+pub spec fn has_only_openers(letter: Letter, start: Int, end: Int) -> Bool {
+  every piece in letter.pieces.items {
+    if max(piece.span.start, start) < min(piece.span.end, end) { piece.kind is :opens(_) }
+  }
 }
 
 // The edit covers nothing but words, line breaks and paired emphasis marks.

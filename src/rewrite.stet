@@ -1,8 +1,8 @@
-// Works out the edit that replaces one phrase, given the markup that interrupts it.
+// Works out the edit that replaces or removes one phrase, given the markup that interrupts it.
 import ./edits { Edit }
 import ./markup/lines
 import ./markup/markup { Letter }
-import ./markup/pieces { Emphasis, Piece }
+import ./markup/pieces { Emphasis, Kind, Piece }
 import ./rewording { Parts, are_marks_of, balances, depth, rewords }
 import ./span { Span }
 
@@ -46,7 +46,7 @@ fn draft(letter: Letter, phrase: Span, term: Str) -> Edit? {
   claim if result is some(change) { rewords(letter, phrase, term, change) }
 
   inside = letter.pieces.overlapping(phrase)
-  marks = try loose_marks(letter, phrase)
+  marks = try loose_marks(letter, phrase, is_cut: false)
   closers = typed(letter, marks.closers)
   openers = typed(letter, marks.openers)
   breaks = inside.filter(piece => piece.kind is :soft_break | :hard_break)
@@ -105,13 +105,77 @@ fn gap_at(letter: Letter, at: Size) -> Span? {
 }
 
 // What follows the new break mustn't look like the start of a list, a table's row or another block.
-// A comment or a tag can start a block of HTML, and logic can leave its line blank.
 fn can_break_at(letter: Letter, gap: Span) -> Bool {
-  next = letter.pieces.overlapping(Span { start: gap.end, end: gap.end + 1 })
   letter.text_of(gap) == " "
     and letter.source.get(gap.end) != '|'
     and lines.line_at(letter.source, gap.end).continues_paragraph()
-    and not next.any(piece => piece.kind is :directive | :comment | :boundary | :code)
+    and may_start_line(letter, gap.end)
+}
+
+// A comment or a tag can start a block of HTML, and logic can leave its line blank.
+fn may_start_line(letter: Letter, at: Size) -> Bool {
+  kind_at(letter, at) is not some(:directive | :comment | :boundary | :code)
+}
+
+fn kind_at(letter: Letter, at: Int) -> Kind? {
+  if at < 0 { return none }
+  letter.pieces.overlapping(Span { start: at, end: at + 1 }).first()?.kind
+}
+
+// Takes out a phrase and its gap, with any emphasis that's around no more than those. Emphasis
+// that ends there is closed ahead of `gap_before`, which stays. Returns none if that would disturb
+// other markup.
+pub fn cut(letter: Letter, unwanted: Span, gap_before: Span?) -> Edit? {
+  claim if result is some(change) {
+    spares_protected(letter, change) and rewording.stays_in_prose(letter, change)
+  }
+
+  claim if result is some(change) {
+    rewording.cuts(letter, unwanted, none, change)
+      or (gap_before is some(gap) and rewording.cuts(letter, unwanted, gap, change))
+  }
+
+  var (change, has_closers) = try draft_cut(letter, unwanted, none)
+  if has_closers and gap_before is not none {
+    change = (try draft_cut(letter, unwanted, gap_before)).0
+  }
+
+  is_sound = may_make(letter, change) and not empties_link(letter, change)
+  if is_sound and not may_part_paragraph(letter, change) { change } else { none }
+}
+
+// Also says whether the edit keeps a mark that closes earlier words' emphasis.
+fn draft_cut(letter: Letter, unwanted: Span, kept: Span?) -> (Edit, Bool)? {
+  claim if result is some((change, _)) { rewording.cuts(letter, unwanted, kept, change) }
+
+  var start = kept?.start else unwanted.start
+  for piece in reverse letter.pieces.overlapping(Span { start: 0, end: start }) {
+    if piece.kind is not :opens(_) or piece.span.end != start { break }
+    start = piece.span.start
+  }
+
+  marks = try loose_marks(letter, Span { start, end: unwanted.end }, is_cut: true)
+  spacing = if kept is some(gap) { letter.text_of(gap) } else { "" }
+  text = typed(letter, marks.closers) + spacing + typed(letter, marks.openers)
+  (Edit { span: Span { start, end: marks.end }, text }, not marks.closers.is_empty())
+}
+
+fn empties_link(letter: Letter, change: Edit) -> Bool {
+  after = kind_at(letter, change.span.end)
+  is_end_tag = after is some(:wrapper) and letter.source[change.span.end..].starts_with("</")
+  kind_at(letter, change.span.start - 1) is some(:wrapper)
+    and (after is some(:link_target) or is_end_tag)
+}
+
+fn may_part_paragraph(letter: Letter, change: Edit) -> Bool {
+  starts_line = if change.text.is_empty() {
+    kind_at(letter, change.span.start - 1) is some(:soft_break | :hard_break)
+  } else {
+    change.text.find_in(lines.newlines) is not none
+  }
+
+  started_line = kind_at(letter, change.span.end - 1) is some(:soft_break)
+  starts_line and not started_line and not may_start_line(letter, change.span.end)
 }
 
 // The emphasis marks in a phrase whose partners are outside it, read as far as `end`.
@@ -141,7 +205,7 @@ fn LooseMarks.add(edit self, piece: Piece) -> Bool {
   true
 }
 
-fn loose_marks(letter: Letter, phrase: Span) -> LooseMarks? {
+fn loose_marks(letter: Letter, phrase: Span, is_cut: Bool) -> LooseMarks? {
   claim if result is some(marks) {
     phrase.end <= marks.end
       and rewording.has_only_closers(letter, phrase.end, marks.end)
@@ -166,15 +230,15 @@ fn loose_marks(letter: Letter, phrase: Span) -> LooseMarks? {
   }
 
   // In "*prior* **to**", the second emphasis holds nothing but the phrase, so it goes with it.
+  // So does any that holds nothing but what's cut.
   for piece in letter.pieces.overlapping(Span { start: phrase.end, end: letter.source.size }) {
     invariant phrase.end <= marks.end
 
     // Each closer that's taken in is either kept, or dropped along with its opener.
     invariant balances(letter, phrase.start, marks.end, marks.openers, marks.closers)
 
-    if not marks.would_cross() or piece.kind is not :closes(_) or piece.span.start != marks.end {
-      break
-    }
+    may_go = if is_cut { not marks.openers.is_empty() } else { marks.would_cross() }
+    if not may_go or piece.kind is not :closes(_) or piece.span.start != marks.end { break }
 
     proof depth_grows(letter, phrase.start, piece)
     if not marks.add(piece) { return none }
