@@ -72,6 +72,11 @@ fn Trial.sift(edit self, proposed: [Fix], edit refused: Set<Span>) {
 }
 
 fn is_sound(letter: Letter, proposed: [Edit]) -> Bool {
+  // Two fixes may want the same gap or comma.
+  for index in 1..proposed.size {
+    if proposed[index].span.start < proposed[index - 1].span.end { return false }
+  }
+
   edited =
     edits.apply(letter.source, proposed).into_text() else panic("edits keep characters whole")
   has_same_markup(letter, proposed, markup.read(edited, letter.is_in_table(0)))

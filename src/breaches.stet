@@ -222,6 +222,13 @@ fn Capitals.suited_to(self, term: Str) -> Capitals {
   :as_listed
 }
 
+// Returns none if the capital would change an address or an entity.
+pub fn with_initial_capital(term: Str) -> Text? {
+  claim if result is some(text) { capitalizes(term, text) }
+
+  if Capitals.initial.suited_to(term) is :initial { capitalize(term) } else { none }
+}
+
 fn verbatim_parts(term: Str) -> List<Text> {
   letter = markup.read(term)
   letter.pieces.items

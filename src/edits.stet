@@ -6,11 +6,20 @@ pub data Edit { span: Span, text: Text }
 pub fn Edit.growth(self) -> Int { @text.size - @span.size() }
 
 // All that's changed for one finding.
-pub data Fix { article: Edit? = none, phrase: Edit }
+pub data Fix {
+  article: Edit? = none,  // before a replaced phrase
+  phrase: Edit,
+  capital: Edit? = none,  // after a removed one
+  is_removal: Bool = false,
+}
 
 // In the order of the source.
 pub fn Fix.changes(self) -> List<Edit> {
-  if @article is some(article) { [article, @phrase] } else { [@phrase] }
+  var changes = List<Edit>()
+  if @article is some(article) { changes.push(article) }
+  changes.push(@phrase)
+  if @capital is some(capital) { changes.push(capital) }
+  changes
 }
 
 pub fn changes_of(fixes: [Fix]) -> List<Edit> { fixes.flat_map(fix => fix.changes()) }

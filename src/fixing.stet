@@ -1,4 +1,4 @@
-// Applies a letter's safe replacements, in one pass.
+// Applies a letter's safe replacements and removals, in one pass.
 import ./balance
 import ./edits { Edit }
 import ./markup/markup { Letter }
@@ -80,7 +80,8 @@ fn as_fixed(findings: [Finding]) -> List<Finding> {
   var fixed = List<Finding>(), growth = 0
   for finding in findings {
     offer = finding.remedy.offer() else continue
-    at = offer.phrase.span.start + growth + (offer.article?.growth() else 0)
+    start = offer.phrase.span.start + growth + (offer.article?.growth() else 0)
+    at = if offer.is_removal { start + offer.phrase.text.size } else { start }
     fixed.push(Finding { ..finding, at, remedy: :fixed })
     growth += offer.changes().sum(change => change.growth())
   }

@@ -11,7 +11,7 @@ import ./style
 // there is, and with 2 if it couldn't do its work.
 data Options {
   style_file: cli.File,  // the house style
-  fix: Bool,             // rewrite the letters with the replacements that are marked as safe
+  fix: Bool,             // rewrite the letters with the fixes that are marked as safe
   letters: List<cli.File>,
 } where letters.size > 0, "name at least one letter"
 

@@ -616,6 +616,23 @@ test "a right name isn't reported for its curly apostrophe" with scenarios {
 }
 
 const plain_style = """
+  [padding]
+  avoid: hereby
+  avoid: herewith
+  avoid: please be advised that
+  avoid: please note that
+  avoid: for your information
+  avoid: furthermore
+  avoid: of course
+  avoid: very
+  remove: yes
+  safe: yes
+
+  [basically]
+  avoid: basically
+  remove: yes
+  note: it adds nothing
+
   [decision]
   avoid: adjudication
   avoid: determination
@@ -757,5 +774,100 @@ test "a scriptlet bounds a block quote, and a capital goes after a bracket" with
     }
 
     expect read_file("a.md") == "{quotation}(First) class is best.\n"
+  })
+}
+
+test "--fix takes padding out, and passes its capital on" with scenarios {
+  letter = """
+    Please be advised that an adjudication was made. We hereby notify you.
+
+    Furthermore, additional rent is due. Send the form herewith.
+
+    If you move, please note that we stop paying. We **hereby** agree.
+
+    For your information: £40 is due. **Please note that we pay** on Monday.
+
+    - please note that we hereby
+      accept
+
+    """
+  with_tool(() => {
+    expect run_plain(letter, " --fix") == CommandResult {
+      stdout: """
+        a.md:1:1: padding: remove "Please be advised that" [fixed]
+        a.md:1:3: {use_decision} [fixed]
+        a.md:1:25: padding: remove "hereby" [fixed]
+        a.md:1:25: {use_tell} [fixed]
+        a.md:3:1: padding: remove "Furthermore" [fixed]
+        a.md:3:1: {use_extra} [fixed]
+        a.md:3:33: padding: remove "herewith" [fixed]
+        a.md:5:14: padding: remove "please note that" [fixed]
+        a.md:5:33: padding: remove "hereby" [fixed]
+        a.md:7:1: padding: remove "For your information" [fixed]
+        a.md:7:15: padding: remove "Please note that" [fixed]
+        a.md:9:3: padding: remove "please note that" [fixed]
+        a.md:9:6: padding: remove "hereby" [fixed]
+
+        """,
+    }
+
+    expect read_file("a.md") == """
+      A decision was made. We tell you.
+
+      Extra rent is due. Send the form.
+
+      If you move, we stop paying. We agree.
+
+      £40 is due. **We pay** on Monday.
+
+      - we accept
+
+      """
+  })
+}
+
+const may_not_read = "[fix by hand: what's left may not read as a sentence]"
+
+test "padding is left where the rest might not read as a sentence" with scenarios {
+  letter = """
+    We will, of course, pay. Please note that \{\{ name }} will call.
+
+    Furthermore, please note that we pay. It is a very old claim.
+
+    He said "we hereby agree". <!-- style-off padding -->We hereby agree.<!-- style-on padding -->
+
+    Please note that \{% if a %}you\{% else %}they\{% endif %} pay. We basically agree.
+
+    Please note that:
+
+    """
+  with_tool(() => {
+    expect run_plain(letter, "") == CommandResult {
+      exit_code: 1,
+      stdout: """
+        a.md:1:10: padding: remove "of course" {may_not_read}
+        a.md:1:26: padding: remove "Please note that" {may_not_read}
+        a.md:3:1: padding: remove "Furthermore" [safe to fix]
+        a.md:3:14: padding: remove "please note that" {may_not_read}
+        a.md:3:47: padding: remove "very" {check_article}
+        a.md:5:13: padding: remove "hereby" [fix by hand: it's in quotation marks or brackets]
+        a.md:7:1: padding: remove "Please note that" {may_not_read}
+        a.md:7:65: basically: remove "basically" (it adds nothing)
+        a.md:9:1: padding: remove "Please note that" {may_not_read}
+
+        """,
+    }
+  })
+}
+
+test "a rule can't both remove and replace its phrase" with scenarios {
+  with_tool(() => {
+    write_file("style", "[padding]\navoid: hereby\nprefer: now\nremove: yes\nsafe: yes\n")
+    expect run_command("--style style --fix wordy.md") == CommandResult {
+      exit_code: 2,
+      stderr: "plainletter: style:1: \"remove: yes\" can't go with \"prefer\" or a limit\n",
+    }
+
+    expect read_file("wordy.md") == wordy
   })
 }

@@ -7,13 +7,15 @@ import ./edits { Edit, Fix }
 import ./exceptions { Exceptions }
 import ./markup/markup { Letter }
 import ./overlaps
+import ./padding { Padding }
 import ./prose { Glyph }
 import ./rewording
 import ./rewrite
 import ./sentences
+import ./span { Span }
 
 pub type Remedy =
-  | advice  // the style has no safe replacement
+  | advice  // the style has no safe fix
   | fix(Fix)
   | blocked(Obstacle)
   | fixed
@@ -27,6 +29,7 @@ pub table Obstacle | reason: Str {
   joined           | "it's joined to something else"
   sentence_end     | "its punctuation may end the sentence"
   article          | `check the "a" or "an" before it`
+  fragment         | "what's left may not read as a sentence"
   markup           | "replacing it would disturb the markup"
 }
 
@@ -69,17 +72,82 @@ pub fn plan(
 
   is_open = verdicts.map(verdict => verdict is none)
   nearby = Articles(letter, glyphs, is_start, is_enclosed, joins, wordings, is_open)
-  drafts = List.filled_by(wordings.size, index => {
-    verdicts[index] else draft(letter, glyphs, wordings[index], nearby)
+  padded: Padding? = if wordings.any(wording => wording.is_removal) {
+    Padding(glyphs, is_start, is_enclosed, joins)
+  } else {
+    none
+  }
+
+  var drafts = List.filled_by(wordings.size, index => {
+    verdicts[index] else draft(letter, glyphs, wordings[index], nearby, padded)
   })
 
-  unsound = balance.unsound(letter, drafts.filter_map(remedy => remedy.offer()))
-  drafts.map(remedy => {
-    if remedy is :fix(fix) and unsound.has(fix.phrase.span) { :blocked(:markup) } else { remedy }
-  })
+  // A removal depends on which fixes are made beside it, so each refusal calls for another look.
+  loop {
+    remedies = reconcile(letter, glyphs, wordings, drafts)
+    unsound = balance.unsound(letter, remedies.filter_map(remedy => remedy.offer()))
+    if unsound.is_empty() { return remedies }
+    for index, remedy in remedies {
+      if remedy is :fix(fix) and unsound.has(fix.phrase.span) { drafts[index] = :blocked(:markup) }
+    }
+
+    if padded is none { return drafts }
+  }
 }
 
-// The fix puts this wording's term in its phrase's place, and no rule forbids that.
+// Leaves a removal that directly follows another, and passes capitals on to replacements.
+fn reconcile(
+  letter: Letter,
+  glyphs: [Glyph],
+  wordings: [Wording],
+  drafts: [Remedy],
+) -> List<Remedy> {
+  var remedies = copy drafts, last_cut: Span? = none
+  for index, wording in wordings {
+    if not wording.is_removal or remedies[index] is not :fix(_) | :blocked(:markup) { continue }
+    if last_cut is some(cut) and padding.directly_follows(glyphs, wording.glyphs.start, cut) {
+      remedies[index] = :blocked(:fragment)
+    }
+
+    removal = remedies[index].offer() else continue
+    if removal.capital is some(capital)
+        and find_heir(wordings, drafts, index, capital.span) is some(heir) {
+      replacement = with_capital(letter, wordings[heir], remedies[heir]) else {
+        remedies[index] = :blocked(:fragment)
+        continue
+      }
+
+      remedies[heir] = :fix(replacement)
+      remedies[index] = :fix(Fix { ..removal, capital: none })
+    }
+
+    last_cut = removal.phrase.span
+  }
+
+  remedies
+}
+
+// Returns the index of the replacement, after a removal, that takes away the letter at `initial`.
+fn find_heir(wordings: [Wording], drafts: [Remedy], removal: Size, initial: Span) -> Size? {
+  for index in removal + 1..wordings.size {
+    wording = wordings[index]
+    if wording.breach.span.start > initial.start { break }
+    is_replaced = drafts[index] is :fix(_) and not wording.is_removal
+    if is_replaced and wording.breach.span.contains(initial) { return index }
+  }
+
+  none
+}
+
+fn with_capital(letter: Letter, wording: Wording, remedy: Remedy) -> Fix? {
+  term = try breaches.with_initial_capital(try wording.replacement)
+  Fix {
+    ..try remedy.offer(),
+    phrase: try rewrite.replace_phrase(letter, wording.breach.span, term),
+  }
+}
+
+// The fix replaces or removes this wording's phrase as its rule says, and no rule forbids that.
 pub spec fn is_permitted(
   letter: Letter,
   glyphs: [Glyph],
@@ -89,26 +157,36 @@ pub spec fn is_permitted(
   fix: Fix,
 ) -> Bool {
   wording = wordings.get(index) else return false
-  term = wording.replacement else return false
   spans = wordings.map(each => each.glyphs)
   wording.is_safe
-    and rewording.rewords(letter, wording.breach.span, term, fix.phrase)
-    and (if fix.article is some(change) { articles.adds_or_drops_n(glyphs, change) })
-    and (every change in fix.changes() {
-      rewording.stays_in_prose(letter, change) and rewrite.spares_protected(letter, change)
-    })
+    and (replaces(letter, glyphs, wording, fix)
+      or (wording.is_removal and padding.removes(letter, glyphs, wording, fix)))
+    and rewrite.stays_in_own_words(letter, fix)
     and letter.mistakes.is_empty()
     and allowed.mistakes.is_empty()
     and every exception in allowed.items { not exceptions.applies(exception, wording.breach) }
     and every rival in 0..wordings.size { not overlaps.beats(spans, rival, index) }
 }
 
-// If a mark in the phrase ends a sentence, both the phrase and its replacement end with that mark.
-pub spec fn keeps_end_marks(wording: Wording, glyphs: [Glyph], end_marks: Set<Size>) -> Bool {
+// It puts the term in the phrase's place, perhaps with a removed phrase's capital. All else that it
+// may do is turn "a" into "an", or "an" into "a".
+spec fn replaces(letter: Letter, glyphs: [Glyph], wording: Wording, fix: Fix) -> Bool {
   term = wording.replacement else return false
+  phrase = wording.breach.span
+  (rewording.rewords(letter, phrase, term, fix.phrase) or any text: Text {
+    breaches.capitalizes(term, text) and rewording.rewords(letter, phrase, text, fix.phrase)
+  })
+    and fix.capital is none
+    and if fix.article is some(change) { articles.adds_or_drops_n(glyphs, change) }
+}
+
+// If a mark in the phrase ends a sentence, both the phrase and its replacement end with that mark.
+// So no such mark is in a phrase that's removed.
+pub spec fn keeps_end_marks(wording: Wording, glyphs: [Glyph], end_marks: Set<Size>) -> Bool {
   every at in wording.glyphs.start..wording.glyphs.end {
     if end_marks.has(at) {
       glyphs.get(at)?.face is some(:char(mark))
+        and wording.replacement is some(term)
         and ends_with(term.char_list(), mark)
         and every later in at + 1..wording.glyphs.end { is_trailing(glyphs.get(later)?.face) }
     }
@@ -161,14 +239,28 @@ fn rule_out(letter: Letter, wording: Wording, allowed: Exceptions, obstacle: Obs
   :blocked(try obstacle)
 }
 
-fn draft(letter: Letter, glyphs: [Glyph], wording: Wording, nearby: Articles) -> Remedy {
-  term = wording.replacement else return :advice
+fn draft(
+  letter: Letter,
+  glyphs: [Glyph],
+  wording: Wording,
+  nearby: Articles,
+  padded: Padding?,
+) -> Remedy {
   article: Edit? = match nearby.mend(glyphs, wording) {
     :needless => none
     :by(change) if rewrite.may_make(letter, change) => change
     else => return :blocked(:article)
   }
 
+  if wording.is_removal and padded is some(context) {
+    return match context.remove(letter, glyphs, wording) {
+      :by(fix) => :fix(fix)
+      :leaves_fragment => :blocked(:fragment)
+      :disturbs_markup => :blocked(:markup)
+    }
+  }
+
+  term = wording.replacement else return :advice
   phrase = rewrite.replace_phrase(letter, wording.breach.span, term) else return :blocked(:markup)
   :fix(Fix { article, phrase })
 }

@@ -164,7 +164,8 @@ spec fn spares_protected(letter: Letter, fix: Fix) -> Bool {
   every change in fix.changes() { rewrite.spares_protected(letter, change) }
 }
 
-// The fix replaces the phrase that this finding is about, and keeps every rule for a fix.
+// The fix replaces or removes the phrase that this finding is about, and keeps every rule for a
+// fix.
 pub spec fn Survey.permits(self, letter: Letter, finding: Finding, fix: Fix) -> Bool {
   any index, wording in @wordings {
     finding.tells_of(wording.breach)

@@ -1,5 +1,5 @@
 // Works out the edit that replaces or removes one phrase, given the markup that interrupts it.
-import ./edits { Edit }
+import ./edits { Edit, Fix }
 import ./markup/lines
 import ./markup/markup { Letter }
 import ./markup/pieces { Emphasis, Kind, Piece }
@@ -16,6 +16,12 @@ pub spec fn is_protected(piece: Piece) -> Bool {
 pub spec fn spares_protected(letter: Letter, change: Edit) -> Bool {
   every piece in letter.pieces.items {
     if is_protected(piece) { not piece.span.overlaps(change.span) }
+  }
+}
+
+pub spec fn stays_in_own_words(letter: Letter, fix: Fix) -> Bool {
+  every change in fix.changes() {
+    spares_protected(letter, change) and rewording.stays_in_prose(letter, change)
   }
 }
 

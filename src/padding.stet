@@ -1,0 +1,208 @@
+// Decides what goes with a phrase that's removed, and which word gets its capital.
+import unicode
+import ./breaches { Wording }
+import ./caution { Joins }
+import ./edits { Edit, Fix }
+import ./markup/markup { Letter }
+import ./neighbors
+import ./prose { Face, Glyph, face_at }
+import ./rewording
+import ./rewrite
+import ./span { Span }
+import ./spelling
+
+pub type Removal = by(Fix) | leaves_fragment | disturbs_markup
+
+// Each list has an answer for each place between glyphs, about any branch of the template.
+pub type Padding {
+  lacks_word_before: List<Bool>,
+  lacks_word_after: List<Bool>,
+  starts_sentence: List<Bool>,
+  // A word here may be quoted, or be part of a field or an address.
+  is_never_rewritten: List<Bool>,
+}
+
+pub fn Padding.new(
+  glyphs: [Glyph],
+  is_start: [Bool],
+  is_enclosed: [Bool],
+  joins: Joins,
+) -> Padding {
+  starts_block = neighbors.may_precede(glyphs, (face, _) => {
+    if face is :boundary { true } else if is_word(face) { false } else { none }
+  })
+
+  runs_into_value = neighbors.may_follow(glyphs, face => {
+    if face is :value {
+      true
+    } else if face.is_spacelike() or face is :char('—') {
+      false
+    } else {
+      none
+    }
+  })
+
+  Padding {
+    lacks_word_before: neighbors.may_precede(glyphs, (face, _) => match face {
+      :char(' ') => none
+      :law(law) if law.ends_sentence => true
+      else => not is_word(face)
+    }),
+    lacks_word_after: neighbors.may_follow(glyphs, face => {
+      if may_lead_word(face) { none } else { not is_word(face) }
+    }),
+    // A full stop doesn't end a sentence before a small letter.
+    starts_sentence: List.filled_by(glyphs.size, at => {
+      starts_block[at]
+        or (is_start[at] and not (glyphs[at].face is :char(c) and unicode.is_lower(c)))
+    }),
+    is_never_rewritten: List.filled_by(glyphs.size, at => {
+      is_enclosed[at] or joins.is_joined_before(at) or runs_into_value[at]
+    }),
+  }
+}
+
+pub fn Padding.remove(self, letter: Letter, glyphs: [Glyph], wording: Wording) -> Removal {
+  claim if result is :by(fix) { removes(letter, glyphs, wording, fix) }
+
+  (phrase, source) = (wording.glyphs, wording.breach.span)
+  initial = glyphs[phrase.start..phrase.end].find_where(glyph => glyph.face.is_word_char())
+  opening = if initial is some(offset) and @starts_sentence[phrase.start + offset] {
+    glyphs[phrase.start + offset].face
+  } else {
+    none
+  }
+
+  has_pause = opening is not none and face_at(glyphs, phrase.end) is :char(',' | ':')
+  after = if has_pause { phrase.end + 1 } else { phrase.end }
+  gap_before = gap_at(letter, glyphs, phrase.start - 1)
+  var failure = Removal.leaves_fragment
+  if gap_at(letter, glyphs, after) is some(gap) and not @lacks_word_after[after] {
+    var capital: Edit? = none
+    if opening is some(:char(c)) and (unicode.is_upper(c) or unicode.is_digit(c)) {
+      capital = @capital_for(letter, glyphs, after) else return :leaves_fragment
+    }
+
+    if rewrite.cut(letter, Span { start: source.start, end: gap.end }, gap_before) is some(cut) {
+      return :by(Fix { phrase: cut, capital, is_removal: true })
+    }
+
+    // The gap before may still do, as where the phrase ends a link's text.
+    failure = :disturbs_markup
+  }
+
+  gap = gap_before else return failure
+  if opening is not none or @lacks_word_before[phrase.start] { return failure }
+  unwanted = Span { start: gap.start, end: source.end }
+  cut = rewrite.cut(letter, unwanted, none) else return :disturbs_markup
+  :by(Fix { phrase: cut, is_removal: true })
+}
+
+// Gives the first word from this index a capital. The edit is made even if it changes nothing, as
+// it also tells which replacement would need one.
+fn Padding.capital_for(self, letter: Letter, glyphs: [Glyph], from: Size) -> Edit? {
+  claim if result is some(change) {
+    gives_capital(letter, glyphs, change) and rewrite.may_make(letter, change)
+  }
+
+  at = from + try glyphs[from..].find_where(glyph => not may_lead_word(glyph.face))
+  :char(c) = glyphs[at].face else return none
+  if @is_never_rewritten[at] { return none }
+  span = glyphs[at].span
+  text = if unicode.is_lower(c) { breaches.capital_of(c) } else { "{letter.text_of(span)}" }
+  change = Edit { span, text }
+  if rewrite.may_make(letter, change) { change } else { none }
+}
+
+// Says whether the phrase at this index holds the word that would come next after an earlier cut.
+pub fn directly_follows(glyphs: [Glyph], start: Size, cut: Span) -> Bool {
+  previous = glyphs[..start].last_where(glyph => {
+    is_between = may_lead_word(glyph.face) or glyph.face is :logic(:opens | :closes | :plain)
+    glyph.span.start < cut.end or not is_between
+  })
+
+  previous is some(glyph) and glyph.span.start < cut.end
+}
+
+// Returns the spaces or the plain line break that the glyph at this index stands for.
+fn gap_at(letter: Letter, glyphs: [Glyph], index: Int) -> Span? {
+  claim if result is some(gap) { is_gap(glyphs, index, gap) }
+
+  space = try glyphs.get(index)
+  next = try glyphs.get(index + 1)
+  if space.face is not :char(' ') or next.span.start < space.span.start { return none }
+  unseen = letter.pieces.overlapping(Span { start: space.span.start, end: next.span.start })
+  if unseen.any(piece => piece.kind is :hard_break) { return none }
+  markup = unseen.first_where(piece => piece.kind is not :text | :escape | :soft_break)
+  Span {
+    start: space.span.start,
+    end: min(markup?.span.start else next.span.start, next.span.start),
+  }
+}
+
+fn is_word(face: Face) -> Bool {
+  face.is_wordlike() or (face is :law(law) and law.initial is not none)
+}
+
+// A space, or a sign, a bracket or a quotation mark that a word may start with.
+fn may_lead_word(face: Face) -> Bool {
+  :char(c) = face else return false
+  c is ' ' | '#' | '%' | '+' | '@' | '§'
+    or spelling.is_opener(c)
+    or unicode.category(c) is :currency_symbol
+}
+
+// The fix cuts the phrase with the gap after it and any comma or colon before that gap, or else
+// with the gap before it. All else that it may do is give one character a capital.
+pub spec fn removes(letter: Letter, glyphs: [Glyph], wording: Wording, fix: Fix) -> Bool {
+  (cuts_onward(letter, glyphs, wording, fix.phrase)
+      or cuts_back(letter, glyphs, wording, fix.phrase))
+    and fix.article is none
+    and (if fix.capital is some(change) { gives_capital(letter, glyphs, change) })
+    and rewrite.stays_in_own_words(letter, fix)
+}
+
+spec fn cuts_onward(letter: Letter, glyphs: [Glyph], wording: Wording, change: Edit) -> Bool {
+  end = wording.glyphs.end
+  any unwanted: Span {
+    reaches_gap = ends_in_gap(glyphs, end, unwanted.end)
+      or (glyphs.get(end)?.face is some(:char(',' | ':'))
+        and ends_in_gap(glyphs, end + 1, unwanted.end))
+    unwanted.start == wording.breach.span.start
+      and reaches_gap
+      and (rewording.cuts(letter, unwanted, none, change) or any kept: Span {
+        is_gap(glyphs, wording.glyphs.start - 1, kept)
+          and rewording.cuts(letter, unwanted, kept, change)
+      })
+  }
+}
+
+spec fn cuts_back(letter: Letter, glyphs: [Glyph], wording: Wording, change: Edit) -> Bool {
+  space = glyphs.get(wording.glyphs.start - 1) else return false
+  space.face is :char(' ') and any unwanted: Span {
+    unwanted.start == space.span.start
+      and unwanted.end == wording.breach.span.end
+      and rewording.cuts(letter, unwanted, none, change)
+  }
+}
+
+// It starts with a space that a reader sees at this index, and ends before what they see next.
+spec fn is_gap(glyphs: [Glyph], index: Int, gap: Span) -> Bool {
+  glyphs.get(index)?.span.start == gap.start and ends_in_gap(glyphs, index, gap.end)
+}
+
+spec fn ends_in_gap(glyphs: [Glyph], index: Int, end: Int) -> Bool {
+  glyphs.get(index)?.face is some(:char(' '))
+    and glyphs.get(index + 1) is some(next)
+    and end <= next.span.start
+}
+
+// The edit covers one character, and puts its capital there or leaves it as it was.
+spec fn gives_capital(letter: Letter, glyphs: [Glyph], change: Edit) -> Bool {
+  any glyph in glyphs {
+    glyph.span == change.span
+      and glyph.face is :char(c)
+      and (change.text == breaches.capital_of(c)
+        or change.text.bytes == rewording.bytes_at(letter, change.span))
+  }
+}
