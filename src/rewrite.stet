@@ -137,6 +137,12 @@ pub fn cut(letter: Letter, unwanted: Span, gap_before: Span?) -> Edit? {
   }
 
   claim if result is some(change) {
+    every piece in letter.pieces.items {
+      if piece.kind is :hard_break { not piece.span.overlaps(change.span) }
+    }
+  }
+
+  claim if result is some(change) {
     rewording.cuts(letter, unwanted, none, change)
       or (gap_before is some(gap) and rewording.cuts(letter, unwanted, gap, change))
   }
@@ -146,8 +152,9 @@ pub fn cut(letter: Letter, unwanted: Span, gap_before: Span?) -> Edit? {
     change = (try draft_cut(letter, unwanted, gap_before)).0
   }
 
-  is_sound = may_make(letter, change) and not empties_link(letter, change)
-  if is_sound and not may_part_paragraph(letter, change) { change } else { none }
+  if letter.pieces.overlapping(change.span).any(piece => piece.kind is :hard_break) { return none }
+  if empties_link(letter, change) or may_part_paragraph(letter, change) { return none }
+  if may_make(letter, change) { change } else { none }
 }
 
 // Also says whether the edit keeps a mark that closes earlier words' emphasis.

@@ -1,0 +1,279 @@
+import ./fixing
+import ./report
+import ./review { Checker }
+import ./style
+
+const house_style = """
+  [padding]
+  avoid: hereby
+  avoid: of course
+  avoid: 1st of all
+  avoid: and so on.
+  remove: yes
+  safe: yes
+
+  [decision]
+  avoid: ruling
+  avoid: prior order
+  avoid: DEC
+  prefer: decision
+  safe: yes
+
+  [extra]
+  avoid: further
+  prefer: extra
+  safe: yes
+
+  [unpaid]
+  avoid: overdue
+  prefer: unpaid
+  safe: yes
+
+  [site]
+  avoid: our site
+  prefer: gov.uk
+  safe: yes
+
+  [number]
+  avoid: item one
+  prefer: 1.
+  safe: yes
+
+  [too]
+  avoid: , too
+  prefer: ; also
+  safe: yes
+  """
+
+fn checker() -> Checker { Checker(style.parse(house_style)) }
+fn fixed(source: Str) -> Text { fixing.fix(checker(), markup.read(source)).text }
+
+fn verdicts(source: Str) -> List<Text> {
+  checker().review(markup.read(source)).map(finding => match finding.remedy {
+    :blocked(obstacle) => "{obstacle.name}"
+    else => "fix"
+  })
+}
+
+test "a capital passes through emphasis, links, comments and brackets" {
+  (before, after) = each(("**", "**"), ("[", "](x)"), ("<!-- a -->", ""), ("(", ")"))
+  expect fixed("Hereby {before}élan{after}") == "{before}Élan{after}"
+  expect fixed("Of course: {before}further{after}") == "{before}Extra{after}"
+}
+
+test "a digit passes on a capital, and a replaced capital gets one" {
+  expect fixed("Send bills etc. 1st of all, pay. Hereby DEC.") == "Send bills etc. Pay. Decision."
+}
+
+test "only a sentence's start gives up its comma or its capital" {
+  expect fixed("We Hereby pay. of course, pay") == "We pay. of course, pay"
+  expect fixed("of course, pay of course, pay") == "pay, pay"
+}
+
+test "no capital passes to what's never rewritten" {
+  next = each(
+    "<q>we</q>",
+    `"we"`,
+    "[we]",
+    "`we`",
+    "$we",
+    "gov.uk",
+    `£{{ a }}`,
+    `www.{{ host }}`,
+    `we{% if a %}2{% endif %}@a.org`,
+    `{# a #}we`,
+  )
+  expect verdicts("Hereby {next} pay") == ["fragment"]
+  expect fixed("If so, hereby {next} pay") == "If so, {next} pay"
+  expect verdicts("Hereby our site pays") == ["fragment", "fix"]
+}
+
+test "a forced break is no gap" {
+  expect fixed("We hereby<br>pay") == "We<br>pay"
+  expect verdicts(each("Hereby<br>we pay", "Hereby  \nwe pay", "Send it<br>hereby."))
+    == ["fragment"]
+  expect verdicts("We of<br>course pay") == ["markup"]
+}
+
+test "a phrase needs a word beside its gap in every branch" {
+  expect fixed(`Send {% if a %}it{% else %}them{% endif %} hereby.`)
+    == `Send {% if a %}it{% else %}them{% endif %}.`
+  source = each(
+    `Pay, {% if a %}now{% endif %} hereby.`,
+    `If so, hereby {% if a %}pay{% endif %}.`,
+    `We {% if a %}hereby{% endif %} pay`,
+    "| hereby | a |",
+    "Hereby\n- a",
+    "<q>Pay.</q> hereby.",
+  )
+  expect verdicts(source) == ["fragment"]
+}
+
+test "a phrase goes with the gap before where markup needs the one after" {
+  expect fixed("[Send it hereby](x) now") == "[Send it](x) now"
+  expect fixed("We\nhereby <!-- a -->pay") == "We <!-- a -->pay"
+  expect verdicts("We [hereby](x) pay") == ["markup"]
+}
+
+test "a [fixed] line gives the place just after the cut" {
+  (source, place) = each(
+    ("**We hereby** pay", "1:8"),
+    ("Send **it hereby**.", "1:10"),
+    ("We hereby **pay**", "1:4"),
+    ("Send it\nhereby.", "1:8"),
+  )
+  done = fixing.fix(checker(), markup.read(source))
+  expect report.render("a", done.text, done.findings)
+    == "a:{place}: padding: remove \"hereby\" [fixed]\n"
+}
+
+test "a removal waits for the one directly before it, if that's made" {
+  expect fixed("Hereby, of course hereby we pay") == "Of course we pay"
+  expect verdicts("Hereby (of course we pay)") == ["fix", "fragment"]
+  expect verdicts("a hereby hereby claim") == ["article", "fix"]
+  expect fixed("Send it hereby. Of course we pay") == "Send it. We pay"
+}
+
+test "a capital stays right when the markup refuses one of two fixes" {
+  expect fixed("Hereby prior <!-- a -->order") == "Prior <!-- a -->order"
+  expect fixed("Hereby item one is") == "Item one is"
+  expect fixed("Pay.\nHereby + further") == "Pay.\nHereby + extra"
+}
+
+test "two fixes never take the same gap or comma" {
+  expect verdicts("A prior\norder hereby.") == ["fix", "markup"]
+  expect fixed("Hereby, too late") == "Too late"
+}
+
+test "the new reasons rank after the old ones, but for the markup" {
+  expect verdicts("It is a and so on.") == ["sentence_end"]
+  expect verdicts("It is a of <!-- a -->course, so") == ["article"]
+  expect verdicts("So, of <!-- a -->course, so") == ["fragment"]
+  expect verdicts("We hereby of <!-- a -->course pay") == ["fix", "fragment"]
+}
+
+// The rest compares runs with a model of the rules, which works on the words that a letter is typed
+// from.
+table Word    | text: Str   | term: Str? | article: Str? {
+  hereby      | "hereby"    | none       | none
+  of_course   | "of course" | none       | none
+  a           | "a"         | none       | none
+  an          | "an"        | none       | none
+  ruling      | "ruling"    | "decision" | "a"
+  further     | "further"   | "extra"    | "an"
+  overdue     | "overdue"   | "unpaid"   | none
+  plain       | "élan"      | none       | none
+  amount      | "£40"       | none       | none
+  placeholder | `{{ we }}`  | none       | none
+}
+
+table Pause | text: Str {
+  nothing   | ""
+  run_on    | ""
+  comma     | ","
+  colon     | ":"
+  stop      | "."
+}
+
+data Token { word: Word, pause: Pause, is_bold: Bool, starts_line: Bool }
+
+// A token as it's typed, with the gap before it.
+data Typed { gap: Text, text: Text, pause: Text, is_bold: Bool }
+
+fn capitalized(text: Str) -> Text {
+  unicode.upper(text.first_chars(1)) + text[text.first_chars(1).size..]
+}
+
+fn starts_sentence(tokens: [Token], index: Size) -> Bool {
+  index == 0 or tokens[index - 1].pause is :stop
+}
+
+fn as_typed(tokens: [Token]) -> List<Typed> {
+  List.filled_by(tokens.size, index => {
+    token = tokens[index]
+    Typed {
+      gap: if index == 0 { "" } else if token.starts_line { "\n" } else { " " },
+      text: if starts_sentence(tokens, index) {
+        capitalized(token.word.text)
+      } else {
+        token.word.text
+      },
+      pause: token.pause.text,
+      is_bold: token.is_bold,
+    }
+  })
+}
+
+fn model_fix(tokens: [Token]) -> List<Typed> {
+  var words = as_typed(tokens), removed = Set<Int>(), owes_capital = false
+  for index, token in tokens {
+    is_first = starts_sentence(tokens, index)
+    follows_word = index > 0 and tokens[index - 1].pause.text == ""
+    follows_article = follows_word and tokens[index - 1].word is :a | :an
+    if token.word.term is some(term) and not (follows_article and token.word.article is none) {
+      words[index].text = if is_first { capitalized(term) } else { term }
+      if follows_article and token.word.article is some(article) {
+        is_capital = words[index - 1].text.starts_with("A")
+        words[index - 1].text = if is_capital { capitalized(article) } else { article }
+      }
+    }
+
+    if owes_capital { words[index].text = capitalized(words[index].text) }
+    owes_capital = false
+    must_wait = removed.has(index - 1) and words[index - 1].pause == ""
+    if token.word is not :hereby | :of_course or follows_article or must_wait { continue }
+
+    leads_on = token.pause.text == "" or (is_first and token.pause is :comma | :colon)
+    if leads_on and tokens.get(index + 1) is some(next) {
+      if is_first and next.word is :placeholder { continue }
+      owes_capital = is_first
+      words[index + 1].gap = words[index].gap
+      words[index].pause = ""
+    } else if not follows_word {
+      continue
+    }
+
+    removed.add(index)
+    words[index] = Typed { ..words[index], gap: "", text: "" }
+  }
+
+  words
+}
+
+// Emphasis runs on from word to word, but stops at punctuation.
+fn source_of(words: [Typed], opener: Str, closer: Str) -> Text {
+  var source = "", is_open = false
+  for index, word in words {
+    source.add(word.gap + if word.is_bold and not is_open { opener } else { "" })
+    is_open = word.is_bold and word.pause == "" and words.get(index + 1)?.is_bold == true
+    source.add(word.text + (if word.is_bold and not is_open { closer } else { "" }) + word.pause)
+  }
+
+  source
+}
+
+// Marks each bold character, and expects no emphasis to be empty or to have a space at an edge.
+fn spelled_out(source: Str) -> Text {
+  var text = ""
+  for index, run in source.replace("<b>", "**").replace("</b>", "**").split_text("**") {
+    is_bold = index % 2 == 1
+    if is_bold { expect not run.is_empty() and run.trim() == run }
+    for c in run.chars {
+      text.add(if is_bold and not c.is_space() { "^{c}" } else { "{c}" })
+    }
+  }
+
+  text
+}
+
+test "removals, capitals and articles match a model of their rules" (tokens: List<Token>) {
+  (opener, closer) = each(("**", "**"), ("<b>", "</b>"))
+  source = source_of(as_typed(tokens), opener, closer)
+  expected = model_fix(tokens).map(word => {
+    word.gap
+      + spelled_out(if word.is_bold and word.text != "" { "**{word.text}**" } else { word.text })
+      + word.pause
+  })
+
+  expect (source, spelled_out(fixed(source))) == (source, expected.join(""))
+}
