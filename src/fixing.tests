@@ -1,6 +1,7 @@
 // Compares whole runs with a model of SPEC.md. The model works on a list of words, from which the
 // letter is typed, so it never has to read markup.
 import random
+import unicode
 import ./prose
 import ./style
 
@@ -211,7 +212,27 @@ test "any jumble of markup can be fixed, and what's protected stays so" (picks: 
   expect protected_texts(fix(model_checker(), markup.read(source)).text) == protected_texts(source)
 }
 
-// Unlike the test above, this one doesn't ask the reader what's protected.
+test "any jumble can have its padding removed, and a reader loses no more" (seed: u32) {
+  checker = Checker(style.parse("[a]\navoid: prior to\navoid: date\nremove: yes\nsafe: yes"))
+  choices = (fragments + ",Date ,Prior to , date, é ,:, a ,. ").split_text(",") + [","]
+  var rng = random.new(seed)
+  for _ in 0..30 {
+    source = List.filled_by(12, _ => choices[rng.below(choices.size)]).join("")
+    fixed = fix(checker, markup.read(source))
+    expect (source, protected_texts(fixed.text)) == (source, protected_texts(source))
+    expect (source, without_padding(printed(fixed.text)))
+      == (source, without_padding(printed(source)))
+  }
+}
+
+// Leaves out capitals, and the characters that a removal may take.
+fn without_padding(page: [Printed]) -> List<Printed> {
+  page
+    .map(one => Printed { ..one, char: unicode.lower_char(one.char) })
+    .filter(one => not "prior to date,:".char_list().has(one.char))
+}
+
+// Unlike the tests above, this one doesn't ask the reader what's protected.
 test "each kind of law, placeholder and address is spared, wherever it stands" {
   spared = each(
     "<q>a prior to b</q>",

@@ -151,3 +151,61 @@ test "a term gets a capital just if it starts a sentence in some letter" (
     expect fixed == template.typed.replace(opening.phrase, if starts { "Zzz" } else { "zzz" })
   }
 }
+
+// Fills in a template that's typed in Jinja. Each condition takes the branch that's drawn for it.
+fn filled_in(template: Str, seed: Int) -> Text {
+  var rng = random.new(seed), letter = "", open = List<(Bool, Bool)>()
+  for index, run in template.split_text(`{% `) {
+    (tag, words) = run.cut_text(` %}`)
+    if index > 0 {
+      if tag == "if a" { open.push((false, false)) }
+      (_, was_taken) = open.pop() else panic("its conditions nest")
+      is_taken = (rng.below(2) == 0 or tag == "else") and not was_taken
+      if tag != "endif" { open.push((is_taken, was_taken or is_taken)) }
+    }
+
+    if open.all(branch => branch.0) { letter.add(words else tag) }
+  }
+
+  letter
+}
+
+fn sentence_initials(letter: Str) -> List<Bool> {
+  letter.split('.').map(sentence => sentence.trim().get(0) is some('A'..='Z'))
+}
+
+test "no letter that a fixed template prints has a wrong article, or has lost a capital" (
+  seed: u32,
+) {
+  checker = Checker(style.parse("""
+    [padding]
+    avoid: very
+    remove: yes
+    safe: yes
+    [decision]
+    avoid: ruling
+    prefer: decision
+    safe: yes
+    [extra]
+    avoid: further
+    prefer: extra
+    safe: yes
+    """))
+
+  choices = ` , a , an , very , very very , we , ruling , a further , an ruling , we. Very , we. A , <q>an</q> , {{ we }} `.split_text(
+    ","
+  ).map(text => "{text}")
+  var typist = Typist { rng: random.new(seed), dialect: :jinja, fragments: choices }
+  for _ in 0..10 {
+    phrase = [" ruling we", " further we", " very we", " we. Very further"][typist.rng.below(4)]
+    template = "We" + typist.draw(phrase, depth: 3).typed + " we"
+    fixed = fixing.fix(checker, markup.read(template)).text
+    for draw in 0..8 {
+      (before, after) = (filled_in(template, draw), filled_in(fixed, draw))
+      words = after.lower_ascii().replace("<q>an</q>", "an").words().list().join(" ")
+      expect (template, words.contains(" an decision"), words.contains(" a extra"))
+        == (template, false, false)
+      expect (template, sentence_initials(after)) == (template, sentence_initials(before))
+    }
+  }
+}
