@@ -44,7 +44,7 @@ pub fn Padding.new(
 
   Padding {
     lacks_word_before: neighbors.may_precede(glyphs, (face, _) => match face {
-      :char(' ') => none
+      :char(' ' | '%') => none
       :law(law) if law.ends_sentence => true
       else => not is_word(face)
     }),

@@ -109,6 +109,12 @@ test "a phrase needs a word beside its gap in every branch" {
   expect verdicts(source) == ["fragment"]
 }
 
+test "the word before has to touch the gap" {
+  word = each("50%", `{{ it }}`, "<q>it</q>", "**it**")
+  expect fixed("Send {word} hereby.") == "Send {word}."
+  expect verdicts("Send {each("(it)", "it;", "it -")} hereby.") == ["fragment"]
+}
+
 test "a phrase goes with the gap before where markup needs the one after" {
   expect fixed("[Send it hereby](x) now") == "[Send it](x) now"
   expect fixed("We\nhereby <!-- a -->pay") == "We <!-- a -->pay"

@@ -71,6 +71,10 @@ pub fn plan(
   })
 
   is_open = verdicts.map(verdict => verdict is none)
+  if not is_open.has(true) {
+    return verdicts.map(verdict => verdict else panic("none is open"))
+  }
+
   nearby = Articles(letter, glyphs, is_start, is_enclosed, joins, wordings, is_open)
   padded: Padding? = if wordings.any(wording => wording.is_removal) {
     Padding(glyphs, is_start, is_enclosed, joins)

@@ -32,6 +32,16 @@ expect_fixed 50000 '{% if a %}- prior to{% endif %}\n' '{% if a %}- before{% end
 { repeat 50000 'before|May\n'; echo '---|---'; } | cmp - letter.md
 expect_fixed 100000 'prior to | ' 'before | '
 
+# Padding and articles, in many paragraphs, in one, and in one unbroken run.
+printf '[padding]\navoid: hereby\nremove: yes\nsafe: yes\n' >> style
+printf '[decision]\navoid: adjudication\nprefer: decision\nsafe: yes\n' >> style
+expect_fixed 50000 'Hereby, an adjudication is **made hereby**.\n\n' 'A decision is **made**.\n\n'
+expect_fixed 50000 'Hereby adjudication is *hereby* made. ' 'Decision is made. '
+repeat 100000 'hereby hereby ' > letter.md
+echo pay >> letter.md
+"$PROGRAM" --style style --fix letter.md > out || test $? = 1
+{ repeat 100000 'hereby '; echo pay; } | cmp - letter.md
+
 exception='<!-- style-off prior-to -->prior to<!-- style-on prior-to -->'
 expect_fixed 2000 "$exception prior to\n\n" "$exception before\n\n"
 
