@@ -87,11 +87,16 @@ pub fn plan(
   })
 
   // A removal depends on which fixes are made beside it, so each refusal calls for another look.
+  spec first = drafts
   loop {
+    invariant narrows(letter, glyphs, wordings, first, drafts)
+
     remedies = reconcile(letter, glyphs, wordings, drafts)
     unsound = balance.unsound(letter, remedies.filter_map(remedy => remedy.offer()))
     if unsound.is_empty() { return remedies }
     for index, remedy in remedies {
+      invariant narrows(letter, glyphs, wordings, first, drafts)
+
       if remedy is :fix(fix) and unsound.has(fix.phrase.span) { drafts[index] = :blocked(:markup) }
     }
 
@@ -106,8 +111,13 @@ fn reconcile(
   wordings: [Wording],
   drafts: [Remedy],
 ) -> List<Remedy> {
+  proved require narrows(letter, glyphs, wordings, drafts, drafts)
+  claim narrows(letter, glyphs, wordings, drafts, result)
+
   var remedies = copy drafts, last_cut: Span? = none
   for index, wording in wordings {
+    invariant narrows(letter, glyphs, wordings, drafts, remedies)
+
     if not wording.is_removal or remedies[index] is not :fix(_) | :blocked(:markup) { continue }
     if last_cut is some(cut) and padding.directly_follows(glyphs, wording.glyphs.start, cut) {
       remedies[index] = :blocked(:fragment)
@@ -131,8 +141,28 @@ fn reconcile(
   remedies
 }
 
+// Each of the later remedies' fixes is right for its wording, which had a fix in the earlier ones.
+spec fn narrows(
+  letter: Letter,
+  glyphs: [Glyph],
+  wordings: [Wording],
+  earlier: [Remedy],
+  later: [Remedy],
+) -> Bool {
+  earlier.size == wordings.size and later.size == wordings.size and every i in 0..later.size {
+    later[i] is not :fixed
+      and if later[i] is :fix(fix) {
+        earlier[i] is :fix(_) and is_fix_of(letter, glyphs, wordings[i], fix)
+      }
+  }
+}
+
 // Returns the index of the replacement, after a removal, that takes away the letter at `initial`.
 fn find_heir(wordings: [Wording], drafts: [Remedy], removal: Size, initial: Span) -> Size? {
+  claim if result is some(heir) {
+    removal < heir < wordings.size and not wordings[heir].is_removal
+  }
+
   for index in removal + 1..wordings.size {
     wording = wordings[index]
     if wording.breach.span.start > initial.start { break }
@@ -163,13 +193,20 @@ pub spec fn is_permitted(
   wording = wordings.get(index) else return false
   spans = wordings.map(each => each.glyphs)
   wording.is_safe
-    and (replaces(letter, glyphs, wording, fix)
-      or (wording.is_removal and padding.removes(letter, glyphs, wording, fix)))
-    and rewrite.stays_in_own_words(letter, fix)
+    and is_fix_of(letter, glyphs, wording, fix)
     and letter.mistakes.is_empty()
     and allowed.mistakes.is_empty()
     and every exception in allowed.items { not exceptions.applies(exception, wording.breach) }
     and every rival in 0..wordings.size { not overlaps.beats(spans, rival, index) }
+}
+
+spec fn is_fix_of(letter: Letter, glyphs: [Glyph], wording: Wording, fix: Fix) -> Bool {
+  rewrite.stays_in_own_words(letter, fix)
+    and if wording.is_removal {
+      padding.removes(letter, glyphs, wording, fix)
+    } else {
+      replaces(letter, glyphs, wording, fix)
+    }
 }
 
 // It puts the term in the phrase's place, perhaps with a removed phrase's capital. All else that it
@@ -250,13 +287,17 @@ fn draft(
   nearby: Articles,
   padded: Padding?,
 ) -> Remedy {
+  claim result is not :fixed
+  claim if result is :fix(fix) { is_fix_of(letter, glyphs, wording, fix) }
+
   article: Edit? = match nearby.mend(glyphs, wording) {
     :needless => none
     :by(change) if rewrite.may_make(letter, change) => change
     else => return :blocked(:article)
   }
 
-  if wording.is_removal and padded is some(context) {
+  if wording.is_removal {
+    context = padded else panic("it's worked out for a letter that has padding")
     return match context.remove(letter, glyphs, wording) {
       :by(fix) => :fix(fix)
       :leaves_fragment => :blocked(:fragment)

@@ -65,7 +65,7 @@ pub fn Checker.review(self, letter: Letter) -> List<Finding> {
   claim every finding in result { @survey(letter).warrants(letter, finding) }
   claim every finding in result { finding.remedy is not :fixed }
   claim every finding in result {
-    if finding.remedy is :fix(fix) { spares_protected(letter, fix) }
+    if finding.remedy is :fix(fix) { rewrite.stays_in_own_words(letter, fix) }
   }
 
   claim every finding in result {
@@ -125,7 +125,7 @@ fn Survey.of_wordings(self, letter: Letter) -> List<Finding> {
   claim every finding in result {
     if finding.remedy is :fix(fix) {
       @permits(letter, finding, fix)
-        and spares_protected(letter, fix)
+        and rewrite.stays_in_own_words(letter, fix)
         and any wording in @wordings { wording.is_safe and finding.tells_of(wording.breach) }
     }
   }
@@ -158,10 +158,6 @@ spec fn Survey.warrants(self, letter: Letter, finding: Finding) -> Bool {
   @has_breach_for(finding)
     or @has_unused_for(finding)
     or any mistake in @mistakes(letter) { finding.complains_of(mistake) }
-}
-
-spec fn spares_protected(letter: Letter, fix: Fix) -> Bool {
-  every change in fix.changes() { rewrite.spares_protected(letter, change) }
 }
 
 // The fix replaces or removes the phrase that this finding is about, and keeps every rule for a
