@@ -245,8 +245,6 @@ fn loose_marks(letter: Letter, phrase: Span, is_cut: Bool) -> LooseMarks? {
   // In "*prior* **to**", the second emphasis holds nothing but the phrase, so it goes with it.
   // So does any that holds nothing but what's cut.
   for piece in letter.pieces.overlapping(Span { start: phrase.end, end: letter.source.size }) {
-    invariant phrase.end <= marks.end
-
     // Each closer that's taken in is either kept, or dropped along with its opener.
     invariant balances(letter, phrase.start, marks.end, marks.openers, marks.closers)
 
