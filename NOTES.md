@@ -48,7 +48,7 @@ SPEC.md is a short brief, and the owner has settled these. Where there was doubt
 - The "a" or "an" that ends another fix's term counts as an article in another match. Law that ends with logic may end with either.
 - "A" becomes "AN" if the writer typed the phrase in capitals, and otherwise "An". It's only changed if it starts a sentence in every branch.
 - Any kind of space is a gap, but a forced line break isn't. One inside a phrase stops its removal, and a plain one goes with it.
-- The word after a removal may start with a sign, a bracket or a quotation mark, but the word before has to touch its gap. Law and placeholders count as words there, and there has to be a word in every branch.
+- The word after a removal may start with a sign, a bracket or a quotation mark, but the word before has to touch its gap, as "50%" does and "(it)" doesn't. Law and placeholders count as words there, and there has to be a word in every branch.
 - A removed phrase that starts a sentence with a digit passes on a capital too. A capital doesn't pass to a word that's in quotation marks or square brackets, follows a sign such as `$`, or runs into a placeholder or an address.
 - A removal only waits for the next run if the one directly before it is made.
 - If emphasis ends with a removed phrase, it closes after the word before. If a link's edge or a comment parts the phrase from the gap after it, or its line would be left starting with logic, a comment or code, it goes with the gap before. A removal that would empty a link, or that needs a gap which another fix takes, is left as disturbing the markup.
@@ -60,5 +60,5 @@ SPEC.md is a short brief, and the owner has settled these. Where there was doubt
 - A fix leaves a mark that would end a sentence in any branch of the template's logic, or that comes before law whose first word would start one.
 - Template logic after a `.`, `!` or `?` counts as a space, so the mark can still be last in its paragraph. If only law or a lone symbol follows, the dot of "etc." still ends the sentence, and that of "e.g." doesn't.
 - Closing brackets and quotation marks are ignored in asking whether a phrase and its term end with the same mark.
-- A style is refused if it has no rules, lists a phrase twice, or has markup characters in a phrase. A replacement can't be empty.
+- A style is refused if it has no rules, lists a phrase twice, or has markup characters in a phrase. A replacement can't be empty. Settings that clash are refused at the line of their rule's name.
 - A letter that can't be read doesn't stop the others. The style file is refused as a letter.

@@ -1,6 +1,6 @@
 # Plain Language Letter Checker
 
-`plainletter` checks benefit letter templates against a house style. It reads through their markup, spares quoted law, honors writers' exceptions, and can apply the replacements that the style marks as safe.
+`plainletter` checks benefit letter templates against a house style. It reads through their markup, spares quoted law, honors writers' exceptions, and can apply the replacements and removals that the style marks as safe.
 
 Build it with `stet build -o tmp/plainletter`, and then:
 
@@ -33,6 +33,11 @@ avoid: in advance of
 prefer: before
 safe: yes
 
+[padding]
+avoid: please note that
+remove: yes
+safe: yes
+
 [long-sentence]
 max words: 25
 ```
@@ -41,7 +46,9 @@ max words: 25
 |-|-|
 | `avoid` | A discouraged phrase, which matches whole words. Repeat it to list several. A small letter matches either case, and a capital only a capital, so `IS` leaves "is" alone. |
 | `prefer` | The term to use instead, if there is one. |
-| `safe` | `yes` lets `--fix` put the term in. It doesn't mend the grammar around it, such as "a" and "an". |
+| `article` | `a` or `an`, whichever the term takes. It needs `prefer`. |
+| `remove` | `yes`, in place of `prefer`, says that the phrase should be left out. |
+| `safe` | `yes` lets `--fix` put the term in, or take the phrase out. It mends "a" and "an" and a sentence's capital, but no other grammar. |
 | `max words` | The most words that a sentence may have. |
 | `max sentences` | The most sentences that a paragraph may have. |
 | `note` | Advice to print with each finding. |
@@ -63,11 +70,33 @@ A letter is UTF-8 Markdown, and may have simple HTML tags.
 | What might be part of a block quote | The rest of its paragraph, from a line that starts with logic or a comment and has no `>` next, up to the next quoted line | Checked as a new paragraph, but not rewritten |
 | What might be law or a field | `"quotation marks"`, `[square brackets]`, `$name` | Checked, but not rewritten |
 
-When a safe replacement can't be made in some place, its finding says `[fix by hand: …]`, with the reason.
+When a safe fix can't be made in some place, its finding says `[fix by hand: …]`, with the reason.
+
+### Removing a phrase
+
+A removed phrase takes one gap with it. A gap is spaces or a plain line break.
+
+- If a gap and another word of its sentence follow, it goes with that gap. At a sentence's start, a comma or colon before that gap goes too, and its capital passes to the next word, or to that word's replacement. So "Furthermore, rent is due" becomes "Rent is due".
+- Otherwise, if a word of its sentence and a gap come just before, it goes with that gap. So "Send it herewith." becomes "Send it."
+- Emphasis around only the phrase goes with it, and other words keep theirs.
+- Its `[fixed]` line gives the place just after the cut.
+
+Anywhere else, as in "We will, of course, pay", it's left, with `[fix by hand: what's left may not read as a sentence]`. So is one whose capital would pass across logic, or to anything that's never rewritten. So is one that directly follows another removal, until the next run.
+
+### "A" and "an"
+
+If the word before a replaced phrase is "a" or "an", the fix makes it suit the term, and keeps your capitals.
+
+**Unless the rule has `article`, this is a guess from the term's spelling.** A term takes "an" if it starts with a, e, i or o, and otherwise "a". That's wrong for "X-ray" and "once-only", so state theirs. No guess is made for a term that starts with h, u, "eu", "one", two capitals, or anything but a letter from A to Z.
+
+After an article, in any branch of the template, a fix is left with `[fix by hand: check the "a" or "an" before it]` if:
+
+- it's a removal, or the term's article is unknown.
+- the article has to change, but is beyond logic, in another match, somewhere that's never rewritten, or a capital "A" that doesn't start a sentence, as in "Band A".
 
 ### The end of a sentence
 
-A safe replacement isn't made if it would remove a `.`, `!` or `?` that ends a sentence. Its finding says `[fix by hand: its punctuation may end the sentence]`, with or without `--fix`. Any other reason is given instead, except for disturbing the markup.
+A safe fix isn't made if it would remove a `.`, `!` or `?` that ends a sentence. Its finding says `[fix by hand: its punctuation may end the sentence]`, with or without `--fix`. Any other reason is given instead, except for the article, what's left of the sentence and disturbing the markup, which follow it in that order.
 
 A mark ends a sentence where a new one begins after it, as sentences are counted for the limits, or where it's last in its paragraph, heading, list item or table cell. Emphasis, comments, footnote signs, closing brackets and closing quotation marks after it make no difference. So "£9,000 p.a. Send" is left for you, while "etc., and", "etc. to us", "(bills etc.). We" and "e.g. Housing Benefit" are fixed. A phrase's last mark isn't removed if the preferred term ends with the same mark, so that's fixed too.
 
@@ -99,11 +128,12 @@ These hold for every input, in any run that doesn't crash. They start from what 
 
 Of fixes:
 - Without `--fix`, no file is written. With it, what's saved is the letter that was read, with every fix that a check would offer in its place, and every other byte kept.
-- No fix touches quoted law, words that may be part of a block quote, a placeholder, a link address, code or a comment.
+- No fix touches quoted law, words that may be part of a block quote, a placeholder, a link address, code or a comment, even to change a capital or an article.
 - Each fix is for a match of a rule that's marked as safe. No exception covers that match, no overlapping match is longer, and the letter has no broken markup or broken exception. Of two matches that overlap, at most one is fixed.
-- A fix covers only its phrase, closing emphasis marks just after it, and at most one run of spaces or line break after those. If it covers such a gap, it puts one back.
+- A replacement covers only its phrase, closing emphasis marks just after it, and at most one run of spaces or line break after those. If it covers such a gap, it puts one back. Besides that, it may only add an "n" after one "a", or take one away.
 - What it puts there is that rule's preferred term, as listed, with an initial capital or in capitals. Line breaks may stand for the term's spaces, and the only other additions are that gap and emphasis marks from the text that it replaces.
-- Those marks leave each kind of emphasis, in Markdown or HTML, as deeply open as it was.
+- A phrase is only removed if its rule says so. The cut covers the phrase, emphasis marks at its edges, and either the gap before it, or the gap after it and any comma or colon before that gap. It puts back only emphasis marks that it covered, and the gap before if it covered both. Besides that, it may only make one character a capital.
+- A fix's marks leave each kind of emphasis, in Markdown or HTML, as deeply open as it was.
 - If a mark in a fixed phrase ends a sentence, both the phrase and the term that's put in the letter end with that mark, apart from closing brackets and quotation marks.
 
 Of the report:
@@ -115,7 +145,7 @@ Of the report:
 
 ### Checked on every run of `--fix`
 
-The new text is read again before it's saved. With the replaced words cut out of both, it has to have the same markup as the old, in the same order: blocks, links, law, placeholders, bare addresses, entities, line breaks, unpaired marks, and Markdown and HTML emphasis. The same reader reads both texts, so the check can't see where your own Markdown renderer differs from it.
+The new text is read again before it's saved. With the changed words cut out of both, it has to have the same markup as the old, in the same order: blocks, links, law, placeholders, bare addresses, entities, line breaks, unpaired marks, and Markdown and HTML emphasis. The same reader reads both texts, so the check can't see where your own Markdown renderer differs from it.
 
 ### Only tested
 
@@ -124,7 +154,9 @@ The new text is read again before it's saved. With the replaced words cut out of
 - Finding where quotation marks end, and what each branch of a template prints beside a phrase.
 - Which `style-on` pairs with which `style-off`, and that a leftover mark counts as broken.
 - That a safe phrase is offered as a fix when nothing stands in its way, and isn't when it's in quotation marks or joined to something.
+- Which gap goes with a removal, when a comma or colon does, and when a removal is left.
+- That a sentence keeps its capital and a term gets the right "a" or "an": which word is the article or gets the capital, and which article a term takes.
 - Which capitals, emphasis and line breaks a replacement gets, the wording of messages, and the text and place of a `[fixed]` line.
 - That the command goes through every letter that's named, and doesn't crash.
 
-Findings, exceptions, fixes and what a reader then sees are compared with simple models on generated letters, and generated templates with every letter that they print. Block quotes, placeholders and tables are typed from drawn parts, each of which says what should become of its phrase. Crashes, failing disks and two runs at once are simulated.
+Findings, exceptions, fixes, removals, articles and what a reader then sees are compared with simple models on generated letters, and generated templates with every letter that they print. Block quotes, placeholders and tables are typed from drawn parts, each of which says what should become of its phrase. Crashes, failing disks and two runs at once are simulated.
