@@ -871,3 +871,136 @@ test "a rule can't both remove and replace its phrase" with scenarios {
     expect read_file("wordy.md") == wordy
   })
 }
+
+const greeting_style = """
+  [padding]
+  avoid: please note that
+  avoid: furthermore
+  avoid: hereby
+  avoid: herewith
+  avoid: I confirm that
+  remove: yes
+  safe: yes
+
+  [decision]
+  avoid: adjudication
+  prefer: decision
+  safe: yes
+  """
+
+fn run_greeting(letter: Str, flag: Str) -> CommandResult {
+  write_file("style", greeting_style)
+  write_file("a.md", letter)
+  run_command("--style style a.md{flag}")
+}
+
+test "padding that's typed with a capital passes it on, and keeps its line" with scenarios {
+  letter = """
+    Dear Sir,
+    Please note that we pay rent.
+
+    **Your payment**
+    Furthermore, we pay fees.
+
+    Important: Please note that an adjudication was made.
+
+    \{\{ opening }} PLEASE NOTE THAT we pay tax.
+
+    """
+  with_tool(() => {
+    expect run_greeting(letter, " --fix") == CommandResult {
+      stdout: """
+        a.md:2:1: padding: remove "Please note that" [fixed]
+        a.md:5:1: padding: remove "Furthermore" [fixed]
+        a.md:7:12: padding: remove "Please note that" [fixed]
+        a.md:7:14: {use_decision} [fixed]
+        a.md:9:15: padding: remove "PLEASE NOTE THAT" [fixed]
+
+        """,
+    }
+
+    expect read_file("a.md") == """
+      Dear Sir,
+      We pay rent.
+
+      **Your payment**
+      We pay fees.
+
+      Important: A decision was made.
+
+      \{\{ opening }} We pay tax.
+
+      """
+  })
+}
+
+test "such padding is left if it can't go as at any sentence's start" with scenarios {
+  letter = """
+    Dear Sir,
+    Please note that \{\{ name }} is paid.
+
+    **Your payment**
+    Please note that:
+
+    - we pay
+
+    Your ref: \{\{ ref }}<br>Furthermore, we pay.
+
+    """
+  with_tool(() => {
+    expect run_greeting(letter, "") == CommandResult {
+      exit_code: 1,
+      stdout: """
+        a.md:2:1: padding: remove "Please note that" {may_not_read}
+        a.md:5:1: padding: remove "Please note that" {may_not_read}
+        a.md:9:24: padding: remove "Furthermore" [safe to fix]
+
+        """,
+    }
+  })
+}
+
+test "a capital starts no sentence just after a word, or if the style lists it" with scenarios {
+  letter = """
+    # Documents Enclosed Herewith
+
+    We **HEREBY** give notice, and we
+    hereby give thanks.
+
+    As you asked, I confirm that we pay.
+
+    """
+  with_tool(() => {
+    expect run_greeting(letter, " --fix") == CommandResult {
+      stdout: """
+        a.md:1:21: padding: remove "Herewith" [fixed]
+        a.md:3:4: padding: remove "HEREBY" [fixed]
+        a.md:4:1: padding: remove "hereby" [fixed]
+        a.md:6:15: padding: remove "I confirm that" [fixed]
+
+        """,
+    }
+
+    expect read_file("a.md") == """
+      # Documents Enclosed
+
+      We give notice, and we
+      give thanks.
+
+      As you asked, we pay.
+
+      """
+  })
+}
+
+test "a term that's an address keeps its spelling at a sentence's start" with scenarios {
+  with_tool(() => {
+    write_file("style", "[site]\navoid: our site\nprefer: gov.uk\nsafe: yes\n")
+    write_file("a.md", "Our site is down.\n")
+    expect run_command("--style style --fix a.md") == CommandResult {
+      stdout: "a.md:1:1: site: use \"gov.uk\" instead of \"Our site\" [fixed]\n",
+    }
+
+    expect read_file("a.md") == "gov.uk is down.\n"
+  })
+}
