@@ -283,3 +283,65 @@ test "removals, capitals and articles match a model of their rules" (tokens: Lis
 
   expect (source, spelled_out(fixed(source))) == (source, expected.join(""))
 }
+
+// The rest types a phrase with a capital, after all sorts of things that needn't end a sentence.
+table Lead    | text: Str        | is_own_word: Bool {
+  word        | "Sir"            | true
+  bold_word   | "**Sir**"        | true
+  amount      | "50%"            | true
+  comma       | "Sir,"           | false
+  colon       | "Note:"          | false
+  dash        | "Note —"         | false
+  bracket     | "(it)"           | false
+  title       | "Dr."            | false
+  link        | "[it](x)"        | false
+  placeholder | `{{ it }}`       | false
+  scriptlet   | "<%= it %>"      | false
+  address     | "gov.uk"         | false
+  code        | "`it`"           | false
+  law         | "<q>the Act</q>" | false
+}
+
+table Filler   | text: Str       | parts_words: Bool {
+  space        | " "             | false
+  fixed_space  | "&nbsp;"        | false
+  emphasis     | "<i></i>"       | false
+  span         | "<span>"        | false
+  comment      | "<!-- a -->"    | false
+  long_comment | "<!-- a\nb -->" | true
+  newline      | "\n"            | true
+  crlf         | "\r\n"          | true
+  forced_break | "<br>"          | true
+  link         | `<a href="x">`  | true
+  logic        | `{% if a %}`    | true
+}
+
+// What follows the phrase, and what becomes of that without a capital and with one.
+table Sequel  | text: Str   | fixed: Str  | capitalized: Str? {
+  word        | "élan"      | "élan"      | "Élan"
+  bold_word   | "**we**"    | "**we**"    | "**We**"
+  replaced    | "further"   | "extra"     | "Extra"
+  article     | "a further" | "an extra"  | "An extra"
+  amount      | "£40"       | "£40"       | "£40"
+  placeholder | `{{ we }}`  | `{{ we }}`  | none
+  address     | "gov.uk"    | "gov.uk"    | none
+  law         | "<q>we</q>" | "<q>we</q>" | none
+}
+
+test "a typed capital passes on in its place, unless the writer's word is directly before it" (
+  lead: Lead,
+  fillers: [Filler?; 3],
+  sequel: Sequel,
+) {
+  between = fillers.filter_map(filler => filler)
+  before = "Dear {lead.text}{between.map(filler => filler.text).join("")}"
+  gap = each(" ", "\n")
+  follows_word = lead.is_own_word and gap == " " and not between.any(filler => filler.parts_words)
+
+  phrase = each("Hereby", "**OF COURSE**", "Of\ncourse")
+  pause = if follows_word { "" } else { each("", ",", ":") }
+  source = "{before}{gap}{phrase}{pause} {sequel.text} pay"
+  rest: Str? = if follows_word { sequel.fixed } else { sequel.capitalized }
+  expected = if rest is some(words) { "{before}{gap}{words} pay" } else { source }
+  expect (source, fixed(source)) == (source, expected)
+}
