@@ -1,8 +1,7 @@
 # Notes
 
 ## Open questions
-- **Should a removed phrase's capital pass on where the checker sees no sentence start?** Today it doesn't. So "Dear Sir," with "Please note that we pay" on the very next line leaves "we pay", and so does "Note: Please note that we pay".
-- **Should a phrase at the start of a sentence be replaced by a term that can't take its capital?** As before, it is: "Our site is down" becomes "gov.uk is down", since an address is never changed. A removal that would pass its capital to such a term is left.
+- **Should logic or a link's edge between my word and a capitalized phrase make it start a sentence?** Today it does, as only spaces, emphasis and comments are let through. So `We {% if a %}HEREBY give` becomes `We {% if a %}Give`, and `We [HEREBY give](x)` becomes `We [Give](x)`.
 
 ## Decided
 SPEC.md is a short brief, and the owner has settled these. Where there was doubt, the checker reports and doesn't rewrite.
@@ -21,7 +20,8 @@ SPEC.md is a short brief, and the owner has settled these. Where there was doubt
 5. An exception covers only its named rule and passage, and I'm told of any that isn't used.
 6. A discouraged phrase is found even if emphasis or a line break interrupts it, and is reported at the line and column where I typed it. In my own words it's reported even after a quotation's `{% else %}` or beside a `|`.
 7. A fix never takes away the mark that ends one of my sentences, as the checker counts them.
-8. A fix never leaves a sentence without the capital that it had, or a term after the wrong "a" or "an", going by README.md's rules.
+8. A fix never leaves a sentence without the capital that it had, or a term after the wrong "a" or "an", going by README.md's rules. The one exception is a term that's an address, which keeps its spelling.
+9. A removal never loses the capital that starts one of my sentences, or joins that sentence to the line above, going by README.md's guess at where one starts.
 
 ## Other rules that a user would notice
 - A match's length is the characters that a reader sees. Of two as long, the earlier wins, and then the rule that's first in the style.
@@ -49,7 +49,8 @@ SPEC.md is a short brief, and the owner has settled these. Where there was doubt
 - "A" becomes "AN" if the writer typed the phrase in capitals, and otherwise "An". It's only changed if it starts a sentence in every branch.
 - Any kind of space is a gap, but a forced line break isn't. One inside a phrase stops its removal, and a plain one goes with it.
 - The word after a removal may start with a sign, a bracket or a quotation mark, but the word before has to touch its gap, as "50%" does and "(it)" doesn't. Law and placeholders count as words there, and there has to be a word in every branch.
-- A removed phrase that starts a sentence with a digit passes on a capital too. A capital doesn't pass to a word that's in quotation marks or square brackets, follows a sign such as `$`, or runs into a placeholder or an address.
+- A removed phrase that starts a sentence with a digit passes on a capital too. A capital doesn't pass to a word that's in quotation marks or square brackets, follows a sign such as `$`, or runs into a placeholder or an address. Nor does it pass to a term that's an address, so that removal is left.
+- In guessing a sentence's start from a capital, "50%" is one of my words, and law, code and addresses aren't. `<span>` and the like are emphasis, `{# #}` is logic, and a line break in a comment ends the line. A phrase's first letter may follow a digit, as in "1ST OF ALL".
 - A removal only waits for the next run if the one directly before it is made.
 - If emphasis ends with a removed phrase, it closes after the word before. If a link's edge or a comment parts the phrase from the gap after it, or its line would be left starting with logic, a comment or code, it goes with the gap before. A removal that would empty a link, or that needs a gap which another fix takes, is left as disturbing the markup.
 - Emphasis that reaches an edge of a replaced phrase takes in the whole replacement, and emphasis in its middle is dropped. If two emphases meet in it, the replacement gets the first.

@@ -83,6 +83,17 @@ A removed phrase takes one gap with it. A gap is spaces or a plain line break.
 
 Anywhere else, as in "We will, of course, pay", it's left, with `[fix by hand: what's left may not read as a sentence]`. So is one whose capital would pass across logic, or to anything that's never rewritten. So is one that directly follows another removal, until the next run.
 
+**Where a sentence starts is a guess.** For its removal, a phrase starts one wherever the checker counts a new sentence, and also if you typed a capital where the style lists a small first letter. So "Important: Please note that we pay" becomes "Important: We pay", and the same goes for the line below "Dear Sir,". Such a phrase never goes with the gap before it.
+
+The exception is where one of your words comes directly before it on the same line, with only spaces, emphasis or comments between, as in "We **HEREBY** give". A placeholder isn't one of your words, and `<br>` ends a line.
+
+The guess misses a start, and the capital is lost:
+
+- where the style itself lists the capital, or the phrase starts with a digit. Below "Dear Sir,", "I confirm that we pay" becomes "we pay".
+- just after a word on the same line. "**Important** Please note that we pay" becomes "**Important** we pay".
+
+It also sees a start where a capital is only for show, so `{{ name }} HEREBY gives` becomes `{{ name }} Gives`.
+
 ### "A" and "an"
 
 If the word before a replaced phrase is "a" or "an", the fix makes it suit the term, and keeps your capitals.
@@ -115,6 +126,7 @@ The whole phrase, sentence or paragraph has to be inside. An exception that excu
 ## Limits
 
 - Where a sentence ends is a guess, for `5 Jan. {{ office }}` and "Mill Dr. We" too. The rule about end marks means the ends that the checker counts.
+- A term that's an address keeps its spelling at a sentence's start, so "Our site is down" may become "gov.uk is down".
 - Go's `{{ if }}` counts as a placeholder, and not as logic. So does `<% if %>`, except that a `<% %>` that doesn't start with `<%=` counts as logic in deciding where a block quote starts and ends.
 - The words of all branches add up towards a sentence's limit.
 - A heading may be fixed though a `#` link points to it.

@@ -19,6 +19,8 @@ pub data Wording {
   replacement: Text?,
   article: Article?,  // that the term takes, if that's known
   is_in_capitals: Bool,
+  // The writer typed a capital where the style lists a small first letter.
+  has_added_capital: Bool,
   is_removal: Bool,
   is_safe: Bool,
 }
@@ -92,6 +94,7 @@ fn of_match(
     replacement,
     article: rule.article(),
     is_in_capitals: capitals is :upper,
+    has_added_capital: adds_capital(written, found.phrase),
     is_removal: rule.is_removal,
     is_safe: rule.is_safe,
   }
@@ -208,6 +211,12 @@ fn capitals_of(written: Str, listed: Str, starts_sentence: Bool) -> Capitals {
 
   is_writers = starts_sentence or not starts_upper(listed_letters)
   if starts_upper(letters) and is_writers { :initial } else { :as_listed }
+}
+
+fn adds_capital(written: Str, listed: Str) -> Bool {
+  typed = written.chars.first_where(unicode.is_letter) else return false
+  wanted = listed.chars.first_where(unicode.is_letter) else return false
+  unicode.is_upper(typed) and unicode.is_lower(wanted)
 }
 
 fn starts_upper(letters: [Char]) -> Bool { letters.first() is some(c) and unicode.is_upper(c) }

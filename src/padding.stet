@@ -3,6 +3,7 @@ import unicode
 import ./breaches { Wording }
 import ./caution { Joins }
 import ./edits { Edit, Fix }
+import ./markup/lines
 import ./markup/markup { Letter }
 import ./neighbors
 import ./prose { Face, Glyph, face_at }
@@ -67,7 +68,8 @@ pub fn Padding.remove(self, letter: Letter, glyphs: [Glyph], wording: Wording) -
 
   (phrase, source) = (wording.glyphs, wording.breach.span)
   initial = glyphs[phrase.start..phrase.end].find_where(glyph => glyph.face.is_word_char())
-  opening = if initial is some(offset) and @starts_sentence[phrase.start + offset] {
+  opening = if initial is some(offset)
+      and (@starts_sentence[phrase.start + offset] or starts_by_capital(letter, glyphs, wording)) {
     glyphs[phrase.start + offset].face
   } else {
     none
@@ -96,6 +98,26 @@ pub fn Padding.remove(self, letter: Letter, glyphs: [Glyph], wording: Wording) -
   unwanted = Span { start: gap.start, end: source.end }
   cut = rewrite.cut(letter, unwanted, none) else return :disturbs_markup
   :by(Fix { phrase: cut, is_removal: true })
+}
+
+// Guesses from the writer's capital that a phrase starts a sentence, as it does below "Dear Sir,".
+fn starts_by_capital(letter: Letter, glyphs: [Glyph], wording: Wording) -> Bool {
+  wording.has_added_capital and not follows_own_word(letter, glyphs, wording.glyphs.start)
+}
+
+// Says whether a word of the writer's comes before this index on the same line, with only spaces,
+// emphasis or comments between.
+fn follows_own_word(letter: Letter, glyphs: [Glyph], at: Size) -> Bool {
+  last = glyphs[..at].last_where(glyph => glyph.face is not :char(' ' | '%')) else return false
+  between = Span { start: last.span.end, end: glyphs[at].span.start }
+  last.face.is_word_char()
+    and not breaks_line(letter, between)
+    and not letter.pieces.overlapping(between).any(piece => letter.is_link_edge(piece))
+}
+
+fn breaks_line(letter: Letter, span: Span) -> Bool {
+  letter.text_of(span).find_in(lines.newlines) is not none
+    or letter.pieces.overlapping(span).any(piece => piece.kind is :hard_break)
 }
 
 // Gives the first word from this index a capital. The edit is made even if it changes nothing, as

@@ -70,6 +70,22 @@ test "only a sentence's start gives up its comma or its capital" {
   expect fixed("of course, pay of course, pay") == "pay, pay"
 }
 
+test "a capital starts a sentence if it's the phrase's first letter, and the style's is small" {
+  expect fixed("Sir,\n1ST OF ALL, we pay") == "Sir,\nWe pay"
+  expect fixed("Sir, {each("1st Of All", "of Course")} we pay") == "Sir, we pay"
+  expect fixed("We Hereby, and you, pay") == "We, and you, pay"
+  expect fixed("We [Hereby pay](x)") == "We [Pay](x)"
+
+  // The shorter match has a capital that the style doesn't list, but it isn't the one that's cut.
+  nested = Checker(style.parse("[a]\navoid: I confirm\navoid: i\nremove: yes\nsafe: yes"))
+  expect fixing.fix(nested, markup.read("So, I confirm we pay")).text == "So, we pay"
+}
+
+test "a phrase that starts a sentence by its capital never goes with the gap before" {
+  expect verdicts(each("Send it\nHereby.", `Send {{ it }} Hereby.`)) == ["fragment"]
+  expect verdicts("Sir\nHereby <!-- a -->we pay") == ["markup"]
+}
+
 test "no capital passes to what's never rewritten" {
   next = each(
     "<q>we</q>",

@@ -1,6 +1,11 @@
 // Links. Their text is prose, and their addresses, titles and labels aren't.
 part of markup
 
+pub fn Letter.is_link_edge(self, piece: pieces.Piece) -> Bool {
+  text = @text_of(piece.span)
+  piece.kind is :link_target or (piece.kind is :wrapper and (text == "[" or tag_name(text) == "a"))
+}
+
 fn Reader.read_open_bracket(edit self) {
   @openers.brackets.push(@pieces.items.size)
   @add(:stray, @at() + 1)
