@@ -86,6 +86,21 @@ test "a phrase that starts a sentence by its capital never goes with the gap bef
   expect verdicts("Sir\nHereby <!-- a -->we pay") == ["markup"]
 }
 
+test "a removal keeps the line break above a phrase that starts a sentence" {
+  expect fixed("**Sent hereby**\nOf course, we pay") == "**Sent**\nOf course, we pay"
+  expect verdicts("Sent hereby\nOf course, we pay") == ["fix", "fragment"]
+  expect fixed("Paid. Hereby,\nOf course we pay") == "Paid. Hereby,\nWe pay"
+  expect verdicts("Paid. Hereby,\nOf course we pay") == ["fragment", "fix"]
+  expect verdicts("<b>Sent </b><b>\nHereby,</b> we pay") == ["markup"]
+}
+
+test "a line break still goes with a phrase if that joins no such sentence to the line above" {
+  expect fixed("Sir,\nHereby,\nOf course we pay") == "Sir,\nOf course we pay"
+  expect fixed("Hereby,\nOf course we pay") == "Of course we pay"
+  expect fixed("Paid. Hereby, Of course we pay") == "Paid. Of course we pay"
+  expect fixed("We hereby\nof course pay") == "We of course pay"
+}
+
 test "no capital passes to what's never rewritten" {
   next = each(
     "<q>we</q>",
