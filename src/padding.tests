@@ -376,3 +376,54 @@ test "a typed capital passes on in its place, unless the writer's word is direct
   expected = if rest is some(words) { "{before}{gap}{words} pay" } else { source }
   expect (source, fixed(source)) == (source, expected)
 }
+
+// Each line starts with a phrase that has a capital, and may end with more padding.
+table LineEnd | text: Str {
+  word        | ""
+  padding     | " hereby"
+  bold        | " **hereby**"
+  twice       | " hereby of course"
+  after_stop  | ". Hereby,"
+  after_colon | ": of course"
+  own_line    | "\nhereby"
+  split       | " of\ncourse"
+}
+
+// What's typed around a line break, and after the phrase that follows it.
+table Seam   | text: Str                    | closer: Str {
+  bare       | "\n"                         | ""
+  padded     | " \r\n  "                    | ""
+  forced     | "<br>"                       | ""
+  bold       | "\n**"                       | "**"
+  tag_before | "<i>\n"                      | "</i>"
+  tag_in_gap | " <i>\n"                     | "</i>"
+  comment    | "\n<!-- a -->"               | ""
+  bracket    | "\n("                        | ""
+  branch     | "\n\{% if a %}we\{% else %}" | ""
+}
+
+data Line { seam: Seam, has_comma: Bool, end: LineEnd }
+
+// Returns how each printed line starts, in the last branch of any logic.
+fn line_starts(source: Str) -> List<Text> {
+  var bare = source.replace("<br>", "\n")
+  for unseen in ["**", "<i>", "</i>", "<!-- a -->", "(", `{% if a %}we{% else %}`] {
+    bare = bare.replace(unseen, "")
+  }
+
+  bare.lines().filter_map(line => "{try line.words().first()}".trim_chars(ascii_set(".,:")))
+}
+
+test "each sentence that starts a line still does, and with a capital" (lines: List<Line>) {
+  source = "Sir"
+    + lines
+      .map(line => {
+        "{line.seam.text}Hereby{if line.has_comma { "," } else { "" }}{line.seam.closer} pay"
+          + line.end.text
+          + if line.seam is :branch { ` {% endif %}` } else { "" }
+      })
+      .join("")
+
+  starts = line_starts(fixed(source)).count(word => word is "Hereby" | "Pay")
+  expect (source, starts) == (source, lines.size)
+}
