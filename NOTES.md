@@ -51,6 +51,7 @@ SPEC.md is a short brief, and the owner has settled these. Where there was doubt
 - The word after a removal may start with a sign, a bracket or a quotation mark, but the word before has to touch its gap, as "50%" does and "(it)" doesn't. Law and placeholders count as words there, and there has to be a word in every branch.
 - A removed phrase that starts a sentence with a digit passes on a capital too. A capital doesn't pass to a word that's in quotation marks or square brackets, follows a sign such as `$`, or runs into a placeholder or an address. Nor does it pass to a term that's an address, so that removal is left.
 - In guessing a sentence's start from a capital, "50%" is one of my words, and law, code and addresses aren't. `<span>` and the like are emphasis, `{# #}` is logic, and a line break in a comment ends the line. A phrase's first letter may follow a digit, as in "1ST OF ALL".
+- Padding at the end of a line, above a phrase whose capital starts a sentence, goes with the gap before it or is left. If it's alone on its line, the sentence takes its place. A removal that would lose the line break before such a sentence in any other way is left as disturbing the markup.
 - A removal only waits for the next run if the one directly before it is made.
 - If emphasis ends with a removed phrase, it closes after the word before. If a link's edge or a comment parts the phrase from the gap after it, or its line would be left starting with logic, a comment or code, it goes with the gap before. A removal that would empty a link, or that needs a gap which another fix takes, is left as disturbing the markup.
 - Emphasis that reaches an edge of a replaced phrase takes in the whole replacement, and emphasis in its middle is dropped. If two emphases meet in it, the replacement gets the first.

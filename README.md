@@ -83,7 +83,7 @@ A removed phrase takes one gap with it. A gap is spaces or a plain line break.
 
 Anywhere else, as in "We will, of course, pay", it's left, with `[fix by hand: what's left may not read as a sentence]`. So is one whose capital would pass across logic, or to anything that's never rewritten. So is one that directly follows another removal, until the next run.
 
-**Where a sentence starts is a guess.** For its removal, a phrase starts one wherever the checker counts a new sentence, and also if you typed a capital where the style lists a small first letter. So "Important: Please note that we pay" becomes "Important: We pay", and the same goes for the line below "Dear Sir,". Such a phrase never goes with the gap before it.
+**Where a sentence starts is a guess.** For its removal, a phrase starts one wherever the checker counts a new sentence, and also if you typed a capital where the style lists a small first letter. So "Important: Please note that we pay" becomes "Important: We pay", and the same goes for the line below "Dear Sir,". Such a phrase never goes with the gap before it, and padding that ends the line above doesn't take that line break either.
 
 The exception is where one of your words comes directly before it on the same line, with only spaces, emphasis or comments between, as in "We **HEREBY** give". A placeholder isn't one of your words, and `<br>` ends a line.
 
@@ -92,7 +92,7 @@ The guess misses a start, and the capital is lost:
 - where the style itself lists the capital, or the phrase starts with a digit. Below "Dear Sir,", "I confirm that we pay" becomes "we pay".
 - just after a word on the same line. "**Important** Please note that we pay" becomes "**Important** we pay".
 
-It also sees a start where a capital is only for show, so `{{ name }} HEREBY gives` becomes `{{ name }} Gives`.
+Only a phrase to remove is looked at in this way. So "Form sent herewith", with "We pay" on the next line, becomes one line. The guess also sees a start where a capital is only for show, so `{{ name }} HEREBY gives` becomes `{{ name }} Gives`.
 
 ### "A" and "an"
 

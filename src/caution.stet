@@ -115,7 +115,7 @@ pub fn Joins.new(glyphs: [Glyph]) -> Joins {
     if face is :char('$' | '%' | '@' | '#' | '/') { true } else { joins_on(face) }
   })
 
-  Joins { before, after: neighbors.may_follow(glyphs, joins_on) }
+  Joins { before, after: neighbors.may_follow(glyphs, (face, _) => joins_on(face)) }
 }
 
 // Says whether these glyphs are only part of something, as in re-commence, claimant's, $claimant

@@ -2,16 +2,17 @@
 // This looks down all of them, and takes it that any condition may be true or false.
 import ./prose { Face, Glyph }
 
-// Asks `judge` about the glyphs from a place onward, until it gives an answer. Says of each place,
-// up to the one after the last glyph, whether that answer is true in some filled-in letter.
-pub fn may_follow(glyphs: [Glyph], judge: fn(Face) -> Bool?) -> List<Bool> {
-  var scan = Scan { answer: judge(:boundary) == true }
+// Asks `judge` about the glyphs from a place onward, with their indexes, until it gives an answer.
+// Says of each place, up to the one after the last glyph, whether that answer is true in some
+// filled-in letter.
+pub fn may_follow(glyphs: [Glyph], judge: fn(Face, Int) -> Bool?) -> List<Bool> {
+  var scan = Scan { answer: judge(:boundary, glyphs.size) == true }
   var answers = List.filled(glyphs.size + 1, scan.answer)
   for index, glyph in reverse glyphs {
     match glyph.face {
       :logic(:closes) => scan.enter_condition()
       :logic(:opens) => scan.leave_condition()
-      else => scan.pass(glyph.face, judge)
+      else => scan.pass(glyph.face, face => judge(face, index))
     }
 
     answers[index] = scan.answer
@@ -20,7 +21,7 @@ pub fn may_follow(glyphs: [Glyph], judge: fn(Face) -> Bool?) -> List<Bool> {
   answers
 }
 
-// Does the same for the glyphs before each place, nearest first. `judge` also gets their indexes.
+// Does the same for the glyphs before each place, nearest first.
 pub fn may_precede(glyphs: [Glyph], judge: fn(Face, Int) -> Bool?) -> List<Bool> {
   var scan = Scan { answer: judge(:boundary, -1) == true }
   var answers = List.filled(glyphs.size + 1, scan.answer)

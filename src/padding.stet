@@ -19,21 +19,25 @@ pub type Padding {
   lacks_word_before: List<Bool>,
   lacks_word_after: List<Bool>,
   starts_sentence: List<Bool>,
+  // The next word is in padding whose capital starts a sentence.
+  precedes_start: List<Bool>,
   // A word here may be quoted, or be part of a field or an address.
   is_never_rewritten: List<Bool>,
 }
 
 pub fn Padding.new(
+  letter: Letter,
   glyphs: [Glyph],
   is_start: [Bool],
   is_enclosed: [Bool],
   joins: Joins,
+  wordings: [Wording],
 ) -> Padding {
   starts_block = neighbors.may_precede(glyphs, (face, _) => {
     if face is :boundary { true } else if is_word(face) { false } else { none }
   })
 
-  runs_into_value = neighbors.may_follow(glyphs, face => {
+  runs_into_value = neighbors.may_follow(glyphs, (face, _) => {
     if face is :value {
       true
     } else if face.is_spacelike() or face is :char('—') {
@@ -43,19 +47,29 @@ pub fn Padding.new(
     }
   })
 
+  var is_guessed_start = List.filled(glyphs.size + 1, false)
+  for wording in wordings {
+    if wording.is_removal and starts_by_capital(letter, glyphs, wording) {
+      is_guessed_start[wording.glyphs.start] = true
+    }
+  }
+
   Padding {
     lacks_word_before: neighbors.may_precede(glyphs, (face, _) => match face {
       :char(' ' | '%') => none
       :law(law) if law.ends_sentence => true
       else => not is_word(face)
     }),
-    lacks_word_after: neighbors.may_follow(glyphs, face => {
+    lacks_word_after: neighbors.may_follow(glyphs, (face, _) => {
       if may_lead_word(face) { none } else { not is_word(face) }
     }),
     // A full stop doesn't end a sentence before a small letter.
     starts_sentence: List.filled_by(glyphs.size, at => {
       starts_block[at]
         or (is_start[at] and not (glyphs[at].face is :char(c) and unicode.is_lower(c)))
+    }),
+    precedes_start: neighbors.may_follow(glyphs, (face, at) => {
+      if is_guessed_start[at] { true } else if may_lead_word(face) { none } else { false }
     }),
     is_never_rewritten: List.filled_by(glyphs.size, at => {
       is_enclosed[at] or joins.is_joined_before(at) or runs_into_value[at]
@@ -79,13 +93,18 @@ pub fn Padding.remove(self, letter: Letter, glyphs: [Glyph], wording: Wording) -
   after = if has_pause { phrase.end + 1 } else { phrase.end }
   gap_before = gap_at(letter, glyphs, phrase.start - 1)
   var failure = Removal.leaves_fragment
-  if gap_at(letter, glyphs, after) is some(gap) and not @lacks_word_after[after] {
+  if gap_at(letter, glyphs, after) is some(gap)
+      and not @lacks_word_after[after]
+      and not @holds_next_line(letter, glyphs, phrase.start, after, gap) {
     var capital: Edit? = none
     if opening is some(:char(c)) and (unicode.is_upper(c) or unicode.is_digit(c)) {
       capital = @capital_for(letter, glyphs, after) else return :leaves_fragment
     }
 
-    if rewrite.cut(letter, Span { start: source.start, end: gap.end }, gap_before) is some(cut) {
+    // A cut can reach back over a line break that's among emphasis marks.
+    needs_break = opening is not none or @precedes_start[after]
+    if rewrite.cut(letter, Span { start: source.start, end: gap.end }, gap_before) is some(cut)
+        and not (needs_break and drops_break_before(letter, cut, source.start)) {
       return :by(Fix { phrase: cut, capital, is_removal: true })
     }
 
@@ -98,6 +117,30 @@ pub fn Padding.remove(self, letter: Letter, glyphs: [Glyph], wording: Wording) -
   unwanted = Span { start: gap.start, end: source.end }
   cut = rewrite.cut(letter, unwanted, none) else return :disturbs_markup
   :by(Fix { phrase: cut, is_removal: true })
+}
+
+// Says whether the gap at `after` is all that keeps a new sentence off the line above it. If the
+// phrase at `start` is first on its own line, the sentence can take its place there.
+fn Padding.holds_next_line(
+  self,
+  letter: Letter,
+  glyphs: [Glyph],
+  start: Size,
+  after: Size,
+  gap: Span,
+) -> Bool {
+  @precedes_start[after] and breaks_line(letter, gap) and not starts_line(letter, glyphs, start)
+}
+
+fn drops_break_before(letter: Letter, cut: Edit, phrase_start: Size) -> Bool {
+  breaks_line(letter, Span { start: cut.span.start, end: phrase_start })
+    and cut.text.find_in(lines.newlines) is none
+}
+
+fn starts_line(letter: Letter, glyphs: [Glyph], at: Size) -> Bool {
+  last = glyphs[..at].last_where(glyph => glyph.face is not :char(' ')) else return true
+  last.face is :boundary
+    or breaks_line(letter, Span { start: last.span.end, end: glyphs[at].span.start })
 }
 
 // Guesses from the writer's capital that a phrase starts a sentence, as it does below "Dear Sir,".

@@ -77,7 +77,7 @@ pub fn plan(
 
   nearby = Articles(letter, glyphs, is_start, is_enclosed, joins, wordings, is_open)
   padded: Padding? = if wordings.any(wording => wording.is_removal) {
-    Padding(glyphs, is_start, is_enclosed, joins)
+    Padding(letter, glyphs, is_start, is_enclosed, joins, wordings)
   } else {
     none
   }

@@ -24,8 +24,8 @@ pub data Split {
 pub fn split(glyphs: [Glyph]) -> Split {
   var start = 0
   var splitter = Splitter {
-    stop_ends: neighbors.may_follow(glyphs, face => ends_before(:full_stop, face)),
-    short_form_ends: neighbors.may_follow(glyphs, face => ends_before(:short_form, face)),
+    stop_ends: neighbors.may_follow(glyphs, (face, _) => ends_before(:full_stop, face)),
+    short_form_ends: neighbors.may_follow(glyphs, (face, _) => ends_before(:short_form, face)),
   }
 
   for end in 0..=glyphs.size {
@@ -38,7 +38,7 @@ pub fn split(glyphs: [Glyph]) -> Split {
   }
 
   // At a paragraph's end, even the dot of "e.g." ends a sentence.
-  is_at_end = neighbors.may_follow(glyphs, face => {
+  is_at_end = neighbors.may_follow(glyphs, (face, _) => {
     if face is :char(c) and may_trail_mark(c) { none } else { face is :boundary }
   })
 
