@@ -37,6 +37,7 @@ printf '[padding]\navoid: hereby\nremove: yes\nsafe: yes\n' >> style
 printf '[decision]\navoid: adjudication\nprefer: decision\nsafe: yes\n' >> style
 expect_fixed 50000 'Hereby, an adjudication is **made hereby**.\n\n' 'A decision is **made**.\n\n'
 expect_fixed 50000 'Hereby adjudication is *hereby* made. ' 'Decision is made. '
+expect_fixed 50000 '**Sir**\nHereby, we *HEREBY* pay: Hereby adjudication\n' '**Sir**\nWe pay: Decision\n'
 repeat 100000 'hereby hereby ' > letter.md
 echo pay >> letter.md
 "$PROGRAM" --style style --fix letter.md > out || test $? = 1
