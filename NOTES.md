@@ -2,6 +2,7 @@
 
 ## Open questions
 - **Should logic or a link's edge between my word and a capitalized phrase make it start a sentence?** Today it does, as only spaces, emphasis and comments are let through. So `We {% if a %}HEREBY give` becomes `We {% if a %}Give`, and `We [HEREBY give](x)` becomes `We [Give](x)`.
+- **Should padding at a line's end keep the break before any capital?** Today it only does above a phrase to remove, since other capitals may be names. So "Form sent herewith" and "We pay" become one line. So can padding that one run left there, in a second run, once the phrase below it has gone.
 
 ## Decided
 SPEC.md is a short brief, and the owner has settled these. Where there was doubt, the checker reports and doesn't rewrite.

@@ -87,9 +87,9 @@ Anywhere else, as in "We will, of course, pay", it's left, with `[fix by hand: w
 
 The exception is where one of your words comes directly before it on the same line, with only spaces, emphasis or comments between, as in "We **HEREBY** give". A placeholder isn't one of your words, and `<br>` ends a line.
 
-The guess misses a start, and the capital is lost:
+Where the checker counts no new sentence, the guess can miss one, and the capital is then lost:
 
-- where the style itself lists the capital, or the phrase starts with a digit. Below "Dear Sir,", "I confirm that we pay" becomes "we pay".
+- where the style itself lists the capital, or a digit stands for it, as in "1st of all". Below "Dear Sir,", "I confirm that we pay" becomes "we pay".
 - just after a word on the same line. "**Important** Please note that we pay" becomes "**Important** we pay".
 
 Only a phrase to remove is looked at in this way. So "Form sent herewith", with "We pay" on the next line, becomes one line. The guess also sees a start where a capital is only for show, so `{{ name }} HEREBY gives` becomes `{{ name }} Gives`.
@@ -167,8 +167,9 @@ The new text is read again before it's saved. With the changed words cut out of 
 - Which `style-on` pairs with which `style-off`, and that a leftover mark counts as broken.
 - That a safe phrase is offered as a fix when nothing stands in its way, and isn't when it's in quotation marks or joined to something.
 - Which gap goes with a removal, when a comma or colon does, and when a removal is left.
+- Whether a removed phrase starts a sentence, and that such a sentence isn't joined to the line above.
 - That a sentence keeps its capital and a term gets the right "a" or "an": which word is the article or gets the capital, and which article a term takes.
 - Which capitals, emphasis and line breaks a replacement gets, the wording of messages, and the text and place of a `[fixed]` line.
 - That the command goes through every letter that's named, and doesn't crash.
 
-Findings, exceptions, fixes, removals, articles and what a reader then sees are compared with simple models on generated letters, and generated templates with every letter that they print. Block quotes, placeholders and tables are typed from drawn parts, each of which says what should become of its phrase. Crashes, failing disks and two runs at once are simulated.
+Findings, exceptions, fixes, removals, articles and what a reader then sees are compared with simple models on generated letters, and generated templates with every letter that they print. Block quotes, placeholders and tables are typed from drawn parts, each of which says what should become of its phrase, and so is what comes before padding that has a capital. Crashes, failing disks and two runs at once are simulated.
