@@ -1,8 +1,7 @@
 # Notes
 
 ## Open questions
-- **Should logic or a link's edge between my word and a capitalized phrase make it start a sentence?** Today it does, as only spaces, emphasis and comments are let through. So `We {% if a %}HEREBY give` becomes `We {% if a %}Give`, and `We [HEREBY give](x)` becomes `We [Give](x)`.
-- **Should padding at a line's end keep the break before any capital?** Today it only does above a phrase to remove, since other capitals may be names. So "Form sent herewith" and "We pay" become one line. So can padding that one run left there, in a second run, once the phrase below it has gone.
+- **Should `--only` hide an unused exception for a rule that I didn't name?** Today it doesn't. The ticket hides those rules' findings, but rule 5 and SPEC.md say that every unused exception is reported. So such a letter exits with 1, though the named rule finds nothing in it.
 
 ## Decided
 SPEC.md is a short brief, and the owner has settled these. Where there was doubt, the checker reports and doesn't rewrite.
@@ -11,18 +10,19 @@ SPEC.md is a short brief, and the owner has settled these. Where there was doubt
 - Law is quoted as a block quote, or in `<q>`, `<blockquote>` or `<cite>`. Words that are only in quotation marks may or may not be law, so they're checked but never rewritten.
 - If the longest match can't be fixed, nor is a shorter one inside it, even if the longest is under an exception. The shorter one is still reported.
 - A long sentence doesn't count as the longest match. Only phrases compete, or nothing in a long sentence could be fixed.
-- What README.md lists under "Limits" stays as it is.
+- What README.md lists under "Limits" stays as it is. That includes a start that's guessed after logic or a link's edge, and a line break that padding takes before an ordinary capital.
 
 ## Rules that must always hold
 1. Quoted law, placeholders and link addresses are never rewritten, even by one capital, and nor are words that may be part of a block quote.
 2. My letter changes only when I ask for fixes, and only by replacements and removals that the style marks as safe. Beyond its phrase, a fix changes only the gap, comma, colon, emphasis, capital and article that README.md describes.
-3. When findings overlap, only the longest match is fixed.
+3. When findings overlap, only the longest match is fixed, even if `--only` leaves its rule out.
 4. A fix never breaks my markup, and a crash never leaves me half a letter.
 5. An exception covers only its named rule and passage, and I'm told of any that isn't used.
-6. A discouraged phrase is found even if emphasis or a line break interrupts it, and is reported at the line and column where I typed it. In my own words it's reported even after a quotation's `{% else %}` or beside a `|`.
+6. A discouraged phrase is found even if emphasis or a line break interrupts it, and is reported at the line and column where I typed it, unless `--only` leaves its rule out. In my own words it's reported even after a quotation's `{% else %}` or beside a `|`.
 7. A fix never takes away the mark that ends one of my sentences, as the checker counts them.
 8. A fix never leaves a sentence without the capital that it had, or a term after the wrong "a" or "an", going by README.md's rules. The one exception is a term that's an address, which keeps its spelling.
 9. A removal never loses the capital that starts one of my sentences, or joins that sentence to the line above, going by README.md's guess at where one starts.
+10. With `--only`, no fix is made for a rule that I didn't name, and its findings are neither printed nor counted towards the exit code.
 
 ## Other rules that a user would notice
 - A match's length is the characters that a reader sees. Of two as long, the earlier wins, and then the rule that's first in the style.
@@ -63,5 +63,7 @@ SPEC.md is a short brief, and the owner has settled these. Where there was doubt
 - A fix leaves a mark that would end a sentence in any branch of the template's logic, or that comes before law whose first word would start one.
 - Template logic after a `.`, `!` or `?` counts as a space, so the mark can still be last in its paragraph. If only law or a lone symbol follows, the dot of "etc." still ends the sentence, and that of "e.g." doesn't.
 - Closing brackets and quotation marks are ignored in asking whether a phrase and its term end with the same mark.
+- A match of a rule that `--only` leaves out stands as one that isn't safe would. It takes a removed phrase's capital as it's typed, makes no removal wait, and brings no term's article. An article inside it isn't changed, and if it's padding that starts a sentence, the line break above it is kept.
+- `--only` takes the next argument as its rule, even one that starts with a dash, as `-ise` does. The names are checked once the style has been read, so a bad style is reported first.
 - A style is refused if it has no rules, lists a phrase twice, or has markup characters in a phrase. A replacement can't be empty. Settings that clash are refused at the line of their rule's name.
 - A letter that can't be read doesn't stop the others. The style file is refused as a letter.
