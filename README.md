@@ -92,7 +92,7 @@ Where the checker counts no new sentence, the guess can miss one, and the capita
 - where the style itself lists the capital, or a digit stands for it, as in "1st of all". Below "Dear Sir,", "I confirm that we pay" becomes "we pay".
 - just after a word on the same line. "**Important** Please note that we pay" becomes "**Important** we pay".
 
-Only a phrase to remove is looked at in this way. So "Form sent herewith", with "We pay" on the next line, becomes one line. The guess also sees a start where a capital is only for show, so `{{ name }} HEREBY gives` becomes `{{ name }} Gives`.
+Only a phrase to remove is looked at in this way, and not an ordinary capital (see "Limits"). The guess also sees a start where a capital is only for show, so `{{ name }} HEREBY gives` becomes `{{ name }} Gives`.
 
 ### "A" and "an"
 
@@ -126,6 +126,8 @@ The whole phrase, sentence or paragraph has to be inside. An exception that excu
 ## Limits
 
 - Where a sentence ends is a guess, for `5 Jan. {{ office }}` and "Mill Dr. We" too. The rule about end marks means the ends that the checker counts.
+- Logic or a link's edge before a capitalized phrase lets it start a sentence. So `We {% if a %}HEREBY give` becomes `We {% if a %}Give`, and `We [HEREBY give](x)` becomes `We [Give](x)`.
+- Padding at a line's end may take the line break before an ordinary capital. So "Form sent herewith", with "We pay" on the next line, becomes one line. That includes a capital that an earlier run passed on.
 - A term that's an address keeps its spelling at a sentence's start, so "Our site is down" may become "gov.uk is down".
 - Go's `{{ if }}` counts as a placeholder, and not as logic. So does `<% if %>`, except that a `<% %>` that doesn't start with `<%=` counts as logic in deciding where a block quote starts and ends.
 - The words of all branches add up towards a sentence's limit.

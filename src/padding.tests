@@ -81,6 +81,12 @@ test "a capital starts a sentence if it's the phrase's first letter, and the sty
   expect fixing.fix(nested, markup.read("So, I confirm we pay")).text == "So, we pay"
 }
 
+test "logic or a link's edge lets a capital start a sentence, and an ordinary capital starts none" {
+  expect fixed(`We {% if a %}HEREBY give{% endif %}`) == `We {% if a %}Give{% endif %}`
+  expect fixed("We [HEREBY give](x)") == "We [Give](x)"
+  expect fixed("Form sent hereby\nWe pay") == "Form sent We pay"
+}
+
 test "a phrase that starts a sentence by its capital never goes with the gap before" {
   expect verdicts(each("Send it\nHereby.", `Send {{ it }} Hereby.`)) == ["fragment"]
   expect verdicts("Sir\nHereby <!-- a -->we pay") == ["markup"]
