@@ -1,5 +1,6 @@
 import ./fixing
 import ./review { Checker }
+import ./selection
 
 const house_style = """
   [decision]
@@ -92,6 +93,13 @@ test "a capital A is only changed if it starts a sentence in every branch" {
 test "the article that ends one term isn't left before another that it doesn't suit" {
   expect fixed("per further, per ruling, per overdue")
     == "for a further, for a decision, for a overdue"
+}
+
+test "a rule that's left out neither brings an article nor changes one" {
+  house = style.parse(house_style)
+  only_extra = Checker(house, selection.of(house, ["extra"]))
+  expect fixing.fix(only_extra, markup.read("per further, an ruling, a further")).text
+    == "per extra, an ruling, an extra"
 }
 
 test "the article is the last reason given, but for the markup" {

@@ -19,6 +19,7 @@ pub fn fix(checker: Checker, letter: Letter) -> Fixed {
       any finding in checker.review(letter) {
         finding.remedy is :fix(offer)
           and offer.changes().has(change)
+          and checker.chosen.includes(finding.label)
           and checker.survey(letter).permits(letter, finding, offer)
       }
     }

@@ -1,6 +1,7 @@
 import ./fixing
 import ./report
 import ./review { Checker }
+import ./selection
 import ./style
 
 const house_style = """
@@ -45,8 +46,14 @@ const house_style = """
   safe: yes
   """
 
-fn checker() -> Checker { Checker(style.parse(house_style)) }
-fn fixed(source: Str) -> Text { fixing.fix(checker(), markup.read(source)).text }
+fn checker(only: [Text] = []) -> Checker {
+  house = style.parse(house_style)
+  Checker(house, selection.of(house, only))
+}
+
+fn fixed(source: Str, only: [Text] = []) -> Text {
+  fixing.fix(checker(only), markup.read(source)).text
+}
 
 fn verdicts(source: Str) -> List<Text> {
   checker().review(markup.read(source)).map(finding => match finding.remedy {
@@ -193,6 +200,23 @@ test "the new reasons rank after the old ones, but for the markup" {
   expect verdicts("It is a of <!-- a -->course, so") == ["article"]
   expect verdicts("So, of <!-- a -->course, so") == ["fragment"]
   expect verdicts("We hereby of <!-- a -->course pay") == ["fix", "fragment"]
+}
+
+test "a phrase whose rule is left out takes a removed phrase's capital as it stands" {
+  expect fixed("Hereby further pay", only: ["padding"]) == "Further pay"
+  expect fixed("Hereby our site pays", only: ["padding"]) == "Our site pays"
+  expect fixed("Hereby further pay", only: ["extra"]) == "Hereby extra pay"
+}
+
+test "padding whose rule is left out makes no removal wait, and keeps the line break above it" {
+  house = style.parse(house_style + "\n[also]\navoid: also\nremove: yes\nsafe: yes")
+  (source, expected) = each(
+    ("We also hereby pay", "We also pay"),
+    ("Hereby also, we pay", "Also, we pay"),
+    ("Form sent hereby\nAlso, we pay", "Form sent\nAlso, we pay"),
+  )
+  chosen = selection.of(house, ["padding"])
+  expect fixing.fix(Checker(house, chosen), markup.read(source)).text == expected
 }
 
 // The rest compares runs with a model of the rules, which works on the words that a letter is typed

@@ -11,11 +11,12 @@ import ./padding { Padding }
 import ./prose { Glyph }
 import ./rewording
 import ./rewrite
+import ./selection { Selection }
 import ./sentences
 import ./span { Span }
 
 pub type Remedy =
-  | advice  // the style has no safe fix
+  | advice  // the style has no safe fix, or the rule isn't chosen
   | fix(Fix)
   | blocked(Obstacle)
   | fixed
@@ -38,7 +39,8 @@ pub fn Remedy.offer(self) -> Fix? {
 }
 
 // Returns a remedy for each wording. Those under an exception have to be among them, since the
-// words that a writer chose to keep mustn't be lost to a shorter match.
+// words that a writer chose to keep mustn't be lost to a shorter match. So do those whose rules
+// aren't chosen. They get no fix here, or a neighbor's fix could count on one that isn't made.
 pub fn plan(
   letter: Letter,
   glyphs: [Glyph],
@@ -46,6 +48,7 @@ pub fn plan(
   end_marks: Set<Size>,
   wordings: [Wording],
   allowed: Exceptions,
+  chosen: Selection,
 ) -> List<Remedy> {
   claim result.size == wordings.size
   claim every remedy in result { remedy is not :fixed }
@@ -66,6 +69,7 @@ pub fn plan(
       letter,
       wordings[index],
       allowed,
+      chosen,
       if is_longest[index] { obstacle } else { :overlapped },
     )
   })
@@ -273,8 +277,14 @@ fn restores_mark(wording: Wording, glyphs: [Glyph], at: Size) -> Bool {
 }
 
 // Returns none if it's worth working out a fix.
-fn rule_out(letter: Letter, wording: Wording, allowed: Exceptions, obstacle: Obstacle?) -> Remedy? {
-  if not wording.is_safe { return :advice }
+fn rule_out(
+  letter: Letter,
+  wording: Wording,
+  allowed: Exceptions,
+  chosen: Selection,
+  obstacle: Obstacle?,
+) -> Remedy? {
+  if not wording.is_safe or not chosen.includes(wording.breach.rule) { return :advice }
   if allowed.excuse(wording.breach) { return :blocked(:excused) }
   if letter.mistakes.size > 0 or allowed.mistakes.size > 0 { return :blocked(:broken_letter) }
   :blocked(try obstacle)

@@ -7,17 +7,18 @@ import ./phrases
 import ./prose { Glyph }
 import ./remedies { Remedy }
 import ./rewrite
+import ./selection { Selection }
 import ./sentences
 import ./style { Style }
 
 // The label is a rule's name, or else has a space in it, which no rule's name can.
 pub data Finding { at: Size, label: Text, message: Text, remedy: Remedy = :advice }
 
-pub type Checker { pub readonly house: Style, index: phrases.Index }
+pub type Checker { pub readonly house: Style, pub readonly chosen: Selection, index: phrases.Index }
 
-pub fn Checker.new(take house: Style) -> Checker {
+pub fn Checker.new(take house: Style, take chosen: Selection = :all) -> Checker {
   index = phrases.Index(house.wordings)
-  Checker { house, index }
+  Checker { house, chosen, index }
 }
 
 // All that's found in a letter, before it's decided what to report or to fix.
@@ -61,8 +62,8 @@ pub fn Checker.survey(self, letter: Letter) -> Survey {
 
 // The findings about wording come last, in the order of the source.
 pub fn Checker.review(self, letter: Letter) -> List<Finding> {
-  claim @survey(letter).is_all_in(letter, result)
-  claim every finding in result { @survey(letter).warrants(letter, finding) }
+  claim @survey(letter).is_all_in(letter, @chosen, result)
+  claim every finding in result { @survey(letter).warrants(letter, @chosen, finding) }
   claim every finding in result { finding.remedy is not :fixed }
   claim every finding in result {
     if finding.remedy is :fix(fix) { rewrite.stays_in_own_words(letter, fix) }
@@ -74,15 +75,16 @@ pub fn Checker.review(self, letter: Letter) -> List<Finding> {
 
   claim every finding in result {
     if finding.remedy is :fix(_) {
-      any rule in @house.wordings { rule.is_safe and rule.name == finding.label }
+      @chosen.includes(finding.label)
+        and any rule in @house.wordings { rule.is_safe and rule.name == finding.label }
     }
   }
 
   survey = @survey(letter)
   survey.of_mistakes(letter)
     + survey.of_exceptions()
-    + survey.of_lengths()
-    + survey.of_wordings(letter)
+    + survey.of_lengths(@chosen)
+    + survey.of_wordings(letter, @chosen)
 }
 
 fn Survey.of_mistakes(self, letter: Letter) -> List<Finding> {
@@ -90,7 +92,9 @@ fn Survey.of_mistakes(self, letter: Letter) -> List<Finding> {
     any finding in result { finding.complains_of(mistake) }
   }
 
-  claim every finding in result { @warrants(letter, finding) and finding.remedy is :advice }
+  claim every finding in result {
+    @has_mistake_for(letter, finding) and finding.remedy is :advice
+  }
 
   letter.mistakes.map(mistake => of_mistake("broken markup", mistake))
     + @allowed.mistakes.map(mistake => of_mistake("broken exception", mistake))
@@ -106,22 +110,28 @@ fn Survey.of_exceptions(self) -> List<Finding> {
   @allowed.unused(@lengths + @wordings.map(wording => wording.breach)).map(of_unused)
 }
 
-fn Survey.of_lengths(self) -> List<Finding> {
+fn Survey.of_lengths(self, chosen: Selection) -> List<Finding> {
   claim every breach in @lengths {
-    @excuses(breach) or any finding in result { finding.tells_of(breach) }
+    not @must_report(chosen, breach) or any finding in result { finding.tells_of(breach) }
   }
 
-  claim every finding in result { @has_breach_for(finding) and finding.remedy is :advice }
+  claim every finding in result {
+    @has_breach_for(chosen, finding) and finding.remedy is :advice
+  }
 
-  @lengths.filter(breach => not @allowed.excuse(breach)).map(breach => of_breach(breach, :advice))
+  @lengths.filter(breach => @reports(chosen, breach)).map(breach => of_breach(breach, :advice))
 }
 
-fn Survey.of_wordings(self, letter: Letter) -> List<Finding> {
+fn Survey.of_wordings(self, letter: Letter, chosen: Selection) -> List<Finding> {
   claim every wording in @wordings {
-    @excuses(wording.breach) or any finding in result { finding.tells_of(wording.breach) }
+    not @must_report(chosen, wording.breach)
+      or any finding in result { finding.tells_of(wording.breach) }
   }
 
-  claim every finding in result { @has_breach_for(finding) and finding.remedy is not :fixed }
+  claim every finding in result {
+    @has_breach_for(chosen, finding) and finding.remedy is not :fixed
+  }
+
   claim every finding in result {
     if finding.remedy is :fix(fix) {
       @permits(letter, finding, fix)
@@ -131,19 +141,24 @@ fn Survey.of_wordings(self, letter: Letter) -> List<Finding> {
   }
 
   var findings = List<Finding>()
-  for index, remedy in remedies.plan(letter, @glyphs, @is_start, @end_marks, @wordings, @allowed) {
+  planned = remedies.plan(letter, @glyphs, @is_start, @end_marks, @wordings, @allowed, chosen)
+  for index, remedy in planned {
     breach = @wordings[index].breach
-    if not @allowed.excuse(breach) { findings.push(of_breach(breach, remedy)) }
+    if @reports(chosen, breach) { findings.push(of_breach(breach, remedy)) }
   }
 
   findings
 }
 
-// Every breach that no exception applies to is among the findings, and so is every unused
-// exception and every mistake.
-pub spec fn Survey.is_all_in(self, letter: Letter, findings: [Finding]) -> Bool {
+fn Survey.reports(self, chosen: Selection, breach: Breach) -> Bool {
+  chosen.includes(breach.rule) and not @allowed.excuse(breach)
+}
+
+// Every breach of a chosen rule that no exception applies to is among the findings. So is every
+// unused exception and every mistake, whichever rules are chosen.
+pub spec fn Survey.is_all_in(self, letter: Letter, chosen: Selection, findings: [Finding]) -> Bool {
   (every breach in @breaches() {
-    @excuses(breach) or any finding in findings { finding.tells_of(breach) }
+    not @must_report(chosen, breach) or any finding in findings { finding.tells_of(breach) }
   })
     and (every exception in @allowed.items {
       @needs(exception) or any finding in findings { finding.calls_unused(exception) }
@@ -153,11 +168,10 @@ pub spec fn Survey.is_all_in(self, letter: Letter, findings: [Finding]) -> Bool 
     })
 }
 
-// The finding is one of those. So nothing that's excused is reported, nor an exception that's used.
-spec fn Survey.warrants(self, letter: Letter, finding: Finding) -> Bool {
-  @has_breach_for(finding)
-    or @has_unused_for(finding)
-    or any mistake in @mistakes(letter) { finding.complains_of(mistake) }
+// The finding is one of those. So nothing that's excused or left out is reported, nor an exception
+// that's used, even by a rule that's left out.
+spec fn Survey.warrants(self, letter: Letter, chosen: Selection, finding: Finding) -> Bool {
+  @has_breach_for(chosen, finding) or @has_unused_for(finding) or @has_mistake_for(letter, finding)
 }
 
 // The fix replaces or removes the phrase that this finding is about, and keeps every rule for a
@@ -170,16 +184,24 @@ pub spec fn Survey.permits(self, letter: Letter, finding: Finding, fix: Fix) -> 
   }
 }
 
-spec fn Survey.has_breach_for(self, finding: Finding) -> Bool {
-  any breach in @breaches() { finding.tells_of(breach) and not @excuses(breach) }
+spec fn Survey.has_breach_for(self, chosen: Selection, finding: Finding) -> Bool {
+  any breach in @breaches() { finding.tells_of(breach) and @must_report(chosen, breach) }
 }
 
 spec fn Survey.has_unused_for(self, finding: Finding) -> Bool {
   any exception in @allowed.items { finding.calls_unused(exception) and not @needs(exception) }
 }
 
+spec fn Survey.has_mistake_for(self, letter: Letter, finding: Finding) -> Bool {
+  any mistake in @mistakes(letter) { finding.complains_of(mistake) }
+}
+
 spec fn Survey.mistakes(self, letter: Letter) -> [Mistake] { letter.mistakes + @allowed.mistakes }
 spec fn Survey.breaches(self) -> [Breach] { @lengths + @wordings.map(wording => wording.breach) }
+
+spec fn Survey.must_report(self, chosen: Selection, breach: Breach) -> Bool {
+  chosen.includes(breach.rule) and not @excuses(breach)
+}
 
 spec fn Survey.excuses(self, breach: Breach) -> Bool {
   any exception in @allowed.items { exceptions.applies(exception, breach) }

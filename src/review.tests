@@ -34,10 +34,13 @@ const house_style = """
   max words: 6
   """
 
-fn checker() -> Checker { Checker(style.parse(house_style)) }
+fn checker(only: [Text]) -> Checker {
+  house = style.parse(house_style)
+  Checker(house, selection.of(house, only))
+}
 
-fn verdicts(source: Str) -> List<Text> {
-  checker().review(markup.read(source)).map(finding => match finding.remedy {
+fn verdicts(source: Str, only: [Text] = []) -> List<Text> {
+  checker(only).review(markup.read(source)).map(finding => match finding.remedy {
     :advice => finding.label
     :fix(_) => "{finding.label} fix"
     :blocked(obstacle) => "{finding.label} {obstacle.name}"
@@ -109,4 +112,26 @@ test "the quotation above is a reason that ranks just before quotation marks" {
 test "words that may be part of a block quote are held to limits and exceptions" {
   expect verdicts("> law\n\{% else %}\na b c d e f g") == ["long"]
   expect verdicts("> law\n" + excepted("prior", "prior")).is_empty()
+}
+
+test "only the chosen rules' findings are reported" {
+  source = "a prior c d e f to date"
+  expect verdicts(source, only: ["prior"]) == ["prior fix"]
+  expect verdicts(source, only: ["to-date", "long"]) == ["long", "to-date fix"]
+  expect verdicts(source, only: ["etc"]).is_empty()
+}
+
+test "a longest match isn't chipped away because its rule is left out" {
+  expect verdicts("prior to", only: ["prior"]) == ["prior overlapped"]
+  expect verdicts("prior to date", only: ["to-date"]) == ["to-date overlapped"]
+  expect verdicts("prior to date", only: ["prior-to"]) == ["prior-to fix"]
+}
+
+test "an exception is used, unused or broken whichever rules are chosen" {
+  (rule, passage) = each(("to-date", "to date"), ("long", "A b c d e f g."))
+  expect verdicts("prior\n\n" + excepted(rule, passage), only: ["prior"]) == ["prior fix"]
+  expect verdicts("prior\n\n" + excepted(rule, "a"), only: ["prior"])
+    == ["unused exception", "prior fix"]
+  expect verdicts("prior <!-- style-off {rule} -->", only: ["prior"])
+    == ["broken exception", "prior broken_letter"]
 }
