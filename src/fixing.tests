@@ -3,6 +3,7 @@
 import random
 import unicode
 import ./prose
+import ./selection
 import ./style
 
 table Word    | text: Str {
@@ -44,17 +45,17 @@ table Rule     | phrase: Str    | term: Str | is_safe: Bool {
 
 data Hit { rule: Rule, first: Size, end: Size }
 
-fn model_checker() -> Checker {
-  Checker(
-    style.parse(
-      Rule.all
-        .map(rule => {
-          safe = if rule.is_safe { "yes" } else { "no" }
-          "[{rule.name}]\navoid: {rule.phrase}\nprefer: {rule.term}\nsafe: {safe}\n"
-        })
-        .join("")
-    )
+fn model_checker(only: [Rule] = []) -> Checker {
+  house = style.parse(
+    Rule.all
+      .map(rule => {
+        safe = if rule.is_safe { "yes" } else { "no" }
+        "[{rule.name}]\navoid: {rule.phrase}\nprefer: {rule.term}\nsafe: {safe}\n"
+      })
+      .join("")
   )
+
+  Checker(house, selection.of(house, only.map(rule => "{rule.name}")))
 }
 
 fn Words.list(self) -> List<Word> {
@@ -145,16 +146,17 @@ fn without_emphasis(source: Str) -> Text {
   words.join(" ")
 }
 
-fn expect_model(words: [Word], looks: [Look]) {
+fn expect_model(words: [Word], looks: [Look], only: [Rule] = []) {
   (source, starts) = type_letter(words, looks)
   hits = hits_in(words)
   reported = hits.filter(hit => {
-    not (hit.rule is :prior_to and looks[hit.first..hit.end].all(look => look.is_excepted))
+    is_excused = hit.rule is :prior_to and looks[hit.first..hit.end].all(look => look.is_excepted)
+    not is_excused and (only.is_empty() or only.has(hit.rule))
   })
 
   letter = markup.read(source)
   marks = source.find_all_bytes("<!-- style-off")
-  expect model_checker().review(letter).map(finding => "{finding.at} {finding.label}")
+  expect model_checker(only).review(letter).map(finding => "{finding.at} {finding.label}")
     == unused_passages(looks, hits).map(number => "{marks[number]} unused exception")
       + reported.map(hit => "{starts[hit.first]} {hit.rule.name}")
 
@@ -170,7 +172,7 @@ fn expect_model(words: [Word], looks: [Look]) {
     }
   }
 
-  fixed = without_emphasis(fix(model_checker(), letter).text)
+  fixed = without_emphasis(fix(model_checker(only), letter).text)
   expect fixed.count("<!--") == source.count("<!--")
   expect fixed
       .replace(" <!-- style-off prior_to -->", "")
@@ -181,6 +183,15 @@ fn expect_model(words: [Word], looks: [Look]) {
 test "findings and fixes match a model of the spec" (drawn: List<Words>, palette: [Look; 7]) {
   words = drawn.flat_map(some_words => some_words.list())
   expect_model(words, List.filled_by(words.size, index => palette[index % palette.size]))
+}
+
+test "the named rules alone match that model" (
+  drawn: List<Words>,
+  palette: [Look; 7],
+  only: [Rule; 2],
+) {
+  words = drawn.flat_map(some_words => some_words.list())
+  expect_model(words, List.filled_by(words.size, index => palette[index % palette.size]), only)
 }
 
 test "a phrase is fixed under every arrangement of emphasis and breaks" {

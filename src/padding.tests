@@ -221,17 +221,17 @@ test "padding whose rule is left out makes no removal wait, and keeps the line b
 
 // The rest compares runs with a model of the rules, which works on the words that a letter is typed
 // from.
-table Word    | text: Str   | term: Str? | article: Str? {
-  hereby      | "hereby"    | none       | none
-  of_course   | "of course" | none       | none
-  a           | "a"         | none       | none
-  an          | "an"        | none       | none
-  ruling      | "ruling"    | "decision" | "a"
-  further     | "further"   | "extra"    | "an"
-  overdue     | "overdue"   | "unpaid"   | none
-  plain       | "élan"      | none       | none
-  amount      | "£40"       | none       | none
-  placeholder | `{{ we }}`  | none       | none
+table Word    | text: Str   | term: Str? | article: Str? | rule: Str? {
+  hereby      | "hereby"    | none       | none          | "padding"
+  of_course   | "of course" | none       | none          | "padding"
+  a           | "a"         | none       | none          | none
+  an          | "an"        | none       | none          | none
+  ruling      | "ruling"    | "decision" | "a"           | "decision"
+  further     | "further"   | "extra"    | "an"          | "extra"
+  overdue     | "overdue"   | "unpaid"   | none          | "unpaid"
+  plain       | "élan"      | none       | none          | none
+  amount      | "£40"       | none       | none          | none
+  placeholder | `{{ we }}`  | none       | none          | none
 }
 
 table Pause | text: Str {
@@ -271,13 +271,16 @@ fn as_typed(tokens: [Token]) -> List<Typed> {
   })
 }
 
-fn model_fix(tokens: [Token]) -> List<Typed> {
+fn model_fix(tokens: [Token], only: [Text]) -> List<Typed> {
   var words = as_typed(tokens), removed = Set<Int>(), owes_capital = false
   for index, token in tokens {
     is_first = starts_sentence(tokens, index)
     follows_word = index > 0 and tokens[index - 1].pause.text == ""
     follows_article = follows_word and tokens[index - 1].word is :a | :an
-    if token.word.term is some(term) and not (follows_article and token.word.article is none) {
+    is_named = only.is_empty() or only.any(name => token.word.rule == name)
+    if is_named
+        and token.word.term is some(term)
+        and not (follows_article and token.word.article is none) {
       words[index].text = if is_first { capitalized(term) } else { term }
       if follows_article and token.word.article is some(article) {
         is_capital = words[index - 1].text.starts_with("A")
@@ -288,7 +291,8 @@ fn model_fix(tokens: [Token]) -> List<Typed> {
     if owes_capital { words[index].text = capitalized(words[index].text) }
     owes_capital = false
     must_wait = removed.has(index - 1) and words[index - 1].pause == ""
-    if token.word is not :hereby | :of_course or follows_article or must_wait { continue }
+    is_padding = is_named and token.word is :hereby | :of_course
+    if not is_padding or follows_article or must_wait { continue }
 
     leads_on = token.pause.text == "" or (is_first and token.pause is :comma | :colon)
     if leads_on and tokens.get(index + 1) is some(next) {
@@ -333,16 +337,25 @@ fn spelled_out(source: Str) -> Text {
   text
 }
 
-test "removals, capitals and articles match a model of their rules" (tokens: List<Token>) {
+fn expect_model(tokens: [Token], only: [Text]) {
   (opener, closer) = each(("**", "**"), ("<b>", "</b>"))
   source = source_of(as_typed(tokens), opener, closer)
-  expected = model_fix(tokens).map(word => {
+  expected = model_fix(tokens, only).map(word => {
     word.gap
       + spelled_out(if word.is_bold and word.text != "" { "**{word.text}**" } else { word.text })
       + word.pause
   })
 
-  expect (source, spelled_out(fixed(source))) == (source, expected.join(""))
+  expect (source, spelled_out(fixed(source, only))) == (source, expected.join(""))
+}
+
+test "removals, capitals and articles match a model of their rules" (tokens: List<Token>) {
+  expect_model(tokens, only: [])
+}
+
+test "the named rules alone match that model" (tokens: List<Token>) {
+  only: List<Text> = each(["padding"], ["decision", "extra"], ["extra", "padding", "unpaid"])
+  expect_model(tokens, only)
 }
 
 // The rest types a phrase with a capital, after all sorts of things that needn't end a sentence.
