@@ -22,6 +22,21 @@ tmp/plainletter --style examples/house.style --fix tmp/award.md
 
 It exits with 0 if there's nothing left to mend, 1 if there is, and 2 if it couldn't do its work.
 
+### One rule at a time
+
+`--only RULE` reports and fixes just that rule, which may be a phrase rule or a limit. Repeat it to name several, in any order.
+
+```console
+$ tmp/plainletter --style examples/house.style --only prior-to examples/award.md
+examples/award.md:3:58: prior-to: use "before" instead of "prior to" [safe to fix]
+examples/award.md:11:1: unused exception: no finding of long-sentence lies inside this passage
+```
+
+- Other rules' findings aren't printed or fixed, and don't count towards the exit code.
+- Their matches still compete, so a phrase that overlaps a longer match of another rule is reported but not fixed.
+- Broken markup, broken exceptions and unused exceptions are still reported and still count, whichever rule they name. The first two still stop that letter's fixes. An exception that another rule needs isn't called unused.
+- Spell the name exactly as in the style. If it has no such rule, no letter is checked or changed, and the exit code is 2.
+
 ## The style file
 
 Each rule is a `[name]` with settings below it. A line that starts with `#` is a comment.

@@ -5,17 +5,21 @@ import ./fixing
 import ./markup/markup
 import ./report
 import ./review { Checker, Finding }
+import ./selection
 import ./style
 
 // Checks letter templates against a house style. Exits with 0 if there's nothing to mend, with 1 if
 // there is, and with 2 if it couldn't do its work.
 data Options {
-  style_file: cli.File,  // the house style
-  fix: Bool,             // rewrite the letters with the fixes that are marked as safe
+  style_file: cli.File,     // the house style
+  fix: Bool,                // rewrite the letters with the fixes that are marked as safe
+  only: List<cli.AnyText>,  // report and fix only this rule (repeat it to name several)
   letters: List<cli.File>,
 } where letters.size > 0, "name at least one letter"
 
-Options is cli.Cli { style_file as "-s --style FILE", letters as "LETTER" }
+Options is cli.Cli {
+  style_file as "-s --style FILE", only as "--only RULE", letters as "LETTER"
+}
 
 table Status   | exit_code: u8 {
   clean        | 0
@@ -50,7 +54,11 @@ fn main() -> u8 {
     }
   }
 
-  checker = Checker(house)
+  chosen = selection.of(house, options.only.map(name => name.text())) catch e {
+    return complain("--only: the style has no rule named \"{e.name}\"")
+  }
+
+  checker = Checker(house, chosen)
   var exit_code = Status.clean.exit_code
   for file in options.letters {
     code = process(checker, options, file).exit_code catch e {

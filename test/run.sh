@@ -28,6 +28,7 @@ expect_text err 'no such file or folder'
 
 expect_exit 0 "$PROGRAM" --help
 expect_text out usage
+expect_text out '--only RULE'
 
 # The example in README.md, fixed through a symbolic link.
 examples=$(dirname "$0")/../examples
