@@ -43,6 +43,12 @@ echo pay >> letter.md
 "$PROGRAM" --style style --fix letter.md > out || test $? = 1
 { repeat 100000 'hereby '; echo pay; } | cmp - letter.md
 
+# Nearly every rule is named, but not the one whose phrase would have taken each capital.
+repeat 20000 'Hereby adjudication is made prior to May.\n\n' > letter.md
+only=$(awk 'BEGIN { for (n = 1; n < 5000; n++) printf "--only r%d ", n }')
+"$PROGRAM" --style style --fix $only --only padding --only prior-to letter.md > out
+repeat 20000 'Adjudication is made before May.\n\n' | cmp - letter.md
+
 exception='<!-- style-off prior-to -->prior to<!-- style-on prior-to -->'
 expect_fixed 2000 "$exception prior to\n\n" "$exception before\n\n"
 
