@@ -158,7 +158,7 @@ These hold for every input, in any run that doesn't crash. They start from what 
 Of fixes:
 - Without `--fix`, no file is written. With it, what's saved is the letter that was read, with every fix that a check would offer in its place, and every other byte kept.
 - No fix touches quoted law, words that may be part of a block quote, a placeholder, a link address, code or a comment, even to change a capital or an article.
-- Each fix is for a match of a rule that's marked as safe. No exception covers that match, no overlapping match is longer, and the letter has no broken markup or broken exception. Of two matches that overlap, at most one is fixed.
+- Each fix is for a match of a rule that's marked as safe, and that you named if you gave `--only`. No exception covers that match, no overlapping match of any rule is longer, and the letter has no broken markup or broken exception. Of two matches that overlap, at most one is fixed.
 - A replacement covers only its phrase, closing emphasis marks just after it, and at most one run of spaces or line break after those. If it covers such a gap, it puts one back. Besides that, it may only add an "n" after one "a", or take one away.
 - What it puts there is that rule's preferred term, as listed, with an initial capital or in capitals. Line breaks may stand for the term's spaces, and the only other additions are that gap and emphasis marks from the text that it replaces.
 - A phrase is only removed if its rule says so. The cut covers the phrase, emphasis marks at its edges, and either the gap before it, or the gap after it and any comma or colon before that gap. It puts back only emphasis marks that it covered, and the gap before if it covered both. Besides that, it may only make one character a capital.
@@ -167,10 +167,11 @@ Of fixes:
 
 Of the report:
 - An exception's passage runs from a `style-off` to a `style-on` for its rule. It excuses a finding exactly when it names that rule and its passage holds the finding.
-- Every match or passed limit that isn't excused is printed, unless the phrase is already spelled as its preferred term, apart from curly or straight apostrophes. So is every exception that excuses nothing, and all broken markup and exceptions. A check finds nothing else. After `--fix`, all that's left in the new text is printed.
+- Every match or passed limit that isn't excused is printed, unless the phrase is already spelled as its preferred term, apart from curly or straight apostrophes, or `--only` leaves its rule out. So is every exception that excuses nothing, and all broken markup and exceptions, with or without `--only`. A check finds nothing else. After `--fix`, all that a check would find in the new text is printed.
 - A phrase is never reported if it differs from the replacement that it would get only in curly or straight apostrophes.
 - Each finding is printed with the line and column of the place that it records.
-- The command exits with 0 only if no letter that it went through failed or has anything left to mend.
+- The command exits with 0 only if no letter that it went through failed or has anything left that a check would print.
+- No letter is checked or changed unless the style has every rule that `--only` names.
 
 ### Checked on every run of `--fix`
 
@@ -187,6 +188,7 @@ The new text is read again before it's saved. With the changed words cut out of 
 - Whether a removed phrase starts a sentence, and that such a sentence isn't joined to the line above.
 - That a sentence keeps its capital and a term gets the right "a" or "an": which word is the article or gets the capital, and which article a term takes.
 - Which capitals, emphasis and line breaks a replacement gets, the wording of messages, and the text and place of a `[fixed]` line.
+- That a fix under `--only` doesn't count on another rule's fix for its capital or article, and the message and exit code for a name that the style lacks.
 - That the command goes through every letter that's named, and doesn't crash.
 
-Findings, exceptions, fixes, removals, articles and what a reader then sees are compared with simple models on generated letters, and generated templates with every letter that they print. Block quotes, placeholders and tables are typed from drawn parts, each of which says what should become of its phrase, and so is what comes before padding that has a capital. Crashes, failing disks and two runs at once are simulated.
+Findings, exceptions, fixes, removals, articles and what a reader then sees are compared with simple models on generated letters, for all rules and for just some, and generated templates with every letter that they print. Block quotes, placeholders and tables are typed from drawn parts, each of which says what should become of its phrase, and so is what comes before padding that has a capital. Crashes, failing disks and two runs at once are simulated.

@@ -41,6 +41,11 @@ fn main() -> u8 {
     any cli.read<Options>(_, _, _, _, _) returned typed { typed.fix == options.fix }
   }
 
+  // No letter is looked at unless the style has each named rule, and then just those are chosen.
+  claim before process(checker, _, _) {
+    any cli.read<Options>(_, _, _, _, _) returned typed { typed.chooses_as(checker) }
+  }
+
   // It only exits with 0 if each letter that it looked at was clean.
   claim if result == 0 {
     process never failed and every process(_, _, _) returned status { status is :clean }
@@ -75,7 +80,15 @@ fn main() -> u8 {
   exit_code
 }
 
+spec fn Options.chooses_as(self, checker: Checker) -> Bool {
+  (every name in @only { checker.house.has_rule(name.text()) }) and every rule: Text {
+    checker.chosen.includes(rule) == (@only.is_empty() or any name in @only { name.text() == rule })
+  }
+}
+
 fn process(checker: Checker, options: Options, file: cli.File) -> Status {
+  claim before fix_file(used, _) { identical(used, checker) }
+  claim before check_file(used, _) { identical(used, checker) }
   claim if not options.fix { fix_file never called }
   claim if succeeds and options.fix {
     any fix_file(_, path) returned outcome { path == file.path() and outcome.is_told(file, result) }

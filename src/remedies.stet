@@ -256,6 +256,8 @@ fn doubt_about(
   joins: caution.Joins,
   end_marks: Set<Size>,
 ) -> Obstacle? {
+  claim if result is none { keeps_end_marks(wording, glyphs, end_marks) }
+
   if letter.pieces.overlapping(wording.breach.span).any(piece => piece.may_be_law) {
     return :may_be_law
   }
