@@ -13,7 +13,7 @@ import ./style
 data Options {
   style_file: cli.File,     // the house style
   fix: Bool,                // rewrite the letters with the fixes that are marked as safe
-  only: List<cli.AnyText>,  // report and fix only this rule (repeat it to name several)
+  only: List<cli.AnyText>,  // report and fix only this rule, named as in the style
   letters: List<cli.File>,
 } where letters.size > 0, "name at least one letter"
 
