@@ -1,0 +1,121 @@
+# Reviews
+
+## 2027-01-08, of 72c17d8
+
+**Tried:** about 270 hand-written letters on quotations, links, placeholders, removals, articles and limits. `--only` with odd names, and one rule after another. Pipes, links, folders, a full disk and a letter named twice. 260,000 jumbled letters, for crashes (none). 5,000 more, rendered as CommonMark before and after `--fix`. Letters of up to 2 MB, and 1,000 letters at once (none took over 3 s).
+
+### Bugs, worst first
+
+Each was seen with `--fix` and this style:
+
+```ini
+[prior-to]
+avoid: prior to
+prefer: before
+safe: yes
+[uc]
+avoid: UC
+avoid: universal credit
+prefer: Universal Credit
+safe: yes
+[credit]
+avoid: credit
+prefer: payment
+safe: yes
+[nino]
+avoid: NINO
+prefer: national insurance number
+safe: yes
+[long]
+max words: 12
+```
+
+In a one-line input, `\n` is a newline.
+
+**1. Law in quotation marks is rewritten.**
+
+```
+The law says: "You must tell us:
+
+{% if single %}
+- your own income."
+{% else %}
+- your joint income prior to May."
+{% endif %}
+```
+
+- Right: reported and left. The phrase is inside the quotation in every letter that prints it, and README.md says that such words are "checked, but not rewritten". With both branches on one line, it is left.
+- Seen: "prior to" becomes "before", and the exit code is 0.
+- These are rewritten too:
+  - `The law says ‘The costs are the parents’.\n\nThey shall pay prior to May.’`
+  - `The law says,"(1) Pay prior to May."`
+
+**2. A block quote's indented sub-paragraphs are rewritten.**
+
+```
+> The claimant shall—
+    1. tell us prior to May;
+    2. sign.
+```
+
+- Right: unchanged (rule 1). CommonMark prints all three lines inside the block quote, since a marker that's indented by four spaces starts no list there. The same goes for `-`.
+- Seen: "prior to" becomes "before", and the exit code is 0.
+
+**3. A benefit's name is rewritten by a shorter rule, just when it's spelled right.**
+
+- Input: `Your Universal Credit is due.`
+- Right: unchanged. `uc` matches both words, and README.md promised that a fix is made only if "no overlapping match of any rule is longer". In "Your universal credit is due", `credit` does give way.
+- Seen: "Your Universal Payment is due.", and the exit code is 0. So a second `--fix` spoils the name that the first put in for "UC".
+
+**4. A fix splits a list item, and starts a new list.**
+
+- Input: `- Send payslips dated prior\nto 2026. We need them.`
+- Right: still one item, or left for the writer (rule 4).
+- Seen: `- Send payslips dated before\n2026. We need them.`, and the exit code is 0. CommonMark prints an item that ends at "before", and then a numbered list that starts at 2026.
+
+**5. Some comments and placeholders crash the command, with or without `--fix`.**
+
+- Input: `{{!-- keep the closing }} - see the ticket\n--}}`, or `{# of children} - under 16\n\nYour reference is {claim #}.`
+- Right: the letter is checked, and so are those after it. The first is a well-formed comment.
+- Seen: `stopped: Requires at src/markup/markup.stet:62`, and exit code 101. It doesn't say which letter. Later letters are skipped, and `--fix` leaves a hidden `.saving~` file beside the letter, which is unharmed.
+
+**6. A footnote costs the next sentence its capital.**
+
+- Input: `We pay monthly.[^1] NINO is needed.`, or the same with `<sup>1</sup>`.
+- Right: "National insurance number is needed", as after `¹`. NOTES.md says that a footnote sign makes no difference, and rule 8 keeps the capital.
+- Seen: "national insurance number is needed".
+- `We pay you on the first of the month.[^1] Tell us if you move.` is also reported as one sentence of 14 words.
+
+**7. Words between a less-than and a greater-than sign aren't checked.**
+
+- Input: `If you are <pension age, tell us prior to May if savings are >£6,000.`
+- Right: "prior to" is found (rule 6). It's no tag, and CommonMark prints every word.
+- Seen: nothing is reported, and the exit code is 0.
+
+**8. A tag whose `>` starts a line is called broken.** HTML formatters wrap tags in this way.
+
+- Input: `<p>\n  Read\n  <a href="x"\n    >the guide prior to May</a\n  >\n</p>`
+- Right: "prior to" is fixed, as the markup is sound.
+- Seen: "this tag has no closing >", which stops the letter's fixes, and "prior to" isn't reported.
+
+**9. A word with a tag or logic in it counts twice.**
+
+- Input: `We pay on the 1<sup>st</sup> and 2<sup>nd</sup> of each and every month.`
+- Right: no finding, as it has 12 words.
+- Seen: "this sentence has 14 words". `child{% if n %}ren{% endif %}` counts as two words as well.
+
+### For the owner to decide
+
+Each of these was seen, and could reach a claimant with no warning. None plainly breaks a stated rule.
+
+- **A term that ends in "a" isn't suited to the next word.** With "per" → "for a", "per item" becomes "for a item". With "further" → "extra" too, `--only further` and then `--only per` make "for a extra item", where two plain runs make "for an extra item".
+- **An exception in another kind of comment is ignored,** and its passage is rewritten: `{# style-off prior-to #}` or `<!--- style-off prior-to --->`.
+- **A comment after a style's value goes into the letter.** With `prefer: while # plainer`, "Whilst we" becomes "While # plainer we".
+- **Only a removal guesses a sentence's start.** Below "Dear Sir,", or after "Important:" or "(a)", "NINO is needed" becomes "national insurance number is needed".
+- **A removal's capital goes to any letter.** "Please note that eBay pays" becomes "EBay pays", and "Please note that (a) you pay, and (b) we pay" becomes "(A) you pay, and (b) we pay".
+- **A term's full stop can be doubled.** With "et cetera" → "etc.", a sentence ends "etc..".
+- **Other fields and quotation marks are rewritten:** `((UC amount))`, `*|claimant|*`, `„…“`, and a quotation that's opened with the closing mark `”`.
+- **Some text goes unchecked, with exit code 0:** all from `{# of children}` to a later `{claim #}`, which is read as one comment, an `<h2>` directly below a block quote, and a UTF-16 letter that has only ASCII and no byte-order mark.
+- **Listing both `dob` and `DOB`** in a rule reports "DOB" twice, and fixes it to "DATE OF BIRTH".
+
+The open question in NOTES.md, on unused exceptions under `--only`, still stands.
