@@ -153,29 +153,32 @@ The whole phrase, sentence or paragraph has to be inside. An exception that excu
 
 ### Proved
 
-These hold for every input, in any run that doesn't crash. They start from what the checker recognized in a letter: its markup, matches, sentences, passed limits and exception marks. **Recognizing and collecting those is only tested.**
+These hold for every input, in any run that doesn't crash. They start from what the checker recognized in a letter: its markup, phrases, sentences, exceeded limits and exception marks. **Recognizing and collecting those is only tested.** So law that it mistakes for your own words can be rewritten, and words that it mistakes for markup aren't checked. REVIEWS.md has known cases of both.
 
 Of fixes:
-- Without `--fix`, no file is written. With it, what's saved is the letter that was read, with every fix that a check would offer in its place, and every other byte kept.
-- No fix touches quoted law, words that may be part of a block quote, a placeholder, a link address, code or a comment, even to change a capital or an article.
-- Each fix is for a match of a rule that's marked as safe, and that you named if you gave `--only`. No exception covers that match, no overlapping match of any rule is longer, and the letter has no broken markup or broken exception. Of two matches that overlap, at most one is fixed.
+- Without `--fix`, no file is written. With it, what's saved has every fix that a check would offer, and no other change.
+- No fix touches quoted law, words that may be part of a block quote, a placeholder, a link address, code or a comment, even to change a capital or an article. Law here means a block quote, `<q>`, `<blockquote>` or `<cite>`. Sparing words in quotation marks is only tested.
+- Each fix is for a match of a rule that's marked as safe, and that you named if you gave `--only`. No exception covers that match, and the letter has no broken markup or broken exception.
+- Of two matches that overlap, at most one is fixed, and never the shorter, whichever rules they belong to. A phrase that's already spelled as its preferred term doesn't count here, so a rule for "credit" can still rewrite "Universal Credit".
 - A replacement covers only its phrase, closing emphasis marks just after it, and at most one run of spaces or line break after those. If it covers such a gap, it puts one back. Besides that, it may only add an "n" after one "a", or take one away.
 - What it puts there is that rule's preferred term, as listed, with an initial capital or in capitals. Line breaks may stand for the term's spaces, and the only other additions are that gap and emphasis marks from the text that it replaces.
 - A phrase is only removed if its rule says so. The cut covers the phrase, emphasis marks at its edges, and either the gap before it, or the gap after it and any comma or colon before that gap. It puts back only emphasis marks that it covered, and the gap before if it covered both. Besides that, it may only make one character a capital.
 - A fix's marks leave each kind of emphasis, in Markdown or HTML, as deeply open as it was.
-- If a mark in a fixed phrase ends a sentence, both the phrase and the term that's put in the letter end with that mark, apart from closing brackets and quotation marks.
+- A fix doesn't lose a `.`, `!` or `?` that ends a sentence. A phrase with such a mark is only fixed if it and its term both end with that mark, apart from closing brackets and quotation marks.
 
 Of the report:
 - An exception's passage runs from a `style-off` to a `style-on` for its rule. It excuses a finding exactly when it names that rule and its passage holds the finding.
-- Every match or passed limit that isn't excused is printed, unless the phrase is already spelled as its preferred term, apart from curly or straight apostrophes, or `--only` leaves its rule out. So is every exception that excuses nothing, and all broken markup and exceptions, with or without `--only`. A check finds nothing else. After `--fix`, all that a check would find in the new text is printed.
+- Every match and exceeded limit is printed, unless an exception excuses it, `--only` leaves its rule out, or the phrase is already spelled as its preferred term.
+- Every unused exception, broken exception and piece of broken markup is printed, with or without `--only`.
+- A check finds nothing besides those. After `--fix`, all that a check would find in the new text is printed.
 - A phrase is never reported if it differs from the replacement that it would get only in curly or straight apostrophes.
-- Each finding is printed with the line and column of the place that it records.
+- Each finding's line and column are counted correctly.
 - The command exits with 0 only if no letter that it went through failed or has anything left that a check would print.
 - No letter is checked or changed unless the style has every rule that `--only` names.
 
 ### Checked on every run of `--fix`
 
-The new text is read again before it's saved. With the changed words cut out of both, it has to have the same markup as the old, in the same order: blocks, links, law, placeholders, bare addresses, entities, line breaks, unpaired marks, and Markdown and HTML emphasis. The same reader reads both texts, so the check can't see where your own Markdown renderer differs from it.
+The new text is read again before it's saved. With the changed words cut out of both, it has to have the same markup as the old, in the same order: blocks, links, law, placeholders, bare addresses, entities, line breaks, unpaired marks, and Markdown and HTML emphasis. If it doesn't, the letter is left unchanged. The checker reads both texts in its own way, so it can miss a change that your Markdown renderer would show, such as a new line that starts "2026." and becomes a list.
 
 ### Only tested
 
@@ -189,6 +192,7 @@ The new text is read again before it's saved. With the changed words cut out of 
 - That a sentence keeps its capital and a term gets the right "a" or "an": which word is the article or gets the capital, and which article a term takes.
 - Which capitals, emphasis and line breaks a replacement gets, the wording of messages, and the text and place of a `[fixed]` line.
 - That a fix under `--only` doesn't count on another rule's fix for its capital or article, and the message and exit code for a name that the style lacks.
-- That the command goes through every letter that's named, and doesn't crash.
+- That `--fix` saves the new text in the right file, and that its report and exit code are about that same text.
+- That the command goes through every letter that's named, and doesn't crash. REVIEWS.md has a known crash.
 
 Findings, exceptions, fixes, removals, articles and what a reader then sees are compared with simple models on generated letters, for all rules and for just some, and generated templates with every letter that they print. Block quotes, placeholders and tables are typed from drawn parts, each of which says what should become of its phrase, and so is what comes before padding that has a capital. Crashes, failing disks and two runs at once are simulated.
