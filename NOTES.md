@@ -1,7 +1,7 @@
 # Notes
 
 ## Open questions
-- **Should `--only` hide an unused exception for a rule that I didn't name?** Today it doesn't. The ticket hides those rules' findings, but rule 5 and SPEC.md say that every unused exception is reported. So such a letter exits with 1, though the named rule finds nothing in it.
+None.
 
 ## Decided
 SPEC.md is a short brief, and the owner has settled these. Where there was doubt, the checker reports and doesn't rewrite.
@@ -10,7 +10,8 @@ SPEC.md is a short brief, and the owner has settled these. Where there was doubt
 - Law is quoted as a block quote, or in `<q>`, `<blockquote>` or `<cite>`. Words that are only in quotation marks may or may not be law, so they're checked but never rewritten.
 - If the longest match can't be fixed, nor is a shorter one inside it, even if the longest is under an exception. The shorter one is still reported.
 - A long sentence doesn't count as the longest match. Only phrases compete, or nothing in a long sentence could be fixed.
-- What README.md lists under "Limits" stays as it is. That includes a start that's guessed after logic or a link's edge, and a line break that padding takes before an ordinary capital.
+- `--only` reports every unused exception, whichever rule it names.
+- What README.md lists under "Limits" stays as it is. That includes a start that's guessed after logic or a link's edge, a line break that padding takes before an ordinary capital, and an opening apostrophe that counts as a quotation mark.
 
 ## Rules that must always hold
 1. Quoted law, placeholders and link addresses are never rewritten, even by one capital, and nor are words that may be part of a block quote.

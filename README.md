@@ -143,6 +143,7 @@ The whole phrase, sentence or paragraph has to be inside. An exception that excu
 - Where a sentence ends is a guess, for `5 Jan. {{ office }}` and "Mill Dr. We" too. The rule about end marks means the ends that the checker counts.
 - Logic or a link's edge before a capitalized phrase lets it start a sentence. So `We {% if a %}HEREBY give` becomes `We {% if a %}Give`, and `We [HEREBY give](x)` becomes `We [Give](x)`.
 - Padding at a line's end may take the line break before an ordinary capital. So "Form sent herewith", with "We pay" on the next line, becomes one line. That includes a capital that an earlier run passed on.
+- A straight or opening apostrophe at a word's start, as in "the '90s", counts as a quotation mark. Nothing after it is fixed until another mark closes it.
 - A term that's an address keeps its spelling at a sentence's start, so "Our site is down" may become "gov.uk is down".
 - Go's `{{ if }}` counts as a placeholder, and not as logic. So does `<% if %>`, except that a `<% %>` that doesn't start with `<%=` counts as logic in deciding where a block quote starts and ends.
 - The words of all branches add up towards a sentence's limit.

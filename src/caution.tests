@@ -31,6 +31,10 @@ test "an apostrophe neither opens a quotation nor cuts one short" {
   expect enclosed_digits("‘it’s 1 the parents’ 2’ 3\n\n4 parents’") == "12"
 }
 
+test "an opening apostrophe counts as a quotation mark" {
+  expect enclosed_digits("1 the {each("'", "‘")}90s\n\n2") == "902"
+}
+
 test "an inner quotation doesn't end the outer one" {
   expect enclosed_digits("“1 “2” 3” 4") == "123"
   expect enclosed_digits("«1\n- «2» 3\n\n«4.» 5") == "1234"
