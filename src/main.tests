@@ -1158,3 +1158,66 @@ test "two runs at once, each for its own rule, lose neither's fixes" with scenar
     )
   })
 }
+
+const benefit_style = """
+  [prior-to]
+  avoid: prior to
+  prefer: before
+  safe: yes
+
+  [uc]
+  avoid: UC
+  avoid: universal credit
+  prefer: Universal Credit
+  safe: yes
+
+  [credit]
+  avoid: credit
+  prefer: payment
+  safe: yes
+
+  [claimants]
+  avoid: claimants
+  prefer: people
+  safe: yes
+
+  [per]
+  avoid: per
+  prefer: a
+  safe: yes
+
+  [event]
+  avoid: in the event of a
+  prefer: after a
+  safe: yes
+
+  [padding]
+  avoid: please note that
+  avoid: herewith
+  remove: yes
+  safe: yes
+  """
+
+fn with_benefit_style(scene: fn()) {
+  with_tool(() => {
+    write_file("style", benefit_style)
+    scene()
+  })
+}
+
+test "an indented marker below a block quote is part of its law" with scenarios {
+  with_benefit_style(() => {
+    a = "> The claimant shall—\n    1. tell us prior to May;\n    2. sign.\n\n"
+      + "> The claimant shall—\n\t- pay prior to May.\n\n"
+      + "> The claimant shall pay.\n- Write prior to June.\n"
+    write_file("a.md", a)
+    expect run_command("--style style --fix a.md") == CommandResult {
+      stdout: """
+        a.md:9:9: {use_before} [fixed]
+
+        """,
+    }
+
+    expect read_file("a.md") == a.replace("prior to June", "before June")
+  })
+}
