@@ -89,6 +89,54 @@ test "each line near a block quote is law, may be law or is the writer's own" (l
   expect_fates(lines.map(line => line.typed()).join("\n").replace("\n", newline), fates)
 }
 
+// What's typed before a block quote's >, and the column where the text of its list item starts.
+table Setting | text: Str      | margin: Size {
+  top         | ""             | 0
+  nudged      | "   "          | 0
+  after_list  | "- a\n\nb\n  " | 0
+  item        | "- "           | 2
+  logic_item  | `{% if a %}- ` | 2
+  below_item  | "1. a\n\n   "  | 3
+  inner_item  | "- a\n  10. "  | 6
+}
+
+table Marker | text: Str {
+  bullet     | "- a UC b"
+  numbered   | "1. a UC b"
+  bracketed  | "2) * a UC b"
+  heading    | "## a UC b"
+}
+
+// What may come between a block quote and a marker, where INDENT stands for the indentation.
+table Approach | text: Str                  | has_logic: Bool {
+  direct       | "INDENT"                   | false
+  below_rule   | "INDENT---\nINDENT"        | false
+  below_fence  | "INDENT~~~\nINDENT"        | false
+  below_empty  | "INDENT-\nINDENT>\nINDENT" | false
+  below_logic  | "\{% if a %}\nINDENT"      | true
+  below_remark | "<!-- a\n\nb -->\nINDENT"  | true
+  after_logic  | `INDENT{% if a %}`         | true
+  logic_first  | `{% if a %}INDENT`         | true
+}
+
+test "below a block quote, a marker starts a block unless it's indented by four columns" (
+  setting: Setting,
+  lines: List<(Approach, Marker)>,
+  last: Marker,
+) {
+  deep = setting.margin + 4
+  indent = each(" ".repeat(deep), " ".repeat(deep + 3), "\t".repeat(deep.ceil_div(4)))
+  var source = "{setting.text}> a UC b\n", fates: List<Fate> = [:spared], fate = Fate.spared
+  for (approach, marker) in lines {
+    if approach.has_logic { fate = :left("it may be part of the quotation above") }
+    source.add("{approach.text.replace("INDENT", indent)}{marker.text}\n")
+    fates.push(fate)
+  }
+
+  source.add(" ".repeat(each(0, setting.margin, deep - 1)) + last.text)
+  expect_fates(source, fates + [Fate.fixed])
+}
+
 test "a scriptlet may stand on either side of a quoted item's marker" {
   expect_fates(each("<% if a %>- > UC", "- <% if a %>> UC", "a\n<% if a %> 1. > UC"), [Fate.spared])
 }
