@@ -11,7 +11,7 @@ fn Reader.read_inline(edit self, block_end: Size) {
     @read_piece(end)
 
     // A comment or an element can hold blank lines, and the paragraph goes on after it.
-    if @at() > end { end = lines.paragraph_end(@source, @at()) }
+    if @at() > end { end = @paragraph_end() }
   }
 }
 

@@ -21,6 +21,7 @@ pub type LineKind =
 pub data Line {
   kind: LineKind,
   is_list_item: Bool,
+  indent: Size,   // the columns of white space that it prints before its marks
   lead: Span,     // any logic and comments between its indentation and the marks of its block
   content: Size,  // where it starts, after any indentation, list markers and heading marks
   end: Size,
@@ -98,22 +99,69 @@ fn line_after(source: Str, lead: Span, end: Size) -> Line {
 
   kind = if is_rule { LineKind.rule } else { kind_of(source[content..end]) }
   if kind is :heading { content = source.skip(run_end(source, content), blanks) }
-  Line { kind, is_list_item, lead, content, end, next: next_line(source, end) }
+  indent = indent_before(source, lead)
+  Line { kind, is_list_item, indent, lead, content, end, next: next_line(source, end) }
+}
+
+// The spaces on each side of a lead are printed. A tab moves on to a multiple of four.
+fn indent_before(source: Str, lead: Span) -> Size {
+  var columns: Size = 0
+  for text in [source[..lead.start], source[lead.start..lead.end]] {
+    for byte in text.bytes[text.trim_end_chars(blanks).size..] {
+      columns += if byte == '\t' { 4 - columns % 4 } else { 1 }
+    }
+  }
+
+  columns
 }
 
 pub fn Line.continues_paragraph(self) -> Bool { @kind is :prose and not @is_list_item }
 
+// The columns where the text of the open list items starts, outermost first.
+pub type Margins { columns: List<Size> = [] }
+
+pub fn Margins.new() -> Margins { Margins {} }
+
+// Takes the first line of each block in turn.
+pub fn Margins.enter(edit self, line: Line) {
+  if line.lead.start == line.end { return }
+  @columns.truncate(@count_around(line))
+  if line.is_list_item { @columns.push(line.indent + line.content - line.lead.end) }
+}
+
+fn Margins.count_around(self, line: Line) -> Size {
+  @columns.partition_point(column => column <= line.indent)
+}
+
+// Below a block quote, a mark that's four columns beyond its margin starts nothing.
+pub fn Line.continues_quote(self, margins: Margins) -> Bool {
+  margin = margins.columns.get(margins.count_around(self) - 1) else 0
+  @continues_paragraph() or (@lead.start < @end and @indent >= margin + 4)
+}
+
 // Returns the end of the last line of the paragraph that `at` is in.
-pub fn paragraph_end(source: Str, at: Size) -> Size { end_before(source, at, _ => false) }
+pub fn paragraph_end(source: Str, at: Size) -> Size {
+  end_while(source, at, line => line.continues_paragraph())
+}
 
-// Returns the end of the plain lines directly below the line that `at` is in, or of that line.
-pub fn plain_lines_end(source: Str, at: Size) -> Size { end_before(source, at, starts_silent) }
+// Does the same for a paragraph that starts in a block quote.
+pub fn quote_end(source: Str, at: Size, margins: Margins) -> Size {
+  end_while(source, at, line => line.continues_quote(margins))
+}
 
-fn end_before(source: Str, at: Size, stops: fn(Str) -> Bool) -> Size {
+// Returns the end of the plain lines directly below the quoted line that `at` is in, or of that
+// line.
+pub fn plain_lines_end(source: Str, at: Size, margins: Margins) -> Size {
+  end_while(source, at, line => {
+    line.continues_quote(margins) and not starts_silent(source[line.lead.start..line.end])
+  })
+}
+
+fn end_while(source: Str, at: Size, continues: fn(Line) -> Bool) -> Size {
   var end = line_end(source, at)
   loop {
     line = line_at(source, next_line(source, end))
-    if not line.continues_paragraph() or stops(source[line.content..line.end]) { return end }
+    if not continues(line) { return end }
     end = line.end
   }
 }

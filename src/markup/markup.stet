@@ -49,6 +49,7 @@ type Reader {
   mistakes: List<Mistake> = [],
   openers: Openers = Openers {},
   angles: braces.Angles = braces.Angles(),
+  margins: lines.Margins = lines.Margins(),
   is_in_table_row: Bool = false,
   quote_start: Size? = none,  // of the block quote that's being read, or that this may be part of
   may_be_law: Bool = false,
@@ -91,24 +92,28 @@ fn cannot_be_yaml(line: Str) -> Bool {
 
 fn Reader.read_block(edit self) {
   line = lines.line_at(@source, @at())
+  @margins.enter(line)
   if line.kind is not :quote { @quote_start = none }
   @add(:boundary, line.lead.start)
   @read_inline(line.lead.end)
   @add(:boundary, line.content)
   match line.kind {
     :blank | :rule => {}
-    :quote => {
-      @read_block_quote()
-      if @may_be_law { @read_inline(lines.paragraph_end(@source, @at())) }
-    }
+    :quote => @read_block_quote()
     :fence => @read_fence(line)
     :heading => @read_inline(line.end)
     :link_definition => @read_link_definition(line)
-    :prose => @read_inline(lines.paragraph_end(@source, @at()))
+    :prose => @read_inline(@paragraph_end())
   }
 
+  if @may_be_law { @read_inline(@paragraph_end()) }
   @may_be_law = false
   @add(:boundary, lines.next_line(@source, @at()))
+}
+
+fn Reader.paragraph_end(self) -> Size {
+  if @may_be_law { return lines.quote_end(@source, @at(), @margins) }
+  lines.paragraph_end(@source, @at())
 }
 
 // As in Markdown, a quoted paragraph runs on through lines that have no > of their own. But from
@@ -118,14 +123,14 @@ fn Reader.read_block_quote(edit self) {
   end = lines.line_end(@source, @at())
   if @source[@at() + 1..end].is_blank() { return @add(:law, end) }
   loop {
-    law_end = lines.plain_lines_end(@source, @at())
+    law_end = lines.plain_lines_end(@source, @at(), @margins)
     if @at() == law_end { break }
     @read_law(law_end)
   }
 
   below = lines.line_at(@source, lines.next_line(@source, @at()))
-  if below.continues_paragraph() {
-    @add(:boundary, below.content)
+  if below.continues_quote(@margins) {
+    @add(:boundary, below.lead.start)
     @may_be_law = true
   }
 }
