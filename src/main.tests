@@ -1221,3 +1221,35 @@ test "an indented marker below a block quote is part of its law" with scenarios 
     expect read_file("a.md") == a.replace("prior to June", "before June")
   })
 }
+
+const is_quoted = "[fix by hand: it's in quotation marks or brackets]"
+
+test "law in quotation marks is left, however its marks are typed" with scenarios {
+  with_benefit_style(() => {
+    a = "The law says: \"You must tell us:\n\n"
+      + "\{% if single %}\n- your own income.\"\n\{% else %}\n- your joint income prior to May.\"\n\{% endif %}\n\n"
+      + "Write prior to June.\n"
+    b = "The law says ‘The costs are the parents’.\n\nThey shall pay prior to May.’\n\n"
+      + "Write prior to June.\n"
+    c = "The law says,\"(1) Pay prior to May.\" Write prior to June.\n"
+    write_file("a.md", a)
+    write_file("b.md", b)
+    write_file("c.md", c)
+    expect run_command("--style style --fix a.md b.md c.md") == CommandResult {
+      exit_code: 1,
+      stdout: """
+        a.md:6:21: {use_before} {is_quoted}
+        a.md:9:7: {use_before} [fixed]
+        b.md:3:16: {use_before} {is_quoted}
+        b.md:5:7: {use_before} [fixed]
+        c.md:1:23: {use_before} {is_quoted}
+        c.md:1:44: {use_before} [fixed]
+
+        """,
+    }
+
+    expect read_file("a.md") == a.replace("prior to June", "before June")
+    expect read_file("b.md") == b.replace("prior to June", "before June")
+    expect read_file("c.md") == c.replace("prior to June", "before June")
+  })
+}
