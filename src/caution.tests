@@ -75,6 +75,65 @@ test "all of a quotation is enclosed, and nothing around it" (outer: Marks, part
   expect enclosed_digits(source) == "2".repeat(source.count("2"))
 }
 
+// An apostrophe that may seem to end a quotation, and what follows it.
+table Owner   | text: Str {
+  plural      | "parents’"
+  capitals    | "PARENTS'"
+  bold        | "**parents**’"
+  placeholder | `{{ name }}’`
+  optional    | `parent{% if a %}s{% endif %}’`
+  singular    | `child’{% if a %}s{% endif %}`
+}
+
+table Sequel | text: Str {
+  space      | " "
+  stop       | ". "
+  comma      | ", "
+  bracket    | ") "
+  paragraph  | "\n\n"
+  last_stop  | ".\n\n"
+  item       | ";\n- "
+}
+
+test "no possessive cuts a quotation short" (outer: Marks, parts: List<(Owner, Sequel)>) {
+  inside = parts.map(((owner, sequel)) => " {owner.text}{sequel.text}2").join("")
+  ending = each(".{outer.close}", " costs{outer.close}.", " costs{outer.close} and")
+  source = "1 {outer.open}2{inside}{ending} 3\n\n4"
+  expect (source, enclosed_digits(source)) == (source, "2".repeat(source.count("2")))
+}
+
+test "a quotation is enclosed whatever its first mark touches" (marks: Marks) {
+  before = each("says ", "says,", "says;", "says.", "(says)", "says-")
+  first = each("(2)", "[2]", "£2", "$2", "§ 2", "…2", "...2", "*2*", `{% if a %}2{% endif %}`)
+  source = "1 {before}{marks.open}{first} 2{each(" ", "\n\n")}2.{marks.close} 3\n\n4"
+  expect (source, enclosed_digits(source)) == (source, "222")
+}
+
+test "a double mark that closes nothing may open a quotation, unless it stands for inches" {
+  expect enclosed_digits(`1 says{OPEN}2." 3`.replace(`{OPEN}`, each(`"`, `" `, `," `, ",”(")))
+    == "2"
+  expect enclosed_digits(`a 1" by 2" photo 3`) == ""
+}
+
+test "a mark that can only close a quotation shows that the last one went on" (marks: Marks) {
+  (first, second) =
+    each(("2.{marks.close}\n<% else %>", "2"), ("2,{marks.open}(2)", "2{marks.close} 2"))
+  source = "1 {marks.open}{first}\n\n{second}.{marks.close} 3"
+  expect (source, enclosed_digits(source)) == (source, "2".repeat(source.count("2")))
+}
+
+test "a footnote after a quotation, or inches, don't make it longer" (marks: Marks) {
+  note = each("<sup>a</sup>", "[^a]", "(a)")
+  source = "{marks.open}2.{marks.close}{note} 3\n\n4\" 5 parents’\n\n{marks.open}2.{marks.close}"
+  expect enclosed_digits(source) == "22"
+}
+
+test "a branch whose logic isn't all known doesn't cut a quotation short" {
+  expect enclosed_digits(`{% if a %}"2{% ifequal a b %}2{% else %}2{% endifequal %}"{% endif %}`)
+    == "222"
+  expect enclosed_digits("\{% if a %}“2\{% else %}\n> a \{% endif %}\n\n2”") == "22"
+}
+
 test "a link's text isn't in brackets" { expect enclosed_digits("[1](x) [2]") == "2" }
 
 test "a word is joined to whatever it isn't spaced from" {

@@ -79,6 +79,36 @@ test "a dot is fixed just if it ends a sentence in no letter" (seed: u32, dialec
   expect_fixed_as_filled_in(seed, dialect, each("etc.", "no."), fragments)
 }
 
+test "words that any letter prints in quotation marks aren't fixed" (seed: u32, dialect: Dialect) {
+  checker = Checker(style.parse("[a]\navoid: UC\nprefer: zzz\nsafe: yes"))
+  (open, close) = each((`"`, `"`), ("'", "'"), ("“", "”"), ("‘", "’"), ("[", "]"))
+  choices = "O,C, O, Oa,;O(,\n\nO,aC,sC ,.C ,C ,a,s,(,., , a ,\n\n".split_text(",")
+    .map(text => text.replace("O", open).replace("C", close))
+  var typist = Typist { rng: random.new(seed), dialect, fragments: choices }
+  for _ in 0..10 {
+    template = typist.draw_filler(1).then(typist.draw(" UC ", depth: 3)).then(typist.draw_filler(1))
+    if not is_fixed(checker, template.typed) { continue }
+    quoted = template.letters.first_where(one => one.contains("UC") and not is_fixed(checker, one))
+    expect (template.typed, quoted) == (template.typed, none)
+  }
+}
+
+test "a quotation may open or close in each branch, and the words around it are fixed" (
+  dialect: Dialect,
+) {
+  checker = Checker(style.parse("[a]\navoid: UC\nprefer: Zzz\nsafe: yes"))
+  (open, close) = each((`"`, `"`), ("'", "'"), ("“", "”"), ("‘", "’"))
+  gap = each(" ", "\n\n", "\n- ")
+  tags: List<Text> = [dialect.opener, dialect.alternative, dialect.otherwise]
+  (first, last) = ("{gap}{open}a UC b", "{gap}a UC b.{close}")
+  (opening, closing) = (
+    each(first, tags.map(tag => tag + first).join("") + dialect.closer),
+    each(last, tags.map(tag => tag + last).join("") + dialect.closer),
+  )
+  expect fixing.fix(checker, markup.read("UC is{opening}{closing}{gap}UC is")).text
+    == "Zzz is{opening}{closing}{gap}Zzz is"
+}
+
 table Block       | text: Str {
   prose           | "send bills etc."
   bullet          | "- bills etc."
