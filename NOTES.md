@@ -14,7 +14,7 @@ SPEC.md is a short brief, and the owner has settled these. Where there was doubt
 - What README.md lists under "Limits" stays as it is. That includes a start that's guessed after logic or a link's edge, a line break that padding takes before an ordinary capital, and an opening apostrophe that counts as a quotation mark.
 
 ## Rules that must always hold
-1. Quoted law, placeholders and link addresses are never rewritten, even by one capital, and nor are words that may be part of a block quote.
+1. Quoted law, placeholders and link addresses are never rewritten, even by one capital, and nor are words that may be part of a block quote, or that any branch prints in quotation marks.
 2. My letter changes only when I ask for fixes, and only by replacements and removals that the style marks as safe. Beyond its phrase, a fix changes only the gap, comma, colon, emphasis, capital and article that README.md describes.
 3. When findings overlap, only the longest match is fixed, even if `--only` leaves its rule out.
 4. A fix never breaks my markup, and a crash never leaves me half a letter.
@@ -35,7 +35,9 @@ SPEC.md is a short brief, and the owner has settled these. Where there was doubt
 - A quoted line is law to its end, and so are the plain lines directly below it, though they have no `>`. A list marker or another block's mark starts nothing there if it's indented by four spaces or a tab. In a list item, that's counted from where the item's text starts, as in Markdown. Anywhere else, indented text is ordinary prose.
 - "It may be part of the quotation above" is given in place of quotation marks and every later reason, but not of a broken letter or an overlap. Broken markup in such words is reported, but they may close a brace or an element that the quotation opened.
 - Front matter is YAML with at least one setting. If it has an unindented line of words with no colon, or one that starts with `|`, it's all prose.
-- Where quotation marks can be read as one long quotation or as two, what's between them is reported but not fixed. So is all that follows one that's never closed.
+- Where quotation marks can be read as one long quotation or as two, what's between them is reported but not fixed. So is all that follows one that's never closed in some branch of the logic, taking it that any condition may be true or false.
+- A single mark after an "s" or a placeholder may be a possessive or a quotation's end. So all between ‘earnings’ and a later parents’ is left. A closing mark that closes nothing shows that the last quotation went on, unless it follows a digit in a later paragraph.
+- A straight mark opens a quotation between punctuation and a word, a bracket or an amount, as in `says,"(1)`. One that only may, as in `says"Pay`, counts if a later mark closes it.
 - A phrase doesn't match across paragraphs, list items, table cells, placeholders, logic, unknown tags or law.
 - A table's dividing line has a `|`, and dashes in each cell, with or without a colon at either end. Logic and comments in it make no difference.
 - Outside a table, a `|` with no spaces joins words as a `/` does. So "Phone|UC" is one word, and its "UC" is reported but not fixed.
