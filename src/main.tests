@@ -1253,3 +1253,26 @@ test "law in quotation marks is left, however its marks are typed" with scenario
     expect read_file("c.md") == c.replace("prior to June", "before June")
   })
 }
+
+test "a shorter rule leaves a name that's spelled right" with scenarios {
+  with_benefit_style(() => {
+    a = "Your Universal Credit is due.\n\nYour UC is due.\n\nYour credit is due.\n"
+    write_file("a.md", a)
+    expect run_command("--style style --fix a.md") == CommandResult {
+      stdout: """
+        a.md:3:6: uc: use "Universal Credit" instead of "UC" [fixed]
+        a.md:5:6: credit: use "payment" instead of "credit" [fixed]
+
+        """,
+    }
+
+    expect read_file("a.md") == a.replace("UC", "Universal Credit").replace("credit", "payment")
+  })
+}
+
+test "--only doesn't lay a right name open to a shorter rule" with scenarios {
+  with_benefit_style(() => {
+    write_file("a.md", "Your Universal *Credit* is due.\n")
+    expect run_command("--style style --only credit a.md" + each("", " --fix")) == CommandResult {}
+  })
+}
