@@ -19,7 +19,7 @@ table Word    | text: Str {
 }
 
 // Phrases are drawn whole too, so that they often occur and overlap.
-type Words = one(Word) | prior_to | prior_to_date | prior_notice
+type Words = one(Word) | prior_to | prior_to_date | prior_notice | date_prior | date_to
 
 table Bold | opener: Str | closer: Str {
   plain    | ""          | ""
@@ -36,11 +36,14 @@ table Italic | mark: Str {
 // `is_excepted` puts the word in a passage where the rule prior-to is off.
 data Look { bold: Bold, italic: Italic, starts_line: Bool, is_excepted: Bool }
 
-table Rule     | phrase: Str    | term: Str | is_safe: Bool {
-  prior        | "prior"        | "earlier" | true
-  prior_to     | "prior to"     | "before"  | true
-  prior_notice | "prior notice" | "warning" | false
-  to_date      | "to date"      | "so far"  | true
+table Rule     | phrase: Str    | term: Str    | is_safe: Bool {
+  prior        | "prior"        | "earlier"    | true
+  prior_to     | "prior to"     | "before"     | true
+  prior_notice | "prior notice" | "warning"    | false
+  to_date      | "to date"      | "so far"     | true
+  // These two only match what's already right.
+  date_prior   | "date prior"   | "date prior" | true
+  date_to      | "date to"      | "date to"    | false
 }
 
 data Hit { rule: Rule, first: Size, end: Size }
@@ -64,6 +67,8 @@ fn Words.list(self) -> List<Word> {
     :prior_to => [:prior, :to]
     :prior_to_date => [:prior, :to, :date]
     :prior_notice => [:prior, :notice]
+    :date_prior => [:date, :prior]
+    :date_to => [:date, :to]
   }
 }
 
@@ -109,6 +114,13 @@ fn hits_in(words: [Word]) -> List<Hit> {
 
 fn Hit.rank(self) -> (Int, Int) { (@rule.phrase.size, -@first) }
 
+// A match that's spelled right has nothing to mend, and nor has one that's inside it.
+fn Hit.is_sound(self, hits: [Hit]) -> Bool {
+  hits.any(
+    right => right.rule.phrase == right.rule.term and right.first <= @first and @end <= right.end
+  )
+}
+
 // Numbers the excepted passages from 0, and returns those that hold no whole "prior to".
 fn unused_passages(looks: [Look], hits: [Hit]) -> List<Int> {
   var unused = List<Int>(), number = 0, first = 0
@@ -151,7 +163,7 @@ fn expect_model(words: [Word], looks: [Look], only: [Rule] = []) {
   hits = hits_in(words)
   reported = hits.filter(hit => {
     is_excused = hit.rule is :prior_to and looks[hit.first..hit.end].all(look => look.is_excepted)
-    not is_excused and (only.is_empty() or only.has(hit.rule))
+    not is_excused and not hit.is_sound(hits) and (only.is_empty() or only.has(hit.rule))
   })
 
   letter = markup.read(source)

@@ -66,6 +66,36 @@ test "a longest match that isn't safe, or is excused, isn't chipped away by a sh
   expect verdicts(excepted("prior-to", "prior to")) == ["prior overlapped"]
 }
 
+fn labels_under(rules: Str, source: Str) -> List<Text> {
+  house = style.parse("{rules}\n[credit]\navoid: credit\navoid: credit due\nprefer: pay\nsafe: yes")
+  Checker(house).review(markup.read(source)).map(finding => match finding.remedy {
+    :blocked(obstacle) => "{finding.label} {obstacle.name}"
+    else => finding.label
+  })
+}
+
+test "a right name outranks a shorter match, in any capitals or apostrophes that are right" {
+  rule = "[name]\navoid: carer's credit\nprefer: Carer's Credit"
+  name = each("Carer's Credit", "Carer’s\n**Credit**", "CARER'S CREDIT")
+  expect labels_under(rule, name).is_empty()
+  expect labels_under(rule, "{name} due") == ["credit overlapped"]
+  expect labels_under(rule, excepted("credit", name)) == ["unused exception"]
+}
+
+test "a phrase that's part of its own rule's term outranks a shorter match too" {
+  rule = "[name]\navoid: tax credit\nprefer: Working Tax Credit"
+  expect labels_under(rule, "Working Tax Credit") == ["credit overlapped"]
+}
+
+test "of two matches of the same words, the first rule's wins though it's right" {
+  right = "[name]\navoid: Credit\nprefer: Credit"
+  expect labels_under(right, "Credit") == ["credit overlapped"]
+  expect labels_under(
+    "[a]\navoid: credit Due\nprefer: b\nsafe: yes\n[name]\navoid: Credit Due\nprefer: Credit Due",
+    "Credit Due",
+  ) == ["a", "credit overlapped"]
+}
+
 test "an exception doesn't stop another rule's fix" {
   expect verdicts(excepted("prior", "prior to")) == ["prior-to fix"]
   expect verdicts(excepted("long", "a prior c d e f g")) == ["prior fix"]
