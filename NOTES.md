@@ -1,7 +1,7 @@
 # Notes
 
 ## Open questions
-None.
+- **Should a preferred term be safe from shorter rules even if no rule matches it?** Today only a match competes. With just `avoid: UC` and `prefer: Universal Credit`, a rule for "credit" still rewrites the name. Adding `avoid: universal credit` stops that.
 
 ## Decided
 SPEC.md is a short brief, and the owner has settled these. Where there was doubt, the checker reports and doesn't rewrite.
@@ -16,10 +16,10 @@ SPEC.md is a short brief, and the owner has settled these. Where there was doubt
 ## Rules that must always hold
 1. Quoted law, placeholders and link addresses are never rewritten, even by one capital, and nor are words that may be part of a block quote, or that any branch prints in quotation marks.
 2. My letter changes only when I ask for fixes, and only by replacements and removals that the style marks as safe. Beyond its phrase, a fix changes only the gap, comma, colon, emphasis, capital and article that README.md describes.
-3. When findings overlap, only the longest match is fixed, even if `--only` leaves its rule out.
+3. When findings overlap, only the longest match is fixed, even if it's already spelled right or `--only` leaves its rule out.
 4. A fix never breaks my markup, and a crash never leaves me half a letter.
 5. An exception covers only its named rule and passage, and I'm told of any that isn't used.
-6. A discouraged phrase is found even if emphasis or a line break interrupts it, and is reported at the line and column where I typed it, unless `--only` leaves its rule out. In my own words it's reported even after a quotation's `{% else %}` or beside a `|`.
+6. A discouraged phrase is found even if emphasis or a line break interrupts it, and is reported at the line and column where I typed it, unless `--only` leaves its rule out or it's inside a longer match that's spelled right. In my own words it's reported even after a quotation's `{% else %}` or beside a `|`.
 7. A fix never takes away the mark that ends one of my sentences, as the checker counts them.
 8. A fix never leaves a sentence without the capital that it had, or a term after the wrong "a" or "an", going by README.md's rules. The one exception is a term that's an address, which keeps its spelling.
 9. A removal never loses the capital that starts one of my sentences, or joins that sentence to the line above, going by README.md's guess at where one starts.
@@ -43,7 +43,8 @@ SPEC.md is a short brief, and the owner has settled these. Where there was doubt
 - Outside a table, a `|` with no spaces joins words as a `/` does. So "Phone|UC" is one word, and its "UC" is reported but not fixed.
 - Curly and straight apostrophes match each other, as do all kinds of space.
 - A phrase that differs from its replacement only in curly or straight apostrophes is neither reported nor changed. One that's wrong in another way gets the term's apostrophes as listed.
-- A phrase isn't reported where it's part of its own rule's preferred term.
+- A phrase isn't reported where it's part of its own rule's preferred term. It still competes, so a shorter match that overlaps it is reported but not fixed.
+- An exception for a phrase that's wholly inside a right match excuses nothing, so it's reported as unused.
 - A phrase that's joined to something, as in "re-commence" or "claimant's", or that has a comment, a tag such as `<span>` or `<ins>`, or the edge of a link in it, is reported but not fixed. It counts as joined if it would be in any branch of the template's logic, or across a tag that isn't known, such as `<sup>`.
 - A replacement takes the writer's initial capital or all capitals, unless they'd change an address or an entity in it. It isn't escaped, so an entity such as `&amp;` in a preferred term is an entity in the letter.
 - A phrase that starts a sentence with a digit, or with a capital that the style lists, gives its replacement an initial capital. That holds after a sign or a bracket, as in "£5 note", and if it starts one in any branch of the template's logic.

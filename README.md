@@ -70,6 +70,8 @@ max words: 25
 
 A rule has either phrases or one limit.
 
+Of matches that overlap, only the longest is fixed. One that's already spelled as its preferred term competes too, and a shorter phrase wholly inside it isn't reported. So to keep a rule for "credit" out of "Universal Credit", give the name's rule `avoid: universal credit`.
+
 ## Letters
 
 A letter is UTF-8 Markdown, and may have simple HTML tags.

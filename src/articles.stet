@@ -27,6 +27,7 @@ pub fn Articles.new(
   is_start: [Bool],
   is_enclosed: [Bool],
   joins: Joins,
+  matches: [Span],
   wordings: [Wording],
   is_open: [Bool],
 ) -> Articles {
@@ -44,10 +45,13 @@ pub fn Articles.new(
     is_name or is_enclosed[at] or joins.is_joined_before(at)
   })
 
+  for span in matches {
+    for at in span.start..span.end { is_settled[at] = true }
+  }
+
   // A term such as "getting an" brings an article of its own.
   var term_ends = Map<Int, Article>()
   for index, wording in wordings {
-    for at in wording.glyphs.start..wording.glyphs.end { is_settled[at] = true }
     if is_open[index] and wording.replacement is some(term) {
       for article in Article.all {
         if ends_with(term, article) == true { term_ends[wording.glyphs.end - 1] = article }

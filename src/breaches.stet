@@ -1,6 +1,7 @@
 // Finds where a letter breaks a style's rules, before any exception is considered.
 import unicode
 import ./markup/markup
+import ./overlaps
 import ./phrases
 import ./prose { Glyph }
 import ./sentences { Sentence }
@@ -13,6 +14,7 @@ pub data Breach { rule: Text, span: Span, message: Text }
 // A breach of a wording rule, with what's needed to fix it.
 pub data Wording {
   breach: Breach,
+  rank: Size,  // its index among all the matches, including those that need no mending
   // The indexes of its glyphs. Their count is its length as a reader sees it.
   glyphs: Span,
   // The preferred term, with the capitals that suit this place.
@@ -39,20 +41,40 @@ pub fn of_wording(
   }
 
   claim every wording in result {
-    any found in matches { wording.is_from(found, rules, glyphs) }
+    matches.get(wording.rank) is some(found) and wording.is_from(found, rules, glyphs)
+  }
+
+  claim every j in 0..result.size {
+    every i in 0..j { result[i].rank < result[j].rank }
   }
 
   claim every wording in result { wording.asks_for_change(glyphs) }
 
-  // A match is only dropped if it's already spelled as the preferred term, apostrophes aside.
+  // A match is only dropped if it's already spelled as the preferred term, apostrophes aside, or is
+  // inside a longer one that is, or is part of its own rule's term.
   claim every found in matches {
-    is_already_right(found, rules, glyphs)
+    found.is_in_term
+      or is_already_right(found, rules, glyphs)
+      or (any outer in matches {
+        is_already_right(outer, rules, glyphs) and outer.glyphs.surrounds(found.glyphs)
+      })
       or any wording in result { wording.is_from(found, rules, glyphs) }
   }
 
-  matches.filter_map(
-    found => of_match(found, rules, glyphs, holds_start(found.glyphs, glyphs, is_start))
-  )
+  asked = List.filled_by(matches.size, rank => {
+    found = matches[rank]
+    of_match(found, rank, rules, glyphs, holds_start(found.glyphs, glyphs, is_start))
+  })
+
+  is_inside =
+    overlaps.inside_right(matches.map(found => found.glyphs), asked.map(one => one is none))
+  var wordings = List<Wording>()
+  for rank, one in take asked {
+    if is_inside[rank] or matches[rank].is_in_term { continue }
+    if take one is some(wording) { wordings.push(wording) }
+  }
+
+  wordings
 }
 
 // Says whether a phrase's first word starts a sentence. A sign or a bracket may come before it.
@@ -63,12 +85,15 @@ fn holds_start(phrase: Span, glyphs: [Glyph], is_start: [Bool]) -> Bool {
 
 fn of_match(
   found: phrases.Match,
+  rank: Size,
   rules: [WordingRule],
   glyphs: [Glyph],
   starts_sentence: Bool,
 ) -> Wording? {
   claim if result is some(wording) {
-    wording.is_from(found, rules, glyphs) and wording.asks_for_change(glyphs)
+    wording.is_from(found, rules, glyphs)
+      and wording.rank == rank
+      and wording.asks_for_change(glyphs)
   } else {
     is_already_right(found, rules, glyphs)
   }
@@ -90,6 +115,7 @@ fn of_match(
   breach = Breach { rule: rule.name, span: prose.source_span(run), message }
   Wording {
     breach,
+    rank,
     glyphs: found.glyphs,
     replacement,
     article: rule.article(),

@@ -1,4 +1,4 @@
-// Decides which of several overlapping matches may be fixed.
+// Decides which of several overlapping matches may be fixed, and which need no mending.
 import ./span { Span }
 
 // Match `rival` overlaps match `index`, and is longer, or is as long and comes first.
@@ -44,6 +44,30 @@ pub fn longest(matches: [Span]) -> List<Bool> {
   }
 
   is_longest
+}
+
+// Says of each match whether it's wholly inside a longer one that's right.
+pub fn inside_right(matches: [Span], is_right: [Bool]) -> List<Bool> {
+  require is_right.size == matches.size
+  require every i in 1..matches.size { matches[i - 1].start <= matches[i].start }
+  claim result.size == matches.size
+  claim every i in 0..matches.size {
+    if result[i] {
+      any outer in 0..matches.size { is_right[outer] and matches[outer].surrounds(matches[i]) }
+    }
+  }
+
+  var is_inside = List.filled(matches.size, false)
+  for outer, span in matches {
+    if not is_right[outer] { continue }
+    var inner = matches.partition_point(other => other.start < span.start)
+    while inner < matches.size and matches[inner].start < span.end {
+      if span.surrounds(matches[inner]) { is_inside[inner] = true }
+      inner += 1
+    }
+  }
+
+  is_inside
 }
 
 // No word is rewritten by two fixes at once.

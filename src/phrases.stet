@@ -6,9 +6,10 @@ import ./spelling
 import ./style { WordingRule }
 
 pub data Match {
-  rule: Size,    // an index into the style's wordings
-  phrase: Text,  // as the style spells it
-  glyphs: Span,  // indexes into the prose
+  rule: Size,        // an index into the style's wordings
+  phrase: Text,      // as the style spells it
+  glyphs: Span,      // indexes into the prose
+  is_in_term: Bool,  // it's only part of its own rule's preferred term
 }
 
 // A trie of every rule's phrases, so that a large style costs little more than a small one.
@@ -57,11 +58,9 @@ pub fn Index.find(self, glyphs: [Glyph]) -> List<Match> {
     }
 
     for (entry, span) in found {
-      is_in_preferred =
-        preferred.get(entry.rule) is some(term) and term.contains(span) and term != span
-      if not entry.is_preferred and not is_in_preferred {
-        matches.push(Match { rule: entry.rule, phrase: entry.phrase, glyphs: span })
-      }
+      if entry.is_preferred { continue }
+      is_in_term = preferred.get(entry.rule) is some(term) and term.surrounds(span)
+      matches.push(Match { rule: entry.rule, phrase: entry.phrase, glyphs: span, is_in_term })
     }
   }
 

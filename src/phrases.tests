@@ -1,12 +1,15 @@
 import ./markup/markup
 
-// Returns the source of each match.
+// Returns the source of each match that isn't part of its rule's term.
 fn matched(rule: Str, source: Str) -> List<Text> {
   letter = markup.read(source)
   glyphs = prose.glyphs_of(letter)
-  Index(style.parse("[rule]\n{rule}").wordings).find(glyphs).map(found => {
-    "{letter.text_of(prose.source_span(glyphs[found.glyphs.start..found.glyphs.end]))}"
-  })
+  Index(style.parse("[rule]\n{rule}").wordings)
+    .find(glyphs)
+    .filter(found => not found.is_in_term)
+    .map(found => {
+      "{letter.text_of(prose.source_span(glyphs[found.glyphs.start..found.glyphs.end]))}"
+    })
 }
 
 test "a phrase is found through emphasis, line breaks and links" {
@@ -66,7 +69,7 @@ test "overlapping matches are all found" {
   expect matched("avoid: a a\navoid: a b\navoid: b", "a a a b") == ["a a", "a a", "a b", "b"]
 }
 
-test "a phrase inside its own rule's preferred term isn't a match" {
+test "a phrase inside its own rule's preferred term is marked as such" {
   rule = "avoid: allowance\navoid: carer\nprefer: Carer Allowance"
   expect matched(rule, "Carer *Allowance* or allowance") == ["allowance"]
   expect matched(rule, "carer allowance").is_empty()

@@ -38,29 +38,33 @@ pub fn Remedy.offer(self) -> Fix? {
   if self is :fix(fix) { fix } else { none }
 }
 
-// Returns a remedy for each wording. Those under an exception have to be among them, since the
-// words that a writer chose to keep mustn't be lost to a shorter match. So do those whose rules
-// aren't chosen. They get no fix here, or a neighbor's fix could count on one that isn't made.
+// Returns a remedy for each wording. Every match competes, since words that are right, or that a
+// writer chose to keep, mustn't be lost to a shorter one. A wording whose rule isn't chosen gets no
+// fix here, or a neighbor's fix could count on one that isn't made.
 pub fn plan(
   letter: Letter,
   glyphs: [Glyph],
   is_start: [Bool],
   end_marks: Set<Size>,
+  matches: [Span],
   wordings: [Wording],
   allowed: Exceptions,
   chosen: Selection,
 ) -> List<Remedy> {
+  require every wording in wordings { matches.get(wording.rank) == wording.glyphs }
   claim result.size == wordings.size
   claim every remedy in result { remedy is not :fixed }
   claim every i in 0..result.size {
-    if result[i] is :fix(fix) { is_permitted(letter, glyphs, wordings, allowed, i, fix) }
+    if result[i] is :fix(fix) {
+      is_permitted(letter, glyphs, matches, allowed, wordings[i], fix)
+    }
   }
 
   claim every i in 0..result.size {
     if result[i] is :fix(_) { keeps_end_marks(wordings[i], glyphs, end_marks) }
   }
 
-  is_longest = overlaps.longest(wordings.map(wording => wording.glyphs))
+  is_longest = overlaps.longest(matches)
   is_enclosed = caution.enclosed(glyphs)
   joins = caution.Joins(glyphs)
   verdicts = List.filled_by(wordings.size, index => {
@@ -70,7 +74,7 @@ pub fn plan(
       wordings[index],
       allowed,
       chosen,
-      if is_longest[index] { obstacle } else { :overlapped },
+      if is_longest[wordings[index].rank] { obstacle } else { :overlapped },
     )
   })
 
@@ -79,7 +83,7 @@ pub fn plan(
     return verdicts.map(verdict => verdict else panic("none is open"))
   }
 
-  nearby = Articles(letter, glyphs, is_start, is_enclosed, joins, wordings, is_open)
+  nearby = Articles(letter, glyphs, is_start, is_enclosed, joins, matches, wordings, is_open)
   padded: Padding? = if wordings.any(wording => wording.is_removal) {
     Padding(letter, glyphs, is_start, is_enclosed, joins, wordings)
   } else {
@@ -189,19 +193,18 @@ fn with_capital(letter: Letter, wording: Wording, remedy: Remedy) -> Fix? {
 pub spec fn is_permitted(
   letter: Letter,
   glyphs: [Glyph],
-  wordings: [Wording],
+  matches: [Span],
   allowed: Exceptions,
-  index: Int,
+  wording: Wording,
   fix: Fix,
 ) -> Bool {
-  wording = wordings.get(index) else return false
-  spans = wordings.map(each => each.glyphs)
   wording.is_safe
     and is_fix_of(letter, glyphs, wording, fix)
     and letter.mistakes.is_empty()
     and allowed.mistakes.is_empty()
     and every exception in allowed.items { not exceptions.applies(exception, wording.breach) }
-    and every rival in 0..wordings.size { not overlaps.beats(spans, rival, index) }
+    and matches.get(wording.rank) == wording.glyphs
+    and every rival in 0..matches.size { not overlaps.beats(matches, rival, wording.rank) }
 }
 
 spec fn is_fix_of(letter: Letter, glyphs: [Glyph], wording: Wording, fix: Fix) -> Bool {

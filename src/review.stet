@@ -9,6 +9,7 @@ import ./remedies { Remedy }
 import ./rewrite
 import ./selection { Selection }
 import ./sentences
+import ./span { Span }
 import ./style { Style }
 
 // The label is a rule's name, or else has a space in it, which no rule's name can.
@@ -26,6 +27,7 @@ pub data Survey {
   glyphs: List<Glyph>,
   is_start: List<Bool>,
   end_marks: Set<Size>,
+  matches: List<Span>,  // the glyphs of every match, including those that need no mending
   wordings: List<Wording>,
   lengths: List<Breach>,
   allowed: Exceptions,
@@ -43,17 +45,24 @@ pub fn Checker.survey(self, letter: Letter) -> Survey {
   }
 
   claim every wording in result.wordings { wording.asks_for_change(result.glyphs) }
+  claim result.matches == @index.find(result.glyphs).map(one => one.glyphs)
+  claim every j in 0..result.wordings.size {
+    every i in 0..j { result.wordings[i].rank < result.wordings[j].rank }
+  }
+
   claim every exception in result.allowed.items { exceptions.is_marked(letter, exception) }
 
   glyphs = prose.glyphs_of(letter)
   split = sentences.split(glyphs)
-  wordings = breaches.of_wording(@house.wordings, @index.find(glyphs), glyphs, split.is_start)
+  found = @index.find(glyphs)
+  wordings = breaches.of_wording(@house.wordings, found, glyphs, split.is_start)
   lengths = @house.limits.flat_map(rule => breaches.of_limit(rule, glyphs, split.sentences))
   allowed = exceptions.read(letter, @house)
   Survey {
     glyphs,
     is_start: take split.is_start,
     end_marks: take split.end_marks,
+    matches: found.map(one => one.glyphs),
     wordings,
     lengths,
     allowed,
@@ -141,7 +150,8 @@ fn Survey.of_wordings(self, letter: Letter, chosen: Selection) -> List<Finding> 
   }
 
   var findings = List<Finding>()
-  planned = remedies.plan(letter, @glyphs, @is_start, @end_marks, @wordings, @allowed, chosen)
+  planned =
+    remedies.plan(letter, @glyphs, @is_start, @end_marks, @matches, @wordings, @allowed, chosen)
   for index, remedy in planned {
     breach = @wordings[index].breach
     if @reports(chosen, breach) { findings.push(of_breach(breach, remedy)) }
@@ -177,9 +187,9 @@ spec fn Survey.warrants(self, letter: Letter, chosen: Selection, finding: Findin
 // The fix replaces or removes the phrase that this finding is about, and keeps every rule for a
 // fix.
 pub spec fn Survey.permits(self, letter: Letter, finding: Finding, fix: Fix) -> Bool {
-  any index, wording in @wordings {
+  any wording in @wordings {
     finding.tells_of(wording.breach)
-      and remedies.is_permitted(letter, @glyphs, @wordings, @allowed, index, fix)
+      and remedies.is_permitted(letter, @glyphs, @matches, @allowed, wording, fix)
       and remedies.keeps_end_marks(wording, @glyphs, @end_marks)
   }
 }

@@ -6,6 +6,8 @@ pub fn Span.size(self) -> Size { @end - @start }
 
 pub fn Span.contains(self, inner: Span) -> Bool { @start <= inner.start and inner.end <= @end }
 
+pub fn Span.surrounds(self, inner: Span) -> Bool { @contains(inner) and inner.size() < @size() }
+
 pub fn Span.overlaps(self, other: Span) -> Bool {
   claim if @size() > 0 and other.size() > 0 {
     result == (max(@start, other.start) < min(@end, other.end))
