@@ -1276,3 +1276,25 @@ test "--only doesn't lay a right name open to a shorter rule" with scenarios {
     expect run_command("--style style --only credit a.md" + each("", " --fix")) == CommandResult {}
   })
 }
+
+test "a plural possessive is left to the writer" with scenarios {
+  with_benefit_style(() => {
+    a = "We protect claimants' rights.\n\nWe pay claimants.\n"
+    b = "We protect claimants’ homes.\n\nThe form says ‘all claimants’ here.\n"
+    write_file("a.md", a)
+    write_file("b.md", b)
+    expect run_command("--style style --fix a.md b.md") == CommandResult {
+      exit_code: 1,
+      stdout: """
+        a.md:1:12: claimants: use "people" instead of "claimants" [fix by hand: it's joined to something else]
+        a.md:3:8: claimants: use "people" instead of "claimants" [fixed]
+        b.md:1:12: claimants: use "people" instead of "claimants" [fix by hand: it's joined to something else]
+        b.md:3:20: claimants: use "people" instead of "claimants" {is_quoted}
+
+        """,
+    }
+
+    expect read_file("a.md") == a.replace("pay claimants", "pay people")
+    expect read_file("b.md") == b
+  })
+}
