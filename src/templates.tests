@@ -74,6 +74,21 @@ test "a phrase is fixed just if it stands alone in every letter" (seed: u32, dia
   expect_fixed_as_filled_in(seed, dialect, "UC", fragments)
 }
 
+test "a phrase is fixed just if no letter makes it a possessive" (seed: u32, dialect: Dialect) {
+  checker = Checker(style.parse("[a]\navoid: claimants\navoid: child\nprefer: zzz\nsafe: yes"))
+  phrase = each("claimants", "CLAIMANTS", "**claimants**", "child")
+  apostrophe = each("'", "’", "&rsquo;", "<!-- a -->’")
+  choices: List<Text> = ["{apostrophe} ", "{apostrophe}s ", " ", ". ", ") "]
+  var typist = Typist { rng: random.new(seed), dialect, fragments: choices }
+  for _ in 0..5 {
+    rest = typist.draw_filler(depth: 3)
+    possessive = if phrase == "child" { "{apostrophe}s" } else { apostrophe }
+    source = "Our {phrase}{rest.typed}"
+    is_possessive = rest.letters.any(letter => letter.starts_with(possessive))
+    expect (source, is_fixed(checker, source)) == (source, not is_possessive)
+  }
+}
+
 test "a dot is fixed just if it ends a sentence in no letter" (seed: u32, dialect: Dialect) {
   fragments = " , we , we , We , 5 , (we) ,\n\n, <q>we</q> , <q>We</q> "
   expect_fixed_as_filled_in(seed, dialect, each("etc.", "no."), fragments)
