@@ -45,7 +45,7 @@ SPEC.md is a short brief, and the owner has settled these. Where there was doubt
 - A phrase that differs from its replacement only in curly or straight apostrophes is neither reported nor changed. One that's wrong in another way gets the term's apostrophes as listed.
 - A phrase isn't reported where it's part of its own rule's preferred term. It still competes, so a shorter match that overlaps it is reported but not fixed.
 - An exception for a phrase that's wholly inside a right match excuses nothing, so it's reported as unused.
-- A phrase that's joined to something, as in "re-commence" or "claimant's", or that has a comment, a tag such as `<span>` or `<ins>`, or the edge of a link in it, is reported but not fixed. It counts as joined if it would be in any branch of the template's logic, or across a tag that isn't known, such as `<sup>`.
+- A phrase that's joined to something, as in "re-commence", "claimant's" or "claimants'", or that has a comment, a tag such as `<span>` or `<ins>`, or the edge of a link in it, is reported but not fixed. It counts as joined if it would be in any branch of the template's logic, or across a tag that isn't known, such as `<sup>`.
 - A replacement takes the writer's initial capital or all capitals, unless they'd change an address or an entity in it. It isn't escaped, so an entity such as `&amp;` in a preferred term is an entity in the letter.
 - A phrase that starts a sentence with a digit, or with a capital that the style lists, gives its replacement an initial capital. That holds after a sign or a bracket, as in "£5 note", and if it starts one in any branch of the template's logic.
 - A term's initial capital goes after any opening brackets and quotation marks, as in "(First)".

@@ -5,6 +5,7 @@ import ./markup/braces { Flow }
 import ./neighbors
 import ./prose { Face, Glyph, face_at }
 import ./span { Span }
+import ./spelling
 
 // Says of each glyph whether it's within quotation marks or square brackets, in any branch of the
 // template.
@@ -180,7 +181,16 @@ pub fn Joins.new(glyphs: [Glyph]) -> Joins {
     if face is :char('$' | '%' | '@' | '#' | '/') { true } else { joins_on(face) }
   })
 
-  Joins { before, after: neighbors.may_follow(glyphs, (face, _) => joins_on(face)) }
+  var after = neighbors.may_follow(glyphs, (face, _) => joins_on(face))
+
+  // A plural's possessive has no letter after its apostrophe.
+  has_apostrophe =
+    neighbors.may_follow(glyphs, (face, _) => face is :char(c) and spelling.straighten(c) == '\'')
+  for index, glyph in glyphs {
+    if has_apostrophe[index + 1] and glyph.face is :char('s' | 'S') { after[index + 1] = true }
+  }
+
+  Joins { before, after }
 }
 
 // Says whether these glyphs are only part of something, as in re-commence, claimant's, $claimant
