@@ -1298,3 +1298,22 @@ test "a plural possessive is left to the writer" with scenarios {
     expect read_file("b.md") == b
   })
 }
+
+test "a long comment may have a brace and a dash on its first line" with scenarios {
+  with_benefit_style(() => {
+    a = "\{\{!-- keep the closing }} - see the ticket prior to May\n--}}\n\nPay prior to May.\n"
+    b = "\{# of children} - under 16\n\nYour reference is \{claim #}.\n\nPay prior to May.\n"
+    write_file("a.md", a)
+    write_file("b.md", b)
+    expect run_command("--style style --fix a.md b.md") == CommandResult {
+      stdout: """
+        a.md:4:5: {use_before} [fixed]
+        b.md:5:5: {use_before} [fixed]
+
+        """,
+    }
+
+    expect read_file("a.md") == a.replace("Pay prior to", "Pay before")
+    expect read_file("b.md") == b.replace("Pay prior to", "Pay before")
+  })
+}
