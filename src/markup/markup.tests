@@ -1,3 +1,5 @@
+import random
+
 // Shows the source with each run of pieces other than text written as kind(…).
 fn labeled(source: Str) -> Text {
   letter = read(source)
@@ -296,6 +298,31 @@ test "logic is one piece whatever it holds" (picks: List<u8>) {
   // A second opener is refused, as the test of unbalanced braces shows.
   logic = "{opener} {inside.replace(opener, `{ #`).cut_text(closer).0} {closer}"
   expect labeled("a {logic} b") == "a directive({logic}) b"
+}
+
+test "logic that starts a line is one piece, whatever block its inside looks like" {
+  (opener, early, closer) = each((`{#`, `}`, `#}`), (`{{!--`, `}}`, `--}}`), (`{%`, `}`, `%}`))
+  logic =
+    "{opener} a{early} {each("- b", "1. b", "> b", "# b", "[b]: c")}{each("\n", "\n\n")}d {closer}"
+  lead = each("", `{% e %}`)
+  expect labeled("a\n{lead}{logic} b") == "asoft_break(\n)directive({lead}{logic}) b"
+}
+
+test "any lines that start with unfinished markup are read to their end" (seed: u32) {
+  leads = `{#,#},{%,%},{{!--,--}},{{,}},{,},{{#a}},<%,%>,<%=,<<,>>,<!--,-->,<q>,</q>,<q ,", ', ,a`.split_text(
+    ","
+  )
+  marks = ["- ", "1. ", "> ", "# ", "[a]: b", "|", "---", "\n", ""]
+  var rng = random.new(seed)
+  for _ in 0..100 {
+    source = List
+      .filled_by(4, _ => {
+        List.filled_by(rng.below(4), _ => leads[rng.below(leads.size)]).join("")
+          + marks[rng.below(marks.size)]
+      })
+      .join("\n")
+    expect (source, read(source).pieces.end) == (source, source.size)
+  }
 }
 
 test "a comment ends at its first closer" {
