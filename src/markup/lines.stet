@@ -46,9 +46,14 @@ pub fn run_end(source: [u8], at: Size) -> Size {
 pub fn line_at(source: Str, start: Size) -> Line {
   end = line_end(source, start)
   indented = source.skip(start, blanks)
-  printed = skip_lead(source[..end], indented, silent_size)
+  printed = skip_lead(source, indented, end, silent_size)
   if braces.opens_scriptlet(source[printed..end]) {
-    marks = skip_lead(source[..end], printed, text => silent_size(text) else scriptlet_size(text))
+    marks = skip_lead(
+      source,
+      printed,
+      end,
+      (rest, line) => silent_size(rest, line) else scriptlet_size(line),
+    )
     quoted = line_after(source, Span { start: indented, end: marks }, end)
     if quoted.kind is :quote { return quoted }
   }
@@ -62,10 +67,11 @@ pub fn line_at(source: Str, start: Size) -> Line {
   line_after(source, Span { start: indented, end: indented }, end)
 }
 
-// Skips all that `measure` knows, and the spaces after each.
-fn skip_lead(text: Str, start: Size, measure: fn(Str) -> Size?) -> Size {
+// Skips all that `measure` knows, and the spaces after each. It's given the rest of the letter and
+// of the line.
+fn skip_lead(source: Str, start: Size, end: Size, measure: fn(Str, Str) -> Size?) -> Size {
   var at = start
-  while measure(text[at..]) is some(size) { at = text.skip(at + size, blanks) }
+  while measure(source[at..], source[at..end]) is some(size) { at = source.skip(at + size, blanks) }
   at
 }
 
@@ -75,11 +81,12 @@ fn scriptlet_size(text: Str) -> Size? {
   angles.size_at(text, 0)
 }
 
-// Measures the logic or the comment that `text` starts with.
-fn silent_size(text: Str) -> Size? {
-  if text.starts_with("<!--") { return 3 + try text.find_bytes("-->") }
-  tag = try braces.braced(text)
-  if braces.is_logic(tag) { tag.size } else { none }
+// Measures the logic or the comment that `line` starts with, if it ends on that line. It takes the
+// rest of the letter to tell, since `{# a} b` may go on to a `#}` further down.
+fn silent_size(rest: Str, line: Str) -> Size? {
+  if line.starts_with("<!--") { return 3 + try line.find_bytes("-->") }
+  tag = try braces.braced_from(rest, paragraph: line)
+  if tag.size <= line.size and braces.is_logic(tag) { tag.size } else { none }
 }
 
 // Says whether a line starts with logic, a scriptlet or a comment, which may close on a later line.
@@ -191,7 +198,7 @@ pub fn divides_table(line: Str) -> Bool {
     size = rest.skip(0, divider_marks)
     marks.add(rest[..size])
     rest = rest[size..]
-    if not rest.is_empty() { rest = rest[(silent_size(rest) else return false)..] }
+    if not rest.is_empty() { rest = rest[(silent_size(rest, rest) else return false)..] }
   }
 
   cells = marks.trim().trim_prefix("|").trim_suffix("|").split('|')
