@@ -1317,3 +1317,24 @@ test "a long comment may have a brace and a dash on its first line" with scenari
     expect read_file("b.md") == b.replace("Pay prior to", "Pay before")
   })
 }
+
+test "a term's last article has to suit the next word" with scenarios {
+  with_benefit_style(() => {
+    a = "We pay £12 per hour.\n\nWe pay £9 per item.\n\nWe pay £80 per **week**.\n\n"
+      + "We pay £5 per \{\{ period }}.\n\nCall us in the event of a house move.\n"
+    write_file("a.md", a)
+    expect run_command("--style style --fix a.md") == CommandResult {
+      exit_code: 1,
+      stdout: """
+        a.md:1:12: per: use "a" instead of "per" [fix by hand: check the "a" or "an" after it]
+        a.md:3:11: per: use "a" instead of "per" [fix by hand: check the "a" or "an" after it]
+        a.md:5:12: per: use "a" instead of "per" [fixed]
+        a.md:7:11: per: use "a" instead of "per" [fix by hand: check the "a" or "an" after it]
+        a.md:9:9: event: use "after a" instead of "in the event of a" [fixed]
+
+        """,
+    }
+
+    expect read_file("a.md") == a.replace("per **", "a **").replace("in the event of a", "after a")
+  })
+}
