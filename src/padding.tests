@@ -30,6 +30,11 @@ const house_style = """
   prefer: unpaid
   safe: yes
 
+  [per]
+  avoid: per
+  prefer: for a
+  safe: yes
+
   [site]
   avoid: our site
   prefer: gov.uk
@@ -221,17 +226,18 @@ test "padding whose rule is left out makes no removal wait, and keeps the line b
 
 // The rest compares runs with a model of the rules, which works on the words that a letter is typed
 // from.
-table Word    | text: Str   | term: Str? | article: Str? | rule: Str? {
-  hereby      | "hereby"    | none       | none          | "padding"
-  of_course   | "of course" | none       | none          | "padding"
-  a           | "a"         | none       | none          | none
-  an          | "an"        | none       | none          | none
-  ruling      | "ruling"    | "decision" | "a"           | "decision"
-  further     | "further"   | "extra"    | "an"          | "extra"
-  overdue     | "overdue"   | "unpaid"   | none          | "unpaid"
-  plain       | "élan"      | none       | none          | none
-  amount      | "£40"       | none       | none          | none
-  placeholder | `{{ we }}`  | none       | none          | none
+table Word    | text: Str   | takes: Str? | term: Str? | article: Str? | rule: Str? {
+  hereby      | "hereby"    | none        | none       | none          | "padding"
+  of_course   | "of course" | "an"        | none       | none          | "padding"
+  a           | "a"         | "an"        | none       | none          | none
+  an          | "an"        | "an"        | none       | none          | none
+  ruling      | "ruling"    | "a"         | "decision" | "a"           | "decision"
+  further     | "further"   | "a"         | "extra"    | "an"          | "extra"
+  overdue     | "overdue"   | "an"        | "unpaid"   | none          | "unpaid"
+  per         | "per"       | "a"         | "for a"    | "a"           | "per"
+  plain       | "élan"      | none        | none       | none          | none
+  amount      | "£40"       | none        | none       | none          | none
+  placeholder | `{{ we }}`  | none        | none       | none          | none
 }
 
 table Pause | text: Str {
@@ -278,8 +284,13 @@ fn model_fix(tokens: [Token], only: [Text]) -> List<Typed> {
     follows_word = index > 0 and tokens[index - 1].pause.text == ""
     follows_article = follows_word and tokens[index - 1].word is :a | :an
     is_named = only.is_empty() or only.any(name => token.word.rule == name)
+    suits_next = token.word is not :per
+      or (token.pause.text == "" and tokens.get(index + 1)?.word.takes == "a")
+    follows_new_a = follows_word and words[index - 1].text.ends_with("or a")
     if is_named
         and token.word.term is some(term)
+        and suits_next
+        and not (follows_new_a and token.word.article != "a")
         and not (follows_article and token.word.article is none) {
       words[index].text = if is_first { capitalized(term) } else { term }
       if follows_article and token.word.article is some(article) {
@@ -354,7 +365,8 @@ test "removals, capitals and articles match a model of their rules" (tokens: Lis
 }
 
 test "the named rules alone match that model" (tokens: List<Token>) {
-  only: List<Text> = each(["padding"], ["decision", "extra"], ["extra", "padding", "unpaid"])
+  only: List<Text> =
+    each(["padding"], ["decision", "extra"], ["extra", "padding", "unpaid"], ["per"])
   expect_model(tokens, only)
 }
 

@@ -89,6 +89,31 @@ test "a phrase is fixed just if no letter makes it a possessive" (seed: u32, dia
   }
 }
 
+test "a term's last article is put in just if it suits every letter" (seed: u32, dialect: Dialect) {
+  checker = Checker(style.parse("[a]\navoid: per\nprefer: for {each("a", "an")}\nsafe: yes"))
+  suited = if checker.house.wordings[0].preferred == "for a" { "week" } else { "item" }
+  choices: List<Text> = [
+    " ",
+    " week ",
+    " item ",
+    " (week) ",
+    " *item* ",
+    " hour ",
+    ". ",
+    ` {{ a }} `,
+  ]
+  var typist = Typist { rng: random.new(seed), dialect, fragments: choices }
+  for _ in 0..10 {
+    template = plain("Pay per").then(typist.draw_filler(depth: 2)).then(plain(" {suited}"))
+    suits_all = template.letters.all(letter => {
+      letter.words().get(1) == "per"
+        and letter.words().get(2)?.trim_chars(ascii_set("(*)")) == suited
+    })
+
+    expect (template.typed, is_fixed(checker, template.typed)) == (template.typed, suits_all)
+  }
+}
+
 test "a dot is fixed just if it ends a sentence in no letter" (seed: u32, dialect: Dialect) {
   fragments = " , we , we , We , 5 , (we) ,\n\n, <q>we</q> , <q>We</q> "
   expect_fixed_as_filled_in(seed, dialect, each("etc.", "no."), fragments)
