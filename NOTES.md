@@ -21,7 +21,7 @@ SPEC.md is a short brief, and the owner has settled these. Where there was doubt
 5. An exception covers only its named rule and passage, and I'm told of any that isn't used.
 6. A discouraged phrase is found even if emphasis or a line break interrupts it, and is reported at the line and column where I typed it, unless `--only` leaves its rule out or it's inside a longer match that's spelled right. In my own words it's reported even after a quotation's `{% else %}` or beside a `|`.
 7. A fix never takes away the mark that ends one of my sentences, as the checker counts them.
-8. A fix never leaves a sentence without the capital that it had, or a term after the wrong "a" or "an", going by README.md's rules. The one exception is a term that's an address, which keeps its spelling.
+8. A fix never leaves a sentence without the capital that it had, or a term after the wrong "a" or "an", or the next word after a term's wrong one, going by README.md's rules. The one exception is a term that's an address, which keeps its spelling.
 9. A removal never loses the capital that starts one of my sentences, or joins that sentence to the line above, going by README.md's guess at where one starts.
 10. With `--only`, no fix is made for a rule that I didn't name, and its findings are neither printed nor counted towards the exit code.
 
@@ -51,6 +51,7 @@ SPEC.md is a short brief, and the owner has settled these. Where there was doubt
 - A term's initial capital goes after any opening brackets and quotation marks, as in "(First)".
 - Only spaces, line breaks, logic, opening brackets, quotation marks and `]` may stand between an article and its phrase. So "(a)" and "a:" aren't articles, and nor is the end of "n/a", "Q&A" or "type-a". One that's joined in another way, as in "yes,an", is never changed.
 - The "a" or "an" that ends another fix's term counts as an article in another match. Law that ends with logic may end with either.
+- Spaces, line breaks, logic, opening brackets and quotation marks may stand between a term's last article and the next word. A word in square brackets may be a field, so it isn't mine there. A term that's left for that article brings none to the next phrase.
 - "A" becomes "AN" if the writer typed the phrase in capitals, and otherwise "An". It's only changed if it starts a sentence in every branch.
 - Any kind of space is a gap, but a forced line break isn't. One inside a phrase stops its removal, and a plain one goes with it.
 - The word after a removal may start with a sign, a bracket or a quotation mark, but the word before has to touch its gap, as "50%" does and "(it)" doesn't. Law and placeholders count as words there, and there has to be a word in every branch.

@@ -122,9 +122,11 @@ After an article, in any branch of the template, a fix is left with `[fix by han
 - it's a removal, or the term's article is unknown.
 - the article has to change, but is beyond logic, in another match, somewhere that's never rewritten, or a capital "A" that doesn't start a sentence, as in "Band A".
 
+If a term's last word is a small "a" or "an", and its phrase doesn't end with that same word, the next word has to take that article. That's judged as you typed it, by the same guess, in every branch. If it takes the other, there's no guess, or no word of yours is next, the fix is left with `[fix by hand: check the "a" or "an" after it]`. So "per week" becomes "a week", and "per hour" and "per item" are left.
+
 ### The end of a sentence
 
-A safe fix isn't made if it would remove a `.`, `!` or `?` that ends a sentence. Its finding says `[fix by hand: its punctuation may end the sentence]`, with or without `--fix`. Any other reason is given instead, except for the article, what's left of the sentence and disturbing the markup, which follow it in that order.
+A safe fix isn't made if it would remove a `.`, `!` or `?` that ends a sentence. Its finding says `[fix by hand: its punctuation may end the sentence]`, with or without `--fix`. Any other reason is given instead, except for the article before, the article after, what's left of the sentence and disturbing the markup, which follow it in that order.
 
 A mark ends a sentence where a new one begins after it, as sentences are counted for the limits, or where it's last in its paragraph, heading, list item or table cell. Emphasis, comments, footnote signs, closing brackets and closing quotation marks after it make no difference. So "£9,000 p.a. Send" is left for you, while "etc., and", "etc. to us", "(bills etc.). We" and "e.g. Housing Benefit" are fixed. A phrase's last mark isn't removed if the preferred term ends with the same mark, so that's fixed too.
 

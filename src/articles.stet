@@ -1,4 +1,6 @@
-// Makes the "a" or "an" before a replaced phrase suit its term.
+// Makes the "a" or "an" before a replaced phrase suit its term, and says whether one that ends the
+// term suits the next word.
+import unicode
 import ./breaches { Wording }
 import ./caution { Joins }
 import ./edits { Edit }
@@ -18,6 +20,7 @@ pub type Articles {
   after_an: List<Bool>,
   // Whether an article that starts at each glyph would have to stay as it is.
   is_settled: List<Bool>,
+  misfits: Set<Size>,  // the ranks of the wordings whose added article may not suit the next word
 }
 
 // `is_open` says of each wording whether it may yet be fixed.
@@ -50,9 +53,10 @@ pub fn Articles.new(
   }
 
   // A term such as "getting an" brings an article of its own.
+  misfits = find_misfits(glyphs, wordings)
   var term_ends = Map<Int, Article>()
   for index, wording in wordings {
-    if is_open[index] and wording.replacement is some(term) {
+    if is_open[index] and not misfits.has(wording.rank) and wording.replacement is some(term) {
       for article in Article.all {
         if ends_with(term, article) == true { term_ends[wording.glyphs.end - 1] = article }
       }
@@ -63,7 +67,43 @@ pub fn Articles.new(
     after_a: places_after(:a, letter, glyphs, term_ends),
     after_an: places_after(:an, letter, glyphs, term_ends),
     is_settled,
+    misfits,
   }
+}
+
+pub fn Articles.suits_next_word(self, wording: Wording) -> Bool { not @misfits.has(wording.rank) }
+
+fn find_misfits(glyphs: [Glyph], wordings: [Wording]) -> Set<Size> {
+  var misfits = Set<Size>()
+  for article in Article.all {
+    if not wordings.any(wording => wording.added_article == article) { continue }
+
+    // What's in square brackets may be a field.
+    may_misfit = neighbors.may_follow(glyphs, (face, at) => {
+      if face.is_word_char() { return article_for(glyphs[at..]) != article }
+      if may_part(face) and face is not :char('[') { none } else { true }
+    })
+
+    for wording in wordings {
+      if wording.added_article == article and may_misfit[wording.glyphs.end] {
+        misfits.add(wording.rank)
+      }
+    }
+  }
+
+  misfits
+}
+
+// Guesses the article of the word that a run starts with.
+fn article_for(run: [Glyph]) -> Article? {
+  start = run.first_items(style.guessed_chars)
+  cut = start.find_where(glyph => glyph.face is :logic(_) | :value)
+    else return style.guess_article(prose.text_of(start))
+
+  // The template may go on to print "eu", "one" or a second capital.
+  stem = prose.text_of(start[..cut])
+  may_change = stem.lower_ascii() is "e" | "o" | "on" or stem.char_list().all(unicode.is_upper)
+  if may_change { none } else { style.guess_article(stem) }
 }
 
 pub fn Articles.mend(self, glyphs: [Glyph], wording: Wording) -> Mend {

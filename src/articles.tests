@@ -24,6 +24,17 @@ const house_style = """
   avoid: per
   prefer: for a
   safe: yes
+
+  [each]
+  avoid: each and every
+  avoid: for each an
+  prefer: an
+  safe: yes
+
+  [band]
+  avoid: lowest band
+  prefer: Band A
+  safe: yes
   """
 
 fn checker() -> Checker { Checker(style.parse(house_style)) }
@@ -92,7 +103,54 @@ test "a capital A is only changed if it starts a sentence in every branch" {
 
 test "the article that ends one term isn't left before another that it doesn't suit" {
   expect fixed("per further, per ruling, per overdue")
-    == "for a further, for a decision, for a overdue"
+    == "for a further, for a decision, per unpaid"
+}
+
+test "a term's last article is put in before a word that takes it, however that's marked up" {
+  next = each(
+    " week",
+    "\n**Week**",
+    " [week](x)",
+    " <!-- a -->(week)",
+    "<br>kg",
+    ` {% if a %}kg{% else %}day{% endif %}`,
+  )
+  expect fixed("Pay per{next}") == "Pay for a{next}"
+  expect fixed("Per week. Each and every item. PER day") == "For a week. An item. FOR A day"
+}
+
+test "a term's last article is left if the next word takes the other, has no guess or isn't mine" {
+  next = each(
+    " item",
+    " hour",
+    " unit",
+    " euro",
+    " one",
+    " DAY",
+    " 7 days",
+    " £1",
+    " élan",
+    "",
+    ", week",
+    "\n\nweek",
+    " <q>week</q>",
+    " `week`",
+    " gov.uk",
+    " [date]",
+    ` {{ week }}`,
+  )
+  expect obstacle("Pay per{next}") == "article_after"
+  expect obstacle("Pay each and every {each("week", `e{% if a %}uro{% endif %}`, `o{{ a }}`)}")
+    == "article_after"
+}
+
+test "the next word makes no difference if the phrase has the same article, or the A is a capital" {
+  expect fixed("For each an hour. The lowest band is") == "An hour. The Band A is"
+}
+
+test "the article after a term is the reason just after the one before it" {
+  expect obstacle(`"such an" per item`) == "article"
+  expect obstacle("each <!-- a -->and every week") == "article_after"
 }
 
 test "a rule that's left out neither brings an article nor changes one" {

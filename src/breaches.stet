@@ -19,7 +19,8 @@ pub data Wording {
   glyphs: Span,
   // The preferred term, with the capitals that suit this place.
   replacement: Text?,
-  article: Article?,  // that the term takes, if that's known
+  article: Article?,        // that the term takes, if that's known
+  added_article: Article?,  // that the term ends with, and the phrase doesn't
   is_in_capitals: Bool,
   // The writer typed a capital where the style lists a small first letter.
   has_added_capital: Bool,
@@ -119,6 +120,7 @@ fn of_match(
     glyphs: found.glyphs,
     replacement,
     article: rule.article(),
+    added_article: rule.added_article(found.phrase),
     is_in_capitals: capitals is :upper,
     has_added_capital: adds_capital(written, found.phrase),
     is_removal: rule.is_removal,

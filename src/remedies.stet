@@ -30,6 +30,7 @@ pub table Obstacle | reason: Str {
   joined           | "it's joined to something else"
   sentence_end     | "its punctuation may end the sentence"
   article          | `check the "a" or "an" before it`
+  article_after    | `check the "a" or "an" after it`
   fragment         | "what's left may not read as a sentence"
   markup           | "replacing it would disturb the markup"
 }
@@ -311,6 +312,7 @@ fn draft(
     else => return :blocked(:article)
   }
 
+  if not nearby.suits_next_word(wording) { return :blocked(:article_after) }
   if wording.is_removal {
     context = padded else panic("it's worked out for a letter that has padding")
     return match context.remove(letter, glyphs, wording) {
