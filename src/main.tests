@@ -1338,3 +1338,23 @@ test "a term's last article has to suit the next word" with scenarios {
     expect read_file("a.md") == a.replace("per **", "a **").replace("in the event of a", "after a")
   })
 }
+
+test "a removal doesn't leave a comment at the start of a paragraph or an item" with scenarios {
+  with_benefit_style(() => {
+    a = "Please note that <!-- x -->*Rent* is [online](https://example.org).\n\n"
+      + "- Please note that <!-- x --> we pay.\n\n"
+      + "We pay. Please note that <!-- x -->*Rent* is due.\n"
+    write_file("a.md", a)
+    expect run_command("--style style --fix a.md") == CommandResult {
+      exit_code: 1,
+      stdout: """
+        a.md:1:1: padding: remove "Please note that" [fix by hand: replacing it would disturb the markup]
+        a.md:3:3: padding: remove "Please note that" [fix by hand: replacing it would disturb the markup]
+        a.md:5:9: padding: remove "Please note that" [fixed]
+
+        """,
+    }
+
+    expect read_file("a.md") == a.replace("pay. Please note that ", "pay. ")
+  })
+}
