@@ -170,6 +170,47 @@ test "a phrase goes with the gap before where markup needs the one after" {
   expect verdicts("We [hereby](x) pay") == ["markup"]
 }
 
+// What's typed before a sentence, and whether Markdown could start a block of HTML just after it.
+table Outset | text: Str                  | starts_line: Bool | starts_block: Bool {
+  letter     | ""                         | true              | true
+  marked     | "\u{feff}"                 | true              | true
+  paragraph  | "Pay.\n\n  "               | true              | true
+  below_head | "# Pay\n"                  | true              | true
+  item       | "Pay:\n- "                 | true              | true
+  inner_item | "1. * "                    | true              | true
+  below_row  | "| a |\n"                  | true              | true
+  logic      | `{% if a %}`               | true              | true
+  branch     | `{% if a %}Pay.{% else %}` | true              | true
+  later_line | "Pay.\n"                   | true              | false
+  sentence   | "Pay. "                    | false             | false
+  heading    | "# "                       | false             | false
+  cell       | "| a | "                   | false             | false
+  element    | "<p>"                      | false             | false
+}
+
+// What follows a phrase, and whether it starts a block of HTML in CommonMark. A tag that's alone on
+// its line does, but can't interrupt a paragraph.
+table Markup | text: Str            | interrupts: Bool | opens_block: Bool {
+  word       | "we"                 | false            | false
+  emphasis   | "*<!-- a -->we*"     | false            | false
+  link       | `<a href="x">we</a>` | false            | false
+  comment    | "<!-- a -->*we*"     | true             | true
+  spaced     | "<!-- a --> we"      | true             | true
+  lone_tag   | "<span>\nwe</span>"  | false            | true
+  lone_bold  | "<b> \r\nwe</b>"     | false            | true
+}
+
+test "padding goes just if that turns no line into raw HTML" {
+  (outset, next) = (each(Outset.all), each(Markup.all))
+  source = "{outset.text}{each("Hereby", "**Of course**,", "Of *course*:")} {next.text} pay"
+  is_html = (outset.starts_line and next.interrupts) or (outset.starts_block and next.opens_block)
+
+  // A heading or a cell ends with its line, so no word follows the phrase there.
+  is_last = outset is :heading | :cell and next is :lone_tag | :lone_bold
+  expect (source, verdicts(source))
+    == (source, [if is_html { "markup" } else if is_last { "fragment" } else { "fix" }])
+}
+
 test "a [fixed] line gives the place just after the cut" {
   (source, place) = each(
     ("**We hereby** pay", "1:8"),
