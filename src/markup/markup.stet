@@ -176,7 +176,7 @@ fn Reader.read_fence(edit self, opening: Line) {
 
 // The ends of the source count as spaces.
 fn char_before(source: Str, at: Size) -> Char {
-  var before = source[..at]
+  var before = source[..at].trim_prefix(byte_order_mark)
   before.next_back() else ' '
 }
 

@@ -34,6 +34,7 @@ test "emphasis marks are paired" {
   expect labeled("***a** b* _c_ ~~d~~")
     == "opens(***)acloses(**) bcloses(*) opens(_)ccloses(_) opens(~~)dcloses(~~)"
   expect labeled("*a**b**c*") == "opens(*)aopens(**)bcloses(**)ccloses(*)"
+  expect labeled("\u{feff}_a_") == "boundary(\u{feff})opens(_)acloses(_)"
   expect labeled("*a _b* c_") == "opens(*)a stray(_)bcloses(*) cstray(_)"
 }
 
