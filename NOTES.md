@@ -59,7 +59,8 @@ SPEC.md is a short brief, and the owner has settled these. Where there was doubt
 - In guessing a sentence's start from a capital, "50%" is one of my words, and law, code and addresses aren't. `<span>` and the like are emphasis, `{# #}` is logic, and a line break in a comment ends the line. A phrase's first letter may follow a digit, as in "1ST OF ALL".
 - Padding at the end of a line, above a phrase whose capital starts a sentence, goes with the gap before it or is left. If it's alone on its line, the sentence takes its place. A removal that would lose the line break before such a sentence in any other way is left as disturbing the markup.
 - A removal only waits for the next run if the one directly before it is made.
-- If emphasis ends with a removed phrase, it closes after the word before. If a link's edge or a comment parts the phrase from the gap after it, or its line would be left starting with logic, a comment or code, it goes with the gap before. A removal that would empty a link, or that needs a gap which another fix takes, is left as disturbing the markup.
+- If emphasis ends with a removed phrase, it closes after the word before. If a link's edge or a comment parts the phrase from the gap after it, or a later line of its paragraph would be left starting with logic, a comment or code, it goes with the gap before. A removal that would empty a link, or that needs a gap which another fix takes, is left as disturbing the markup.
+- At the start of a paragraph or list item, or just after logic, a removal is left as disturbing the markup if what would then come first could start raw HTML: a comment, a block's tag, an unknown tag, an element of code, or any tag that ends its line. In a heading, a cell or a `<p>`, it's made.
 - Emphasis that reaches an edge of a replaced phrase takes in the whole replacement, and emphasis in its middle is dropped. If two emphases meet in it, the replacement gets the first.
 - A fix isn't made if it would change the emphasis of other words, or make an address or an entity out of what's beside the phrase.
 - A line break in a replaced phrase moves to a space in the replacement or just after it. With no such space, or if the new line would start with logic, a comment, code, a `|` or a block's mark, a plain newline is dropped, and a forced break stops the fix.

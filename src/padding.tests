@@ -69,8 +69,8 @@ fn verdicts(source: Str) -> List<Text> {
 
 test "a capital passes through emphasis, links, comments and brackets" {
   (before, after) = each(("**", "**"), ("[", "](x)"), ("<!-- a -->", ""), ("(", ")"))
-  expect fixed("Hereby {before}élan{after}") == "{before}Élan{after}"
-  expect fixed("Of course: {before}further{after}") == "{before}Extra{after}"
+  expect fixed("Pay. Hereby {before}élan{after}") == "Pay. {before}Élan{after}"
+  expect fixed("Pay. Of course: {before}further{after}") == "Pay. {before}Extra{after}"
 }
 
 test "a digit passes on a capital, and a replaced capital gets one" {
@@ -209,6 +209,14 @@ test "padding goes just if that turns no line into raw HTML" {
   is_last = outset is :heading | :cell and next is :lone_tag | :lone_bold
   expect (source, verdicts(source))
     == (source, [if is_html { "markup" } else if is_last { "fragment" } else { "fix" }])
+}
+
+test "padding that starts an item may go before logic or code, unless a comment could come first" {
+  next = each(`{% if a %}we{% else %}you{% endif %}`, "`we`")
+  expect fixed("- hereby {next} pay") == "- {next} pay"
+  expect verdicts(`- hereby {% if a %}we{% else %}<!-- a -->you{% endif %} pay`) == ["markup"]
+  expect verdicts("- hereby <pre>we</pre> pay") == ["markup"]
+  expect fixed("Hereby\n<!-- a -->we pay") == "<!-- a -->We pay"
 }
 
 test "a [fixed] line gives the place just after the cut" {

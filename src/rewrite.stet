@@ -1,10 +1,13 @@
 // Works out the edit that replaces or removes one phrase, given the markup that interrupts it.
 import ./edits { Edit, Fix }
+import ./markup/braces
 import ./markup/lines
 import ./markup/markup { Letter }
 import ./markup/pieces { Emphasis, Kind, Piece }
 import ./rewording { Parts, are_marks_of, balances, depth, rewords }
 import ./span { Span }
+
+const own_marks = ascii_set("#|<")
 
 // Quoted law, words that may be part of a block quote, placeholders and link addresses.
 pub spec fn is_protected(piece: Piece) -> Bool {
@@ -123,9 +126,11 @@ fn may_start_line(letter: Letter, at: Size) -> Bool {
   kind_at(letter, at) is not some(:directive | :comment | :boundary | :code)
 }
 
-fn kind_at(letter: Letter, at: Int) -> Kind? {
+fn kind_at(letter: Letter, at: Int) -> Kind? { piece_at(letter, at)?.kind }
+
+fn piece_at(letter: Letter, at: Int) -> Piece? {
   if at < 0 { return none }
-  letter.pieces.overlapping(Span { start: at, end: at + 1 }).first()?.kind
+  letter.pieces.overlapping(Span { start: at, end: at + 1 }).first()
 }
 
 // Takes out a phrase and its gap, with any emphasis that's around no more than those. Emphasis
@@ -154,6 +159,7 @@ pub fn cut(letter: Letter, unwanted: Span, gap_before: Span?) -> Edit? {
 
   if letter.pieces.overlapping(change.span).any(piece => piece.kind is :hard_break) { return none }
   if empties_link(letter, change) or may_part_paragraph(letter, change) { return none }
+  if may_start_html(letter, change) { return none }
   if may_make(letter, change) { change } else { none }
 }
 
@@ -189,6 +195,43 @@ fn may_part_paragraph(letter: Letter, change: Edit) -> Bool {
 
   started_line = kind_at(letter, change.span.end - 1) is some(:soft_break)
   starts_line and not started_line and not may_start_line(letter, change.span.end)
+}
+
+// Markdown prints a line as raw HTML if it starts with a comment or a block's tag. It does the same
+// with a paragraph whose first line is just one tag.
+fn may_start_html(letter: Letter, change: Edit) -> Bool {
+  next = piece_at(letter, change.span.end) else return false
+  if not change.text.is_empty() or kind_at(letter, next.span.start - 1) is some(:soft_break) {
+    return false
+  }
+
+  is_after_logic = follows_logic(letter, change.span.start)
+  if not is_after_logic and not starts_block(letter, change.span.start) { return false }
+  if is_logic(letter, next) {
+    line = letter.source[next.span.end..]
+    return not is_after_logic and line[..lines.line_end(line, 0)].contains("<!--")
+  }
+
+  letter.text_of(next.span).starts_with("<")
+    and (not may_start_line(letter, next.span.start)
+      or (next.kind is :wrapper | :opens(_)
+        and kind_at(letter, next.span.end) is some(:soft_break | :hard_break)))
+}
+
+// A heading, a cell and an HTML element have a mark of their own at the start of the line.
+fn starts_block(letter: Letter, at: Size) -> Bool {
+  before = piece_at(letter, at - 1) else return true
+  before.kind is :boundary and letter.text_of(before.span).find_in(own_marks) is none
+}
+
+// In some branch, that logic may be all that's before this on its line.
+fn follows_logic(letter: Letter, at: Size) -> Bool {
+  piece_at(letter, letter.source[..at].trim_end_chars(lines.blanks).size - 1) is some(before)
+    and is_logic(letter, before)
+}
+
+fn is_logic(letter: Letter, piece: Piece) -> Bool {
+  piece.kind is :directive and braces.is_logic(letter.text_of(piece.span))
 }
 
 // The emphasis marks in a phrase whose partners are outside it, read as far as `end`.
