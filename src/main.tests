@@ -1358,3 +1358,23 @@ test "a removal doesn't leave a comment at the start of a paragraph or an item" 
     expect read_file("a.md") == a.replace("pay. Please note that ", "pay. ")
   })
 }
+
+test "no capital passes to a name such as eVisa" with scenarios {
+  with_benefit_style(() => {
+    a = "Please note that eVisas count.\n\nPlease note that visas count.\n\n"
+      + "We send herewith eVisa details.\n"
+    write_file("a.md", a)
+    expect run_command("--style style --fix a.md") == CommandResult {
+      exit_code: 1,
+      stdout: """
+        a.md:1:1: padding: remove "Please note that" [fix by hand: what's left may not read as a sentence]
+        a.md:3:1: padding: remove "Please note that" [fixed]
+        a.md:5:9: padding: remove "herewith" [fixed]
+
+        """,
+    }
+
+    expect read_file("a.md")
+      == a.replace("Please note that visas", "Visas").replace("herewith ", "")
+  })
+}
