@@ -35,6 +35,16 @@ const house_style = """
   prefer: for a
   safe: yes
 
+  [evisa]
+  avoid: digital status
+  prefer: eVisa
+  safe: yes
+
+  [phone]
+  avoid: iphone
+  prefer: phone
+  safe: yes
+
   [site]
   avoid: our site
   prefer: gov.uk
@@ -135,6 +145,14 @@ test "no capital passes to what's never rewritten" {
   expect verdicts("Hereby {next} pay") == ["fragment"]
   expect fixed("If so, hereby {next} pay") == "If so, {next} pay"
   expect verdicts("Hereby our site pays") == ["fragment", "fix"]
+}
+
+test "a name keeps its small letter, whether it's typed or put in, and that outranks the markup" {
+  expect verdicts("Hereby <!-- a -->eVisas count") == ["fragment"]
+  expect verdicts("Hereby <!-- a -->digital status counts") == ["fragment", "fix"]
+  expect fixed("Hereby iPhone calls", only: ["padding"]) == "Hereby iPhone calls"
+  expect fixed("Hereby digital status", only: ["padding"]) == "Digital status"
+  expect fixed("hereby eVisas count") == "eVisas count"
 }
 
 test "a forced break is no gap" {
@@ -452,15 +470,23 @@ table Filler   | text: Str       | parts_words: Bool {
 }
 
 // What follows the phrase, and what becomes of that without a capital and with one.
-table Sequel  | text: Str   | fixed: Str  | capitalized: Str? {
-  word        | "élan"      | "élan"      | "Élan"
-  bold_word   | "**we**"    | "**we**"    | "**We**"
-  replaced    | "further"   | "extra"     | "Extra"
-  article     | "a further" | "an extra"  | "An extra"
-  amount      | "£40"       | "£40"       | "£40"
-  placeholder | `{{ we }}`  | `{{ we }}`  | none
-  address     | "gov.uk"    | "gov.uk"    | none
-  law         | "<q>we</q>" | "<q>we</q>" | none
+table Sequel    | text: Str                    | fixed: Str                   | capitalized: Str? {
+  word          | "élan"                       | "élan"                       | "Élan"
+  bold_word     | "**we**"                     | "**we**"                     | "**We**"
+  replaced      | "further"                    | "extra"                      | "Extra"
+  article       | "a further"                  | "an extra"                   | "An extra"
+  amount        | "£40"                        | "£40"                        | "£40"
+  name          | "eVisa"                      | "eVisa"                      | none
+  bold_name     | "(**é**Visa)"                | "(**é**Visa)"                | none
+  hyphenated    | "e-Visa"                     | "e-Visa"                     | none
+  optional      | `e{% if a %}Visa{% endif %}` | `e{% if a %}Visa{% endif %}` | none
+  late_capital  | "myGov"                      | "myGov"                      | "MyGov"
+  two_words     | "a UK"                       | "a UK"                       | "A UK"
+  name_term     | "digital status"             | "eVisa"                      | none
+  replaced_name | "iPhone"                     | "phone"                      | "Phone"
+  placeholder   | `{{ we }}`                   | `{{ we }}`                   | none
+  address       | "gov.uk"                     | "gov.uk"                     | none
+  law           | "<q>we</q>"                  | "<q>we</q>"                  | none
 }
 
 test "a typed capital passes on in its place, unless the writer's word is directly before it" (
@@ -477,7 +503,12 @@ test "a typed capital passes on in its place, unless the writer's word is direct
   pause = if follows_word { "" } else { each("", ",", ":") }
   source = "{before}{gap}{phrase}{pause} {sequel.text} pay"
   rest: Str? = if follows_word { sequel.fixed } else { sequel.capitalized }
-  expected = if rest is some(words) { "{before}{gap}{words} pay" } else { source }
+  expected = if rest is some(words) {
+    "{before}{gap}{words} pay"
+  } else {
+    "{before}{gap}{phrase}{pause} {sequel.fixed} pay"
+  }
+
   expect (source, fixed(source)) == (source, expected)
 }
 
