@@ -56,6 +56,7 @@ SPEC.md is a short brief, and the owner has settled these. Where there was doubt
 - Any kind of space is a gap, but a forced line break isn't. One inside a phrase stops its removal, and a plain one goes with it.
 - The word after a removal may start with a sign, a bracket or a quotation mark, but the word before has to touch its gap, as "50%" does and "(it)" doesn't. Law and placeholders count as words there, and there has to be a word in every branch.
 - A removed phrase that starts a sentence with a digit passes on a capital too. A capital doesn't pass to a word that's in quotation marks or square brackets, follows a sign such as `$`, or runs into a placeholder or an address. Nor does it pass to a term that's an address, so that removal is left.
+- In telling a name such as "eVisa", a hyphen, an apostrophe or a digit may come before its second letter. If the next word is replaced, it's the term that counts.
 - In guessing a sentence's start from a capital, "50%" is one of my words, and law, code and addresses aren't. `<span>` and the like are emphasis, `{# #}` is logic, and a line break in a comment ends the line. A phrase's first letter may follow a digit, as in "1ST OF ALL".
 - Padding at the end of a line, above a phrase whose capital starts a sentence, goes with the gap before it or is left. If it's alone on its line, the sentence takes its place. A removal that would lose the line break before such a sentence in any other way is left as disturbing the markup.
 - A removal only waits for the next run if the one directly before it is made.

@@ -98,7 +98,7 @@ A removed phrase takes one gap with it. A gap is spaces or a plain line break.
 - Emphasis around only the phrase goes with it, and other words keep theirs.
 - Its `[fixed]` line gives the place just after the cut.
 
-Anywhere else, as in "We will, of course, pay", it's left, with `[fix by hand: what's left may not read as a sentence]`. So is one whose capital would pass across logic, or to anything that's never rewritten. So is one that directly follows another removal, until the next run.
+Anywhere else, as in "We will, of course, pay", it's left, with `[fix by hand: what's left may not read as a sentence]`. So is one whose capital would pass across logic, to anything that's never rewritten, or to a word or a term whose first letter is small and whose second is a capital, as in "eVisa". So is one that directly follows another removal, until the next run.
 
 **Where a sentence starts is a guess.** For its removal, a phrase starts one wherever the checker counts a new sentence, and also if you typed a capital where the style lists a small first letter. So "Important: Please note that we pay" becomes "Important: We pay", and the same goes for the line below "Dear Sir,". Such a phrase never goes with the gap before it, and padding that ends the line above doesn't take that line break either.
 

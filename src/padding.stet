@@ -23,6 +23,8 @@ pub type Padding {
   precedes_start: List<Bool>,
   // A word here may be quoted, or be part of a field or an address.
   is_never_rewritten: List<Bool>,
+  // A word that goes on here has a capital as its next letter.
+  precedes_capital: List<Bool>,
 }
 
 pub fn Padding.new(
@@ -74,6 +76,10 @@ pub fn Padding.new(
     is_never_rewritten: List.filled_by(glyphs.size, at => {
       is_enclosed[at] or joins.is_joined_before(at) or runs_into_value[at]
     }),
+    precedes_capital: neighbors.may_follow(glyphs, (face, _) => match face {
+      :char(c) => if is_between_letters(c) { none } else { unicode.is_upper(c) }
+      else => false
+    }),
   }
 }
 
@@ -81,24 +87,16 @@ pub fn Padding.remove(self, letter: Letter, glyphs: [Glyph], wording: Wording) -
   claim if result is :by(fix) { removes(letter, glyphs, wording, fix) }
 
   (phrase, source) = (wording.glyphs, wording.breach.span)
-  initial = glyphs[phrase.start..phrase.end].find_where(glyph => glyph.face.is_word_char())
-  opening = if initial is some(offset)
-      and (@starts_sentence[phrase.start + offset] or starts_by_capital(letter, glyphs, wording)) {
-    glyphs[phrase.start + offset].face
-  } else {
-    none
-  }
-
-  has_pause = opening is not none and face_at(glyphs, phrase.end) is :char(',' | ':')
-  after = if has_pause { phrase.end + 1 } else { phrase.end }
+  opening = @opening(letter, glyphs, wording)
+  after = if opening is none { phrase.end } else { skip_pause(glyphs, phrase.end) }
   gap_before = gap_at(letter, glyphs, phrase.start - 1)
   var failure = Removal.leaves_fragment
   if gap_at(letter, glyphs, after) is some(gap)
       and not @lacks_word_after[after]
       and not @holds_next_line(letter, glyphs, phrase.start, after, gap) {
     var capital: Edit? = none
-    if opening is some(:char(c)) and (unicode.is_upper(c) or unicode.is_digit(c)) {
-      capital = @capital_for(letter, glyphs, after) else return :leaves_fragment
+    if @find_next_initial(letter, glyphs, wording) is some(at) {
+      capital = @capital_for(letter, glyphs, at) else return :leaves_fragment
     }
 
     // A cut can reach back over a line break that's among emphasis marks.
@@ -118,6 +116,45 @@ pub fn Padding.remove(self, letter: Letter, glyphs: [Glyph], wording: Wording) -
   cut = rewrite.cut(letter, unwanted, none) else return :disturbs_markup
   :by(Fix { phrase: cut, is_removal: true })
 }
+
+// Returns a phrase's first letter or digit, if that starts a sentence.
+fn Padding.opening(self, letter: Letter, glyphs: [Glyph], wording: Wording) -> Face? {
+  phrase = wording.glyphs
+  at = phrase.start
+    + try glyphs[phrase.start..phrase.end].find_where(glyph => glyph.face.is_word_char())
+  if @starts_sentence[at] or starts_by_capital(letter, glyphs, wording) {
+    glyphs[at].face
+  } else {
+    none
+  }
+}
+
+fn skip_pause(glyphs: [Glyph], at: Size) -> Size {
+  if face_at(glyphs, at) is :char(',' | ':') { at + 1 } else { at }
+}
+
+// Returns the index that a phrase's capital would pass to, if it has one to pass on.
+pub fn Padding.find_next_initial(self, letter: Letter, glyphs: [Glyph], wording: Wording) -> Size? {
+  :char(c) = try @opening(letter, glyphs, wording) else return none
+  if not unicode.is_upper(c) and not unicode.is_digit(c) { return none }
+  after = skip_pause(glyphs, wording.glyphs.end)
+  after + try glyphs[after..].find_where(glyph => not may_lead_word(glyph.face))
+}
+
+// Says whether the word at this index starts as "eVisa" does, in any branch of the template.
+pub fn Padding.has_small_initial(self, glyphs: [Glyph], at: Size) -> Bool {
+  glyphs[at].face is :char(c) and unicode.is_lower(c) and @precedes_capital[at + 1]
+}
+
+pub fn term_has_small_initial(term: Str) -> Bool {
+  chars = term.char_list()
+  at = chars.find_where(spelling.is_word_char) else return false
+  unicode.is_lower(chars[at])
+    and chars[at + 1..].first_where(c => not is_between_letters(c)) is some(second)
+    and unicode.is_upper(second)
+}
+
+fn is_between_letters(c: Char) -> Bool { spelling.straighten(c) is '-' | '\'' | '0'..='9' }
 
 // Says whether the gap at `after` is all that keeps a new sentence off the line above it. If the
 // phrase at `start` is first on its own line, the sentence can take its place there.
@@ -163,14 +200,13 @@ fn breaks_line(letter: Letter, span: Span) -> Bool {
     or letter.pieces.overlapping(span).any(piece => piece.kind is :hard_break)
 }
 
-// Gives the first word from this index a capital. The edit is made even if it changes nothing, as
+// Gives the word at this index a capital. The edit is made even if it changes nothing, as
 // it also tells which replacement would need one.
-fn Padding.capital_for(self, letter: Letter, glyphs: [Glyph], from: Size) -> Edit? {
+fn Padding.capital_for(self, letter: Letter, glyphs: [Glyph], at: Size) -> Edit? {
   claim if result is some(change) {
     gives_capital(letter, glyphs, change) and rewrite.may_make(letter, change)
   }
 
-  at = from + try glyphs[from..].find_where(glyph => not may_lead_word(glyph.face))
   :char(c) = glyphs[at].face else return none
   if @is_never_rewritten[at] { return none }
   span = glyphs[at].span

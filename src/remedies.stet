@@ -100,7 +100,7 @@ pub fn plan(
   loop {
     invariant narrows(letter, glyphs, wordings, first, drafts)
 
-    remedies = reconcile(letter, glyphs, wordings, drafts)
+    remedies = reconcile(letter, glyphs, wordings, drafts, padded)
     unsound = balance.unsound(letter, remedies.filter_map(remedy => remedy.offer()))
     if unsound.is_empty() { return remedies }
     for index, remedy in remedies {
@@ -113,12 +113,14 @@ pub fn plan(
   }
 }
 
-// Leaves a removal that directly follows another, and passes capitals on to replacements.
+// Leaves a removal that directly follows another or would spoil a name, and passes capitals on to
+// replacements.
 fn reconcile(
   letter: Letter,
   glyphs: [Glyph],
   wordings: [Wording],
   drafts: [Remedy],
+  padded: Padding?,
 ) -> List<Remedy> {
   proved require narrows(letter, glyphs, wordings, drafts, drafts)
   claim narrows(letter, glyphs, wordings, drafts, result)
@@ -129,6 +131,11 @@ fn reconcile(
 
     if not wording.is_removal or remedies[index] is not :fix(_) | :blocked(:markup) { continue }
     if last_cut is some(cut) and padding.directly_follows(glyphs, wording.glyphs.start, cut) {
+      remedies[index] = :blocked(:fragment)
+    }
+
+    context = padded else panic("it's worked out for a letter that has padding")
+    if spoils_name(letter, glyphs, wordings, drafts, index, context) {
       remedies[index] = :blocked(:fragment)
     }
 
@@ -164,6 +171,22 @@ spec fn narrows(
         earlier[i] is :fix(_) and is_fix_of(letter, glyphs, wordings[i], fix)
       }
   }
+}
+
+// Says whether a removal's capital would pass to a word or a term such as "eVisa".
+fn spoils_name(
+  letter: Letter,
+  glyphs: [Glyph],
+  wordings: [Wording],
+  drafts: [Remedy],
+  removal: Size,
+  padded: Padding,
+) -> Bool {
+  at = padded.find_next_initial(letter, glyphs, wordings[removal]) else return false
+  heir = find_heir(wordings, drafts, removal, glyphs[at].span)
+    else return padded.has_small_initial(glyphs, at)
+
+  wordings[heir].replacement is some(term) and padding.term_has_small_initial(term)
 }
 
 // Returns the index of the replacement, after a removal, that takes away the letter at `initial`.
