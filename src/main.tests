@@ -1378,3 +1378,14 @@ test "no capital passes to a name such as eVisa" with scenarios {
       == a.replace("Please note that visas", "Visas").replace("herewith ", "")
   })
 }
+
+test "law is left at a footnote's start, and where its first mark touches an address"
+    with scenarios {
+  law = each(
+    "[^1]: > Pay prior to May.",
+    "See legislation.gov.uk:&nbsp;&ldquo;Pay prior to May.&rdquo;",
+  )
+  with_tool(() => {
+    expect after_fix("Prior to[^1]\n\n{law}\n\nPrior to") == "Before[^1]\n\n{law}\n\nBefore"
+  })
+}
