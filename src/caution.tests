@@ -109,6 +109,20 @@ test "a quotation is enclosed whatever its first mark touches" (marks: Marks) {
   expect (source, enclosed_digits(source)) == (source, "222")
 }
 
+test "an address takes in neither of a quotation's marks" {
+  (open, close) = each(
+    ("“", "”"),
+    ("‘", "’"),
+    ("«", "»"),
+    (`"`, `"`),
+    ("&ldquo;", "&rdquo;"),
+    ("&lsquo;", "&#8217;"),
+    ("&quot;", "&quot;"),
+  )
+  before = each("a.org,", "https://a.org/b?c=d:", "a@a.org:&nbsp;")
+  expect enclosed_digits("1 {before}{open}Pay 2 a.org{close} 3") == "2"
+}
+
 test "a double mark that closes nothing may open a quotation, unless it stands for inches" {
   expect enclosed_digits(`1 says{OPEN}2." 3`.replace(`{OPEN}`, each(`"`, `" `, `," `, ",”(")))
     == "2"

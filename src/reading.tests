@@ -97,6 +97,7 @@ table Setting | text: Str      | margin: Size {
   item        | "- "           | 2
   logic_item  | `{% if a %}- ` | 2
   below_item  | "1. a\n\n   "  | 3
+  footnote    | "[^a]: "       | 0
   inner_item  | "- a\n  10. "  | 6
 }
 
