@@ -33,6 +33,7 @@ SPEC.md is a short brief, and the owner has settled these. Where there was doubt
 - `<% %>` and `<< >>` nest as braces do, and a closer in a quoted string doesn't end one. An unclosed `<<` is text, and so is a `%>` or `>>` that closes nothing.
 - If fixes would change a letter's markup only when it's read as a whole, the letter is left unchanged, and the exit code is 2.
 - A quoted line is law to its end, and so are the plain lines directly below it, though they have no `>`. A list marker or another block's mark starts nothing there if it's indented by four spaces or a tab. In a list item, that's counted from where the item's text starts, as in Markdown. Anywhere else, indented text is ordinary prose.
+- A block quote may start a footnote, as in `[^1]: > law`. A bare address ends at a curly or double quotation mark, even one that's typed as an entity.
 - "It may be part of the quotation above" is given in place of quotation marks and every later reason, but not of a broken letter or an overlap. Broken markup in such words is reported, but they may close a brace or an element that the quotation opened.
 - Front matter is YAML with at least one setting. If it has an unindented line of words with no colon, or one that starts with `|`, it's all prose.
 - Where quotation marks can be read as one long quotation or as two, what's between them is reported but not fixed. So is all that follows one that's never closed in some branch of the logic, taking it that any condition may be true or false.

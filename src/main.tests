@@ -1386,6 +1386,7 @@ test "law is left at a footnote's start, and where its first mark touches an add
     "See legislation.gov.uk:&nbsp;&ldquo;Pay prior to May.&rdquo;",
   )
   with_tool(() => {
-    expect after_fix("Prior to[^1]\n\n{law}\n\nPrior to") == "Before[^1]\n\n{law}\n\nBefore"
+    expect after_fix("Prior to May.[^1]\n\n{law}\n\nPrior to")
+      == "Before May.[^1]\n\n{law}\n\nBefore"
   })
 }

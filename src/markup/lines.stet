@@ -104,6 +104,7 @@ fn line_after(source: Str, lead: Span, end: Size) -> Line {
     is_list_item = true
   }
 
+  if quoted_footnote_size(source[content..end]) is some(size) { content += size }
   kind = if is_rule { LineKind.rule } else { kind_of(source[content..end]) }
   if kind is :heading { content = source.skip(run_end(source, content), blanks) }
   indent = indent_before(source, lead)
@@ -219,6 +220,15 @@ fn list_marker_size(content: [u8]) -> Size? {
   }
 
   if is_marker and ends_marker(content, digit_count + 1) { digit_count + 1 } else { none }
+}
+
+// Measures what's before the > of a line such as `[^1]: > law`.
+fn quoted_footnote_size(content: Str) -> Size? {
+  if not content.starts_with("[^") { return none }
+  label = try bracketed(content)
+  if content.get(label.size) != ':' { return none }
+  size = content.skip(label.size + 1, blanks)
+  if content.get(size) == '>' { size } else { none }
 }
 
 fn ends_marker(content: [u8], at: Size) -> Bool { at == content.size or blanks.has(content[at]) }
