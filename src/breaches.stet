@@ -70,9 +70,20 @@ pub fn of_wording(
   is_inside =
     overlaps.inside_right(matches.map(found => found.glyphs), asked.map(one => one is none))
   var wordings = List<Wording>()
-  for rank, one in take asked {
+  for rank, one in asked {
+    invariant every wording in wordings { wording.rank < rank and asked[wording.rank] == wording }
+    invariant every j in 0..wordings.size {
+      every i in 0..j { wordings[i].rank < wordings[j].rank }
+    }
+
+    invariant every i in 0..rank {
+      if not is_inside[i] and not matches[i].is_in_term and asked[i] is some(wording) {
+        wordings.has(wording)
+      }
+    }
+
     if is_inside[rank] or matches[rank].is_in_term { continue }
-    if take one is some(wording) { wordings.push(wording) }
+    if one is some(wording) { wordings.push(wording) }
   }
 
   wordings
