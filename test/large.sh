@@ -49,6 +49,20 @@ only=$(awk 'BEGIN { for (n = 1; n < 5000; n++) printf "--only r%d ", n }')
 "$PROGRAM" --style style --fix $only --only padding --only prior-to letter.md > out
 repeat 20000 'Adjudication is made before May.\n\n' | cmp - letter.md
 
+# A long block quote of indented items, and comments that look like items.
+{ echo '> Pay'; repeat 100000 '    1. prior to\n'; } > letter.md
+cp letter.md expected
+"$PROGRAM" --style style --fix letter.md > out
+cmp expected letter.md
+expect_fixed 50000 '{# a} - b\n#} prior to\n' '{# a} - b\n#} before\n'
+
+# Quotations that each branch closes, and right names and articles in one endless line.
+branches='"Pay {% if a %}us."{% else %}them."{% endif %}'
+expect_fixed 50000 "$branches prior to " "$branches before "
+printf '[name]\navoid: prior to claim\nprefer: Prior to Claim\n' >> style
+printf '[per]\navoid: per\nprefer: a\nsafe: yes\n' >> style
+expect_fixed 50000 'Prior to Claim per week ' 'Prior to Claim a week '
+
 exception='<!-- style-off prior-to -->prior to<!-- style-on prior-to -->'
 expect_fixed 2000 "$exception prior to\n\n" "$exception before\n\n"
 
