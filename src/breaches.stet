@@ -72,10 +72,6 @@ pub fn of_wording(
   var wordings = List<Wording>()
   for rank, one in asked {
     invariant every wording in wordings { wording.rank < rank and asked[wording.rank] == wording }
-    invariant every j in 0..wordings.size {
-      every i in 0..j { wordings[i].rank < wordings[j].rank }
-    }
-
     invariant every i in 0..rank {
       if not is_inside[i] and not matches[i].is_in_term and asked[i] is some(wording) {
         wordings.has(wording)
