@@ -199,6 +199,7 @@ table Outset | text: Str                  | starts_line: Bool | starts_block: Bo
   below_row  | "| a |\n"                  | true              | true
   logic      | `{% if a %}`               | true              | true
   branch     | `{% if a %}Pay.{% else %}` | true              | true
+  two_breaks | "Pay.<br><br>\n"           | true              | true
   later_line | "Pay.\n"                   | true              | false
   sentence   | "Pay. "                    | false             | false
   heading    | "# "                       | false             | false

@@ -221,7 +221,10 @@ fn may_start_html(letter: Letter, change: Edit) -> Bool {
 // A heading, a cell and an HTML element have a mark of their own at the start of the line.
 fn starts_block(letter: Letter, at: Size) -> Bool {
   before = piece_at(letter, at - 1) else return true
-  before.kind is :boundary and letter.text_of(before.span).find_in(own_marks) is none
+  typed_before = letter.text_of(before.span)
+  before.kind is :boundary
+    and (typed_before.find_in(lines.newlines) is not none
+      or typed_before.find_in(own_marks) is none)
 }
 
 // In some branch, that logic may be all that's before this on its line.
