@@ -2,6 +2,7 @@
 
 ## Open questions
 - **Should a preferred term be safe from shorter rules even if no rule matches it?** Today only a match competes. With just `avoid: UC` and `prefer: Universal Credit`, a rule for "credit" still rewrites the name. Adding `avoid: universal credit` stops that.
+- **Should a term such as "eVisa" keep its small letter when its own phrase has the capital?** Only a removal's capital is held back. "Digital status counts" still becomes "EVisa counts", as rule 8 keeps a sentence's capital.
 
 ## Decided
 SPEC.md is a short brief, and the owner has settled these. Where there was doubt, the checker reports and doesn't rewrite.
@@ -37,7 +38,7 @@ SPEC.md is a short brief, and the owner has settled these. Where there was doubt
 - "It may be part of the quotation above" is given in place of quotation marks and every later reason, but not of a broken letter or an overlap. Broken markup in such words is reported, but they may close a brace or an element that the quotation opened.
 - Front matter is YAML with at least one setting. If it has an unindented line of words with no colon, or one that starts with `|`, it's all prose.
 - Where quotation marks can be read as one long quotation or as two, what's between them is reported but not fixed. So is all that follows one that's never closed in some branch of the logic, taking it that any condition may be true or false.
-- A single mark after an "s" or a placeholder may be a possessive or a quotation's end. So all between ‘earnings’ and a later parents’ is left. A closing mark that closes nothing shows that the last quotation went on, unless it follows a digit in a later paragraph.
+- A single mark after an "s" or a placeholder may be a possessive or a quotation's end. So all between ‘earnings’ and a later parents’ is left. A closing mark that closes nothing shows that the last quotation went on. In a later paragraph, a double mark doesn't if it follows a digit, and any other single mark only does after a `.`, `!` or `?`.
 - A straight mark opens a quotation between punctuation and a word, a bracket or an amount, as in `says,"(1)`. One that only may, as in `says"Pay`, counts if a later mark closes it.
 - A phrase doesn't match across paragraphs, list items, table cells, placeholders, logic, unknown tags or law.
 - A table's dividing line has a `|`, and dashes in each cell, with or without a colon at either end. Logic and comments in it make no difference.

@@ -80,12 +80,12 @@ A letter is UTF-8 Markdown, and may have simple HTML tags.
 |-|-|-|
 | Emphasis and line breaks | `*a*`, `**a**`, `_a_`, `<b>a</b>`, `<span>`, `<ins>` and the like, a newline, `<br>` | Read through |
 | Tables | A line that starts with `\|`, after any logic or comments, or a run of non-blank lines that has a dividing line such as `--- \| ---` | A `\|` ends a cell. Anywhere else it's text, and counts as no word |
-| Quoted law | `> a block quote`, `<q>`, `<blockquote>`, `<cite>` | Not checked or rewritten |
+| Quoted law | `> a block quote`, `<q>`, `<blockquote>`, `<cite>`. A marker that's indented by four spaces or a tab, directly below a block quote, is part of it | Not checked or rewritten |
 | Placeholders | Anything in braces: `{name}`, `{{ name }}`, `{% if late %}`. Also `<%= name %>` and `<< name >>` | Not checked or rewritten |
 | Link addresses | `[text](address)`, `[label]: address`, `href`, a bare web or mail address | Not checked or rewritten, though a link's text is |
 | Code, comments, front matter | Backticks, `<!-- -->`, settings between `---` lines at the top | Not checked or rewritten |
 | What might be part of a block quote | The rest of its paragraph, from a line that starts with logic or a comment and has no `>` next, up to the next quoted line | Checked as a new paragraph, but not rewritten |
-| What might be law or a field | `"quotation marks"`, `[square brackets]`, `$name` | Checked, but not rewritten |
+| What might be law or a field | `"quotation marks"` in any branch of the logic, `[square brackets]`, `$name` | Checked, but not rewritten. Where the marks can be read two ways, the words are left |
 
 When a safe fix can't be made in some place, its finding says `[fix by hand: …]`, with the reason.
 
@@ -164,7 +164,7 @@ Of fixes:
 - Without `--fix`, no file is written. With it, what's saved has every fix that a check would offer, and no other change.
 - No fix touches quoted law, words that may be part of a block quote, a placeholder, a link address, code or a comment, even to change a capital or an article. Law here means a block quote, `<q>`, `<blockquote>` or `<cite>`. Sparing words in quotation marks is only tested.
 - Each fix is for a match of a rule that's marked as safe, and that you named if you gave `--only`. No exception covers that match, and the letter has no broken markup or broken exception.
-- Of two matches that overlap, at most one is fixed, and never the shorter, whichever rules they belong to. A phrase that's already spelled as its preferred term doesn't count here, so a rule for "credit" can still rewrite "Universal Credit".
+- Of two matches that overlap, at most one is fixed, and never the shorter, whichever rules they belong to. That includes a match that's already spelled as its preferred term. A term that no `avoid` matches isn't a match, so it has no such protection.
 - A replacement covers only its phrase, closing emphasis marks just after it, and at most one run of spaces or line break after those. If it covers such a gap, it puts one back. Besides that, it may only add an "n" after one "a", or take one away.
 - What it puts there is that rule's preferred term, as listed, with an initial capital or in capitals. Line breaks may stand for the term's spaces, and the only other additions are that gap and emphasis marks from the text that it replaces.
 - A phrase is only removed if its rule says so. The cut covers the phrase, emphasis marks at its edges, and either the gap before it, or the gap after it and any comma or colon before that gap. It puts back only emphasis marks that it covered, and the gap before if it covered both. Besides that, it may only make one character a capital.
@@ -173,7 +173,7 @@ Of fixes:
 
 Of the report:
 - An exception's passage runs from a `style-off` to a `style-on` for its rule. It excuses a finding exactly when it names that rule and its passage holds the finding.
-- Every match and exceeded limit is printed, unless an exception excuses it, `--only` leaves its rule out, or the phrase is already spelled as its preferred term.
+- Every match and exceeded limit is printed, unless an exception excuses it, `--only` leaves its rule out, or the phrase is already spelled as its preferred term, is wholly inside a longer match that is, or is part of its own rule's term.
 - Every unused exception, broken exception and piece of broken markup is printed, with or without `--only`.
 - A check finds nothing besides those. After `--fix`, all that a check would find in the new text is printed.
 - A phrase is never reported if it differs from the replacement that it would get only in curly or straight apostrophes.
@@ -192,12 +192,13 @@ The new text is read again before it's saved. With the changed words cut out of 
 - Finding where quotation marks end, and what each branch of a template prints beside a phrase.
 - Which `style-on` pairs with which `style-off`, and that a leftover mark counts as broken.
 - That a safe phrase is offered as a fix when nothing stands in its way, and isn't when it's in quotation marks or joined to something.
-- Which gap goes with a removal, when a comma or colon does, and when a removal is left.
+- That a phrase inside a right match is never reported.
+- Which gap goes with a removal, when a comma or colon does, and when a removal is left, as it is before "eVisa" or where it would start raw HTML.
 - Whether a removed phrase starts a sentence, and that such a sentence isn't joined to the line above.
-- That a sentence keeps its capital and a term gets the right "a" or "an": which word is the article or gets the capital, and which article a term takes.
+- That a sentence keeps its capital and a term gets the right "a" or "an": which word is the article or gets the capital, and which article a term, or the word after it, takes.
 - Which capitals, emphasis and line breaks a replacement gets, the wording of messages, and the text and place of a `[fixed]` line.
 - That a fix under `--only` doesn't count on another rule's fix for its capital or article, and the message and exit code for a name that the style lacks.
 - That `--fix` saves the new text in the right file, and that its report and exit code are about that same text.
-- That the command goes through every letter that's named, and doesn't crash. REVIEWS.md has a known crash.
+- That the command goes through every letter that's named, and doesn't crash.
 
 Findings, exceptions, fixes, removals, articles and what a reader then sees are compared with simple models on generated letters, for all rules and for just some, and generated templates with every letter that they print. Block quotes, placeholders and tables are typed from drawn parts, each of which says what should become of its phrase, and so is what comes before padding that has a capital. Crashes, failing disks and two runs at once are simulated.

@@ -1,5 +1,7 @@
 # Reviews
 
+Bugs 1, 2, 3, 5, 11, 12 and 15 have since been fixed, and so has the lost quotation mark in 14. So have the gaps about a term that ends in "a", the capital of "eBay" and a quotation that's opened with `”`. The question on unused exceptions is settled. The rest still stand.
+
 ## 2027-01-08, of 72c17d8
 
 **Tried:** about 270 hand-written letters on quotations, links, placeholders, removals, articles and limits. `--only` with odd names, and one rule after another. Pipes, links, folders, a full disk and a letter named twice. 260,000 jumbled letters, for crashes (none). 5,000 more, rendered as CommonMark before and after `--fix`. Letters of up to 2 MB, and 1,000 letters at once (none took over 3 s).
