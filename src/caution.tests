@@ -109,6 +109,11 @@ test "a quotation is enclosed whatever its first mark touches" (marks: Marks) {
   expect (source, enclosed_digits(source)) == (source, "222")
 }
 
+test "a paragraph's first mark may take up a quotation, though logic and a space come first" {
+  lead = each(`{% if a %} `, "\{% if a %}\n")
+  expect enclosed_digits("1 ‘2 parents’.\n\n2\n\n{lead}‘2.’ 3") == "222"
+}
+
 test "an address takes in neither of a quotation's marks" {
   (open, close) = each(
     ("“", "”"),

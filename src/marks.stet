@@ -84,7 +84,13 @@ pub fn Sides.new(glyphs: [Glyph]) -> Sides {
 
   Sides {
     before: Before.all.map(
-      kind => (kind, neighbors.may_precede(parted, (face, _) => as_before(face) == kind))
+      kind => (
+        kind,
+        neighbors.may_precede(parted, (face, _) => {
+          // Spaces at a paragraph's start aren't printed.
+          if kind is :edge and face is :char(' ') { none } else { as_before(face) == kind }
+        }),
+      )
     ),
     after: After.all.map(
       kind => (kind, neighbors.may_follow(parted, (face, _) => as_after(face) == kind))
@@ -95,7 +101,8 @@ pub fn Sides.new(glyphs: [Glyph]) -> Sides {
 fn has_mark_beside_logic(glyphs: [Glyph]) -> Bool {
   for index, glyph in glyphs {
     if glyph.face is not :logic(_) { continue }
-    if is_mark(face_at(glyphs, index - 1)) or is_mark(face_at(glyphs, index + 1)) { return true }
+    next = if face_at(glyphs, index + 1) is :char(' ') { index + 2 } else { index + 1 }
+    if is_mark(face_at(glyphs, index - 1)) or is_mark(face_at(glyphs, next)) { return true }
   }
 
   false
