@@ -128,7 +128,10 @@ test "words that any letter prints in quotation marks aren't fixed" (seed: u32, 
   for _ in 0..10 {
     template = typist.draw_filler(1).then(typist.draw(" UC ", depth: 3)).then(typist.draw_filler(1))
     if not is_fixed(checker, template.typed) { continue }
-    quoted = template.letters.first_where(one => one.contains("UC") and not is_fixed(checker, one))
+    quoted = template.letters.first_where(one => {
+      checker.review(markup.read(one)).any(finding => finding.remedy is :blocked(:enclosed))
+    })
+
     expect (template.typed, quoted) == (template.typed, none)
   }
 }
