@@ -1,9 +1,5 @@
 # Notes
 
-## Open questions
-- **Should a preferred term be safe from shorter rules even if no rule matches it?** Today only a match competes. With just `avoid: UC` and `prefer: Universal Credit`, a rule for "credit" still rewrites the name. Adding `avoid: universal credit` stops that.
-- **Should a term such as "eVisa" keep its small letter when its own phrase has the capital?** Only a removal's capital is held back. "Digital status counts" still becomes "EVisa counts", as rule 8 keeps a sentence's capital.
-
 ## Decided
 SPEC.md is a short brief, and the owner has settled these. Where there was doubt, the checker reports and doesn't rewrite.
 

@@ -144,6 +144,8 @@ The whole phrase, sentence or paragraph has to be inside. An exception that excu
 
 ## Limits
 
+- A preferred term is safe from shorter rules only if an `avoid` matches it. With just `avoid: UC`, a rule for "credit" still rewrites "Universal Credit".
+- A phrase's own capital goes to any term, so "Digital status counts" becomes "EVisa counts". Only a removal's capital is held back.
 - Where a sentence ends is a guess, for `5 Jan. {{ office }}` and "Mill Dr. We" too. The rule about end marks means the ends that the checker counts.
 - Logic or a link's edge before a capitalized phrase lets it start a sentence. So `We {% if a %}HEREBY give` becomes `We {% if a %}Give`, and `We [HEREBY give](x)` becomes `We [Give](x)`.
 - Padding at a line's end may take the line break before an ordinary capital. So "Form sent herewith", with "We pay" on the next line, becomes one line. That includes a capital that an earlier run passed on.
