@@ -2,7 +2,6 @@
 // term suits the next word.
 import unicode
 import ./breaches { Wording }
-import ./caution { Joins }
 import ./edits { Edit }
 import ./markup/braces
 import ./markup/markup { Letter }
@@ -11,6 +10,7 @@ import ./prose { Face, Glyph, face_at }
 import ./span { Span }
 import ./spelling
 import ./style { Article }
+import ./surveys { Survey }
 
 pub type Mend = needless | by(Edit) | by_hand
 
@@ -24,16 +24,8 @@ pub type Articles {
 }
 
 // `is_open` says of each wording whether it may yet be fixed.
-pub fn Articles.new(
-  letter: Letter,
-  glyphs: [Glyph],
-  is_start: [Bool],
-  is_enclosed: [Bool],
-  joins: Joins,
-  matches: [Span],
-  wordings: [Wording],
-  is_open: [Bool],
-) -> Articles {
+pub fn Articles.new(letter: Letter, survey: Survey, is_open: [Bool]) -> Articles {
+  glyphs = survey.glyphs
   may_be_inside = neighbors.may_precede(glyphs, (face, _) => match face {
     :boundary | :char('.' | '!' | '?') => false
     :law(law) => not law.ends_sentence
@@ -44,18 +36,18 @@ pub fn Articles.new(
   var is_settled = List.filled_by(glyphs.size, at => {
     is_name = glyphs[at].face is :char('A')
       and not face_at(glyphs, at + 1).is_word_char()
-      and (may_be_inside[at] or not is_start[at])
-    is_name or is_enclosed[at] or joins.is_joined_before(at)
+      and (may_be_inside[at] or not survey.is_start[at])
+    is_name or survey.is_enclosed[at] or survey.joins.is_joined_before(at)
   })
 
-  for span in matches {
+  for span in survey.matches {
     for at in span.start..span.end { is_settled[at] = true }
   }
 
   // A term such as "getting an" brings an article of its own.
-  misfits = find_misfits(glyphs, wordings)
+  misfits = find_misfits(glyphs, survey.wordings)
   var term_ends = Map<Int, Article>()
-  for index, wording in wordings {
+  for index, wording in survey.wordings {
     if is_open[index] and not misfits.has(wording.rank) and wording.replacement is some(term) {
       for article in Article.all {
         if ends_with(term, article) == true { term_ends[wording.glyphs.end - 1] = article }

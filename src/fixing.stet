@@ -20,7 +20,7 @@ pub fn fix(checker: Checker, letter: Letter) -> Fixed {
         finding.remedy is :fix(offer)
           and offer.changes().has(change)
           and checker.chosen.includes(finding.label)
-          and checker.survey(letter).permits(letter, finding, offer)
+          and review.permits(checker.survey(letter), letter, finding, offer)
       }
     }
   }

@@ -1,7 +1,6 @@
 // Decides what goes with a phrase that's removed, and which word gets its capital.
 import unicode
 import ./breaches { Wording }
-import ./caution { Joins }
 import ./edits { Edit, Fix }
 import ./markup/lines
 import ./markup/markup { Letter }
@@ -11,6 +10,7 @@ import ./rewording
 import ./rewrite
 import ./span { Span }
 import ./spelling
+import ./surveys { Survey }
 
 pub type Removal = by(Fix) | leaves_fragment | disturbs_markup
 
@@ -27,14 +27,8 @@ pub type Padding {
   precedes_capital: List<Bool>,
 }
 
-pub fn Padding.new(
-  letter: Letter,
-  glyphs: [Glyph],
-  is_start: [Bool],
-  is_enclosed: [Bool],
-  joins: Joins,
-  wordings: [Wording],
-) -> Padding {
+pub fn Padding.new(letter: Letter, survey: Survey) -> Padding {
+  glyphs = survey.glyphs
   starts_block = neighbors.may_precede(glyphs, (face, _) => {
     if face is :boundary { true } else if is_word(face) { false } else { none }
   })
@@ -50,7 +44,7 @@ pub fn Padding.new(
   })
 
   var is_guessed_start = List.filled(glyphs.size + 1, false)
-  for wording in wordings {
+  for wording in survey.wordings {
     if wording.is_removal and starts_by_capital(letter, glyphs, wording) {
       is_guessed_start[wording.glyphs.start] = true
     }
@@ -68,13 +62,13 @@ pub fn Padding.new(
     // A full stop doesn't end a sentence before a small letter.
     starts_sentence: List.filled_by(glyphs.size, at => {
       starts_block[at]
-        or (is_start[at] and not (glyphs[at].face is :char(c) and unicode.is_lower(c)))
+        or (survey.is_start[at] and not (glyphs[at].face is :char(c) and unicode.is_lower(c)))
     }),
     precedes_start: neighbors.may_follow(glyphs, (face, at) => {
       if is_guessed_start[at] { true } else if may_lead_word(face) { none } else { false }
     }),
     is_never_rewritten: List.filled_by(glyphs.size, at => {
-      is_enclosed[at] or joins.is_joined_before(at) or runs_into_value[at]
+      survey.is_enclosed[at] or survey.joins.is_joined_before(at) or runs_into_value[at]
     }),
     precedes_capital: neighbors.may_follow(glyphs, (face, _) => match face {
       :char(c) => if is_between_letters(c) { none } else { unicode.is_upper(c) }

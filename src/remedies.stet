@@ -2,7 +2,6 @@
 import ./articles { Articles }
 import ./balance
 import ./breaches { Wording }
-import ./caution
 import ./edits { Edit, Fix }
 import ./exceptions { Exceptions }
 import ./markup/markup { Letter }
@@ -14,6 +13,7 @@ import ./rewrite
 import ./selection { Selection }
 import ./sentences
 import ./span { Span }
+import ./surveys { Survey }
 
 pub type Remedy =
   | advice  // the style has no safe fix, or the rule isn't chosen
@@ -42,38 +42,27 @@ pub fn Remedy.offer(self) -> Fix? {
 // Returns a remedy for each wording. Every match competes, since words that are right, or that a
 // writer chose to keep, mustn't be lost to a shorter one. A wording whose rule isn't chosen gets no
 // fix here, or a neighbor's fix could count on one that isn't made.
-pub fn plan(
-  letter: Letter,
-  glyphs: [Glyph],
-  is_start: [Bool],
-  end_marks: Set<Size>,
-  matches: [Span],
-  wordings: [Wording],
-  allowed: Exceptions,
-  chosen: Selection,
-) -> List<Remedy> {
-  require every wording in wordings { matches.get(wording.rank) == wording.glyphs }
-  claim result.size == wordings.size
+pub fn plan(letter: Letter, survey: Survey, chosen: Selection) -> List<Remedy> {
+  require every wording in survey.wordings { survey.matches.get(wording.rank) == wording.glyphs }
+  claim result.size == survey.wordings.size
   claim every remedy in result { remedy is not :fixed }
   claim every i in 0..result.size {
-    if result[i] is :fix(fix) {
-      is_permitted(letter, glyphs, matches, allowed, wordings[i], fix)
-    }
+    if result[i] is :fix(fix) { is_permitted(letter, survey, survey.wordings[i], fix) }
   }
 
   claim every i in 0..result.size {
-    if result[i] is :fix(_) { keeps_end_marks(wordings[i], glyphs, end_marks) }
+    if result[i] is :fix(_) { keeps_end_marks(survey, survey.wordings[i]) }
   }
 
-  is_longest = overlaps.longest(matches)
-  is_enclosed = caution.enclosed(glyphs)
-  joins = caution.Joins(glyphs)
+  glyphs = survey.glyphs
+  wordings = survey.wordings
+  is_longest = overlaps.longest(survey.matches)
   verdicts = List.filled_by(wordings.size, index => {
-    obstacle = doubt_about(letter, wordings[index], glyphs, is_enclosed, joins, end_marks)
+    obstacle = doubt_about(letter, survey, wordings[index])
     rule_out(
       letter,
       wordings[index],
-      allowed,
+      survey.allowed,
       chosen,
       if is_longest[wordings[index].rank] { obstacle } else { :overlapped },
     )
@@ -84,9 +73,9 @@ pub fn plan(
     return verdicts.map(verdict => verdict else panic("none is open"))
   }
 
-  nearby = Articles(letter, glyphs, is_start, is_enclosed, joins, matches, wordings, is_open)
+  nearby = Articles(letter, survey, is_open)
   padded: Padding? = if wordings.any(wording => wording.is_removal) {
-    Padding(letter, glyphs, is_start, is_enclosed, joins, wordings)
+    Padding(letter, survey)
   } else {
     none
   }
@@ -214,21 +203,18 @@ fn with_capital(letter: Letter, wording: Wording, remedy: Remedy) -> Fix? {
 }
 
 // The fix replaces or removes this wording's phrase as its rule says, and no rule forbids that.
-pub spec fn is_permitted(
-  letter: Letter,
-  glyphs: [Glyph],
-  matches: [Span],
-  allowed: Exceptions,
-  wording: Wording,
-  fix: Fix,
-) -> Bool {
+pub spec fn is_permitted(letter: Letter, survey: Survey, wording: Wording, fix: Fix) -> Bool {
   wording.is_safe
-    and is_fix_of(letter, glyphs, wording, fix)
+    and is_fix_of(letter, survey.glyphs, wording, fix)
     and letter.mistakes.is_empty()
-    and allowed.mistakes.is_empty()
-    and every exception in allowed.items { not exceptions.applies(exception, wording.breach) }
-    and matches.get(wording.rank) == wording.glyphs
-    and every rival in 0..matches.size { not overlaps.beats(matches, rival, wording.rank) }
+    and survey.allowed.mistakes.is_empty()
+    and every exception in survey.allowed.items {
+      not exceptions.applies(exception, wording.breach)
+    }
+    and survey.matches.get(wording.rank) == wording.glyphs
+    and every rival in 0..survey.matches.size {
+      not overlaps.beats(survey.matches, rival, wording.rank)
+    }
 }
 
 spec fn is_fix_of(letter: Letter, glyphs: [Glyph], wording: Wording, fix: Fix) -> Bool {
@@ -254,9 +240,10 @@ spec fn replaces(letter: Letter, glyphs: [Glyph], wording: Wording, fix: Fix) ->
 
 // If a mark in the phrase ends a sentence, both the phrase and its replacement end with that mark.
 // So no such mark is in a phrase that's removed.
-pub spec fn keeps_end_marks(wording: Wording, glyphs: [Glyph], end_marks: Set<Size>) -> Bool {
+pub spec fn keeps_end_marks(survey: Survey, wording: Wording) -> Bool {
+  glyphs = survey.glyphs
   every at in wording.glyphs.start..wording.glyphs.end {
-    if end_marks.has(at) {
+    if survey.end_marks.has(at) {
       glyphs.get(at)?.face is some(:char(mark))
         and wording.replacement is some(term)
         and ends_with(term.char_list(), mark)
@@ -275,24 +262,19 @@ spec fn is_trailing(face: prose.Face?) -> Bool {
   face is some(:logic(_)) or (face is some(:char(c)) and sentences.may_trail_mark(c))
 }
 
-fn doubt_about(
-  letter: Letter,
-  wording: Wording,
-  glyphs: [Glyph],
-  is_enclosed: [Bool],
-  joins: caution.Joins,
-  end_marks: Set<Size>,
-) -> Obstacle? {
-  claim if result is none { keeps_end_marks(wording, glyphs, end_marks) }
+fn doubt_about(letter: Letter, survey: Survey, wording: Wording) -> Obstacle? {
+  claim if result is none { keeps_end_marks(survey, wording) }
 
   if letter.pieces.overlapping(wording.breach.span).any(piece => piece.may_be_law) {
     return :may_be_law
   }
 
-  if is_enclosed[wording.glyphs.start..wording.glyphs.end].has(true) { return :enclosed }
-  if joins.is_joined(wording.glyphs) { return :joined }
+  if survey.is_enclosed[wording.glyphs.start..wording.glyphs.end].has(true) { return :enclosed }
+  if survey.joins.is_joined(wording.glyphs) { return :joined }
   for at in wording.glyphs.start..wording.glyphs.end {
-    if end_marks.has(at) and not restores_mark(wording, glyphs, at) { return :sentence_end }
+    if survey.end_marks.has(at) and not restores_mark(wording, survey.glyphs, at) {
+      return :sentence_end
+    }
   }
 
   none
