@@ -1,6 +1,6 @@
 // Finds where a letter breaks a style's rules, before any exception is considered.
 import unicode
-import ./markup/markup
+import ./capitals
 import ./overlaps
 import ./phrases
 import ./prose { Glyph }
@@ -109,8 +109,8 @@ fn of_match(
   rule = rules[found.rule]
   run = glyphs[found.glyphs.start..found.glyphs.end]
   written = prose.text_of(run)
-  capitals = capitals_of(written, found.phrase, starts_sentence)
-  replacement = rule.preferred.map(term => capitals.suited_to(term).apply(term))
+  casing = capitals.casing_of(written, found.phrase, starts_sentence)
+  replacement = rule.preferred.map(term => casing.put_on(term))
 
   // A rule that's only about capitals or typography also matches what's already right.
   if replacement is some(term) and spelling.is_same_wording(term, written) { return none }
@@ -128,8 +128,8 @@ fn of_match(
     replacement,
     article: rule.article(),
     added_article: rule.added_article(found.phrase),
-    is_in_capitals: capitals is :upper,
-    has_added_capital: adds_capital(written, found.phrase),
+    is_in_capitals: casing is :upper,
+    has_added_capital: capitals.is_added(written, found.phrase),
     is_removal: rule.is_removal,
     is_safe: rule.is_safe,
   }
@@ -186,20 +186,7 @@ spec fn is_already_right(found: phrases.Match, rules: [WordingRule], glyphs: [Gl
 // The text is the rule's preferred term as it's listed, with an initial capital or in capitals.
 spec fn is_term_of(rule: WordingRule, text: Str) -> Bool {
   term = rule.preferred else return false
-  text == term or text == unicode.upper(term) or capitalizes(term, text)
-}
-
-// The text is the term with one character as a capital, and only openers and spaces before that.
-pub spec fn capitalizes(term: Str, text: Str) -> Bool {
-  chars = term.char_list()
-  any at in 0..=chars.size {
-    (every c in chars[..at] { c == ' ' or spelling.is_opener(c) })
-      and if chars.get(at) is some(first) {
-        text.char_list() == chars[..at] + capital_of(first).char_list() + chars[at + 1..]
-      } else {
-        text == term
-      }
-  }
+  text == term or text == unicode.upper(term) or capitals.capitalizes(term, text)
 }
 
 pub fn of_limit(rule: LimitRule, glyphs: [Glyph], sentences: [Sentence]) -> List<Breach> {
@@ -229,71 +216,3 @@ fn over_limit(rule: LimitRule, count: Int, run: [Glyph]) -> Breach? {
 fn with_note(message: Str, note: Text?) -> Text {
   if note is some(text) { "{message} ({text})" } else { message }
 }
-
-type Capitals = as_listed | initial | upper
-
-// Only capitals that the writer added carry over. Those of a listed "DOB" say nothing about its
-// replacement, unless it starts a sentence. There a digit stands for a capital too.
-fn capitals_of(written: Str, listed: Str, starts_sentence: Bool) -> Capitals {
-  letters = written.char_list().filter(unicode.is_letter)
-  listed_letters = listed.char_list().filter(unicode.is_letter)
-  if letters.size > 1 and letters.all(unicode.is_upper) and listed_letters.any(unicode.is_lower) {
-    return :upper
-  }
-
-  first = written.char_list().first_where(spelling.is_word_char)
-  if starts_sentence and first is some(c) and unicode.is_digit(c) { return :initial }
-
-  is_writers = starts_sentence or not starts_upper(listed_letters)
-  if starts_upper(letters) and is_writers { :initial } else { :as_listed }
-}
-
-fn adds_capital(written: Str, listed: Str) -> Bool {
-  typed = written.chars.first_where(unicode.is_letter) else return false
-  wanted = listed.chars.first_where(unicode.is_letter) else return false
-  unicode.is_upper(typed) and unicode.is_lower(wanted)
-}
-
-fn starts_upper(letters: [Char]) -> Bool { letters.first() is some(c) and unicode.is_upper(c) }
-
-// Returns as many of these capitals as leave the term's addresses and entities as they are.
-fn Capitals.suited_to(self, term: Str) -> Capitals {
-  if self is :as_listed { return self }
-  for capitals in [self, Capitals.initial] {
-    if verbatim_parts(capitals.apply(term)) == verbatim_parts(term) { return capitals }
-  }
-
-  :as_listed
-}
-
-// Returns none if the capital would change an address or an entity.
-pub fn with_initial_capital(term: Str) -> Text? {
-  claim if result is some(text) { capitalizes(term, text) }
-
-  if Capitals.initial.suited_to(term) is :initial { capitalize(term) } else { none }
-}
-
-fn verbatim_parts(term: Str) -> List<Text> {
-  letter = markup.read(term)
-  letter.pieces.items
-    .filter(piece => piece.kind is :address | :escape)
-    .map(piece => "{letter.text_of(piece.span)}")
-}
-
-fn Capitals.apply(self, term: Str) -> Text {
-  match self {
-    :as_listed => term
-    :initial => capitalize(term)
-    :upper => unicode.upper(term)
-  }
-}
-
-fn capitalize(term: Str) -> Text {
-  claim capitalizes(term, result)
-
-  chars = term.char_list()
-  at = chars.find_where(c => c != ' ' and not spelling.is_opener(c)) else return term
-  Text.from_chars(chars[..at] + capital_of(chars[at]).char_list() + chars[at + 1..])
-}
-
-pub fn capital_of(c: Char) -> Text { unicode.upper("{c}") }

@@ -1,6 +1,7 @@
 // Decides what goes with a phrase that's removed, and which word gets its capital.
 import unicode
 import ./breaches { Wording }
+import ./capitals
 import ./edits { Edit, Fix }
 import ./markup/lines
 import ./markup/markup { Letter }
@@ -204,7 +205,7 @@ fn Padding.capital_for(self, letter: Letter, glyphs: [Glyph], at: Size) -> Edit?
   :char(c) = glyphs[at].face else return none
   if @is_never_rewritten[at] { return none }
   span = glyphs[at].span
-  text = if unicode.is_lower(c) { breaches.capital_of(c) } else { "{letter.text_of(span)}" }
+  text = if unicode.is_lower(c) { capitals.capital_of(c) } else { "{letter.text_of(span)}" }
   change = Edit { span, text }
   if rewrite.may_make(letter, change) { change } else { none }
 }
@@ -297,7 +298,7 @@ spec fn gives_capital(letter: Letter, glyphs: [Glyph], change: Edit) -> Bool {
   any glyph in glyphs {
     glyph.span == change.span
       and glyph.face is :char(c)
-      and (change.text == breaches.capital_of(c)
+      and (change.text == capitals.capital_of(c)
         or change.text.bytes == rewording.bytes_at(letter, change.span))
   }
 }

@@ -2,6 +2,7 @@
 import ./articles { Articles }
 import ./balance
 import ./breaches { Wording }
+import ./capitals
 import ./edits { Edit, Fix }
 import ./exceptions { Exceptions }
 import ./markup/markup { Letter }
@@ -195,7 +196,7 @@ fn find_heir(wordings: [Wording], drafts: [Remedy], removal: Size, initial: Span
 }
 
 fn with_capital(letter: Letter, wording: Wording, remedy: Remedy) -> Fix? {
-  term = try breaches.with_initial_capital(try wording.replacement)
+  term = try capitals.with_initial(try wording.replacement)
   Fix {
     ..try remedy.offer(),
     phrase: try rewrite.replace_phrase(letter, wording.breach.span, term),
@@ -232,7 +233,7 @@ spec fn replaces(letter: Letter, glyphs: [Glyph], wording: Wording, fix: Fix) ->
   term = wording.replacement else return false
   phrase = wording.breach.span
   (rewording.rewords(letter, phrase, term, fix.phrase) or any text: Text {
-    breaches.capitalizes(term, text) and rewording.rewords(letter, phrase, text, fix.phrase)
+    capitals.capitalizes(term, text) and rewording.rewords(letter, phrase, text, fix.phrase)
   })
     and fix.capital is none
     and if fix.article is some(change) { articles.adds_or_drops_n(glyphs, change) }
