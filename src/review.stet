@@ -4,7 +4,9 @@ import ./caution { Joins }
 import ./edits { Fix }
 import ./exceptions { Exception }
 import ./markup/markup { Letter, Mistake }
+import ./permission
 import ./phrases
+import ./planning
 import ./prose
 import ./remedies { Remedy }
 import ./rewrite
@@ -149,7 +151,7 @@ fn of_wordings(survey: Survey, letter: Letter, chosen: Selection) -> List<Findin
   }
 
   var findings = List<Finding>()
-  for index, remedy in remedies.plan(letter, survey, chosen) {
+  for index, remedy in planning.plan(letter, survey, chosen) {
     breach = survey.wordings[index].breach
     if survey.reports(chosen, breach) { findings.push(of_breach(breach, remedy)) }
   }
@@ -189,8 +191,8 @@ spec fn warrants(survey: Survey, letter: Letter, chosen: Selection, finding: Fin
 pub spec fn permits(survey: Survey, letter: Letter, finding: Finding, fix: Fix) -> Bool {
   any wording in survey.wordings {
     finding.tells_of(wording.breach)
-      and remedies.is_permitted(letter, survey, wording, fix)
-      and remedies.keeps_end_marks(survey, wording)
+      and permission.is_permitted(letter, survey, wording, fix)
+      and permission.keeps_end_marks(survey, wording)
   }
 }
 
