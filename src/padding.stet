@@ -1,47 +1,58 @@
-// Decides what goes with a phrase that's removed, and which word gets its capital.
+// Decides what goes with a phrase that's removed, and whether it has a capital to pass on.
 import unicode
 import ./breaches { Wording }
-import ./capitals
 import ./edits { Edit, Fix }
+import ./handover { Heirs, Initial }
 import ./markup/lines
 import ./markup/markup { Letter }
 import ./neighbors
 import ./prose { Face, Glyph, face_at }
+import ./remedies { Remedy }
 import ./rewording
 import ./rewrite
 import ./span { Span }
 import ./spelling
 import ./surveys { Survey }
 
-pub type Removal = by(Fix) | leaves_fragment | disturbs_markup
+// What would become of one phrase, if no other were fixed.
+pub data Removal { remedy: Remedy, initial: Initial? }
+
+// Works out a removal for each wanted wording. Returns them by their indexes, and in order.
+pub fn removals(letter: Letter, survey: Survey, is_wanted: [Bool]) -> Map<Size, Removal> {
+  claim every i, removal in result {
+    removal.remedy is not :fixed
+      and if removal.remedy is :fix(fix) { removes(letter, survey.glyphs, survey.wordings[i], fix) }
+  }
+
+  var found = Map<Size, Removal>()
+  if not is_wanted.has(true) { return found }
+  padding = Padding(letter, survey)
+  for index, wording in survey.wordings {
+    if not is_wanted[index] { continue }
+    next = padding.find_next_initial(letter, survey.glyphs, wording)
+    found[index] = Removal {
+      remedy: padding.remove(letter, survey.glyphs, wording, next),
+      initial: next.map(at => padding.heirs.initial_at(survey.glyphs, at)),
+    }
+  }
+
+  found
+}
 
 // Each list has an answer for each place between glyphs, about any branch of the template.
-pub type Padding {
+type Padding {
   lacks_word_before: List<Bool>,
   lacks_word_after: List<Bool>,
   starts_sentence: List<Bool>,
   // The next word is in padding whose capital starts a sentence.
   precedes_start: List<Bool>,
-  // A word here may be quoted, or be part of a field or an address.
-  is_never_rewritten: List<Bool>,
-  // A word that goes on here has a capital as its next letter.
-  precedes_capital: List<Bool>,
+  heirs: Heirs,
 }
 
-pub fn Padding.new(letter: Letter, survey: Survey) -> Padding {
+fn Padding.new(letter: Letter, survey: Survey) -> Padding {
   glyphs = survey.glyphs
-  starts_block = neighbors.may_precede(glyphs, (face, _) => {
+  is_first_word = neighbors.may_precede(glyphs, (face, _) => {
     if face is :boundary { true } else if is_word(face) { false } else { none }
-  })
-
-  runs_into_value = neighbors.may_follow(glyphs, (face, _) => {
-    if face is :value {
-      true
-    } else if face.is_spacelike() or face is :char('—') {
-      false
-    } else {
-      none
-    }
   })
 
   var is_guessed_start = List.filled(glyphs.size + 1, false)
@@ -62,54 +73,56 @@ pub fn Padding.new(letter: Letter, survey: Survey) -> Padding {
     }),
     // A full stop doesn't end a sentence before a small letter.
     starts_sentence: List.filled_by(glyphs.size, at => {
-      starts_block[at]
+      is_first_word[at]
         or (survey.is_start[at] and not (glyphs[at].face is :char(c) and unicode.is_lower(c)))
     }),
     precedes_start: neighbors.may_follow(glyphs, (face, at) => {
       if is_guessed_start[at] { true } else if may_lead_word(face) { none } else { false }
     }),
-    is_never_rewritten: List.filled_by(glyphs.size, at => {
-      survey.is_enclosed[at] or survey.joins.is_joined_before(at) or runs_into_value[at]
-    }),
-    precedes_capital: neighbors.may_follow(glyphs, (face, _) => match face {
-      :char(c) => if is_between_letters(c) { none } else { unicode.is_upper(c) }
-      else => false
-    }),
+    heirs: Heirs(survey),
   }
 }
 
-pub fn Padding.remove(self, letter: Letter, glyphs: [Glyph], wording: Wording) -> Removal {
-  claim if result is :by(fix) { removes(letter, glyphs, wording, fix) }
+// `next_initial` is the glyph that's owed the phrase's capital.
+fn Padding.remove(
+  self,
+  letter: Letter,
+  glyphs: [Glyph],
+  wording: Wording,
+  next_initial: Size?,
+) -> Remedy {
+  claim result is not :fixed
+  claim if result is :fix(fix) { removes(letter, glyphs, wording, fix) }
 
   (phrase, source) = (wording.glyphs, wording.breach.span)
   opening = @opening(letter, glyphs, wording)
   after = if opening is none { phrase.end } else { skip_pause(glyphs, phrase.end) }
   gap_before = gap_at(letter, glyphs, phrase.start - 1)
-  var failure = Removal.leaves_fragment
+  var failure = Remedy.blocked(:fragment)
   if gap_at(letter, glyphs, after) is some(gap)
       and not @lacks_word_after[after]
       and not @holds_next_line(letter, glyphs, phrase.start, after, gap) {
     var capital: Edit? = none
-    if @find_next_initial(letter, glyphs, wording) is some(at) {
-      capital = @capital_for(letter, glyphs, at) else return :leaves_fragment
+    if next_initial is some(at) {
+      capital = @heirs.capital_for(letter, glyphs, at) else return :blocked(:fragment)
     }
 
     // A cut can reach back over a line break that's among emphasis marks.
     needs_break = opening is not none or @precedes_start[after]
     if rewrite.cut(letter, Span { start: source.start, end: gap.end }, gap_before) is some(cut)
         and not (needs_break and drops_break_before(letter, cut, source.start)) {
-      return :by(Fix { phrase: cut, capital, is_removal: true })
+      return :fix(Fix { phrase: cut, capital, is_removal: true })
     }
 
     // The gap before may still do, as where the phrase ends a link's text.
-    failure = :disturbs_markup
+    failure = :blocked(:markup)
   }
 
   gap = gap_before else return failure
   if opening is not none or @lacks_word_before[phrase.start] { return failure }
   unwanted = Span { start: gap.start, end: source.end }
-  cut = rewrite.cut(letter, unwanted, none) else return :disturbs_markup
-  :by(Fix { phrase: cut, is_removal: true })
+  cut = rewrite.cut(letter, unwanted, none) else return :blocked(:markup)
+  :fix(Fix { phrase: cut, is_removal: true })
 }
 
 // Returns a phrase's first letter or digit, if that starts a sentence.
@@ -129,27 +142,12 @@ fn skip_pause(glyphs: [Glyph], at: Size) -> Size {
 }
 
 // Returns the index that a phrase's capital would pass to, if it has one to pass on.
-pub fn Padding.find_next_initial(self, letter: Letter, glyphs: [Glyph], wording: Wording) -> Size? {
+fn Padding.find_next_initial(self, letter: Letter, glyphs: [Glyph], wording: Wording) -> Size? {
   :char(c) = try @opening(letter, glyphs, wording) else return none
   if not unicode.is_upper(c) and not unicode.is_digit(c) { return none }
   after = skip_pause(glyphs, wording.glyphs.end)
   after + try glyphs[after..].find_where(glyph => not may_lead_word(glyph.face))
 }
-
-// Says whether the word at this index starts as "eVisa" does, in any branch of the template.
-pub fn Padding.has_small_initial(self, glyphs: [Glyph], at: Size) -> Bool {
-  glyphs[at].face is :char(c) and unicode.is_lower(c) and @precedes_capital[at + 1]
-}
-
-pub fn term_has_small_initial(term: Str) -> Bool {
-  chars = term.char_list()
-  at = chars.find_where(spelling.is_word_char) else return false
-  unicode.is_lower(chars[at])
-    and chars[at + 1..].first_where(c => not is_between_letters(c)) is some(second)
-    and unicode.is_upper(second)
-}
-
-fn is_between_letters(c: Char) -> Bool { spelling.straighten(c) is '-' | '\'' | '0'..='9' }
 
 // Says whether the gap at `after` is all that keeps a new sentence off the line above it. If the
 // phrase at `start` is first on its own line, the sentence can take its place there.
@@ -193,21 +191,6 @@ fn follows_own_word(letter: Letter, glyphs: [Glyph], at: Size) -> Bool {
 fn breaks_line(letter: Letter, span: Span) -> Bool {
   letter.text_of(span).find_in(lines.newlines) is not none
     or letter.pieces.overlapping(span).any(piece => piece.kind is :hard_break)
-}
-
-// Gives the word at this index a capital. The edit is made even if it changes nothing, as
-// it also tells which replacement would need one.
-fn Padding.capital_for(self, letter: Letter, glyphs: [Glyph], at: Size) -> Edit? {
-  claim if result is some(change) {
-    gives_capital(letter, glyphs, change) and rewrite.may_make(letter, change)
-  }
-
-  :char(c) = glyphs[at].face else return none
-  if @is_never_rewritten[at] { return none }
-  span = glyphs[at].span
-  text = if unicode.is_lower(c) { capitals.capital_of(c) } else { "{letter.text_of(span)}" }
-  change = Edit { span, text }
-  if rewrite.may_make(letter, change) { change } else { none }
 }
 
 // Says whether the phrase at this index holds the word that would come next after an earlier cut.
@@ -254,7 +237,7 @@ pub spec fn removes(letter: Letter, glyphs: [Glyph], wording: Wording, fix: Fix)
   (cuts_onward(letter, glyphs, wording, fix.phrase)
       or cuts_back(letter, glyphs, wording, fix.phrase))
     and fix.article is none
-    and (if fix.capital is some(change) { gives_capital(letter, glyphs, change) })
+    and (if fix.capital is some(change) { handover.gives_capital(letter, glyphs, change) })
     and rewrite.stays_in_own_words(letter, fix)
 }
 
@@ -291,14 +274,4 @@ spec fn ends_in_gap(glyphs: [Glyph], index: Int, end: Int) -> Bool {
   glyphs.get(index)?.face is some(:char(' '))
     and glyphs.get(index + 1) is some(next)
     and end <= next.span.start
-}
-
-// The edit covers one character, and puts its capital there or leaves it as it was.
-spec fn gives_capital(letter: Letter, glyphs: [Glyph], change: Edit) -> Bool {
-  any glyph in glyphs {
-    glyph.span == change.span
-      and glyph.face is :char(c)
-      and (change.text == capitals.capital_of(c)
-        or change.text.bytes == rewording.bytes_at(letter, change.span))
-  }
 }

@@ -75,17 +75,12 @@ spec fn is_trailing(face: prose.Face?) -> Bool {
 }
 
 // Each of the later remedies' fixes is right for its wording, which had a fix in the earlier ones.
-pub spec fn narrows(
-  letter: Letter,
-  glyphs: [Glyph],
-  wordings: [Wording],
-  earlier: [Remedy],
-  later: [Remedy],
-) -> Bool {
+pub spec fn narrows(letter: Letter, survey: Survey, earlier: [Remedy], later: [Remedy]) -> Bool {
+  wordings = survey.wordings
   earlier.size == wordings.size and later.size == wordings.size and every i in 0..later.size {
     later[i] is not :fixed
       and if later[i] is :fix(fix) {
-        earlier[i] is :fix(_) and is_fix_of(letter, glyphs, wordings[i], fix)
+        earlier[i] is :fix(_) and is_fix_of(letter, survey.glyphs, wordings[i], fix)
       }
   }
 }

@@ -2,11 +2,11 @@
 import ./articles { Articles }
 import ./balance
 import ./breaches { Wording }
-import ./capitals
 import ./edits { Edit, Fix }
+import ./handover
 import ./markup/markup { Letter }
 import ./overlaps
-import ./padding { Padding }
+import ./padding { Removal }
 import ./permission { is_fix_of, is_permitted, keeps_end_marks, narrows }
 import ./prose { Glyph }
 import ./remedies { Remedy }
@@ -31,7 +31,6 @@ pub fn plan(letter: Letter, survey: Survey, chosen: Selection) -> List<Remedy> {
     if result[i] is :fix(_) { keeps_end_marks(survey, survey.wordings[i]) }
   }
 
-  glyphs = survey.glyphs
   wordings = survey.wordings
   is_longest = overlaps.longest(survey.matches)
   verdicts = List.filled_by(wordings.size, index => {
@@ -45,32 +44,13 @@ pub fn plan(letter: Letter, survey: Survey, chosen: Selection) -> List<Remedy> {
   }
 
   nearby = Articles(letter, survey, is_open)
-  padded: Padding? = if wordings.any(wording => wording.is_removal) {
-    Padding(letter, survey)
-  } else {
-    none
-  }
-
-  var drafts = List.filled_by(wordings.size, index => {
-    verdicts[index] else draft(letter, glyphs, wordings[index], nearby, padded)
+  drafts: List<Remedy?> = List.filled_by(wordings.size, index => {
+    verdicts[index] else draft(letter, survey.glyphs, wordings[index], nearby)
   })
 
-  // A removal depends on which fixes are made beside it, so each refusal calls for another look.
-  spec first = drafts
-  loop {
-    invariant narrows(letter, glyphs, wordings, first, drafts)
-
-    settled = reconcile(letter, glyphs, wordings, drafts, padded)
-    unsound = balance.unsound(letter, settled.filter_map(remedy => remedy.offer()))
-    if unsound.is_empty() { return settled }
-    for index, remedy in settled {
-      invariant narrows(letter, glyphs, wordings, first, drafts)
-
-      if remedy is :fix(fix) and unsound.has(fix.phrase.span) { drafts[index].block(:markup) }
-    }
-
-    if padded is none { return drafts }
-  }
+  removals = padding.removals(letter, survey, is_wanted: drafts.map(one => one is none))
+  alone = List.filled_by(wordings.size, index => drafts[index] else removals[index].remedy)
+  settle(letter, survey, alone, removals)
 }
 
 // Tries the reasons that don't depend on what a fix would be, in their table's order. Returns none
@@ -112,16 +92,12 @@ fn restores_mark(wording: Wording, glyphs: [Glyph], at: Size) -> Bool {
   glyphs[at].face == :char(last) and sentences.find_final_mark(glyphs[..wording.glyphs.end]) == at
 }
 
-// Works out a wording's fix, and tries the rest of the reasons on the way.
-fn draft(
-  letter: Letter,
-  glyphs: [Glyph],
-  wording: Wording,
-  nearby: Articles,
-  padded: Padding?,
-) -> Remedy {
-  claim result is not :fixed
-  claim if result is :fix(fix) { is_fix_of(letter, glyphs, wording, fix) }
+// Tries the two reasons about articles, and works out a replacement. Returns none for a removal
+// that neither reason stops.
+fn draft(letter: Letter, glyphs: [Glyph], wording: Wording, nearby: Articles) -> Remedy? {
+  claim if result is none { wording.is_removal }
+  claim result is not some(:fixed)
+  claim if result is some(:fix(fix)) { is_fix_of(letter, glyphs, wording, fix) }
 
   article: Edit? = match nearby.mend(glyphs, wording) {
     :needless => none
@@ -130,100 +106,64 @@ fn draft(
   }
 
   if not nearby.suits_next_word(wording) { return :blocked(:article_after) }
-  if wording.is_removal {
-    context = padded else panic("it's worked out for a letter that has padding")
-    return match context.remove(letter, glyphs, wording) {
-      :by(fix) => :fix(fix)
-      :leaves_fragment => :blocked(:fragment)
-      :disturbs_markup => :blocked(:markup)
-    }
-  }
-
+  if wording.is_removal { return none }
   term = wording.replacement else return :advice
   phrase = rewrite.replace_phrase(letter, wording.breach.span, term) else return :blocked(:markup)
   :fix(Fix { article, phrase })
 }
 
-// Leaves a removal that directly follows another or would spoil a name, and passes capitals on to
-// replacements.
+// Takes the fixes that could each be made alone, and leaves those that can't be made together. A
+// removal depends on which fixes are made beside it, so each refusal calls for another look.
+fn settle(
+  letter: Letter,
+  survey: Survey,
+  take drafts: List<Remedy>,
+  removals: Map<Size, Removal>,
+) -> List<Remedy> {
+  proved require narrows(letter, survey, drafts, drafts)
+  claim narrows(letter, survey, old drafts, result)
+
+  loop {
+    invariant narrows(letter, survey, old drafts, drafts)
+
+    planned = reconcile(letter, survey, drafts, removals)
+    unsound = balance.unsound(letter, planned.filter_map(remedy => remedy.offer()))
+    if unsound.is_empty() { return planned }
+    for index, remedy in planned {
+      invariant narrows(letter, survey, old drafts, drafts)
+
+      if remedy is :fix(fix) and unsound.has(fix.phrase.span) { drafts[index].block(:markup) }
+    }
+
+    if not survey.wordings.any(wording => wording.is_removal) { return drafts }
+  }
+}
+
+// Leaves a removal that directly follows another, and settles who gets each one's capital.
 fn reconcile(
   letter: Letter,
-  glyphs: [Glyph],
-  wordings: [Wording],
+  survey: Survey,
   drafts: [Remedy],
-  padded: Padding?,
+  removals: Map<Size, Removal>,
 ) -> List<Remedy> {
-  proved require narrows(letter, glyphs, wordings, drafts, drafts)
-  claim narrows(letter, glyphs, wordings, drafts, result)
+  proved require narrows(letter, survey, drafts, drafts)
+  claim narrows(letter, survey, drafts, result)
 
-  var settled = copy drafts, last_cut: Span? = none
-  for index, wording in wordings {
-    invariant narrows(letter, glyphs, wordings, drafts, settled)
+  var planned = copy drafts, last_cut: Span? = none
+  for index, removal in removals {
+    invariant narrows(letter, survey, drafts, planned)
 
-    if not wording.is_removal or settled[index] is not :fix(_) | :blocked(:markup) { continue }
-    if last_cut is some(cut) and padding.directly_follows(glyphs, wording.glyphs.start, cut) {
-      settled[index].block(:fragment)
+    start = survey.wordings[index].glyphs.start
+    if last_cut is some(cut) and padding.directly_follows(survey.glyphs, start, cut) {
+      planned[index].block(:fragment)
     }
 
-    context = padded else panic("it's worked out for a letter that has padding")
-    if spoils_name(letter, glyphs, wordings, drafts, index, context) {
-      settled[index].block(:fragment)
+    if removal.initial is some(initial) {
+      handover.pass_on(letter, survey, edit planned, index, initial)
     }
 
-    removal = settled[index].offer() else continue
-    if removal.capital is some(capital)
-        and find_heir(wordings, drafts, index, capital.span) is some(heir) {
-      replacement = with_capital(letter, wordings[heir], settled[heir]) else {
-        settled[index].block(:fragment)
-        continue
-      }
-
-      settled[heir] = :fix(replacement)
-      settled[index] = :fix(Fix { ..removal, capital: none })
-    }
-
-    last_cut = removal.phrase.span
+    if planned[index] is :fix(fix) { last_cut = fix.phrase.span }
   }
 
-  settled
-}
-
-// Says whether a removal's capital would pass to a word or a term such as "eVisa".
-fn spoils_name(
-  letter: Letter,
-  glyphs: [Glyph],
-  wordings: [Wording],
-  drafts: [Remedy],
-  removal: Size,
-  padded: Padding,
-) -> Bool {
-  at = padded.find_next_initial(letter, glyphs, wordings[removal]) else return false
-  heir = find_heir(wordings, drafts, removal, glyphs[at].span)
-    else return padded.has_small_initial(glyphs, at)
-
-  wordings[heir].replacement is some(term) and padding.term_has_small_initial(term)
-}
-
-// Returns the index of the replacement, after a removal, that takes away the letter at `initial`.
-fn find_heir(wordings: [Wording], drafts: [Remedy], removal: Size, initial: Span) -> Size? {
-  claim if result is some(heir) {
-    removal < heir < wordings.size and not wordings[heir].is_removal
-  }
-
-  for index in removal + 1..wordings.size {
-    wording = wordings[index]
-    if wording.breach.span.start > initial.start { break }
-    is_replaced = drafts[index] is :fix(_) and not wording.is_removal
-    if is_replaced and wording.breach.span.contains(initial) { return index }
-  }
-
-  none
-}
-
-fn with_capital(letter: Letter, wording: Wording, remedy: Remedy) -> Fix? {
-  term = try capitals.with_initial(try wording.replacement)
-  Fix {
-    ..try remedy.offer(),
-    phrase: try rewrite.replace_phrase(letter, wording.breach.span, term),
-  }
+  planned
 }
