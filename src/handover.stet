@@ -8,6 +8,7 @@ import ./neighbors
 import ./permission { narrows }
 import ./prose { Glyph }
 import ./remedies { Remedy }
+import ./replacing
 import ./rewording
 import ./rewrite
 import ./span { Span }
@@ -105,7 +106,7 @@ fn find_heir(wordings: [Wording], planned: [Remedy], removal: Size, initial: Spa
 
 fn with_capital(letter: Letter, wording: Wording) -> Edit? {
   term = try capitals.with_initial(try wording.replacement)
-  rewrite.replace_phrase(letter, wording.breach.span, term)
+  replacing.replace_phrase(letter, wording.breach.span, term)
 }
 
 // Finds names such as "eVisa", whose first letter is small and whose second is a capital, in any

@@ -1,6 +1,7 @@
 // Decides what goes with a phrase that's removed, and whether it has a capital to pass on.
 import unicode
 import ./breaches { Wording }
+import ./cutting
 import ./edits { Edit, Fix }
 import ./handover { Heirs, Initial }
 import ./markup/lines
@@ -97,9 +98,9 @@ fn Padding.remove(
   (phrase, source) = (wording.glyphs, wording.breach.span)
   opening = @opening(letter, glyphs, wording)
   after = if opening is none { phrase.end } else { skip_pause(glyphs, phrase.end) }
-  gap_before = gap_at(letter, glyphs, phrase.start - 1)
+  gap_before = gap_of_glyph(letter, glyphs, phrase.start - 1)
   var failure = Remedy.blocked(:fragment)
-  if gap_at(letter, glyphs, after) is some(gap)
+  if gap_of_glyph(letter, glyphs, after) is some(gap)
       and not @lacks_word_after[after]
       and not @holds_next_line(letter, glyphs, phrase.start, after, gap) {
     var capital: Edit? = none
@@ -109,7 +110,7 @@ fn Padding.remove(
 
     // A cut can reach back over a line break that's among emphasis marks.
     needs_break = opening is not none or @precedes_start[after]
-    if rewrite.cut(letter, Span { start: source.start, end: gap.end }, gap_before) is some(cut)
+    if cutting.cut(letter, Span { start: source.start, end: gap.end }, gap_before) is some(cut)
         and not (needs_break and drops_break_before(letter, cut, source.start)) {
       return :fix(Fix { phrase: cut, capital, is_removal: true })
     }
@@ -121,7 +122,7 @@ fn Padding.remove(
   gap = gap_before else return failure
   if opening is not none or @lacks_word_before[phrase.start] { return failure }
   unwanted = Span { start: gap.start, end: source.end }
-  cut = rewrite.cut(letter, unwanted, none) else return :blocked(:markup)
+  cut = cutting.cut(letter, unwanted, none) else return :blocked(:markup)
   :fix(Fix { phrase: cut, is_removal: true })
 }
 
@@ -204,7 +205,7 @@ pub fn directly_follows(glyphs: [Glyph], start: Size, cut: Span) -> Bool {
 }
 
 // Returns the spaces or the plain line break that the glyph at this index stands for.
-fn gap_at(letter: Letter, glyphs: [Glyph], index: Int) -> Span? {
+fn gap_of_glyph(letter: Letter, glyphs: [Glyph], index: Int) -> Span? {
   claim if result is some(gap) { is_gap(glyphs, index, gap) }
 
   space = try glyphs.get(index)

@@ -10,6 +10,7 @@ import ./padding { Removal }
 import ./permission { is_fix_of, is_permitted, keeps_end_marks, narrows }
 import ./prose { Glyph }
 import ./remedies { Remedy }
+import ./replacing
 import ./rewrite
 import ./selection { Selection }
 import ./sentences
@@ -108,7 +109,7 @@ fn draft(letter: Letter, glyphs: [Glyph], wording: Wording, nearby: Articles) ->
   if not nearby.suits_next_word(wording) { return :blocked(:article_after) }
   if wording.is_removal { return none }
   term = wording.replacement else return :advice
-  phrase = rewrite.replace_phrase(letter, wording.breach.span, term) else return :blocked(:markup)
+  phrase = replacing.replace_phrase(letter, wording.breach.span, term) else return :blocked(:markup)
   :fix(Fix { article, phrase })
 }
 

@@ -1,5 +1,5 @@
 // Says, for claims, what it means for an edit to put a term in a phrase's place, or to cut one out.
-// It shares no code with rewrite.stet, which makes such edits.
+// It shares no code with replacing.stet and cutting.stet, which make such edits.
 import ./edits { Edit }
 import ./markup/markup { Letter }
 import ./markup/pieces { Emphasis, Piece }

@@ -66,6 +66,12 @@ pub fn Pieces.overlapping(self, span: Span) -> [Piece] {
   @items[first..end]
 }
 
+// Returns the piece that holds this byte.
+pub fn Pieces.at(self, byte: Int) -> Piece? {
+  if byte < 0 { return none }
+  @overlapping(Span { start: byte, end: byte + 1 }).first()
+}
+
 test "finds the pieces that a span overlaps, and not those that it only meets" {
   var pieces = Pieces()
   pieces.add(:law, 3)
