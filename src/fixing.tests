@@ -225,7 +225,14 @@ const fragments =
 fn protected_texts(source: Str) -> List<Text> {
   letter = markup.read(source)
   letter.pieces.items
-    .filter(piece => piece.kind is :law | :placeholder | :directive | :link_target | :address)
+    .filter(
+      piece => piece.kind is :law
+        | :placeholder
+        | :logic(_)
+        | :unknown_tag
+        | :link_target
+        | :address
+    )
     .map(piece => "{letter.text_of(piece.span)}")
 }
 

@@ -1,9 +1,7 @@
 // Says whether an edit would leave something first on a line that changes how Markdown reads it.
 import ./edits { Edit }
-import ./markup/braces
 import ./markup/lines
 import ./markup/markup { Letter }
-import ./markup/pieces { Piece }
 import ./span { Span }
 
 const own_marks = ascii_set("#|<")
@@ -18,7 +16,7 @@ pub fn can_break_at(letter: Letter, gap: Span) -> Bool {
 
 // A comment or a tag can start a block of HTML, and logic can leave its line blank.
 fn may_start_line(letter: Letter, at: Size) -> Bool {
-  letter.pieces.at(at)?.kind is not some(:directive | :comment | :boundary | :code)
+  letter.pieces.at(at)?.kind is not some(:logic(_) | :unknown_tag | :comment | :boundary | :code)
 }
 
 pub fn may_part_paragraph(letter: Letter, change: Edit) -> Bool {
@@ -43,7 +41,7 @@ pub fn may_start_html(letter: Letter, change: Edit) -> Bool {
 
   is_after_logic = follows_logic(letter, change.span.start)
   if not is_after_logic and not starts_block(letter, change.span.start) { return false }
-  if is_logic(letter, next) {
+  if next.kind is :logic(_) {
     line = letter.source[next.span.end..]
     return not is_after_logic and line[..lines.line_end(line, 0)].contains("<!--")
   }
@@ -66,9 +64,5 @@ fn starts_block(letter: Letter, at: Size) -> Bool {
 // In some branch, that logic may be all that's before this on its line.
 fn follows_logic(letter: Letter, at: Size) -> Bool {
   letter.pieces.at(letter.source[..at].trim_end_chars(lines.blanks).size - 1) is some(before)
-    and is_logic(letter, before)
-}
-
-fn is_logic(letter: Letter, piece: Piece) -> Bool {
-  piece.kind is :directive and braces.is_logic(letter.text_of(piece.span))
+    and before.kind is :logic(_)
 }

@@ -9,7 +9,7 @@ import ./spelling
 pub type Face =
   | char(Char)   // any run of spaces and line breaks is one ' '
   | value        // a placeholder, an address or code, which stands for one word
-  | logic(Flow)  // template logic, which prints nothing
+  | logic(Flow)  // template logic, which prints nothing, or a tag that isn't known
   | law(Law)     // which isn't the writer's wording
   | boundary
 
@@ -64,8 +64,8 @@ pub fn glyphs_of(letter: Letter) -> List<Glyph> {
         law = Law { initial: initial_of(text), ends_sentence: ends_sentence(text) }
         glyphs.push(Glyph { face: :law(law), span: piece.span })
       }
-      :directive =>
-        glyphs.push(Glyph { face: :logic(braces.flow_of(text) else :plain), span: piece.span })
+      :logic(flow) => glyphs.push(Glyph { face: :logic(flow), span: piece.span })
+      :unknown_tag => glyphs.push(Glyph { face: :logic(:plain), span: piece.span })
     }
   }
 

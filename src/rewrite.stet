@@ -7,7 +7,14 @@ import ./rewording
 // Quoted law, words that may be part of a block quote, placeholders and link addresses.
 pub spec fn is_protected(piece: Piece) -> Bool {
   piece.may_be_law
-    or piece.kind is :law | :placeholder | :directive | :link_target | :wrapper | :address | :code
+    or piece.kind is :law
+      | :placeholder
+      | :logic(_)
+      | :unknown_tag
+      | :link_target
+      | :wrapper
+      | :address
+      | :code
       | :comment
 }
 

@@ -44,7 +44,7 @@ fn Reader.is_first_on_printed_line(self) -> Bool {
     match piece.kind {
       :boundary => return not is_cell_tag(text)
       :soft_break | :hard_break => return true
-      :directive | :comment => {}
+      :logic(_) | :unknown_tag | :comment => {}
       :placeholder if braces.opens_scriptlet(text) => {}
       else => if not text.is_blank() { return false }
     }
@@ -115,7 +115,8 @@ fn Reader.read_code_span(edit self, end: Size) {
 
 fn Reader.read_placeholder(edit self, end: Size) {
   if braces.braced_from(@rest(), paragraph: @source[@at()..end]) is some(text) {
-    return @add(if braces.is_logic(text) { :directive } else { :placeholder }, @at() + text.size)
+    kind: Kind = if braces.flow_of(text) is some(flow) { :logic(flow) } else { :placeholder }
+    return @add(kind, @at() + text.size)
   }
 
   @read_unclosed_placeholder(end)

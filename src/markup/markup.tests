@@ -56,7 +56,7 @@ test "a block quote is law, to the end of its paragraph" {
 }
 
 test "a line that starts with logic or a comment parts a block quote from what follows" {
-  expect labeled("> a\nb\n  \{% c %}d") == "law(> a\nb)boundary(\n  )directive(\{% c %})d"
+  expect labeled("> a\nb\n  \{% c %}d") == "law(> a\nb)boundary(\n  )logic(\{% c %})d"
   expect labeled("<p>> a\n<!-- b -->c") == "boundary(<p>)law(> a)boundary(\n)comment(<!-- b -->)c"
 }
 
@@ -78,7 +78,7 @@ test "anything in braces is a placeholder or template logic" {
   value = each(`{name}`, `{{ first_name | upper }}`, `{{{ *raw* }}}`, "\{\{ a\n b }}")
   expect labeled("a {value} b") == "a placeholder({value}) b"
   logic = each(`{% if a > b %}`, `{# note #}`, `{{#if a}}`, `{{else}}`, `{{/if}}`, `{{~#if a~}}`)
-  expect labeled("a {logic} b") == "a directive({logic}) b"
+  expect labeled("a {logic} b") == "a logic({logic}) b"
 }
 
 test "a brace in a string doesn't end a placeholder" {
@@ -113,8 +113,8 @@ test "a > in a table's cell is a comparison" {
 }
 
 test "a block quote may follow logic on its line" {
-  expect labeled(`{% if a %} > b`) == `directive({% if a %}) law(> b)`
-  expect labeled(`- {% if a %}> b`) == `boundary(- )directive({% if a %})law(> b)`
+  expect labeled(`{% if a %} > b`) == `logic({% if a %}) law(> b)`
+  expect labeled(`- {% if a %}> b`) == `boundary(- )logic({% if a %})law(> b)`
   expect labeled(`{{ a }} > b`) == `placeholder({{ a }}) > b`
 }
 
@@ -185,7 +185,7 @@ test "tags stand for emphasis, links, breaks and blocks" {
     == `boundary(<p>)opens(<B>)acloses(</b>) wrapper(<a href="x>y">)bwrapper(</a>)boundary(</p>)`
   expect labeled("a<br>\nb<br/><br />c") == "ahard_break(<br>\n)bhard_break(<br/>)boundary(<br />)c"
   expect labeled("<https://a/b> <Full name> 1 < 2")
-    == "address(<https://a/b>) directive(<Full name>) 1 stray(<) 2"
+    == "address(<https://a/b>) unknown_tag(<Full name>) 1 stray(<) 2"
 }
 
 test "a quoting element is law up to its own closing tag" {
@@ -298,7 +298,7 @@ test "logic is one piece whatever it holds" (picks: List<u8>) {
 
   // A second opener is refused, as the test of unbalanced braces shows.
   logic = "{opener} {inside.replace(opener, `{ #`).cut_text(closer).0} {closer}"
-  expect labeled("a {logic} b") == "a directive({logic}) b"
+  expect labeled("a {logic} b") == "a logic({logic}) b"
 }
 
 test "logic that starts a line is one piece, whatever block its inside looks like" {
@@ -306,7 +306,7 @@ test "logic that starts a line is one piece, whatever block its inside looks lik
   logic =
     "{opener} a{early} {each("- b", "1. b", "> b", "# b", "[b]: c")}{each("\n", "\n\n")}d {closer}"
   lead = each("", `{% e %}`)
-  expect labeled("a\n{lead}{logic} b") == "asoft_break(\n)directive({lead}{logic}) b"
+  expect labeled("a\n{lead}{logic} b") == "asoft_break(\n)logic({lead}{logic}) b"
 }
 
 test "any lines that start with unfinished markup are read to their end" (seed: u32) {
@@ -327,7 +327,7 @@ test "any lines that start with unfinished markup are read to their end" (seed: 
 }
 
 test "a comment ends at its first closer" {
-  expect labeled(`{{!-- <!--}} --}}`) == `directive({{!-- <!--}}) --stray(}})`
+  expect labeled(`{{!-- <!--}} --}}`) == `logic({{!-- <!--}}) --stray(}})`
 }
 
 test "a tag is one piece whatever logic it holds" {

@@ -1,5 +1,6 @@
 // A letter's source, cut into pieces that each say what their bytes are for.
 import /src/span { Span }
+import ./braces { Flow }
 
 // Markdown's marks, and then HTML's tags. Each byte of a double mark is a piece of its own.
 pub type Emphasis = single(u8) | double(u8) | tag(EmphasisTag)
@@ -21,7 +22,8 @@ pub type Kind =
   | placeholder
   | address  // a web or mail address that's printed
   | code
-  | directive  // template logic such as {% if %}, or a tag that isn't known
+  | logic(Flow)  // such as {% if %}
+  | unknown_tag  // such as <sup>, or a </q> whose opener wasn't read
 
 // `may_be_law` is true below a block quote, where it's unclear whether the quotation goes on.
 pub data Piece { kind: Kind, span: Span, may_be_law: Bool }

@@ -42,8 +42,7 @@ fn Reader.starts_line(self) -> Bool {
   for piece in reverse @pieces.items {
     text = @source[piece.span.start..piece.span.end]
     is_silent = match piece.kind {
-      :comment => true
-      :directive => braces.is_logic(text)
+      :comment | :logic(_) => true
       :text => text.is_blank()
       else => false
     }

@@ -53,7 +53,7 @@ fn Reader.read_tag(edit self, tag: Tag, paragraph_end: Size) {
         @complain("this </{tag.name}> has no <{tag.name}> before it")
       }
 
-      @add(:directive, end)
+      @add(:unknown_tag, end)
     }
     :inline_law => @read_law(@element_end(tag))
     :block_law => {
@@ -69,7 +69,7 @@ fn Reader.read_tag(edit self, tag: Tag, paragraph_end: Size) {
     :wrapper => @add(:wrapper, end)
     :line_break => @read_break_tag(end, paragraph_end)
     :block => @add(:boundary, end)
-    :unknown => @add(:directive, end)
+    :unknown => @add(:unknown_tag, end)
   }
 }
 
