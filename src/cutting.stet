@@ -32,8 +32,7 @@ pub fn cut(letter: Letter, unwanted: Span, gap_before: Span?) -> Edit? {
   }
 
   if letter.pieces.overlapping(change.span).any(piece => piece.kind is :hard_break) { return none }
-  if empties_link(letter, change) or line_starts.may_part_paragraph(letter, change) { return none }
-  if line_starts.may_start_html(letter, change) { return none }
+  if empties_link(letter, change) or not line_starts.allows_cut(letter, change) { return none }
   if rewrite.may_make(letter, change) { change } else { none }
 }
 

@@ -32,7 +32,7 @@ fn draft(letter: Letter, phrase: Span, term: Str) -> Edit? {
   // The gap after the phrase can take a line break, or emphasis that can't go around the term.
   gap = gap_starting_at(letter, marks.end)
   can_move_break =
-    not spare_breaks.is_empty() and gap is some(space) and line_starts.can_break_at(letter, space)
+    not spare_breaks.is_empty() and gap is some(space) and line_starts.allows_break(letter, space)
   dropped_breaks = spare_breaks[if can_move_break { 1 } else { 0 }..]
   if dropped_breaks.any(piece => piece.kind is :hard_break) { return none }
 
