@@ -23,7 +23,7 @@ fn Reader.read_piece(edit self, end: Size) {
     '&' => @read_entity()
     '*' | '_' | '~' => @read_emphasis()
     '<' => @read_angle_bracket(end)
-    '>' if not @is_in_table_row and @is_first_on_printed_line() => @read_block_quote()
+    '>' if not @is_in_table_row and @may_start_quote() => @read_block_quote()
     '`' => @read_code_span(end)
     '[' => @read_open_bracket()
     ']' => @read_close_bracket(end)
@@ -35,22 +35,6 @@ fn Reader.read_piece(edit self, end: Size) {
     '|' => @read_bar(end)
     else => @read_text(end)
   }
-}
-
-// A line such as `- {% if late %}> The claimant shall` is a block quote once it's filled in.
-fn Reader.is_first_on_printed_line(self) -> Bool {
-  for piece in reverse @pieces.items {
-    text = @source[piece.span.start..piece.span.end]
-    match piece.kind {
-      :boundary => return not is_cell_tag(text)
-      :soft_break | :hard_break => return true
-      :logic(_) | :unknown_tag | :comment => {}
-      :placeholder if braces.opens_scriptlet(text) => {}
-      else => if not text.is_blank() { return false }
-    }
-  }
-
-  true
 }
 
 fn Reader.read_text(edit self, end: Size) {

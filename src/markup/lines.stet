@@ -1,6 +1,7 @@
 // Tells from how a line begins what kind of Markdown block it belongs to.
 import /src/span { Span }
 import ./braces
+import ./silence
 
 pub const blanks = ascii_set(" \t")
 pub const newlines = ascii_set("\r\n")
@@ -22,7 +23,7 @@ pub data Line {
   kind: LineKind,
   is_list_item: Bool,
   indent: Size,   // the columns of white space that it prints before its marks
-  lead: Span,     // any logic and comments between its indentation and the marks of its block
+  lead: Span,     // what prints nothing, between its indentation and the marks of its block
   content: Size,  // where it starts, after any indentation, list markers and heading marks
   end: Size,
   next: Size,  // where the next line starts
@@ -46,54 +47,25 @@ pub fn run_end(source: [u8], at: Size) -> Size {
 pub fn line_at(source: Str, start: Size) -> Line {
   end = line_end(source, start)
   indented = source.skip(start, blanks)
-  printed = skip_lead(source, indented, end, silent_size)
-  if braces.opens_scriptlet(source[printed..end]) {
-    marks = skip_lead(
-      source,
-      printed,
-      end,
-      (rest, line) => silent_size(rest, line) else scriptlet_size(line),
-    )
-    quoted = line_after(source, Span { start: indented, end: marks }, end)
-    if quoted.kind is :quote { return quoted }
-  }
+  (lead, is_sure) = lead_at(source, indented, end)
 
   // A line such as `{% if late %}- your payslips` is a list item once it has been filled in.
-  line = line_after(source, Span { start: indented, end: printed }, end)
-  if printed == indented or line.is_list_item or line.kind is :quote | :heading | :link_definition {
-    return line
-  }
-
+  line = line_after(source, lead, end)
+  has_mark = line.is_list_item or line.kind is :heading | :link_definition
+  if lead.size() == 0 or line.kind is :quote or (is_sure and has_mark) { return line }
   line_after(source, Span { start: indented, end: indented }, end)
 }
 
-// Skips all that `measure` knows, and the spaces after each. It's given the rest of the letter and
-// of the line.
-fn skip_lead(source: Str, start: Size, end: Size, measure: fn(Str, Str) -> Size?) -> Size {
-  var at = start
-  while measure(source[at..], source[at..end]) is some(size) { at = source.skip(at + size, blanks) }
-  at
-}
+// Returns all that may print nothing from `start` on, with the spaces after each, and says whether
+// it surely does. What closes on a later line isn't part of it, since no mark follows that here.
+fn lead_at(source: Str, start: Size, end: Size) -> (Span, Bool) {
+  var at = start, is_sure = true
+  while silence.opening(source[at..], source[at..end]) is some(next) and next.size is some(size) {
+    at = source.skip(at + size, blanks)
+    is_sure = is_sure and next.kind.is_sure
+  }
 
-fn scriptlet_size(text: Str) -> Size? {
-  if not braces.opens_scriptlet(text) { return none }
-  var angles = braces.Angles()
-  angles.size_at(text, 0)
-}
-
-// Measures the logic or the comment that `line` starts with, if it ends on that line. It takes the
-// rest of the letter to tell, since `{# a} b` may go on to a `#}` further down.
-fn silent_size(rest: Str, line: Str) -> Size? {
-  if line.starts_with("<!--") { return 3 + try line.find_bytes("-->") }
-  tag = try braces.braced_from(rest, paragraph: line)
-  if tag.size <= line.size and braces.is_logic(tag) { tag.size } else { none }
-}
-
-// Says whether a line starts with logic, a scriptlet or a comment, which may close on a later line.
-fn starts_silent(line: Str) -> Bool {
-  line.starts_with("<!--")
-    or braces.opens_scriptlet(line)
-    or (line.starts_with(`{`) and braces.is_logic(braces.braced(line) else line))
+  (Span { start, end: at }, is_sure)
 }
 
 fn line_after(source: Str, lead: Span, end: Size) -> Line {
@@ -158,10 +130,11 @@ pub fn quote_end(source: Str, at: Size, margins: Margins) -> Size {
 }
 
 // Returns the end of the plain lines directly below the quoted line that `at` is in, or of that
-// line.
+// line. One that starts silently isn't plain, even if what it starts with closes on a later line.
 pub fn plain_lines_end(source: Str, at: Size, margins: Margins) -> Size {
   end_while(source, at, line => {
-    line.continues_quote(margins) and not starts_silent(source[line.lead.start..line.end])
+    text = source[line.lead.start..line.end]
+    line.continues_quote(margins) and silence.opening(text, text) is none
   })
 }
 
@@ -199,7 +172,10 @@ pub fn divides_table(line: Str) -> Bool {
     size = rest.skip(0, divider_marks)
     marks.add(rest[..size])
     rest = rest[size..]
-    if not rest.is_empty() { rest = rest[(silent_size(rest, rest) else return false)..] }
+    if rest.is_empty() { break }
+    next = silence.opening(rest, rest) else return false
+    if not next.kind.is_sure { return false }
+    rest = rest[(next.size else return false)..]
   }
 
   cells = marks.trim().trim_prefix("|").trim_suffix("|").split('|')

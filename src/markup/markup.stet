@@ -1,6 +1,6 @@
 // Reads a letter's markup. It builds no tree: every byte goes into one labeled piece, so that
 // findings and fixes can refer to the source as it was typed.
-part inline, emphasis, links, tables, tags
+part inline, emphasis, first_marks, links, tables, tags
 
 import html
 import unicode
@@ -9,6 +9,7 @@ import ./addresses { address_size }
 import ./braces
 import ./lines { Line, blanks, newlines }
 import ./pieces { Emphasis, Kind, Pieces }
+import ./silence
 
 // `tables` are the runs of lines that have a table's dividing line.
 pub data Letter { source: Str, pieces: Pieces, tables: List<Span>, mistakes: List<Mistake> }

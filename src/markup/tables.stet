@@ -31,26 +31,7 @@ pub fn Letter.is_in_table(self, at: Size) -> Bool { is_in_any(@tables, at) }
 fn Reader.bars_end_cells(self) -> Bool { @is_in_table_row or is_in_any(@tables, @at()) }
 
 fn Reader.read_bar(edit self, end: Size) {
-  if not @bars_end_cells() and not @starts_line() { return @read_text(end) }
+  if not @bars_end_cells() and not @starts_row() { return @read_text(end) }
   @is_in_table_row = true
   @add(:boundary, @at() + 1)
-}
-
-// Says whether there's no more than logic, comments and spaces before this on its line.
-fn Reader.starts_line(self) -> Bool {
-  var start = @at()
-  for piece in reverse @pieces.items {
-    text = @source[piece.span.start..piece.span.end]
-    is_silent = match piece.kind {
-      :comment | :logic(_) => true
-      :text => text.is_blank()
-      else => false
-    }
-
-    if not is_silent { break }
-    start = piece.span.start
-  }
-
-  before = @source[..start].trim_prefix(byte_order_mark).trim_end_chars(blanks)
-  before.is_empty() or newlines.has(before[before.size - 1])
 }
