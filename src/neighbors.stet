@@ -1,5 +1,6 @@
 // What's printed beside a place in a template depends on which branches of its logic are taken.
-// This looks down all of them, and takes it that any condition may be true or false.
+// This looks down all of them, and takes it that any condition may be true or false. It answers
+// yes or no, in either direction. quotations.stet needs more than that, and has its own walk.
 import ./prose { Face, Glyph }
 
 // Asks `judge` about the glyphs from a place onward, with their indexes, until it gives an answer.

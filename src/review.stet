@@ -1,13 +1,14 @@
 // Checks one letter against a style.
 import ./breaches { Breach }
-import ./caution { Joins }
 import ./edits { Fix }
 import ./exceptions { Exception }
+import ./joins { Joins }
 import ./markup/markup { Letter, Mistake }
 import ./permission
 import ./phrases
 import ./planning
 import ./prose
+import ./quotations
 import ./remedies { Remedy }
 import ./rewrite
 import ./selection { Selection }
@@ -50,14 +51,14 @@ pub fn Checker.survey(self, letter: Letter) -> Survey {
   wordings = breaches.of_wording(@house.wordings, found, glyphs, split.is_start)
   lengths = @house.limits.flat_map(rule => breaches.of_limit(rule, glyphs, split.sentences))
   allowed = exceptions.read(letter, @house)
-  is_enclosed = caution.enclosed(glyphs)
-  joins = Joins(glyphs)
+  is_enclosed = quotations.enclosed(glyphs)
+  joined = Joins(glyphs)
   Survey {
     glyphs,
     is_start: take split.is_start,
     end_marks: take split.end_marks,
     is_enclosed,
-    joins,
+    joins: joined,
     matches: found.map(one => one.glyphs),
     wordings,
     lengths,

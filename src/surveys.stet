@@ -1,7 +1,7 @@
 // All that's found in a letter, before it's decided what to report or to fix.
 import ./breaches { Breach, Wording }
-import ./caution { Joins }
 import ./exceptions { Exception, Exceptions }
+import ./joins { Joins }
 import ./markup/markup { Letter, Mistake }
 import ./prose { Glyph }
 import ./selection { Selection }

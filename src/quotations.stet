@@ -1,11 +1,9 @@
-// Finds prose that may be law, a placeholder or an address, though it isn't marked up as one. Such
-// prose is checked, but never rewritten.
+// Finds how far quotation marks and square brackets reach. What's in them may be law or a field,
+// though it isn't marked up as one, so it's checked but never rewritten.
 import ./marks { Enclosure, Mark, Sides }
 import ./markup/braces { Flow }
-import ./neighbors
-import ./prose { Face, Glyph, face_at }
+import ./prose { Glyph }
 import ./span { Span }
-import ./spelling
 
 // Says of each glyph whether it's within quotation marks or square brackets, in any branch of the
 // template.
@@ -24,29 +22,29 @@ pub fn enclosed(glyphs: [Glyph]) -> List<Bool> {
 // A quotation may take several paragraphs, and one that's never closed takes the rest of the
 // letter.
 fn spans_in(enclosure: Enclosure, glyphs: [Glyph], sides: Sides) -> List<Span> {
-  var scan = Scan {}
+  var tracker = Tracker {}
   for index, glyph in glyphs {
     match glyph.face {
-      :boundary => scan.nesting.has_closer_in_paragraph = false
-      :logic(flow) => scan.follow(flow, index)
-      :char(c) if enclosure.has_mark(c) => scan.pass(sides.marks_at(glyphs, index, enclosure, c))
+      :boundary => tracker.nesting.has_closer_in_paragraph = false
+      :logic(flow) => tracker.follow(flow, index)
+      :char(c) if enclosure.has_mark(c) => tracker.pass(sides.marks_at(glyphs, index, enclosure, c))
       else => {}
     }
 
-    if scan.nesting.most > 0 { scan.enclose(index, index + 1) }
+    if tracker.nesting.most > 0 { tracker.enclose(index, index + 1) }
   }
 
-  while not scan.conditions.is_empty() { scan.follow(:closes, glyphs.size) }
-  scan.spans
+  while not tracker.forks.is_empty() { tracker.follow(:closes, glyphs.size) }
+  tracker.spans
 }
 
-type Scan {
-  spans: List<Span> = [],
-  nesting: Nesting = Nesting {},
-  conditions: List<Condition> = [],
-}
+// Follows the template's branches, as neighbors.stet does. That carries only a yes or a no, about
+// the nearest glyph that settles it. How far a quotation reaches takes a depth, and a later mark
+// can change the answer for earlier glyphs, so this has its own walk.
+type Tracker { spans: List<Span> = [], nesting: Nesting = Nesting {}, forks: List<Fork> = [] }
 
-type Condition {
+// A condition whose end hasn't been reached.
+type Fork {
   before: Nesting,
   after_branches: Nesting? = none,
   may_be_skipped: Bool = true,
@@ -55,31 +53,29 @@ type Condition {
   left_open_at: Size? = none,
 }
 
-fn Scan.follow(edit self, flow: Flow, at: Size) {
+fn Tracker.follow(edit self, flow: Flow, at: Size) {
   match flow {
     :plain => {}
-    :opens => @conditions.push(Condition { before: @nesting })
+    :opens => @forks.push(Fork { before: @nesting })
     :alternative | :otherwise => {
-      edit condition = @conditions.last() else return
-      if @nesting.most > condition.before.most {
-        condition.left_open_at = condition.left_open_at else at
-      }
+      edit fork = @forks.last() else return
+      if @nesting.most > fork.before.most { fork.left_open_at = fork.left_open_at else at }
 
-      if flow is :otherwise { condition.may_be_skipped = false }
-      condition.after_branches = @nesting.merged(condition.after_branches)
-      @nesting = condition.before
+      if flow is :otherwise { fork.may_be_skipped = false }
+      fork.after_branches = @nesting.merged(fork.after_branches)
+      @nesting = fork.before
     }
     :closes => {
-      condition = @conditions.pop() else return
-      @enclose(condition.left_open_at, at)
-      @nesting = @nesting.merged(condition.after_branches)
-      if condition.may_be_skipped { @nesting = @nesting.merged(condition.before) }
+      fork = @forks.pop() else return
+      @enclose(fork.left_open_at, at)
+      @nesting = @nesting.merged(fork.after_branches)
+      if fork.may_be_skipped { @nesting = @nesting.merged(fork.before) }
     }
   }
 }
 
 // Takes each way that one mark may be printed.
-fn Scan.pass(edit self, marks: [Mark]) {
+fn Tracker.pass(edit self, marks: [Mark]) {
   var after: Nesting? = none
   for before in @nesting.cases() {
     for mark in marks {
@@ -92,7 +88,7 @@ fn Scan.pass(edit self, marks: [Mark]) {
   @nesting = after else panic("a mark is printed in some way")
 }
 
-fn Scan.enclose(edit self, from: Size?, end: Size) {
+fn Tracker.enclose(edit self, from: Size?, end: Size) {
   var start = from else return
   while @spans.last() is some(last) and last.end >= start {
     start = min(start, last.start)
@@ -171,36 +167,4 @@ fn Nesting.close_nothing(edit self, mark: Mark) -> Size? {
 fn Nesting.note_closer(edit self, mark: Mark) {
   @last_closer = mark.at
   @has_closer_in_paragraph = true
-}
-
-// Says of each place between glyphs whether something may be printed up against it, on each side.
-pub type Joins { before: List<Bool>, after: List<Bool> }
-
-pub fn Joins.new(glyphs: [Glyph]) -> Joins {
-  before = neighbors.may_precede(glyphs, (face, _) => {
-    if face is :char('$' | '%' | '@' | '#' | '/') { true } else { joins_on(face) }
-  })
-
-  var after = neighbors.may_follow(glyphs, (face, _) => joins_on(face))
-
-  // A plural's possessive has no letter after its apostrophe.
-  has_apostrophe =
-    neighbors.may_follow(glyphs, (face, _) => face is :char(c) and spelling.straighten(c) == '\'')
-  for index, glyph in glyphs {
-    if has_apostrophe[index + 1] and glyph.face is :char('s' | 'S') { after[index + 1] = true }
-  }
-
-  Joins { before, after }
-}
-
-// Says whether these glyphs are only part of something, as in re-commence, claimant's, $claimant
-// or {{host}}?step=commence.
-pub fn Joins.is_joined(self, glyphs: Span) -> Bool { @before[glyphs.start] or @after[glyphs.end] }
-
-pub fn Joins.is_joined_before(self, index: Size) -> Bool { @before[index] }
-
-// Returns none for punctuation, where it depends on what's beyond.
-fn joins_on(face: Face) -> Bool? {
-  if face.is_spacelike() or face is :char('—' | '–' | '…') { return false }
-  if face.is_wordlike() { true } else { none }
 }
