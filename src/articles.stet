@@ -3,6 +3,7 @@
 import unicode
 import ./breaches { Wording }
 import ./edits { Edit }
+import ./enclosures
 import ./markup/braces
 import ./markup/markup { Letter }
 import ./neighbors
@@ -156,7 +157,7 @@ fn places_after(
 // What may stand between an article and its phrase. A closing bracket would make a label of "(a)".
 fn may_part(face: Face) -> Bool {
   :char(c) = face else return false
-  c is ' ' | ']' | '’' | '”' | '»' or spelling.is_opener(c)
+  c == ' ' or enclosures.is_closer(c) or spelling.is_opener(c)
 }
 
 // Says whether a word starts at this index, with an a. That of "n/a" starts none.

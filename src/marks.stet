@@ -1,16 +1,8 @@
 // Tells what a quotation mark or a square bracket may do, from what's printed on each side of it.
 import unicode
+import ./enclosures { Enclosure, Shape }
 import ./neighbors
 import ./prose { Face, Glyph, face_at }
-
-pub table Enclosure | opener: Char | closer: Char | either: Char? {
-  double_quotes     | '“'          | '”'          | '"'
-  single_quotes     | '‘'          | '’'          | '\''
-  guillemets        | '«'          | '»'          | none
-  brackets          | '['          | ']'          | none
-}
-
-pub fn Enclosure.has_mark(self, c: Char) -> Bool { c == @opener or c == @closer or c == @either }
 
 pub type Before = edge | gap | plural | digit | letter | stop | punctuation
 pub type After = gap | letter | value | sign | punctuation
@@ -36,10 +28,10 @@ fn as_after(face: Face) -> After {
 }
 
 // One way that the glyph at an index may be printed.
-pub data Mark { at: Size, enclosure: Enclosure, char: Char, before: Before, after: After }
+pub data Mark { at: Size, enclosure: Enclosure, shape: Shape, before: Before, after: After }
 
 pub fn Mark.opens(self, is_open: Bool) -> Bool {
-  if @char != @enclosure.either { return @char == @enclosure.opener }
+  if @shape is not :straight { return @shape is :opening }
   match @before {
     :edge => not is_open or @after is not :gap
     :gap => not is_open or @after is :letter | :value | :sign
@@ -108,9 +100,7 @@ fn has_mark_beside_logic(glyphs: [Glyph]) -> Bool {
   false
 }
 
-fn is_mark(face: Face) -> Bool {
-  face is :char(c) and Enclosure.all.any(one => one.has_mark(c))
-}
+fn is_mark(face: Face) -> Bool { face is :char(c) and enclosures.mark_of(c) is not none }
 
 // Logic beside the mark may also stand for a gap, since not all of it can be followed.
 pub fn Sides.marks_at(
@@ -118,11 +108,11 @@ pub fn Sides.marks_at(
   glyphs: [Glyph],
   at: Size,
   enclosure: Enclosure,
-  char: Char,
+  shape: Shape,
 ) -> List<Mark> {
   befores = kinds_at(@before, at, as_before(face_at(glyphs, at - 1)))
   afters = kinds_at(@after, at + 1, as_after(face_at(glyphs, at + 1)))
-  befores.flat_map(before => afters.map(after => Mark { at, enclosure, char, before, after }))
+  befores.flat_map(before => afters.map(after => Mark { at, enclosure, shape, before, after }))
 }
 
 fn kinds_at<T: Equal + Copy>(side: [(T, List<Bool>)], place: Size, take typed: T) -> List<T> {

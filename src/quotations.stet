@@ -1,6 +1,7 @@
 // Finds how far quotation marks and square brackets reach. What's in them may be law or a field,
 // though it isn't marked up as one, so it's checked but never rewritten.
-import ./marks { Enclosure, Mark, Sides }
+import ./enclosures { Enclosure }
+import ./marks { Mark, Sides }
 import ./markup/braces { Flow }
 import ./prose { Glyph }
 import ./span { Span }
@@ -27,7 +28,8 @@ fn spans_in(enclosure: Enclosure, glyphs: [Glyph], sides: Sides) -> List<Span> {
     match glyph.face {
       :boundary => tracker.nesting.has_closer_in_paragraph = false
       :logic(flow) => tracker.follow(flow, index)
-      :char(c) if enclosure.has_mark(c) => tracker.pass(sides.marks_at(glyphs, index, enclosure, c))
+      :char(c) if enclosures.mark_of(c) is some((kind, shape)) and kind == enclosure =>
+        tracker.pass(sides.marks_at(glyphs, index, enclosure, shape))
       else => {}
     }
 

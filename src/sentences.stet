@@ -1,9 +1,9 @@
 // Splits prose into sentences, counts their words, and finds the marks that end them.
 import unicode
+import ./enclosures
 import ./neighbors
 import ./prose { Face, Glyph }
 import ./span { Span }
-import ./spelling
 
 pub data Sentence {
   // The indexes of its glyphs, from its first word to its last, without the closing punctuation.
@@ -168,9 +168,7 @@ fn has_full_stop(punctuation: [Glyph]) -> Bool {
 
 fn is_mark(glyph: Glyph) -> Bool { glyph.face is :char('.' | '!' | '?') }
 
-fn is_closer(face: Face) -> Bool {
-  face is :char(c) and spelling.straighten(c) is '"' | '\'' | ')' | ']' | '»'
-}
+fn is_closer(face: Face) -> Bool { face is :char(c) and (c == ')' or enclosures.may_close(c)) }
 
 fn is_footnote(face: Face) -> Bool { face is :char('*' | '†' | '‡' | '¹' | '²' | '³' | '⁰'..='⁹') }
 

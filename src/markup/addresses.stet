@@ -1,5 +1,6 @@
 // Recognizes web and mail addresses that are typed with no markup around them.
 import html
+import /src/enclosures
 
 const name_chars =
   ascii_set_where(c => c.is_letter() or c.is_digit() or c is '.' | '_' | '-' | '+' | '%' | '@')
@@ -16,9 +17,7 @@ pub fn address_size(source: Str, at: Size, bars_end_cells: Bool) -> Size? {
   var size = 0, is_in_query = false
   for c in source[at..].chars {
     if enders.has(source[at + size]) or c.is_space() or c == '—' { break }
-    if is_quotation_mark(c) or (c == '&' and starts_quotation_entity(source[at + size + 1..])) {
-      break
-    }
+    if ends_address(c) or (c == '&' and starts_quotation_entity(source[at + size + 1..])) { break }
 
     if c == '|' and (bars_end_cells or not is_in_query) { break }
     if c == '=' { is_in_query = true }
@@ -28,13 +27,14 @@ pub fn address_size(source: Str, at: Size, bars_end_cells: Bool) -> Size? {
   source[at..at + size].trim_end_chars(trailing_punctuation).size
 }
 
-fn is_quotation_mark(c: Char) -> Bool { c is '"' | '“' | '”' | '‘' | '’' | '«' | '»' }
+// A straight apostrophe may be part of an address.
+fn ends_address(c: Char) -> Bool { enclosures.is_quotation_mark(c) and c != '\'' }
 
 // Takes what follows an &.
 fn starts_quotation_entity(text: Str) -> Bool {
   html.parse_reference(text, false) is some((meaning, size))
     and text[size - 1] == ';'
-    and meaning.chars.any(is_quotation_mark)
+    and meaning.chars.any(ends_address)
 }
 
 fn is_alphanumeric(byte: u8) -> Bool { byte.is_letter() or byte.is_digit() }
