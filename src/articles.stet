@@ -1,16 +1,12 @@
 // Makes the "a" or "an" before a replaced phrase suit its term, and says whether one that ends the
 // term suits the next word.
-import unicode
+import ./a_or_an { Article }
 import ./breaches { Wording }
 import ./edits { Edit }
-import ./enclosures
-import ./markup/braces
 import ./markup/markup { Letter }
 import ./neighbors
 import ./prose { Face, Glyph, face_at }
 import ./span { Span }
-import ./spelling
-import ./style { Article }
 import ./surveys { Survey }
 
 pub type Mend = needless | by(Edit) | by_hand
@@ -51,7 +47,9 @@ pub fn Articles.new(letter: Letter, survey: Survey, is_open: [Bool]) -> Articles
   for index, wording in survey.wordings {
     if is_open[index] and not misfits.has(wording.rank) and wording.replacement is some(term) {
       for article in Article.all {
-        if ends_with(term, article) == true { term_ends[wording.glyphs.end - 1] = article }
+        if a_or_an.may_end_with(term, article) == true {
+          term_ends[wording.glyphs.end - 1] = article
+        }
       }
     }
   }
@@ -89,14 +87,11 @@ fn find_misfits(glyphs: [Glyph], wordings: [Wording]) -> Set<Size> {
 
 // Guesses the article of the word that a run starts with.
 fn article_for(run: [Glyph]) -> Article? {
-  start = run.first_items(style.guessed_chars)
+  start = run.first_items(a_or_an.guessed_chars)
   cut = start.find_where(glyph => glyph.face is :logic(_) | :value)
-    else return style.guess_article(prose.text_of(start))
+    else return a_or_an.guess(prose.text_of(start))
 
-  // The template may go on to print "eu", "one" or a second capital.
-  stem = prose.text_of(start[..cut])
-  may_change = stem.lower_ascii() is "e" | "o" | "on" or stem.char_list().all(unicode.is_upper)
-  if may_change { none } else { style.guess_article(stem) }
+  a_or_an.guess_unfinished(prose.text_of(start[..cut]))
 }
 
 pub fn Articles.mend(self, glyphs: [Glyph], wording: Wording) -> Mend {
@@ -145,52 +140,21 @@ fn places_after(
     // As in a{% if vowel %}n{% endif %}.
     :char('n' | 'N') =>
       article is :an and (starts_with_a(glyphs, at - 1) or face_at(glyphs, at - 1) is :logic(_))
-    :law(_) => ends_with(letter.text_of(glyphs[at].span), article)
+    :law(_) => a_or_an.may_end_with(letter.text_of(glyphs[at].span), article)
     :value => {
       text = letter.text_of(glyphs[at].span)
-      (text.starts_with("`") or text.starts_with("<code")) and ends_with(text, article) == true
+      (text.starts_with("`") or text.starts_with("<code"))
+        and a_or_an.may_end_with(text, article) == true
     }
     else => if may_part(face) { none } else { false }
   })
 }
 
-// What may stand between an article and its phrase. A closing bracket would make a label of "(a)".
-fn may_part(face: Face) -> Bool {
-  :char(c) = face else return false
-  c == ' ' or enclosures.is_closer(c) or spelling.is_opener(c)
-}
+fn may_part(face: Face) -> Bool { face is :char(c) and a_or_an.may_part(c) }
 
 // Says whether a word starts at this index, with an a. That of "n/a" starts none.
 fn starts_with_a(glyphs: [Glyph], at: Int) -> Bool {
-  is_linked = face_at(glyphs, at - 1) is :char(c) and is_link(c)
+  is_linked = face_at(glyphs, at - 1) is :char(c) and a_or_an.is_link(c)
   face_at(glyphs, at) is :char('a' | 'A')
     and not face_at(glyphs, if is_linked { at - 2 } else { at - 1 }).is_wordlike()
-}
-
-fn is_link(c: Char) -> Bool { spelling.straighten(c) is '-' | '/' | '&' | '\'' }
-
-// Takes a term, or the source of law or code. Returns none if it has only tags and marks.
-fn ends_with(text: Str, article: Article) -> Bool? {
-  var rest = text
-  loop {
-    var before = rest
-    last = try before.next_back()
-    if last == '>' and rest.find_last('<') is some(tag) {
-      rest = rest[..tag]
-    } else if last.is_space() or last is '*' | '_' | '~' | '`' or may_part(:char(last)) {
-      rest = before
-    } else {
-      break
-    }
-  }
-
-  // The branches of law aren't read.
-  if rest.ends_with("}") and rest.find_last('{') is some(tag) {
-    return braces.is_logic(rest[tag..])
-  }
-
-  if not rest.last_bytes(article.name.size).equals_no_case_ascii(article.name) { return false }
-  var stem = rest[..rest.size - article.name.size]
-  previous = stem.next_back() else ' '
-  not spelling.is_word_char(if is_link(previous) { stem.next_back() else ' ' } else { previous })
 }

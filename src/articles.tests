@@ -1,6 +1,7 @@
 import ./fixing
 import ./review { Checker }
 import ./selection
+import ./style
 
 const house_style = """
   [decision]

@@ -1,5 +1,6 @@
 // Finds where a letter breaks a style's rules, before any exception is considered.
 import unicode
+import ./a_or_an { Article }
 import ./capitals
 import ./overlaps
 import ./phrases
@@ -7,7 +8,7 @@ import ./prose { Glyph }
 import ./sentences { Sentence }
 import ./span { Span }
 import ./spelling
-import ./style { Article, LimitRule, WordingRule }
+import ./style { LimitRule, WordingRule }
 
 pub data Breach { rule: Text, span: Span, message: Text }
 

@@ -1,10 +1,9 @@
 // A house style, and the reader of its file. README.md describes the format.
-import unicode
+import ./a_or_an { Article }
 import ./spelling
 
 pub type Phrase = Text where not it.is_empty()
 pub type Limit = Int where it >= 1
-pub type Article = a | an
 
 pub data Style { wordings: List<WordingRule> = [], limits: List<LimitRule> = [] }
 
@@ -20,28 +19,12 @@ pub data WordingRule {
 }
 
 // Returns the article that the preferred term takes, if that's stated or can be guessed.
-pub fn WordingRule.article(self) -> Article? { @stated_article else guess_article(try @preferred) }
+pub fn WordingRule.article(self) -> Article? { @stated_article else a_or_an.guess(try @preferred) }
 
 // Returns the small "a" or "an" that the term ends with, unless this phrase ends with it too.
 pub fn WordingRule.added_article(self, phrase: Str) -> Article? {
-  article = try last_article(try @preferred)
-  if last_article(phrase) == article { none } else { article }
-}
-
-fn last_article(phrase: Str) -> Article? {
-  Article.from_name(unicode.trim_where(try phrase.words().last(), spelling.is_opener))
-}
-
-pub const guessed_chars = 3  // as many as a guess looks at
-
-pub fn guess_article(term: Str) -> Article? {
-  if term.first_chars(2).char_list().count(unicode.is_upper) == 2 { return none }
-  match term.first_chars(guessed_chars).lower_ascii().bytes {
-    ['h' | 'u', ..] | ['e', 'u', ..] | ['o', 'n', 'e'] => none
-    ['a' | 'e' | 'i' | 'o', ..] => Article.an
-    ['a'..='z', ..] => Article.a
-    else => none
-  }
+  article = try a_or_an.last_word_of(try @preferred)
+  if a_or_an.last_word_of(phrase) == article { none } else { article }
 }
 
 pub type Measure = words_in_sentence | sentences_in_paragraph
