@@ -16,8 +16,11 @@ import ./surveys { Survey }
 
 // The fix replaces or removes this wording's phrase as its rule says, and no rule forbids that.
 pub spec fn is_permitted(letter: Letter, survey: Survey, wording: Wording, fix: Fix) -> Bool {
+  may_be_fixed(letter, survey, wording) and is_fix_of(letter, survey.glyphs, wording, fix)
+}
+
+pub spec fn may_be_fixed(letter: Letter, survey: Survey, wording: Wording) -> Bool {
   wording.is_safe
-    and is_fix_of(letter, survey.glyphs, wording, fix)
     and letter.mistakes.is_empty()
     and survey.allowed.mistakes.is_empty()
     and every exception in survey.allowed.items {

@@ -7,7 +7,7 @@ import ./handover
 import ./markup/markup { Letter }
 import ./overlaps
 import ./padding { Removal }
-import ./permission { is_fix_of, is_permitted, keeps_end_marks, narrows }
+import ./permission { is_fix_of, is_permitted, keeps_end_marks, may_be_fixed, narrows }
 import ./prose { Glyph }
 import ./remedies { Remedy }
 import ./replacing
@@ -32,26 +32,32 @@ pub fn plan(letter: Letter, survey: Survey, chosen: Selection) -> List<Remedy> {
     if result[i] is :fix(_) { keeps_end_marks(survey, survey.wordings[i]) }
   }
 
-  wordings = survey.wordings
-  is_longest = overlaps.longest(survey.matches)
-  verdicts = List.filled_by(wordings.size, index => {
-    wording = wordings[index]
-    rule_out(letter, survey, chosen, wording, is_longest[wording.rank])
-  })
-
-  is_open = verdicts.map(verdict => verdict is none)
-  if not is_open.has(true) {
-    return verdicts.map(verdict => verdict else panic("none is open"))
+  verdicts = rule_out_all(letter, survey, chosen)
+  if verdicts.all(verdict => verdict is not none) {
+    return verdicts.map(verdict => verdict else panic("each has one"))
   }
 
-  nearby = Articles(letter, survey, is_open)
-  drafts: List<Remedy?> = List.filled_by(wordings.size, index => {
-    verdicts[index] else draft(letter, survey.glyphs, wordings[index], nearby)
-  })
+  (drafts, removals) = draft_all(letter, survey, verdicts)
+  settle(letter, survey, drafts, removals)
+}
 
-  removals = padding.removals(letter, survey, is_wanted: drafts.map(one => one is none))
-  alone = List.filled_by(wordings.size, index => drafts[index] else removals[index].remedy)
-  settle(letter, survey, alone, removals)
+fn rule_out_all(letter: Letter, survey: Survey, chosen: Selection) -> List<Remedy?> {
+  proved require every wording in survey.wordings {
+    survey.matches.get(wording.rank) == wording.glyphs
+  }
+
+  claim result.size == survey.wordings.size
+  claim every verdict in result { verdict is not some(:fix(_) | :fixed) }
+  claim every i, wording in survey.wordings {
+    if result[i] is none {
+      may_be_fixed(letter, survey, wording) and keeps_end_marks(survey, wording)
+    }
+  }
+
+  is_longest = overlaps.longest(survey.matches)
+  survey.wordings.map(
+    wording => rule_out(letter, survey, chosen, wording, is_longest[wording.rank])
+  )
 }
 
 // Tries the reasons that don't depend on what a fix would be, in their table's order. Returns none
@@ -91,6 +97,28 @@ fn restores_mark(wording: Wording, glyphs: [Glyph], at: Size) -> Bool {
   term = wording.replacement else return false
   last = term.char_list().last_where(c => not sentences.may_trail_mark(c)) else return false
   glyphs[at].face == :char(last) and sentences.find_final_mark(glyphs[..wording.glyphs.end]) == at
+}
+
+// Works out a fix for each wording that has no verdict, as if it were made alone.
+fn draft_all(
+  letter: Letter,
+  survey: Survey,
+  verdicts: [Remedy?],
+) -> (List<Remedy>, Map<Size, Removal>) {
+  proved require verdicts.size == survey.wordings.size
+  proved require every verdict in verdicts { verdict is not some(:fix(_) | :fixed) }
+  claim narrows(letter, survey, result.0, result.0)
+  claim every i, remedy in result.0 {
+    if remedy is :fix(_) { verdicts[i] is none }
+  }
+
+  nearby = Articles(letter, survey, is_open: verdicts.map(verdict => verdict is none))
+  drafts: List<Remedy?> = List.filled_by(verdicts.size, index => {
+    verdicts[index] else draft(letter, survey.glyphs, survey.wordings[index], nearby)
+  })
+
+  removals = padding.removals(letter, survey, is_wanted: drafts.map(one => one is none))
+  (List.filled_by(drafts.size, index => drafts[index] else removals[index].remedy), removals)
 }
 
 // Tries the two reasons about articles, and works out a replacement. Returns none for a removal
