@@ -3,6 +3,10 @@ import server/scenarios {
   CommandResult, check_all_or_nothing, check_concurrent, read_file, run_command, start_command,
   write_file,
 }
+import ./command/tool {
+  after_fix, check_article, is_quoted, may_end_sentence, report_on, use_and_so_on, use_before,
+  use_decision, use_extra, use_start, use_tell, use_universal_credit, with_style,
+}
 
 const house_style = """
   [prior-to]
@@ -20,17 +24,11 @@ const house_style = """
 const wordy = "We hereby write.\n\nReply *prior*\nto Friday.\n"
 
 fn with_tool(scene: fn()) {
-  scenarios.run(
-    main,
-    autostart: false,
-    files: [("style", house_style), ("plain.md", "Thank you.\n"), ("wordy.md", wordy)],
-    scene,
-  )
-}
-
-fn report_on(letter: Str) -> Text {
-  write_file("a.md", letter)
-  run_command("--style style a.md").stdout
+  with_style(house_style, () => {
+    write_file("plain.md", "Thank you.\n")
+    write_file("wordy.md", wordy)
+    scene()
+  })
 }
 
 test "findings are printed in order, and the letter is left alone" with scenarios {
@@ -222,123 +220,10 @@ const dotted_style = """
   safe: yes
   """
 
-const use_and_so_on = `etc: use "and so on" instead of "etc."`
-const may_end_sentence = "[fix by hand: its punctuation may end the sentence]"
-
 fn run_dotted(letter: Str, flag: Str) -> CommandResult {
   write_file("style", dotted_style)
   write_file("a.md", letter)
   run_command("--style style a.md{flag}")
-}
-
-test "a phrase whose dot ends a sentence is left to the writer" with scenarios {
-  letter = "You earn £9,000 p.a. Send payslips, bills etc.\n"
-  with_tool(() => {
-    expect run_dotted(letter, each(" --fix", "")) == CommandResult {
-      exit_code: 1,
-      stdout: """
-        a.md:1:17: pa: use "a year" instead of "p.a." {may_end_sentence}
-        a.md:1:43: {use_and_so_on} {may_end_sentence}
-
-        """,
-    }
-
-    expect read_file("a.md") == letter
-  })
-}
-
-test "a dot that ends no sentence goes with its phrase" with scenarios {
-  letter = """
-    Send bills etc., and forms etc. to us.
-    Send proof (bills etc.). We pay for rent, e.g. Housing Benefit.
-    You earn £9,000 per annum. Call us.
-
-    """
-  with_tool(() => {
-    expect run_dotted(letter, " --fix") == CommandResult {
-      stdout: """
-        a.md:1:12: {use_and_so_on} [fixed]
-        a.md:1:33: {use_and_so_on} [fixed]
-        a.md:2:19: {use_and_so_on} [fixed]
-        a.md:2:48: eg: use "for example" instead of "e.g." [fixed]
-        a.md:3:17: pa: use "a year" instead of "per annum" [fixed]
-
-        """,
-    }
-
-    expect read_file("a.md") == """
-      Send bills and so on, and forms and so on to us.
-      Send proof (bills and so on). We pay for rent, for example Housing Benefit.
-      You earn £9,000 a year. Call us.
-
-      """
-  })
-}
-
-test "markup and brackets don't hide the end of a sentence" with scenarios {
-  letter = """
-    Send **bills etc.**
-    We return them. (Keep forms etc.) Call us.
-
-    - rent, fuel etc.<!-- check -->
-    - food
-
-    Send forms etc. \{\{ office }} will reply.
-
-    """
-  with_tool(() => {
-    expect run_dotted(letter, " --fix") == CommandResult {
-      exit_code: 1,
-      stdout: """
-        a.md:1:14: {use_and_so_on} {may_end_sentence}
-        a.md:2:29: {use_and_so_on} {may_end_sentence}
-        a.md:4:14: {use_and_so_on} {may_end_sentence}
-        a.md:7:12: {use_and_so_on} {may_end_sentence}
-
-        """,
-    }
-
-    expect read_file("a.md") == letter
-  })
-}
-
-test "a term may put back a phrase's last mark, but not one in its middle" with scenarios {
-  appeal = "The answer is no. Of course you can appeal.\n"
-  letter = "Give the no. of rooms. We thank you for your co-operation. {appeal}"
-  with_tool(() => {
-    expect run_dotted(letter, " --fix") == CommandResult {
-      exit_code: 1,
-      stdout: """
-        a.md:1:10: number: use "number of" instead of "no. of" [fixed]
-        a.md:1:27: thanks: use "Thank you." instead of "We thank you for your co-operation." [fixed]
-        a.md:1:52: number: use "number of" instead of "no. Of" {may_end_sentence}
-
-        """,
-    }
-
-    expect read_file("a.md") == "Give the number of rooms. Thank you. {appeal}"
-  })
-}
-
-test "a quoted phrase that ends a sentence is reported as quoted" with scenarios {
-  letter = "The form says \"bills etc.\" Send them etc. to us, with forms etc.\n"
-  with_tool(() => {
-    expect run_dotted(letter, "") == CommandResult {
-      exit_code: 1,
-      stdout: """
-        a.md:1:22: {use_and_so_on} [fix by hand: it's in quotation marks or brackets]
-        a.md:1:38: {use_and_so_on} [safe to fix]
-        a.md:1:61: {use_and_so_on} {may_end_sentence}
-
-        """,
-    }
-  })
-}
-
-fn after_fix(letter: Str) -> Text {
-  write_file("a.md", letter)
-  expect run_command("--style style --fix a.md").stderr == ""
-  read_file("a.md") else panic("it was just written")
 }
 
 test "--fix spares a quotation that has inner quotations or several paragraphs" with scenarios {
@@ -393,20 +278,6 @@ test "a block that starts after template logic is read as that block" with scena
   })
 }
 
-test "a sentence keeps its dot before a footnote, law or another branch" with scenarios {
-  letter = each(
-    "You earn £9,000 p.a.* We check it.",
-    "Send bills etc.†",
-    "Ask the dept. We can help.",
-    "Send bills etc. <cite>The Act</cite> says so.",
-    `Send {% if a %}bills etc.{% else %}payslips.{% endif %} We pay.`,
-  )
-  with_tool(() => {
-    write_file("style", dotted_style + "\n[dept]\navoid: dept.\nprefer: department\nsafe: yes")
-    expect after_fix(letter) == letter
-  })
-}
-
 test "a phrase is found in prose that only looks like markup" with scenarios {
   letter = each(
     "<tr><td>> 16 hours</td>\n<td>prior to</td></tr>",
@@ -455,9 +326,6 @@ const agency_style = [
   .map(((name, phrase, term)) => "[{name}]\navoid: {phrase}\nprefer: {term}\nsafe: yes\n")
   .join("\n")
 
-const use_before = `prior-to: use "before" instead of "prior to"`
-const use_tell = `notify: use "tell" instead of "notify"`
-const use_start = `commence: use "start" instead of "commence"`
 const may_be_quoted = "[fix by hand: it may be part of the quotation above]"
 
 fn run_agency(letter: Str, flag: Str, more_rules: Str = "") -> CommandResult {
@@ -547,8 +415,6 @@ test "an unclosed <% is broken markup" with scenarios {
     expect read_file("a.md") == letter
   })
 }
-
-const use_universal_credit = `uc: use "Universal Credit" instead of "UC"`
 
 test "a bar ends a cell only in a table" with scenarios {
   letter = """
@@ -680,10 +546,7 @@ const plain_style = """
   safe: yes
   """
 
-const use_decision = `decision: use "decision" instead of "adjudication"`
-const use_extra = `additional: use "extra" instead of "additional"`
 const use_overpayment = `overpayment: use "overpayment" instead of "recoverable overpayment"`
-const check_article = `[fix by hand: check the "a" or "an" before it]`
 
 fn run_plain(letter: Str, flag: Str) -> CommandResult {
   write_file("style", plain_style)
@@ -1221,8 +1084,6 @@ test "an indented marker below a block quote is part of its law" with scenarios 
     expect read_file("a.md") == a.replace("prior to June", "before June")
   })
 }
-
-const is_quoted = "[fix by hand: it's in quotation marks or brackets]"
 
 test "law in quotation marks is left, however its marks are typed" with scenarios {
   with_benefit_style(() => {
