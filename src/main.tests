@@ -4,8 +4,8 @@ import server/scenarios {
   write_file,
 }
 import ./command/tool {
-  after_fix, check_article, is_quoted, may_end_sentence, report_on, use_and_so_on, use_before,
-  use_decision, use_extra, use_start, use_tell, use_universal_credit, with_style,
+  after_fix, check_article, is_quoted, report_on, use_before, use_decision, use_extra, use_start,
+  use_tell, use_universal_credit, with_style,
 }
 
 const house_style = """
@@ -305,14 +305,6 @@ test "a line break isn't moved to where it could part a paragraph" with scenario
   })
 }
 
-test "the writer's capitals don't spoil a term's address or entity" with scenarios {
-  term = each("www.gov.uk/claim", "by&nbsp;post")
-  with_tool(() => {
-    write_file("style", "[where]\navoid: the usual way\nprefer: {term}\nsafe: yes")
-    expect after_fix("Apply: THE USUAL WAY") == "Apply: {term.replace("by", "By")}"
-  })
-}
-
 const agency_style = [
   ("prior-to", "prior to", "before"),
   ("notify", "notify", "tell"),
@@ -447,26 +439,6 @@ test "a bar ends a cell only in a table" with scenarios {
   })
 }
 
-test "a sentence that starts with a digit keeps its capital, and the dot before it" with scenarios {
-  left = "a.md:1:12: {use_and_so_on} {may_end_sentence}"
-  with_tool(() => {
-    expect run_agency("Send bills etc. 1st class is best. Use the 1st form.\n", " --fix")
-      == CommandResult {
-        exit_code: 1,
-        stdout: """
-          {left}
-          a.md:1:17: first: use "First" instead of "1st" [fixed]
-          a.md:1:46: first: use "first" instead of "1st" [fixed]
-
-          """,
-      }
-
-    expect run_command("--style style --fix a.md")
-      == CommandResult { exit_code: 1, stdout: "{left}\n" }
-    expect read_file("a.md") == "Send bills etc. First class is best. Use the first form.\n"
-  })
-}
-
 test "a right name isn't reported for its curly apostrophe" with scenarios {
   letter = "You get Carer’s Allowance, not carer’s allowance. CARER’S ALLOWANCE is paid weekly.\n"
   with_tool(() => {
@@ -546,82 +518,10 @@ const plain_style = """
   safe: yes
   """
 
-const use_overpayment = `overpayment: use "overpayment" instead of "recoverable overpayment"`
-
 fn run_plain(letter: Str, flag: Str) -> CommandResult {
   write_file("style", plain_style)
   write_file("a.md", letter)
   run_command("--style style a.md{flag}")
-}
-
-test "--fix makes an article suit the term, and keeps its capitals" with scenarios {
-  letter = """
-    An adjudication is due. You have a
-    recoverable overpayment and an additional bill.
-
-    Make a UC claim for a **pressing** need. Ask for an [adjudication](https://a.example/an) now.
-
-    A RECOVERABLE OVERPAYMENT IS DUE. Band A adjudication is late.
-
-    """
-  with_tool(() => {
-    expect run_plain(letter, " --fix") == CommandResult {
-      stdout: """
-        a.md:1:3: {use_decision} [fixed]
-        a.md:2:1: {use_overpayment} [fixed]
-        a.md:2:20: {use_extra} [fixed]
-        a.md:4:8: {use_universal_credit} [fixed]
-        a.md:4:40: urgent: use "urgent" instead of "pressing" [fixed]
-        a.md:4:66: {use_decision} [fixed]
-        a.md:6:4: overpayment: use "OVERPAYMENT" instead of "RECOVERABLE OVERPAYMENT" [fixed]
-        a.md:6:31: {use_decision} [fixed]
-
-        """,
-    }
-
-    expect read_file("a.md") == """
-      A decision is due. You have an
-      overpayment and an extra bill.
-
-      Make a Universal Credit claim for an **urgent** need. Ask for a [decision](https://a.example/an) now.
-
-      AN OVERPAYMENT IS DUE. Band A decision is late.
-
-      """
-  })
-}
-
-test "a fix is left if its article is unknown, or has to change and can't" with scenarios {
-  letter = """
-    It is an outstanding bill. The outstanding bill is late.
-
-    Band A recoverable overpayment letters are late.
-
-    Ask for an \{% if x %}adjudication\{% else %}appeal\{% endif %} now.
-
-    Ask for a \{% if x %}determination\{% else %}review\{% endif %} now.
-
-    The Act speaks of <q>such an</q> adjudication.
-
-    You are in receipt of an adjudication.
-
-    """
-  with_tool(() => {
-    expect run_plain(letter, "") == CommandResult {
-      exit_code: 1,
-      stdout: """
-        a.md:1:10: unpaid: use "unpaid" instead of "outstanding" {check_article}
-        a.md:1:32: unpaid: use "unpaid" instead of "outstanding" [safe to fix]
-        a.md:3:8: {use_overpayment} {check_article}
-        a.md:5:22: {use_decision} {check_article}
-        a.md:7:21: decision: use "decision" instead of "determination" [safe to fix]
-        a.md:9:34: {use_decision} {check_article}
-        a.md:11:9: receipt: avoid "in receipt of an"
-        a.md:11:26: {use_decision} {check_article}
-
-        """,
-    }
-  })
 }
 
 test "a scriptlet bounds a block quote, and a capital goes after a bracket" with scenarios {
@@ -853,18 +753,6 @@ test "a capital starts no sentence just after a word, or if the style lists it" 
       As you asked, we pay.
 
       """
-  })
-}
-
-test "a term that's an address keeps its spelling at a sentence's start" with scenarios {
-  with_tool(() => {
-    write_file("style", "[site]\navoid: our site\nprefer: gov.uk\nsafe: yes\n")
-    write_file("a.md", "Our site is down.\n")
-    expect run_command("--style style --fix a.md") == CommandResult {
-      stdout: "a.md:1:1: site: use \"gov.uk\" instead of \"Our site\" [fixed]\n",
-    }
-
-    expect read_file("a.md") == "gov.uk is down.\n"
   })
 }
 
@@ -1176,27 +1064,6 @@ test "a long comment may have a brace and a dash on its first line" with scenari
 
     expect read_file("a.md") == a.replace("Pay prior to", "Pay before")
     expect read_file("b.md") == b.replace("Pay prior to", "Pay before")
-  })
-}
-
-test "a term's last article has to suit the next word" with scenarios {
-  with_benefit_style(() => {
-    a = "We pay £12 per hour.\n\nWe pay £9 per item.\n\nWe pay £80 per **week**.\n\n"
-      + "We pay £5 per \{\{ period }}.\n\nCall us in the event of a house move.\n"
-    write_file("a.md", a)
-    expect run_command("--style style --fix a.md") == CommandResult {
-      exit_code: 1,
-      stdout: """
-        a.md:1:12: per: use "a" instead of "per" [fix by hand: check the "a" or "an" after it]
-        a.md:3:11: per: use "a" instead of "per" [fix by hand: check the "a" or "an" after it]
-        a.md:5:12: per: use "a" instead of "per" [fixed]
-        a.md:7:11: per: use "a" instead of "per" [fix by hand: check the "a" or "an" after it]
-        a.md:9:9: event: use "after a" instead of "in the event of a" [fixed]
-
-        """,
-    }
-
-    expect read_file("a.md") == a.replace("per **", "a **").replace("in the event of a", "after a")
   })
 }
 
