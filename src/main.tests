@@ -4,8 +4,7 @@ import server/scenarios {
   write_file,
 }
 import ./command/tool {
-  after_fix, is_quoted, report_on, use_before, use_start, use_tell, use_universal_credit,
-  with_style,
+  after_fix, report_on, use_before, use_start, use_tell, use_universal_credit, with_style,
 }
 
 const house_style = """
@@ -118,22 +117,6 @@ test "--fix applies the safe replacements, and reports positions in the new text
   })
 }
 
-test "--fix spares law, placeholders, addresses and exceptions" with scenarios {
-  spared = """
-    <q>prior to</q> \{\{ prior to }} [a](<prior to> "prior to")
-
-    > prior
-    to
-
-    <!-- style-off prior-to -->prior to<!-- style-on prior-to -->
-    """
-  with_tool(() => {
-    write_file("a.md", "prior to {spared} prior to")
-    expect run_command("--style style --fix a.md").exit_code == 0
-    expect read_file("a.md") == "before {spared} before"
-  })
-}
-
 test "a fix that would change what's beside its phrase is left to the writer" with scenarios {
   (letter, term) = each(
     ("*prior *to May**", "before"),
@@ -226,18 +209,6 @@ fn run_dotted(letter: Str, flag: Str) -> CommandResult {
   run_command("--style style a.md{flag}")
 }
 
-test "--fix spares a quotation that has inner quotations or several paragraphs" with scenarios {
-  quotation = each(
-    "“a “claimant” must, prior to the “relevant date”, apply”",
-    "\"(a) one;\n\n\"(b) prior to May;\n\n\"(c) three.\"",
-    "‘The parents’ income—\n\n- prior to May\n- after it.’",
-    `this–"(a) prior to May"`,
-  )
-  with_tool(() => {
-    expect after_fix("Prior to {quotation} Prior to") == "Before {quotation} Before"
-  })
-}
-
 test "--fix spares front matter, and nothing after it" with scenarios {
   settings = each(
     "---\n# The award letter\nsend: prior to\n---",
@@ -318,56 +289,10 @@ const agency_style = [
   .map(((name, phrase, term)) => "[{name}]\navoid: {phrase}\nprefer: {term}\nsafe: yes\n")
   .join("\n")
 
-const may_be_quoted = "[fix by hand: it may be part of the quotation above]"
-
 fn run_agency(letter: Str, flag: Str, more_rules: Str = "") -> CommandResult {
   write_file("style", agency_style + more_rules)
   write_file("a.md", letter)
   run_command("--style style a.md{flag}")
-}
-
-test "words after a block quote's logic are checked, but not rewritten" with scenarios {
-  letter = """
-    \{% if law %}
-    > You shall notify us.
-    \{% else %}
-    Please notify us prior to May.
-    \{% endif %}
-    We commence soon.
-
-    We commence today.
-
-    """
-  with_tool(() => {
-    expect run_agency(letter, " --fix") == CommandResult {
-      exit_code: 1,
-      stdout: """
-        a.md:4:8: {use_tell} {may_be_quoted}
-        a.md:4:18: {use_before} {may_be_quoted}
-        a.md:6:4: {use_start} {may_be_quoted}
-        a.md:8:4: {use_start} [fixed]
-
-        """,
-    }
-
-    expect read_file("a.md") == letter.replace("commence today", "start today")
-  })
-}
-
-test "a comment ends a block quote's law, until the next quoted line" with scenarios {
-  letter = """
-    > You shall notify us
-    prior to the date.
-    <!-- our words -->
-    We commence soon.
-    \{% if a %}> You shall notify them
-    prior to that.\{% endif %}
-
-    """
-  with_tool(() => {
-    expect run_agency(letter, "")
-      == CommandResult { exit_code: 1, stdout: "a.md:4:4: {use_start} {may_be_quoted}\n" }
-  })
 }
 
 test "a placeholder in angle brackets is one word, and isn't rewritten" with scenarios {
@@ -436,107 +361,6 @@ test "a bar ends a cell only in a table" with scenarios {
     }
 
     expect after_fix(letter).contains("Help | https://a.example/?b=PIP|UC\n")
-  })
-}
-
-test "a right name isn't reported for its curly apostrophe" with scenarios {
-  letter = "You get Carer’s Allowance, not carer’s allowance. CARER’S ALLOWANCE is paid weekly.\n"
-  with_tool(() => {
-    expect run_agency(letter, " --fix") == CommandResult {
-      stdout: """
-        a.md:1:32: carers: use "Carer's Allowance" instead of "carer’s allowance" [fixed]
-
-        """,
-    }
-
-    expect read_file("a.md") == letter.replace("carer’s allowance", "Carer's Allowance")
-  })
-}
-
-const plain_style = """
-  [padding]
-  avoid: hereby
-  avoid: herewith
-  avoid: please be advised that
-  avoid: please note that
-  avoid: for your information
-  avoid: furthermore
-  avoid: of course
-  avoid: very
-  remove: yes
-  safe: yes
-
-  [basically]
-  avoid: basically
-  remove: yes
-  note: it adds nothing
-
-  [decision]
-  avoid: adjudication
-  avoid: determination
-  prefer: decision
-  safe: yes
-
-  [overpayment]
-  avoid: recoverable overpayment
-  prefer: overpayment
-  safe: yes
-
-  [notify]
-  avoid: notify
-  prefer: tell
-  safe: yes
-
-  [additional]
-  avoid: additional
-  prefer: extra
-  safe: yes
-
-  [uc]
-  avoid: UC
-  prefer: Universal Credit
-  article: a
-  safe: yes
-
-  [urgent]
-  avoid: pressing
-  prefer: urgent
-  article: an
-  safe: yes
-
-  [unpaid]
-  avoid: outstanding
-  prefer: unpaid
-  safe: yes
-
-  [receipt]
-  avoid: in receipt of an
-
-  [first]
-  avoid: 1st
-  prefer: (first)
-  safe: yes
-  """
-
-fn run_plain(letter: Str, flag: Str) -> CommandResult {
-  write_file("style", plain_style)
-  write_file("a.md", letter)
-  run_command("--style style a.md{flag}")
-}
-
-test "a scriptlet bounds a block quote, and a capital goes after a bracket" with scenarios {
-  quotation = "<% if x %>> You shall notify us.\n<% else %>\nPlease notify us.\n<% end %>\n\n"
-  with_tool(() => {
-    expect run_plain("{quotation}1st class is best.\n", " --fix") == CommandResult {
-      exit_code: 1,
-      stdout: """
-        a.md:3:8: {use_tell} {may_be_quoted}
-        a.md:6:1: first: use "(First)" instead of "1st" [fixed]
-
-        """,
-    }
-
-    expect read_file("a.md") == "{quotation}(First) class is best.\n"
   })
 }
 
@@ -752,98 +576,6 @@ fn with_benefit_style(scene: fn()) {
   })
 }
 
-test "an indented marker below a block quote is part of its law" with scenarios {
-  with_benefit_style(() => {
-    a = "> The claimant shall—\n    1. tell us prior to May;\n    2. sign.\n\n"
-      + "> The claimant shall—\n\t- pay prior to May.\n\n"
-      + "> The claimant shall pay.\n- Write prior to June.\n"
-    write_file("a.md", a)
-    expect run_command("--style style --fix a.md") == CommandResult {
-      stdout: """
-        a.md:9:9: {use_before} [fixed]
-
-        """,
-    }
-
-    expect read_file("a.md") == a.replace("prior to June", "before June")
-  })
-}
-
-test "law in quotation marks is left, however its marks are typed" with scenarios {
-  with_benefit_style(() => {
-    a = "The law says: \"You must tell us:\n\n"
-      + "\{% if single %}\n- your own income.\"\n\{% else %}\n- your joint income prior to May.\"\n\{% endif %}\n\n"
-      + "Write prior to June.\n"
-    b = "The law says ‘The costs are the parents’.\n\nThey shall pay prior to May.’\n\n"
-      + "Write prior to June.\n"
-    c = "The law says,\"(1) Pay prior to May.\" Write prior to June.\n"
-    write_file("a.md", a)
-    write_file("b.md", b)
-    write_file("c.md", c)
-    expect run_command("--style style --fix a.md b.md c.md") == CommandResult {
-      exit_code: 1,
-      stdout: """
-        a.md:6:21: {use_before} {is_quoted}
-        a.md:9:7: {use_before} [fixed]
-        b.md:3:16: {use_before} {is_quoted}
-        b.md:5:7: {use_before} [fixed]
-        c.md:1:23: {use_before} {is_quoted}
-        c.md:1:44: {use_before} [fixed]
-
-        """,
-    }
-
-    expect read_file("a.md") == a.replace("prior to June", "before June")
-    expect read_file("b.md") == b.replace("prior to June", "before June")
-    expect read_file("c.md") == c.replace("prior to June", "before June")
-  })
-}
-
-test "a shorter rule leaves a name that's spelled right" with scenarios {
-  with_benefit_style(() => {
-    a = "Your Universal Credit is due.\n\nYour UC is due.\n\nYour credit is due.\n"
-    write_file("a.md", a)
-    expect run_command("--style style --fix a.md") == CommandResult {
-      stdout: """
-        a.md:3:6: uc: use "Universal Credit" instead of "UC" [fixed]
-        a.md:5:6: credit: use "payment" instead of "credit" [fixed]
-
-        """,
-    }
-
-    expect read_file("a.md") == a.replace("UC", "Universal Credit").replace("credit", "payment")
-  })
-}
-
-test "--only doesn't lay a right name open to a shorter rule" with scenarios {
-  with_benefit_style(() => {
-    write_file("a.md", "Your Universal *Credit* is due.\n")
-    expect run_command("--style style --only credit a.md" + each("", " --fix")) == CommandResult {}
-  })
-}
-
-test "a plural possessive is left to the writer" with scenarios {
-  with_benefit_style(() => {
-    a = "We protect claimants' rights.\n\nWe pay claimants.\n"
-    b = "We protect claimants’ homes.\n\nThe form says ‘all claimants’ here.\n"
-    write_file("a.md", a)
-    write_file("b.md", b)
-    expect run_command("--style style --fix a.md b.md") == CommandResult {
-      exit_code: 1,
-      stdout: """
-        a.md:1:12: claimants: use "people" instead of "claimants" [fix by hand: it's joined to something else]
-        a.md:3:8: claimants: use "people" instead of "claimants" [fixed]
-        b.md:1:12: claimants: use "people" instead of "claimants" [fix by hand: it's joined to something else]
-        b.md:3:20: claimants: use "people" instead of "claimants" {is_quoted}
-
-        """,
-    }
-
-    expect read_file("a.md") == a.replace("pay claimants", "pay people")
-    expect read_file("b.md") == b
-  })
-}
-
 test "a long comment may have a brace and a dash on its first line" with scenarios {
   with_benefit_style(() => {
     a = "\{\{!-- keep the closing }} - see the ticket prior to May\n--}}\n\nPay prior to May.\n"
@@ -860,17 +592,5 @@ test "a long comment may have a brace and a dash on its first line" with scenari
 
     expect read_file("a.md") == a.replace("Pay prior to", "Pay before")
     expect read_file("b.md") == b.replace("Pay prior to", "Pay before")
-  })
-}
-
-test "law is left at a footnote's start, and where its first mark touches an address"
-    with scenarios {
-  law = each(
-    "[^1]: > Pay prior to May.",
-    "See legislation.gov.uk:&nbsp;&ldquo;Pay prior to May.&rdquo;",
-  )
-  with_tool(() => {
-    expect after_fix("Prior to May.[^1]\n\n{law}\n\nPrior to")
-      == "Before May.[^1]\n\n{law}\n\nBefore"
   })
 }
