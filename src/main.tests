@@ -121,6 +121,16 @@ test "--fix neither rewrites the style file nor creates a letter" with scenarios
   })
 }
 
+test "a letter is still fixed after a missing one and the style file" with scenarios {
+  with_tool(() => {
+    write_file("a.md", "Pay prior to May.\n")
+    ran = run_command("--style style --fix missing.md style a.md")
+    expect ran.exit_code == 2 and ran.stderr.contains("missing.md")
+    expect ran.stdout == "a.md:1:5: prior-to: use \"before\" instead of \"prior to\" [fixed]\n"
+    expect read_file("a.md") == "Pay before May.\n" and read_file("style") == house_style
+  })
+}
+
 test "whatever fails, a letter is the old one or the fixed one" with scenarios {
   with_tool(() => {
     write_file("a.md", "Reply prior to May.")

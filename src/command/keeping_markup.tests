@@ -1,6 +1,6 @@
 // A fix leaves the markup around it as it was, or isn't made.
 import server/scenarios { CommandResult, read_file, run_command, write_file }
-import ./tool { after_fix, run_on, with_style }
+import ./tool { after_fix, run_on, use_before, with_style }
 
 const house_style = """
   [prior-to]
@@ -40,5 +40,25 @@ test "a letter is left alone if its fixes would turn it into front matter" with 
     }
 
     expect read_file("a.md") == letter
+  })
+}
+
+test "a fix keeps emphasis, line endings and a byte-order mark" with scenarios {
+  letter = "\u{feff}Pay £5 **prior** to May.\r\n\r\n*Pay prior* **to June**.\r\n\r\n"
+    + "Pay prior\r\nto July, or prior&nbsp;to August.\r\n"
+  with_style(house_style, () => {
+    expect run_on(letter, " --fix") == CommandResult {
+      stdout: """
+        a.md:1:10: {use_before} [fixed]
+        a.md:3:6: {use_before} [fixed]
+        a.md:5:5: {use_before} [fixed]
+        a.md:6:10: {use_before} [fixed]
+
+        """,
+    }
+
+    expect read_file("a.md")
+      == "\u{feff}Pay £5 **before** May.\r\n\r\n*Pay before* **June**.\r\n\r\n"
+        + "Pay before\r\nJuly, or before August.\r\n"
   })
 }

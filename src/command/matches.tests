@@ -1,6 +1,6 @@
 // Matches that overlap, are already right, or are only part of a word.
 import server/scenarios { CommandResult, read_file, run_command, write_file }
-import ./tool { is_quoted, run_on, with_style }
+import ./tool { is_quoted, run_on, use_before, with_style }
 
 const house_style = """
   [uc]
@@ -80,5 +80,110 @@ test "a plural possessive is left to the writer" with scenarios {
 
     expect read_file("a.md") == a.replace("pay claimants", "pay people")
     expect read_file("b.md") == b
+  })
+}
+
+test "a shorter match gives way to a longer one, a rule's own term and a right name"
+    with scenarios {
+  rules = """
+    [event]
+    avoid: in the event that
+    prefer: if
+    safe: yes
+
+    [the-event]
+    avoid: the event
+    prefer: what happened
+    safe: yes
+
+    [wtc]
+    avoid: tax credit
+    prefer: Working Tax Credit
+    safe: yes
+
+    [uc]
+    avoid: universal credit
+    prefer: Universal Credit
+    safe: yes
+
+    [credit]
+    avoid: credit
+    prefer: payment
+    safe: yes
+    """
+  letter = """
+    Call in the event that you move.
+
+    You get Working Tax Credit.
+
+    You get <!-- style-off credit -->Universal Credit<!-- style-on credit --> too.
+
+    """
+  with_style(rules, () => {
+    expect run_on(letter) == CommandResult {
+      exit_code: 1,
+      stdout: """
+        a.md:1:6: event: use "if" instead of "in the event that" [safe to fix]
+        a.md:1:9: the-event: use "what happened" instead of "the event" [fix by hand: it overlaps a match that's at least as long]
+        a.md:3:21: credit: use "Payment" instead of "Credit" [fix by hand: it overlaps a match that's at least as long]
+        a.md:5:9: unused exception: no finding of credit lies inside this passage
+
+        """,
+    }
+
+    expect read_file("a.md") == letter
+  })
+}
+
+test "a term that no avoid matches isn't spared, and a phrase's own capital goes to any"
+    with scenarios {
+  rules = """
+    [prior-to]
+    avoid: prior to
+    prefer: before
+    safe: yes
+
+    [uc]
+    avoid: UC
+    prefer: Universal Credit
+    safe: yes
+
+    [credit]
+    avoid: credit
+    prefer: payment
+    safe: yes
+
+    [evisa]
+    avoid: digital status
+    prefer: eVisa
+    safe: yes
+    """
+  letter = """
+    Your Universal Credit is due.
+
+    Digital status counts.
+
+    We count ‘earnings’ prior to tax.
+
+    Your parents’ pay counts prior to May.
+
+    """
+  with_style(rules, () => {
+    expect run_on(letter, " --fix") == CommandResult {
+      exit_code: 1,
+      stdout: """
+        a.md:1:16: credit: use "Payment" instead of "Credit" [fixed]
+        a.md:3:1: evisa: use "EVisa" instead of "Digital status" [fixed]
+        a.md:5:21: {use_before} {is_quoted}
+        a.md:7:26: {use_before} [fixed]
+
+        """,
+    }
+
+    expect read_file("a.md")
+      == letter
+        .replace("Credit", "Payment")
+        .replace("Digital status", "EVisa")
+        .replace("prior to May", "before May")
   })
 }

@@ -188,3 +188,36 @@ test "a phrase is found in prose that only looks like markup" with scenarios {
   )
   with_style(house_style, () => { expect report_on(letter).contains(": prior-to: ") })
 }
+
+test "among law, code, attributes and definitions, only a link's text is fixed" with scenarios {
+  letter = """
+    ---
+    title: prior to
+    ---
+
+    <blockquote>Pay prior to June.</blockquote>
+
+    See <cite>Acts prior to 1992</cite>, `prior to` and <a href="x" title="prior to">our guide</a>.
+
+    ```
+    prior to
+    ```
+
+    \{\{#if late}}Pay [prior to May][g].\{\{/if}}
+
+    [g]: https://example.org "prior to"
+
+    [^1]: > Pay prior to July.
+
+    """
+  with_style(house_style, () => {
+    expect run_on(letter, " --fix") == CommandResult {
+      stdout: """
+        a.md:13:18: {use_before} [fixed]
+
+        """,
+    }
+
+    expect read_file("a.md") == letter.replace("prior to May", "before May")
+  })
+}
