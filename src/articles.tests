@@ -1,7 +1,4 @@
-import ./fixing
-import ./review { Checker }
-import ./selection
-import ./style
+import ./trials { House }
 
 const house_style = """
   [decision]
@@ -38,14 +35,7 @@ const house_style = """
   safe: yes
   """
 
-fn checker() -> Checker { Checker(style.parse(house_style)) }
-fn fixed(source: Str) -> Text { fixing.fix(checker(), markup.read(source)).text }
-
-// Why the last finding is left.
-fn obstacle(source: Str) -> Text {
-  :blocked(reason) = checker().review(markup.read(source)).last()?.remedy else return "none"
-  reason.name
-}
+const house = House { rules: house_style }
 
 test "an article is mended through emphasis, breaks, links, comments and brackets" {
   (before, between, after) = each(
@@ -59,20 +49,23 @@ test "an article is mended through emphasis, breaks, links, comments and bracket
     ("(", " (", "))"),
     (`{% if a %}`, " ", `{% endif %}`),
   )
-  expect fixed("See {before}an{between}ruling{after}") == "See {before}a{between}decision{after}"
-  expect fixed("See {before}a{between}further{after}") == "See {before}an{between}extra{after}"
+  expect house.fixed("See {before}an{between}ruling{after}")
+    == "See {before}a{between}decision{after}"
+  expect house.fixed("See {before}a{between}further{after}")
+    == "See {before}an{between}extra{after}"
 }
 
 test "an article keeps the writer's capitals" {
-  expect fixed("A further. A FURTHER. A Further. A FTR. Or a FURTHER.")
+  expect house.fixed("A further. A FURTHER. A Further. A FTR. Or a FURTHER.")
     == "An extra. AN EXTRA. An Extra. An extra. Or an EXTRA."
-  expect fixed("An ruling. AN RULING. SEE AN RULING.") == "A decision. A DECISION. SEE A DECISION."
+  expect house.fixed("An ruling. AN RULING. SEE AN RULING.")
+    == "A decision. A DECISION. SEE A DECISION."
 }
 
 test "what only looks like an article is left as it is, and stops no fix" {
   before = each("visa ", "n/a ", "Q&A ", "type-a ", "(a) ", "a: ", "a\n\n", `{{ a }} `, "<< a >> ")
-  expect fixed("{before}further, {before}overdue") == "{before}extra, {before}unpaid"
-  expect fixed("plan ruling <q>plan</q> ruling") == "plan decision <q>plan</q> decision"
+  expect house.fixed("{before}further, {before}overdue") == "{before}extra, {before}unpaid"
+  expect house.fixed("plan ruling <q>plan</q> ruling") == "plan decision <q>plan</q> decision"
 }
 
 test "an article that has to change but can't stops the fix" {
@@ -88,22 +81,22 @@ test "an article that has to change but can't stops the fix" {
     `{% if a %}an{% else %}the{% endif %} `,
     `an {# a #}`,
   )
-  expect obstacle("{before}ruling") == "article"
+  expect house.verdicts("{before}ruling") == ["decision article"]
 }
 
 test "an article that can't change stops no fix that it suits" {
   before = each(`"such a" `, "<q>such a</q> ", "Band A ", `a {% if a %}`)
-  expect fixed("{before}ruling") == "{before}decision"
+  expect house.fixed("{before}ruling") == "{before}decision"
 }
 
 test "a capital A is only changed if it starts a sentence in every branch" {
-  expect fixed(`Pay. {% if a %}A further{% endif %}`) == `Pay. {% if a %}An extra{% endif %}`
-  expect obstacle(each(`{% if a %}Band {% endif %}`, "<q>Band</q> ", "e.g. ") + "A further")
-    == "article"
+  expect house.fixed(`Pay. {% if a %}A further{% endif %}`) == `Pay. {% if a %}An extra{% endif %}`
+  expect house.verdicts(each(`{% if a %}Band {% endif %}`, "<q>Band</q> ", "e.g. ") + "A further")
+    == ["extra article"]
 }
 
 test "the article that ends one term isn't left before another that it doesn't suit" {
-  expect fixed("per further, per ruling, per overdue")
+  expect house.fixed("per further, per ruling, per overdue")
     == "for a further, for a decision, per unpaid"
 }
 
@@ -116,8 +109,8 @@ test "a term's last article is put in before a word that takes it, however that'
     "<br>kg",
     ` {% if a %}kg{% else %}day{% endif %}`,
   )
-  expect fixed("Pay per{next}") == "Pay for a{next}"
-  expect fixed("Per week. Each and every item. PER day") == "For a week. An item. FOR A day"
+  expect house.fixed("Pay per{next}") == "Pay for a{next}"
+  expect house.fixed("Per week. Each and every item. PER day") == "For a week. An item. FOR A day"
 }
 
 test "a term's last article is left if the next word takes the other, has no guess or isn't mine" {
@@ -140,29 +133,28 @@ test "a term's last article is left if the next word takes the other, has no gue
     " [date]",
     ` {{ week }}`,
   )
-  expect obstacle("Pay per{next}") == "article_after"
-  expect obstacle("Pay each and every {each("week", `e{% if a %}uro{% endif %}`, `o{{ a }}`)}")
-    == "article_after"
+  expect house.verdicts("Pay per{next}") == ["per article_after"]
+  expect house.verdicts(
+    "Pay each and every {each("week", `e{% if a %}uro{% endif %}`, `o{{ a }}`)}"
+  ) == ["each article_after"]
 }
 
 test "the next word makes no difference if the phrase has the same article, or the A is a capital" {
-  expect fixed("For each an hour. The lowest band is") == "An hour. The Band A is"
+  expect house.fixed("For each an hour. The lowest band is") == "An hour. The Band A is"
 }
 
 test "the article after a term is the reason just after the one before it" {
-  expect obstacle(`"such an" per item`) == "article"
-  expect obstacle("each <!-- a -->and every week") == "article_after"
+  expect house.verdicts(`"such an" per item`) == ["per article"]
+  expect house.verdicts("each <!-- a -->and every week") == ["each article_after"]
 }
 
 test "a rule that's left out neither brings an article nor changes one" {
-  house = style.parse(house_style)
-  only_extra = Checker(house, selection.of(house, ["extra"]))
-  expect fixing.fix(only_extra, markup.read("per further, an ruling, a further")).text
+  expect house.fixed("per further, an ruling, a further", only: ["extra"])
     == "per extra, an ruling, an extra"
 }
 
-test "the article is the last reason given, but for the markup" {
-  expect obstacle("an overdue-bill") == "joined"
-  expect obstacle("an still <!-- a -->due") == "article"
-  expect obstacle("the still <!-- a -->due") == "markup"
+test "the article before a term ranks after a join, and before the markup" {
+  expect house.verdicts("an overdue-bill") == ["unpaid joined"]
+  expect house.verdicts("an still <!-- a -->due") == ["unpaid article"]
+  expect house.verdicts("the still <!-- a -->due") == ["unpaid markup"]
 }

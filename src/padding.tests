@@ -1,8 +1,6 @@
 import ./fixing
 import ./report
-import ./review { Checker }
-import ./selection
-import ./style
+import ./trials { House }
 
 const house_style = """
   [padding]
@@ -61,72 +59,59 @@ const house_style = """
   safe: yes
   """
 
-fn checker(only: [Text] = []) -> Checker {
-  house = style.parse(house_style)
-  Checker(house, selection.of(house, only))
-}
-
-fn fixed(source: Str, only: [Text] = []) -> Text {
-  fixing.fix(checker(only), markup.read(source)).text
-}
-
-fn verdicts(source: Str) -> List<Text> {
-  checker().review(markup.read(source)).map(finding => match finding.remedy {
-    :blocked(obstacle) => "{obstacle.name}"
-    else => "fix"
-  })
-}
+const house = House { rules: house_style }
 
 test "a capital passes through emphasis, links, comments and brackets" {
   (before, after) = each(("**", "**"), ("[", "](x)"), ("<!-- a -->", ""), ("(", ")"))
-  expect fixed("Pay. Hereby {before}élan{after}") == "Pay. {before}Élan{after}"
-  expect fixed("Pay. Of course: {before}further{after}") == "Pay. {before}Extra{after}"
+  expect house.fixed("Pay. Hereby {before}élan{after}") == "Pay. {before}Élan{after}"
+  expect house.fixed("Pay. Of course: {before}further{after}") == "Pay. {before}Extra{after}"
 }
 
 test "a digit passes on a capital, and a replaced capital gets one" {
-  expect fixed("Send bills etc. 1st of all, pay. Hereby DEC.") == "Send bills etc. Pay. Decision."
+  expect house.fixed("Send bills etc. 1st of all, pay. Hereby DEC.")
+    == "Send bills etc. Pay. Decision."
 }
 
 test "only a sentence's start gives up its comma or its capital" {
-  expect fixed("We Hereby pay. of course, pay") == "We pay. of course, pay"
-  expect fixed("of course, pay of course, pay") == "pay, pay"
+  expect house.fixed("We Hereby pay. of course, pay") == "We pay. of course, pay"
+  expect house.fixed("of course, pay of course, pay") == "pay, pay"
 }
 
 test "a capital starts a sentence if it's the phrase's first letter, and the style's is small" {
-  expect fixed("Sir,\n1ST OF ALL, we pay") == "Sir,\nWe pay"
-  expect fixed("Sir, {each("1st Of All", "of Course")} we pay") == "Sir, we pay"
-  expect fixed("We Hereby, and you, pay") == "We, and you, pay"
-  expect fixed("We [Hereby pay](x)") == "We [Pay](x)"
+  expect house.fixed("Sir,\n1ST OF ALL, we pay") == "Sir,\nWe pay"
+  expect house.fixed("Sir, {each("1st Of All", "of Course")} we pay") == "Sir, we pay"
+  expect house.fixed("We Hereby, and you, pay") == "We, and you, pay"
+  expect house.fixed("We [Hereby pay](x)") == "We [Pay](x)"
 
   // The shorter match has a capital that the style doesn't list, but it isn't the one that's cut.
-  nested = Checker(style.parse("[a]\navoid: I confirm\navoid: i\nremove: yes\nsafe: yes"))
-  expect fixing.fix(nested, markup.read("So, I confirm we pay")).text == "So, we pay"
+  nested = House { rules: "[a]\navoid: I confirm\navoid: i\nremove: yes\nsafe: yes" }
+  expect nested.fixed("So, I confirm we pay") == "So, we pay"
 }
 
 test "logic or a link's edge lets a capital start a sentence, and an ordinary capital starts none" {
-  expect fixed(`We {% if a %}HEREBY give{% endif %}`) == `We {% if a %}Give{% endif %}`
-  expect fixed("We [HEREBY give](x)") == "We [Give](x)"
-  expect fixed("Form sent hereby\nWe pay") == "Form sent We pay"
+  expect house.fixed(`We {% if a %}HEREBY give{% endif %}`) == `We {% if a %}Give{% endif %}`
+  expect house.fixed("We [HEREBY give](x)") == "We [Give](x)"
+  expect house.fixed("Form sent hereby\nWe pay") == "Form sent We pay"
 }
 
 test "a phrase that starts a sentence by its capital never goes with the gap before" {
-  expect verdicts(each("Send it\nHereby.", `Send {{ it }} Hereby.`)) == ["fragment"]
-  expect verdicts("Sir\nHereby <!-- a -->we pay") == ["markup"]
+  expect house.verdicts(each("Send it\nHereby.", `Send {{ it }} Hereby.`)) == ["padding fragment"]
+  expect house.verdicts("Sir\nHereby <!-- a -->we pay") == ["padding markup"]
 }
 
 test "a removal keeps the line break above a phrase that starts a sentence" {
-  expect fixed("**Sent hereby**\nOf course, we pay") == "**Sent**\nOf course, we pay"
-  expect verdicts("Sent hereby\nOf course, we pay") == ["fix", "fragment"]
-  expect fixed("Paid. Hereby,\nOf course we pay") == "Paid. Hereby,\nWe pay"
-  expect verdicts("Paid. Hereby,\nOf course we pay") == ["fragment", "fix"]
-  expect verdicts("<b>Sent </b><b>\nHereby,</b> we pay") == ["markup"]
+  expect house.fixed("**Sent hereby**\nOf course, we pay") == "**Sent**\nOf course, we pay"
+  expect house.verdicts("Sent hereby\nOf course, we pay") == ["padding fix", "padding fragment"]
+  expect house.fixed("Paid. Hereby,\nOf course we pay") == "Paid. Hereby,\nWe pay"
+  expect house.verdicts("Paid. Hereby,\nOf course we pay") == ["padding fragment", "padding fix"]
+  expect house.verdicts("<b>Sent </b><b>\nHereby,</b> we pay") == ["padding markup"]
 }
 
 test "a line break still goes with a phrase if that joins no such sentence to the line above" {
-  expect fixed("Sir,\nHereby,\nOf course we pay") == "Sir,\nOf course we pay"
-  expect fixed("Hereby,\nOf course we pay") == "Of course we pay"
-  expect fixed("Paid. Hereby, Of course we pay") == "Paid. Of course we pay"
-  expect fixed("We hereby\nof course pay") == "We of course pay"
+  expect house.fixed("Sir,\nHereby,\nOf course we pay") == "Sir,\nOf course we pay"
+  expect house.fixed("Hereby,\nOf course we pay") == "Of course we pay"
+  expect house.fixed("Paid. Hereby, Of course we pay") == "Paid. Of course we pay"
+  expect house.fixed("We hereby\nof course pay") == "We of course pay"
 }
 
 test "no capital passes to what's never rewritten" {
@@ -142,28 +127,29 @@ test "no capital passes to what's never rewritten" {
     `we{% if a %}2{% endif %}@a.org`,
     `{# a #}we`,
   )
-  expect verdicts("Hereby {next} pay") == ["fragment"]
-  expect fixed("If so, hereby {next} pay") == "If so, {next} pay"
-  expect verdicts("Hereby our site pays") == ["fragment", "fix"]
+  expect house.verdicts("Hereby {next} pay") == ["padding fragment"]
+  expect house.fixed("If so, hereby {next} pay") == "If so, {next} pay"
+  expect house.verdicts("Hereby our site pays") == ["padding fragment", "site fix"]
 }
 
 test "a name keeps its small letter, whether it's typed or put in, and that outranks the markup" {
-  expect verdicts("Hereby <!-- a -->eVisas count") == ["fragment"]
-  expect verdicts("Hereby <!-- a -->digital status counts") == ["fragment", "fix"]
-  expect fixed("Hereby iPhone calls", only: ["padding"]) == "Hereby iPhone calls"
-  expect fixed("Hereby digital status", only: ["padding"]) == "Digital status"
-  expect fixed("hereby eVisas count") == "eVisas count"
+  expect house.verdicts("Hereby <!-- a -->eVisas count") == ["padding fragment"]
+  expect house.verdicts("Hereby <!-- a -->digital status counts")
+    == ["padding fragment", "evisa fix"]
+  expect house.fixed("Hereby iPhone calls", only: ["padding"]) == "Hereby iPhone calls"
+  expect house.fixed("Hereby digital status", only: ["padding"]) == "Digital status"
+  expect house.fixed("hereby eVisas count") == "eVisas count"
 }
 
 test "a forced break is no gap" {
-  expect fixed("We hereby<br>pay") == "We<br>pay"
-  expect verdicts(each("Hereby<br>we pay", "Hereby  \nwe pay", "Send it<br>hereby."))
-    == ["fragment"]
-  expect verdicts("We of<br>course pay") == ["markup"]
+  expect house.fixed("We hereby<br>pay") == "We<br>pay"
+  expect house.verdicts(each("Hereby<br>we pay", "Hereby  \nwe pay", "Send it<br>hereby."))
+    == ["padding fragment"]
+  expect house.verdicts("We of<br>course pay") == ["padding markup"]
 }
 
 test "a phrase needs a word beside its gap in every branch" {
-  expect fixed(`Send {% if a %}it{% else %}them{% endif %} hereby.`)
+  expect house.fixed(`Send {% if a %}it{% else %}them{% endif %} hereby.`)
     == `Send {% if a %}it{% else %}them{% endif %}.`
   source = each(
     `Pay, {% if a %}now{% endif %} hereby.`,
@@ -173,19 +159,19 @@ test "a phrase needs a word beside its gap in every branch" {
     "Hereby\n- a",
     "<q>Pay.</q> hereby.",
   )
-  expect verdicts(source) == ["fragment"]
+  expect house.verdicts(source) == ["padding fragment"]
 }
 
 test "the word before has to touch the gap" {
   word = each("50%", `{{ it }}`, "<q>it</q>", "**it**")
-  expect fixed("Send {word} hereby.") == "Send {word}."
-  expect verdicts("Send {each("(it)", "it;", "it -")} hereby.") == ["fragment"]
+  expect house.fixed("Send {word} hereby.") == "Send {word}."
+  expect house.verdicts("Send {each("(it)", "it;", "it -")} hereby.") == ["padding fragment"]
 }
 
 test "a phrase goes with the gap before where markup needs the one after" {
-  expect fixed("[Send it hereby](x) now") == "[Send it](x) now"
-  expect fixed("We\nhereby <!-- a -->pay") == "We <!-- a -->pay"
-  expect verdicts("We [hereby](x) pay") == ["markup"]
+  expect house.fixed("[Send it hereby](x) now") == "[Send it](x) now"
+  expect house.fixed("We\nhereby <!-- a -->pay") == "We <!-- a -->pay"
+  expect house.verdicts("We [hereby](x) pay") == ["padding markup"]
 }
 
 // What's typed before a sentence, and whether Markdown could start a block of HTML just after it.
@@ -226,16 +212,17 @@ test "padding goes just if that turns no line into raw HTML" {
 
   // A heading or a cell ends with its line, so no word follows the phrase there.
   is_last = outset is :heading | :cell and next is :lone_tag | :lone_bold
-  expect (source, verdicts(source))
-    == (source, [if is_html { "markup" } else if is_last { "fragment" } else { "fix" }])
+  verdict = if is_html { "markup" } else if is_last { "fragment" } else { "fix" }
+  expect (source, house.verdicts(source)) == (source, ["padding {verdict}"])
 }
 
 test "padding that starts an item may go before logic or code, unless a comment could come first" {
   next = each(`{% if a %}we{% else %}you{% endif %}`, "`we`")
-  expect fixed("- hereby {next} pay") == "- {next} pay"
-  expect verdicts(`- hereby {% if a %}we{% else %}<!-- a -->you{% endif %} pay`) == ["markup"]
-  expect verdicts("- hereby <pre>we</pre> pay") == ["markup"]
-  expect fixed("Hereby\n<!-- a -->we pay") == "<!-- a -->We pay"
+  expect house.fixed("- hereby {next} pay") == "- {next} pay"
+  expect house.verdicts(`- hereby {% if a %}we{% else %}<!-- a -->you{% endif %} pay`)
+    == ["padding markup"]
+  expect house.verdicts("- hereby <pre>we</pre> pay") == ["padding markup"]
+  expect house.fixed("Hereby\n<!-- a -->we pay") == "<!-- a -->We pay"
 }
 
 test "a [fixed] line gives the place just after the cut" {
@@ -245,51 +232,50 @@ test "a [fixed] line gives the place just after the cut" {
     ("We hereby **pay**", "1:4"),
     ("Send it\nhereby.", "1:8"),
   )
-  done = fixing.fix(checker(), markup.read(source))
+  done = fixing.fix(house.checker(), markup.read(source))
   expect report.render("a", done.text, done.findings)
     == "a:{place}: padding: remove \"hereby\" [fixed]\n"
 }
 
 test "a removal waits for the one directly before it, if that's made" {
-  expect fixed("Hereby, of course hereby we pay") == "Of course we pay"
-  expect verdicts("Hereby (of course we pay)") == ["fix", "fragment"]
-  expect verdicts("a hereby hereby claim") == ["article", "fix"]
-  expect fixed("Send it hereby. Of course we pay") == "Send it. We pay"
+  expect house.fixed("Hereby, of course hereby we pay") == "Of course we pay"
+  expect house.verdicts("Hereby (of course we pay)") == ["padding fix", "padding fragment"]
+  expect house.verdicts("a hereby hereby claim") == ["padding article", "padding fix"]
+  expect house.fixed("Send it hereby. Of course we pay") == "Send it. We pay"
 }
 
 test "a capital stays right when the markup refuses one of two fixes" {
-  expect fixed("Hereby prior <!-- a -->order") == "Prior <!-- a -->order"
-  expect fixed("Hereby item one is") == "Item one is"
-  expect fixed("Pay.\nHereby + further") == "Pay.\nHereby + extra"
+  expect house.fixed("Hereby prior <!-- a -->order") == "Prior <!-- a -->order"
+  expect house.fixed("Hereby item one is") == "Item one is"
+  expect house.fixed("Pay.\nHereby + further") == "Pay.\nHereby + extra"
 }
 
 test "two fixes never take the same gap or comma" {
-  expect verdicts("A prior\norder hereby.") == ["fix", "markup"]
-  expect fixed("Hereby, too late") == "Too late"
+  expect house.verdicts("A prior\norder hereby.") == ["decision fix", "padding markup"]
+  expect house.fixed("Hereby, too late") == "Too late"
 }
 
-test "the new reasons rank after the old ones, but for the markup" {
-  expect verdicts("It is a and so on.") == ["sentence_end"]
-  expect verdicts("It is a of <!-- a -->course, so") == ["article"]
-  expect verdicts("So, of <!-- a -->course, so") == ["fragment"]
-  expect verdicts("We hereby of <!-- a -->course pay") == ["fix", "fragment"]
+test "a removal's reasons rank as sentence end, article, what's left and then markup" {
+  expect house.verdicts("It is a and so on.") == ["padding sentence_end"]
+  expect house.verdicts("It is a of <!-- a -->course, so") == ["padding article"]
+  expect house.verdicts("So, of <!-- a -->course, so") == ["padding fragment"]
+  expect house.verdicts("We hereby of <!-- a -->course pay") == ["padding fix", "padding fragment"]
 }
 
 test "a phrase whose rule is left out takes a removed phrase's capital as it stands" {
-  expect fixed("Hereby further pay", only: ["padding"]) == "Further pay"
-  expect fixed("Hereby our site pays", only: ["padding"]) == "Our site pays"
-  expect fixed("Hereby further pay", only: ["extra"]) == "Hereby extra pay"
+  expect house.fixed("Hereby further pay", only: ["padding"]) == "Further pay"
+  expect house.fixed("Hereby our site pays", only: ["padding"]) == "Our site pays"
+  expect house.fixed("Hereby further pay", only: ["extra"]) == "Hereby extra pay"
 }
 
 test "padding whose rule is left out makes no removal wait, and keeps the line break above it" {
-  house = style.parse(house_style + "\n[also]\navoid: also\nremove: yes\nsafe: yes")
+  with_also = House { rules: house_style + "\n[also]\navoid: also\nremove: yes\nsafe: yes" }
   (source, expected) = each(
     ("We also hereby pay", "We also pay"),
     ("Hereby also, we pay", "Also, we pay"),
     ("Form sent hereby\nAlso, we pay", "Form sent\nAlso, we pay"),
   )
-  chosen = selection.of(house, ["padding"])
-  expect fixing.fix(Checker(house, chosen), markup.read(source)).text == expected
+  expect with_also.fixed(source, only: ["padding"]) == expected
 }
 
 // The rest compares runs with a model of the rules, which works on the words that a letter is typed
@@ -425,7 +411,7 @@ fn expect_model(tokens: [Token], only: [Text]) {
       + word.pause
   })
 
-  expect (source, spelled_out(fixed(source, only))) == (source, expected.join(""))
+  expect (source, spelled_out(house.fixed(source, only))) == (source, expected.join(""))
 }
 
 test "removals, capitals and articles match a model of their rules" (tokens: List<Token>) {
@@ -510,7 +496,7 @@ test "a typed capital passes on in its place, unless the writer's word is direct
     "{before}{gap}{phrase}{pause} {sequel.fixed} pay"
   }
 
-  expect (source, fixed(source)) == (source, expected)
+  expect (source, house.fixed(source)) == (source, expected)
 }
 
 // Each line starts with a phrase that has a capital, and may end with more padding.
@@ -560,6 +546,6 @@ test "each sentence that starts a line still does, and with a capital" (lines: L
       })
       .join("")
 
-  starts = line_starts(fixed(source)).count(word => word is "Hereby" | "Pay")
+  starts = line_starts(house.fixed(source)).count(word => word is "Hereby" | "Pay")
   expect (source, starts) == (source, lines.size)
 }

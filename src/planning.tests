@@ -1,6 +1,5 @@
 import ./remedies { Obstacle }
-import ./review { Checker }
-import ./style
+import ./trials { House }
 
 const house_style = """
   [replaced]
@@ -37,6 +36,6 @@ table letter_for(obstacle: Obstacle) -> Str {
 test "of two reasons, the one that's higher in the table is given" {
   obstacle = each(Obstacle.all)
   letter = markup.read(letter_for(obstacle))
-  survey = Checker(style.parse(house_style)).survey(letter)
+  survey = House { rules: house_style }.checker().survey(letter)
   expect plan(letter, survey, :all)[0] == :blocked(obstacle)
 }
