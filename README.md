@@ -144,23 +144,44 @@ The whole phrase, sentence or paragraph has to be inside. An exception that excu
 
 ## Limits
 
-- A preferred term is safe from shorter rules only if an `avoid` matches it. With just `avoid: UC`, a rule for "credit" still rewrites "Universal Credit".
-- A phrase's own capital goes to any term, so "Digital status counts" becomes "EVisa counts". Only a removal's capital is held back.
-- Where a sentence ends is a guess, for `5 Jan. {{ office }}` and "Mill Dr. We" too. The rule about end marks means the ends that the checker counts.
-- Logic or a link's edge before a capitalized phrase lets it start a sentence. So `We {% if a %}HEREBY give` becomes `We {% if a %}Give`, and `We [HEREBY give](x)` becomes `We [Give](x)`.
-- Padding at a line's end may take the line break before an ordinary capital. So "Form sent herewith", with "We pay" on the next line, becomes one line. That includes a capital that an earlier run passed on.
-- A straight or opening apostrophe at a word's start, as in "the '90s", counts as a quotation mark. Nothing after it is fixed until another mark closes it.
-- A term that's an address keeps its spelling at a sentence's start, so "Our site is down" may become "gov.uk is down".
+### Where `--fix` can harm a letter without warning
+
+Read the changes before you send a fixed letter, and look for these.
+
+- **A link's address can change.** The words inside `{% set page %}…{% endset %}` or `{% capture %}` are fixed as your own, even if an address is built from them.
+- **An exception in another kind of comment is ignored,** so its passage is rewritten. That goes for `{# style-off … #}` and `<!--- style-off … --->`.
+- **A term with an address or an entity in it can grow with each run.** A rule for "website" turns "GOV.UK website" into "GOV.UK GOV.UK website".
+- **A name can be rewritten.** A preferred term is safe from shorter rules only if an `avoid` matches it. With just `avoid: UC`, a rule for "credit" still rewrites "Universal Credit", so add `avoid: universal credit`.
+- **Some quotations, fields and settings are taken for your words.** They are `„…“`, `((name))`, `*|name|*`, `<?= name ?>`, and front matter between `+++` lines or below a comment.
+- **The layout can change.** A line break that moves in front of "2026." can split a list item and start a new list. Padding at a line's end may take the line break before an ordinary capital, even one that an earlier run passed on, so "Form sent herewith" and "We pay" become one line. A heading may be fixed though a `#` link points to it.
+- **A sentence can lose its full stop.** The checker misses an end before a small letter, after a title ("Mill Dr. We"), and where a number or a placeholder follows a common abbreviation (`5 Jan. {{ office }}`). A fix may then take that mark away.
+- **A replacement can lose a sentence's capital,** so that "NINO is needed" becomes "national insurance number is needed". That happens after a footnote (`[^1]` or `<sup>`), law that ends inside emphasis or brackets, "Dear Sir,", "Important:", "(a)", "…", "MS.", `<br>`, an image's line or a second `<section>`. A term that's an address keeps its spelling too, as in "gov.uk is down".
+- **A removal can lose one too,** where the checker counts no new sentence. That happens if the style lists the capital or a digit stands for it ("I confirm that", "1st of all"), or just after a word on the same line ("**Important** Please note that").
+- **A capital can be wrong.** A phrase's own capital still makes "EVisa". A removal's makes "(A)" of the label "(a)", and "FInal" of "ﬁnal" with a ligature. One that's only for show passes on after a placeholder, logic or a link's edge, so `{{ name }} HEREBY gives` becomes `{{ name }} Gives`. A term such as that for "NINO" gets one after an image with no alt text. Listing both `dob` and `DOB` reports "DOB" twice, and puts its term in capitals.
+- **An article can be wrong.** The guess fails for "X-ray" and "once-only", so state theirs with `article`. A label is taken for an article, so "part a in the event that" can become "part an if".
+- **Stray text can be left.** A removal just after logic or `{# #}` can leave "Send it ." A term's full stop can be doubled, as in "etc..", and "7–14 days" can become "7–two weeks". A `# comment` after a value in the style is part of that value, and goes into the letter.
+
+### Where words aren't checked
+
+- Words are skipped between a `<` and a `>` that only look like a tag, as in "<pension age … >£6,000". So are the word after an address and `&nbsp;`, all from `{# of children}` to a later `#}`, and an `<h2>` directly below a block quote.
+- A UTF-16 letter that has only ASCII and no byte-order mark passes with no findings.
+- A rule that can never match is accepted, such as one for an address or one with `&amp;` in its phrase. A rule for "benefit" misses "beneﬁt" with a ligature.
+- If you give `--style` twice, only the last counts.
+
+### Where a report is wrong, or a fix is left needlessly
+
+- Sentences' lengths can be wrong. A missed end, as after a footnote or law in emphasis, runs two together, and an image with no alt text parts one. A word with a tag or logic in it, such as `1<sup>st</sup>`, counts twice, and the words of all branches add up.
+- The dot of "incl. VAT" is taken for a sentence's end, so that phrase is left for you.
+- Some apostrophes count as quotation marks, and nothing after one is fixed until another mark closes it. They are a straight or opening one at a word's start ("the '90s"), and a straight one after punctuation or logic ("child(ren)'s").
+- A tag whose `>` starts a line is called broken, which stops that letter's fixes, and the words after that `>` aren't checked.
 - Go's `{{ if }}` counts as a placeholder, and not as logic. So does `<% if %>`, except that a `<% %>` that doesn't start with `<%=` counts as logic in deciding where a block quote starts and ends.
-- The words of all branches add up towards a sentence's limit.
-- A heading may be fixed though a `#` link points to it.
-- After `--fix`, a second hard link keeps the old text.
+- After `--fix`, a second hard link to the letter keeps the old text.
 
 ## What's proved and what's tested
 
 ### Proved
 
-These hold for every input, in any run that doesn't crash. They start from what the checker recognized in a letter: its markup, phrases, sentences, exceeded limits and exception marks. **Recognizing and collecting those is only tested.** So law that it mistakes for your own words can be rewritten, and words that it mistakes for markup aren't checked. REVIEWS.md has known cases of both.
+These hold for every input, in any run that doesn't crash. They start from what the checker recognized in a letter: its markup, phrases, sentences, exceeded limits and exception marks. **Recognizing and collecting those is only tested.** So law that it mistakes for your own words can be rewritten, and words that it mistakes for markup aren't checked. "Limits" has the known cases of both.
 
 Of fixes:
 - Without `--fix`, no file is written. With it, what's saved has every fix that a check would offer, and no other change.
