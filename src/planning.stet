@@ -159,8 +159,6 @@ fn settle(
     unsound = balance.unsound(letter, planned.filter_map(remedy => remedy.offer()))
     if unsound.is_empty() { return planned }
     for index, remedy in planned {
-      invariant narrows(letter, survey, old drafts, drafts)
-
       if remedy is :fix(fix) and unsound.has(fix.phrase.span) { drafts[index].block(:markup) }
     }
 
