@@ -15,29 +15,31 @@ import ./span { Span }
 import ./spelling
 import ./surveys { Survey }
 
-// What would become of one phrase, if no other were fixed.
-pub data Removal { remedy: Remedy, initial: Initial? }
+// The index of a wording to remove, and the character that's owed its capital.
+pub data Removal { index: Size, initial: Initial? }
 
-// Works out a removal for each wanted wording. Returns them by their indexes, and in order.
-pub fn removals(letter: Letter, survey: Survey, is_wanted: [Bool]) -> Map<Size, Removal> {
-  claim every i, removal in result {
-    removal.remedy is not :fixed
-      and if removal.remedy is :fix(fix) { removes(letter, survey.glyphs, survey.wordings[i], fix) }
-  }
+// Takes drafts that are none for each phrase to remove, and fills those in as if each were removed
+// alone. Also returns those removals, in order.
+pub fn fill_in(letter: Letter, survey: Survey, drafts: [Remedy?]) -> (List<Remedy>, List<Removal>) {
+  claim result.0.size == drafts.size
+  claim every i, remedy in result.0 { fills(letter, survey, drafts, i, remedy) }
 
-  var found = Map<Size, Removal>()
-  if not is_wanted.has(true) { return found }
+  if drafts.all(draft => draft is not none) { return (drafts.filter_map(draft => draft), []) }
   padding = Padding(letter, survey)
-  for index, wording in survey.wordings {
-    if not is_wanted[index] { continue }
+  var removals = List<Removal>()
+  filled = List.filled_by(drafts.size, index => {
+    if drafts[index] is some(remedy) { return remedy }
+    wording = survey.wordings[index]
     next = padding.find_next_initial(letter, survey.glyphs, wording)
-    found[index] = Removal {
-      remedy: padding.remove(letter, survey.glyphs, wording, next),
+    removals.push(Removal {
+      index,
       initial: next.map(at => padding.heirs.initial_at(survey.glyphs, at)),
-    }
-  }
+    })
 
-  found
+    padding.remove(letter, survey.glyphs, wording, next)
+  })
+
+  (filled, removals)
 }
 
 // Each list has an answer for each place between glyphs, about any branch of the template.
@@ -230,6 +232,22 @@ fn may_lead_word(face: Face) -> Bool {
   c is ' ' | '#' | '%' | '+' | '@' | '§'
     or spelling.is_opener(c)
     or unicode.category(c) is :currency_symbol
+}
+
+// The remedy is the draft at this index, or else it removes or leaves that wording's phrase.
+spec fn fills(
+  letter: Letter,
+  survey: Survey,
+  drafts: [Remedy?],
+  index: Int,
+  remedy: Remedy,
+) -> Bool {
+  draft = drafts.get(index) else return false
+  if draft is not none { return draft == remedy }
+  remedy is not :fixed
+    and if remedy is :fix(fix) {
+      survey.wordings.get(index) is some(wording) and removes(letter, survey.glyphs, wording, fix)
+    }
 }
 
 // The fix cuts the phrase with the gap after it and any comma or colon before that gap, or else

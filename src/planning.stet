@@ -100,11 +100,7 @@ fn restores_mark(wording: Wording, glyphs: [Glyph], at: Size) -> Bool {
 }
 
 // Works out a fix for each wording that has no verdict, as if it were made alone.
-fn draft_all(
-  letter: Letter,
-  survey: Survey,
-  verdicts: [Remedy?],
-) -> (List<Remedy>, Map<Size, Removal>) {
+fn draft_all(letter: Letter, survey: Survey, verdicts: [Remedy?]) -> (List<Remedy>, List<Removal>) {
   proved require verdicts.size == survey.wordings.size
   proved require every verdict in verdicts { verdict is not some(:fix(_) | :fixed) }
   claim narrows(letter, survey, result.0, result.0)
@@ -117,8 +113,7 @@ fn draft_all(
     verdicts[index] else draft(letter, survey.glyphs, survey.wordings[index], nearby)
   })
 
-  removals = padding.removals(letter, survey, is_wanted: drafts.map(one => one is none))
-  (List.filled_by(drafts.size, index => drafts[index] else removals[index].remedy), removals)
+  padding.fill_in(letter, survey, drafts)
 }
 
 // Tries the two reasons about articles, and works out a replacement. Returns none for a removal
@@ -147,7 +142,7 @@ fn settle(
   letter: Letter,
   survey: Survey,
   take drafts: List<Remedy>,
-  removals: Map<Size, Removal>,
+  removals: [Removal],
 ) -> List<Remedy> {
   proved require narrows(letter, survey, drafts, drafts)
   claim narrows(letter, survey, old drafts, result)
@@ -171,15 +166,16 @@ fn reconcile(
   letter: Letter,
   survey: Survey,
   drafts: [Remedy],
-  removals: Map<Size, Removal>,
+  removals: [Removal],
 ) -> List<Remedy> {
   proved require narrows(letter, survey, drafts, drafts)
   claim narrows(letter, survey, drafts, result)
 
   var planned = copy drafts, last_cut: Span? = none
-  for index, removal in removals {
+  for removal in removals {
     invariant narrows(letter, survey, drafts, planned)
 
+    index = removal.index
     start = survey.wordings[index].glyphs.start
     if last_cut is some(cut) and padding.directly_follows(survey.glyphs, start, cut) {
       planned[index].block(:fragment)
